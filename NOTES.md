@@ -1,0 +1,42 @@
+# Notes
+
+## Open questions about the spec
+
+Each was decided as it says here, and the owner may want it otherwise.
+
+- **May strands be added once the closure is open?** No. Canceling the signature wouldn't mend what's already cut, so the splicer raises a second permit.
+- **Does dropping strands cancel anything?** No. A smaller job keeps its consents and its signature.
+- **If an owner who has agreed gets another strand cut, what's left of their consent?** Nothing. They're asked afresh about all of their strands.
+- **May an owner take consent back?** Yes, until work starts, and that cancels the signature.
+- **Is a job that overruns still "cut"?** Yes, until it's reported finished. Its circuits' backups can't be cut meanwhile.
+
+## Rules that must always hold
+
+### Who may see and do what
+
+| Person | Sees | Does |
+|-|-|-|
+| Splicer | The network, and every permit | Requests permits. Changes, withdraws, starts and finishes their own, and reminds its owners |
+| Duty officer | The same | Signs a permit or sends it back, and reminds its owners. Withdraws or finishes one for a splicer who can't |
+| Customer contact | Their company's circuits, and the jobs that cut them or open their trays | Consents, declines, or acknowledges a warning, for that company |
+| Admin | The network, every permit, and people's addresses | Gives out roles, records the network and loads the sample. Never requests, consents or signs |
+| Anyone else who has joined | Nothing | Waits for an admin to give them a role or a company |
+
+### Permits
+
+1. The strands decide who is asked. The owner of each circuit that's cut must agree, and the owner of any other circuit in those trays is warned, but can't hold the job up.
+2. Nobody answers for a company but its own contacts.
+3. The duty officer signs last: no permit has a signature while an owner hasn't agreed.
+4. Only a duty officer signs, and never their own request.
+5. A circuit and its backup are never cut at the same time: not by one signed permit, not by two whose windows overlap, and not by two jobs that are under way. That holds when two are signed at once.
+6. Adding strands cancels the signature, and asks their owners afresh. Everyone else's answer stands.
+7. Moving the window clears every consent, and the signature.
+8. Nobody agrees to, or signs, strands or a window that they weren't shown.
+9. Only its splicer changes a permit's strands or window, and not once work has started.
+10. Work starts only on a signed permit, inside its window.
+11. A permit is never deleted, a closed one never changes, and its log is only added to.
+12. The circuits in a tray don't change while a permit for that tray is open.
+
+### Privacy
+
+13. A customer never learns who shares the cable: no other company's name, circuit, strand or answer, and nothing that the crew typed about a job, since that could name one.
