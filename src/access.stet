@@ -16,3 +16,13 @@ pub fn as_crew(user: User) -> Crew {
 }
 
 pub fn State.all_closures(self, _crew: Crew) -> Map<Text, Closure> { @closures.all().to_map() }
+pub fn State.all_circuits(self, _crew: Crew) -> Map<Text, Circuit> { @circuits.all().to_map() }
+pub fn State.splices(self, _crew: Crew, closure_id: Str) -> List<Splice> { @splices_in(closure_id) }
+
+pub fn State.closure(self, _crew: Crew, id: Str) -> Closure {
+  @closures.get(id) else fail calls.not_found("There's no such closure.")
+}
+
+pub fn State.company(self, _crew: Crew, id: Str) -> Company {
+  @companies.get(id) else fail calls.not_found("There's no such company.")
+}

@@ -30,7 +30,7 @@ test "only an admin can tell what a member's email address is" with scenarios {
   })
 }
 
-const only_for_admins = "/_calls/people/*"
+const only_for_admins = "/_calls/people/* /_calls/sample/*"
 
 // This is called for each of two users, on one server. If the test can't make an export work, it
 // prints a line to add here, and a release waits for that.
@@ -42,7 +42,7 @@ fn set_up_users(name: Str) -> Customer {
   Customer {
     people: [user],
     staff: [copy admin, copy splicer],  // They may see every user's data.
-    staff_only: ["/_calls/people/*", "/_calls/network/*"],
+    staff_only: ["/_calls/people/*", "/_calls/network/*", "/_calls/sample/*"],
     refused: [(signed_out, "/_calls/account/profile"), (splicer, only_for_admins)],
     leavers: [(leaver, admin.new_call(Server.people.set_disabled(leaver_id, true)))],
   }

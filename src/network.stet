@@ -1,19 +1,53 @@
 // The network, as the crew sees it.
+import fields
 import server/backend { User }
-import ./state { as_crew, State }
+import ../share/strands { Strand }
+import ./plant { Circuit }
+import ./state { as_crew, Crew, State }
 
-pub data ClosureCard { key id: Text, name: Text, place: Text, tray_count: Int }
+pub data ClosureCard {
+  key id: Text,
+  name: Text,
+  place: Text,
+  tray_count: Int,
+  in_use: List<Strand>,
+}
+
+pub data CircuitRow { key id: Text, name: Text, owner: Text, protection: Text, route: Text }
+
+pub CircuitRow is fields.Fields
 
 export query closures(user: User, db: State) -> List<ClosureCard> {
-  var cards = List<ClosureCard>()
-  for id, closure in db.all_closures(as_crew(user)) {
-    cards.push(ClosureCard {
-      id,
-      name: closure.name,
-      place: closure.place,
-      tray_count: closure.tray_count,
-    })
-  }
+  crew = as_crew(user)
+  cards = db.all_closures(crew).map((id, closure) => ClosureCard {
+    id,
+    name: closure.name,
+    place: closure.place,
+    tray_count: closure.tray_count,
+    in_use: db.splices(crew, id).map(splice => splice.strand),
+  })
 
   cards.sorted_by(card => card.name[..])
+}
+
+export query circuits(user: User, db: State) -> List<CircuitRow> {
+  crew = as_crew(user)
+  all = db.all_circuits(crew)
+  all.map((id, circuit) => CircuitRow {
+    id,
+    name: circuit.name,
+    owner: db.company(crew, circuit.owner_id).name,
+    protection: protection(all, id, circuit),
+    route: circuit.closure_ids().map(closure_id => db.closure(crew, closure_id).name).join(" → "),
+  })
+}
+
+// `known` has at least the circuits of this one's owner.
+pub fn protection(known: Map<Text, Circuit>, id: Str, circuit: Circuit) -> Text {
+  for other_id, other in known {
+    if circuit.backs_up == other_id { return "Backup of {other.name}" }
+    if other.backs_up == id { return "Backed up by {other.name}" }
+  }
+
+  "No backup"
 }

@@ -10,13 +10,15 @@ import server/saved_state
 import server/store
 import ../share/role { Role }
 import ../share/words { Name }
-import ./plant { Closure }
+import ./plant { Circuit, CircuitIndexes, Closure, Company, Splice }
 import ./roles
 
 // A table without `pub` can only be reached through access.stet.
 pub type State {
   pub names: store.Table<Text, Name> = store.Table(),  // by user id
   closures: store.Table<Text, Closure> = store.Table(),
+  companies: store.Table<Text, Company> = store.Table(),
+  circuits: store.Table<Text, Circuit, store.InMemory, CircuitIndexes> = store.Table(),
 }
 
 pub State is store.Tables
@@ -31,3 +33,21 @@ pub const store_options: saved_state.Options = saved_state.Options {
     top_role: roles.rank(:admin),  // so that an admin who leaves can be removed by another
   },
 }
+
+pub fn State.is_blank(self) -> Bool { @closures.size() == 0 and @companies.size() == 0 }
+
+// The strands that carry a circuit in this closure, in order.
+fn State.splices_in(self, closure_id: Str) -> List<Splice> {
+  var splices = List<Splice>()
+  for row in @circuits.all_with_key(it => it.closure, closure_id) {
+    splices.append(row.value().splices_in(row.key(), closure_id))
+  }
+
+  splices.sorted_by(splice => splice.strand)
+}
+
+// ## Changing rows
+
+pub fn State.put_closure(edit self, id: Str, take closure: Closure) { @closures.put(id, closure) }
+pub fn State.put_company(edit self, id: Str, take company: Company) { @companies.put(id, company) }
+pub fn State.put_circuit(edit self, id: Str, take circuit: Circuit) { @circuits.put(id, circuit) }
