@@ -2,6 +2,8 @@
 // these functions, and don't test the caller themselves.
 part of state
 
+// ## The crew
+
 // A splicer, a duty officer or an admin, who may see the whole network. Only this module can make
 // one, so a query can't skip the test.
 pub check Crew { pub readonly id: Text, pub readonly role: Role }
@@ -16,6 +18,7 @@ pub fn as_crew(user: User) -> Crew {
 }
 
 pub fn State.all_closures(self, _crew: Crew) -> Map<Text, Closure> { @closures.all().to_map() }
+pub fn State.all_companies(self, _crew: Crew) -> Map<Text, Company> { @companies.all().to_map() }
 pub fn State.all_circuits(self, _crew: Crew) -> Map<Text, Circuit> { @circuits.all().to_map() }
 pub fn State.splices(self, _crew: Crew, closure_id: Str) -> List<Splice> { @splices_in(closure_id) }
 
@@ -25,4 +28,36 @@ pub fn State.closure(self, _crew: Crew, id: Str) -> Closure {
 
 pub fn State.company(self, _crew: Crew, id: Str) -> Company {
   @companies.get(id) else fail calls.not_found("There's no such company.")
+}
+
+pub fn State.company_id_of(self, _crew: Crew, user_id: Str) -> Text? { @contacts.get(user_id) }
+
+pub fn State.contact_ids(self, _crew: Crew, company_id: Str) -> List<Text> {
+  @contacts.all_with_key(it => it.company, company_id).keys()
+}
+
+// ## Customers
+
+// Someone who answers for a company. Nothing below gives them another company's rows.
+pub check Contact { pub readonly id: Text, pub readonly company_id: Text }
+
+pub fn State.find_contact(self, user: User) -> Contact? {
+  if roles.with_rank(user.role) is not :customer { return none }
+  Contact { id: user.id, company_id: try @contacts.get(user.id) }
+}
+
+pub fn State.as_contact(self, user: User) -> Contact {
+  @find_contact(user) else fail calls.forbidden("That's only for a customer's contacts.")
+}
+
+pub fn State.own_company_name(self, contact: Contact) -> Text {
+  @companies.get(contact.company_id)?.name else panic("a contact's company exists")
+}
+
+pub fn State.own_circuits(self, contact: Contact) -> Map<Text, Circuit> {
+  @circuits.all_with_key(it => it.owner, contact.company_id).to_map()
+}
+
+pub fn State.closure_name(self, _contact: Contact, id: Str) -> Text {
+  @closures.get(id)?.name else panic("a closure is never removed")
 }

@@ -10,10 +10,11 @@ import ./state { database, State }
 
 pub fn name_of(db: State, user_id: Str) -> Text { db.names.get(user_id) else "" }
 
-pub data Profile { name: Text, role: Role }
+pub data Profile { name: Text, role: Role, company: Text? }
 
 export query profile(user: User, db: State) -> Profile {
-  Profile { name: name_of(db, user.id), role: roles.with_rank(user.role) }
+  company = db.find_contact(user).map(contact => db.own_company_name(contact))
+  Profile { name: name_of(db, user.id), role: roles.with_rank(user.role), company }
 }
 
 // The page calls this twice: the first call mails a code, and the second brings it. Without that, a

@@ -2,6 +2,7 @@
 import fields
 import server/backend { User }
 import ../share/strands { Strand }
+import ./account
 import ./plant { Circuit }
 import ./state { as_crew, Crew, State }
 
@@ -17,6 +18,8 @@ pub data CircuitRow { key id: Text, name: Text, owner: Text, protection: Text, r
 
 pub CircuitRow is fields.Fields
 
+pub data CompanyRow { key id: Text, name: Text, phone: Text, contacts: List<Text> }
+
 export query closures(user: User, db: State) -> List<ClosureCard> {
   crew = as_crew(user)
   cards = db.all_closures(crew).map((id, closure) => ClosureCard {
@@ -28,6 +31,17 @@ export query closures(user: User, db: State) -> List<ClosureCard> {
   })
 
   cards.sorted_by(card => card.name[..])
+}
+
+export query companies(user: User, db: State) -> List<CompanyRow> {
+  crew = as_crew(user)
+  db.all_companies(crew).keys().map(id => company_row(db, crew, id)).sorted_by(row => row.name[..])
+}
+
+pub fn company_row(db: State, crew: Crew, id: Str) -> CompanyRow {
+  company = db.company(crew, id)
+  contacts = db.contact_ids(crew, id).map(user_id => account.name_of(db, user_id))
+  CompanyRow { id, name: company.name, phone: company.phone, contacts }
 }
 
 export query circuits(user: User, db: State) -> List<CircuitRow> {

@@ -16,6 +16,7 @@ test "an admin loads the sample, and its closures and circuits are listed"
     with scenarios, test_tabs {
   play(() => {
     tab = signed_in("admin").open_tab("/network")
+    tab.type("Password for the sample's people", "a-password")
     tab.click("Load the sample")
     expect tab.texts(css(".closure h2")) == [
       "Harbor Bridge", "Hospital Gate", "Mill Street", "Northgate Exchange", "Quarry Road",

@@ -3,7 +3,8 @@
 //
 // Nothing here sets a password or an address, since whoever can do that can sign in as anyone, and
 // read what's private to them. People choose their own passwords, by a link that's mailed to them.
-import server/backend { After, Staff, Tx }
+import fields
+import server/backend { After, Staff, Tx, User }
 import server/members
 import server/password_reset
 import ../share/role { Role }
@@ -11,7 +12,7 @@ import ../share/words { Name }
 import ./account
 import ./account_mail
 import ./roles
-import ./state { database, State }
+import ./state { as_crew, database, State }
 
 // If the role went to whoever joined first, a stranger could take over a new server. If no admin
 // can sign in, a new ADMIN_EMAIL adds another, who can then disable the old ones.
@@ -25,42 +26,72 @@ pub fn add_first_admin() {
   )
 }
 
+// `post` is their role in words, with their company if they have one.
 pub data Person {
   key id: Text,
   name: Text,
   email: Text,
   role: Role,
+  company_id: Text?,
+  post: Text,
   is_invited: Bool,
   is_disabled: Bool,
   may_change: Bool,
 }
 
+pub Person is fields.Fields
+
 export query list(staff: Staff) -> List<Person> {
-  database.members().list().items.map(member => Person {
-    id: member.id,
-    name: account.name_of(database.state(), member.id),
-    email: member.name,
-    role: roles.with_rank(member.role),
-    is_invited: member.invited,
-    is_disabled: member.disabled,
-    may_change: member.id != staff.id,
+  (db, crew) = (database.state(), as_crew(User.of_staff(staff)))
+  database.members().list().items.map(member => {
+    (role, company_id) = (roles.with_rank(member.role), db.company_id_of(crew, member.id))
+    Person {
+      id: member.id,
+      name: account.name_of(db, member.id),
+      email: member.name,
+      role,
+      company_id,
+      post: post_in_words(role, company_id.map(id => db.company(crew, id).name)),
+      is_invited: member.invited,
+      is_disabled: member.disabled,
+      may_change: member.id != staff.id,
+    }
   })
+}
+
+fn post_in_words(role: Role, company: Name?) -> Text {
+  if company is some(name) { return "Contact for {name}" }
+  if role is :customer { "Waiting for a role" } else { role.label }
+}
+
+// Gives someone a role. Only a customer contact has a company, so that nobody answers for an owner
+// and for the crew at once.
+pub fn appoint(staff: Staff, edit db: State, edit tx: Tx, id: Str, role: Role, company_id: Text?) {
+  if company_id is some(chosen) { _ = db.company(as_crew(User.of_staff(staff)), chosen) }
+  members.set_role(edit tx, id, roles.rank(role), members.as_staff(staff), database)
+  db.set_company_of(id, if role is :customer { company_id } else { none })
 }
 
 // Adds a member, and mails them a link. Until they've used it, inviting them again sends a new one.
 // Checking the mail settings needs a port, which a transaction can't use. So this returns `After`,
 // and Invitation's `save` is the transaction.
-export mutation invite(_: Staff, name: Name, email: Text, role: Role) -> After<Invitation, ()> {
+export mutation invite(
+  _: Staff,
+  name: Name,
+  email: Text,
+  role: Role,
+  company_id: Text? = none,
+) -> After<Invitation, ()> {
   account_mail.check_can_send()
-  After(Invitation { name, email, role })
+  After(Invitation { name, email, role, company_id })
 }
 
-data Invitation { name: Name, email: Text, role: Role }
+data Invitation { name: Name, email: Text, role: Role, company_id: Text? }
 
 Invitation is backend.Change {
   fn save(self, staff: Staff, edit db: State, edit tx: Tx) {
     member = password_reset.invite(edit tx, @email, members.as_staff(staff), database)
-    members.set_role(edit tx, member.id, roles.rank(@role), members.as_staff(staff), database)
+    appoint(staff, edit db, edit tx, member.id, @role, @company_id)
     db.names.put(member.id, @name)
   }
 }
@@ -69,10 +100,18 @@ Invitation is backend.Change {
 export mutation withdraw(staff: Staff, edit db: State, edit tx: Tx, id: Text) {
   members.withdraw_invitation(edit tx, id, members.as_staff(staff), database)
   db.names.remove(id)
+  db.set_company_of(id, none)
 }
 
-export mutation set_role(staff: Staff, edit _db: State, edit tx: Tx, id: Text, role: Role) {
-  members.set_role(edit tx, id, roles.rank(role), members.as_staff(staff), database)
+export mutation set_role(
+  staff: Staff,
+  edit db: State,
+  edit tx: Tx,
+  id: Text,
+  role: Role,
+  company_id: Text?,
+) {
+  appoint(staff, edit db, edit tx, id, role, company_id)
 }
 
 // For someone who has left. They're signed out and can't sign in, and their rows stay.

@@ -8,7 +8,7 @@ pub State is saved_state.Stored {
   staff_role = roles.rank(:admin)  // Only an admin may call an export that takes `Staff`.
 
   fn rules(before: State, after: State, edit tx: saved_state.Tx) {
-    State { names, closures, companies, circuits } = after
+    State { names, closures, companies, circuits, contacts } = after
     is_admin = tx.role >= roles.rank(:admin)
 
     only_own_name = names.all_changes(before.names, (user_id, _, _) => user_id == tx.user_id)
@@ -18,6 +18,9 @@ pub State is saved_state.Stored {
       and companies.all_changes(before.companies, (_, _, _) => false)
       and circuits.all_changes(before.circuits, (_, _, _) => false)
     tx.guard_rule("only an admin changes the network", is_same_network or is_admin)
+
+    is_same_contacts = contacts.all_changes(before.contacts, (_, _, _) => false)
+    tx.guard_rule("only an admin says who answers for a company", is_same_contacts or is_admin)
   }
 
   // These are also tested on the rows that a new release starts with.

@@ -1,15 +1,61 @@
 // Lets an admin fill an empty server with something to try.
 import calls
-import server/backend { Staff }
+import server/backend { After, Password, Staff, Tx }
+import server/members
+import ../share/role { Role }
+import ./people
 import ./sample_network
-import ./state { State }
+import ./state { database, State }
 
-export mutation load(_: Staff, edit db: State) {
-  if not db.is_blank() {
-    fail calls.invalid("The sample can only be loaded into an empty network.")
+// Each signs in as NAME@example.com, a domain that takes no mail.
+pub table Sampler | full_name: Str  | role: Role | company_id: Str? {
+  sam             | "Sam Okafor"    | :splicer   | none
+  tess            | "Tess Lindgren" | :splicer   | none
+  dana            | "Dana Whitlock" | :officer   | none
+  omar            | "Omar Haddad"   | :officer   | none
+  bea             | "Bea Castellan" | :customer  | "bank"
+  hugo            | "Hugo Marsh"    | :customer  | "hospital"
+  tran            | "Tran Nguyen"   | :customer  | "transit"
+  kit             | "Kit Abara"     | :customer  | "mobile"
+  alma            | "Alma Reyes"    | :customer  | "college"
+}
+
+// The sample's people get a password that the admin chooses, so that no server has a known one.
+// Hashing it is slow, so that comes before the transaction.
+export mutation load(_: Staff, password: Password) -> After<Sample, ()> {
+  After(Sample { password: backend.hash_password(password, database) })
+}
+
+data Sample { password: members.PasswordHash }
+
+Sample is backend.Change {
+  fn save(self, staff: Staff, edit db: State, edit tx: Tx) {
+    if not db.is_blank() {
+      fail calls.invalid("The sample can only be loaded into an empty network.")
+    }
+
+    for id, closure in sample_network.closures() { db.put_closure(id, closure) }
+    for id, company in sample_network.companies() { db.put_company(id, company) }
+    for id, circuit in sample_network.circuits() { db.put_circuit(id, circuit) }
+    for person in Sampler.all { _ = add_person(staff, edit db, edit tx, person, @password) }
+  }
+}
+
+fn add_person(
+  staff: Staff,
+  edit db: State,
+  edit tx: Tx,
+  person: Sampler,
+  password: members.PasswordHash,
+) -> Text {
+  email: Text = "{person.name}@example.com"
+  if tx.members.by_name(email) is not none {
+    fail calls.invalid("The sample needs the address {email}, which already has an account.")
   }
 
-  for id, closure in sample_network.closures() { db.put_closure(id, closure) }
-  for id, company in sample_network.companies() { db.put_company(id, company) }
-  for id, circuit in sample_network.circuits() { db.put_circuit(id, circuit) }
+  id = copy members.add_account(edit tx, email, password, database).id
+  members.confirm_address(edit tx, id, email, members.as_staff(staff), database)
+  db.names.put(id, person.full_name)
+  people.appoint(staff, edit db, edit tx, id, person.role, person.company_id.map(it => Text(it)))
+  id
 }

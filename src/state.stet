@@ -19,9 +19,17 @@ pub type State {
   closures: store.Table<Text, Closure> = store.Table(),
   companies: store.Table<Text, Company> = store.Table(),
   circuits: store.Table<Text, Circuit, store.InMemory, CircuitIndexes> = store.Table(),
+  // The id of the company that each contact answers for, by user id.
+  contacts: store.Table<Text, Text, store.InMemory, ContactIndexes> = store.Table(),
 }
 
 pub State is store.Tables
+
+pub data ContactIndexes { company: store.Index<Text> }
+
+pub ContactIndexes is store.Indexes<Text, Text> {
+  fn add_keys(edit self, _user_id: Text, company_id: Text) { @company.add(company_id) }
+}
 
 pub const database = saved_state.Database<State>.new()
 
@@ -51,3 +59,7 @@ fn State.splices_in(self, closure_id: Str) -> List<Splice> {
 pub fn State.put_closure(edit self, id: Str, take closure: Closure) { @closures.put(id, closure) }
 pub fn State.put_company(edit self, id: Str, take company: Company) { @companies.put(id, company) }
 pub fn State.put_circuit(edit self, id: Str, take circuit: Circuit) { @circuits.put(id, circuit) }
+
+pub fn State.set_company_of(edit self, user_id: Str, company_id: Text?) {
+  if company_id is some(id) { @contacts.put(user_id, id) } else { @contacts.remove(user_id) }
+}

@@ -48,3 +48,8 @@ test "a circuit's owner, trays and primary exist" {
   expect not is_allowed("al", :admin, db => db.circuits.put("new", unfair))
   expect not is_allowed("al", :admin, db => db.circuits.remove("trading"))
 }
+
+test "only an admin says who answers for a company" {
+  role = each(Role.all)
+  expect is_allowed("bo", role, db => db.contacts.put("bo", "bank")) == (role is :admin)
+}

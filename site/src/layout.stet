@@ -33,6 +33,11 @@ pub view Shell(children: view()) in Layout {
         if @me.role is not :customer {
           <NavLink to="/network" section="network"><Icon name={icons.network}/>"Network"</NavLink>
         }
+        if @me.company is not none {
+          <NavLink to="/circuits" section="circuits">
+            <Icon name={icons.route}/>"Your circuits"
+          </NavLink>
+        }
         if @me.role is :admin {
           <NavLink to="/people" section="people"><Icon name={icons.users}/>"People"</NavLink>
         }
@@ -40,7 +45,7 @@ pub view Shell(children: view()) in Layout {
       <div class="row">
         <a class="whoami" href="/account" aria-label="Your account">
           <Avatar name={@me.name}/>
-          <span class="wide-only">{@me.name} <small>{@me.role.label}</small></span>
+          <span class="wide-only">{@me.name} <small>{@me.company else @me.role.label}</small></span>
         </a>
         <button class="ghost small" on.click={Server.sign_out("/")}>"Sign out"</button>
       </div>

@@ -4,7 +4,7 @@ import ../../share/strands { jacket, strands_of }
 import ../../src/account
 import ../../src/network { CircuitRow, ClosureCard }
 import ../../src/sample
-import ./layout { Shell }
+import ./layout { Field, Shell }
 
 view NetworkScreen() at "/network" in Shell {
   live me = await Server.account.profile()
@@ -28,8 +28,18 @@ view NetworkScreen() at "/network" in Shell {
 }
 
 view SampleForm() {
-  <form class="card short" on.submit={await Server.sample.load()}>
+  <form class="card short" on.submit={await Server.sample.load(form)}>
     <h2>"Try it on a sample"</h2>
+    <p class="muted">
+      "It has six closures, five customers, and an account for each kind of person, which you'll find under People. It can't be unloaded, so keep it off a server that's for real work."
+    </p>
+    <Field
+      label="Password for the sample's people"
+      name="password"
+      type="password"
+      required
+      autocomplete="new-password"
+    />
     <button class="primary">"Load the sample"</button>
   </form>
 }

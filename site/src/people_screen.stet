@@ -1,72 +1,141 @@
 // The admins' list of accounts. For anyone else the query is refused, and they get the error page.
+import extra/data_table { DataTable }
+import widgets/dialog { Dialog }
 import ../../share/role { Role }
+import ../../src/network
 import ../../src/people { Person }
 import ./layout { Field, Shell }
 
 view PeopleScreen() at "/people" in Shell {
   live everyone = await Server.people.list()
+  live companies = await Server.network.companies()
+  var is_inviting = false
+  var changing: Person? = none
+  live columns = [
+    data_table.column("name", "Name", also_shows: ["email"]),
+    data_table.column("post", "Role", filter: true),
+    data_table.actions_column("Actions", width: 280),
+  ]
+  live table = data_table.table(@everyone, person => person.id, @columns, default_sort: "name")
 
   <title>"People"</title>
-  <h1>"People"</h1>
-  <ul class="list">
-    for person in @everyone { <PersonRow person={person}/> }
-  </ul>
-  <h2>"Invite someone"</h2>
-  <form
-    class="card"
-    on.submit={
-      await Server.people.invite(form)
-      form.reset()
+  <header>
+    <h1>"People"</h1>
+    <button class="primary" on.click={@is_inviting = true}>"Invite someone"</button>
+  </header>
+  <DataTable table={@table} label="People">
+    view cell(person, field) {
+      match field {
+        "name" => <Identity person={person}/>
+        "post" => "{person.post}"
+        else => <PersonButtons person={person} on.change_role={@changing = person}/>
+      }
     }
-  >
-    <Field label="Their name" name="name" required autocomplete="off"/>
-    <Field label="Their email" name="email" type="email" required autocomplete="off"/>
-    <label>
-      "Their role"
-      <select name="role">
-        for role in Role.all key role {
-          <option value={role}>{role.name}</option>
-        }
-      </select>
-    </label>
-    <p class="muted">"An admin can demote or disable any other admin, including you."</p>
-    <button class="primary">"Invite"</button>
-  </form>
+  </DataTable>
+  if @is_inviting {
+    <InviteDialog companies={@companies} on.close={@is_inviting = false}/>
+  }
+  if @changing is some(person) {
+    <RoleDialog person={person} companies={@companies} on.close={@changing = none}/>
+  }
 }
 
-view PersonRow(person: Person) {
-  <li tabindex="-1">
-    <div>
-      "{person.name} ({person.email})"
-      <small>
-        {person.role.name}
-        if person.is_invited { ", invited" }
-      </small>
-    </div>
-    if person.may_change {
-      for role in Role.all.filter(it => it != person.role) key role {
-        <button
-          aria-label="Make {person.email} {role.name}"
-          on.click={await Server.people.set_role(person.id, role)}
-        >
-          "Make {role.name}"
-        </button>
-      }
-      verb = if person.is_disabled { "Enable" } else { "Disable" }
+view Identity(person: Person) {
+  "{person.name} "
+  <small class="muted">"{person.email} "</small>
+  if person.is_invited { <span class="badge">"Invited"</span> }
+  if person.is_disabled { <span class="badge danger">"Disabled"</span> }
+}
+
+view PersonButtons(person: Person, on.change_role) {
+  live verb = if person.is_disabled { "Enable" } else { "Disable" }
+
+  if person.may_change {
+    <button
+      class="ghost small"
+      aria-label="Change the role of {person.email}"
+      on.click={on.change_role()}
+    >
+      "Change role"
+    </button>
+    <button
+      class="ghost small"
+      aria-label="{@verb} {person.email}"
+      on.click={await Server.people.set_disabled(person.id, not person.is_disabled)}
+    >
+      {@verb}
+    </button>
+    if person.is_invited {
       <button
-        aria-label="{verb} {person.email}"
-        on.click={await Server.people.set_disabled(person.id, not person.is_disabled)}
+        class="ghost small"
+        aria-label="Delete {person.email}"
+        on.click={await Server.people.withdraw(person.id)}
       >
-        {verb}
+        "Delete"
       </button>
-      if person.is_invited {
-        <button
-          aria-label="Delete {person.email}"
-          on.click={await Server.people.withdraw(person.id)}
-        >
-          "Delete"
-        </button>
-      }
     }
-  </li>
+  }
+}
+
+view InviteDialog(companies: List<network.CompanyRow>, on.close) {
+  <Dialog aria-label="Invite someone" on.close={on.close()}>
+    <h2>"Invite someone"</h2>
+    <form
+      on.submit={
+        await Server.people.invite(form)
+        on.close()
+      }
+    >
+      <Field label="Their name" name="name" required autocomplete="off"/>
+      <Field label="Their email" name="email" type="email" required autocomplete="off"/>
+      <RoleFields first_role={:splicer} first_company="" companies={companies}/>
+      <footer>
+        <button type="button" on.click={on.close()}>"Cancel"</button>
+        <button class="primary">"Invite"</button>
+      </footer>
+    </form>
+  </Dialog>
+}
+
+view RoleDialog(person: Person, companies: List<network.CompanyRow>, on.close) {
+  <Dialog aria-label="Change role" on.close={on.close()}>
+    <h2>{person.name}</h2>
+    <form
+      on.submit={
+        await Server.people.set_role(person.id, form)
+        on.close()
+      }
+    >
+      <RoleFields
+        first_role={person.role}
+        first_company={person.company_id else ""}
+        companies={companies}
+      />
+      <footer>
+        <button type="button" on.click={on.close()}>"Cancel"</button>
+        <button class="primary">"Save"</button>
+      </footer>
+    </form>
+  </Dialog>
+}
+
+view RoleFields(first_role: Role, first_company: Str, companies: List<network.CompanyRow>) {
+  var chosen = first_role
+
+  <label>
+    "Their role"
+    <select name="role" value={edit @chosen}>
+      for role in Role.all key role { <option value={role}>{role.label}</option> }
+    </select>
+  </label>
+  <label hidden={@chosen is not :customer}>
+    "Their company"
+    <select name="company_id" value={first_company}>
+      <option value="">"None yet"</option>
+      for company in companies { <option value={company.id}>{company.name}</option> }
+    </select>
+  </label>
+  if @chosen is :admin {
+    <p class="muted">"An admin can demote or disable any other admin, including you."</p>
+  }
 }
