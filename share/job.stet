@@ -1,0 +1,22 @@
+// What a splicer says about a job.
+
+// Customers are told this in place of the splicer's notes, which could name another of them.
+pub table Work | label: Str {
+  repair       | "Fault repair"
+  connection   | "New connection"
+  resplice     | "Re-splicing"
+  move         | "Cable move"
+  inspection   | "Inspection"
+}
+
+// It runs from `start` up to, but not including, `end`.
+pub data Span { start: Moment, end: Moment } where start < end, "A window must end after it starts."
+
+pub fn Span.overlaps(self, other: Span) -> Bool {
+  claim result == (any at: Moment { @has(at) and other.has(at) })
+
+  prove @has(max(@start, other.start)) or @end <= other.start
+  @start < other.end and other.start < @end
+}
+
+pub fn Span.has(self, at: Moment) -> Bool { @start <= at < @end }

@@ -1,0 +1,103 @@
+// A permit, and what each step does to it. Nothing here knows who is asking or what else is saved.
+import ../share/job { Span, Work }
+import ../share/words { Reason, Remark }
+import ./scope { Scope }
+
+// Who did something, and when.
+pub data Stamp { user_id: Text, at: Moment }
+
+// An owner who is only warned can acknowledge that, which is a courtesy and holds nothing up.
+pub type Verdict = consented | declined(Reason) | acknowledged
+
+pub data Answer { verdict: Verdict, stamp: Stamp }
+
+// What the duty officer has made of the permit as it is now.
+pub type Review = pending | signed(Stamp) | sent_back(Stamp, Reason)
+
+pub type Progress = planned | under_way | finished | withdrawn
+
+pub data Permit {
+  closure_id: Text,
+  splicer_id: Text,
+  work: Work,
+  notes: Remark,
+  window: Span,
+  scope: Scope,
+  answers: Map<Text, Answer> = Map(),  // by company id
+  review: Review = :pending,
+  progress: Progress = :planned,
+}
+
+pub fn Permit.is_signed(self) -> Bool { @review is :signed(_) }
+pub fn Permit.is_open(self) -> Bool { @progress is :planned | :under_way }
+
+// Whether it gives anyone the right to cut.
+pub fn Permit.is_in_force(self) -> Bool { @is_signed() and @is_open() }
+
+pub fn Permit.has_consent_of(self, company_id: Str) -> Bool {
+  @answers.get(company_id) is some(answer) and answer.verdict is :consented
+}
+
+pub fn Permit.has_every_consent(self) -> Bool {
+  @scope.cuts.all(cut => @has_consent_of(cut.owner_id))
+}
+
+// Whether the two would have a circuit and its backup cut at the same time, if both went ahead. A
+// job that's under way keeps its strands cut until it's finished, whatever its window says.
+pub fn Permit.collides_with(self, other: Permit) -> Bool {
+  is_same_time =
+    @window.overlaps(other.window) or (@progress is :under_way and other.progress is :under_way)
+  is_same_time and @scope.cuts_twin_of(other.scope)
+}
+
+pub fn Permit.revised(self, scope: Scope, window: Span, notes: Remark) -> Permit {
+  claim result.scope == scope and result.window == window and result.notes == notes
+
+  // Moving the window clears every consent, and the signature.
+  claim if window != @window { result.answers.size == 0 and not result.is_signed() }
+
+  // Adding strands cancels the signature, and asks their owners afresh.
+  claim every strand in scope.strands {
+    if not @scope.strands.has(strand) { not result.is_signed() }
+  }
+
+  claim every cut in scope.cuts {
+    if not @scope.cuts.has(cut) { not result.answers.has(cut.owner_id) }
+  }
+
+  // Any other owner who is still asked keeps their answer.
+  claim every cut in scope.cuts {
+    if window == @window and not scope.cuts_more_of(cut.owner_id, @scope) {
+      result.answers.get(cut.owner_id) == @answers.get(cut.owner_id)
+    }
+  }
+
+  // Nobody is counted as agreeing to a strand or a time that they didn't agree to.
+  claim every cut in scope.cuts {
+    if result.has_consent_of(cut.owner_id) {
+      @has_consent_of(cut.owner_id) and @scope.cuts.has(cut) and window == @window
+    }
+  }
+
+  var answers = copy @answers
+  answers.retain((company_id, _) => {
+    window == @window
+      and not scope.cuts_more_of(company_id, @scope)
+      and scope.standing(company_id) == @scope.standing(company_id)
+  })
+
+  keeps_signature = @is_signed() and window == @window and scope.is_within(@scope)
+  review = if keeps_signature { copy @review } else { Review.pending }
+  Permit { ..self, scope, window, notes, answers, review }
+}
+
+// An owner who takes their consent back takes the signature with it.
+pub fn Permit.answered(self, company_id: Str, answer: Answer) -> Permit {
+  claim result.answers.get(company_id) == answer
+  claim if result.is_signed() { result.has_every_consent() }
+
+  var changed = copy self
+  changed.answers[company_id] = answer
+  if changed.is_signed() and not changed.has_every_consent() { changed.review = :pending }
+  changed
+}
