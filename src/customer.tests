@@ -1,7 +1,8 @@
+import calls { Edit }
 import test_tabs { css }
 import server/scenarios
 import ./account { joined, signed_in }
-import ./people { id_of }
+import ./people { id_of, Post }
 import ./sample { on_sample }
 
 with scenarios
@@ -31,7 +32,9 @@ test "a newcomer sees nothing until they have a company, and loses it with their
     office.click("Save")
     expect ann.send(Server.customer.circuits()).map(it => it.name) == ["Campus uplink"]
 
-    admin.send(Server.people.set_role(id_of(admin, "ann"), :splicer, "college"))
+    contact = Post { role: :customer, company_id: "college" }
+    promotion = Edit.of(contact, Post { ..contact, role: :splicer })
+    _ = admin.send(Server.people.set_post(id_of(admin, "ann"), promotion))
     expect ann.send(Server.customer.circuits()) fails e and e.kind is :forbidden
     expect ann.send(Server.network.companies())[0].contacts == ["Alma Reyes"]
   })

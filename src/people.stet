@@ -3,6 +3,7 @@
 //
 // Nothing here sets a password or an address, since whoever can do that can sign in as anyone, and
 // read what's private to them. People choose their own passwords, by a link that's mailed to them.
+import calls { Edit }
 import fields
 import server/backend { After, Staff, Tx, User }
 import server/members
@@ -12,7 +13,7 @@ import ../share/words { Name }
 import ./account
 import ./account_mail
 import ./roles
-import ./state { as_crew, database, State }
+import ./state { as_crew, Crew, database, State }
 
 // If the role went to whoever joined first, a stranger could take over a new server. If no admin
 // can sign in, a new ADMIN_EMAIL adds another, who can then disable the old ones.
@@ -26,14 +27,15 @@ pub fn add_first_admin() {
   )
 }
 
-// `post` is their role in words, with their company if they have one.
+pub data Post { role: Role, company_id: Text? = none }
+
+// `title` is their post in words.
 pub data Person {
   key id: Text,
   name: Text,
   email: Text,
-  role: Role,
-  company_id: Text?,
-  post: Text,
+  post: Post,
+  title: Text,
   is_invited: Bool,
   is_disabled: Bool,
   may_change: Bool,
@@ -44,14 +46,13 @@ pub Person is fields.Fields
 export query list(staff: Staff) -> List<Person> {
   (db, crew) = (database.state(), as_crew(User.of_staff(staff)))
   database.members().list().items.map(member => {
-    (role, company_id) = (roles.with_rank(member.role), db.company_id_of(crew, member.id))
+    post = post_of(db, crew, member)
     Person {
       id: member.id,
       name: account.name_of(db, member.id),
       email: member.name,
-      role,
-      company_id,
-      post: post_in_words(role, company_id.map(id => db.company(crew, id).name)),
+      title: title_of(db, crew, post),
+      post,
       is_invited: member.invited,
       is_disabled: member.disabled,
       may_change: member.id != staff.id,
@@ -59,39 +60,39 @@ export query list(staff: Staff) -> List<Person> {
   })
 }
 
-fn post_in_words(role: Role, company: Name?) -> Text {
-  if company is some(name) { return "Contact for {name}" }
-  if role is :customer { "Waiting for a role" } else { role.label }
+fn post_of(db: State, crew: Crew, member: members.Member) -> Post {
+  Post { role: roles.with_rank(member.role), company_id: db.company_id_of(crew, member.id) }
 }
 
-// Gives someone a role. Only a customer contact has a company, so that nobody answers for an owner
-// and for the crew at once.
-pub fn appoint(staff: Staff, edit db: State, edit tx: Tx, id: Str, role: Role, company_id: Text?) {
+fn title_of(db: State, crew: Crew, post: Post) -> Text {
+  if post.company_id is some(id) { return "Contact for {db.company(crew, id).name}" }
+  if post.role is :customer { "Waiting for a role" } else { post.role.label }
+}
+
+// Returns the post as it's saved. Only a customer contact has a company, so that nobody answers for
+// an owner and for the crew at once.
+pub fn appoint(staff: Staff, edit db: State, edit tx: Tx, id: Str, post: Post) -> Post {
+  company_id: Text? = if post.role is :customer { post.company_id } else { none }
   if company_id is some(chosen) { _ = db.company(as_crew(User.of_staff(staff)), chosen) }
-  members.set_role(edit tx, id, roles.rank(role), members.as_staff(staff), database)
-  db.set_company_of(id, if role is :customer { company_id } else { none })
+  members.set_role(edit tx, id, roles.rank(post.role), members.as_staff(staff), database)
+  db.set_company_of(id, company_id)
+  Post { role: post.role, company_id }
 }
 
 // Adds a member, and mails them a link. Until they've used it, inviting them again sends a new one.
 // Checking the mail settings needs a port, which a transaction can't use. So this returns `After`,
 // and Invitation's `save` is the transaction.
-export mutation invite(
-  _: Staff,
-  name: Name,
-  email: Text,
-  role: Role,
-  company_id: Text? = none,
-) -> After<Invitation, ()> {
+export mutation invite(_: Staff, name: Name, email: Text, post: Post) -> After<Invitation, ()> {
   account_mail.check_can_send()
-  After(Invitation { name, email, role, company_id })
+  After(Invitation { name, email, post })
 }
 
-data Invitation { name: Name, email: Text, role: Role, company_id: Text? }
+data Invitation { name: Name, email: Text, post: Post }
 
 Invitation is backend.Change {
   fn save(self, staff: Staff, edit db: State, edit tx: Tx) {
     member = password_reset.invite(edit tx, @email, members.as_staff(staff), database)
-    appoint(staff, edit db, edit tx, member.id, @role, @company_id)
+    _ = appoint(staff, edit db, edit tx, member.id, @post)
     db.names.put(member.id, @name)
   }
 }
@@ -103,15 +104,16 @@ export mutation withdraw(staff: Staff, edit db: State, edit tx: Tx, id: Text) {
   db.set_company_of(id, none)
 }
 
-export mutation set_role(
+export mutation set_post(
   staff: Staff,
   edit db: State,
   edit tx: Tx,
   id: Text,
-  role: Role,
-  company_id: Text?,
-) {
-  appoint(staff, edit db, edit tx, id, role, company_id)
+  change: Edit<Post>,
+) -> Post {
+  crew = as_crew(User.of_staff(staff))
+  member = tx.members.get(id) else fail calls.not_found("That account is gone.")
+  appoint(staff, edit db, edit tx, id, change.over(post_of(db, crew, member)))
 }
 
 // For someone who has left. They're signed out and can't sign in, and their rows stay.

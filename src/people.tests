@@ -8,7 +8,7 @@ import ./reset
 // Returns someone whom the admin has invited, and their account's id.
 pub fn invited(name: Str, role: Role = :customer) -> (TestClient, Text) {
   (admin, since) = (signed_in("admin"), checkpoint())
-  admin.send(Server.people.invite(name, "{name}@example.com", role))
+  admin.send(Server.people.invite(name, "{name}@example.com", Post { role }))
   anonymous().send(Server.reset.set_password(mailed_code(name, since), "a-password"))
   (signed_in(name), id_of(admin, name))
 }
@@ -43,7 +43,7 @@ test "an admin invites someone as an admin, demotes them, and disables them"
 test "a duty officer can't give a role, or change anyone's account" with scenarios {
   play(() => {
     ((ann, _), _) = (invited("ann", :officer), invited("bo", :splicer))
-    inviting = Server.people.invite("cy", "cy@example.com", :splicer)
+    inviting = Server.people.invite("cy", "cy@example.com", Post { role: :splicer })
     expect ann.send(inviting) fails e and e.kind is :forbidden
     for person in signed_in("admin").send(Server.people.list()) {
       expect ann.send(Server.people.set_disabled(person.id, true)) fails e and e.kind is :forbidden

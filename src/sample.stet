@@ -56,6 +56,7 @@ fn add_person(
   id = copy members.add_account(edit tx, email, password, database).id
   members.confirm_address(edit tx, id, email, members.as_staff(staff), database)
   db.names.put(id, person.full_name)
-  people.appoint(staff, edit db, edit tx, id, person.role, person.company_id.map(it => Text(it)))
+  post = people.Post { role: person.role, company_id: person.company_id }
+  _ = people.appoint(staff, edit db, edit tx, id, post)
   id
 }

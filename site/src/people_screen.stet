@@ -1,19 +1,20 @@
 // The admins' list of accounts. For anyone else the query is refused, and they get the error page.
+import editing { Draft }
 import extra/data_table { DataTable }
 import widgets/dialog { Dialog }
 import ../../share/role { Role }
 import ../../src/network
-import ../../src/people { Person }
-import ./layout { Field, Shell }
+import ../../src/people { Person, Post }
+import ./layout { DialogButtons, Field, Shell }
 
 view PeopleScreen() at "/people" in Shell {
   live everyone = await Server.people.list()
   live companies = await Server.network.companies()
   var is_inviting = false
-  var changing: Person? = none
+  var changing_id: Text? = none
   live columns = [
     data_table.column("name", "Name", also_shows: ["email"]),
-    data_table.column("post", "Role", filter: true),
+    data_table.column("title", "Role", filter: true),
     data_table.actions_column("Actions", width: 280),
   ]
   live table = data_table.table(@everyone, person => person.id, @columns, default_sort: "name")
@@ -27,16 +28,16 @@ view PeopleScreen() at "/people" in Shell {
     view cell(person, field) {
       match field {
         "name" => <Identity person={person}/>
-        "post" => "{person.post}"
-        else => <PersonButtons person={person} on.change_role={@changing = person}/>
+        "title" => "{person.title}"
+        else => <PersonButtons person={person} on.change_role={@changing_id = person.id}/>
       }
     }
   </DataTable>
   if @is_inviting {
     <InviteDialog companies={@companies} on.close={@is_inviting = false}/>
   }
-  if @changing is some(person) {
-    <RoleDialog person={person} companies={@companies} on.close={@changing = none}/>
+  if @everyone.first_where(it => it.id == @changing_id) is some(person) {
+    <PostDialog person={person} companies={@companies} on.close={@changing_id = none}/>
   }
 }
 
@@ -78,9 +79,13 @@ view PersonButtons(person: Person, on.change_role) {
 }
 
 view InviteDialog(companies: List<network.CompanyRow>, on.close) {
+  var draft = Draft.of(Post { role: :splicer })
+
   <Dialog aria-label="Invite someone" on.close={on.close()}>
     <h2>"Invite someone"</h2>
     <form
+      edits={edit @draft}
+      key={1}
       on.submit={
         await Server.people.invite(form)
         on.close()
@@ -88,54 +93,48 @@ view InviteDialog(companies: List<network.CompanyRow>, on.close) {
     >
       <Field label="Their name" name="name" required autocomplete="off"/>
       <Field label="Their email" name="email" type="email" required autocomplete="off"/>
-      <RoleFields first_role={:splicer} first_company="" companies={companies}/>
-      <footer>
-        <button type="button" on.click={on.close()}>"Cancel"</button>
-        <button class="primary">"Invite"</button>
-      </footer>
+      <PostFields post={edit @draft} companies={companies}/>
+      <DialogButtons verb="Invite" on.cancel={on.close()}/>
     </form>
   </Dialog>
 }
 
-view RoleDialog(person: Person, companies: List<network.CompanyRow>, on.close) {
+view PostDialog(person: Person, companies: List<network.CompanyRow>, on.close) {
+  var draft = Draft.of(person.post)
+
   <Dialog aria-label="Change role" on.close={on.close()}>
     <h2>{person.name}</h2>
     <form
+      edits={edit @draft}
+      key={person.id}
       on.submit={
-        await Server.people.set_role(person.id, form)
+        await Server.people.set_post(person.id, form)
         on.close()
       }
     >
-      <RoleFields
-        first_role={person.role}
-        first_company={person.company_id else ""}
-        companies={companies}
-      />
-      <footer>
-        <button type="button" on.click={on.close()}>"Cancel"</button>
-        <button class="primary">"Save"</button>
-      </footer>
+      <PostFields post={edit @draft} companies={companies}/>
+      <DialogButtons verb="Save" on.cancel={on.close()}/>
     </form>
   </Dialog>
 }
 
-view RoleFields(first_role: Role, first_company: Str, companies: List<network.CompanyRow>) {
-  var chosen = first_role
-
+view PostFields(edit post: Draft<Post>, companies: List<network.CompanyRow>) {
   <label>
     "Their role"
-    <select name="role" value={edit @chosen}>
+    <select value={edit @post.role}>
       for role in Role.all key role { <option value={role}>{role.label}</option> }
     </select>
   </label>
-  <label hidden={@chosen is not :customer}>
-    "Their company"
-    <select name="company_id" value={first_company}>
-      <option value="">"None yet"</option>
-      for company in companies { <option value={company.id}>{company.name}</option> }
-    </select>
-  </label>
-  if @chosen is :admin {
+  if @post.role.value() is some(:customer) {
+    <label>
+      "Their company"
+      <select value={edit @post.company_id}>
+        <option value="">"None yet"</option>
+        for company in companies { <option value={company.id}>{company.name}</option> }
+      </select>
+    </label>
+  }
+  if @post.role.value() is some(:admin) {
     <p class="muted">"An admin can demote or disable any other admin, including you."</p>
   }
 }
