@@ -21,7 +21,7 @@ pub fn sample_scope(closure_id: Str, positions: [(Int, Int)]) -> Scope {
     splices.append(circuit.splices_in(id, closure_id))
   }
 
-  scope_of(splices, marked(positions))
+  scope_of(splices.sorted_by(splice => splice.strand), marked(positions))
 }
 
 pub fn stamp_of(user_id: Str) -> Stamp { Stamp { user_id, at: hours(9, 10).start } }

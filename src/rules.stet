@@ -8,7 +8,7 @@ pub State is saved_state.Stored {
   staff_role = roles.rank(:admin)  // Only an admin may call an export that takes `Staff`.
 
   fn rules(before: State, after: State, edit tx: saved_state.Tx) {
-    State { names, closures, companies, circuits, contacts } = after
+    State { names, closures, companies, circuits, contacts, permits: _ } = after
     is_admin = tx.role >= roles.rank(:admin)
 
     only_own_name = names.all_changes(before.names, (user_id, _, _) => user_id == tx.user_id)
@@ -25,7 +25,7 @@ pub State is saved_state.Stored {
 
   // These are also tested on the rows that a new release starts with.
   fn invariants(before: State, after: State, edit checks: saved_state.Checks) {
-    State { circuits, .. } = after
+    State { circuits, permits, .. } = after
 
     circuits_fit = circuits.all_changes(before.circuits, (id, _, circuit) => match circuit {
       some(saved) => after.fits(saved)
@@ -33,18 +33,33 @@ pub State is saved_state.Stored {
     })
 
     checks.guard_rule("a circuit's owner, trays and primary exist", circuits_fit)
-  }
-}
 
-// A backup has its primary's owner, or its page would name another company's circuit.
-fn State.fits(self, circuit: Circuit) -> Bool {
-  if circuit.backs_up is some(primary_id) {
-    primary = @circuits.get(primary_id) else return false
-    if primary.owner_id != circuit.owner_id or primary.backs_up is not none { return false }
-  }
+    scopes_fit = permits.all_changes(before.permits, (_, _, permit) => {
+      permit is not some(saved) or after.has_true_scope(saved)
+    })
+      and circuits.all_changes(before.circuits, (_, was, now) => {
+        after.has_true_scopes_along(was) and after.has_true_scopes_along(now)
+      })
 
-  @companies.has(circuit.owner_id)
-    and circuit.route.all(
-      hop => hop.strand.tray <= (@closures.get(hop.closure_id)?.tray_count else 0)
-    )
+    checks.guard_rule("the strands decide who is asked and who is warned", scopes_fit)
+
+    signed_last = permits.all_changes(before.permits, (_, _, permit) => {
+      permit is not some(saved) or has_consent_if_signed(saved)
+    })
+
+    checks.guard_rule("the duty officer signs last", signed_last)
+
+    no_collisions = permits.all_changes(before.permits, (_, _, permit) => {
+      permit is not some(saved) or after.is_clear_for(saved)
+    })
+
+    checks.guard_rule("a circuit and its backup are never cut at once", no_collisions)
+
+    // A start has nothing to compare with, so its proof goes by a walk of every permit.
+    is_safe_start = before.permits.size() > 0 or after.has_only_safe_permits()
+    checks.guard_rule("the saved permits are safe", is_safe_start)
+
+    // Any other change is only tested on the rows that it edits, and this shows that it's enough.
+    proved require if before.is_safe() and checks.have_passed() { after.is_safe() }
+  }
 }

@@ -1,6 +1,7 @@
 // What the server saves. Rows are held in memory, and each change is synced to a log on disk before
 // the reply is sent. rules.stet has what every change must obey.
 part access
+part invariants
 part rules
 
 import calls
@@ -10,8 +11,11 @@ import server/saved_state
 import server/store
 import ../share/role { Role }
 import ../share/words { Name }
+import ./permit { Permit }
+import ./permit_index { PermitIndexes }
 import ./plant { Circuit, CircuitIndexes, Closure, Company, Splice }
 import ./roles
+import ./scope { scope_of }
 
 // A table without `pub` can only be reached through access.stet.
 pub type State {
@@ -21,6 +25,7 @@ pub type State {
   circuits: store.Table<Text, Circuit, store.InMemory, CircuitIndexes> = store.Table(),
   // The id of the company that each contact answers for, by user id.
   contacts: store.Table<Text, Text, store.InMemory, ContactIndexes> = store.Table(),
+  permits: store.Table<Text, Permit, store.InMemory, PermitIndexes> = store.Table(),
 }
 
 pub State is store.Tables
@@ -52,6 +57,18 @@ fn State.splices_in(self, closure_id: Str) -> List<Splice> {
   }
 
   splices.sorted_by(splice => splice.strand)
+}
+
+// The ids of the permits in force that this one would collide with.
+fn State.collisions(self, permit: Permit) -> List<Text> {
+  claim every id: Text {
+    if @permits.row(id) is some(other) and other.is_in_force() and permit.collides_with(other) {
+      result.has(id)
+    }
+  }
+
+  in_force = @permits.all_with_key(it => it.in_force, 0).keys()
+  in_force.filter(id => @permits.get(id) is some(other) and permit.collides_with(other))
 }
 
 // ## Changing rows

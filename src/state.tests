@@ -1,23 +1,43 @@
 // These tests break each rule in rules.stet on purpose. The mutations never do, so nothing else
 // would notice if a rule were weakened or removed.
+import ./permit { agreed, hours, requested, sample_scope, signed, stamp_of }
 import ./sample_network
+import ./scope { Scope }
 import ../share/strands
 
+// These cut the bank's main circuit and its backup, in windows that overlap.
+fn north() -> Permit { requested("mill", [(1, 1), (1, 3)], hours(23, 27)) }
+fn south() -> Permit { requested("yard", [(1, 1)], hours(26, 30)) }
+
+// The sample network, on which Sam's north job is signed, and his south job has every consent.
 fn sample_state() -> State {
   var db = State {}
   for id, closure in sample_network.closures() { db.closures.put(id, closure) }
   for id, company in sample_network.companies() { db.companies.put(id, company) }
   for id, circuit in sample_network.circuits() { db.circuits.put(id, circuit) }
+  db.contacts.put("bea", "bank")
+  db.permits.put("north", signed(north()))
+  db.permits.put("south", agreed(south()))
   db
 }
 
-// Returns whether the rules let this person make this edit.
-fn is_allowed(user_id: Str, role: Role, make_edit: fn(edit State)) -> Bool {
-  before = sample_state()
-  var after = copy before, tx = saved_state.fake_tx(user_id, Moment.epoch(), roles.rank(role))
+// Returns the name of the rule that this person would break by this edit, at 23:00, or "" for none.
+fn broken_rule(before: State, user_id: Str, role: Role, make_edit: fn(edit State)) -> Text {
+  var after = copy before, tx = saved_state.fake_tx(user_id, hours(23, 24).start, roles.rank(role))
   make_edit(edit after)
   saved_state.run_rules(before, after, edit tx)
-  tx.broken_rule is none
+  if tx.broken_rule is some(rule) { "{rule.text()}" } else { "" }
+}
+
+fn is_allowed(user_id: Str, role: Role, make_edit: fn(edit State)) -> Bool {
+  broken_rule(sample_state(), user_id, role, make_edit) == ""
+}
+
+// The same for one permit, as it is before and after the change.
+fn broken_by(user_id: Str, role: Role, was: Permit?, now: Permit) -> Text {
+  var before = sample_state()
+  if was is some(saved) { before.permits.put("job", saved) }
+  broken_rule(before, user_id, role, db => db.permits.put("job", now))
 }
 
 test "only an admin sets someone else's name" {
@@ -52,4 +72,40 @@ test "a circuit's owner, trays and primary exist" {
 test "only an admin says who answers for a company" {
   role = each(Role.all)
   expect is_allowed("bo", role, db => db.contacts.put("bo", "bank")) == (role is :admin)
+}
+
+test "the strands decide who is asked and who is warned" {
+  rule = "the strands decide who is asked and who is warned"
+  expect broken_by("sam", :splicer, none, north()) == ""
+
+  honest = north().scope
+  scope = each(Scope { ..honest, cuts: [] }, Scope { ..honest, neighbors: [] })
+  expect broken_by("sam", :splicer, none, Permit { ..north(), scope }) == rule
+  expect broken_rule(sample_state(), "al", :admin, db => db.circuits.remove("dock_mast")) == rule
+}
+
+test "the duty officer signs last" {
+  unanswered = requested("mill", [(2, 11)], hours(23, 27))
+  early = Permit { ..unanswered, review: :signed(stamp_of("dana")) }
+  expect broken_by("dana", :officer, unanswered, early) == "the duty officer signs last"
+  expect broken_by("dana", :officer, agreed(unanswered), signed(unanswered)) == ""
+}
+
+test "a circuit and its backup are never cut at once" {
+  rule = "a circuit and its backup are never cut at once"
+  both_paths = requested("gate", [(1, 1), (2, 1)], hours(50, 52))
+  job = each(south(), both_paths)
+  expect broken_by("dana", :officer, agreed(job), signed(job)) == rule
+
+  later = Permit { ..south(), window: hours(27, 30) }
+  expect broken_by("dana", :officer, agreed(later), signed(later)) == ""
+}
+
+test "a job doesn't start while an earlier one still has its backup cut" {
+  var before = sample_state()
+  overrun = Permit { ..signed(south()), window: hours(20, 22), progress: :under_way }
+  before.permits.put("south", overrun)
+  started = Permit { ..signed(north()), progress: :under_way }
+  expect broken_rule(before, "sam", :splicer, db => db.permits.put("north", started))
+    == "a circuit and its backup are never cut at once"
 }
