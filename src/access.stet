@@ -2,6 +2,13 @@
 // these functions, and don't test the caller themselves.
 part of state
 
+// Who is making this change. It comes from the transaction, as the rules' own view of them does.
+pub fn State.actor(self, tx: saved_state.Tx) -> Actor {
+  role = roles.with_rank(tx.role)
+  company_id: Text? = if role is :customer { @contacts.get(tx.user_id) } else { none }
+  Actor { id: tx.user_id, role, company_id }
+}
+
 // ## The crew
 
 // A splicer, a duty officer or an admin, who may see the whole network. Only this module can make

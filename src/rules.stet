@@ -8,7 +8,7 @@ pub State is saved_state.Stored {
   staff_role = roles.rank(:admin)  // Only an admin may call an export that takes `Staff`.
 
   fn rules(before: State, after: State, edit tx: saved_state.Tx) {
-    State { names, closures, companies, circuits, contacts, permits: _ } = after
+    State { names, closures, companies, circuits, contacts, permits } = after
     is_admin = tx.role >= roles.rank(:admin)
 
     only_own_name = names.all_changes(before.names, (user_id, _, _) => user_id == tx.user_id)
@@ -21,6 +21,52 @@ pub State is saved_state.Stored {
 
     is_same_contacts = contacts.all_changes(before.contacts, (_, _, _) => false)
     tx.guard_rule("only an admin says who answers for a company", is_same_contacts or is_admin)
+
+    (actor, at) = (before.actor(tx), tx.now)
+
+    by_owners = permits.all_changes(before.permits, (_, was, now) => {
+      now is not some(saved) or permit_rules.is_answered_by_owner(was, saved, actor)
+    })
+
+    kept_by_owners = tx.keeps_rule("only its own contacts answer for a company", by_owners)
+    proved require kept_by_owners
+
+    by_officer = permits.all_changes(before.permits, (_, was, now) => {
+      now is not some(saved) or permit_rules.is_reviewed_by_officer(was, saved, actor)
+    })
+
+    kept_by_officer = tx.keeps_rule("only a duty officer signs, and never their own", by_officer)
+    proved require kept_by_officer
+
+    by_splicer = permits.all_changes(before.permits, (_, was, now) => {
+      now is not some(saved) or permit_rules.is_planned_by_splicer(was, saved, actor)
+    })
+
+    kept_by_splicer = tx.keeps_rule("only its splicer plans a job, before it starts", by_splicer)
+    proved require kept_by_splicer
+
+    move_clears = permits.all_changes(before.permits, (_, was, now) => {
+      (was, now) is not (some(a), some(b)) or permit_rules.move_clears_consents(a, b)
+    })
+
+    kept_move_clears = tx.keeps_rule("moving the window clears every consent", move_clears)
+    proved require kept_move_clears
+
+    asks_afresh = permits.all_changes(before.permits, (_, was, now) => {
+      (was, now) is not (some(a), some(b))
+        or (permit_rules.new_strands_are_asked(a, b) and permit_rules.other_answers_stand(a, b))
+    })
+
+    kept_asks_afresh = tx.keeps_rule("new strands ask just their owners afresh", asks_afresh)
+    proved require kept_asks_afresh
+
+    in_order = permits.all_changes(before.permits, (_, was, now) => match (was, now) {
+      (some(a), some(b)) => permit_rules.progress_is_in_order(a, b, actor, at)
+      else => now is not none
+    })
+
+    kept_in_order = tx.keeps_rule("a job starts signed and on time, and stays closed", in_order)
+    proved require kept_in_order
   }
 
   // These are also tested on the rows that a new release starts with.

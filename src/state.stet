@@ -13,6 +13,7 @@ import ../share/role { Role }
 import ../share/words { Name }
 import ./permit { Permit }
 import ./permit_index { PermitIndexes }
+import ./permit_rules { Actor }
 import ./plant { Circuit, CircuitIndexes, Closure, Company, Splice }
 import ./roles
 import ./scope { scope_of }

@@ -1,6 +1,6 @@
 // These tests break each rule in rules.stet on purpose. The mutations never do, so nothing else
 // would notice if a rule were weakened or removed.
-import ./permit { agreed, hours, requested, sample_scope, signed, stamp_of }
+import ./permit { agreed, Answer, hours, requested, sample_scope, signed, stamp_of }
 import ./sample_network
 import ./scope { Scope }
 import ../share/strands
@@ -108,4 +108,73 @@ test "a job doesn't start while an earlier one still has its backup cut" {
   started = Permit { ..signed(north()), progress: :under_way }
   expect broken_rule(before, "sam", :splicer, db => db.permits.put("north", started))
     == "a circuit and its backup are never cut at once"
+}
+
+// It cuts the college and City Transit, and collides with nothing.
+fn quiet() -> Permit { requested("mill", [(2, 9), (2, 11)], hours(23, 27)) }
+
+test "only its own contacts answer for a company" {
+  job = requested("bridge", [(1, 1), (1, 3)], hours(23, 27))
+  consent = Answer { verdict: :consented, stamp: stamp_of("bea") }
+  rule = "only its own contacts answer for a company"
+  expect broken_by("bea", :customer, job, job.answered("bank", consent)) == ""
+  expect broken_by("bea", :customer, job, job.answered("hospital", consent)) == rule
+  expect broken_by("bea", each(:splicer, :officer, :admin), job, job.answered("bank", consent))
+    == rule
+  expect broken_by("sam", :splicer, none, agreed(job)) == rule
+}
+
+test "only a duty officer signs, and never their own" {
+  (user_id, role) = each(("tess", Role.splicer), ("al", Role.admin), ("sam", Role.officer))
+  expect broken_by(user_id, role, agreed(quiet()), signed(quiet()))
+    == "only a duty officer signs, and never their own"
+}
+
+test "only its splicer plans a job, before it starts" {
+  rule = "only its splicer plans a job, before it starts"
+  moved = Permit { ..quiet(), window: hours(24, 28) }
+  expect broken_by("sam", :splicer, quiet(), moved) == ""
+  expect broken_by("tess", :splicer, each(none, some(quiet())), moved) == rule
+  expect broken_by("sam", :customer, none, quiet()) == rule
+  expect broken_by("tess", :splicer, quiet(), Permit { ..quiet(), splicer_id: "tess" }) == rule
+
+  started = Permit { ..signed(quiet()), progress: :under_way }
+  expect broken_by("sam", :splicer, started, Permit { ..started, notes: "More" }) == rule
+}
+
+test "moving the window clears every consent" {
+  moved = Permit { ..agreed(quiet()), window: hours(24, 27) }
+  expect broken_by("sam", :splicer, agreed(quiet()), moved)
+    == "moving the window clears every consent"
+}
+
+test "new strands ask just their owners afresh" {
+  was = signed(quiet())
+  more = sample_scope("mill", [(2, 9), (2, 11), (2, 12)])
+  expect broken_by("sam", :splicer, was, was.revised(more, was.window, "")) == ""
+
+  unfair = each(
+    Permit { ..was, scope: more, review: :pending },
+    Permit { ..was, scope: more, review: :pending, answers: Map() },
+    Permit { ..was, scope: sample_scope("mill", [(2, 9), (2, 11), (4, 1)]) },
+  )
+  expect broken_by("sam", :splicer, was, unfair) == "new strands ask just their owners afresh"
+}
+
+test "a job starts signed and on time, and stays closed" {
+  rule = "a job starts signed and on time, and stays closed"
+  ready = signed(quiet())
+  started = Permit { ..ready, progress: :under_way }
+  expect broken_by("sam", :splicer, ready, started) == ""
+  expect broken_by("tess", :splicer, ready, started) == rule
+
+  unready = each(
+    agreed(quiet()),
+    Permit { ..ready, window: hours(24, 27) },
+    Permit { ..ready, window: hours(20, 23) },
+  )
+  expect broken_by("sam", :splicer, unready, Permit { ..unready, progress: :under_way }) == rule
+  expect broken_by("sam", :splicer, started, Permit { ..ready, progress: :withdrawn }) == rule
+  expect broken_by("sam", :splicer, Permit { ..ready, progress: :finished }, ready) == rule
+  expect broken_rule(sample_state(), "sam", :splicer, db => db.permits.remove("south")) == rule
 }

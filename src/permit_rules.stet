@@ -1,0 +1,59 @@
+// How a permit may change, and who may change it. rules.stet holds every change to these. They're
+// worded apart from the code that makes the changes, so that one slip can't be in both.
+import ../share/role { Role }
+import ./permit { Permit }
+
+// Whoever makes a change. A job has no id, and only a customer contact has a company.
+pub data Actor { id: Text, role: Role, company_id: Text? }
+
+pub fn is_answered_by_owner(was: Permit?, now: Permit, actor: Actor) -> Bool {
+  now.answers.all((company_id, answer) => {
+    actor.company_id == company_id
+      or (was is some(earlier) and earlier.answers.get(company_id) == answer)
+  })
+}
+
+pub fn is_reviewed_by_officer(was: Permit?, now: Permit, actor: Actor) -> Bool {
+  now.review is :pending
+    or (was is some(earlier) and earlier.review == now.review)
+    or (actor.role is :officer and actor.id != now.splicer_id)
+}
+
+pub fn is_planned_by_splicer(was: Permit?, now: Permit, actor: Actor) -> Bool {
+  may_plan = actor.role is :splicer and actor.id == now.splicer_id and now.progress is :planned
+  earlier = was else return may_plan
+  is_same_job = now.splicer_id == earlier.splicer_id
+    and now.closure_id == earlier.closure_id
+    and now.work == earlier.work
+  is_same_plan =
+    now.scope == earlier.scope and now.window == earlier.window and now.notes == earlier.notes
+  is_same_job and (is_same_plan or may_plan)
+}
+
+pub fn move_clears_consents(was: Permit, now: Permit) -> Bool {
+  now.window == was.window or (now.answers.size == 0 and now.review is :pending)
+}
+
+pub fn new_strands_are_asked(was: Permit, now: Permit) -> Bool {
+  (now.review is :pending or now.scope.strands.all(strand => was.scope.strands.has(strand)))
+    and now.scope.cuts.all(cut => was.scope.cuts.has(cut) or not now.answers.has(cut.owner_id))
+}
+
+pub fn other_answers_stand(was: Permit, now: Permit) -> Bool {
+  now.window != was.window or now.scope.cuts.all(cut => {
+    now.answers.has(cut.owner_id)
+      or not was.answers.has(cut.owner_id)
+      or now.scope.cuts.any(new => new.owner_id == cut.owner_id and not was.scope.cuts.has(new))
+  })
+}
+
+pub fn progress_is_in_order(was: Permit, now: Permit, actor: Actor, at: Moment) -> Bool {
+  is_splicer = actor.role is :splicer and actor.id == was.splicer_id
+  match (was.progress, now.progress) {
+    (:planned, :planned) => true
+    (:planned, :under_way) => is_splicer and now.is_signed() and now.window.has(at)
+    (:planned, :withdrawn) | (:under_way, :finished) => is_splicer or actor.role is :officer
+    (:under_way, :under_way) => now.is_signed()
+    else => false
+  }
+}
