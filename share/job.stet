@@ -1,4 +1,6 @@
 // What a splicer says about a job.
+import ./strands { Strand }
+import ./words { Remark }
 
 // Customers are told this in place of the splicer's notes, which could name another of them.
 pub table Work | label: Str {
@@ -20,3 +22,6 @@ pub fn Span.overlaps(self, other: Span) -> Bool {
 }
 
 pub fn Span.has(self, at: Moment) -> Bool { @start <= at < @end }
+
+// The part of a request that its splicer can change.
+pub data Plan { strands: List<Strand>, window: Span, notes: Remark }

@@ -43,6 +43,16 @@ pub fn State.contact_ids(self, _crew: Crew, company_id: Str) -> List<Text> {
   @contacts.all_with_key(it => it.company, company_id).keys()
 }
 
+pub fn State.permit(self, _crew: Crew, id: Str) -> Permit {
+  @permits.get(id) else fail calls.not_found("There's no such permit.")
+}
+
+pub fn State.check_may_request(self, tx: saved_state.Tx) {
+  if @actor(tx).role is not :splicer {
+    fail calls.forbidden("Only a splicer can request a permit.")
+  }
+}
+
 // ## Customers
 
 // Someone who answers for a company. Nothing below gives them another company's rows.

@@ -1,5 +1,6 @@
 // A permit, and what each step does to it. Nothing here knows who is asking or what else is saved.
 import ../share/job { Span, Work }
+import ../share/status { Status }
 import ../share/words { Reason, Remark }
 import ./scope { Scope }
 
@@ -40,6 +41,24 @@ pub fn Permit.has_consent_of(self, company_id: Str) -> Bool {
 
 pub fn Permit.has_every_consent(self) -> Bool {
   @scope.cuts.all(cut => @has_consent_of(cut.owner_id))
+}
+
+pub fn Permit.is_declined_by(self, company_id: Str) -> Bool {
+  @answers.get(company_id) is some(answer) and answer.verdict is :declined(_)
+}
+
+pub fn Permit.status(self, now: Moment) -> Status {
+  match @progress {
+    :finished => :finished
+    :withdrawn => :withdrawn
+    :under_way => if now < @window.end { :under_way } else { :overrunning }
+    :planned if now >= @window.end => :lapsed
+    :planned if @is_signed() => :signed
+    :planned if @review is :sent_back(_, _) => :sent_back
+    :planned if @has_every_consent() => :ready
+    :planned if @scope.cuts.any(cut => @is_declined_by(cut.owner_id)) => :declined
+    :planned => :waiting
+  }
 }
 
 // Whether the two would have a circuit and its backup cut at the same time, if both went ahead. A

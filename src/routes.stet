@@ -6,9 +6,12 @@ import ./account_mail
 import ./customer
 import ./network
 import ./people
+import ./planning
 import ./reset
 import ./sample
+import ./sheet
 import ./state { database }
+import ./trays
 
 // To keep one user from filling the server, add `calls_per_tenant` (`stet doc OVERLOAD`).
 pub fn config() -> http.Config {
@@ -23,8 +26,11 @@ pub fn add(edit router: backend.Router) {
   customer.add_routes(edit router)
   network.add_routes(edit router)
   people.add_routes(edit router)
+  planning.add_routes(edit router)
   reset.add_routes(edit router)
   sample.add_routes(edit router)
+  sheet.add_routes(edit router)
+  trays.add_routes(edit router)
   backend.add_sign_out(edit router, database)
   router.background(() => account_mail.send_codes(database))
   router.background(() => account_mail.send_links(database))

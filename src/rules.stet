@@ -8,7 +8,7 @@ pub State is saved_state.Stored {
   staff_role = roles.rank(:admin)  // Only an admin may call an export that takes `Staff`.
 
   fn rules(before: State, after: State, edit tx: saved_state.Tx) {
-    State { names, closures, companies, circuits, contacts, permits } = after
+    State { names, closures, companies, circuits, contacts, permits, entries } = after
     is_admin = tx.role >= roles.rank(:admin)
 
     only_own_name = names.all_changes(before.names, (user_id, _, _) => user_id == tx.user_id)
@@ -21,6 +21,8 @@ pub State is saved_state.Stored {
 
     is_same_contacts = contacts.all_changes(before.contacts, (_, _, _) => false)
     tx.guard_rule("only an admin says who answers for a company", is_same_contacts or is_admin)
+
+    tx.guard_rule("a log is only added to", entries.all_old_rows(before.entries, _ => false))
 
     (actor, at) = (before.actor(tx), tx.now)
 

@@ -1,5 +1,5 @@
 // Whose traffic a choice of strands touches, and so who has a say.
-import ../share/strands { Strand }
+import ../share/strands { Strand, TrayNumber }
 import ./plant { Splice }
 
 // `cuts` are those of the `strands` that carry a circuit, and `neighbors` are the other live
@@ -49,6 +49,10 @@ pub fn Scope.company_ids(self) -> List<Text> {
   }
 
   ids
+}
+
+pub fn Scope.trays(self) -> List<TrayNumber> {
+  Map.of(@strands, strand => (strand.tray, true)).keys()
 }
 
 // Whether this cuts a strand of the company's that `earlier` didn't.

@@ -11,7 +11,8 @@ import server/saved_state
 import server/store
 import ../share/role { Role }
 import ../share/words { Name }
-import ./permit { Permit }
+import ./log { Entry, Event }
+import ./permit { Permit, Stamp }
 import ./permit_index { PermitIndexes }
 import ./permit_rules { Actor }
 import ./plant { Circuit, CircuitIndexes, Closure, Company, Splice }
@@ -27,6 +28,7 @@ pub type State {
   // The id of the company that each contact answers for, by user id.
   contacts: store.Table<Text, Text, store.InMemory, ContactIndexes> = store.Table(),
   permits: store.Table<Text, Permit, store.InMemory, PermitIndexes> = store.Table(),
+  entries: store.Table<(Text, Text), Entry> = store.Table(),  // by permit, and then oldest first
 }
 
 pub State is store.Tables
@@ -80,4 +82,23 @@ pub fn State.put_circuit(edit self, id: Str, take circuit: Circuit) { @circuits.
 
 pub fn State.set_company_of(edit self, user_id: Str, company_id: Text?) {
   if company_id is some(id) { @contacts.put(user_id, id) } else { @contacts.remove(user_id) }
+}
+
+pub fn State.put_permit(edit self, id: Str, take permit: Permit) { @permits.put(id, permit) }
+
+// An id is short enough to read over the phone. It's random, since a customer could count other
+// people's jobs from the gaps in a series.
+pub fn State.new_permit_id(self, edit tx: saved_state.Tx) -> Text {
+  claim not @permits.has(result)
+
+  loop {
+    id: Text = "LCP-{tx.new_id()[26..].upper_ascii()}"
+    if not @permits.has(id) { return id }
+  }
+}
+
+// Adds to a permit's log, in the name of whoever is making this change.
+pub fn State.record(edit self, edit tx: saved_state.Tx, permit_id: Str, take event: Event) {
+  stamp = Stamp { user_id: tx.user_id, at: tx.now }
+  @entries.insert((permit_id, tx.new_id()), Entry { stamp, event })
 }

@@ -178,3 +178,10 @@ test "a job starts signed and on time, and stays closed" {
   expect broken_by("sam", :splicer, Permit { ..ready, progress: :finished }, ready) == rule
   expect broken_rule(sample_state(), "sam", :splicer, db => db.permits.remove("south")) == rule
 }
+
+test "a log is only added to" {
+  var before = sample_state()
+  before.entries.put(("north", "1"), Entry { stamp: stamp_of("dana"), event: :signed })
+  expect broken_rule(before, "al", :admin, db => db.entries.remove(("north", "1")))
+    == "a log is only added to"
+}

@@ -1,0 +1,85 @@
+// One permit in full, as the crew sees it.
+import server/backend { Now, User }
+import ../share/diagram { Tray }
+import ../share/job { Plan, Work }
+import ../share/status { Status }
+import ./account
+import ./network { CompanyRow }
+import ./permit { Permit, Stamp, Verdict }
+import ./plant { Splice }
+import ./state { as_crew, Crew, State }
+import ./trays
+
+// What someone who acts on a permit has to have seen.
+pub data Terms { key id: Text, plan: Plan }
+
+pub data Signed { name: Text, at: Moment }
+
+// An owner who is asked, or else warned. `circuits` names those that are cut, or else those that
+// share a tray.
+pub data Party {
+  company: CompanyRow,
+  is_asked: Bool,
+  circuits: List<Text>,
+  verdict: Verdict?,
+  answered: Signed?,
+}
+
+pub data Sheet {
+  terms: Terms,
+  closure_id: Text,
+  closure: Text,
+  place: Text,
+  splicer: Text,
+  work: Work,
+  status: Status,
+  trays: List<Tray>,
+  parties: List<Party>,
+}
+
+export query one(user: User, db: State, now: Now, id: Text) -> Sheet {
+  crew = as_crew(user)
+  permit = db.permit(crew, id)
+  closure = db.closure(crew, permit.closure_id)
+  Sheet {
+    terms: terms_of(id, permit),
+    closure_id: permit.closure_id,
+    closure: closure.name,
+    place: closure.place,
+    splicer: account.name_of(db, permit.splicer_id),
+    work: permit.work,
+    status: permit.status(now),
+    trays: trays.of_permit(db, crew, permit),
+    parties: parties(db, crew, permit),
+  }
+}
+
+pub fn terms_of(id: Str, permit: Permit) -> Terms {
+  Terms {
+    id,
+    plan: Plan { strands: permit.scope.strands, window: permit.window, notes: permit.notes },
+  }
+}
+
+pub fn parties(db: State, crew: Crew, permit: Permit) -> List<Party> {
+  permit.scope.company_ids().map(company_id => {
+    is_asked = permit.scope.standing(company_id) is :asked
+    splices = if is_asked { permit.scope.cuts } else { permit.scope.neighbors }
+    answer = permit.answers.get(company_id)
+    Party {
+      company: network.company_row(db, crew, company_id),
+      is_asked,
+      circuits: circuit_names(splices.filter(splice => splice.owner_id == company_id)),
+      verdict: answer?.verdict,
+      answered: answer.map(given => signed(db, given.stamp)),
+    }
+  })
+}
+
+fn signed(db: State, stamp: Stamp) -> Signed {
+  Signed { name: account.name_of(db, stamp.user_id), at: stamp.at }
+}
+
+fn circuit_names(splices: [Splice]) -> List<Text> {
+  Map.of(splices, splice => (splice.circuit_id, splice.circuit_name)).values()
+}
