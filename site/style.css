@@ -8,12 +8,23 @@
   --font-code: ui-monospace, "SF Mono", Menlo, Consolas, "DejaVu Sans Mono", monospace;
 }
 
+.dark {
+  --background: #0c1117;
+  --card: #121922;
+  --popover: #151d28;
+  --border: #222d3a;
+}
+
 .shell > main.flow { max-width: 86rem }
+@media (min-width: 48rem) { .shell > header { padding-inline: max(2.5rem, 50vw - 40.5rem) } }
+main.flow > section:not(.card) { border-top: 0 }
+small { color: var(--muted-foreground) }
+small.danger { color: #ff7b72 }
 .short { max-width: 30rem }
 
 .whoami { display: flex; align-items: center; gap: .5rem; color: inherit; text-decoration: none }
 .whoami span { line-height: 1.2 }
-.whoami small { display: block; color: var(--muted-foreground) }
+.whoami small { display: block }
 
 /* Signing in */
 .welcome { display: grid; gap: 2rem; align-content: center; min-height: 100dvh; padding: 1rem; text-align: center }
@@ -24,3 +35,24 @@
 .sign-in-again > .row { order: -1 }
 .sign-in-again::backdrop { background: var(--background) }
 fieldset[name=code] { display: contents }
+
+/* A permit's screens have the trays on one side, and a column of cards on the other. */
+.workbench { display: grid; grid-template-columns: minmax(0, 1fr) 23rem; gap: 1.5rem; align-items: start }
+@media (max-width: 60rem) { .workbench { grid-template-columns: minmax(0, 1fr) } }
+.workbench .card h2 { font-size: 1rem }
+.workbench h2 small { font-weight: normal }
+
+h1 .badge { margin-inline-start: .75rem; font-size: .85rem; letter-spacing: normal; vertical-align: middle }
+.reference { font-family: var(--font-code); font-size: .9em }
+
+.facts { margin-bottom: 1.5rem; display: flex; flex-wrap: wrap; gap: .75rem 2.5rem }
+.facts dt { color: var(--muted-foreground); font-size: .8rem }
+.facts dd { margin: 0; font-weight: 500; overflow-wrap: anywhere }
+.facts .notes { flex: 1 1 18rem }
+.facts .notes dd { font-weight: normal; white-space: pre-line }
+
+.party { display: grid; grid-template-columns: minmax(0, 1fr) auto; gap: .1rem .75rem; overflow-wrap: anywhere }
+.party + .party { padding-top: .75rem; border-top: 1px solid var(--border) }
+.party > :nth-child(n + 3) { grid-column: 1 / -1; margin: 0 }
+.party p { font-size: .875rem }
+.party button { justify-self: start }

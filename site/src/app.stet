@@ -7,6 +7,7 @@ import ./account_screen
 import ./circuits_screen
 import ./network_screen
 import ./people_screen
+import ./permit_screen
 import ./reset_screens
 import ./sign_in { Welcome }
 

@@ -1,0 +1,47 @@
+// The people that a permit is routed to, in the order that they come.
+import ../../src/sheet { Party, Sheet }
+import ./times
+
+pub view Approvals(permit: Sheet) {
+  live asked = permit.parties.filter(party => party.is_asked)
+  live warned = permit.parties.filter(party => not party.is_asked)
+  live agreed = @asked.count(party => party.verdict is some(:consented))
+
+  <aside class="stack" aria-label="Approvals">
+    <section class="card stack asked">
+      <h2>"Must agree " <small>"{@agreed} of {@asked.size}"</small></h2>
+      if @asked.is_empty() {
+        <p class="muted">"Only spare strands are cut, so nobody is asked."</p>
+      }
+      for party in @asked key party.company.id { <PartyRow party={party}/> }
+    </section>
+    if not @warned.is_empty() {
+      <section class="card stack warned">
+        <h2>"Warned " <small>"for sharing a tray"</small></h2>
+        for party in @warned key party.company.id { <PartyRow party={party}/> }
+      </section>
+    }
+  </aside>
+}
+
+view PartyRow(party: Party) {
+  <div class="party">
+    <strong>{party.company.name}</strong>
+    match party.verdict {
+      some(:consented) => <span class="status success">"Consented"</span>
+      some(:declined(_)) => <span class="status danger">"Declined"</span>
+      some(:acknowledged) => <span class="status success">"Seen"</span>
+      none if party.is_asked => <span class="status warning">"Waiting"</span>
+      none => <span class="status">"Not seen"</span>
+    }
+    <p>{party.circuits.join(", ")}</p>
+    if party.verdict is some(:declined(reason)) { <blockquote>{reason}</blockquote> }
+    if party.answered is some(answer) {
+      <small>"{answer.name}, {times.day_and_clock(answer.at)}"</small>
+    } else if party.company.contacts.is_empty() {
+      <small class="danger">"Nobody answers for them yet. Ask an admin to invite a contact."</small>
+    } else if party.is_asked {
+      <small>"{party.company.contacts.join(", ")} {party.company.phone}"</small>
+    }
+  </div>
+}
