@@ -11,3 +11,14 @@ pub table Status | label: Str          | tone: Literal {
   finished       | "Finished"          | "muted"
   withdrawn      | "Withdrawn"         | "muted"
 }
+
+// The same, as a customer is told it. "Proposed" covers every reason that a permit isn't signed,
+// since "waiting on owners" would tell someone who has agreed that there's another.
+pub table Phase | label: Str     | tone: Literal {
+  proposed      | "Proposed"     | "warning"
+  scheduled     | "Scheduled"    | "success"
+  under_way     | "In progress"  | "hue-4"
+  lapsed        | "Didn't start" | "muted"
+  finished      | "Finished"     | "muted"
+  withdrawn     | "Called off"   | "muted"
+}

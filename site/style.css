@@ -38,7 +38,10 @@ fieldset[name=code] { display: contents }
 
 /* A permit's screens have the trays on one side, and a column of cards on the other. */
 .workbench { display: grid; grid-template-columns: minmax(0, 1fr) 23rem; gap: 1.5rem; align-items: start }
-@media (max-width: 60rem) { .workbench { grid-template-columns: minmax(0, 1fr) } }
+@media (max-width: 60rem) {
+  .workbench { grid-template-columns: minmax(0, 1fr) }
+  .answer-first > aside { order: -1 }
+}
 .workbench .card h2 { font-size: 1rem }
 .workbench h2 small { font-weight: normal }
 

@@ -78,3 +78,29 @@ pub fn State.own_circuits(self, contact: Contact) -> Map<Text, Circuit> {
 pub fn State.closure_name(self, _contact: Contact, id: Str) -> Text {
   @closures.get(id)?.name else panic("a closure is never removed")
 }
+
+// A permit that doesn't touch their company is refused just as one that doesn't exist is.
+pub fn State.notice(self, contact: Contact, id: Str, now: Moment) -> Notice {
+  if @permits.get(id) is some(permit)
+      and notice_of(permit, contact.company_id, now) is some(notice) {
+    return notice
+  }
+
+  fail calls.not_found("There's no such job on your circuits.")
+}
+
+// This is here so that the code which serves customers never holds a whole permit.
+pub fn State.answer_permit(edit self, edit tx: saved_state.Tx, id: Str, verdict: Verdict) {
+  company_id = @actor(tx).company_id else panic("only a contact is shown a notice")
+  was = @permits.get(id) else panic("they were shown a notice of it")
+  if was.progress is not :planned { panic("its notice can't be answered") }
+
+  now = was.answered(company_id, Answer {
+    verdict,
+    stamp: Stamp { user_id: tx.user_id, at: tx.now },
+  })
+
+  @record(edit tx, id, :answered(company_id, verdict))
+  if was.is_signed() and not now.is_signed() { @record(edit tx, id, :signature_canceled) }
+  @put_permit(id, now)
+}

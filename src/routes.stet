@@ -5,6 +5,7 @@ import ./account
 import ./account_mail
 import ./customer
 import ./network
+import ./notices
 import ./people
 import ./planning
 import ./reset
@@ -25,6 +26,7 @@ pub fn add(edit router: backend.Router) {
   account.add_routes(edit router)
   customer.add_routes(edit router)
   network.add_routes(edit router)
+  notices.add_routes(edit router)
   people.add_routes(edit router)
   planning.add_routes(edit router)
   reset.add_routes(edit router)

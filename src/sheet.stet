@@ -76,7 +76,7 @@ pub fn parties(db: State, crew: Crew, permit: Permit) -> List<Party> {
   })
 }
 
-fn signed(db: State, stamp: Stamp) -> Signed {
+pub fn signed(db: State, stamp: Stamp) -> Signed {
   Signed { name: account.name_of(db, stamp.user_id), at: stamp.at }
 }
 

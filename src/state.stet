@@ -12,7 +12,8 @@ import server/store
 import ../share/role { Role }
 import ../share/words { Name }
 import ./log { Entry, Event }
-import ./permit { Permit, Stamp }
+import ./notice { Notice, notice_of }
+import ./permit { Answer, Permit, Stamp, Verdict }
 import ./permit_index { PermitIndexes }
 import ./permit_rules { Actor }
 import ./plant { Circuit, CircuitIndexes, Closure, Company, Splice }

@@ -6,6 +6,7 @@ import ./layout { Layout, Shell }
 import ./account_screen
 import ./circuits_screen
 import ./network_screen
+import ./notice_screen
 import ./people_screen
 import ./permit_screen
 import ./reset_screens

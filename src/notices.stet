@@ -1,0 +1,134 @@
+// The jobs that touch a customer's circuits, and their answers to them.
+import calls { Seen }
+import server/backend { Now, Tx, User }
+import ../share/diagram { Fiber, Light, Tray }
+import ../share/job { Span, Work }
+import ../share/status { Phase }
+import ../share/strands { Strand, strands_of }
+import ./notice { Notice }
+import ./permit { Verdict }
+import ./plant { Circuit, Splice }
+import ./scope
+import ./sheet { Signed }
+import ./state { Contact, State }
+
+// What someone who answers has to have seen, which includes any answer of a colleague's.
+pub data Question { key id: Text, window: Span, cuts: List<Strand>, verdict: Verdict? }
+
+// `other_path` names the circuit's backup, or the circuit that it backs up.
+pub data Impact {
+  key circuit_id: Text,
+  circuit: Text,
+  is_cut: Bool,
+  other_path: Text?,
+  are_both_cut: Bool,
+}
+
+pub data Job {
+  question: Question,
+  closure: Text,
+  work: Work,
+  phase: Phase,
+  impacts: List<Impact>,
+  trays: List<Tray>,
+  answered: Signed?,
+  may_answer: Bool,
+}
+
+export query one(user: User, db: State, now: Now, id: Text) -> Job {
+  contact = db.as_contact(user)
+  job_of(db, contact, db.own_circuits(contact), id, db.notice(contact, id, now))
+}
+
+export mutation answer(
+  user: User,
+  edit db: State,
+  edit tx: Tx,
+  seen: Seen<Question>,
+  verdict: Verdict,
+) {
+  (contact, id) = (db.as_contact(user), seen.value.id)
+  shown = db.notice(contact, id, tx.now)
+  if not shown.can_be_answered() { fail calls.invalid("It's too late to answer for this job.") }
+  seen.check_unchanged(question_of(id, shown))
+  if shown.is_asked() and verdict is :acknowledged {
+    fail calls.invalid("This job cuts your strands, so it needs a yes or a no.")
+  }
+
+  if not shown.is_asked() and verdict is not :acknowledged {
+    fail calls.invalid("None of your strands is cut, so your consent isn't asked.")
+  }
+
+  db.answer_permit(edit tx, id, verdict)
+}
+
+fn question_of(id: Str, shown: Notice) -> Question {
+  cuts = shown.cuts.map(cut => cut.strand)
+  Question { id, window: shown.window, cuts, verdict: shown.answer?.verdict }
+}
+
+fn job_of(
+  db: State,
+  contact: Contact,
+  circuits: Map<Text, Circuit>,
+  id: Str,
+  shown: Notice,
+) -> Job {
+  Job {
+    question: question_of(id, shown),
+    closure: db.closure_name(contact, shown.closure_id),
+    work: shown.work,
+    phase: shown.phase,
+    impacts: impacts(shown, circuits),
+    trays: own_trays(shown),
+    answered: shown.answer.map(given => sheet.signed(db, given.stamp)),
+    may_answer: shown.can_be_answered(),
+  }
+}
+
+fn impacts(shown: Notice, circuits: Map<Text, Circuit>) -> List<Impact> {
+  each_once = Map.of(shown.cuts + shown.neighbors, splice => (splice.circuit_id, splice)).values()
+  each_once.map(splice => {
+    is_cut = shown.cuts.any(cut => cut.circuit_id == splice.circuit_id)
+    Impact {
+      circuit_id: splice.circuit_id,
+      circuit: splice.circuit_name,
+      is_cut,
+      other_path: other_path(splice, circuits),
+      are_both_cut: is_cut and shown.cuts.any(cut => scope.are_twins(cut, splice)),
+    }
+  })
+}
+
+fn other_path(splice: Splice, circuits: Map<Text, Circuit>) -> Text? {
+  for id, circuit in circuits {
+    if id != splice.circuit_id and (circuit.backs_up else id) == splice.pair_id {
+      return circuit.name
+    }
+  }
+
+  none
+}
+
+// Every strand that isn't theirs is drawn as a spare one is.
+fn own_trays(shown: Notice) -> List<Tray> {
+  splices = shown.cuts + shown.neighbors
+  numbers = Map.of(splices, splice => (splice.strand.tray, true)).keys().sorted()
+  numbers.map(number => Tray {
+    number,
+    fibers: strands_of(number).map(strand => {
+      splice = splices.first_where(it => it.strand == strand)
+        else return Fiber { strand, light: :spare }
+      Fiber { strand, light: own_light(shown, splice), circuit: splice.circuit_name }
+    }),
+  })
+}
+
+fn own_light(shown: Notice, splice: Splice) -> Light {
+  if not shown.cuts.has(splice) { return :warned }
+  match shown.answer?.verdict {
+    some(:consented) => :lit
+    some(:declined(_)) => :declined
+    else => :waiting
+  }
+}

@@ -1,0 +1,98 @@
+import test_tabs { css }
+import server/scenarios { becomes_true, TestClient, wait }
+import ./account { signed_in }
+import ./permit { hours }
+import ./planning { ask, sheet_of }
+import ./sample { on_sample }
+import ./sheet { fibers_with }
+
+with scenarios
+
+pub fn reply(contact: TestClient, id: Str, verdict: Verdict = :consented) {
+  question = contact.send(Server.notices.one(id)).question
+  contact.send(Server.notices.answer(Seen.of(question), verdict))
+}
+
+test "each strand lights on the splicer's screen as its owner consents" with test_tabs {
+  on_sample(() => {
+    sam = signed_in("sam")
+    id = ask(sam, "mill", [(1, 1), (1, 2), (1, 3)], hours(23, 27))
+    (console, bank) = (sam.open_tab("/permits/{id}"), signed_in("bea").open_tab("/jobs/{id}"))
+    bank.click("Consent")
+    expect becomes_true(3s, () => fibers_with(console, 1, "lit") == ["1", "2"])
+    expect fibers_with(console, 1, "waiting") == ["3"] and fibers_with(bank, 1, "lit") == ["1", "2"]
+    expect console.attribute(css(".sleeve[data-light=lit][data-jacket=orange]"), "style")
+        ?.contains("#ff8f2b")
+      == true
+    expect console.is_visible("Must agree 1 of 2") and console.is_visible("Waiting on owners")
+
+    reply(signed_in("hugo"), id)
+    expect becomes_true(3s, () => console.is_visible("Ready to sign"))
+  })
+}
+
+test "an owner declines with a reason, which the splicer reads" with test_tabs {
+  on_sample(() => {
+    sam = signed_in("sam")
+    id = ask(sam, "mill", [(1, 3)], hours(23, 27))
+    tab = signed_in("hugo").open_tab("/jobs/{id}")
+    tab.click("Decline")
+    tab.click("Send refusal")
+    expect tab.is_visible("Give a reason, in up to 1,000 characters.")
+    tab.type("Reason", "Scans run until 02:00.")
+    tab.click("Send refusal")
+    expect tab.is_visible("You've declined: “Scans run until 02:00.”")
+
+    console = sam.open_tab("/permits/{id}")
+    expect fibers_with(console, 1, "declined") == ["3"]
+    expect console.texts(css(".party blockquote")) == ["Scans run until 02:00."]
+    expect sheet_of(id).status is :declined
+  })
+}
+
+test "a customer is shown just their own strands, and what becomes of each circuit" with test_tabs {
+  on_sample(() => {
+    id = ask(signed_in("sam"), "mill", [(1, 1), (2, 9), (2, 11)], hours(23, 27))
+    tab = signed_in("tran").open_tab("/jobs/{id}")
+    expect tab.texts(css("figcaption strong")) == ["Tray 2"]
+    expect fibers_with(tab, 2, "waiting") == ["9"]
+      and fibers_with(tab, 2, "warned") == ["1", "2", "10"]
+    expect tab.texts(css(".impact strong")) == ["Platform cameras", "Signaling north"]
+    expect tab.texts(css(".impact p")) == [
+      "It has no backup, so it will be down during the window.",
+      "It isn't cut, but its tray is opened, so it could be disturbed.",
+    ]
+    expect signed_in("bea")
+      .open_tab("/jobs/{id}")
+      .has_text(css(".impact p"), "cuts Trading floor B at the same time")
+  })
+}
+
+test "an owner who only shares a tray can acknowledge, but can't hold the job up" with test_tabs {
+  on_sample(() => {
+    (id, kit, bea) =
+      (ask(signed_in("sam"), "mill", [(1, 1)], hours(23, 27)), signed_in("kit"), signed_in("bea"))
+    expect reply(kit, id, each(:consented, :declined("No."))) fails e
+      and e.message.contains("isn't asked")
+    expect reply(bea, id, :acknowledged) fails e and e.message.contains("a yes or a no")
+    reply(bea, id)
+    expect sheet_of(id).status is :ready
+
+    kit.open_tab("/jobs/{id}").click("Mark as seen")
+    expect sheet_of(id).parties.map(it => it.verdict) == [:consented, none, :acknowledged]
+  })
+}
+
+test "nobody answers a job that isn't theirs, or whose window has passed" {
+  on_sample(() => {
+    (id, bea) = (ask(signed_in("sam"), "mill", [(1, 1)], hours(23, 27)), signed_in("bea"))
+    consent = Server.notices.answer(Seen.of(bea.send(Server.notices.one(id)).question), :consented)
+    expect signed_in("tran").send(consent) fails e and e.kind is :not_found
+    for name in ["sam", "dana", "admin"] {
+      expect signed_in(name).send(consent) fails e and e.kind is :forbidden
+    }
+
+    wait(18h)
+    expect bea.send(consent) fails e and e.message == "It's too late to answer for this job."
+  })
+}
