@@ -53,6 +53,40 @@ pub fn State.check_may_request(self, tx: saved_state.Tx) {
   }
 }
 
+pub fn State.open_permits(self, _crew: Crew) -> Map<Text, Permit> {
+  @permits.all_by(it => it.open_at).to_map()
+}
+
+// Returns why this person may never take a step. The first row that matches wins.
+table forbidden(step: Step, role: Role, is_own: Bool) -> Str? {
+  :sign or :send_back | :officer | false => none
+  :sign or :send_back | :officer | true  => "Another duty officer has to decide on your own request."
+  :sign or :send_back | _        | _     => "Only a duty officer can do that."
+  _                   | :splicer | true  => none
+  :revise or :start   | _        | _     => "Only the splicer who requested this permit can do that."
+  _                   | :officer | _     => none
+  _                   | _        | _     => "Only this permit's splicer or a duty officer can do that."
+}
+
+// The page asks this, so that it offers only what `permit_to` would allow.
+pub fn allowed_steps(crew: Crew, permit: Permit, now: Moment) -> List<Step> {
+  Step.all.filter(step => {
+    forbidden(step, crew.role, is_own: permit.splicer_id == crew.id) is none
+      and steps.untimely(step, permit.status(now)) is none
+  })
+}
+
+// Returns the permit if whoever is making this change may take the step now.
+pub fn State.permit_to(self, crew: Crew, tx: saved_state.Tx, id: Str, step: Step) -> Permit {
+  (permit, actor) = (@permit(crew, id), @actor(tx))
+  if forbidden(step, actor.role, is_own: permit.splicer_id == actor.id) is some(reason) {
+    fail calls.forbidden(reason)
+  }
+
+  if steps.untimely(step, permit.status(tx.now)) is some(reason) { fail calls.invalid(reason) }
+  permit
+}
+
 // ## Customers
 
 // Someone who answers for a company. Nothing below gives them another company's rows.

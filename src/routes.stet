@@ -11,6 +11,7 @@ import ./planning
 import ./reset
 import ./sample
 import ./sheet
+import ./signing
 import ./state { database }
 import ./trays
 
@@ -32,6 +33,7 @@ pub fn add(edit router: backend.Router) {
   reset.add_routes(edit router)
   sample.add_routes(edit router)
   sheet.add_routes(edit router)
+  signing.add_routes(edit router)
   trays.add_routes(edit router)
   backend.add_sign_out(edit router, database)
   router.background(() => account_mail.send_codes(database))

@@ -4,16 +4,20 @@ import ../share/diagram { Tray }
 import ../share/job { Plan, Work }
 import ../share/status { Status }
 import ./account
+import ./conflicts { Conflict }
 import ./network { CompanyRow }
 import ./permit { Permit, Stamp, Verdict }
 import ./plant { Splice }
-import ./state { as_crew, Crew, State }
+import ./state { allowed_steps, as_crew, Crew, State }
+import ./steps { Step }
 import ./trays
 
 // What someone who acts on a permit has to have seen.
 pub data Terms { key id: Text, plan: Plan }
 
 pub data Signed { name: Text, at: Moment }
+
+pub type Decision = pending | signed(Signed) | sent_back(Signed, Text)
 
 // An owner who is asked, or else warned. `circuits` names those that are cut, or else those that
 // share a tray.
@@ -35,6 +39,9 @@ pub data Sheet {
   status: Status,
   trays: List<Tray>,
   parties: List<Party>,
+  decision: Decision,
+  conflicts: List<Conflict>,
+  steps: List<Step>,  // What this person may do now.
 }
 
 export query one(user: User, db: State, now: Now, id: Text) -> Sheet {
@@ -51,6 +58,9 @@ export query one(user: User, db: State, now: Now, id: Text) -> Sheet {
     status: permit.status(now),
     trays: trays.of_permit(db, crew, permit),
     parties: parties(db, crew, permit),
+    decision: decision(db, permit),
+    conflicts: conflicts.of(db, crew, db.open_permits(crew), id, permit, now),
+    steps: allowed_steps(crew, permit, now),
   }
 }
 
@@ -74,6 +84,14 @@ pub fn parties(db: State, crew: Crew, permit: Permit) -> List<Party> {
       answered: answer.map(given => signed(db, given.stamp)),
     }
   })
+}
+
+fn decision(db: State, permit: Permit) -> Decision {
+  match permit.review {
+    :pending => :pending
+    :signed(stamp) => :signed(signed(db, stamp))
+    :sent_back(stamp, reason) => :sent_back(signed(db, stamp), reason)
+  }
 }
 
 pub fn signed(db: State, stamp: Stamp) -> Signed {

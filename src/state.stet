@@ -19,6 +19,7 @@ import ./permit_rules { Actor }
 import ./plant { Circuit, CircuitIndexes, Closure, Company, Splice }
 import ./roles
 import ./scope { scope_of }
+import ./steps { Step }
 
 // A table without `pub` can only be reached through access.stet.
 pub type State {

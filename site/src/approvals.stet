@@ -1,5 +1,6 @@
 // The people that a permit is routed to, in the order that they come.
 import ../../src/sheet { Party, Sheet }
+import ./officer_card { OfficerCard }
 import ./times
 
 pub view Approvals(permit: Sheet) {
@@ -15,6 +16,7 @@ pub view Approvals(permit: Sheet) {
       }
       for party in @asked key party.company.id { <PartyRow party={party}/> }
     </section>
+    <OfficerCard permit={permit}/>
     if not @warned.is_empty() {
       <section class="card stack warned">
         <h2>"Warned " <small>"for sharing a tray"</small></h2>

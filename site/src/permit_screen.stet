@@ -2,6 +2,7 @@
 import ../../share/status { Status }
 import ../../src/sheet { Sheet }
 import ./approvals { Approvals }
+import ./conflict_list { ConflictList }
 import ./layout { Shell }
 import ./times
 import ./tray_diagram { Legend, Trays }
@@ -19,6 +20,7 @@ view PermitScreen(id: Text) at "/permits/{id}" in Shell {
   <Facts permit={@permit}/>
   <div class="workbench">
     <div class="stack">
+      <ConflictList conflicts={@permit.conflicts}/>
       <Trays trays={@permit.trays}/>
       <Legend/>
     </div>

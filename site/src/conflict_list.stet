@@ -1,0 +1,35 @@
+// Says which other cuts stand in a permit's way, or soon may.
+import ../../src/conflicts { Conflict }
+import ./times
+
+pub view ConflictList(conflicts: List<Conflict>) {
+  for conflict in conflicts key "{conflict.permit_id} {conflict.circuit}" {
+    <div
+      class="alert conflict"
+      class.danger={conflict.cause is not :rival}
+      class.warning={conflict.cause is :rival}
+    >
+      <p>
+        <strong>"{conflict.circuit} and {conflict.twin} would both be cut. "</strong>
+        match conflict.cause {
+          :own_strands => "They protect each other, so one of them needs a permit for another night."
+          :signed => {
+            <OtherJob conflict={conflict}/>
+            " is already signed for {times.window(conflict.window)}."
+          }
+          :under_way => {
+            <OtherJob conflict={conflict}/> " is under way, and has to be finished first."
+          }
+          :rival => {
+            <OtherJob conflict={conflict}/>
+            " asks for {times.window(conflict.window)}, and only one of the two can be signed."
+          }
+        }
+      </p>
+    </div>
+  }
+}
+
+view OtherJob(conflict: Conflict) {
+  <a href="/permits/{conflict.permit_id}">"{conflict.permit_id} at {conflict.closure}"</a>
+}

@@ -1,0 +1,89 @@
+// The other jobs that would leave a circuit cut together with its backup.
+import ../share/job { Span }
+import ./permit { Permit }
+import ./scope { are_twins }
+import ./state { Crew, State }
+
+// A `rival` isn't signed, so it blocks nothing yet, but only one of the two can be.
+pub type Cause = own_strands | signed | under_way | rival
+
+// `circuit` is the one that this permit cuts, and `twin` is its other path, which `permit_id` cuts.
+pub data Conflict {
+  cause: Cause,
+  permit_id: Text,
+  closure: Text,
+  window: Span,
+  circuit: Text,
+  twin: Text,
+}
+
+pub fn Conflict.is_blocking(self) -> Bool { @cause is not :rival }
+
+// `open` has every open permit. This one needn't be among them, since it may not be saved yet.
+pub fn of(
+  db: State,
+  crew: Crew,
+  open: Map<Text, Permit>,
+  id: Str,
+  permit: Permit,
+  now: Moment,
+) -> List<Conflict> {
+  if not permit.is_open() or permit.status(now) is :lapsed { return [] }
+  var found = pairs(db, crew, :own_strands, permit, id, permit)
+  for other_id, other in open {
+    if other_id != id and cause(permit, other, now) is some(why) {
+      found.append(pairs(db, crew, why, permit, other_id, other))
+    }
+  }
+
+  found.sorted_by(conflict => Int(conflict.cause))
+}
+
+fn cause(permit: Permit, other: Permit, now: Moment) -> Cause? {
+  // A job that has overrun still has its strands cut, which matters once this window has begun.
+  is_cut_now = permit.window.has(now) and permit.scope.cuts_twin_of(other.scope)
+  if other.progress is :under_way and (is_cut_now or permit.collides_with(other)) {
+    return :under_way
+  }
+
+  if not permit.collides_with(other) { return none }
+  if other.is_signed() { return :signed }
+  if other.status(now) is :lapsed { none } else { :rival }
+}
+
+// One conflict for each pair of circuits, however many strands they have.
+fn pairs(
+  db: State,
+  crew: Crew,
+  why: Cause,
+  permit: Permit,
+  other_id: Str,
+  other: Permit,
+) -> List<Conflict> {
+  var by_pair = Map<Text, Conflict>()
+  for ours in permit.scope.cuts {
+    theirs = other.scope.cuts.first_where(cut => are_twins(ours, cut)) else continue
+    _ = by_pair.get_or_insert(ours.pair_id, Conflict {
+      cause: why,
+      permit_id: other_id,
+      closure: db.closure(crew, other.closure_id).name,
+      window: other.window,
+      circuit: ours.circuit_name,
+      twin: theirs.circuit_name,
+    })
+  }
+
+  by_pair.values()
+}
+
+// Returns why the permit can't be signed or started just now, if another cut stands in its way.
+pub fn refusal(db: State, crew: Crew, id: Str, permit: Permit, now: Moment) -> Text? {
+  found =
+    try of(db, crew, db.open_permits(crew), id, permit, now).first_where(it => it.is_blocking())
+  harm: Text = "{found.circuit} and its other path, {found.twin}, would be cut at the same time."
+  match found.cause {
+    :own_strands => "{harm} This permit cuts both."
+    :under_way => "{harm} {found.permit_id} at {found.closure} isn't finished."
+    :signed | :rival => "{harm} {found.permit_id} at {found.closure} is already signed."
+  }
+}

@@ -1,0 +1,38 @@
+// The duty officer's decision. Changes are made one at a time, so of two that are signed at once,
+// the second finds the first already saved.
+import calls { Seen }
+import server/backend { Tx, User }
+import ../share/words { Reason }
+import ./conflicts
+import ./permit { Permit, Stamp }
+import ./sheet { Terms, terms_of }
+import ./state { as_crew, State }
+
+export mutation sign(user: User, edit db: State, edit tx: Tx, seen: Seen<Terms>) {
+  (crew, id) = (as_crew(user), seen.value.id)
+  permit = db.permit_to(crew, tx, id, :sign)
+  seen.check_unchanged(terms_of(id, permit))
+  if not permit.has_every_consent() {
+    fail calls.invalid("The duty officer signs last, and not every owner has consented.")
+  }
+
+  if conflicts.refusal(db, crew, id, permit, tx.now) is some(reason) { fail calls.invalid(reason) }
+  db.put_permit(id, Permit { ..permit, review: :signed(Stamp { user_id: tx.user_id, at: tx.now }) })
+  db.record(edit tx, id, :signed)
+}
+
+// This takes back any signature, and leaves the owners' answers as they are.
+export mutation send_back(
+  user: User,
+  edit db: State,
+  edit tx: Tx,
+  seen: Seen<Terms>,
+  reason: Reason,
+) {
+  id = seen.value.id
+  permit = db.permit_to(as_crew(user), tx, id, :send_back)
+  seen.check_unchanged(terms_of(id, permit))
+  stamp = Stamp { user_id: tx.user_id, at: tx.now }
+  db.put_permit(id, Permit { ..permit, review: :sent_back(stamp, reason) })
+  db.record(edit tx, id, :sent_back(reason))
+}

@@ -1,0 +1,117 @@
+import tasks
+import test_tabs { css }
+import server/scenarios { kill, start, TestClient, wait }
+import ../share/job { Span }
+import ./account { signed_in }
+import ./notices { reply }
+import ./permit { hours }
+import ./planning { ask, sheet_of }
+import ./sample { on_sample }
+
+with scenarios
+
+pub fn seen_terms(id: Str) -> Seen<Terms> { Seen.of(sheet_of(id).terms) }
+pub fn sign_as(name: Str, id: Str) { signed_in(name).send(Server.signing.sign(seen_terms(id))) }
+
+// Sam's request for the first fiber of tray 1, to which the bank has consented. At "mill" that's
+// its main circuit, and at "yard" its backup.
+pub fn bank_job(closure_id: Str, window: Span) -> Text {
+  id = ask(signed_in("sam"), closure_id, [(1, 1)], window)
+  reply(signed_in("bea"), id)
+  id
+}
+
+test "the duty officer signs once every owner has consented, and not before" with test_tabs {
+  on_sample(() => {
+    id = ask(signed_in("sam"), "mill", [(1, 1), (1, 3)], hours(23, 27))
+    reply(signed_in("bea"), id)
+    expect signed_in("dana").open_tab("/permits/{id}").is_disabled("Sign the permit")
+    expect sign_as("dana", id) fails e and e.message.contains("signs last")
+
+    reply(signed_in("hugo"), id)
+    tab = signed_in("dana").open_tab("/permits/{id}")
+    tab.click("Sign the permit")
+    expect tab.is_visible("Signed by Dana Whitlock, Mon 1 Mar, 09:00")
+    expect signed_in("kit").send(Server.notices.one(id)).phase is :scheduled
+  })
+}
+
+test "nobody else signs or sends back, and nobody signs once the window has passed" {
+  on_sample(() => {
+    id = bank_job("mill", hours(23, 27))
+    for name in ["sam", "admin", "bea"] {
+      expect sign_as(name, id) fails e and e.kind is :forbidden
+      expect signed_in(name).send(Server.signing.send_back(seen_terms(id), "No.")) fails e
+        and e.kind is :forbidden
+    }
+
+    wait(18h)
+    expect sign_as("dana", id) fails e and e.message == "This permit's window has passed."
+  })
+}
+
+test "a backup isn't signed away while its circuit is, even after a restart" with test_tabs {
+  on_sample(() => {
+    (north, south) = (bank_job("mill", hours(23, 27)), bank_job("yard", hours(26, 30)))
+    expect sheet_of(south).conflicts.map(it => it.cause) == [:rival]
+    sign_as("dana", north)
+    kill()
+    start([])
+    expect sign_as("omar", south) fails e
+      and e.message
+        == "Trading floor B and its other path, Trading floor A, would be cut at the same time. {north} at Mill Street is already signed."
+
+    tab = signed_in("omar").open_tab("/permits/{south}")
+    expect tab.is_disabled("Sign the permit")
+    expect tab.texts(css(".conflict")) == [
+      "Trading floor B and Trading floor A would both be cut. {north} at Mill Street is already signed for Mon 1 Mar, 23:00 – Tue 03:00.",
+    ]
+
+    sign_as("omar", bank_job("yard", hours(27, 30)))
+  })
+}
+
+test "of two conflicting permits that are signed at once, exactly one is" {
+  on_sample(() => {
+    ids = [bank_job("mill", hours(23, 27)), bank_job("yard", hours(23, 27))]
+    (officers, seen) = ([signed_in("dana"), signed_in("omar")], ids.map(id => seen_terms(id)))
+    simulate(only: [], () => {
+      replies = tasks.map_index(2, i => officers[i].post_call(Server.signing.sign(seen[i])))
+      expect replies.count(answer => answer.status() == 200) == 1
+      expect replies.count(answer => answer.contains("is already signed")) == 1
+      expect ids.count(id => sheet_of(id).status is :signed) == 1
+    })
+  })
+}
+
+test "one permit that cuts both of a circuit's paths is never signed" {
+  on_sample(() => {
+    id = ask(signed_in("sam"), "gate", [(1, 1), (1, 2), (2, 1)], hours(23, 27))
+    reply(signed_in("hugo"), id)
+    expect sheet_of(id).conflicts.size == 1
+    expect sign_as("dana", id) fails e and e.message.ends_with("This permit cuts both.")
+  })
+}
+
+test "an owner who takes consent back cancels the signature" {
+  on_sample(() => {
+    id = bank_job("mill", hours(23, 27))
+    sign_as("dana", id)
+    reply(signed_in("bea"), id, :declined("Month end."))
+    expect sheet_of(id).status is :declined and sheet_of(id).decision is :pending
+  })
+}
+
+test "sending a signed permit back frees its night for another" with test_tabs {
+  on_sample(() => {
+    (north, south) = (bank_job("mill", hours(23, 27)), bank_job("yard", hours(23, 27)))
+    sign_as("dana", north)
+    tab = signed_in("omar").open_tab("/permits/{north}")
+    tab.click("Send back")
+    tab.type("Reason", "The yard is more urgent.")
+    tab.click("Send to the splicer")
+    expect tab.texts(css(".officer blockquote")) == ["The yard is more urgent."]
+    expect tab.is_visible("Must agree 1 of 1")
+    sign_as("omar", south)
+  })
+}
