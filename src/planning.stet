@@ -1,10 +1,12 @@
 // Requesting a permit.
 import calls
-import server/backend { Tx, User }
+import server/backend { Now, Tx, User }
 import ../share/job { Plan, Span, Work }
 import ../share/strands { Strand }
+import ./conflicts { Conflict }
 import ./permit { Permit }
 import ./scope { Scope, scope_of }
+import ./sheet { Party }
 import ./state { as_crew, Crew, State }
 
 const longest_window = 24h
@@ -36,6 +38,34 @@ export mutation request(
   db.put_permit(id, permit)
   db.record(edit tx, id, :requested(plan.window))
   id
+}
+
+pub data Preview { parties: List<Party>, conflicts: List<Conflict> }
+
+// What a plan would come to, while it's being drawn up. `window` is none until it's filled in.
+export query preview(
+  user: User,
+  db: State,
+  now: Now,
+  closure_id: Text,
+  strands: List<Strand>,
+  window: Span?,
+) -> Preview {
+  crew = as_crew(user)
+  permit = Permit {
+    closure_id,
+    splicer_id: crew.id,
+    work: :repair,
+    notes: "",
+    window: window else Span { start: now, end: now + 1s },
+    scope: scope_of(db.splices(crew, closure_id), strands.sorted()),
+  }
+
+  others: Map<Text, Permit> = if window is none { Map() } else { db.open_permits(crew) }
+  Preview {
+    parties: sheet.parties(db, crew, permit),
+    conflicts: conflicts.of(db, crew, others, "", permit, now),
+  }
 }
 
 fn checked_scope(db: State, crew: Crew, closure_id: Str, strands: [Strand]) -> Scope {

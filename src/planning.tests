@@ -1,8 +1,10 @@
-import server/scenarios { anonymous, kill, start, TestClient }
+import test_tabs { css }
+import server/scenarios { anonymous, kill, start, TestClient, wait }
 import ./account { signed_in }
 import ./permit { hours, marked }
 import ./sample { on_sample }
-import ./sheet { Sheet }
+import ./sheet { fibers_with, Sheet }
+import ./signing { bank_job, sign_as }
 
 with scenarios
 
@@ -75,5 +77,57 @@ test "a request that's sent again after a restart is saved once" {
     start([])
     expect ask(sam, "mill", [(1, 1)], hours(23, 27)) == id
     expect sheet_of(id).closure == "Mill Street"
+  })
+}
+
+// ## Through the page
+
+test "a splicer marks strands, sees who they'd ask, and sends the request" with test_tabs {
+  on_sample(() => {
+    tab = signed_in("sam").open_tab("/request")
+    tab.click("Mill Street")
+    tab.click("Send for approval")
+    expect tab.is_visible("Mark at least one strand to cut.")
+
+    for strand in [
+      "tray 1 blue, Trading floor A",
+      "tray 2 rose, Campus uplink",
+      "tray 1 slate, spare",
+    ] {
+      tab.click(strand)
+    }
+
+    tab.click("tray 2 rose, Campus uplink")
+    expect fibers_with(tab, 1, "marked") == ["1", "5"] and fibers_with(tab, 2, "marked").is_empty()
+    expect tab.texts(css(".routing dd"))
+      == ["2 strands", "Harbor Bank", "St. Brigid's Hospital, Kestrel Mobile", "The duty officer"]
+
+    tab.type("Work", "resplice")
+    tab.type("Date", "2027-03-04")
+    tab.type("Until", "02:30")
+    tab.type("Notes for the crew", "Bring the pump.")
+    tab.set_network(:lost_reply(1))
+    tab.click("Send for approval")
+    wait(10s)
+    expect tab.texts(css(".facts dd")) == [
+      "Thu 4 Mar, 23:00 – Fri 02:30",
+      "Re-splicing",
+      "2 strands",
+      "Sam Okafor",
+      "Bring the pump.",
+    ]
+  })
+}
+
+test "the form warns of a conflict before anything is sent, until the window is moved"
+    with test_tabs {
+  on_sample(() => {
+    north = bank_job("mill", hours(47, 51))
+    sign_as("dana", north)
+    tab = signed_in("tess").open_tab("/request/yard")
+    tab.click("tray 1 orange, Trading floor B")
+    expect tab.has_text(css(".conflict"), "{north} at Mill Street is already signed")
+    tab.type("Date", "2027-03-03")
+    expect tab.count(css(".conflict")) == 0
   })
 }

@@ -9,6 +9,7 @@ import ./network_screen
 import ./notice_screen
 import ./people_screen
 import ./permit_screen
+import ./request_screens
 import ./reset_screens
 import ./sign_in { Welcome }
 

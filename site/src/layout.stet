@@ -30,6 +30,9 @@ pub view Shell(children: view()) in Layout {
     <header>
       <a class="brand" href="/"><Icon name={icons.cable}/>"Live Closure Permit"</a>
       <nav>
+        if @me.role is :splicer {
+          <NavLink to="/request" section="request"><Icon name={icons.scissors}/>"Request"</NavLink>
+        }
         if @me.role is not :customer {
           <NavLink to="/network" section="network"><Icon name={icons.network}/>"Network"</NavLink>
         }

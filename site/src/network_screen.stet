@@ -1,10 +1,12 @@
 // The network's closures and circuits.
 import extra/data_table { DataTable }
-import ../../share/strands { jacket, strands_of }
 import ../../src/account
-import ../../src/network { CircuitRow, ClosureCard }
+import ../../src/network { CircuitRow }
 import ../../src/sample
+import ../../src/trays
+import ./closure_tiles { ClosureTiles }
 import ./layout { Field, Shell }
+import ./tray_diagram { Trays }
 
 view NetworkScreen() at "/network" in Shell {
   live me = await Server.account.profile()
@@ -13,13 +15,10 @@ view NetworkScreen() at "/network" in Shell {
 
   <title>"Network"</title>
   <h1>"Network"</h1>
+  <ClosureTiles closures={@closures} base="/network"/>
   if @closures.is_empty() {
-    <p class="empty">"There are no closures yet."</p>
     if @me.role is :admin { <SampleForm/> }
   } else {
-    <ul class="closures">
-      for closure in @closures { <ClosureTile closure={closure}/> }
-    </ul>
     <section>
       <h2>"Circuits"</h2>
       <CircuitTable circuits={@circuits}/>
@@ -44,29 +43,6 @@ view SampleForm() {
   </form>
 }
 
-// Has a row of dots for each tray, in which the strands that carry a circuit are colored.
-view ClosureTile(closure: ClosureCard) {
-  <li class="card closure">
-    <div>
-      <h2>{closure.name}</h2>
-      <p class="muted">{closure.place}</p>
-      <small>
-        "{closure.tray_count.with_noun("tray", "trays")}, {closure.in_use.size.with_noun("live strand", "live strands")}"
-      </small>
-    </div>
-    <div class="dots" aria-hidden="true">
-      for tray in 1..=closure.tray_count {
-        for strand in strands_of(tray) key strand.fiber {
-          <i
-            class.live={closure.in_use.has(strand)}
-            style.--jacket={jacket(strand.fiber).color}
-          ></i>
-        }
-      }
-    </div>
-  </li>
-}
-
 view CircuitTable(circuits: List<CircuitRow>) {
   live columns = [
     data_table.column("name", "Circuit"),
@@ -77,4 +53,12 @@ view CircuitTable(circuits: List<CircuitRow>) {
   live table = data_table.table(circuits, row => row.id, @columns, default_sort: "owner,name")
 
   <DataTable table={@table} label="Circuits"/>
+}
+
+view ClosureScreen(id: Text) at "/network/{id}" in Shell {
+  live closure = await Server.trays.of_closure(id)
+
+  <title>{@closure.name}</title>
+  <hgroup><h1>{@closure.name}</h1><p>{@closure.place}</p></hgroup>
+  <Trays trays={@closure.trays}/>
 }

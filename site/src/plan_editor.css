@@ -1,0 +1,4 @@
+.routing { display: grid; grid-template-columns: auto 1fr; gap: .35rem 1rem; padding-top: .75rem; border-top: 1px solid var(--border); font-size: .875rem }
+.routing dt { color: var(--muted-foreground); font-weight: normal }
+.routing dd { margin: 0; font-weight: 500 }
+.empty { padding: 1.25rem }

@@ -1,0 +1,47 @@
+// A window, as a splicer types it: a date and two times on their own clock.
+import locale
+import time { Date, TimeOfDay }
+import ../../share/job { Span }
+import ./times
+
+pub data Typed { date: Date?, start: TimeOfDay?, end: TimeOfDay? }
+
+pub fn typed_from(window: Span) -> Typed {
+  (start, end) = (times.on_local_clock(window.start), times.on_local_clock(window.end))
+  Typed { date: time.date(start), start: to_the_minute(start), end: to_the_minute(end) }
+}
+
+fn to_the_minute(at: Moment) -> TimeOfDay? {
+  exact = time.time_of_day(at)
+  TimeOfDay.of(exact.hour, exact.minute, 0)
+}
+
+// Tomorrow night, which leaves the owners a working day to answer.
+pub fn suggestion(now: Moment) -> Typed {
+  Typed {
+    date: locale.local_date(now)?.plus_days(1),
+    start: TimeOfDay.of(23, 0, 0),
+    end: TimeOfDay.of(3, 0, 0),
+  }
+}
+
+// An end that isn't after the start is on the next day.
+pub fn Typed.window(self) -> Span? {
+  (date, start_time, end_time) = (try @date, try @start, try @end)
+  end_date = if end_time > start_time { date } else { try date.plus_days(1) }
+  (start, end) = (try locale.moment_at(date, start_time), try locale.moment_at(end_date, end_time))
+  if start < end { Span { start, end } } else { none }
+}
+
+pub view WindowFields(edit typed: Typed) {
+  <div class="window-fields">
+    <label>"Date" <input type="date" required value={edit @typed.date}/></label>
+    <label>"From" <input type="time" required value={edit @typed.start}/></label>
+    <label>"Until" <input type="time" required value={edit @typed.end}/></label>
+  </div>
+  if @typed.window() is some(window) {
+    <small class="window-in-words">
+      "{times.window(window)} ({locale.duration(window.end - window.start)}, {times.zone_name()})"
+    </small>
+  }
+}
