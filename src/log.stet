@@ -14,6 +14,7 @@ pub type Event =
   | signed
   | signature_canceled
   | sent_back(reason: Text)
+  | resubmitted
   | started
   | finished(report: Text)
   | withdrawn

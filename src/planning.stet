@@ -1,12 +1,12 @@
-// Requesting a permit.
-import calls
-import server/backend { Now, Tx, User }
+// Requesting a permit, and changing it.
+import calls { Seen }
+import server/backend { Tx, User }
 import ../share/job { Plan, Span, Work }
 import ../share/strands { Strand }
-import ./conflicts { Conflict }
+import ./log { Event }
 import ./permit { Permit }
 import ./scope { Scope, scope_of }
-import ./sheet { Party }
+import ./sheet { Terms, terms_of }
 import ./state { as_crew, Crew, State }
 
 const longest_window = 24h
@@ -40,32 +40,32 @@ export mutation request(
   id
 }
 
-pub data Preview { parties: List<Party>, conflicts: List<Conflict> }
-
-// What a plan would come to, while it's being drawn up. `window` is none until it's filled in.
-export query preview(
-  user: User,
-  db: State,
-  now: Now,
-  closure_id: Text,
-  strands: List<Strand>,
-  window: Span?,
-) -> Preview {
-  crew = as_crew(user)
-  permit = Permit {
-    closure_id,
-    splicer_id: crew.id,
-    work: :repair,
-    notes: "",
-    window: window else Span { start: now, end: now + 1s },
-    scope: scope_of(db.splices(crew, closure_id), strands.sorted()),
+export mutation revise(user: User, edit db: State, edit tx: Tx, seen: Seen<Terms>, plan: Plan) {
+  (crew, id) = (as_crew(user), seen.value.id)
+  was = db.permit_to(crew, tx, id, :revise)
+  seen.check_unchanged(terms_of(id, was))
+  scope = checked_scope(db, crew, was.closure_id, plan.strands)
+  if plan.window != was.window { check_window(plan.window, tx.now) }
+  if plan.window.end <= tx.now {
+    fail calls.invalid("That window has passed. Choose a new one.")
   }
 
-  others: Map<Text, Permit> = if window is none { Map() } else { db.open_permits(crew) }
-  Preview {
-    parties: sheet.parties(db, crew, permit),
-    conflicts: conflicts.of(db, crew, others, "", permit, now),
-  }
+  revised = was.revised(scope, plan.window, plan.notes)
+  for event in changes(was, revised) { db.record(edit tx, id, event) }
+  db.put_permit(id, revised)
+}
+
+fn changes(was: Permit, now: Permit) -> List<Event> {
+  added = now.scope.strands.filter(strand => not was.scope.strands.has(strand))
+  dropped = was.scope.strands.filter(strand => not now.scope.strands.has(strand))
+  var events = List<Event>()
+  if not added.is_empty() { events.push(:added(added)) }
+  if not dropped.is_empty() { events.push(:dropped(dropped)) }
+  if now.window != was.window { events.push(:moved(now.window)) }
+  if now.notes != was.notes { events.push(:noted) }
+  if was.is_signed() and not now.is_signed() { events.push(:signature_canceled) }
+  if was.review is :sent_back(_, _) { events.push(:resubmitted) }
+  events
 }
 
 fn checked_scope(db: State, crew: Crew, closure_id: Str, strands: [Strand]) -> Scope {

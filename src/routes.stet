@@ -8,6 +8,7 @@ import ./network
 import ./notices
 import ./people
 import ./planning
+import ./preview
 import ./reset
 import ./sample
 import ./sheet
@@ -30,6 +31,7 @@ pub fn add(edit router: backend.Router) {
   notices.add_routes(edit router)
   people.add_routes(edit router)
   planning.add_routes(edit router)
+  preview.add_routes(edit router)
   reset.add_routes(edit router)
   sample.add_routes(edit router)
   sheet.add_routes(edit router)

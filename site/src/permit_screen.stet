@@ -16,6 +16,7 @@ view PermitScreen(id: Text) at "/permits/{id}" in Shell {
       <h1>{@permit.closure} <StatusBadge status={@permit.status}/></h1>
       <p><span class="reference">{id}</span> " · {@permit.place}"</p>
     </hgroup>
+    if @permit.steps.has(:revise) { <a class="button" href="/permits/{id}/change">"Change"</a> }
   </header>
   <Facts permit={@permit}/>
   <div class="workbench">

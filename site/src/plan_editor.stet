@@ -1,23 +1,29 @@
 // Where a splicer marks strands and proposes a window, and sees at once who would be asked.
 import calls
+import locale
 import ../../share/job { Plan, Span }
 import ../../share/strands { Strand }
 import ../../share/words { Remark }
-import ../../src/planning { Preview }
-import ../../src/sheet { Party }
+import ../../src/preview { Preview }
+import ../../src/sheet { Party, Terms }
 import ../../src/trays { Layout }
 import ./conflict_list { ConflictList }
 import ./tray_diagram { TrayPicker }
-import ./window_fields { WindowFields }
+import ./window_fields { suggestion, Typed, typed_from, WindowFields }
 
-// `children` are any further fields.
-pub view PlanEditor(closure: Layout, on.send: Plan, children: view()) {
-  var marked: List<Strand> = []
-  var typed = window_fields.suggestion(Clock.now())
-  var notes = ""
-  live window = @typed.window()
-  live latest = Server.planning.preview(closure.id, @marked, @window)
-  live preview = calls.keep_previous(@latest)
+// `saved` is none for a new request, and `children` are any further fields.
+pub view PlanEditor(closure: Layout, saved: Terms?, on.send: Plan, children: view()) {
+  var marked: List<Strand> = saved?.plan.strands else []
+  var typed = if saved is some(terms) {
+    typed_from(terms.plan.window)
+  } else {
+    suggestion(Clock.now())
+  }
+
+  var notes: Text = saved?.plan.notes else ""
+  live window = window_of(@typed, saved?.plan.window)
+  live latest = Server.preview.of_plan(closure.id, saved?.id, @marked, @window)
+  live shown = calls.keep_previous(@latest)
 
   fn toggle(strand: Strand) {
     if @marked.has(strand) {
@@ -46,26 +52,44 @@ pub view PlanEditor(closure: Layout, on.send: Plan, children: view()) {
       </label>
       if @marked.is_empty() {
         <p class="empty">"Press each strand that you'll cut."</p>
-      } else if @preview.value is some(routing) {
-        <Routing preview={routing} count={@marked.size}/>
+      } else if @shown.value is some(routing) {
+        <Routing outcome={routing} count={@marked.size}/>
       }
-      <button class="primary">"Send for approval"</button>
+      <button class="primary">
+        if saved is none { "Send for approval" } else { "Save and send" }
+      </button>
     </form>
   </div>
 }
 
-view Routing(preview: Preview, count: Int) {
+// Fields that are left alone stand for the saved window exactly. Reading them back could move it,
+// as in the hour that's repeated when the clocks change, and that would clear every consent.
+fn window_of(typed: Typed, saved: Span?) -> Span? {
+  if saved is some(window) and typed_from(window) == typed { saved } else { typed.window() }
+}
+
+view Routing(outcome: Preview, count: Int) {
   <dl class="routing" aria-live="polite">
     <dt>"Cuts"</dt>
     <dd>{count.with_noun("strand", "strands")}</dd>
     <dt>"Must agree"</dt>
-    <dd>{names(preview.parties, is_asked: true)}</dd>
+    <dd>{names(outcome.parties, is_asked: true)}</dd>
     <dt>"Warned"</dt>
-    <dd>{names(preview.parties, is_asked: false)}</dd>
+    <dd>{names(outcome.parties, is_asked: false)}</dd>
     <dt>"Signs last"</dt>
     <dd>"The duty officer"</dd>
   </dl>
-  <ConflictList conflicts={preview.conflicts}/>
+  if outcome.cancels_signature or not outcome.asked_afresh.is_empty() {
+    <div class="alert warning cost">
+      <p>
+        if outcome.cancels_signature { "This cancels the duty officer's signature. " }
+        if not outcome.asked_afresh.is_empty() {
+          "{locale.list(outcome.asked_afresh)} will be asked afresh."
+        }
+      </p>
+    </div>
+  }
+  <ConflictList conflicts={outcome.conflicts}/>
 }
 
 fn names(parties: [Party], is_asked: Bool) -> Text {

@@ -1,8 +1,11 @@
-// Requesting a permit: first the closure, and then the strands and the window.
+// Requesting a permit: first the closure, and then the strands and the window, which can be
+// changed later.
+import calls
 import router
 import ../../share/job { Work }
 import ../../src/network
 import ../../src/planning
+import ../../src/sheet { Sheet }
 import ../../src/trays
 import ./closure_tiles { ClosureTiles }
 import ./layout { Shell }
@@ -27,6 +30,8 @@ view RequestScreen(closure_id: Text) at "/request/{closure_id}" in Shell {
   </hgroup>
   <PlanEditor
     closure={@closure}
+    key={closure_id}
+    saved={none}
     on.send={
       id = await Server.planning.request(closure_id, @work, value)
       router.push("/permits/{id}")
@@ -39,4 +44,41 @@ view RequestScreen(closure_id: Text) at "/request/{closure_id}" in Shell {
       </select>
     </label>
   </PlanEditor>
+}
+
+view ChangeScreen(id: Text) at "/permits/{id}/change" in Shell {
+  live permit = await Server.sheet.one(id)
+
+  <title>"Change {id}"</title>
+  <header>
+    <hgroup>
+      <h1>"Change the job at {@permit.closure}"</h1>
+      <p>"Adding strands asks their owners afresh. Moving the window asks everyone."</p>
+    </hgroup>
+    <button on.click={router.push("/permits/{id}")}>"Cancel"</button>
+  </header>
+  if @permit.steps.has(:revise) {
+    <ChangeForm permit={@permit}/>
+  } else {
+    <p class="empty">"Only its splicer can change a permit, and only before work starts."</p>
+  }
+}
+
+view ChangeForm(permit: Sheet) {
+  live layout = Server.trays.of_closure(permit.closure_id)
+  live decision = calls.deciding_on(permit.terms)
+
+  if @layout is some(closure) {
+    <PlanEditor
+      closure={closure}
+      key={permit.terms.id}
+      saved={copy permit.terms}
+      on.send={
+        await Server.planning.revise(@decision.seen, value)
+        router.push("/permits/{permit.terms.id}")
+      }
+    >
+      <h2>{permit.work.label}</h2>
+    </PlanEditor>
+  }
 }

@@ -1,0 +1,123 @@
+// Changing a permit: what the form says that it will cost, and what it then does.
+import calls { Seen }
+import test_tabs { css }
+import server/scenarios { wait }
+import ./account { signed_in }
+import ./notices { reply }
+import ./permit { hours }
+import ./planning { ask, plan_of, sheet_of }
+import ./sample { on_sample }
+import ./sheet { fibers_with }
+import ./signing { seen_terms, sign_as }
+
+with scenarios
+
+// It cuts the bank and the hospital.
+fn signed_job(window: Span = hours(23, 27)) -> Text {
+  id = ask(signed_in("sam"), "mill", [(1, 1), (1, 3)], window)
+  for name in ["bea", "hugo"] { reply(signed_in(name), id) }
+  sign_as("dana", id)
+  id
+}
+
+pub fn revise(id: Str, positions: [(Int, Int)], window: Span, name: Str = "sam") {
+  signed_in(name).send(Server.planning.revise(seen_terms(id), plan_of(positions, window)))
+}
+
+test "adding strands cancels the signature, and asks only their owners afresh" with test_tabs {
+  on_sample(() => {
+    tab = signed_in("sam").open_tab("/permits/{signed_job()}")
+    tab.click("Change")
+    tab.click("tray 1 brown, Imaging link A")
+    tab.click("tray 1 red, Dock mast")
+    expect tab.texts(css(".cost"))
+      == ["This cancels the duty officer's signature. St. Brigid's Hospital will be asked afresh."]
+
+    tab.click("Save and send")
+    expect fibers_with(tab, 1, "lit") == ["1"] and fibers_with(tab, 1, "waiting") == ["3", "4", "7"]
+    expect tab.is_visible("Must agree 1 of 3") and tab.is_visible("Waiting on owners")
+  })
+}
+
+test "moving the window clears every consent" with test_tabs {
+  on_sample(() => {
+    tab = signed_in("sam").open_tab("/permits/{signed_job()}/change")
+    tab.type("Until", "02:00")
+    expect tab.has_text(css(".cost"), "Harbor Bank and St. Brigid's Hospital will be asked afresh.")
+    tab.click("Save and send")
+    expect fibers_with(tab, 1, "waiting") == ["1", "3"] and tab.is_visible("Must agree 0 of 2")
+  })
+}
+
+test "dropping a strand or adding a note costs nothing, even if the window has seconds"
+    with test_tabs {
+  on_sample(() => {
+    id = signed_job(Span { start: hours(23, 27).start + 30s, end: hours(23, 27).end })
+    tab = signed_in("sam").open_tab("/permits/{id}/change")
+    tab.click("tray 1 green, Imaging link A")
+    tab.type("Notes for the crew", "Only the bank's after all.")
+    expect tab.count(css(".cost")) == 0
+    tab.click("Save and send")
+    expect sheet_of(id).status is :signed and fibers_with(tab, 1, "lit") == ["1"]
+  })
+}
+
+test "nobody consents to, or signs, a plan that has changed since they saw it" {
+  on_sample(() => {
+    (id, bea) = (ask(signed_in("sam"), "mill", [(1, 1)], hours(23, 27)), signed_in("bea"))
+    (question, terms) = (bea.send(Server.notices.one(id)).question, seen_terms(id))
+    if each(true, false) {
+      revise(id, [(1, 1), (1, 2)], hours(23, 27))
+    } else {
+      revise(id, [(1, 1)], hours(47, 51))
+    }
+
+    expect bea.send(Server.notices.answer(Seen.of(question), :consented)) fails e
+      and e.code == "changed_elsewhere"
+
+    reply(bea, id)
+    expect signed_in("dana").send(Server.signing.sign(terms)) fails e
+      and e.code == "changed_elsewhere"
+    expect signed_in("sam").send(Server.planning.revise(terms, terms.value.plan)) fails e
+      and e.code == "changed_elsewhere"
+  })
+}
+
+test "an owner's open page stops their first press after the window has moved" with test_tabs {
+  on_sample(() => {
+    id = ask(signed_in("sam"), "mill", [(1, 1)], hours(23, 27))
+    tab = signed_in("bea").open_tab("/jobs/{id}")
+    revise(id, [(1, 1)], hours(47, 51))
+    wait(3s)
+    tab.click("Consent")
+    expect tab.has_text(css("body"), "has changed since") and sheet_of(id).status is :waiting
+    tab.click("Consent")
+    expect sheet_of(id).status is :ready
+  })
+}
+
+test "only its splicer changes a permit, and a missed one needs a new window" {
+  on_sample(() => {
+    id = signed_job()
+    for name in ["tess", "dana", "admin", "bea"] {
+      expect revise(id, [(1, 1)], hours(23, 27), name: name) fails e and e.kind is :forbidden
+    }
+
+    wait(18h)
+    expect sheet_of(id).status is :lapsed
+    expect revise(id, [(1, 1)], hours(23, 27)) fails e and e.message.contains("has passed")
+    expect revise(id, [(1, 1)], hours(26, 30)) fails e and e.message.contains("already begun")
+    revise(id, [(1, 1)], hours(47, 51))
+    expect sheet_of(id).status is :waiting
+  })
+}
+
+test "saving a permit that was sent back returns it to the duty officer" {
+  on_sample(() => {
+    id = signed_job()
+    signed_in("dana").send(Server.signing.send_back(seen_terms(id), "Say why."))
+    expect sheet_of(id).status is :sent_back
+    revise(id, [(1, 1), (1, 3)], hours(23, 27))
+    expect sheet_of(id).status is :ready
+  })
+}
