@@ -57,6 +57,10 @@ pub fn State.open_permits(self, _crew: Crew) -> Map<Text, Permit> {
   @permits.all_by(it => it.open_at).to_map()
 }
 
+pub fn State.log_of(self, _crew: Crew, permit_id: Str) -> List<Entry> {
+  @entries.all().under(permit_id).values()
+}
+
 // Returns why this person may never take a step. The first row that matches wins.
 table forbidden(step: Step, role: Role, is_own: Bool) -> Str? {
   :sign or :send_back | :officer | false => none

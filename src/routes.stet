@@ -4,6 +4,8 @@ import server/http
 import ./account
 import ./account_mail
 import ./customer
+import ./field_work
+import ./journal
 import ./network
 import ./notices
 import ./people
@@ -27,6 +29,8 @@ pub fn config() -> http.Config {
 pub fn add(edit router: backend.Router) {
   account.add_routes(edit router)
   customer.add_routes(edit router)
+  field_work.add_routes(edit router)
+  journal.add_routes(edit router)
   network.add_routes(edit router)
   notices.add_routes(edit router)
   people.add_routes(edit router)

@@ -37,6 +37,7 @@ pub data Sheet {
   splicer: Text,
   work: Work,
   status: Status,
+  has_begun: Bool,  // Whether its window has opened.
   trays: List<Tray>,
   parties: List<Party>,
   decision: Decision,
@@ -56,6 +57,7 @@ export query one(user: User, db: State, now: Now, id: Text) -> Sheet {
     splicer: account.name_of(db, permit.splicer_id),
     work: permit.work,
     status: permit.status(now),
+    has_begun: permit.window.start <= now,
     trays: trays.of_permit(db, crew, permit),
     parties: parties(db, crew, permit),
     decision: decision(db, permit),

@@ -1,14 +1,17 @@
 // One permit, as the crew sees it: its trays on one side, and who has yet to agree on the other.
 import ../../share/status { Status }
+import ../../src/journal { Line }
 import ../../src/sheet { Sheet }
 import ./approvals { Approvals }
 import ./conflict_list { ConflictList }
 import ./layout { Shell }
+import ./permit_buttons { PermitButtons }
 import ./times
 import ./tray_diagram { Legend, Trays }
 
 view PermitScreen(id: Text) at "/permits/{id}" in Shell {
   live permit = await Server.sheet.one(id)
+  live lines = await Server.journal.of_permit(id)
 
   <title>"{id}, {@permit.closure}"</title>
   <header>
@@ -16,7 +19,7 @@ view PermitScreen(id: Text) at "/permits/{id}" in Shell {
       <h1>{@permit.closure} <StatusBadge status={@permit.status}/></h1>
       <p><span class="reference">{id}</span> " · {@permit.place}"</p>
     </hgroup>
-    if @permit.steps.has(:revise) { <a class="button" href="/permits/{id}/change">"Change"</a> }
+    <PermitButtons permit={@permit}/>
   </header>
   <Facts permit={@permit}/>
   <div class="workbench">
@@ -24,6 +27,7 @@ view PermitScreen(id: Text) at "/permits/{id}" in Shell {
       <ConflictList conflicts={@permit.conflicts}/>
       <Trays trays={@permit.trays}/>
       <Legend/>
+      <Journal lines={@lines}/>
     </div>
     <Approvals permit={@permit}/>
   </div>
@@ -43,4 +47,24 @@ view Facts(permit: Sheet) {
       <div class="notes"><dt>"Notes for the crew"</dt><dd>{@plan.notes}</dd></div>
     }
   </dl>
+}
+
+view Journal(lines: List<Line>) {
+  <section class="log">
+    <h2>"Log"</h2>
+    <ol>
+      for i, line in lines key i {
+        <li>
+          <small>{times.day_and_clock(line.at)}</small>
+          <div>
+            <p>
+              {line.text}
+              if line.window is some(window) { " {times.window(window)}" }
+            </p>
+            if not line.quote.is_blank() { <blockquote>{line.quote}</blockquote> }
+          </div>
+        </li>
+      }
+    </ol>
+  </section>
 }
