@@ -59,3 +59,13 @@ h1 .badge { margin-inline-start: .75rem; font-size: .85rem; letter-spacing: norm
 .party > :nth-child(n + 3) { grid-column: 1 / -1; margin: 0 }
 .party p { font-size: .875rem }
 .party button { justify-self: start }
+
+.lamps { display: inline-flex; flex-wrap: wrap; gap: 5px; max-width: 175px; vertical-align: middle }
+
+/* Each card's link covers the whole card. */
+.job-cards { display: grid; grid-template-columns: repeat(auto-fill, minmax(min(21rem, 100%), 1fr)); gap: 1rem; padding: 0; list-style: none }
+.job-cards > li { position: relative; display: grid; gap: .25rem; align-content: start; margin: 0 }
+.job-cards > li:hover { border-color: var(--primary) }
+.job-cards a { color: inherit; font-weight: 600; text-decoration: none }
+.job-cards a::after { content: ""; position: absolute; inset: 0 }
+.job-cards p { margin: .25rem 0 0 }

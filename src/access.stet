@@ -15,13 +15,13 @@ pub fn State.actor(self, tx: saved_state.Tx) -> Actor {
 // one, so a query can't skip the test.
 pub check Crew { pub readonly id: Text, pub readonly role: Role }
 
-pub fn as_crew(user: User) -> Crew {
+pub fn find_crew(user: User) -> Crew? {
   role = roles.with_rank(user.role)
-  if role is :customer {
-    fail calls.forbidden("That's only for the network's own crew.")
-  }
+  if role is :customer { none } else { Crew { id: user.id, role } }
+}
 
-  Crew { id: user.id, role }
+pub fn as_crew(user: User) -> Crew {
+  find_crew(user) else fail calls.forbidden("That's only for the network's own crew.")
 }
 
 pub fn State.all_closures(self, _crew: Crew) -> Map<Text, Closure> { @closures.all().to_map() }
@@ -55,6 +55,16 @@ pub fn State.check_may_request(self, tx: saved_state.Tx) {
 
 pub fn State.open_permits(self, _crew: Crew) -> Map<Text, Permit> {
   @permits.all_by(it => it.open_at).to_map()
+}
+
+pub fn State.closed_permits(
+  self,
+  _crew: Crew,
+  cursor: Str,
+  count: Int,
+) -> store.Page<(Text, Permit)> {
+  latest_first = @permits.all_by(it => it.closed).reversed()
+  latest_first.page(cursor, count, (id, permit) => some((copy id, copy permit)))
 }
 
 pub fn State.log_of(self, _crew: Crew, permit_id: Str) -> List<Entry> {

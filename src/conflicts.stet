@@ -48,7 +48,9 @@ fn cause(permit: Permit, other: Permit, now: Moment) -> Cause? {
 
   if not permit.collides_with(other) { return none }
   if other.is_signed() { return :signed }
-  if other.status(now) is :lapsed { none } else { :rival }
+
+  // Once this one is signed it has the night, and the conflict is the other's alone.
+  if permit.is_signed() or other.status(now) is :lapsed { none } else { :rival }
 }
 
 // One conflict for each pair of circuits, however many strands they have.

@@ -43,6 +43,11 @@ pub fn Permit.has_every_consent(self) -> Bool {
   @scope.cuts.all(cut => @has_consent_of(cut.owner_id))
 }
 
+// The ids of the companies whose consent is missing.
+pub fn Permit.holdouts(self) -> List<Text> {
+  @scope.company_ids().filter(id => @scope.standing(id) is :asked and not @has_consent_of(id))
+}
+
 pub fn Permit.is_declined_by(self, company_id: Str) -> Bool {
   @answers.get(company_id) is some(answer) and answer.verdict is :declined(_)
 }

@@ -3,8 +3,10 @@ import server/backend
 import server/http
 import ./account
 import ./account_mail
+import ./board
 import ./customer
 import ./field_work
+import ./home
 import ./journal
 import ./network
 import ./notices
@@ -28,8 +30,10 @@ pub fn config() -> http.Config {
 // A file's add_routes serves its queries and mutations.
 pub fn add(edit router: backend.Router) {
   account.add_routes(edit router)
+  board.add_routes(edit router)
   customer.add_routes(edit router)
   field_work.add_routes(edit router)
+  home.add_routes(edit router)
   journal.add_routes(edit router)
   network.add_routes(edit router)
   notices.add_routes(edit router)

@@ -2,9 +2,10 @@
 // import that file here.
 import calls { CallError }
 import site
-import ./layout { Layout, Shell }
+import ./layout { Layout }
 import ./account_screen
 import ./circuits_screen
+import ./home_screen
 import ./network_screen
 import ./notice_screen
 import ./people_screen
@@ -15,8 +16,6 @@ import ./sign_in { Welcome }
 
 // The page's settings, which an ordinary app leaves as they are.
 const config = site.Config {}
-
-view HomeScreen() at "/" in Shell { <h1>"Permits"</h1> }
 
 // This takes a screen's place if there's no such address, or if a query that the screen awaits is
 // refused.

@@ -30,22 +30,7 @@ pub view Shell(children: view()) in Layout {
   <div class="shell">
     <header>
       <a class="brand" href="/"><Icon name={icons.cable}/>"Live Closure Permit"</a>
-      <nav>
-        if @me.role is :splicer {
-          <NavLink to="/request" section="request"><Icon name={icons.scissors}/>"Request"</NavLink>
-        }
-        if @me.role is not :customer {
-          <NavLink to="/network" section="network"><Icon name={icons.network}/>"Network"</NavLink>
-        }
-        if @me.company is not none {
-          <NavLink to="/circuits" section="circuits">
-            <Icon name={icons.route}/>"Your circuits"
-          </NavLink>
-        }
-        if @me.role is :admin {
-          <NavLink to="/people" section="people"><Icon name={icons.users}/>"People"</NavLink>
-        }
-      </nav>
+      <Navigation me={@me}/>
       <div class="row">
         <a class="whoami" href="/account" aria-label="Your account">
           <Avatar name={@me.name}/>
@@ -57,6 +42,25 @@ pub view Shell(children: view()) in Layout {
     <main class="flow">children()</main>
   </div>
   <dialog.ConfirmDialog/>
+}
+
+view Navigation(me: account.Profile) {
+  <nav>
+    if me.role is not :customer {
+      <NavLink to="/" section=""><Icon name={icons.clipboard_list}/>"Open"</NavLink>
+      <NavLink to="/closed" section="closed"><Icon name={icons.archive}/>"Closed"</NavLink>
+      <NavLink to="/network" section="network"><Icon name={icons.network}/>"Network"</NavLink>
+    }
+    if me.role is :splicer {
+      <NavLink to="/request" section="request"><Icon name={icons.scissors}/>"Request"</NavLink>
+    }
+    if me.role is :admin {
+      <NavLink to="/people" section="people"><Icon name={icons.users}/>"People"</NavLink>
+    }
+    if me.company is not none {
+      <NavLink to="/circuits" section="circuits"><Icon name={icons.route}/>"Your circuits"</NavLink>
+    }
+  </nav>
 }
 
 // `section` is the first segment of the addresses at which the link is the current one.
