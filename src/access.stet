@@ -137,6 +137,12 @@ pub fn State.notice(self, contact: Contact, id: Str, now: Moment) -> Notice {
   fail calls.not_found("There's no such job on your circuits.")
 }
 
+// The jobs on their circuits whose windows start at `since` or later, in that order, by id.
+pub fn State.notices(self, contact: Contact, since: Moment, now: Moment) -> Map<Text, Notice> {
+  theirs = @permits.all_by(it => it.company).under(contact.company_id)
+  Map.of(theirs.from((contact.company_id, since)).keys(), id => (id, @notice(contact, id, now)))
+}
+
 // This is here so that the code which serves customers never holds a whole permit.
 pub fn State.answer_permit(edit self, edit tx: saved_state.Tx, id: Str, verdict: Verdict) {
   company_id = @actor(tx).company_id else panic("only a contact is shown a notice")

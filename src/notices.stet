@@ -40,6 +40,15 @@ export query one(user: User, db: State, now: Now, id: Text) -> Job {
   job_of(db, contact, db.own_circuits(contact), id, db.notice(contact, id, now))
 }
 
+const history_shown = 90 * 24h
+
+// Gives the earliest window first.
+pub fn recent(db: State, contact: Contact, now: Moment) -> List<Job> {
+  circuits = db.own_circuits(contact)
+  db.notices(contact, now - history_shown, now)
+    .map((id, shown) => job_of(db, contact, circuits, id, shown))
+}
+
 export mutation answer(
   user: User,
   edit db: State,

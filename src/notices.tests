@@ -1,6 +1,7 @@
 import test_tabs { css }
 import server/scenarios { becomes_true, TestClient, wait }
 import ./account { signed_in }
+import ./field_work { withdraw_as }
 import ./permit { hours }
 import ./planning { ask, sheet_of }
 import ./sample { on_sample }
@@ -94,5 +95,33 @@ test "nobody answers a job that isn't theirs, or whose window has passed" {
 
     wait(18h)
     expect bea.send(consent) fails e and e.message == "It's too late to answer for this job."
+  })
+}
+
+test "a customer's first screen sorts their jobs by what's wanted of them" with test_tabs {
+  on_sample(() => {
+    (sam, hugo) = (signed_in("sam"), signed_in("hugo"))
+    tab = hugo.open_tab("/")
+    expect tab.is_visible("No work is planned on your circuits.")
+    _ = ask(sam, "gate", [(2, 1)], hours(71, 75))
+    _ = ask(sam, "mill", [(1, 3)], hours(23, 27))
+    _ = ask(sam, "bridge", [(1, 1)], hours(23, 27))
+    _ = ask(sam, "exchange", [(2, 1)], hours(23, 27))
+    reply(hugo, ask(sam, "yard", [(2, 2)], hours(47, 51)))
+    withdraw_as("sam", ask(sam, "quarry", [(2, 2)], hours(47, 51)))
+
+    tab.reload()
+    expect tab.texts(css("section h2"))
+      == ["Needs your consent", "Warnings you haven't seen", "Coming up", "The last 90 days"]
+    expect tab.texts(css("section a")).map(title => title.replace("Fault repair at ", ""))
+      == ["Mill Street", "Hospital Gate", "Harbor Bridge", "Rail Yard", "Quarry Road"]
+    expect tab.texts(css("li > p:first-of-type"))[1..3]
+      == ["Cuts Imaging link B", "Opens the tray of Imaging link A"]
+    expect tab.count(css(".lit")) == 1
+
+    tab.close()  // An open page would follow every moment of those months.
+    wait(24h * 92 + 12h)
+    expect signed_in("hugo").open_tab("/").texts(css("section a"))
+      == ["Fault repair at Hospital Gate"]
   })
 }

@@ -2,6 +2,7 @@
 import ../../src/account
 import ../../src/home
 import ./board { Board }
+import ./inbox { Inbox }
 import ./layout { Shell }
 
 view HomeScreen() at "/" in Shell {
@@ -10,6 +11,7 @@ view HomeScreen() at "/" in Shell {
 
   match @found {
     :board(rows) => <Board rows={rows} role={@me.role}/>
+    :inbox(jobs) => <Inbox jobs={jobs}/>
     :newcomer => {
       <h1>"Welcome, {@me.name}"</h1>
       <p class="empty">

@@ -58,6 +58,7 @@ view Navigation(me: account.Profile) {
       <NavLink to="/people" section="people"><Icon name={icons.users}/>"People"</NavLink>
     }
     if me.company is not none {
+      <NavLink to="/" section=""><Icon name={icons.inbox}/>"Planned work"</NavLink>
       <NavLink to="/circuits" section="circuits"><Icon name={icons.route}/>"Your circuits"</NavLink>
     }
   </nav>
