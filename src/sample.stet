@@ -1,11 +1,13 @@
 // Lets an admin fill an empty server with something to try.
 import calls
-import server/backend { After, Password, Staff, Tx }
+import time
+import server/backend { After, Password, Staff, Tx, User }
 import server/members
 import ../share/role { Role }
 import ./people
+import ./sample_jobs
 import ./sample_network
-import ./state { database, State }
+import ./state { as_crew, database, State }
 
 // Each signs in as NAME@example.com, a domain that takes no mail.
 pub table Sampler | full_name: Str  | role: Role | company_id: Str? {
@@ -21,12 +23,18 @@ pub table Sampler | full_name: Str  | role: Role | company_id: Str? {
 }
 
 // The sample's people get a password that the admin chooses, so that no server has a known one.
-// Hashing it is slow, so that comes before the transaction.
-export mutation load(_: Staff, password: Password) -> After<Sample, ()> {
-  After(Sample { password: backend.hash_password(password, database) })
+// Hashing it is slow, so that comes before the transaction. `offset` is the admin's from UTC, by
+// which the jobs fall at night.
+export mutation load(
+  _: Staff,
+  password: Password,
+  with_jobs: Bool,
+  offset: time.Offset,
+) -> After<Sample, ()> {
+  After(Sample { password: backend.hash_password(password, database), with_jobs, offset })
 }
 
-data Sample { password: members.PasswordHash }
+data Sample { password: members.PasswordHash, with_jobs: Bool, offset: time.Offset }
 
 Sample is backend.Change {
   fn save(self, staff: Staff, edit db: State, edit tx: Tx) {
@@ -37,7 +45,16 @@ Sample is backend.Change {
     for id, closure in sample_network.closures() { db.put_closure(id, closure) }
     for id, company in sample_network.companies() { db.put_company(id, company) }
     for id, circuit in sample_network.circuits() { db.put_circuit(id, circuit) }
-    for person in Sampler.all { _ = add_person(staff, edit db, edit tx, person, @password) }
+
+    var user_ids = Map<Text, Text>()
+    for person in Sampler.all {
+      user_ids[person.name] = add_person(staff, edit db, edit tx, person, @password)
+    }
+
+    if @with_jobs {
+      midnight = time.date(tx.now + 1m * @offset).start_of_day() - 1m * @offset
+      sample_jobs.add(edit db, edit tx, as_crew(User.of_staff(staff)), user_ids, midnight)
+    }
   }
 }
 

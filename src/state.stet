@@ -52,7 +52,9 @@ pub const store_options: saved_state.Options = saved_state.Options {
   },
 }
 
-pub fn State.is_blank(self) -> Bool { @closures.size() == 0 and @companies.size() == 0 }
+pub fn State.is_blank(self) -> Bool {
+  @closures.size() == 0 and @companies.size() == 0 and @permits.size() == 0
+}
 
 // The strands that carry a circuit in this closure, in order.
 fn State.splices_in(self, closure_id: Str) -> List<Splice> {
@@ -101,6 +103,9 @@ pub fn State.new_permit_id(self, edit tx: saved_state.Tx) -> Text {
 
 // Adds to a permit's log, in the name of whoever is making this change.
 pub fn State.record(edit self, edit tx: saved_state.Tx, permit_id: Str, take event: Event) {
-  stamp = Stamp { user_id: tx.user_id, at: tx.now }
-  @entries.insert((permit_id, tx.new_id()), Entry { stamp, event })
+  @add_entry(edit tx, permit_id, Entry { stamp: Stamp { user_id: tx.user_id, at: tx.now }, event })
+}
+
+pub fn State.add_entry(edit self, edit tx: saved_state.Tx, permit_id: Str, take entry: Entry) {
+  @entries.insert((permit_id, tx.new_id()), entry)
 }

@@ -1,4 +1,6 @@
 // The network's closures and circuits.
+import locale
+import time
 import extra/data_table { DataTable }
 import ../../src/account
 import ../../src/network { CircuitRow }
@@ -27,7 +29,12 @@ view NetworkScreen() at "/network" in Shell {
 }
 
 view SampleForm() {
-  <form class="card short" on.submit={await Server.sample.load(form)}>
+  fn load(password: Text, with_jobs: Bool) {
+    offset = time.Offset.of((locale.utc_offset(Clock.now()) else 0s).ms() / 60_000) else 0
+    await Server.sample.load(password, with_jobs, offset)
+  }
+
+  <form class="card short" on.submit={await load(form)}>
     <h2>"Try it on a sample"</h2>
     <p class="muted">
       "It has six closures, five customers, and an account for each kind of person, which you'll find under People. It can't be unloaded, so keep it off a server that's for real work."
@@ -39,6 +46,9 @@ view SampleForm() {
       required
       autocomplete="new-password"
     />
+    <label>
+      <input type="checkbox" name="with_jobs" checked/> "Add a week of jobs, with conflicts"
+    </label>
     <button class="primary">"Load the sample"</button>
   </form>
 }
