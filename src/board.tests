@@ -70,3 +70,19 @@ test "an empty board says so, and a newcomer is told to wait" {
     expect joined("ann").open_tab("/").has_text(css("main"), "An admin has to give you a role")
   })
 }
+
+test "each window is a bar in its night, and one that crosses noon is in two" {
+  on_sample(() => {
+    sign_as("dana", bank_job("mill", hours(21, 27)))
+    _ = bank_job("yard", hours(24, 30))
+    _ = bank_job("quarry", hours(78, 87))
+    _ = bank_job("bridge", hours(500, 503))
+    tab = signed_in("dana").open_tab("/")
+    expect tab.texts(css(".night strong")) == ["Mon 1 Mar", "Wed 3 Mar", "Thu 4 Mar"]
+    expect tab.texts(css(".night a")) == ["Mill Street", "Rail Yard", "Quarry Road", "Quarry Road"]
+    expect tab.texts(css(".night .in-conflict")) == ["Rail Yard"]
+    expect tab.attribute(css(".night [data-status=signed]"), "style")
+      == "margin-left: 37.5%; width: 25%;"
+    expect tab.attribute(css(".night:last-child a"), "style") == "margin-left: 0%; width: 12.5%;"
+  })
+}

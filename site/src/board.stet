@@ -1,11 +1,11 @@
 // The crew's board of open permits, and their record of closed ones.
 import icons { Icon }
 import extra/data_table { DataTable, FilterOption }
-import ../../share/job { Span }
 import ../../share/role { Role }
 import ../../share/status { Status }
 import ../../src/board { Lamp, Row }
 import ./layout { Shell }
+import ./nights { Nights, span_of }
 import ./permit_screen { StatusBadge }
 import ./swatch { Swatch }
 import ./times
@@ -37,6 +37,7 @@ pub view Board(rows: List<Row>, role: Role) {
         </ul>
       </section>
     }
+    <Nights rows={rows}/>
     <section>
       <h2>"Every open permit"</h2>
       <PermitTable rows={rows} are_open={true}/>
@@ -64,12 +65,10 @@ view TaskCard(row: Row) {
       <a href="/permits/{row.id}">{row.closure}</a>
       <span class="end"><StatusBadge status={row.status}/></span>
     </div>
-    <small>{window_of(row)}</small>
+    <small>{times.window(span_of(row))}</small>
     <p>{row.task}</p>
   </li>
 }
-
-pub fn window_of(row: Row) -> Text { times.window(Span { start: row.start, end: row.end }) }
 
 view ClosedScreen(before: Text? = none) at "/closed" in Shell {
   live page = await Server.board.closed(before)
@@ -119,7 +118,7 @@ view PermitTable(rows: List<Row>, are_open: Bool) {
           <a class="row-link" href="/permits/{row.id}">{row.closure}</a>
           <small class="reference">" {row.id}"</small>
         }
-        "start" => "{window_of(row)}"
+        "start" => "{times.window(span_of(row))}"
         "strands" => <Lamps lamps={row.lamps}/>
         "status" => {
           <StatusBadge status={row.status}/>
