@@ -3,6 +3,7 @@ pub table Status | label: Str          | tone: Literal {
   waiting        | "Waiting on owners" | "warning"
   declined       | "Declined"          | "danger"
   ready          | "Ready to sign"     | "primary"
+  blocked        | "Blocked"           | "danger"
   sent_back      | "Sent back"         | "danger"
   signed         | "Signed"            | "success"
   under_way      | "Closure open"      | "hue-4"

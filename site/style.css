@@ -13,11 +13,14 @@
   --card: #121922;
   --popover: #151d28;
   --border: #222d3a;
+  --secondary: #222d3a;
+  --muted: #1a232f;
+  --accent: #1f2a37;
 }
 
 .shell > main.flow { max-width: 86rem }
 @media (min-width: 48rem) { .shell > header { padding-inline: max(2.5rem, 50vw - 40.5rem) } }
-main.flow > section:not(.card) { border-top: 0 }
+main.flow > section:not(.card) { padding-top: 0; border-top: 0 }
 small { color: var(--muted-foreground) }
 small.danger { color: #ff7b72 }
 .short { max-width: 30rem }
@@ -38,6 +41,10 @@ fieldset[name=code] { display: contents }
 
 /* A permit's screens have the trays on one side, and a column of cards on the other. */
 .workbench { display: grid; grid-template-columns: minmax(0, 1fr) 23rem; gap: 1.5rem; align-items: start }
+@media (width > 60rem) {
+  .workbench { grid-template-rows: auto 1fr }
+  .workbench > :nth-child(2) { grid-row: span 2 }
+}
 @media (max-width: 60rem) {
   .workbench { grid-template-columns: minmax(0, 1fr) }
   .answer-first > aside { order: -1 }

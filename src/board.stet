@@ -37,6 +37,7 @@ pub fn open_rows(db: State, crew: Crew, now: Moment) -> List<Row> {
     is_blocked = found.any(conflict => conflict.is_blocking())
     Row {
       ..row_of(db, crew, id, permit, now),
+      status: conflicts.status_given(found, permit, now),
       held_by: held_by(db, crew, permit, now, is_blocked),
       has_conflict: not found.is_empty(),
       task: task(allowed_steps(crew, permit, now), permit, now, is_blocked),

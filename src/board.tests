@@ -25,12 +25,12 @@ test "the board counts the open permits, and says who is holding each one up" {
     add_jobs()
     withdraw_as("sam", bank_job("exchange", hours(30, 31)))
     tab = signed_in("admin").open_tab("/")
-    expect tab.texts(css(".stats dd")) == ["1", "2", "1", "0", "1"]
+    expect tab.texts(css(".stats dd")) == ["1", "1", "1", "0", "1"]
     expect tab.texts(css("tbody .row-link"))
       == ["Mill Street", "Rail Yard", "Quarry Road", "Harbor Bridge"]
     expect tab.texts(css("tbody td:nth-child(2)"))[1] == "Tue 2 Mar, 00:00–04:00"
     expect tab.texts(css("tbody td:nth-child(4)"))
-      == ["Signed", "Ready to sign Conflict", "Ready to sign", "Declined"]
+      == ["Signed", "Blocked Conflict", "Ready to sign", "Declined"]
     expect tab.texts(css("tbody td:nth-child(5)"))
       == ["", "A conflicting cut", "The duty officer", "St. Brigid's Hospital, City Transit"]
     expect tab.attribute(css("tbody tr:last-child .lamps"), "aria-label") == "1 of 3 lit"

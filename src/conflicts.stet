@@ -1,5 +1,6 @@
 // The other jobs that would leave a circuit cut together with its backup.
 import ../share/job { Span }
+import ../share/status { Status }
 import ./permit { Permit }
 import ./scope { are_twins }
 import ./state { Crew, State }
@@ -18,6 +19,12 @@ pub data Conflict {
 }
 
 pub fn Conflict.is_blocking(self) -> Bool { @cause is not :rival }
+
+// A permit isn't called ready to sign while signing it would be refused.
+pub fn status_given(found: [Conflict], permit: Permit, now: Moment) -> Status {
+  status = permit.status(now)
+  if status is :ready and found.any(conflict => conflict.is_blocking()) { :blocked } else { status }
+}
 
 // `open` has every open permit. This one needn't be among them, since it may not be saved yet.
 pub fn of(

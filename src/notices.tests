@@ -65,7 +65,7 @@ test "a customer is shown just their own strands, and what becomes of each circu
     ]
     expect signed_in("bea")
       .open_tab("/jobs/{id}")
-      .has_text(css(".impact p"), "cuts Trading floor B at the same time")
+      .has_text(css(".impact p"), "Trading floor B is never cut at the same time")
   })
 }
 

@@ -30,7 +30,7 @@ test "the sample's jobs are at every stage, with conflicts, at any hour and in a
     expect rows.map(row => "{row.closure} {row.status.name} {row.has_conflict}") == [
       "Rail Yard signed false",
       "Mill Street signed false",
-      "Rail Yard ready true",
+      "Rail Yard blocked true",
       "Harbor Bridge waiting false",
       "Quarry Road ready true",
       "Mill Street ready true",

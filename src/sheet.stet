@@ -49,6 +49,7 @@ export query one(user: User, db: State, now: Now, id: Text) -> Sheet {
   crew = as_crew(user)
   permit = db.permit(crew, id)
   closure = db.closure(crew, permit.closure_id)
+  found = conflicts.of(db, crew, db.open_permits(crew), id, permit, now)
   Sheet {
     terms: terms_of(id, permit),
     closure_id: permit.closure_id,
@@ -56,12 +57,12 @@ export query one(user: User, db: State, now: Now, id: Text) -> Sheet {
     place: closure.place,
     splicer: account.name_of(db, permit.splicer_id),
     work: permit.work,
-    status: permit.status(now),
+    status: conflicts.status_given(found, permit, now),
     has_begun: permit.window.start <= now,
     trays: trays.of_permit(db, crew, permit),
     parties: parties(db, crew, permit),
     decision: decision(db, permit),
-    conflicts: conflicts.of(db, crew, db.open_permits(crew), id, permit, now),
+    conflicts: found,
     steps: allowed_steps(crew, permit, now),
   }
 }

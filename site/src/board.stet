@@ -50,7 +50,7 @@ view Counts(rows: List<Row>) {
     <div>
       <dt>"Held up by owners"</dt><dd>{rows.count(it => it.status is :waiting | :declined)}</dd>
     </div>
-    <div><dt>"With the duty officer"</dt><dd>{rows.count(it => it.status is :ready)}</dd></div>
+    <div><dt>"Ready to sign"</dt><dd>{rows.count(it => it.status is :ready)}</dd></div>
     <div><dt>"Signed"</dt><dd>{rows.count(it => it.status is :signed)}</dd></div>
     <div>
       <dt>"Closures open"</dt><dd>{rows.count(it => it.status is :under_way | :overrunning)}</dd>
@@ -73,8 +73,8 @@ view TaskCard(row: Row) {
 view ClosedScreen(before: Text? = none) at "/closed" in Shell {
   live page = await Server.board.closed(before)
 
-  <title>"Closed permits"</title>
-  <h1>"Closed permits"</h1>
+  <title>"History"</title>
+  <h1>"History"</h1>
   if @page.rows.is_empty() {
     <p class="empty">"Jobs are kept here once they're finished or withdrawn."</p>
   } else {

@@ -47,8 +47,8 @@ pub view Shell(children: view()) in Layout {
 view Navigation(me: account.Profile) {
   <nav>
     if me.role is not :customer {
-      <NavLink to="/" section=""><Icon name={icons.clipboard_list}/>"Open"</NavLink>
-      <NavLink to="/closed" section="closed"><Icon name={icons.archive}/>"Closed"</NavLink>
+      <NavLink to="/" section=""><Icon name={icons.clipboard_list}/>"Permits"</NavLink>
+      <NavLink to="/closed" section="closed"><Icon name={icons.archive}/>"History"</NavLink>
       <NavLink to="/network" section="network"><Icon name={icons.network}/>"Network"</NavLink>
     }
     if me.role is :splicer {

@@ -37,7 +37,9 @@ pub view Nights(rows: List<Row>) {
 
 view Night(night: Span, rows: List<Row>, now: Moment) {
   <div class="night">
-    <p><strong>{times.day(night.start)}</strong> <small>" into {times.weekday(night.end)}"</small></p>
+    <p>
+      <strong>{times.day(night.start)}</strong> <small>" into {times.weekday(night.end)}"</small>
+    </p>
     <div class="lanes">
       if night.has(now) { <i class="now" style.left="{percent(night, now)}%"></i> }
       for row in rows if span_of(row).overlaps(night) {

@@ -59,7 +59,7 @@ fn consequence(impact: Impact) -> Text {
     return "{other} would be cut too, so this job can't be approved as it is."
   }
 
-  "It's down during the window. No job will be approved that cuts {other} at the same time."
+  "It's down during the window. {other} is never cut at the same time."
 }
 
 view AnswerCard(job: Job) {

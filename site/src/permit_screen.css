@@ -1,4 +1,3 @@
-.log { margin-top: 1rem }
 .log h2 { margin-bottom: .5rem; font-size: 1rem }
 .log ol { padding: 0; list-style: none }
 .log li { display: grid; grid-template-columns: 8.5rem minmax(0, 1fr); align-items: baseline; margin: 0; padding-block: .4rem; border-top: 1px solid var(--border); font-size: .875rem; overflow-wrap: anywhere }

@@ -27,9 +27,9 @@ view PermitScreen(id: Text) at "/permits/{id}" in Shell {
       <ConflictList conflicts={@permit.conflicts}/>
       <Trays trays={@permit.trays}/>
       <Legend/>
-      <Journal lines={@lines}/>
     </div>
     <Approvals permit={@permit}/>
+    <Journal lines={@lines}/>
   </div>
 }
 

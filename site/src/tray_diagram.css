@@ -11,6 +11,7 @@
   border-radius: 18px;
   background: #070b10;
 }
+@media (pointer: coarse) { .tray:has(button) { --row: 2.6rem } }
 .tray figcaption { grid-column: 1 / -1; padding: 0 1rem .5rem; color: var(--foreground) }
 .tray ol { margin: 0; padding: 0; list-style: none }
 .tray li { height: var(--row); margin: 0 }
@@ -19,7 +20,7 @@
 .fan { width: 100%; height: calc(12 * var(--row)); overflow: visible }
 ol + .fan, .fan:last-child { transform: scaleX(-1) }
 .fan path { fill: none; vector-effect: non-scaling-stroke; transition: stroke .6s, opacity .6s }
-.core { stroke: #1b2530; stroke-width: 1.5 }
+.core { stroke: #8fb4dc24; stroke-width: 1.5 }
 .halo { stroke: var(--glow); stroke-width: 8; opacity: 0 }
 .tube { fill: var(--tube); stroke: #fff3; vector-effect: non-scaling-stroke }
 
@@ -27,7 +28,7 @@ ol + .fan, .fan:last-child { transform: scaleX(-1) }
 [data-jacket] { --glow: var(--jacket) }
 [data-jacket=black] { --glow: #cfd8e3 }
 
-:is([data-light=live], [data-light=warned]) .core { stroke: #465567 }
+:is([data-light=live], [data-light=warned]) .core { stroke: #a9c4e266 }
 [data-light=waiting] .core { stroke: #8492a3; stroke-width: 2; stroke-dasharray: 3 5 }
 [data-light=declined] .core { stroke: #8492a3; stroke-width: 2; stroke-dasharray: 1 7 }
 [data-light=marked] .core { stroke: var(--glow); stroke-width: 2; stroke-dasharray: 6 4 }
@@ -52,7 +53,8 @@ ol + .fan, .fan:last-child { transform: scaleX(-1) }
 }
 .sleeve b { flex: none; width: 1.5rem; border: 1px solid color-mix(in srgb, var(--glow) 60%, transparent); border-radius: 1rem; color: var(--muted-foreground); font: 600 .7rem/1rem var(--font-code); text-align: center }
 .carries { flex: 1; overflow: hidden; text-overflow: ellipsis; white-space: nowrap }
-.carries small { margin-inline-start: .2rem; font-size: .75rem }
+.carries small { font-size: .75rem }
+.carries .owner { margin-inline-start: .2rem }
 button:hover .sleeve { border-color: var(--glow) }
 
 .sleeve[data-light=spare] small { color: #74828f }

@@ -92,7 +92,7 @@ view Sleeve(fiber: Fiber) {
     style.--jacket={@color.color}
   >
     <b>{fiber.strand.fiber}</b>
-    <span class="sr-only">{@color.name}</span>
+    if fiber.light is not :spare { <span class="sr-only">{@color.name}</span> }
     <span class="carries" title="{fiber.circuit} {fiber.owner}">
       if fiber.circuit.is_empty() {
         <small>
@@ -100,7 +100,7 @@ view Sleeve(fiber: Fiber) {
         </small>
       } else {
         {fiber.circuit}
-        <small>" {fiber.owner}"</small>
+        <small class="owner">" {fiber.owner}"</small>
       }
     </span>
     <LightIcon light={fiber.light}/>
