@@ -40,7 +40,7 @@ pub fn State.company(self, _crew: Crew, id: Str) -> Company {
 pub fn State.company_id_of(self, _crew: Crew, user_id: Str) -> Text? { @contacts.get(user_id) }
 
 pub fn State.contact_ids(self, _crew: Crew, company_id: Str) -> List<Text> {
-  @contacts.all_with_key(it => it.company, company_id).keys()
+  @contacts_of(company_id)
 }
 
 pub fn State.permit(self, _crew: Crew, id: Str) -> Permit {
@@ -123,9 +123,7 @@ pub fn State.own_circuits(self, contact: Contact) -> Map<Text, Circuit> {
   @circuits.all_with_key(it => it.owner, contact.company_id).to_map()
 }
 
-pub fn State.closure_name(self, _contact: Contact, id: Str) -> Text {
-  @closures.get(id)?.name else panic("a closure is never removed")
-}
+pub fn State.closure_name(self, _contact: Contact, id: Str) -> Text { @name_of_closure(id) }
 
 // A permit that doesn't touch their company is refused just as one that doesn't exist is.
 pub fn State.notice(self, contact: Contact, id: Str, now: Moment) -> Notice {
@@ -156,5 +154,5 @@ pub fn State.answer_permit(edit self, edit tx: saved_state.Tx, id: Str, verdict:
 
   @record(edit tx, id, :answered(company_id, verdict))
   if was.is_signed() and not now.is_signed() { @record(edit tx, id, :signature_canceled) }
-  @put_permit(id, now)
+  @put_permit(edit tx, id, now)
 }

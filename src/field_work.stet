@@ -14,14 +14,14 @@ export mutation start(user: User, edit db: State, edit tx: Tx, seen: Seen<Terms>
   if tx.now < permit.window.start { fail calls.invalid("The window hasn't opened yet.") }
   if conflicts.refusal(db, crew, id, permit, tx.now) is some(reason) { fail calls.invalid(reason) }
 
-  db.put_permit(id, Permit { ..permit, progress: :under_way })
+  db.put_permit(edit tx, id, Permit { ..permit, progress: :under_way })
   db.record(edit tx, id, :started)
 }
 
 // A job that's under way can't be changed, so an id is enough here.
 export mutation finish(user: User, edit db: State, edit tx: Tx, id: Text, report: Remark) {
   permit = db.permit_to(as_crew(user), tx, id, :finish)
-  db.put_permit(id, Permit { ..permit, progress: :finished })
+  db.put_permit(edit tx, id, Permit { ..permit, progress: :finished })
   db.record(edit tx, id, :finished(report))
 }
 
@@ -29,6 +29,6 @@ export mutation withdraw(user: User, edit db: State, edit tx: Tx, seen: Seen<Ter
   id = seen.value.id
   permit = db.permit_to(as_crew(user), tx, id, :withdraw)
   seen.check_unchanged(terms_of(id, permit))
-  db.put_permit(id, Permit { ..permit, progress: :withdrawn })
+  db.put_permit(edit tx, id, Permit { ..permit, progress: :withdrawn })
   db.record(edit tx, id, :withdrawn)
 }

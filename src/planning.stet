@@ -35,7 +35,7 @@ export mutation request(
     scope,
   }
 
-  db.put_permit(id, permit)
+  db.put_permit(edit tx, id, permit)
   db.record(edit tx, id, :requested(plan.window))
   id
 }
@@ -52,7 +52,7 @@ export mutation revise(user: User, edit db: State, edit tx: Tx, seen: Seen<Terms
 
   revised = was.revised(scope, plan.window, plan.notes)
   for event in changes(was, revised) { db.record(edit tx, id, event) }
-  db.put_permit(id, revised)
+  db.put_permit(edit tx, id, revised)
 }
 
 fn changes(was: Permit, now: Permit) -> List<Event> {

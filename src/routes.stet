@@ -10,6 +10,7 @@ import ./home
 import ./journal
 import ./network
 import ./notices
+import ./outbox
 import ./people
 import ./planning
 import ./preview
@@ -48,6 +49,7 @@ pub fn add(edit router: backend.Router) {
   backend.add_sign_out(edit router, database)
   router.background(() => account_mail.send_codes(database))
   router.background(() => account_mail.send_links(database))
+  router.background(() => outbox.send_all())
 }
 
 // Says who sent each request.

@@ -136,7 +136,7 @@ pub fn add(edit db: State, edit tx: Tx, crew: Crew, user_ids: Map<Text, Text>, m
     }
 
     id = db.new_permit_id(edit tx)
-    db.put_permit(id, permit)
+    db.put_sample_permit(id, permit)
     for entry in entries { db.add_entry(edit tx, id, entry) }
   }
 }

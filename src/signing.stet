@@ -17,7 +17,11 @@ export mutation sign(user: User, edit db: State, edit tx: Tx, seen: Seen<Terms>)
   }
 
   if conflicts.refusal(db, crew, id, permit, tx.now) is some(reason) { fail calls.invalid(reason) }
-  db.put_permit(id, Permit { ..permit, review: :signed(Stamp { user_id: tx.user_id, at: tx.now }) })
+  db.put_permit(edit tx, id, Permit {
+    ..permit,
+    review: :signed(Stamp { user_id: tx.user_id, at: tx.now }),
+  })
+
   db.record(edit tx, id, :signed)
 }
 
@@ -33,6 +37,6 @@ export mutation send_back(
   permit = db.permit_to(as_crew(user), tx, id, :send_back)
   seen.check_unchanged(terms_of(id, permit))
   stamp = Stamp { user_id: tx.user_id, at: tx.now }
-  db.put_permit(id, Permit { ..permit, review: :sent_back(stamp, reason) })
+  db.put_permit(edit tx, id, Permit { ..permit, review: :sent_back(stamp, reason) })
   db.record(edit tx, id, :sent_back(reason))
 }

@@ -3,6 +3,7 @@
 part access
 part invariants
 part rules
+part telling
 
 import calls
 import server/backend { User }
@@ -11,8 +12,10 @@ import server/saved_state
 import server/store
 import ../share/role { Role }
 import ../share/words { Name }
+import ./letters
 import ./log { Entry, Event }
 import ./notice { Notice, notice_of }
+import ./outbox
 import ./permit { Answer, Permit, Stamp, Verdict }
 import ./permit_index { PermitIndexes }
 import ./permit_rules { Actor }
@@ -56,6 +59,14 @@ pub fn State.is_blank(self) -> Bool {
   @closures.size() == 0 and @companies.size() == 0 and @permits.size() == 0
 }
 
+fn State.name_of_closure(self, id: Str) -> Text {
+  @closures.get(id)?.name else panic("a closure is never removed")
+}
+
+fn State.contacts_of(self, company_id: Str) -> List<Text> {
+  @contacts.all_with_key(it => it.company, company_id).keys()
+}
+
 // The strands that carry a circuit in this closure, in order.
 fn State.splices_in(self, closure_id: Str) -> List<Splice> {
   var splices = List<Splice>()
@@ -88,7 +99,16 @@ pub fn State.set_company_of(edit self, user_id: Str, company_id: Text?) {
   if company_id is some(id) { @contacts.put(user_id, id) } else { @contacts.remove(user_id) }
 }
 
-pub fn State.put_permit(edit self, id: Str, take permit: Permit) { @permits.put(id, permit) }
+// Saves a permit, and mails whoever that's news to.
+pub fn State.put_permit(edit self, edit tx: saved_state.Tx, id: Str, take permit: Permit) {
+  was = @permits.get(id)
+  @tell_customers(edit tx, id, was, permit)
+  @tell_crew(edit tx, id, was, permit)
+  @permits.put(id, permit)
+}
+
+// The sample's jobs are made up, so nobody is mailed about them.
+pub fn State.put_sample_permit(edit self, id: Str, take permit: Permit) { @permits.put(id, permit) }
 
 // An id is short enough to read over the phone. It's random, since a customer could count other
 // people's jobs from the gaps in a series.

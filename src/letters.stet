@@ -1,0 +1,82 @@
+// Which mail a change to a permit calls for, and what it says. A customer's is made from their
+// notice alone, so neither its words nor its arrival can tell them more than their page does.
+import zone
+import ../share/job { Span }
+import ../share/status { Phase, Status }
+import ./notice { Notice }
+import ./permit { Permit }
+
+// `path` is the address of the screen that it's about.
+pub data Letter { subject: Text, body: Text, path: Text }
+
+// Returns none if there's nothing new to tell them.
+pub fn to_customer(id: Str, closure: Str, was: Notice?, now: Notice?) -> Letter? {
+  if now is some(notice) {
+    return about_notice(id, closure, notice, try news(was, notice))
+  }
+
+  if was is none { return none }
+  Letter {
+    subject: "{id} at {closure} no longer touches your circuits",
+    body: "The job has changed, and nothing more is needed from you.",
+    path: "",
+  }
+}
+
+pub fn reminder(id: Str, closure: Str, notice: Notice) -> Letter {
+  about_notice(id, closure, notice, "still needs your consent")
+}
+
+fn news(was: Notice?, now: Notice) -> Str? {
+  if was is some(earlier)
+      and (earlier.window, earlier.cuts, earlier.neighbors)
+        == (now.window, now.cuts, now.neighbors) {
+    return if earlier.phase == now.phase { none } else { phase_news(now.phase) }
+  }
+
+  if not now.is_asked() { return "opens a tray that your circuit shares" }
+  if now.answer is none { "needs your consent" } else { "has changed, and your answer stands" }
+}
+
+table phase_news(phase: Phase) -> Str? {
+  :proposed  => "is no longer approved"
+  :scheduled => "is approved"
+  :under_way => "has started"
+  :lapsed    => none
+  :finished  => "is finished"
+  :withdrawn => "is called off"
+}
+
+fn about_notice(id: Str, closure: Str, notice: Notice, headline: Str) -> Letter {
+  var body: Text = "{notice.work.label}, {in_utc(notice.window)}\n"
+  for cut in notice.cuts { body.add("\nCut: {cut.circuit_name}, {cut.strand.label()}") }
+  for near in notice.neighbors {
+    body.add("\nAt risk: {near.circuit_name}, {near.strand.label()}")
+  }
+
+  Letter { subject: "{id} at {closure} {headline}", body, path: "jobs/{id}" }
+}
+
+// Returns none if the crew needn't hear that a permit has come to this status.
+pub fn to_crew(id: Str, closure: Str, permit: Permit, status: Status) -> Letter? {
+  Letter {
+    subject: "{id} at {closure} {try status_news(status)}",
+    body: "{permit.work.label}, {in_utc(permit.window)}",
+    path: "permits/{id}",
+  }
+}
+
+table status_news(status: Status) -> Str? {
+  :declined  => "was declined by an owner"
+  :ready     => "has every consent"
+  :sent_back => "was sent back"
+  :signed    => "is signed"
+  :finished  => "is finished"
+  :withdrawn => "was withdrawn"
+  else       => none
+}
+
+// The server doesn't know a reader's time zone.
+fn in_utc(window: Span) -> Text {
+  "{zone.format("%a %-d %b %H:%M", window.start)} to {zone.format("%a %H:%M", window.end)} UTC"
+}

@@ -1,0 +1,70 @@
+import server/scenarios { Checkpoint, checkpoint, wait }
+import ./account { signed_in }
+import ./field_work { withdraw_as }
+import ./notices { reply }
+import ./permit { hours }
+import ./planning { ask }
+import ./preview { revise }
+import ./sample { on_sample }
+import ./signing { bank_job, sign_as }
+
+with scenarios
+
+// The subject of each mail that someone has been sent, once the queue has had time to empty.
+pub fn subjects(name: Str, since: Checkpoint) -> List<Text> {
+  wait(5s)
+  since.outgoing_calls("MAIL {name}@example.com").map(call => call.header("subject"))
+}
+
+// Lets earlier mail go out first.
+pub fn from_now() -> Checkpoint {
+  wait(5s)
+  checkpoint()
+}
+
+test "a request asks and warns by mail, and tells each owner only of their own strands" {
+  on_sample(() => {
+    since = checkpoint()
+    id = ask(signed_in("sam"), "mill", [(1, 1), (1, 2), (1, 3)], hours(23, 27))
+    expect subjects("bea", since) == ["{id} at Mill Street needs your consent"]
+    expect subjects("kit", since) == ["{id} at Mill Street opens a tray that your circuit shares"]
+    for name in ["tran", "sam", "dana"] { expect subjects(name, since).is_empty() }
+    expect since.outgoing_calls("MAIL hugo@example.com")[0].body.lines() == [
+      "Fault repair, Mon 1 Mar 23:00 to Tue 03:00 UTC",
+      "",
+      "Cut: Imaging link A, tray 1 green",
+      "At risk: Imaging link A, tray 1 brown",
+      "",
+      "https://app.example/jobs/{id}",
+    ]
+  })
+}
+
+test "a customer gets no mail when another's strands or answer change" {
+  on_sample(() => {
+    (id, since) = (bank_job("mill", hours(23, 27)), from_now())
+    revise(id, [(1, 1), (2, 9)], hours(23, 27))
+    reply(signed_in("tran"), id, :declined("No."))
+    expect subjects("sam", since) == ["{id} at Mill Street was declined by an owner"]
+    revise(id, [(1, 1)], hours(23, 27))
+    expect subjects("tran", since).last() == "{id} at Mill Street no longer touches your circuits"
+    expect subjects("bea", since).is_empty()
+  })
+}
+
+test "the officers hear when it's their turn, and the rest hear what comes of it" {
+  on_sample(() => {
+    (id, since) = (ask(signed_in("sam"), "mill", [(1, 1)], hours(23, 27)), from_now())
+    reply(signed_in("bea"), id)
+    expect subjects("omar", since) == ["{id} at Mill Street has every consent"]
+    sign_as("dana", id)
+    expect subjects("sam", since).last() == "{id} at Mill Street is signed"
+    revise(id, [(1, 1)], hours(47, 51))
+    wait(5s)
+    withdraw_as("sam", id)
+    expect subjects("bea", since) == ["is approved", "needs your consent", "is called off"].map(
+      news => "{id} at Mill Street {news}"
+    )
+    expect subjects("tess", since).is_empty()
+  })
+}
