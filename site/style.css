@@ -65,7 +65,7 @@ h1 .badge { margin-inline-start: .75rem; font-size: .85rem; letter-spacing: norm
 .party + .party { padding-top: .75rem; border-top: 1px solid var(--border) }
 .party > :nth-child(n + 3) { grid-column: 1 / -1; margin: 0 }
 .party p { font-size: .875rem }
-.party button { justify-self: start }
+.party > button.small { justify-self: start; margin-top: .35rem }
 
 .lamps { display: inline-flex; flex-wrap: wrap; gap: 5px; max-width: 175px; vertical-align: middle }
 

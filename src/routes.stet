@@ -14,6 +14,7 @@ import ./outbox
 import ./people
 import ./planning
 import ./preview
+import ./reminders
 import ./reset
 import ./sample
 import ./sheet
@@ -41,6 +42,7 @@ pub fn add(edit router: backend.Router) {
   people.add_routes(edit router)
   planning.add_routes(edit router)
   preview.add_routes(edit router)
+  reminders.add_routes(edit router)
   reset.add_routes(edit router)
   sample.add_routes(edit router)
   sheet.add_routes(edit router)
@@ -50,6 +52,7 @@ pub fn add(edit router: backend.Router) {
   router.background(() => account_mail.send_codes(database))
   router.background(() => account_mail.send_links(database))
   router.background(() => outbox.send_all())
+  router.background(() => reminders.send_when_due())
 }
 
 // Says who sent each request.

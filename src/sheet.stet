@@ -8,6 +8,7 @@ import ./conflicts { Conflict }
 import ./network { CompanyRow }
 import ./permit { Permit, Stamp, Verdict }
 import ./plant { Splice }
+import ./reminders
 import ./state { allowed_steps, as_crew, Crew, State }
 import ./steps { Step }
 import ./trays
@@ -27,6 +28,8 @@ pub data Party {
   circuits: List<Text>,
   verdict: Verdict?,
   answered: Signed?,
+  reminded_at: Moment? = none,
+  may_remind: Bool = false,
 }
 
 pub data Sheet {
@@ -50,6 +53,7 @@ export query one(user: User, db: State, now: Now, id: Text) -> Sheet {
   permit = db.permit(crew, id)
   closure = db.closure(crew, permit.closure_id)
   found = conflicts.of(db, crew, db.open_permits(crew), id, permit, now)
+  steps = allowed_steps(crew, permit, now)
   Sheet {
     terms: terms_of(id, permit),
     closure_id: permit.closure_id,
@@ -60,10 +64,15 @@ export query one(user: User, db: State, now: Now, id: Text) -> Sheet {
     status: conflicts.status_given(found, permit, now),
     has_begun: permit.window.start <= now,
     trays: trays.of_permit(db, crew, permit),
-    parties: parties(db, crew, permit),
+    parties: parties(db, crew, permit).map(party => Party {
+      ..party,
+      reminded_at: reminders.last_sent(db, crew, id, party.company.id),
+      may_remind: steps.has(:remind)
+        and reminders.refusal(db, crew, id, permit, party.company.id, now) is none,
+    }),
     decision: decision(db, permit),
     conflicts: found,
-    steps: allowed_steps(crew, permit, now),
+    steps,
   }
 }
 

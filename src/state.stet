@@ -34,6 +34,8 @@ pub type State {
   contacts: store.Table<Text, Text, store.InMemory, ContactIndexes> = store.Table(),
   permits: store.Table<Text, Permit, store.InMemory, PermitIndexes> = store.Table(),
   entries: store.Table<(Text, Text), Entry> = store.Table(),  // by permit, and then oldest first
+  // When to remind a permit's owners, by its id.
+  pub alarms: store.Table<Text, Moment, store.InMemory, AlarmIndexes> = store.Table(),
 }
 
 pub State is store.Tables
@@ -42,6 +44,12 @@ pub data ContactIndexes { company: store.Index<Text> }
 
 pub ContactIndexes is store.Indexes<Text, Text> {
   fn add_keys(edit self, _user_id: Text, company_id: Text) { @company.add(company_id) }
+}
+
+pub data AlarmIndexes { due: store.Due }
+
+pub AlarmIndexes is store.Indexes<Text, Moment> {
+  fn add_keys(edit self, _permit_id: Text, at: Moment) { @due.add(at) }
 }
 
 pub const database = saved_state.Database<State>.new()
@@ -104,6 +112,7 @@ pub fn State.put_permit(edit self, edit tx: saved_state.Tx, id: Str, take permit
   was = @permits.get(id)
   @tell_customers(edit tx, id, was, permit)
   @tell_crew(edit tx, id, was, permit)
+  if was?.window != permit.window { @set_alarm(id, permit, tx.now) }
   @permits.put(id, permit)
 }
 

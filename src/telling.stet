@@ -1,4 +1,4 @@
-// Who is mailed when a permit changes.
+// Who is mailed when a permit changes, and when its window is near.
 part of state
 
 fn State.tell_customers(self, edit tx: saved_state.Tx, id: Str, was: Permit?, now: Permit) {
@@ -23,4 +23,27 @@ fn State.tell_crew(self, edit tx: saved_state.Tx, id: Str, was: Permit?, now: Pe
   })
 
   outbox.post(edit tx, readers.map(member => member.id), letter)
+}
+
+pub fn State.remind(edit self, edit tx: saved_state.Tx, id: Str, permit: Permit, company_id: Str) {
+  notice = notice_of(permit, company_id, tx.now) else panic("only an owner is reminded")
+  letter = letters.reminder(id, @name_of_closure(permit.closure_id), notice)
+  outbox.post(edit tx, @contacts_of(company_id), letter)
+  @record(edit tx, id, :reminded(company_id))
+}
+
+// A window that's less than a day off gets no alarm, since its owners have only just been asked.
+fn State.set_alarm(edit self, id: Str, permit: Permit, now: Moment) {
+  at = permit.window.start - 24h
+  if at > now { @alarms.put(id, at) } else { @alarms.remove(id) }
+}
+
+// Someone who has declined has given their answer, so only a person asks them again.
+pub fn State.ring_alarm(edit self, edit tx: saved_state.Tx, id: Str) {
+  @alarms.remove(id)
+  permit = @permits.get(id) else return
+  if steps.untimely(:remind, permit.status(tx.now)) is not none { return }
+  for company_id in permit.holdouts() {
+    if not permit.is_declined_by(company_id) { @remind(edit tx, id, permit, company_id) }
+  }
 }

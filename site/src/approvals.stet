@@ -1,4 +1,6 @@
 // The people that a permit is routed to, in the order that they come.
+import icons { Icon }
+import ../../src/reminders
 import ../../src/sheet { Party, Sheet }
 import ./officer_card { OfficerCard }
 import ./times
@@ -14,19 +16,23 @@ pub view Approvals(permit: Sheet) {
       if @asked.is_empty() {
         <p class="muted">"Only spare strands are cut, so nobody is asked."</p>
       }
-      for party in @asked key party.company.id { <PartyRow party={party}/> }
+      for party in @asked key party.company.id {
+        <PartyRow permit_id={permit.terms.id} party={party}/>
+      }
     </section>
     <OfficerCard permit={permit}/>
     if not @warned.is_empty() {
       <section class="card stack warned">
         <h2>"Warned " <small>"for sharing a tray"</small></h2>
-        for party in @warned key party.company.id { <PartyRow party={party}/> }
+        for party in @warned key party.company.id {
+          <PartyRow permit_id={permit.terms.id} party={party}/>
+        }
       </section>
     }
   </aside>
 }
 
-view PartyRow(party: Party) {
+view PartyRow(permit_id: Str, party: Party) {
   <div class="party">
     <strong>{party.company.name}</strong>
     match party.verdict {
@@ -44,6 +50,18 @@ view PartyRow(party: Party) {
       <small class="danger">"Nobody answers for them yet. Ask an admin to invite a contact."</small>
     } else if party.is_asked {
       <small>"{party.company.contacts.join(", ")} {party.company.phone}"</small>
+    }
+    if party.verdict is not some(:consented) and party.reminded_at is some(at) {
+      <small>"Reminded {times.day_and_clock(at)}"</small>
+    }
+    if party.may_remind {
+      <button
+        class="small"
+        aria-label="Remind {party.company.name}"
+        on.click={await Server.reminders.send(permit_id, party.company.id)}
+      >
+        <Icon name={icons.bell}/>"Remind"
+      </button>
     }
   </div>
 }
