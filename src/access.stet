@@ -24,6 +24,8 @@ pub fn as_crew(user: User) -> Crew {
   find_crew(user) else fail calls.forbidden("That's only for the network's own crew.")
 }
 
+pub fn as_admin(staff: Staff) -> Crew { as_crew(User.of_staff(staff)) }
+
 pub fn State.all_closures(self, _crew: Crew) -> Map<Text, Closure> { @closures.all().to_map() }
 pub fn State.all_companies(self, _crew: Crew) -> Map<Text, Company> { @companies.all().to_map() }
 pub fn State.all_circuits(self, _crew: Crew) -> Map<Text, Circuit> { @circuits.all().to_map() }

@@ -14,7 +14,7 @@ test "a contact sees their own company's circuits, and the strands that they use
     expect tab.texts(css("article hgroup p"))
       == ["Backed up by Imaging link B", "Backup of Imaging link A"]
     expect tab.texts(css("article:last-of-type li strong"))
-      == ["Rail Yard", "Quarry Road", "Hospital Gate"]
+      == ["Rail Yard", "Quarry Road", "Holm Gate"]
     expect tab.texts(css("article:last-of-type li:first-child span"))
       == ["tray 2 blue", "tray 2 orange"]
   })

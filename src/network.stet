@@ -20,6 +20,8 @@ pub CircuitRow is fields.Fields
 
 pub data CompanyRow { key id: Text, name: Text, phone: Text, contacts: List<Text> }
 
+pub CompanyRow is fields.Fields
+
 export query closures(user: User, db: State) -> List<ClosureCard> {
   crew = as_crew(user)
   cards = db.all_closures(crew).map((id, closure) => ClosureCard {

@@ -19,13 +19,13 @@ test "an admin loads the sample, and its closures and circuits are listed"
     tab.type("Password for the sample's people", "a-password")
     tab.click("Load the sample")
     expect tab.texts(css(".closure h2")) == [
-      "Harbor Bridge", "Hospital Gate", "Mill Street", "Northgate Exchange", "Quarry Road",
+      "Harbor Bridge", "Holm Gate", "Mill Street", "Northgate Exchange", "Quarry Road",
       "Rail Yard",
     ]
     expect tab.texts(css(".closure small"))[1] == "2 trays, 6 live strands"
     expect tab.count(css(".closure:nth-child(2) .live")) == 6
-    expect tab.count(css("tbody tr")) == 10
-    expect tab.texts(css("tbody tr:nth-child(6) td")) == [
+    expect tab.count(css("[aria-label=Circuits] tbody tr")) == 10
+    expect tab.texts(css("[aria-label=Circuits] tbody tr:nth-child(6) td")) == [
       "Trading floor B",
       "Harbor Bank",
       "Backup of Trading floor A",

@@ -114,14 +114,13 @@ test "a customer's first screen sorts their jobs by what's wanted of them" with 
     expect tab.texts(css("section h2"))
       == ["Needs your consent", "Warnings you haven't seen", "Coming up", "The last 90 days"]
     expect tab.texts(css("section a")).map(title => title.replace("Fault repair at ", ""))
-      == ["Mill Street", "Hospital Gate", "Harbor Bridge", "Rail Yard", "Quarry Road"]
+      == ["Mill Street", "Holm Gate", "Harbor Bridge", "Rail Yard", "Quarry Road"]
     expect tab.texts(css("li > p:first-of-type"))[1..3]
       == ["Cuts Imaging link B", "Opens the tray of Imaging link A"]
     expect tab.count(css(".lit")) == 1
 
     tab.close()  // An open page would follow every moment of those months.
     wait(24h * 92 + 12h)
-    expect signed_in("hugo").open_tab("/").texts(css("section a"))
-      == ["Fault repair at Hospital Gate"]
+    expect signed_in("hugo").open_tab("/").texts(css("section a")) == ["Fault repair at Holm Gate"]
   })
 }

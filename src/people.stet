@@ -5,7 +5,7 @@
 // read what's private to them. People choose their own passwords, by a link that's mailed to them.
 import calls { Edit }
 import fields
-import server/backend { After, Staff, Tx, User }
+import server/backend { After, Staff, Tx }
 import server/members
 import server/password_reset
 import ../share/role { Role }
@@ -13,7 +13,7 @@ import ../share/words { Name }
 import ./account
 import ./account_mail
 import ./roles
-import ./state { as_crew, Crew, database, State }
+import ./state { as_admin, Crew, database, State }
 
 // If the role went to whoever joined first, a stranger could take over a new server. If no admin
 // can sign in, a new ADMIN_EMAIL adds another, who can then disable the old ones.
@@ -44,7 +44,7 @@ pub data Person {
 pub Person is fields.Fields
 
 export query list(staff: Staff) -> List<Person> {
-  (db, crew) = (database.state(), as_crew(User.of_staff(staff)))
+  (db, crew) = (database.state(), as_admin(staff))
   database.members().list().items.map(member => {
     post = post_of(db, crew, member)
     Person {
@@ -73,7 +73,7 @@ fn title_of(db: State, crew: Crew, post: Post) -> Text {
 // an owner and for the crew at once.
 pub fn appoint(staff: Staff, edit db: State, edit tx: Tx, id: Str, post: Post) -> Post {
   company_id: Text? = if post.role is :customer { post.company_id } else { none }
-  if company_id is some(chosen) { _ = db.company(as_crew(User.of_staff(staff)), chosen) }
+  if company_id is some(chosen) { _ = db.company(as_admin(staff), chosen) }
   members.set_role(edit tx, id, roles.rank(post.role), members.as_staff(staff), database)
   db.set_company_of(id, company_id)
   Post { role: post.role, company_id }
@@ -111,7 +111,7 @@ export mutation set_post(
   id: Text,
   change: Edit<Post>,
 ) -> Post {
-  crew = as_crew(User.of_staff(staff))
+  crew = as_admin(staff)
   member = tx.members.get(id) else fail calls.not_found("That account is gone.")
   appoint(staff, edit db, edit tx, id, change.over(post_of(db, crew, member)))
 }

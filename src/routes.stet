@@ -20,6 +20,7 @@ import ./sample
 import ./sheet
 import ./signing
 import ./state { database }
+import ./survey
 import ./trays
 
 // To keep one user from filling the server, add `calls_per_tenant` (`stet doc OVERLOAD`).
@@ -47,6 +48,7 @@ pub fn add(edit router: backend.Router) {
   sample.add_routes(edit router)
   sheet.add_routes(edit router)
   signing.add_routes(edit router)
+  survey.add_routes(edit router)
   trays.add_routes(edit router)
   backend.add_sign_out(edit router, database)
   router.background(() => account_mail.send_codes(database))

@@ -1,13 +1,13 @@
 // Lets an admin fill an empty server with something to try.
 import calls
 import time
-import server/backend { After, Password, Staff, Tx, User }
+import server/backend { After, Password, Staff, Tx }
 import server/members
 import ../share/role { Role }
 import ./people
 import ./sample_jobs
 import ./sample_network
-import ./state { as_crew, database, State }
+import ./state { as_admin, database, State }
 
 // Each signs in as NAME@example.com, a domain that takes no mail.
 pub table Sampler | full_name: Str  | role: Role | company_id: Str? {
@@ -53,7 +53,7 @@ Sample is backend.Change {
 
     if @with_jobs {
       midnight = time.date(tx.now + 1m * @offset).start_of_day() - 1m * @offset
-      sample_jobs.add(edit db, edit tx, as_crew(User.of_staff(staff)), user_ids, midnight)
+      sample_jobs.add(edit db, edit tx, as_admin(staff), user_ids, midnight)
     }
   }
 }

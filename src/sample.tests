@@ -34,7 +34,7 @@ test "the sample's jobs are at every stage, with conflicts, at any hour and in a
       "Harbor Bridge waiting false",
       "Quarry Road ready true",
       "Mill Street ready true",
-      "Hospital Gate declined true",
+      "Holm Gate declined true",
     ]
     expect admin.send(Server.board.closed(none)).rows.map(row => row.status) == [:finished]
     start_as("sam", rows[0].id)

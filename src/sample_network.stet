@@ -1,7 +1,7 @@
 // A made-up network for a harbor town. Its main circuits run along the north side, through Mill
 // Street and Harbor Bridge, and their backups along the south, through Rail Yard and Quarry Road.
-// So work on both sides in one night is a conflict. The hospital's two paths also meet at its gate,
-// and the bank's in the exchange.
+// So work on both sides in one night is a conflict. The hospital's two paths also meet at Holm
+// Gate, and the bank's in the exchange.
 import ../share/strands { Strand }
 import ./plant { Circuit, Closure, Company, Hop }
 
@@ -11,7 +11,7 @@ pub table Site | title: Str           | place: Str                             |
   bridge       | "Harbor Bridge"      | "Chamber at the east abutment"         | 3
   yard         | "Rail Yard"          | "Handhole 37, by the signal box"       | 3
   quarry       | "Quarry Road"        | "Pole 208, opposite the water tower"   | 2
-  gate         | "Hospital Gate"      | "Pedestal at the ambulance entrance"   | 2
+  gate         | "Holm Gate"          | "Pedestal at the ambulance entrance"   | 2
 }
 
 pub table Owner | title: Str              | phone: Str {

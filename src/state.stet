@@ -6,7 +6,7 @@ part rules
 part telling
 
 import calls
-import server/backend { User }
+import server/backend { Staff, User }
 import server/members
 import server/saved_state
 import server/store

@@ -1,31 +1,53 @@
-// The network's closures and circuits.
+// The network's closures, circuits and companies.
 import locale
 import time
 import extra/data_table { DataTable }
 import ../../src/account
 import ../../src/network { CircuitRow }
 import ../../src/sample
+import ../../src/survey { ClosureForm }
 import ../../src/trays
 import ./closure_tiles { ClosureTiles }
+import ./company_table { CompanyTable }
 import ./layout { Field, Shell }
+import ./survey_dialogs { ClosureDialog, NewClosureDialog, NewCompanyDialog }
 import ./tray_diagram { Trays }
 
 view NetworkScreen() at "/network" in Shell {
   live me = await Server.account.profile()
   live closures = await Server.network.closures()
   live circuits = await Server.network.circuits()
+  live companies = await Server.network.companies()
+  live is_admin = @me.role is :admin
+  var is_adding_closure = false
+  var is_adding_company = false
 
   <title>"Network"</title>
-  <h1>"Network"</h1>
+  <header>
+    <h1>"Network"</h1>
+    if @is_admin {
+      <div class="row">
+        <button on.click={@is_adding_closure = true}>"Add a closure"</button>
+        <button on.click={@is_adding_company = true}>"Add a company"</button>
+      </div>
+    }
+  </header>
   <ClosureTiles closures={@closures} base="/network"/>
-  if @closures.is_empty() {
-    if @me.role is :admin { <SampleForm/> }
-  } else {
+  if @is_admin and @closures.is_empty() and @companies.is_empty() { <SampleForm/> }
+  if not @circuits.is_empty() {
     <section>
       <h2>"Circuits"</h2>
       <CircuitTable circuits={@circuits}/>
     </section>
   }
+  if not @companies.is_empty() {
+    <section>
+      <h2>"Companies"</h2>
+      <CompanyTable companies={@companies} may_edit={@is_admin}/>
+    </section>
+  }
+  if @is_adding_closure { <NewClosureDialog on.close={@is_adding_closure = false}/> }
+  if @is_adding_company { <NewCompanyDialog on.close={@is_adding_company = false}/> }
 }
 
 view SampleForm() {
@@ -66,9 +88,25 @@ view CircuitTable(circuits: List<CircuitRow>) {
 }
 
 view ClosureScreen(id: Text) at "/network/{id}" in Shell {
+  live me = await Server.account.profile()
   live closure = await Server.trays.of_closure(id)
+  var is_editing = false
 
   <title>{@closure.name}</title>
-  <hgroup><h1>{@closure.name}</h1><p>{@closure.place}</p></hgroup>
+  <header>
+    <hgroup><h1>{@closure.name}</h1><p>{@closure.place}</p></hgroup>
+    if @me.role is :admin { <button on.click={@is_editing = true}>"Edit"</button> }
+    if @me.role is :splicer {
+      <a class="button primary" href="/request/{id}">"Request a permit"</a>
+    }
+  </header>
   <Trays trays={@closure.trays}/>
+  if @is_editing {
+    saved = ClosureForm {
+      name: @closure.name,
+      place: @closure.place,
+      tray_count: @closure.trays.size,
+    }
+    <ClosureDialog id={id} saved={saved} on.close={@is_editing = false}/>
+  }
 }
