@@ -39,6 +39,14 @@ pub fn State.company(self, _crew: Crew, id: Str) -> Company {
   @companies.get(id) else fail calls.not_found("There's no such company.")
 }
 
+pub fn State.circuit(self, _crew: Crew, id: Str) -> Circuit {
+  @circuits.get(id) else fail calls.not_found("There's no such circuit.")
+}
+
+pub fn State.has_backup(self, _crew: Crew, circuit_id: Str) -> Bool {
+  @circuits.count_by(it => it.primary, circuit_id) > 0
+}
+
 pub fn State.company_id_of(self, _crew: Crew, user_id: Str) -> Text? { @contacts.get(user_id) }
 
 pub fn State.contact_ids(self, _crew: Crew, company_id: Str) -> List<Text> {

@@ -14,7 +14,15 @@ pub data ClosureCard {
   in_use: List<Strand>,
 }
 
-pub data CircuitRow { key id: Text, name: Text, owner: Text, protection: Text, route: Text }
+pub data CircuitRow {
+  key id: Text,
+  name: Text,
+  owner_id: Text,
+  owner: Text,
+  has_one_path: Bool,
+  protection: Text,
+  route: Text,
+}
 
 pub CircuitRow is fields.Fields
 
@@ -53,6 +61,8 @@ export query circuits(user: User, db: State) -> List<CircuitRow> {
     id,
     name: circuit.name,
     owner: db.company(crew, circuit.owner_id).name,
+    owner_id: circuit.owner_id,
+    has_one_path: circuit.backs_up is none and not db.has_backup(crew, id),
     protection: protection(all, id, circuit),
     route: circuit.closure_ids().map(closure_id => db.closure(crew, closure_id).name).join(" → "),
   })

@@ -30,6 +30,7 @@ test "an admin loads the sample, and its closures and circuits are listed"
       "Harbor Bank",
       "Backup of Trading floor A",
       "Northgate Exchange → Rail Yard → Quarry Road",
+      "Remove",
     ]
   })
 }

@@ -102,6 +102,7 @@ fn State.collisions(self, permit: Permit) -> List<Text> {
 pub fn State.put_closure(edit self, id: Str, take closure: Closure) { @closures.put(id, closure) }
 pub fn State.put_company(edit self, id: Str, take company: Company) { @companies.put(id, company) }
 pub fn State.put_circuit(edit self, id: Str, take circuit: Circuit) { @circuits.put(id, circuit) }
+pub fn State.remove_circuit(edit self, id: Str) { @circuits.remove(id) }
 
 pub fn State.set_company_of(edit self, user_id: Str, company_id: Text?) {
   if company_id is some(id) { @contacts.put(user_id, id) } else { @contacts.remove(user_id) }

@@ -2,9 +2,11 @@ import test_tabs { css }
 import server/scenarios
 import ./account { signed_in }
 import ./main { play }
+import ./field_work { withdraw_as }
 import ./permit { hours }
-import ./planning { ask }
+import ./planning { ask, sheet_of }
 import ./sample { on_sample }
+import ./notices
 
 with scenarios
 
@@ -49,5 +51,68 @@ test "a tray isn't taken away while a circuit or a permit uses it" {
 
     expect signed_in("admin").send(shrink) fails e
       and e.message == "Tray {count + 1} is in use, so it has to stay."
+  })
+}
+
+test "a backup that an admin adds is asked about and protected like any other" with test_tabs {
+  on_sample(() => {
+    tab = signed_in("admin").open_tab("/new-circuit")
+    tab.type("Name", "Campus spare")
+    tab.type("Owner", "college")
+    expect tab.texts(css("[name=backs_up] option")) == ["Nothing", "Campus uplink"]
+    tab.type("It backs up", "campus")
+    tab.type("Closure", "yard")
+    tab.click("tray 3 blue, spare")
+    tab.type("Closure", "quarry")
+    tab.click("tray 2 aqua, spare")
+    expect tab.texts(css(".hops li")) == ["Rail Yard tray 3 blue", "Quarry Road tray 2 aqua"]
+    tab.click("Add the circuit")
+    expect tab.is_visible("Backup of Campus uplink") and tab.is_visible("Backed up by Campus spare")
+
+    _ = ask(signed_in("sam"), "bridge", [(3, 3)], hours(23, 27))
+    found = sheet_of(ask(signed_in("sam"), "yard", [(3, 1)], hours(23, 27)))
+    expect found.parties[0].company.name == "Alder College"
+      and found.conflicts[0].twin == "Campus uplink"
+  })
+}
+
+fn new_circuit(hops: [(Int, Int)], backs_up: Text? = none, owner_id: Str = "bank") -> Text {
+  route = hops.map(((tray, fiber)) => Hop { closure_id: "mill", strand: Strand { tray, fiber } })
+  signed_in("admin").send(Server.survey.add_circuit(route, "New", owner_id, backs_up))
+}
+
+test "a circuit that doesn't fit the network is refused, with the reason" {
+  on_sample(() => {
+    expect new_circuit([]) fails e and e.message.contains("Mark the strands")
+    expect new_circuit([(3, 1), (3, 1)]) fails e and e.message.contains("same strand twice")
+    expect new_circuit([(5, 1)]) fails e and e.message == "Mill Street has no tray 5."
+    expect new_circuit([(1, 7)]) fails e
+      and e.message.ends_with("tray 1 red already carries Dock mast.")
+    expect new_circuit([(3, 1)], backs_up: "campus") fails e
+      and e.message.contains("its circuit's owner")
+    expect new_circuit([(3, 1)], backs_up: each("trading", "trading_backup")) fails e
+      and e.message.contains("second path")
+    expect new_circuit([(3, 1)], owner_id: "nobody") fails e and e.kind is :not_found
+    expect signed_in("admin").send(Server.survey.remove_circuit("trading")) fails e
+      and e.message.contains("backup first")
+  })
+}
+
+test "a tray's circuits don't change under an open permit, and a closed one keeps its record"
+    with test_tabs {
+  on_sample(() => {
+    (admin, id) =
+      (signed_in("admin"), ask(signed_in("sam"), "mill", [(1, 7), (1, 12)], hours(23, 27)))
+    frozen: Text = "Tray 1 at Mill Street can't change until {id} is finished or withdrawn."
+    expect new_circuit([each((1, 12), (1, 11))]) fails e and e.message == frozen
+    expect admin.send(Server.survey.remove_circuit("dock_mast")) fails e and e.message == frozen
+    _ = new_circuit([(2, 5)])
+
+    withdraw_as("sam", id)
+    tab = admin.open_tab("/network")
+    tab.click("Remove Dock mast")
+    tab.click("Remove it")
+    expect not tab.is_visible("Dock mast") and sheet_of(id).parties[0].circuits == ["Dock mast"]
+    expect signed_in("kit").send(Server.notices.one(id)).impacts[0].circuit == "Dock mast"
   })
 }

@@ -7,6 +7,7 @@ import ./account_screen
 import ./circuits_screen
 import ./home_screen
 import ./network_screen
+import ./new_circuit_screen
 import ./notice_screen
 import ./people_screen
 import ./permit_screen

@@ -1,12 +1,12 @@
 // The network's closures, circuits and companies.
 import locale
 import time
-import extra/data_table { DataTable }
 import ../../src/account
-import ../../src/network { CircuitRow }
+import ../../src/network
 import ../../src/sample
 import ../../src/survey { ClosureForm }
 import ../../src/trays
+import ./circuit_table { CircuitTable }
 import ./closure_tiles { ClosureTiles }
 import ./company_table { CompanyTable }
 import ./layout { Field, Shell }
@@ -29,6 +29,9 @@ view NetworkScreen() at "/network" in Shell {
       <div class="row">
         <button on.click={@is_adding_closure = true}>"Add a closure"</button>
         <button on.click={@is_adding_company = true}>"Add a company"</button>
+        if not @closures.is_empty() and not @companies.is_empty() {
+          <a class="button" href="/new-circuit">"Add a circuit"</a>
+        }
       </div>
     }
   </header>
@@ -37,7 +40,7 @@ view NetworkScreen() at "/network" in Shell {
   if not @circuits.is_empty() {
     <section>
       <h2>"Circuits"</h2>
-      <CircuitTable circuits={@circuits}/>
+      <CircuitTable circuits={@circuits} may_edit={@is_admin}/>
     </section>
   }
   if not @companies.is_empty() {
@@ -73,18 +76,6 @@ view SampleForm() {
     </label>
     <button class="primary">"Load the sample"</button>
   </form>
-}
-
-view CircuitTable(circuits: List<CircuitRow>) {
-  live columns = [
-    data_table.column("name", "Circuit"),
-    data_table.column("owner", "Owner", filter: true),
-    data_table.column("protection", "Protection"),
-    data_table.column("route", "Route", cell_class: "wrap"),
-  ]
-  live table = data_table.table(circuits, row => row.id, @columns, default_sort: "owner,name")
-
-  <DataTable table={@table} label="Circuits"/>
 }
 
 view ClosureScreen(id: Text) at "/network/{id}" in Shell {
