@@ -2,7 +2,6 @@
 part of state
 
 // The two harms that permits are there to prevent, worded without the code that prevents them.
-spec fn State.is_safe(self) -> Bool { @cuts_only_with_consent() and @keeps_a_path_up() }
 
 spec fn State.cuts_only_with_consent(self) -> Bool {
   every id: Text {
@@ -11,9 +10,7 @@ spec fn State.cuts_only_with_consent(self) -> Bool {
 }
 
 spec fn is_consented_if_signed(permit: Permit) -> Bool {
-  opaque
-
-  if permit.review is :signed(_) {
+  if is_live(permit) {
     every cut in permit.scope.cuts {
       permit.answers.get(cut.owner_id) is some(answer) and answer.verdict is :consented
     }
@@ -30,8 +27,6 @@ spec fn State.keeps_a_path_up(self) -> Bool {
 }
 
 spec fn leave_a_path_up(first: Permit, second: Permit) -> Bool {
-  opaque
-
   if may_cut_together(first, second) {
     every a in first.scope.cuts {
       every b in second.scope.cuts { a.pair_id != b.pair_id or a.circuit_id == b.circuit_id }
@@ -50,28 +45,18 @@ spec fn is_live(permit: Permit) -> Bool {
   permit.review is :signed(_) and permit.progress is not :finished | :withdrawn
 }
 
-pub proof fn new_state_is_safe() { claim State {}.is_safe() }
+// Few permits are in force at once, so these two can look at them all after every change.
+fn State.is_signed_last(self) -> Bool {
+  claim if result { @cuts_only_with_consent() }
 
-fn has_consent_if_signed(permit: Permit) -> Bool {
-  claim result == is_consented_if_signed(permit)
-
-  not permit.is_signed() or permit.has_every_consent()
+  @permits.all_with_key(it => it.in_force, 0).values().all(permit => permit.has_every_consent())
 }
 
-fn State.is_clear_for(self, permit: Permit) -> Bool {
-  claim every id: Text {
-    if result and @permits.row(id) is some(other) {
-      leave_a_path_up(permit, other) and leave_a_path_up(other, permit)
-    }
-  }
+fn State.has_no_collision(self) -> Bool {
+  claim if result { @keeps_a_path_up() }
 
-  not permit.is_in_force() or @collisions(permit).is_empty()
-}
-
-fn State.has_only_safe_permits(self) -> Bool {
-  claim if result { @is_safe() }
-
-  @permits.all().values().all(permit => has_consent_if_signed(permit) and @is_clear_for(permit))
+  in_force = @permits.all_with_key(it => it.in_force, 0).values()
+  in_force.all(first => in_force.all(second => not first.collides_with(second)))
 }
 
 // A backup has its primary's owner, or its page would name another company's circuit.

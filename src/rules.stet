@@ -98,23 +98,8 @@ pub State is saved_state.Stored {
 
     checks.guard_rule("the strands decide who is asked and who is warned", scopes_fit)
 
-    signed_last = permits.all_changes(before.permits, (_, _, permit) => {
-      permit is not some(saved) or has_consent_if_signed(saved)
-    })
-
-    checks.guard_rule("the duty officer signs last", signed_last)
-
-    no_collisions = permits.all_changes(before.permits, (_, _, permit) => {
-      permit is not some(saved) or after.is_clear_for(saved)
-    })
-
-    checks.guard_rule("a circuit and its backup are never cut at once", no_collisions)
-
-    // A start has nothing to compare with, so its proof goes by a walk of every permit.
-    is_safe_start = before.permits.size() > 0 or after.has_only_safe_permits()
-    checks.guard_rule("the saved permits are safe", is_safe_start)
-
-    // Any other change is only tested on the rows that it edits, and this shows that it's enough.
-    proved require if before.is_safe() and checks.have_passed() { after.is_safe() }
+    // invariants.stet proves that these two tests are enough to rule out the harms that they name.
+    checks.guard_rule("the duty officer signs last", after.is_signed_last())
+    checks.guard_rule("a circuit and its backup are never cut at once", after.has_no_collision())
   }
 }

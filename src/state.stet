@@ -85,18 +85,6 @@ fn State.splices_in(self, closure_id: Str) -> List<Splice> {
   splices.sorted_by(splice => splice.strand)
 }
 
-// The ids of the permits in force that this one would collide with.
-fn State.collisions(self, permit: Permit) -> List<Text> {
-  claim every id: Text {
-    if @permits.row(id) is some(other) and other.is_in_force() and permit.collides_with(other) {
-      result.has(id)
-    }
-  }
-
-  in_force = @permits.all_with_key(it => it.in_force, 0).keys()
-  in_force.filter(id => @permits.get(id) is some(other) and permit.collides_with(other))
-}
-
 // ## Changing rows
 
 pub fn State.put_closure(edit self, id: Str, take closure: Closure) { @closures.put(id, closure) }

@@ -44,6 +44,7 @@ view NewCircuitScreen() at "/new-circuit" in Shell {
         />
       }
     </div>
+    // allow(unchecked-edit): It only adds a circuit, and its first owner is just a suggestion.
     <form
       class="card"
       on.submit={
