@@ -116,16 +116,18 @@ export mutation set_post(
   appoint(staff, edit db, edit tx, id, change.over(post_of(db, crew, member)))
 }
 
-// For someone who has left. They're signed out and can't sign in, and their rows stay.
+// For someone who has left. They're signed out and can't sign in, and their rows stay. They
+// lose their company, so that no splicer is told to chase them.
 export mutation set_disabled(
   staff: Staff,
-  edit _db: State,
+  edit db: State,
   edit tx: Tx,
   id: Text,
   is_disabled: Bool,
 ) {
   if is_disabled {
     members.disable(edit tx, id, members.as_staff(staff), database)
+    db.set_company_of(id, none)
   } else {
     members.enable(edit tx, id, members.as_staff(staff), database)
   }

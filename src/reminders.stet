@@ -1,9 +1,9 @@
-// Reminding the owners who are holding a job up, by hand or a day before its window.
+// Reminding the owners who are holding a job up. telling.stet also does that by itself, a day
+// before the window.
 import calls
 import server/backend { Tx, User }
-import server/jobs
 import ./permit { Permit }
-import ./state { as_crew, Crew, database, State }
+import ./state { as_crew, Crew, State }
 
 // So that a splicer can't flood an owner's mail.
 const least_gap = 1h
@@ -39,10 +39,3 @@ pub fn refusal(
 pub fn last_sent(db: State, crew: Crew, id: Str, company_id: Str) -> Moment? {
   db.log_of(crew, id).last_where(entry => entry.event == :reminded(company_id))?.stamp.at
 }
-
-// Runs until the server stops.
-pub fn send_when_due() {
-  jobs.when_due(database, db => db.alarms.times(it => it.due), ring)
-}
-
-fn ring(edit db: State, edit tx: Tx, id: Str) { db.ring_alarm(edit tx, id) }

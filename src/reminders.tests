@@ -4,6 +4,7 @@ import ./account { signed_in }
 import ./field_work { withdraw_as }
 import ./letters { from_now, subjects }
 import ./notices { reply }
+import ./people { id_of }
 import ./permit { hours }
 import ./planning { ask }
 import ./preview { revise }
@@ -62,5 +63,16 @@ test "the reminder goes with the window, and isn't sent for a job that's off" {
     expect subjects("hugo", since).is_empty()
     wait(10h)
     expect subjects("hugo", since).size == if is_moved { 1 } else { 0 }
+  })
+}
+
+test "an owner whose last contact has left is shown as having nobody to remind" with test_tabs {
+  on_sample(() => {
+    (admin, sam) = (signed_in("admin"), signed_in("sam"))
+    admin.send(Server.people.set_disabled(id_of(admin, "hugo"), true))
+    id = ask(sam, "mill", [(1, 3)], hours(23, 27))
+    expect sam.open_tab("/permits/{id}").has_text(css(".asked"), "Nobody answers for them yet.")
+    expect sam.send(Server.reminders.send(id, "hospital")) fails e
+      and e.message == "Nobody answers for that owner yet."
   })
 }

@@ -7,6 +7,7 @@ part telling
 
 import calls
 import server/backend { Staff, User }
+import server/jobs
 import server/members
 import server/saved_state
 import server/store
@@ -35,7 +36,7 @@ pub type State {
   permits: store.Table<Text, Permit, store.InMemory, PermitIndexes> = store.Table(),
   entries: store.Table<(Text, Text), Entry> = store.Table(),  // by permit, and then oldest first
   // When to remind a permit's owners, by its id.
-  pub alarms: store.Table<Text, Moment, store.InMemory, AlarmIndexes> = store.Table(),
+  alarms: store.Table<Text, Moment, store.InMemory, AlarmIndexes> = store.Table(),
 }
 
 pub State is store.Tables

@@ -38,12 +38,15 @@ fn State.set_alarm(edit self, id: Str, permit: Permit, now: Moment) {
   if at > now { @alarms.put(id, at) } else { @alarms.remove(id) }
 }
 
+// Runs until the server stops.
+pub fn ring_alarms() { jobs.when_due(database, db => db.alarms.times(it => it.due), ring_alarm) }
+
 // Someone who has declined has given their answer, so only a person asks them again.
-pub fn State.ring_alarm(edit self, edit tx: saved_state.Tx, id: Str) {
-  @alarms.remove(id)
-  permit = @permits.get(id) else return
+fn ring_alarm(edit db: State, edit tx: saved_state.Tx, id: Str) {
+  db.alarms.remove(id)
+  permit = db.permits.get(id) else return
   if steps.untimely(:remind, permit.status(tx.now)) is not none { return }
   for company_id in permit.holdouts() {
-    if not permit.is_declined_by(company_id) { @remind(edit tx, id, permit, company_id) }
+    if not permit.is_declined_by(company_id) { db.remind(edit tx, id, permit, company_id) }
   }
 }
