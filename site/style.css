@@ -24,14 +24,19 @@ main.flow > section:not(.card) { padding-top: 0; border-top: 0 }
 small { color: var(--muted-foreground) }
 small.danger { color: #ff7b72 }
 .short { max-width: 30rem }
+.centered { margin-inline: auto }
+@media (max-width: 40rem) { .stats { grid-template-columns: repeat(3, 1fr); gap: .75rem } }
 
 .whoami { display: flex; align-items: center; gap: .5rem; color: inherit; text-decoration: none }
 .whoami span { line-height: 1.2 }
 .whoami small { display: block }
 
 /* Signing in */
-.welcome { display: grid; gap: 2rem; align-content: center; min-height: 100dvh; padding: 1rem; text-align: center }
-.sign-in { width: 100%; max-width: 24rem; margin-inline: auto; text-align: start }
+.welcome { display: grid; gap: 2.5rem 2rem; align-content: center; align-items: center; max-width: 68rem; min-height: 100dvh; margin-inline: auto; padding: 1.5rem }
+.welcome hgroup { grid-column: 1 / -1; text-align: center }
+.welcome hgroup p { margin-inline: auto }
+@media (min-width: 48rem) { .welcome { grid-template-columns: minmax(0, 1fr) 22rem } }
+.sign-in { width: 100%; max-width: 24rem; margin-inline: auto }
 .signed-out { visibility: hidden }
 .sign-in-again { width: 26rem; border: 0; background: none; box-shadow: none }
 .sign-in-again[open] { display: grid; gap: 1rem }

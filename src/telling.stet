@@ -39,7 +39,9 @@ fn State.set_alarm(edit self, id: Str, permit: Permit, now: Moment) {
 }
 
 // Runs until the server stops.
-pub fn ring_alarms() { jobs.when_due(database, db => db.alarms.times(it => it.due), ring_alarm) }
+pub fn ring_alarms() {
+  jobs.when_due(database, db => db.alarms.times(it => it.due), ring_alarm)
+}
 
 // Someone who has declined has given their answer, so only a person asks them again.
 fn ring_alarm(edit db: State, edit tx: saved_state.Tx, id: Str) {

@@ -13,7 +13,7 @@ import ./people_screen
 import ./permit_screen
 import ./request_screens
 import ./reset_screens
-import ./sign_in { Welcome }
+import ./welcome { Welcome }
 
 // The page's settings, which an ordinary app leaves as they are.
 const config = site.Config {}

@@ -48,7 +48,7 @@ pub view Board(rows: List<Row>, role: Role) {
 view Counts(rows: List<Row>) {
   <dl class="stats">
     <div>
-      <dt>"Held up by owners"</dt><dd>{rows.count(it => it.status is :waiting | :declined)}</dd>
+      <dt>"With owners"</dt><dd>{rows.count(it => it.status is :waiting | :declined)}</dd>
     </div>
     <div><dt>"Ready to sign"</dt><dd>{rows.count(it => it.status is :ready)}</dd></div>
     <div><dt>"Signed"</dt><dd>{rows.count(it => it.status is :signed)}</dd></div>

@@ -59,7 +59,7 @@ view SampleForm() {
     await Server.sample.load(password, with_jobs, offset)
   }
 
-  <form class="card short" on.submit={await load(form)}>
+  <form class="card short centered" on.submit={await load(form)}>
     <h2>"Try it on a sample"</h2>
     <p class="muted">
       "It has six closures, five customers, and an account for each kind of person, which you'll find under People. It can't be unloaded, so keep it off a server that's for real work."

@@ -1,5 +1,4 @@
 .nights { --label: 7rem; padding: .5rem 1rem; border: 1px solid var(--border); border-radius: 12px; background: #070b10 }
-@media (max-width: 40rem) { .nights { --label: 3.25rem; padding-inline: .5rem } }
 .scale { display: grid; grid-template-columns: repeat(8, 1fr); margin-left: var(--label); font-family: var(--font-code) }
 .scale small { justify-self: start; translate: -50% }
 .night { display: grid; grid-template-columns: var(--label) minmax(0, 1fr); align-items: center; border-top: 1px solid var(--border) }
@@ -40,3 +39,11 @@
 .lanes [data-status=lapsed] { --tone: var(--muted-foreground) }
 .lanes :is([data-status=signed], [data-status=under_way], [data-status=overrunning]) { --tone: #3fb968; border-style: solid; background: color-mix(in srgb, var(--tone) 32%, #070b10) }
 .lanes a:is(.in-conflict, [data-status=overrunning]) { --tone: #ff7b72 }
+
+/* On a phone the date goes above its row, and a name may run past the end of its bar. */
+@media (max-width: 40rem) {
+  .nights { --label: 0px; overflow: hidden }
+  .night { display: block }
+  .night p small { display: inline }
+  .lanes a { overflow: visible; font-size: .7rem; text-indent: .2rem }
+}

@@ -47,7 +47,7 @@ view Night(night: Span, rows: List<Row>, now: Moment) {
         <a
           href="/permits/{row.id}"
           aria-label="{row.closure}, {times.window(span_of(row))}, {row.status.label}"
-          title="{row.closure}, {times.window(span_of(row))}, {row.status.label}"
+          data-tip="{row.closure}, {times.window(span_of(row))}, {row.status.label}"
           data-status={row.status.name}
           class.in-conflict={row.has_conflict}
           style.margin-left="{left}%"

@@ -2,3 +2,6 @@
 .routing dt { color: var(--muted-foreground); font-weight: normal }
 .routing dd { margin: 0; font-weight: 500 }
 .empty { padding: 1.25rem }
+
+/* The form stays in view beside a long column of trays, if the window is tall enough for it. */
+@media (width > 60rem) and (height > 52rem) { form { position: sticky; top: 4.5rem } }

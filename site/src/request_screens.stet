@@ -2,6 +2,7 @@
 // changed later.
 import calls
 import router
+import widgets/toasts
 import ../../share/job { Work }
 import ../../src/network
 import ../../src/planning
@@ -34,6 +35,7 @@ view RequestScreen(closure_id: Text) at "/request/{closure_id}" in Shell {
     saved={none}
     on.send={
       id = await Server.planning.request(closure_id, @work, value)
+      toasts.show("{id} has been sent for approval.", kind: :success)
       router.push("/permits/{id}")
     }
   >
@@ -75,6 +77,7 @@ view ChangeForm(permit: Sheet) {
       saved={copy permit.terms}
       on.send={
         await Server.planning.revise(@decision.seen, value)
+        toasts.show("The change is saved.", kind: :success)
         router.push("/permits/{permit.terms.id}")
       }
     >

@@ -5,19 +5,7 @@ import ../../share/words { Name }
 import ../../src/account
 import ./layout { Field }
 
-pub view Welcome() {
-  <main class="welcome">
-    <hgroup>
-      <h1>"Live Closure Permit"</h1>
-      <p>
-        "Mark the strands that you'll cut, and everyone whose traffic runs through them is asked."
-      </p>
-    </hgroup>
-    <SignInForm/>
-  </main>
-}
-
-view SignInForm() {
+pub view SignInForm() {
   var is_joining = false
 
   <div class="card stack sign-in">

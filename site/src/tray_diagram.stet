@@ -93,7 +93,10 @@ view Sleeve(fiber: Fiber) {
   >
     <b>{fiber.strand.fiber}</b>
     if fiber.light is not :spare { <span class="sr-only">{@color.name}</span> }
-    <span class="carries" title="{fiber.circuit} {fiber.owner}">
+    <span
+      class="carries"
+      data-tip={if not fiber.owner.is_empty() { "{spoken(fiber)}, {fiber.owner}" }}
+    >
       if fiber.circuit.is_empty() {
         <small>
           if fiber.light is :spare { {@color.name} } else { "spare" }
