@@ -86,3 +86,30 @@ test "each window is a bar in its night, and one that crosses noon is in two" {
     expect tab.attribute(css(".night:last-child a"), "style") == "margin-left: 0%; width: 12.5%;"
   })
 }
+
+test "the board follows a night's jobs from an open window to an overrun or a miss" {
+  on_sample(() => {
+    (worked, missed) = (bank_job("mill", hours(10, 11)), bank_job("bridge", hours(10, 11)))
+    sign_as("dana", worked)
+    expect tasks_of("sam").is_empty()
+    wait(1h)
+    expect tasks_of("sam") == ["Its window is open."]
+    start_as("sam", worked)
+    wait(1h)
+    overrun = "It's past its window, and hasn't been reported finished."
+    expect tasks_of("sam").sorted() == [overrun, "Its window has passed. Move it, or withdraw it."]
+    expect tasks_of("dana") == [overrun] and tasks_of("tess").is_empty()
+
+    tab = signed_in("dana").open_tab("/")
+    expect tab.texts(css(".stats dd")) == ["0", "0", "0", "1", "0"]
+    tab.visit("/permits/{missed}")
+    expect tab.is_visible("Window missed") and not tab.is_visible("Sign the permit")
+  })
+}
+
+fn tasks_of(name: Str) -> List<Text> {
+  tab = signed_in(name).open_tab("/")
+  tasks = tab.texts(css(".job-cards p"))
+  tab.close()
+  tasks
+}

@@ -124,3 +124,18 @@ test "a customer's first screen sorts their jobs by what's wanted of them" with 
     expect signed_in("hugo").open_tab("/").texts(css("section a")) == ["Fault repair at Holm Gate"]
   })
 }
+
+test "an owner is told when both their paths are marked, and can take consent back" with test_tabs {
+  on_sample(() => {
+    id = ask(signed_in("sam"), "gate", [(1, 1), (2, 1)], hours(23, 27))
+    tab = signed_in("hugo").open_tab("/jobs/{id}")
+    expect tab.texts(css(".impact p"))[0]
+      == "Imaging link B would be cut too, so this job can't be approved as it is."
+    tab.click("Consent")
+    wait(1s)
+    tab.click("Take consent back")
+    tab.type("Reason", "I misread it.")
+    tab.click("Send refusal")
+    expect fibers_with(tab, 2, "declined") == ["1"] and sheet_of(id).status is :declined
+  })
+}

@@ -1,6 +1,6 @@
-import test_tabs { css }
+import test_tabs { css, open_blank_tab }
 import server/scenarios { anonymous, kill, start, TestClient, wait }
-import ./account { signed_in }
+import ./account { sign_in_by_form, signed_in }
 import ./permit { hours, marked }
 import ./sample { on_sample }
 import ./sheet { fibers_with, Sheet }
@@ -129,5 +129,21 @@ test "the form warns of a conflict before anything is sent, until the window is 
     expect tab.has_text(css(".conflict"), "{north} at Mill Street is already signed")
     tab.type("Date", "2027-03-03")
     expect tab.count(css(".conflict")) == 0
+  })
+}
+
+test "a window is typed on the splicer's own clock, even on the night that it changes"
+    with test_tabs {
+  on_sample(() => {
+    tab = open_blank_tab()
+    tab.set_time_zone("America/New_York")
+    tab.visit("/request/mill")
+    sign_in_by_form(tab, "sam", "a-password")
+    tab.click("tray 1 blue, Trading floor A")
+    tab.type("Date", "2027-03-13")
+    tab.type("Until", "04:00")
+    tab.click("Send for approval")
+    window = sheet_of(tab.address().strip_prefix("/permits/") else "").terms.plan.window
+    expect window == hours(13 * 24 + 4, 13 * 24 + 8)
   })
 }

@@ -1,12 +1,15 @@
+import calls { Edit }
 import tasks
 import test_tabs { css }
 import server/scenarios { kill, start, TestClient, wait }
 import ../share/job { Span }
 import ./account { signed_in }
 import ./notices { reply }
+import ./people { id_of, Post }
 import ./permit { hours }
-import ./planning { ask, sheet_of }
+import ./planning { ask, plan_of, sheet_of }
 import ./sample { on_sample }
+import ./journal
 
 with scenarios
 
@@ -113,5 +116,43 @@ test "sending a signed permit back frees its night for another" with test_tabs {
     expect tab.texts(css(".officer blockquote")) == ["The yard is more urgent."]
     expect tab.is_visible("Must agree 1 of 1")
     sign_as("omar", south)
+  })
+}
+
+test "a signature that races a new strand never covers it" {
+  on_sample(() => {
+    id = bank_job("mill", hours(23, 27))
+    (dana, sam, seen) = (signed_in("dana"), signed_in("sam"), seen_terms(id))
+    adding = Server.planning.revise(seen, plan_of([(1, 1), (4, 1)], hours(23, 27)))
+    simulate(only: [], () => {
+      _ = tasks.map_index(2, i => {
+        if i == 0 { dana.post_call(Server.signing.sign(seen)) } else { sam.post_call(adding) }
+      })
+
+      expect sheet_of(id).terms.plan.strands.size == 2 and sheet_of(id).status is :ready
+    })
+  })
+}
+
+test "a permit is signed once, even if the server crashes or its disk fails meanwhile" {
+  on_sample(() => {
+    (north, south) = (bank_job("mill", hours(23, 27)), bank_job("yard", hours(23, 27)))
+    dana = signed_in("dana").with_header("idempotency-key", "k1")
+    signature = Server.signing.sign(seen_terms(north))
+    _ = simulate(() => dana.post_call(signature))
+    dana.send(signature)
+    lines = signed_in("dana").send(Server.journal.of_permit(north))
+    expect lines.count(line => line.text.ends_with("signed the permit")) == 1
+    expect sheet_of(south).status is :blocked
+  })
+}
+
+test "a splicer who becomes a duty officer can't sign their own request" {
+  on_sample(() => {
+    (id, admin) = (bank_job("mill", hours(23, 27)), signed_in("admin"))
+    promotion = Edit.of(Post { role: :splicer }, Post { role: :officer })
+    _ = admin.send(Server.people.set_post(id_of(admin, "sam"), promotion))
+    expect not signed_in("sam").send(Server.sheet.one(id)).steps.has(:sign)
+    expect sign_as("sam", id) fails e and e.message.starts_with("Another duty officer")
   })
 }
