@@ -25,6 +25,8 @@ test "each strand lights on the splicer's screen as its owner consents" with tes
     expect console.attribute(css(".sleeve[data-light=lit][data-jacket=orange]"), "style")
         ?.contains("#ff8f2b")
       == true
+    expect console.count(css(".fan [data-light=lit]")) == 4  // Each is drawn on both sides.
+    expect console.texts(css(".party .status")) == ["Consented", "Waiting", "Not seen"]
     expect console.is_visible("Must agree 1 of 2") and console.is_visible("Waiting on owners")
 
     reply(signed_in("hugo"), id)
@@ -46,6 +48,8 @@ test "an owner declines with a reason, which the splicer reads" with test_tabs {
 
     console = sam.open_tab("/permits/{id}")
     expect fibers_with(console, 1, "declined") == ["3"]
+    expect console.is_visible("Must agree 0 of 1")
+      and console.texts(css(".asked .status")) == ["Declined"]
     expect console.texts(css(".party blockquote")) == ["Scans run until 02:00."]
     expect sheet_of(id).status is :declined
   })
@@ -118,6 +122,8 @@ test "a customer's first screen sorts their jobs by what's wanted of them" with 
     expect tab.texts(css("li > p:first-of-type"))[1..3]
       == ["Cuts Imaging link B", "Opens the tray of Imaging link A"]
     expect tab.count(css(".lit")) == 1
+    expect tab.texts(css("li p small"))
+      == ["Not answered", "Not answered", "You consented", "Not answered"]
 
     tab.close()  // An open page would follow every moment of those months.
     wait(24h * 92 + 12h)
