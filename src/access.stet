@@ -4,6 +4,13 @@ part of state
 
 // Who is making this change. It comes from the transaction, as the rules' own view of them does.
 pub fn State.actor(self, tx: saved_state.Tx) -> Actor {
+  // The rules and the code both call this, so only these claims would notice a mistake in it.
+  claim result.id == tx.user_id
+  claim result.role is :customer or roles.rank(result.role) == tx.role
+  claim if result.company_id is some(id) {
+    result.role is :customer and @contacts.row(tx.user_id) == id
+  }
+
   role = roles.with_rank(tx.role)
   company_id: Text? = if role is :customer { @contacts.get(tx.user_id) } else { none }
   Actor { id: tx.user_id, role, company_id }

@@ -49,11 +49,12 @@ pub fn other_answers_stand(was: Permit, now: Permit) -> Bool {
 
 pub fn progress_is_in_order(was: Permit, now: Permit, actor: Actor, at: Moment) -> Bool {
   is_splicer = actor.role is :splicer and actor.id == was.splicer_id
+  is_signed = now.review is :signed(_)
   match (was.progress, now.progress) {
     (:planned, :planned) => true
-    (:planned, :under_way) => is_splicer and now.is_signed() and now.window.has(at)
+    (:planned, :under_way) => is_splicer and is_signed and now.window.start <= at < now.window.end
     (:planned, :withdrawn) | (:under_way, :finished) => is_splicer or actor.role is :officer
-    (:under_way, :under_way) => now.is_signed()
+    (:under_way, :under_way) => is_signed
     else => false
   }
 }
