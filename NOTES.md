@@ -40,3 +40,21 @@ Each was decided as it says here, and the owner may want it otherwise.
 ### Privacy
 
 13. A customer never learns who shares the cable: no other company's name, circuit, strand or answer, and nothing that the crew typed about a job, since that could name one.
+
+## Other rules that a user would notice
+
+- A window hasn't begun when it's proposed, starts within a year, and lasts up to 24 hours. One may start just as another ends.
+- Pages show times on the reader's own clock, and mail shows them in UTC.
+- A spare strand needs nobody's consent, so it lights at once. Adding one still cancels the signature.
+- A request may be sent with a conflict. The form warns of it, and only signing is refused.
+- A refusal needs a reason, and stands until its owner changes it or is asked afresh.
+- A permit that's sent back loses its signature and keeps its consents. Saving it again returns it to the duty officer.
+- A permit whose window passes before work starts stays on the board as missed, until it's moved or withdrawn. If it was signed, it blocks windows that overlap its own until then.
+- A duty officer who reports a job finished is vouching that its strands are back in service.
+- The kind of work can't be changed, since owners consented to it.
+- A customer sees the closure's name, the kind of work, the window and their own strands. An unsigned job is just "Proposed" to them, whatever it's waiting on.
+- Customers are mailed when they're asked or warned, and when the job changes for them, is approved, starts, finishes or is called off. Its splicer is mailed at each turn, and the duty officers when it has every consent.
+- Owners who haven't answered are reminded 24 hours before the window. The splicer or a duty officer can remind anyone who hasn't consented, once an hour.
+- Finished and withdrawn permits move to History. A customer's first screen lists theirs for 90 days.
+- A circuit has at most one backup, with the same owner. It's never edited, only removed and added again, and its backup goes first.
+- A contact who is disabled loses their company, and needs it given back if they return.
