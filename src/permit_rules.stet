@@ -47,6 +47,20 @@ pub fn other_answers_stand(was: Permit, now: Permit) -> Bool {
   })
 }
 
+// A signature is only lost to a moved window, an added strand, a consent that's taken back, or a
+// duty officer who sends the permit back. So dropping strands or changing the notes keeps it, and
+// an owner who is only warned can't cancel it.
+pub fn signature_stands(was: Permit, now: Permit) -> Bool {
+  if was.review is not :signed(_) or now.review == was.review { return true }
+  if now.review is :sent_back(_, _) { return true }
+
+  has_cause = now.window != was.window
+    or now.scope.strands.any(strand => not was.scope.strands.has(strand))
+    or now.scope.cuts.any(cut => not was.scope.cuts.has(cut))
+    or now.scope.cuts.any(cut => now.answers.get(cut.owner_id)?.verdict != :consented)
+  now.review is :pending and has_cause
+}
+
 pub fn progress_is_in_order(was: Permit, now: Permit, actor: Actor, at: Moment) -> Bool {
   is_splicer = actor.role is :splicer and actor.id == was.splicer_id
   is_signed = now.review is :signed(_)

@@ -69,6 +69,13 @@ pub State is saved_state.Stored {
     kept_asks_afresh = tx.keeps_rule("new strands ask just their owners afresh", asks_afresh)
     proved require kept_asks_afresh
 
+    stays_signed = permits.all_changes(before.permits, (_, was, now) => {
+      (was, now) is not (some(a), some(b)) or permit_rules.signature_stands(a, b)
+    })
+
+    kept_stays_signed = tx.keeps_rule("a signature is only canceled for a cause", stays_signed)
+    proved require kept_stays_signed
+
     in_order = permits.all_changes(before.permits, (_, was, now) => match (was, now) {
       (some(a), some(b)) => permit_rules.progress_is_in_order(a, b, actor, at)
       else => now is not none

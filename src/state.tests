@@ -161,6 +161,28 @@ test "new strands ask just their owners afresh" {
   expect broken_by("sam", :splicer, was, unfair) == "new strands ask just their owners afresh"
 }
 
+test "a signature is only canceled for a cause" {
+  was = signed(requested("bridge", [(1, 1), (1, 3)], hours(50, 52)))
+  fewer = sample_scope("bridge", [(1, 1)])
+  harmless = each(was, was.revised(fewer, was.window, ""), Permit { ..was, notes: "More" })
+  expect broken_by("sam", :splicer, was, harmless) == ""
+
+  rule = "a signature is only canceled for a cause"
+  expect broken_by("sam", :splicer, was, Permit { ..harmless, review: :pending }) == rule
+  expect broken_by("omar", :officer, was, Permit { ..was, review: :signed(stamp_of("omar")) })
+    == rule
+}
+
+test "an owner who is asked can cancel a signature, and one who is only warned can't" {
+  refusal = Answer { verdict: :declined("No."), stamp: stamp_of("bea") }
+  asked = signed(requested("bridge", [(1, 1)], hours(50, 52)))
+  expect broken_by("bea", :customer, asked, asked.answered("bank", refusal)) == ""
+
+  warned = signed(requested("bridge", [(1, 3)], hours(50, 52)))
+  canceled = Permit { ..warned.answered("bank", refusal), review: :pending }
+  expect broken_by("bea", :customer, warned, canceled) == "a signature is only canceled for a cause"
+}
+
 test "a job starts signed and on time, and stays closed" {
   rule = "a job starts signed and on time, and stays closed"
   ready = signed(quiet())
