@@ -24,7 +24,8 @@ pub fn sample_scope(closure_id: Str, positions: [(Int, Int)]) -> Scope {
   scope_of(splices.sorted_by(splice => splice.strand), marked(positions))
 }
 
-pub fn stamp_of(user_id: Str) -> Stamp { Stamp { user_id, at: hours(9, 10).start } }
+// The tests of the rules make their changes at this time.
+pub fn stamp_of(user_id: Str) -> Stamp { Stamp { user_id, at: hours(23, 24).start } }
 
 // Sam's permit on the sample network, which nobody has answered.
 pub fn requested(closure_id: Str, positions: [(Int, Int)], window: Span) -> Permit {

@@ -83,6 +83,16 @@ pub State is saved_state.Stored {
 
     kept_in_order = tx.keeps_rule("a job starts signed and on time, and stays closed", in_order)
     proved require kept_in_order
+
+    stamp = Stamp { user_id: tx.user_id, at: tx.now }
+    is_stamped = entries.all_new_values(before.entries, entry => entry.stamp, by => by == stamp)
+      and permits.all_changes(before.permits, (_, was, now) => {
+        now is not some(saved) or log_rules.is_stamped(was, saved, stamp)
+      })
+
+    kept_stamped =
+      tx.keeps_rule("a step has the name and time of whoever took it", is_stamped or is_sample)
+    proved require kept_stamped
   }
 
   // These are also tested on the rows that a new release starts with.

@@ -15,6 +15,7 @@ import ../share/role { Role }
 import ../share/words { Name }
 import ./letters
 import ./log { Entry, Event }
+import ./log_rules
 import ./notice { Notice, notice_of }
 import ./outbox
 import ./permit { Answer, Permit, Stamp, Verdict }

@@ -23,7 +23,7 @@ fn sample_state() -> State {
 
 // Returns the name of the rule that this person would break by this edit, at 23:00, or "" for none.
 fn broken_rule(before: State, user_id: Str, role: Role, make_edit: fn(edit State)) -> Text {
-  var after = copy before, tx = saved_state.fake_tx(user_id, hours(23, 24).start, roles.rank(role))
+  var after = copy before, tx = saved_state.fake_tx(user_id, stamp_of(user_id).at, roles.rank(role))
   make_edit(edit after)
   saved_state.run_rules(before, after, edit tx)
   if tx.broken_rule is some(rule) { "{rule.text()}" } else { "" }
@@ -206,4 +206,20 @@ test "a log is only added to" {
   before.entries.put(("north", "1"), Entry { stamp: stamp_of("dana"), event: :signed })
   expect broken_rule(before, "al", :admin, db => db.entries.remove(("north", "1")))
     == "a log is only added to"
+}
+
+test "a step has the name and time of whoever took it" {
+  rule = "a step has the name and time of whoever took it"
+  job = requested("bridge", [(1, 1)], hours(50, 52))
+  for_bea = each(stamp_of("hugo"), Stamp { ..stamp_of("bea"), at: hours(22, 23).start })
+  answered = job.answered("bank", Answer { verdict: :consented, stamp: for_bea })
+  expect broken_by("bea", :customer, job, answered) == rule
+
+  for_dana = each(stamp_of("omar"), Stamp { ..stamp_of("dana"), at: hours(24, 25).start })
+  reviewed = Permit { ..agreed(job), review: each(:signed(for_dana), :sent_back(for_dana, "No.")) }
+  expect broken_by("dana", :officer, agreed(job), reviewed) == rule
+
+  forged = Entry { stamp: for_dana, event: :reminded("bank") }
+  expect broken_rule(sample_state(), "dana", :officer, db => db.entries.put(("south", "1"), forged))
+    == rule
 }
