@@ -1,6 +1,8 @@
 // What the record has to say of each change, since people go back to it after an outage. rules.stet
 // holds every change to these. They're worded apart from the code that writes the log.
-import ./permit { Permit, Stamp }
+import ../share/strands { Strand }
+import ./log { Entry, Event }
+import ./permit { Answer, Permit, Stamp }
 
 // `stamp` has whoever is making the change, and its time.
 pub fn is_stamped(was: Permit?, now: Permit, stamp: Stamp) -> Bool {
@@ -15,4 +17,71 @@ pub fn is_stamped(was: Permit?, now: Permit, stamp: Stamp) -> Bool {
   }
 
   are_answers_stamped and is_review_stamped
+}
+
+// Whether `logged`, which is what the change added to the permit's log, leaves out no step.
+pub fn is_logged(was: Permit?, now: Permit, logged: [Event]) -> Bool {
+  earlier = was else return logged.has(:requested(now.window))
+  is_plan_logged(earlier, now, logged)
+    and are_answers_logged(earlier, now, logged)
+    and is_review_logged(earlier, now, logged)
+    and is_progress_logged(earlier, now, logged)
+}
+
+fn is_plan_logged(was: Permit, now: Permit, logged: [Event]) -> Bool {
+  (added, dropped) = (marked_only_in(now, was), marked_only_in(was, now))
+  (added.is_empty() or logged.has(:added(added)))
+    and (dropped.is_empty() or logged.has(:dropped(dropped)))
+    and (now.window == was.window or logged.has(:moved(now.window)))
+    and (now.notes == was.notes or logged.has(:noted))
+}
+
+fn marked_only_in(permit: Permit, other: Permit) -> List<Strand> {
+  permit.scope.strands.filter(strand => not other.scope.strands.has(strand))
+}
+
+fn are_answers_logged(was: Permit, now: Permit, logged: [Event]) -> Bool {
+  now.answers.all((company_id, answer) => {
+    was.answers.get(company_id) == answer or logged.has(:answered(company_id, answer.verdict))
+  })
+}
+
+fn is_review_logged(was: Permit, now: Permit, logged: [Event]) -> Bool {
+  now.review == was.review or match now.review {
+    :signed(_) => logged.has(:signed)
+    :sent_back(_, reason) => logged.has(:sent_back(reason))
+    :pending if was.review is :signed(_) => logged.has(:signature_canceled)
+    :pending => logged.has(:resubmitted)
+  }
+}
+
+fn is_progress_logged(was: Permit, now: Permit, logged: [Event]) -> Bool {
+  now.progress == was.progress or match now.progress {
+    :planned => false
+    :under_way => logged.has(:started)
+    :finished => logged.any(event => event is :finished(_))
+    :withdrawn => logged.has(:withdrawn)
+  }
+}
+
+// Whether a new entry tells of something that its change did.
+pub fn is_true(entry: Entry, was: Permit?, now: Permit) -> Bool {
+  earlier = was else return entry.event == :requested(now.window)
+  match entry.event {
+    :requested(_) => false
+    :added(strands) => strands == marked_only_in(now, earlier)
+    :dropped(strands) => strands == marked_only_in(earlier, now)
+    :moved(window) => window == now.window and window != earlier.window
+    :noted => now.notes != earlier.notes
+    :answered(company_id, verdict) => now.answers.get(company_id)
+      == Answer { verdict, stamp: entry.stamp }
+    :reminded(_) => true  // A reminder leaves no mark on the permit.
+    :signed => now.review == :signed(entry.stamp)
+    :signature_canceled => earlier.review is :signed(_) and now.review is :pending
+    :sent_back(reason) => now.review == :sent_back(entry.stamp, reason)
+    :resubmitted => earlier.review is :sent_back(_, _) and now.review is :pending
+    :started => earlier.progress is :planned and now.progress is :under_way
+    :finished(_) => earlier.progress is :under_way and now.progress is :finished
+    :withdrawn => earlier.progress is :planned and now.progress is :withdrawn
+  }
 }

@@ -3,7 +3,6 @@ import calls { Seen }
 import server/backend { Tx, User }
 import ../share/job { Plan, Span, Work }
 import ../share/strands { Strand }
-import ./log { Event }
 import ./permit { Permit }
 import ./scope { Scope, scope_of }
 import ./sheet { Terms, terms_of }
@@ -51,21 +50,19 @@ export mutation revise(user: User, edit db: State, edit tx: Tx, seen: Seen<Terms
   }
 
   revised = was.revised(scope, plan.window, plan.notes)
-  for event in changes(was, revised) { db.record(edit tx, id, event) }
+  record_changes(edit db, edit tx, id, was, revised)
   db.put_permit(edit tx, id, revised)
 }
 
-fn changes(was: Permit, now: Permit) -> List<Event> {
+fn record_changes(edit db: State, edit tx: Tx, id: Str, was: Permit, now: Permit) {
   added = now.scope.strands.filter(strand => not was.scope.strands.has(strand))
   dropped = was.scope.strands.filter(strand => not now.scope.strands.has(strand))
-  var events = List<Event>()
-  if not added.is_empty() { events.push(:added(added)) }
-  if not dropped.is_empty() { events.push(:dropped(dropped)) }
-  if now.window != was.window { events.push(:moved(now.window)) }
-  if now.notes != was.notes { events.push(:noted) }
-  if was.is_signed() and not now.is_signed() { events.push(:signature_canceled) }
-  if was.review is :sent_back(_, _) { events.push(:resubmitted) }
-  events
+  if not added.is_empty() { db.record(edit tx, id, :added(added)) }
+  if not dropped.is_empty() { db.record(edit tx, id, :dropped(dropped)) }
+  if now.window != was.window { db.record(edit tx, id, :moved(now.window)) }
+  if now.notes != was.notes { db.record(edit tx, id, :noted) }
+  if was.is_signed() and not now.is_signed() { db.record(edit tx, id, :signature_canceled) }
+  if was.review is :sent_back(_, _) { db.record(edit tx, id, :resubmitted) }
 }
 
 fn checked_scope(db: State, crew: Crew, closure_id: Str, strands: [Strand]) -> Scope {

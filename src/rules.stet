@@ -22,7 +22,9 @@ pub State is saved_state.Stored {
     is_same_contacts = contacts.all_changes(before.contacts, (_, _, _) => false)
     tx.guard_rule("only an admin says who answers for a company", is_same_contacts or is_admin)
 
-    tx.guard_rule("a log is only added to", entries.all_old_rows(before.entries, _ => false))
+    kept_entries =
+      tx.keeps_rule("a log is only added to", entries.all_old_rows(before.entries, _ => false))
+    proved require kept_entries
 
     (actor, at) = (before.actor(tx), tx.now)
 
@@ -93,6 +95,22 @@ pub State is saved_state.Stored {
     kept_stamped =
       tx.keeps_rule("a step has the name and time of whoever took it", is_stamped or is_sample)
     proved require kept_stamped
+
+    is_logged = permits.all_changes(before.permits, (id, was, now) => {
+      now is not some(saved) or log_rules.is_logged(was, saved, after.logged_since(before, id))
+    })
+
+    kept_logged = tx.keeps_rule("each step is logged", is_logged or is_sample)
+    proved require kept_logged
+
+    is_log_true = entries.all_changes(before.entries, ((id, _), _, entry) => {
+      entry is some(added)
+        and permits.get(id) is some(now)
+        and log_rules.is_true(added, before.permits.get(id), now)
+    })
+
+    kept_log_true = tx.keeps_rule("a log tells only what happened", is_log_true or is_sample)
+    proved require kept_log_true
   }
 
   // These are also tested on the rows that a new release starts with.
@@ -119,4 +137,16 @@ pub State is saved_state.Stored {
     checks.guard_rule("the duty officer signs last", after.is_signed_last())
     checks.guard_rule("a circuit and its backup are never cut at once", after.has_no_collision())
   }
+}
+
+// What a change has added to one permit's log.
+fn State.logged_since(self, before: State, permit_id: Str) -> List<Event> {
+  claim every entry_id: Text {
+    if @entries.row((permit_id, entry_id)) is some(entry) {
+      before.entries.row((permit_id, entry_id)) is not none or result.has(entry.event)
+    }
+  }
+
+  log = @entries.all().under(permit_id).to_list()
+  log.filter(((key, _)) => not before.entries.has(key)).map(((_, entry)) => entry.event)
 }

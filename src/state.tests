@@ -1,6 +1,6 @@
 // These tests break each rule in rules.stet on purpose. The mutations never do, so nothing else
 // would notice if a rule were weakened or removed.
-import ./permit { agreed, Answer, hours, requested, sample_scope, signed, stamp_of }
+import ./permit { agreed, Answer, hours, marked, requested, sample_scope, signed, stamp_of }
 import ./sample_network
 import ./scope { Scope }
 import ../share/strands
@@ -33,11 +33,18 @@ fn is_allowed(user_id: Str, role: Role, make_edit: fn(edit State)) -> Bool {
   broken_rule(sample_state(), user_id, role, make_edit) == ""
 }
 
-// The same for one permit, as it is before and after the change.
-fn broken_by(user_id: Str, role: Role, was: Permit?, now: Permit) -> Text {
+// The same for one permit, as it is before and after a change that adds `logged` to its log.
+fn broken_by(user_id: Str, role: Role, was: Permit?, now: Permit, logged: [Event] = []) -> Text {
   var before = sample_state()
   if was is some(saved) { before.permits.put("job", saved) }
-  broken_rule(before, user_id, role, db => db.permits.put("job", now))
+  broken_rule(before, user_id, role, db => save(edit db, user_id, "job", now, logged))
+}
+
+fn save(edit db: State, user_id: Str, id: Str, permit: Permit, logged: [Event]) {
+  db.permits.put(id, permit)
+  for i, event in logged {
+    db.entries.put((id, "{i}"), Entry { stamp: stamp_of(user_id), event })
+  }
 }
 
 test "only an admin sets someone else's name" {
@@ -76,29 +83,30 @@ test "only an admin says who answers for a company" {
 
 test "the strands decide who is asked and who is warned" {
   rule = "the strands decide who is asked and who is warned"
-  expect broken_by("sam", :splicer, none, north()) == ""
+  logged: List<Event> = [:requested(north().window)]
+  expect broken_by("sam", :splicer, none, north(), logged) == ""
 
   honest = north().scope
   scope = each(Scope { ..honest, cuts: [] }, Scope { ..honest, neighbors: [] })
-  expect broken_by("sam", :splicer, none, Permit { ..north(), scope }) == rule
+  expect broken_by("sam", :splicer, none, Permit { ..north(), scope }, logged) == rule
   expect broken_rule(sample_state(), "al", :admin, db => db.circuits.remove("dock_mast")) == rule
 }
 
 test "the duty officer signs last" {
   unanswered = requested("mill", [(2, 11)], hours(23, 27))
   early = Permit { ..unanswered, review: :signed(stamp_of("dana")) }
-  expect broken_by("dana", :officer, unanswered, early) == "the duty officer signs last"
-  expect broken_by("dana", :officer, agreed(unanswered), signed(unanswered)) == ""
+  expect broken_by("dana", :officer, unanswered, early, [:signed]) == "the duty officer signs last"
+  expect broken_by("dana", :officer, agreed(unanswered), signed(unanswered), [:signed]) == ""
 }
 
 test "a circuit and its backup are never cut at once" {
   rule = "a circuit and its backup are never cut at once"
   both_paths = requested("gate", [(1, 1), (2, 1)], hours(50, 52))
   job = each(south(), both_paths)
-  expect broken_by("dana", :officer, agreed(job), signed(job)) == rule
+  expect broken_by("dana", :officer, agreed(job), signed(job), [:signed]) == rule
 
   later = Permit { ..south(), window: hours(27, 30) }
-  expect broken_by("dana", :officer, agreed(later), signed(later)) == ""
+  expect broken_by("dana", :officer, agreed(later), signed(later), [:signed]) == ""
 }
 
 test "a job doesn't start while an earlier one still has its backup cut" {
@@ -106,8 +114,9 @@ test "a job doesn't start while an earlier one still has its backup cut" {
   overrun = Permit { ..signed(south()), window: hours(20, 22), progress: :under_way }
   before.permits.put("south", overrun)
   started = Permit { ..signed(north()), progress: :under_way }
-  expect broken_rule(before, "sam", :splicer, db => db.permits.put("north", started))
-    == "a circuit and its backup are never cut at once"
+  expect broken_rule(before, "sam", :splicer, db => save(edit db, "sam", "north", started, [
+    :started,
+  ])) == "a circuit and its backup are never cut at once"
 }
 
 // It cuts the college and City Transit, and collides with nothing.
@@ -117,7 +126,9 @@ test "only its own contacts answer for a company" {
   job = requested("bridge", [(1, 1), (1, 3)], hours(23, 27))
   consent = Answer { verdict: :consented, stamp: stamp_of("bea") }
   rule = "only its own contacts answer for a company"
-  expect broken_by("bea", :customer, job, job.answered("bank", consent)) == ""
+  expect broken_by("bea", :customer, job, job.answered("bank", consent), [
+    :answered("bank", :consented),
+  ]) == ""
   expect broken_by("bea", :customer, job, job.answered("hospital", consent)) == rule
   expect broken_by("bea", each(:splicer, :officer, :admin), job, job.answered("bank", consent))
     == rule
@@ -133,7 +144,7 @@ test "only a duty officer signs, and never their own" {
 test "only its splicer plans a job, before it starts" {
   rule = "only its splicer plans a job, before it starts"
   moved = Permit { ..quiet(), window: hours(24, 28) }
-  expect broken_by("sam", :splicer, quiet(), moved) == ""
+  expect broken_by("sam", :splicer, quiet(), moved, [:moved(moved.window)]) == ""
   expect broken_by("tess", :splicer, each(none, some(quiet())), moved) == rule
   expect broken_by("sam", :customer, none, quiet()) == rule
   expect broken_by("tess", :splicer, quiet(), Permit { ..quiet(), splicer_id: "tess" }) == rule
@@ -151,7 +162,8 @@ test "moving the window clears every consent" {
 test "new strands ask just their owners afresh" {
   was = signed(quiet())
   more = sample_scope("mill", [(2, 9), (2, 11), (2, 12)])
-  expect broken_by("sam", :splicer, was, was.revised(more, was.window, "")) == ""
+  logged: List<Event> = [:added(marked([(2, 12)])), :signature_canceled]
+  expect broken_by("sam", :splicer, was, was.revised(more, was.window, ""), logged) == ""
 
   unfair = each(
     Permit { ..was, scope: more, review: :pending },
@@ -164,8 +176,11 @@ test "new strands ask just their owners afresh" {
 test "a signature is only canceled for a cause" {
   was = signed(requested("bridge", [(1, 1), (1, 3)], hours(50, 52)))
   fewer = sample_scope("bridge", [(1, 1)])
-  harmless = each(was, was.revised(fewer, was.window, ""), Permit { ..was, notes: "More" })
-  expect broken_by("sam", :splicer, was, harmless) == ""
+  (harmless, event) = each(
+    (was.revised(fewer, was.window, ""), Event.dropped(marked([(1, 3)]))),
+    (Permit { ..was, notes: "More" }, Event.noted),
+  )
+  expect broken_by("sam", :splicer, was, harmless, [event]) == ""
 
   rule = "a signature is only canceled for a cause"
   expect broken_by("sam", :splicer, was, Permit { ..harmless, review: :pending }) == rule
@@ -176,7 +191,8 @@ test "a signature is only canceled for a cause" {
 test "an owner who is asked can cancel a signature, and one who is only warned can't" {
   refusal = Answer { verdict: :declined("No."), stamp: stamp_of("bea") }
   asked = signed(requested("bridge", [(1, 1)], hours(50, 52)))
-  expect broken_by("bea", :customer, asked, asked.answered("bank", refusal)) == ""
+  logged: List<Event> = [:answered("bank", refusal.verdict), :signature_canceled]
+  expect broken_by("bea", :customer, asked, asked.answered("bank", refusal), logged) == ""
 
   warned = signed(requested("bridge", [(1, 3)], hours(50, 52)))
   canceled = Permit { ..warned.answered("bank", refusal), review: :pending }
@@ -187,7 +203,7 @@ test "a job starts signed and on time, and stays closed" {
   rule = "a job starts signed and on time, and stays closed"
   ready = signed(quiet())
   started = Permit { ..ready, progress: :under_way }
-  expect broken_by("sam", :splicer, ready, started) == ""
+  expect broken_by("sam", :splicer, ready, started, [:started]) == ""
   expect broken_by("tess", :splicer, ready, started) == rule
 
   unready = each(
@@ -222,4 +238,83 @@ test "a step has the name and time of whoever took it" {
   forged = Entry { stamp: for_dana, event: :reminded("bank") }
   expect broken_rule(sample_state(), "dana", :officer, db => db.entries.put(("south", "1"), forged))
     == rule
+}
+
+// A change that someone may fairly make, with all that it has to log.
+data FairStep { user_id: Text, role: Role, was: Permit?, now: Permit, logged: List<Event> }
+
+fn by_sam(was: Permit?, now: Permit, logged: [Event]) -> FairStep {
+  FairStep { user_id: "sam", role: :splicer, was, now, logged }
+}
+
+fn fair_steps() -> List<FairStep> {
+  asked = requested("bridge", [(1, 1)], hours(23, 27))
+  job = Permit { ..signed(asked), scope: sample_scope("bridge", [(1, 1), (3, 12)]) }
+  sent_back = Permit { ..job, review: :sent_back(stamp_of("dana"), "Why?") }
+  started = Permit { ..job, progress: :under_way }
+  declined = job.answered("bank", Answer { verdict: :declined("No."), stamp: stamp_of("bea") })
+  changed = job.revised(sample_scope("bridge", [(1, 1), (3, 11)]), hours(24, 28), "More")
+  [
+    by_sam(none, asked, [:requested(asked.window)]),
+    by_sam(job, changed, [
+      :added(marked([(3, 11)])),
+      :dropped(marked([(3, 12)])),
+      :moved(hours(24, 28)),
+      :noted,
+      :signature_canceled,
+    ]),
+    by_sam(sent_back, Permit { ..job, review: :pending }, [:resubmitted]),
+    by_sam(job, started, [:started]),
+    by_sam(started, Permit { ..job, progress: :finished }, [:finished("Done.")]),
+    by_sam(job, Permit { ..job, progress: :withdrawn }, [:withdrawn]),
+    FairStep { user_id: "dana", role: :officer, was: sent_back, now: job, logged: [:signed] },
+    FairStep {
+      user_id: "dana",
+      role: :officer,
+      was: job,
+      now: sent_back,
+      logged: [:sent_back("Why?")],
+    },
+    FairStep {
+      user_id: "bea",
+      role: :customer,
+      was: job,
+      now: declined,
+      logged: [:answered("bank", :declined("No.")), :signature_canceled],
+    },
+  ]
+}
+
+fn FairStep.broken_if_logged_as(self, events: [Event]) -> Text {
+  broken_by(@user_id, @role, @was, @now, events)
+}
+
+test "each step is logged" {
+  for step in fair_steps() {
+    expect step.broken_if_logged_as(step.logged) == ""
+    for left_out in step.logged {
+      rest = step.logged.filter(event => event != left_out)
+      expect step.broken_if_logged_as(rest) == "each step is logged"
+    }
+  }
+}
+
+test "a log tells only what happened" {
+  near_misses: List<Event> = [
+    :requested(hours(1, 2)),
+    :added(marked([(3, 1)])),
+    :dropped(marked([(1, 1)])),
+    :moved(hours(1, 2)),
+    :answered("bank", :consented),
+    :answered("hospital", :declined("No.")),
+    :sent_back("Something else"),
+  ]
+
+  events = fair_steps().flat_map(step => step.logged) + near_misses
+  for step in fair_steps() {
+    for false_event in events.filter(event => not step.logged.has(event)) {
+      expect step.broken_if_logged_as(step.logged + [false_event])
+        == "a log tells only what happened"
+    }
+  }
 }
