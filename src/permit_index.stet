@@ -13,6 +13,7 @@ pub data PermitIndexes {
 pub PermitIndexes is store.Indexes<Text, Permit> {
   fn add_keys(edit self, _id: Text, permit: Permit) {
     claim if permit.is_in_force() { @in_force.has(0) }
+    claim if permit.is_open() { @open_at.has(permit.closure_id) }
 
     for company_id in permit.scope.company_ids() { @company.add((company_id, permit.window.start)) }
     if permit.is_open() {

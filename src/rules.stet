@@ -115,27 +115,10 @@ pub State is saved_state.Stored {
 
   // These are also tested on the rows that a new release starts with.
   fn invariants(before: State, after: State, edit checks: saved_state.Checks) {
-    State { circuits, permits, .. } = after
-
-    circuits_fit = circuits.all_changes(before.circuits, (id, _, circuit) => match circuit {
-      some(saved) => after.fits(saved)
-      none => circuits.count_by(it => it.primary, id) == 0
-    })
-
-    checks.guard_rule("a circuit's owner, trays and primary exist", circuits_fit)
-
-    scopes_fit = permits.all_changes(before.permits, (_, _, permit) => {
-      permit is not some(saved) or after.has_true_scope(saved)
-    })
-      and circuits.all_changes(before.circuits, (_, was, now) => {
-        after.has_true_scopes_along(was) and after.has_true_scopes_along(now)
-      })
-
-    checks.guard_rule("the strands decide who is asked and who is warned", scopes_fit)
-
-    // invariants.stet proves that these two tests are enough to rule out the harms that they name.
-    checks.guard_rule("the duty officer signs last", after.is_signed_last())
-    checks.guard_rule("a circuit and its backup are never cut at once", after.has_no_collision())
+    after.check_invariants(before, edit checks)
+    proved require if before.is_valid() and checks.have_passed() {
+      after.is_valid() and after.does_no_harm()
+    }
   }
 }
 

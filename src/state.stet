@@ -1,6 +1,8 @@
 // What the server saves. Rows are held in memory, and each change is synced to a log on disk before
 // the reply is sent. rules.stet has what every change must obey.
 part access
+part harms
+part harms_proof
 part invariants
 part rules
 part telling
@@ -79,11 +81,19 @@ fn State.contacts_of(self, company_id: Str) -> List<Text> {
 
 // The strands that carry a circuit in this closure, in order.
 fn State.splices_in(self, closure_id: Str) -> List<Splice> {
-  var splices = List<Splice>()
-  for row in @circuits.all_with_key(it => it.closure, closure_id) {
-    splices.append(row.value().splices_in(row.key(), closure_id))
+  // This both fills a permit's scope and checks it, so only this claim would notice a mistake.
+  claim every splice: Splice { result.has(splice) == @records(closure_id, splice) }
+
+  passing = @circuits.all_with_key(it => it.closure, closure_id).to_list()
+  splices = passing.flat_map(((id, circuit)) => circuit.splices_in(id, closure_id))
+  prove every id: Text {
+    if @circuits.row(id) is some(circuit)
+        and (any hop in circuit.route { hop.closure_id == closure_id }) {
+      any row in passing { row.0 == id and identical(row.1, circuit) }
+    }
   }
 
+  prove every splice: Splice { splices.has(splice) == @records(closure_id, splice) }
   splices.sorted_by(splice => splice.strand)
 }
 

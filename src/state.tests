@@ -76,6 +76,14 @@ test "a circuit's owner, trays and primary exist" {
   expect not is_allowed("al", :admin, db => db.circuits.remove("trading"))
 }
 
+test "a primary can't be changed from under its backup" {
+  primary = sample_network.circuits().get("signals") else panic("the sample has it")
+  changed =
+    each(Circuit { ..primary, owner_id: "college" }, Circuit { ..primary, backs_up: "cameras" })
+  expect broken_rule(sample_state(), "al", :admin, db => db.circuits.put("signals", changed))
+    == "a circuit's owner, trays and primary exist"
+}
+
 test "only an admin says who answers for a company" {
   role = each(Role.all)
   expect is_allowed("bo", role, db => db.contacts.put("bo", "bank")) == (role is :admin)
@@ -90,6 +98,17 @@ test "the strands decide who is asked and who is warned" {
   scope = each(Scope { ..honest, cuts: [] }, Scope { ..honest, neighbors: [] })
   expect broken_by("sam", :splicer, none, Permit { ..north(), scope }, logged) == rule
   expect broken_rule(sample_state(), "al", :admin, db => db.circuits.remove("dock_mast")) == rule
+}
+
+test "a permit's copy of the network can't hide a backup, or give a circuit to another owner" {
+  honest = south().scope
+  cut = each(
+    Splice { ..honest.cuts[0], pair_id: "trading_backup" },
+    Splice { ..honest.cuts[0], owner_id: "college" },
+  )
+  job = Permit { ..south(), scope: Scope { ..honest, cuts: [cut] } }
+  expect broken_by("sam", :splicer, none, job, [:requested(job.window)])
+    == "the strands decide who is asked and who is warned"
 }
 
 test "the duty officer signs last" {
