@@ -159,8 +159,15 @@ pub fn State.notices(self, contact: Contact, since: Moment, now: Moment) -> Map<
 }
 
 // This is here so that the code which serves customers never holds a whole permit.
-pub fn State.answer_permit(edit self, edit tx: saved_state.Tx, id: Str, verdict: Verdict) {
-  company_id = @actor(tx).company_id else panic("only a contact is shown a notice")
+pub fn State.answer_permit(
+  edit self,
+  edit tx: saved_state.Tx,
+  contact: Contact,
+  id: Str,
+  verdict: Verdict,
+) {
+  company_id = contact.company_id
+  if @actor(tx).company_id != company_id { panic("a contact answers in a change of their own") }
   was = @permits.get(id) else panic("they were shown a notice of it")
   if was.progress is not :planned { panic("its notice can't be answered") }
 
@@ -171,5 +178,5 @@ pub fn State.answer_permit(edit self, edit tx: saved_state.Tx, id: Str, verdict:
 
   @record(edit tx, id, :answered(company_id, verdict))
   if was.is_signed() and not now.is_signed() { @record(edit tx, id, :signature_canceled) }
-  @put_permit(edit tx, id, now)
+  @save_and_tell(edit tx, id, now)
 }

@@ -6,7 +6,7 @@ import ../share/job { Span, Work }
 import ../share/status { Phase }
 import ../share/strands { Strand, strands_of }
 import ./notice { Notice }
-import ./permit { Verdict }
+import ./permit { Permit, Verdict }
 import ./plant { Circuit, Splice }
 import ./scope
 import ./sheet { Signed }
@@ -56,6 +56,16 @@ export mutation answer(
   seen: Seen<Question>,
   verdict: Verdict,
 ) {
+  // Nobody answers for a job, a strand or a window that they weren't shown.
+  claim every id: Text {
+    if succeeds and db.saved_permit(id) is some(now) {
+      every company_id, given in now.answers {
+        (old db).saved_permit(id)?.answers.get(company_id) == given
+          or (given.verdict == verdict and was_shown(seen.value, id, now, company_id))
+      }
+    }
+  }
+
   (contact, id) = (db.as_contact(user), seen.value.id)
   shown = db.notice(contact, id, tx.now)
   if not shown.can_be_answered() { fail calls.invalid("It's too late to answer for this job.") }
@@ -68,7 +78,15 @@ export mutation answer(
     fail calls.invalid("None of your strands is cut, so your consent isn't asked.")
   }
 
-  db.answer_permit(edit tx, id, verdict)
+  db.answer_permit(edit tx, contact, id, verdict)
+}
+
+spec fn was_shown(question: Question, id: Str, permit: Permit, company_id: Str) -> Bool {
+  question.id == id
+    and question.window == permit.window
+    and (every cut in permit.scope.cuts {
+      cut.owner_id != company_id or question.cuts.has(cut.strand)
+    })
 }
 
 fn question_of(id: Str, shown: Notice) -> Question {

@@ -9,6 +9,13 @@ import ./sheet { Terms, terms_of }
 import ./state { as_crew, State }
 
 export mutation sign(user: User, edit db: State, edit tx: Tx, seen: Seen<Terms>) {
+  // Nobody signs a job, strands, a window or notes that they weren't shown.
+  claim every id: Text {
+    if succeeds and db.saved_permit(id) is some(now) {
+      (old db).saved_permit(id)?.review == now.review or was_shown(seen.value, id, now)
+    }
+  }
+
   (crew, id) = (as_crew(user), seen.value.id)
   permit = db.permit_to(crew, tx, id, :sign)
   seen.check_unchanged(terms_of(id, permit))
@@ -17,12 +24,14 @@ export mutation sign(user: User, edit db: State, edit tx: Tx, seen: Seen<Terms>)
   }
 
   if conflicts.refusal(db, crew, id, permit, tx.now) is some(reason) { fail calls.invalid(reason) }
-  db.put_permit(edit tx, id, Permit {
-    ..permit,
-    review: :signed(Stamp { user_id: tx.user_id, at: tx.now }),
-  })
+  db.sign_permit(edit tx, id)
+}
 
-  db.record(edit tx, id, :signed)
+spec fn was_shown(terms: Terms, id: Str, permit: Permit) -> Bool {
+  terms.id == id
+    and terms.plan.strands == permit.scope.strands
+    and terms.plan.window == permit.window
+    and terms.plan.notes == permit.notes
 }
 
 // This takes back any signature, and leaves the owners' answers as they are.

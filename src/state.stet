@@ -108,8 +108,33 @@ pub fn State.set_company_of(edit self, user_id: Str, company_id: Text?) {
   if company_id is some(id) { @contacts.put(user_id, id) } else { @contacts.remove(user_id) }
 }
 
-// Saves a permit, and mails whoever that's news to.
+// A permit as it's saved, for claims. Code has to go through access.stet.
+pub spec fn State.saved_permit(self, id: Str) -> Permit? { @permits.row(id) }
+
+// Answers and signatures have doors of their own, which main.stet keeps to the two mutations that
+// check what the person was shown.
 pub fn State.put_permit(edit self, edit tx: saved_state.Tx, id: Str, take permit: Permit) {
+  proved require approves_nothing_new(@saved_permit(id), permit)
+
+  @save_and_tell(edit tx, id, permit)
+}
+
+spec fn approves_nothing_new(was: Permit?, now: Permit) -> Bool {
+  (now.review is not :signed(_) or was?.review == now.review)
+    and (every company_id, answer in now.answers {
+      was is some(earlier) and earlier.answers.get(company_id) == answer
+    })
+}
+
+pub fn State.sign_permit(edit self, edit tx: saved_state.Tx, id: Str) {
+  was = @permits.get(id) else panic("they were shown it")
+  stamp = Stamp { user_id: tx.user_id, at: tx.now }
+  @save_and_tell(edit tx, id, Permit { ..was, review: :signed(stamp) })
+  @record(edit tx, id, :signed)
+}
+
+// Saves a permit, and mails whoever that's news to.
+fn State.save_and_tell(edit self, edit tx: saved_state.Tx, id: Str, take permit: Permit) {
   was = @permits.get(id)
   @tell_customers(edit tx, id, was, permit)
   @tell_crew(edit tx, id, was, permit)
