@@ -23,6 +23,9 @@ pub fn State.actor(self, tx: saved_state.Tx) -> Actor {
 pub check Crew { pub readonly id: Text, pub readonly role: Role }
 
 pub fn find_crew(user: User) -> Crew? {
+  claim (result is none) == (roles.with_rank(user.role) is :customer)
+  claim if result is some(crew) { crew.id == user.id and roles.rank(crew.role) == user.role }
+
   role = roles.with_rank(user.role)
   if role is :customer { none } else { Crew { id: user.id, role } }
 }
@@ -137,13 +140,27 @@ pub fn State.own_company_name(self, contact: Contact) -> Text {
 }
 
 pub fn State.own_circuits(self, contact: Contact) -> Map<Text, Circuit> {
-  @circuits.all_with_key(it => it.owner, contact.company_id).to_map()
+  @circuits_of(contact.company_id)
+}
+
+fn State.circuits_of(self, company_id: Str) -> Map<Text, Circuit> {
+  claim every id: Text {
+    result.get(id)
+      == if @circuits.row(id)?.owner_id == company_id { @circuits.row(id) } else { none }
+  }
+
+  @circuits.all_with_key(it => it.owner, company_id).to_map()
 }
 
 pub fn State.closure_name(self, _contact: Contact, id: Str) -> Text { @name_of_closure(id) }
 
 // A permit that doesn't touch their company is refused just as one that doesn't exist is.
 pub fn State.notice(self, contact: Contact, id: Str, now: Moment) -> Notice {
+  claim succeeds == (@saved_notice(id, contact.company_id, now) is not none)
+  claim if succeeds {
+    identical(@saved_notice(id, contact.company_id, now), some(result))
+  }
+
   if @permits.get(id) is some(permit)
       and notice_of(permit, contact.company_id, now) is some(notice) {
     return notice
@@ -152,10 +169,13 @@ pub fn State.notice(self, contact: Contact, id: Str, now: Moment) -> Notice {
   fail calls.not_found("There's no such job on your circuits.")
 }
 
-// The jobs on their circuits whose windows start at `since` or later, in that order, by id.
-pub fn State.notices(self, contact: Contact, since: Moment, now: Moment) -> Map<Text, Notice> {
-  theirs = @permits.all_by(it => it.company).under(contact.company_id)
-  Map.of(theirs.from((contact.company_id, since)).keys(), id => (id, @notice(contact, id, now)))
+// The ids of the jobs on their circuits whose windows start at `since` or later, in that order.
+pub fn State.own_job_ids(self, contact: Contact, since: Moment) -> List<Text> {
+  @job_ids_of(contact.company_id, since)
+}
+
+fn State.job_ids_of(self, company_id: Str, since: Moment) -> List<Text> {
+  @permits.all_by(it => it.company).under(company_id).from((company_id, since)).keys()
 }
 
 // This is here so that the code which serves customers never holds a whole permit.

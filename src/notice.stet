@@ -55,15 +55,18 @@ fn phase_of(permit: Permit, now: Moment) -> Phase {
 // Two permits may differ in everyone else's strands and answers, in their notes and in who asked or
 // signed, and a company's notices of them are still the same.
 pub proof fn tells_nothing_of_others(a: Permit, b: Permit, company_id: Str, now: Moment) {
-  require (a.closure_id, a.work, a.window, a.progress)
-    == (b.closure_id, b.work, b.window, b.progress)
-  require a.is_signed() == b.is_signed()
-  require a.scope.cuts.filter(it => it.owner_id == company_id)
-    == b.scope.cuts.filter(it => it.owner_id == company_id)
-  require a.scope.neighbors.filter(it => it.owner_id == company_id)
-    == b.scope.neighbors.filter(it => it.owner_id == company_id)
-  require a.answers.get(company_id) == b.answers.get(company_id)
+  require are_alike(a, b, company_id)
   claim notice_of(a, company_id, now) == notice_of(b, company_id, now)
+}
+
+pub spec fn are_alike(a: Permit, b: Permit, company_id: Str) -> Bool {
+  (a.closure_id, a.work, a.window, a.progress) == (b.closure_id, b.work, b.window, b.progress)
+    and (a.review is :signed(_)) == (b.review is :signed(_))
+    and a.scope.cuts.filter(it => it.owner_id == company_id)
+      == b.scope.cuts.filter(it => it.owner_id == company_id)
+    and a.scope.neighbors.filter(it => it.owner_id == company_id)
+      == b.scope.neighbors.filter(it => it.owner_id == company_id)
+    and a.answers.get(company_id) == b.answers.get(company_id)
 }
 
 pub fn Notice.is_asked(self) -> Bool { not @cuts.is_empty() }

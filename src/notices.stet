@@ -45,8 +45,8 @@ const history_shown = 90 * 24h
 // Gives the earliest window first.
 pub fn recent(db: State, contact: Contact, now: Moment) -> List<Job> {
   circuits = db.own_circuits(contact)
-  db.notices(contact, now - history_shown, now)
-    .map((id, shown) => job_of(db, contact, circuits, id, shown))
+  ids = db.own_job_ids(contact, now - history_shown)
+  ids.map(id => job_of(db, contact, circuits, id, db.notice(contact, id, now)))
 }
 
 export mutation answer(

@@ -23,6 +23,10 @@ pub data CircuitIndexes {
 // No two circuits share a strand, and no circuit has two backups.
 pub CircuitIndexes is store.Indexes<Text, Circuit> {
   fn add_keys(edit self, _id: Text, circuit: Circuit) {
+    claim every id: Text {
+      @owner.has(id) == ((old @owner).has(id) or id == circuit.owner_id)
+    }
+
     claim every hop in circuit.route { @closure.has(hop.closure_id) }
     claim if circuit.backs_up is some(primary_id) { @primary.has(primary_id) }
 

@@ -5,6 +5,7 @@ part harms
 part harms_proof
 part invariants
 part rules
+part secrets
 part telling
 
 import calls

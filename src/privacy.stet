@@ -1,0 +1,75 @@
+// Proves that what a customer's queries send doesn't depend on anyone else's circuits, strands or
+// answers, or on what the crew typed. Each proof runs the export itself on two servers that differ
+// in all of that, and compares the replies and the refusals. None of this runs.
+import calls { Seen }
+import server/backend { Now, Tx, User }
+import ./account
+import ./customer
+import ./home
+import ./notices { Question }
+import ./permit { Verdict }
+import ./state { look_alike, State }
+
+type Outcome<T, E> = replied(T) | refused(E)
+
+fn outcome<T, E>(export_call: fn() -> T fails E) -> Outcome<T, E> {
+  :replied(export_call() catch refusal { return :refused(refusal) })
+}
+
+pub fn job_is_the_same(a: State, b: State, user: User, now: Now, id: Text) -> ProofOnly<Bool>
+    fails nothing {
+  proved require look_alike(a, b, user)
+  claim result
+
+  proof state.notices_agree(a, b, user, now)
+  in_a = outcome(() => notices.one(user, a, now, id))
+  in_b = outcome(() => notices.one(user, b, now, id))
+  proof_only(identical(in_a, in_b))
+}
+
+pub fn circuits_are_the_same(a: State, b: State, user: User) -> ProofOnly<Bool> fails nothing {
+  proved require look_alike(a, b, user)
+  claim result
+
+  in_a = outcome(() => customer.circuits(user, a))
+  in_b = outcome(() => customer.circuits(user, b))
+  proof_only(identical(in_a, in_b))
+}
+
+pub fn home_is_the_same(a: State, b: State, user: User, now: Now) -> ProofOnly<Bool> fails nothing {
+  proved require look_alike(a, b, user)
+  claim result
+
+  proof state.notices_agree(a, b, user, now)
+  in_a = outcome(() => home.of_user(user, a, now))
+  in_b = outcome(() => home.of_user(user, b, now))
+  proof_only(identical(in_a, in_b))
+}
+
+pub fn profile_is_the_same(a: State, b: State, user: User) -> ProofOnly<Bool> fails nothing {
+  proved require look_alike(a, b, user)
+  claim result
+
+  in_a = outcome(() => account.profile(user, a))
+  in_b = outcome(() => account.profile(user, b))
+  proof_only(identical(in_a, in_b))
+}
+
+// Whether an answer is taken, and why it's refused, tells them nothing either.
+pub fn answer_is_taken_alike(
+  edit a: State,
+  edit b: State,
+  edit tx_a: Tx,
+  edit tx_b: Tx,
+  user: User,
+  seen: Seen<Question>,
+  verdict: Verdict,
+) -> ProofOnly<Bool> fails nothing {
+  proved require tx_a.now == tx_b.now and look_alike(a, b, user)
+  claim result
+
+  proof state.notices_agree(a, b, user, tx_a.now)
+  in_a = outcome(() => notices.answer(user, edit a, edit tx_a, seen, verdict))
+  in_b = outcome(() => notices.answer(user, edit b, edit tx_b, seen, verdict))
+  proof_only(identical(in_a, in_b))
+}

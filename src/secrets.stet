@@ -1,0 +1,64 @@
+// What a customer may know of the saved rows. privacy.stet proves that they're sent nothing else.
+part of state
+
+// Whether two servers differ only in what's kept from this customer.
+pub spec fn look_alike(a: State, b: State, user: User) -> Bool {
+  roles.with_rank(user.role) is :customer
+    and identical(a.names, b.names)
+    and identical(a.closures, b.closures)
+    and a.contacts.row(user.id) == b.contacts.row(user.id)
+    and (a.contacts.row(user.id) is not some(company_id) or look_alike_to(a, b, company_id))
+}
+
+spec fn look_alike_to(a: State, b: State, company_id: Text) -> Bool {
+  a.companies.row(company_id) == b.companies.row(company_id)
+    and identical(a.circuits_of(company_id), b.circuits_of(company_id))
+    and (every since: Moment {
+      a.job_ids_of(company_id, since) == b.job_ids_of(company_id, since)
+    })
+    and (every id: Text {
+      are_jobs_alike(a.permits.row(id), b.permits.row(id), company_id)
+    })
+}
+
+// A job that touches nothing of theirs may be on one server and not the other.
+pub spec fn are_jobs_alike(a: Permit?, b: Permit?, company_id: Text) -> Bool {
+  if a is some(first) and b is some(second) and notice.are_alike(first, second, company_id) {
+    return true
+  }
+
+  not touches(a, company_id) and not touches(b, company_id)
+}
+
+spec fn touches(job: Permit?, company_id: Text) -> Bool {
+  job is some(permit)
+    and ((any cut in permit.scope.cuts { cut.owner_id == company_id })
+      or (any near in permit.scope.neighbors { near.owner_id == company_id }))
+}
+
+pub spec fn State.saved_notice(self, id: Str, company_id: Str, now: Moment) -> Notice? {
+  opaque
+
+  notice_of(try @permits.row(id), company_id, now)
+}
+
+pub proof fn notices_agree(a: State, b: State, user: User, now: Moment) {
+  require look_alike(a, b, user)
+  claim every id: Text {
+    if a.contacts.row(user.id) is some(company_id) {
+      identical(a.saved_notice(id, company_id, now), b.saved_notice(id, company_id, now))
+    }
+  }
+
+  company_id = a.contacts.row(user.id) else return
+  prove every id: Text {
+    identical(a.saved_notice(id, company_id, now), b.saved_notice(id, company_id, now))
+  } by {
+    prove are_jobs_alike(a.permits.row(id), b.permits.row(id), company_id)
+    if a.permits.row(id) is some(first)
+        and b.permits.row(id) is some(second)
+        and notice.are_alike(first, second, company_id) {
+      notice.tells_nothing_of_others(first, second, company_id, now)
+    }
+  }
+}
