@@ -12,6 +12,7 @@ import server/earlier_pages
 import server/http
 import server/saved_state
 import ./notices
+import ./outbox
 import ./people
 import ./privacy
 import ./routes
@@ -30,6 +31,10 @@ claim never uses state.State.save_and_tell except [
 ]
 
 claim never uses state.State.put_sample_permit except [sample_jobs.add]
+
+// Mail about a permit only leaves by these, and each claims whom it's sent to and what it says.
+claim never uses outbox.post except [state.State.mail_company, state.State.tell_crew]
+claim never uses state.State.mail_company except [state.State.tell_customers, state.State.remind]
 
 fn main() {
   system.private_file_modes()  // so that this machine's other users can't read what it saves

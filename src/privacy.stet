@@ -6,9 +6,10 @@ import server/backend { Now, Tx, User }
 import ./account
 import ./customer
 import ./home
+import ./notice
 import ./notices { Question }
-import ./permit { Verdict }
-import ./state { look_alike, State }
+import ./permit { Permit, Verdict }
+import ./state { are_jobs_alike, have_same_closures, look_alike, State }
 
 type Outcome<T, E> = replied(T) | refused(E)
 
@@ -72,4 +73,43 @@ pub fn answer_is_taken_alike(
   in_a = outcome(() => notices.answer(user, edit a, edit tx_a, seen, verdict))
   in_b = outcome(() => notices.answer(user, edit b, edit tx_b, seen, verdict))
   proof_only(identical(in_a, in_b))
+}
+
+// ## Mail
+
+// A permit as it was and as it is, on one server.
+pub data Change { was: Permit?, now: Permit }
+
+pub fn news_is_the_same(
+  a: State,
+  b: State,
+  in_a: Change,
+  in_b: Change,
+  company_id: Text,
+  id: Text,
+  at: Moment,
+) -> Bool fails nothing {
+  proved require have_same_closures(a, b) and in_a.now.closure_id == in_b.now.closure_id
+  proved require are_jobs_alike(in_a.was, in_b.was, company_id)
+    and are_jobs_alike(in_a.now, in_b.now, company_id)
+  claim result
+
+  from_a = a.news_for(company_id, id, in_a.was, in_a.now, at)
+  from_b = b.news_for(company_id, id, in_b.was, in_b.now, at)
+  from_a == from_b
+}
+
+pub fn reminder_is_the_same(
+  a: State,
+  b: State,
+  in_a: Permit,
+  in_b: Permit,
+  company_id: Text,
+  id: Text,
+  at: Moment,
+) -> Bool fails nothing {
+  proved require have_same_closures(a, b) and notice.are_alike(in_a, in_b, company_id)
+  claim result
+
+  a.reminder_for(company_id, id, in_a, at) == b.reminder_for(company_id, id, in_b, at)
 }

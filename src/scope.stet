@@ -43,6 +43,8 @@ pub fn Scope.standing(self, company_id: Str) -> Standing {
 
 // The ids of the companies that are asked or warned, each once, with those who are asked first.
 pub fn Scope.company_ids(self) -> List<Text> {
+  claim every id: Text { result.has(id) == (@standing(id) is not :untouched) }
+
   var ids = List<Text>()
   for splice in @cuts + @neighbors {
     if not ids.has(splice.owner_id) { ids.push(splice.owner_id) }

@@ -5,10 +5,12 @@ part of state
 pub spec fn look_alike(a: State, b: State, user: User) -> Bool {
   roles.with_rank(user.role) is :customer
     and identical(a.names, b.names)
-    and identical(a.closures, b.closures)
+    and have_same_closures(a, b)
     and a.contacts.row(user.id) == b.contacts.row(user.id)
     and (a.contacts.row(user.id) is not some(company_id) or look_alike_to(a, b, company_id))
 }
+
+pub spec fn have_same_closures(a: State, b: State) -> Bool { identical(a.closures, b.closures) }
 
 spec fn look_alike_to(a: State, b: State, company_id: Text) -> Bool {
   a.companies.row(company_id) == b.companies.row(company_id)

@@ -16,7 +16,7 @@ import server/saved_state
 import server/store
 import ../share/role { Role }
 import ../share/words { Name }
-import ./letters
+import ./letters { Letter }
 import ./log { Entry, Event }
 import ./log_rules
 import ./notice { Notice, notice_of }
