@@ -45,6 +45,12 @@ pub fn Permit.has_every_consent(self) -> Bool {
 
 // The ids of the companies whose consent is missing.
 pub fn Permit.holdouts(self) -> List<Text> {
+  claim every id: Text {
+    result.has(id)
+      == ((any cut in @scope.cuts { cut.owner_id == id })
+        and @answers.get(id)?.verdict != :consented)
+  }
+
   @scope.company_ids().filter(id => @scope.standing(id) is :asked and not @has_consent_of(id))
 }
 
@@ -53,6 +59,14 @@ pub fn Permit.is_declined_by(self, company_id: Str) -> Bool {
 }
 
 pub fn Permit.status(self, now: Moment) -> Status {
+  // Only the owner of a strand that's cut can hold a job up, whatever anyone else has answered.
+  claim (result is :waiting | :declined | :ready)
+    == (@progress is :planned and now < @window.end and @review is :pending)
+  claim if result is :waiting | :declined | :ready {
+    (result is :ready)
+      == (every cut in @scope.cuts { @answers.get(cut.owner_id)?.verdict == :consented })
+  }
+
   match @progress {
     :finished => :finished
     :withdrawn => :withdrawn
