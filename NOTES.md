@@ -58,3 +58,4 @@ Each was decided as it says here, and the owner may want it otherwise.
 - Finished and withdrawn permits move to History. A customer's first screen lists theirs for 90 days.
 - A circuit has at most one backup, with the same owner. It's never edited, only removed and added again, and its backup goes first.
 - A contact who is disabled loses their company, and needs it given back if they return.
+- Mail about permits that hasn't gone out yet is dropped if its reader is disabled, or their role or company changes.

@@ -1,7 +1,9 @@
-import server/scenarios { Checkpoint, checkpoint, wait }
+import calls { Edit }
+import server/scenarios { Checkpoint, checkpoint, set_peer, wait }
 import ./account { signed_in }
 import ./field_work { withdraw_as }
 import ./notices { reply }
+import ./people { id_of, Post }
 import ./permit { hours }
 import ./planning { ask }
 import ./preview { revise }
@@ -66,5 +68,30 @@ test "the officers hear when it's their turn, and the rest hear what comes of it
       news => "{id} at Mill Street {news}"
     )
     expect subjects("tess", since).is_empty()
+  })
+}
+
+test "mail that's still waiting isn't sent to someone who has since left the company" {
+  on_sample(() => {
+    (admin, since) = (signed_in("admin"), from_now())
+    set_peer("smtp", :down)
+    id = ask(signed_in("sam"), "mill", [(1, 1), (1, 3)], hours(23, 27))
+
+    (hugo_id, bea_id) = (id_of(admin, "hugo"), id_of(admin, "bea"))
+    at_hospital = Post { role: :customer, company_id: "hospital" }
+    at_bank = Post { role: :customer, company_id: "bank" }
+    _ = admin.send(Server.people.set_post(bea_id, Edit.of(at_bank, at_bank)))
+    if each(true, false) {
+      _ = admin.send(Server.people.set_post(hugo_id, Edit.of(at_hospital, at_bank)))
+    } else {
+      for is_disabled in [true, false] {
+        admin.send(Server.people.set_disabled(hugo_id, is_disabled))
+      }
+    }
+
+    set_peer("smtp", :ok)
+    wait(15m)
+    expect subjects("bea", since) == ["{id} at Mill Street needs your consent"]
+    expect subjects("hugo", since).is_empty()
   })
 }

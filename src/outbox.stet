@@ -29,6 +29,9 @@ pub fn post(edit tx: Tx, user_ids: [Text], letter: Letter) {
   }
 }
 
+// For someone whose post has changed, since what's waiting may be another company's or the crew's.
+pub fn drop_unsent(edit tx: Tx, user_id: Str) { Outbox {}.remove_for(edit tx, user_id) }
+
 // Sends until the server stops. account_mail.stet logs what's wrong with the settings.
 pub fn send_all() {
   mailer = mail_settings.mailer() catch _ { return }

@@ -12,6 +12,7 @@ import ../share/role { Role }
 import ../share/words { Name }
 import ./account
 import ./account_mail
+import ./outbox
 import ./roles
 import ./state { as_admin, Crew, database, State }
 
@@ -74,9 +75,13 @@ fn title_of(db: State, crew: Crew, post: Post) -> Text {
 pub fn appoint(staff: Staff, edit db: State, edit tx: Tx, id: Str, post: Post) -> Post {
   company_id: Text? = if post.role is :customer { post.company_id } else { none }
   if company_id is some(chosen) { _ = db.company(as_admin(staff), chosen) }
+  was = tx.members.get(id).map(member => post_of(db, as_admin(staff), member))
   members.set_role(edit tx, id, roles.rank(post.role), members.as_staff(staff), database)
   db.set_company_of(id, company_id)
-  Post { role: post.role, company_id }
+
+  saved = Post { role: post.role, company_id }
+  if was != saved { outbox.drop_unsent(edit tx, id) }
+  saved
 }
 
 // Adds a member, and mails them a link. Until they've used it, inviting them again sends a new one.
@@ -128,6 +133,7 @@ export mutation set_disabled(
   if is_disabled {
     members.disable(edit tx, id, members.as_staff(staff), database)
     db.set_company_of(id, none)
+    outbox.drop_unsent(edit tx, id)
   } else {
     members.enable(edit tx, id, members.as_staff(staff), database)
   }
