@@ -1,0 +1,161 @@
+// Each of these plays a scene twice, changing only a secret, and fails if any route then sends an
+// outsider something different. That leaves out mail, so a scene that's about mail expects the same
+// words in both worlds.
+import calls { Seen }
+import server/scenarios { anonymous, Checkpoint, checkpoint, move_clock, TestClient, wait }
+import server/two_worlds
+import ./account { mailed_code, signed_in }
+import ./field_work { start_as, withdraw_as }
+import ./letters { from_now }
+import ./notices { reply }
+import ./permit { hours }
+import ./planning { ask, plan_of, sheet_of }
+import ./sample { on_sample }
+import ./sheet { Terms }
+import ./signing { seen_terms, sign_as }
+import ./preview
+import ./reminders
+import ./reset
+
+with scenarios
+
+// What the bank, whose strand is cut, and Kestrel Mobile, which shares its tray, are mailed at
+// each.
+table Stage | to_bank: Str               | to_mobile: Str {
+  reminded  | "still needs your consent" | ""
+  sent_back | ""                         | ""
+  signed    | "is approved"              | "is approved"
+  started   | "has started"              | "has started"
+  finished  | "is finished"              | "is finished"
+  withdrawn | "is called off"            | "is called off"
+}
+
+test "a job that's reminded about and sent back tells a customer nothing of what else it cuts" {
+  set_time_limit(5m)
+  keeps_its_secret_when([:reminded, :sent_back])
+}
+
+test "nor does one that's sent back, signed and withdrawn" {
+  set_time_limit(5m)
+  keeps_its_secret_when([:sent_back, :signed, :withdrawn])
+}
+
+test "nor does one that's signed, started and finished with a report" {
+  set_time_limit(5m)
+  keeps_its_secret_when([:signed, :started, :finished])
+}
+
+fn keeps_its_secret_when(life: [Stage]) {
+  two_worlds.run(on_sample, worlds => {
+    (sam, bea, kit) = (signed_in("sam"), signed_in("bea"), signed_in("kit"))
+    id = ask(sam, "mill", [(1, 1)], hours(34, 36))
+    _ = worlds.secretly(owner: sam, outsiders: [copy bea, copy kit], () => {
+      plan = plan_of([(1, 1), (1, 3), (2, 9)], hours(34, 36), notes: "For the hospital.")
+      sam.post_call(Server.planning.revise(seen_terms(id), plan))
+    })
+
+    for stage in life {
+      since = from_now()
+      go_to(stage, id)
+      wait(5s)
+      for outsider in [copy bea, copy kit] { look_at(outsider, id) }
+      expect_mail("bea", since, id, stage.to_bank, bank_strands)
+      expect_mail("kit", since, id, stage.to_mobile, mobile_strands)
+    }
+
+    for outsider in [copy bea, copy kit] { pry(outsider, id) }
+  })
+}
+
+const bank_strands = "Cut: Trading floor A, tray 1 blue\nAt risk: Trading floor A, tray 1 orange"
+const mobile_strands = "At risk: Dock mast, tray 1 red\nAt risk: Dock mast, tray 1 black"
+
+fn expect_mail(name: Str, since: Checkpoint, id: Str, news: Str, strands: Str) {
+  mail = since.outgoing_calls("MAIL {name}@example.com")
+  expect mail.is_empty() == news.is_empty()
+  for letter in mail {
+    expect letter.header("subject") == "{id} at Mill Street {news}"
+    expect letter.body
+      == "Fault repair, Tue 2 Mar 10:00 to Tue 12:00 UTC\n\n{strands}\n\nhttps://app.example/jobs/{id}\n"
+  }
+}
+
+// The crew names the job's owners in all that it types, so that differs between the worlds too.
+fn go_to(stage: Stage, id: Str) {
+  (sam, asked) = (signed_in("sam"), sheet_of(id).parties.filter(party => party.is_asked))
+  gossip = asked.map(party => party.company.name).join(", ")
+  match stage {
+    :reminded => {
+      move_clock(1h)  // It's now a day before the window.
+      wait(5s)
+      move_clock(1h)
+      for party in asked { sam.send(Server.reminders.send(id, party.company.id)) }
+      if asked.size > 1 { reply(signed_in("hugo"), id, :declined(gossip)) }
+    }
+    :sent_back => signed_in("dana").send(Server.signing.send_back(seen_terms(id), gossip))
+    :signed => {
+      reply(signed_in("bea"), id)
+      if asked.size > 1 {
+        for name in ["hugo", "tran"] { reply(signed_in(name), id) }
+      }
+
+      sign_as("dana", id)
+    }
+    :started => {
+      move_clock(25h)
+      start_as("sam", id)
+    }
+    :finished => sam.send(Server.field_work.finish(id, gossip))
+    :withdrawn => withdraw_as("sam", id)
+  }
+}
+
+fn look_at(outsider: TestClient, id: Str) {
+  _ = outsider.send(Server.notices.one(id))
+  _ = outsider.send(Server.home.of_user())
+}
+
+// Tries each of the crew's calls on a job. The terms are the outsider's guess, since the real ones
+// would be a difference between the worlds.
+fn pry(outsider: TestClient, id: Str) {
+  plan = plan_of([(1, 1), (1, 3)], hours(23, 27))
+  seen = Seen.of(Terms { id, plan })
+  replies = [
+    outsider.post_call(Server.preview.of_plan("mill", id, plan.strands, plan.window)),
+    outsider.post_call(Server.planning.revise(seen, plan)),
+    outsider.post_call(Server.reminders.send(id, "hospital")),
+    outsider.post_call(Server.signing.sign(seen)),
+    outsider.post_call(Server.signing.send_back(seen, "No.")),
+    outsider.post_call(Server.field_work.start(seen)),
+    outsider.post_call(Server.field_work.finish(id, "")),
+    outsider.post_call(Server.field_work.withdraw(seen)),
+  ]
+  expect replies.all(refusal => refusal.status() == 403)
+
+  // This route only works with a real code, so they're handed one.
+  since = checkpoint()
+  anonymous().send(Server.reset.send_link("alma@example.com"))
+  outsider.send(Server.reset.set_password(mailed_code("alma", since), "another-password"))
+}
+
+test "a customer can't tell whether another owner or the duty officer canceled the signature" {
+  set_time_limit(5m)
+  two_worlds.run(on_sample, worlds => {
+    (sam, bea, hugo, dana) =
+      (signed_in("sam"), signed_in("bea"), signed_in("hugo"), signed_in("dana"))
+    id = ask(sam, "mill", [(1, 1), (1, 3), (2, 9)], hours(34, 36))
+    go_to(:signed, id)
+    (since, question, terms) =
+      (from_now(), hugo.send(Server.notices.one(id)).question, seen_terms(id))
+    _ = worlds.secretly_either(
+      owner: sam,
+      outsiders: [copy bea],
+      () => hugo.post_call(Server.notices.answer(Seen.of(question), :declined("No."))),
+      () => dana.post_call(Server.signing.send_back(terms, "No.")),
+    )
+
+    wait(5s)
+    expect_mail("bea", since, id, "is no longer approved", bank_strands)
+    pry(bea, id)
+  })
+}
