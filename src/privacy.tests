@@ -1,18 +1,23 @@
 // Each of these plays a scene twice, changing only a secret, and fails if any route then sends an
 // outsider something different. That leaves out mail, so a scene that's about mail expects the same
 // words in both worlds.
-import calls { Seen }
+import calls { Edit, Seen }
 import server/scenarios { anonymous, Checkpoint, checkpoint, move_clock, TestClient, wait }
 import server/two_worlds
+import ../share/strands { Strand }
 import ./account { mailed_code, signed_in }
 import ./field_work { start_as, withdraw_as }
 import ./letters { from_now }
+import ./main { play }
 import ./notices { reply }
+import ./people { invited, Post }
 import ./permit { hours }
 import ./planning { ask, plan_of, sheet_of }
+import ./plant { Hop }
 import ./sample { on_sample }
 import ./sheet { Terms }
 import ./signing { seen_terms, sign_as }
+import ./survey { ClosureForm }
 import ./preview
 import ./reminders
 import ./reset
@@ -157,5 +162,81 @@ test "a customer can't tell whether another owner or the duty officer canceled t
     wait(5s)
     expect_mail("bea", since, id, "is no longer approved", bank_strands)
     pry(bea, id)
+  })
+}
+
+test "a customer can't tell who shares their tray, or whether anyone does" {
+  set_time_limit(5m)
+  two_worlds.run(on_sample, worlds => {
+    (admin, sam, bea) = (signed_in("admin"), signed_in("sam"), signed_in("bea"))
+    route = [Hop { closure_id: "mill", strand: Strand { tray: 1, fiber: 12 } }]
+    _ = worlds.secretly(owner: admin, outsiders: [copy bea, anonymous()], () => {
+      admin.post_call(Server.survey.add_circuit(route, "Observatory", "college", none))
+    })
+
+    id = ask(sam, "mill", [(1, 1), (1, 12)], hours(23, 27))
+    reply(bea, id)
+    pry(bea, id)
+    expect anonymous()
+        .post_call(Server.preview.of_plan("mill", id, [route[0].strand], none))
+        .status()
+      == 401
+  })
+}
+
+test "a customer can't tell what else a job cuts, what its notes say or what others answered" {
+  set_time_limit(5m)
+  two_worlds.run(on_sample, worlds => {
+    (sam, bea, hugo) = (signed_in("sam"), signed_in("bea"), signed_in("hugo"))
+    id = ask(sam, "mill", [(1, 1), (1, 3)], hours(23, 27))
+    reply(bea, id)
+    _ = worlds.secretly(owner: sam, outsiders: [copy bea], () => {
+      plan = plan_of([(1, 1), (1, 3), (1, 7), (2, 9)], hours(23, 27), notes: "For Kestrel Mobile.")
+      reply(hugo, id, :declined("We scan all night."))
+      sam.post_call(Server.planning.revise(seen_terms(id), plan))
+    })
+
+    pry(bea, id)
+  })
+}
+
+test "a customer can't tell that there's a job in another tray" {
+  set_time_limit(5m)
+  two_worlds.run(on_sample, worlds => {
+    (sam, bea) = (signed_in("sam"), signed_in("bea"))
+    hidden = worlds.secretly(owner: sam, outsiders: [copy bea], () => {
+      sam.post_call(Server.planning.request("mill", :repair, plan_of([(2, 1)], hours(23, 27))))
+    })
+
+    reply(bea, ask(sam, "mill", [(1, 1)], hours(23, 27)))
+    pry(bea, hidden.text_at(""))
+  })
+}
+
+test "only an admin can tell what someone's email address is" {
+  set_time_limit(5m)
+  two_worlds.run(play, worlds => {
+    (admin, (bo, _), (sam, _)) = (signed_in("admin"), invited("bo"), invited("sam", :splicer))
+    _ = worlds.secretly_either(
+      owner: admin,
+      outsiders: [copy bo, copy sam, anonymous()],
+      () => admin.post_call(Server.people.invite("Ann", "ann@example.com", Post {
+        role: :customer,
+      })),
+      () => admin.post_call(Server.people.invite("Ann", "amy@example.com", Post {
+        role: :customer,
+      })),
+    )
+
+    closure = ClosureForm { name: "Mill Street", place: "" }
+    closure_id = admin.send(Server.survey.add_closure(closure))
+    for outsider in [copy bo, copy sam] {
+      expect outsider.post_call(Server.sample.load("a-password", false, 0)).status() == 403
+      change = Server.survey.change_closure(closure_id, Edit.of(closure, closure))
+      expect outsider.post_call(change).status() == 403
+    }
+
+    previewing = Server.preview.of_plan(closure_id, none, [Strand { tray: 1, fiber: 1 }], none)
+    expect [bo, sam, anonymous()].map(it => it.post_call(previewing).status()) == [403, 200, 401]
   })
 }
