@@ -1,181 +1,244 @@
-// Plays random steps on two jobs against the real server, and compares what it accepts and shows
-// with a plain model of the brief. The jobs can cut the bank's and the hospital's two paths.
-import server/scenarios { wait }
+// Plays random steps against the real server, and compares what it accepts and shows with the plain
+// model in model.tests.
+import calls { Seen }
+import random
+import server/scenarios { kill, move_clock, start, TestClient }
+import ../share/job { Plan }
+import ../share/strands { Strand }
 import ./account { signed_in }
-import ./field_work { finish_as, start_as }
-import ./notices { reply }
-import ./permit { hours }
-import ./planning { sheet_of }
-import ./preview { revise }
+import ./model { Deed, Fiber, Job, Model, Outcome, Owner, Person, Proposal, Reply, Site, Step }
+import ./notices { Question }
+import ./permit { hours, marked, Verdict }
+import ./planning { plan_of }
 import ./sample { on_sample }
-import ./signing { bank_job, sign_as }
+import ./sheet { Sheet, Terms }
+import ./field_work
+import ./journal
+import ./reminders
+import ./signing
+import ./home
 
-type Side = Int where 0 <= it <= 1
-type StartHour = Int where 10 <= it <= 13  // Every window is two hours long.
+with scenarios
 
-table Owner | contact: Str | company: Str {
-  bank      | "bea"        | "Harbor Bank"
-  hospital  | "hugo"       | "St. Brigid's Hospital"
+// ## The server
+
+// A client for each Person, and the id of the permit at each Site.
+data Crowd { clients: List<TestClient>, ids: List<Text> }
+
+fn Crowd.new(model: Model) -> Crowd {
+  clients = Person.all.map(person => signed_in(person.name))
+  ids = model.jobs.map(job => {
+    request = Server.planning.request(job.site.name, :repair, as_plan(job.plan))
+    clients[Int(job.site.splicer)].send(request)
+  })
+
+  Crowd { clients, ids }
 }
 
-// Each owner has one strand that a side's job may cut.
-table position(side: Side, owner: Owner) -> (Int, Int) {
-  _ | :bank     => (1, 1)
-  0 | :hospital => (1, 3)
-  _ | :hospital => (2, 1)
+fn Crowd.client(self, person: Person) -> TestClient { @clients[Int(person)] }
+
+fn as_plan(plan: Proposal) -> Plan {
+  plan_of(plan.marked.map(fiber => fiber.at), hours(plan.start, plan.start + 2), plan.notes)
 }
 
-type Move =
-  | toggle(Side, Owner)
-  | shift(Side, StartHour)
-  | decline(Side, Owner)
-  | consent(Side, Owner)
-  | sign(Side)
-  | start(Side)
-  | finish(Side)
-  | an_hour_passes
-
-data Job {
-  cut: List<Owner>,
-  start: Int,
-  agreed: List<Owner>,
-  is_signed: Bool = false,
-  has_started: Bool = false,
-  is_finished: Bool = false,
+table as_verdict(reply: Reply) -> Verdict {
+  :yes  => :consented
+  :no   => :declined("No.")
+  :seen => :acknowledged
 }
 
-// `hour` has just begun.
-data Model { jobs: List<Job>, hour: Int = 9 }
+fn as_question(id: Str, job: Job, owner: Owner) -> Question {
+  Question {
+    id,
+    window: as_plan(job.plan).window,
+    cuts: marked(job.cuts_of(owner).map(fiber => fiber.at)),
+    verdict: job.replies.get(owner).map(reply => as_verdict(reply)),
+  }
+}
 
-// Returns whether the move is allowed, and makes it if so.
-fn Model.make(edit self, move: Move) -> Bool {
-  match move {
-    :toggle(side, owner) => @toggle(side, owner)
-    :shift(side, start) => @shift(side, start)
-    :decline(side, owner) => @answer(side, owner, is_yes: false)
-    :consent(side, owner) => @answer(side, owner, is_yes: true)
-    :sign(side) => @sign(side)
-    :start(side) => @start(side)
-    :finish(side) => {
-      if not @jobs[side].has_started or @jobs[side].is_finished { return false }
-      @jobs[side].is_finished = true
-      true
+// Anything but a plain refusal fails the test, even if a rule caught it.
+fn Crowd.send(self, step: Step) -> Outcome {
+  id = @ids[Int(step.shown.site)]
+  terms = Seen.of(Terms { id, plan: as_plan(step.shown.plan) })
+  question = Seen.of(as_question(id, step.shown, step.by.owner else :bank))
+  call = match step.deed {
+    :revise(plan) => Server.planning.revise(terms, as_plan(plan))
+    :answer(reply) => Server.notices.answer(question, as_verdict(reply))
+    :remind(owner) => Server.reminders.send(id, owner.name)
+    :sign => Server.signing.sign(terms)
+    :send_back => Server.signing.send_back(terms, "Why?")
+    :start => Server.field_work.start(terms)
+    :finish => Server.field_work.finish(id, "")
+    :withdraw => Server.field_work.withdraw(terms)
+  }
+
+  @client(step.by).send(call) catch error {
+    if error.kind is :forbidden { return :forbidden }
+    expect error.kind is :invalid | :not_found or error.code == "changed_elsewhere"
+    return :refused
+  }
+
+  :accepted
+}
+
+// ## What it shows
+
+// What the crew is shown of a job, in a form that both the server and the model can give.
+data Summary { plan: Plan, status: Text, decision: Text, parties: List<Text>, lit: List<Strand> }
+
+fn summary_of(shown: Sheet) -> Summary {
+  Summary {
+    plan: shown.terms.plan,
+    status: shown.status.name,
+    decision: match shown.decision {
+      :pending => ""
+      :signed(by) => "signed by {by.name}"
+      :sent_back(by, _) => "sent back by {by.name}"
+    },
+    parties: shown.parties.map(it => party(it.company.name, it.is_asked, it.verdict)).sorted(),
+    lit: shown.trays
+      .flat_map(tray => tray.fibers)
+      .filter(it => it.light is :lit)
+      .map(it => it.strand),
+  }
+}
+
+fn summary_in(model: Model, job: Job) -> Summary {
+  lit = job.plan.marked.filter(
+    it => it.owner is not some(owner) or job.replies.get(owner) == Reply.yes
+  )
+  Summary {
+    plan: as_plan(job.plan),
+    status: model.status(job),
+    decision: match job.review {
+      :pending => ""
+      :signed(by) => "signed by {by.full_name}"
+      :sent_back(by) => "sent back by {by.full_name}"
+    },
+    parties: Owner.all
+      .filter(owner => job.touches(owner))
+      .map(owner => {
+        party(
+          owner.company,
+          job.asks(owner),
+          job.replies.get(owner).map(reply => as_verdict(reply)),
+        )
+      })
+      .sorted(),
+    lit: marked(lit.map(fiber => fiber.at)),
+  }
+}
+
+fn party(company: Str, is_asked: Bool, verdict: Verdict?) -> Text {
+  answer = match verdict {
+    none => "is silent"
+    some(:consented) => "consented"
+    some(:declined(_)) => "declined"
+    some(:acknowledged) => "saw it"
+  }
+
+  "{company} is {if is_asked { "asked" } else { "warned" }}, and {answer}"
+}
+
+fn Crowd.summaries(self) -> List<Summary> {
+  @ids.map(id => summary_of(@client(:admin).send(Server.sheet.one(id))))
+}
+
+fn summaries_in(model: Model) -> List<Summary> { model.jobs.map(job => summary_in(model, job)) }
+
+fn Crowd.expect_customers_to_see(self, model: Model) {
+  for person in Person.all {
+    owner = person.owner else continue
+    :inbox(jobs) = @client(person).send(Server.home.of_user()) else panic("a contact has an inbox")
+    theirs = model.jobs.filter(job => job.touches(owner))
+    expect jobs.map(job => job.question).sorted_by(it => it.id[..])
+      == theirs.map(job => as_question(@ids[Int(job.site)], job, owner)).sorted_by(it => it.id[..])
+  }
+}
+
+// ## Choosing steps
+
+fn pick<T: Copy>(edit rng: random.Rng, choices: [T]) -> T { copy choices[rng.below(choices.size)] }
+
+fn fibers_at(site: Site) -> List<Fiber> { Fiber.all.filter(fiber => fiber.site == site) }
+
+fn contact_of(owner: Owner) -> Person {
+  Person.all.first_where(it => it.owner == owner) else panic("each has one")
+}
+
+// The first two cut the bank's two paths, and the third one of the hospital's.
+fn first_model(edit rng: random.Rng) -> Model {
+  firsts: List<Fiber> = [:mill_bank, :yard_bank, :gate_hospital]
+  Model {
+    jobs: firsts.map(fiber => Job {
+      site: fiber.site,
+      plan: Proposal { marked: [fiber], start: 10 + rng.below(3) },
+    }),
+  }
+}
+
+// Half of these move a job along, since chance alone would seldom get one started.
+fn choose(edit rng: random.Rng, job: Job) -> Step {
+  (by, deed) = if rng.below(2) == 0 { next_deed(job) } else { any_deed(edit rng, job) }
+  Step { by: if rng.below(6) == 0 { pick(edit rng, Person.all) } else { by }, deed, shown: job }
+}
+
+fn next_deed(job: Job) -> (Person, Deed) {
+  if job.holdouts().first() is some(owner) { return (contact_of(owner), :answer(:yes)) }
+  if job.review is not :signed(_) { return (:dana, :sign) }
+
+  // A job that has started is left open, so that some overrun.
+  (job.site.splicer, if job.stage is :planned { :start } else { :withdraw })
+}
+
+fn any_deed(edit rng: random.Rng, job: Job) -> (Person, Deed) {
+  (splicer, plan) = (job.site.splicer, job.plan)
+  (officer, owner) = (pick(edit rng, [Person.dana, :omar]), pick(edit rng, Owner.all))
+  either = pick(edit rng, [splicer, officer])
+  match rng.below(24) {
+    0..=5 => {
+      toggled = pick(edit rng, fibers_at(job.site))
+      marked = fibers_at(job.site).filter(it => plan.marked.has(it) != (it == toggled))
+      (splicer, :revise(Proposal { ..plan, marked }))
     }
-    :an_hour_passes => {
-      @hour += 1
-      true
-    }
+    6..=7 => (splicer, :revise(Proposal { ..plan, start: plan.start - 1 + rng.below(5) }))
+    8 => (splicer, :revise(Proposal { ..plan, notes: "{plan.notes}More. " }))
+    9..=14 => (contact_of(owner), :answer(pick(edit rng, Reply.all)))
+    15 => (either, :remind(owner))
+    16..=17 => (officer, :sign)
+    18..=19 => (officer, :send_back)
+    20 => (splicer, :start)
+    21..=22 => (either, :finish)
+    else => (either, :withdraw)
   }
 }
 
-fn Model.is_pending(self, side: Side) -> Bool {
-  not @jobs[side].has_started and @hour < @jobs[side].start + 2
-}
-
-fn Model.toggle(edit self, side: Side, owner: Owner) -> Bool {
-  if not @is_pending(side) or @jobs[side].cut == [owner] { return false }
-  edit job = @jobs[side]
-  if not job.cut.has(owner) { job.is_signed = false }
-  job.cut = toggled(job.cut, owner)
-  job.agreed.retain(other => other != owner)
-  true
-}
-
-fn toggled(owners: [Owner], owner: Owner) -> List<Owner> {
-  Owner.all.filter(other => owners.has(other) != (other == owner))
-}
-
-fn Model.shift(edit self, side: Side, start: Int) -> Bool {
-  if start == @jobs[side].start { return @is_pending(side) }
-  if @jobs[side].has_started or start <= @hour { return false }
-  @jobs[side] = Job { cut: @jobs[side].cut, start, agreed: [] }
-  true
-}
-
-fn Model.answer(edit self, side: Side, owner: Owner, is_yes: Bool) -> Bool {
-  if not @is_pending(side) or not @jobs[side].cut.has(owner) { return false }
-  edit job = @jobs[side]
-  job.agreed.retain(other => other != owner)
-  if is_yes { job.agreed.push(owner) } else { job.is_signed = false }
-  true
-}
-
-fn Model.sign(edit self, side: Side) -> Bool {
-  (job, other) = (copy @jobs[side], copy @jobs[1 - side])
-  if not @is_pending(side) or job.is_signed or job.agreed.size < job.cut.size { return false }
-  is_same_time = (job.start - other.start).abs() < 2 or (other.has_started and job.start <= @hour)
-  if @other_holds_a_twin(side) and is_same_time { return false }
-  @jobs[side].is_signed = true
-  true
-}
-
-fn Model.start(edit self, side: Side) -> Bool {
-  if not @is_pending(side) or not @jobs[side].is_signed or @hour < @jobs[side].start {
-    return false
-  }
-
-  if @other_holds_a_twin(side) and @jobs[1 - side].has_started { return false }
-  @jobs[side].has_started = true
-  true
-}
-
-fn Model.other_holds_a_twin(self, side: Side) -> Bool {
-  other = @jobs[1 - side]
-  other.is_signed and not other.is_finished and other.cut.any(owner => @jobs[side].cut.has(owner))
-}
-
-fn send(model: Model, ids: [Text], move: Move) {
-  match move {
-    :toggle(side, owner) =>
-      plan(ids, side, toggled(model.jobs[side].cut, owner), model.jobs[side].start)
-    :shift(side, start) => plan(ids, side, model.jobs[side].cut, start)
-    :decline(side, owner) => reply(signed_in(owner.contact), ids[side], :declined("No."))
-    :consent(side, owner) => reply(signed_in(owner.contact), ids[side])
-    :sign(side) => sign_as("dana", ids[side])
-    :start(side) => start_as("sam", ids[side])
-    :finish(side) => finish_as("sam", ids[side])
-    :an_hour_passes => wait(1h)
-  }
-}
-
-fn plan(ids: [Text], side: Side, cut: [Owner], start: Int) {
-  revise(ids[side], cut.map(owner => position(side, owner)), hours(start, start + 2))
-}
-
-// Whether the server accepts the move. Anything but a plain refusal fails the test.
-fn is_accepted(model: Model, ids: [Text], move: Move) -> Bool {
-  send(model, ids, move) catch error {
-    expect error.kind is :invalid | :not_found
-    return false
-  }
-
-  true
-}
-
-fn expect_same(job: Job, id: Str) {
-  shown = sheet_of(id)
-  agreed = shown.parties.filter(party => party.verdict is some(:consented))
-  expect agreed.map(party => party.company.name).sorted()
-    == job.agreed.map(owner => Text(owner.company)).sorted()
-  expect (shown.decision is :signed(_)) == job.is_signed
-}
-
-test "the server accepts just the steps that the brief allows" (
-  south_start: StartHour,
-  moves: List<Move>,
-) with scenarios {
+test "the server accepts just the steps that the brief allows" (seed: u32) {
   set_time_limit(5m)
   on_sample(() => {
-    // Both begin with the bank's consent, so that a few moves can reach a conflict.
-    var model = Model {
-      jobs: [10, south_start].map(start => Job { cut: [:bank], start, agreed: [:bank] }),
-    }
+    var rng = random.new(seed)
+    var model = first_model(edit rng)
+    crowd = Crowd(model)
+    var earlier = copy model
+    for turn in 1..=60 {
+      site = pick(edit rng, Site.all)
+      var step = choose(edit rng, model.job(site))
+      if rng.below(8) == 0 { step.shown = earlier.job(site) }
+      outcome = crowd.send(step)
+      expect (step, outcome) == (step, model.make(step))
+      if turn % 12 == 0 {
+        crowd.expect_customers_to_see(model)
+        earlier = model
+        move_clock(1h)
+        model.hour += 1
+      }
 
-    ids = [bank_job("mill", hours(10, 12)), bank_job("yard", hours(south_start, south_start + 2))]
-    for move in moves + [:sign(0), :sign(1)] {
-      was_accepted = is_accepted(model, ids, move)
-      expect was_accepted == model.make(move)
-      for side, job in model.jobs { expect_same(job, ids[side]) }
+      if turn == 30 {
+        kill()
+        start([])
+      }
+
+      expect crowd.summaries() == summaries_in(model)
     }
   })
 }

@@ -1,0 +1,203 @@
+// A plain model of the brief and NOTES.md, for three jobs on the sample network. It has its own
+// record of that network, and calls none of the server's code.
+
+pub table Owner | company: Str {
+  bank | "Harbor Bank"
+  hospital | "St. Brigid's Hospital"
+  transit | "City Transit"
+  mobile | "Kestrel Mobile"
+  college | "Alder College"
+}
+
+pub table Person | full_name: Str | is_officer: Bool | owner: Owner? {
+  sam | "Sam Okafor" | false | none
+  tess | "Tess Lindgren" | false | none
+  dana | "Dana Whitlock" | true | none
+  omar | "Omar Haddad" | true | none
+  admin | "Admin" | false | none
+  bea | "Bea Castellan" | false | :bank
+  hugo | "Hugo Marsh" | false | :hospital
+  tran | "Tran Nguyen" | false | :transit
+  kit | "Kit Abara" | false | :mobile
+  alma | "Alma Reyes" | false | :college
+}
+
+// There's one job at each.
+pub table Site | splicer: Person { mill | :sam; yard | :tess; gate | :sam }
+
+pub type Path = main | backup
+
+// The strands that a job may mark, in order.
+pub table Fiber | site: Site | at: (Int, Int) | owner: Owner? | path: Path {
+  mill_bank | :mill | (1, 1) | :bank | :main
+  mill_bank_2 | :mill | (1, 2) | :bank | :main
+  mill_hospital | :mill | (1, 3) | :hospital | :main
+  mill_spare | :mill | (1, 12) | none | :main
+  mill_transit | :mill | (2, 1) | :transit | :main
+  yard_bank | :yard | (1, 1) | :bank | :backup
+  yard_bank_2 | :yard | (1, 2) | :bank | :backup
+  yard_transit | :yard | (1, 7) | :transit | :backup
+  yard_hospital | :yard | (2, 1) | :hospital | :backup
+  yard_spare | :yard | (3, 1) | none | :main
+  gate_hospital | :gate | (1, 1) | :hospital | :main
+  gate_college | :gate | (1, 9) | :college | :main
+  gate_backup | :gate | (2, 1) | :hospital | :backup
+  gate_spare | :gate | (2, 12) | none | :main
+}
+
+table owners_in(site: Site, tray: Int) -> List<Owner> {
+  :mill | 1 => [:bank, :hospital, :mobile]
+  :mill | _ => [:transit, :college]
+  :yard | 1 => [:bank, :transit, :mobile]
+  :yard | 2 => [:hospital]
+  :yard | _ => [:transit]
+  :gate | 1 => [:hospital, :college]
+  :gate | _ => [:hospital]
+}
+
+// Every window is two hours long.
+pub data Proposal { marked: List<Fiber>, start: Int, notes: Text = "" }
+
+pub type Reply = yes | no | seen
+pub type Review = pending | signed(Person) | sent_back(Person)
+pub type Stage = planned | started | finished | withdrawn
+
+pub data Job {
+  site: Site,
+  plan: Proposal,
+  replies: Map<Owner, Reply> = Map(),
+  review: Review = :pending,
+  stage: Stage = :planned,
+  reminded_in_hour: Map<Owner, Int> = Map(),
+}
+
+pub fn Job.cuts_of(self, owner: Owner) -> List<Fiber> { @plan.marked.filter(it => it.owner == owner) }
+pub fn Job.asks(self, owner: Owner) -> Bool { not @cuts_of(owner).is_empty() }
+
+pub fn Job.touches(self, owner: Owner) -> Bool {
+  @plan.marked.any(fiber => owners_in(@site, fiber.at.0).has(owner))
+}
+
+pub fn Job.holdouts(self) -> List<Owner> {
+  Owner.all.filter(owner => @asks(owner) and @replies.get(owner) != Reply.yes)
+}
+
+fn Job.cuts_twin_of(self, other: Job) -> Bool {
+  @plan.marked.any(ours => {
+    ours.owner is not none and other.plan.marked.any(it => it.owner == ours.owner and it.path != ours.path)
+  })
+}
+
+pub type Deed = revise(Proposal) | answer(Reply) | remind(Owner) | sign | send_back | start | finish | withdraw
+
+// `shown` is the job as it was when they last looked.
+pub data Step { by: Person, deed: Deed, shown: Job }
+
+pub type Outcome = accepted | forbidden | refused
+
+// `hour` has just begun.
+pub data Model { jobs: List<Job>, hour: Int = 9 }
+
+pub fn Model.job(self, site: Site) -> Job { @jobs[Int(site)] }
+
+pub fn Model.make(edit self, step: Step) -> Outcome {
+  site = step.shown.site
+  if not may(step.by, step.deed, is_own: step.by == site.splicer) { return :forbidden }
+  if not is_up_to_date(step, @job(site)) { return :refused }
+  @jobs[Int(site)] = @after(step.by, step.deed, @job(site)) else return :refused
+  :accepted
+}
+
+fn may(person: Person, deed: Deed, is_own: Bool) -> Bool {
+  match deed {
+    :revise(_) | :start => is_own
+    :answer(_) => person.owner is not none
+    :sign | :send_back => person.is_officer
+    :remind(_) | :finish | :withdraw => is_own or person.is_officer
+  }
+}
+
+// An owner has to have seen just their own part of the job.
+fn is_up_to_date(step: Step, job: Job) -> Bool {
+  shown = step.shown
+  if step.by.owner is some(owner) {
+    return (shown.plan.start, shown.cuts_of(owner), shown.replies.get(owner))
+      == (job.plan.start, job.cuts_of(owner), job.replies.get(owner))
+  }
+
+  step.deed is :remind(_) | :finish or shown.plan == job.plan
+}
+
+// Returns none if the deed is refused.
+fn Model.after(self, by: Person, deed: Deed, job: Job) -> Job? {
+  is_pending = job.stage is :planned and @hour < job.plan.start + 2
+  is_signed = job.review is :signed(_)
+  match deed {
+    :revise(plan) if job.stage is :planned => @revised(job, plan)
+    :answer(reply) if is_pending => answered(job, try by.owner, reply)
+    :remind(owner) if is_pending and job.holdouts().has(owner) => @reminded(job, owner)
+    :sign if is_pending and not is_signed and job.holdouts().is_empty() and not @is_blocked(job) =>
+      Job { ..job, review: :signed(by) }
+    :send_back if is_pending and job.review is not :sent_back(_) => Job { ..job, review: :sent_back(by) }
+    :start if is_pending and is_signed and job.plan.start <= @hour and not @is_blocked(job) =>
+      Job { ..job, stage: :started }
+    :finish if job.stage is :started => Job { ..job, stage: :finished }
+    :withdraw if job.stage is :planned => Job { ..job, stage: :withdrawn }
+    else => none
+  }
+}
+
+fn Model.revised(self, job: Job, plan: Proposal) -> Job? {
+  if plan.marked.is_empty() or plan.start + 2 <= @hour { return none }
+  var changed = Job { ..job, plan }
+  if plan.start != job.plan.start {
+    if plan.start <= @hour { return none }
+    return Job { ..changed, replies: Map(), review: :pending }
+  }
+
+  added = plan.marked.filter(fiber => not job.plan.marked.has(fiber))
+  if not added.is_empty() or job.review is :sent_back(_) { changed.review = :pending }
+  for owner in Owner.all {
+    has_same_say = (changed.asks(owner), changed.touches(owner)) == (job.asks(owner), job.touches(owner))
+    if added.any(fiber => fiber.owner == owner) or not has_same_say { _ = changed.replies.swap_remove(owner) }
+  }
+
+  changed
+}
+
+fn answered(job: Job, owner: Owner, reply: Reply) -> Job? {
+  if not job.touches(owner) or job.asks(owner) == (reply is :seen) { return none }
+  var changed = copy job
+  changed.replies[owner] = reply
+  if reply is :no and job.review is :signed(_) { changed.review = :pending }
+  changed
+}
+
+fn Model.reminded(self, job: Job, owner: Owner) -> Job? {
+  if job.reminded_in_hour.get(owner) == @hour { return none }
+  var changed = copy job
+  changed.reminded_in_hour[owner] = @hour
+  changed
+}
+
+pub fn Model.is_blocked(self, job: Job) -> Bool {
+  job.cuts_twin_of(job) or @jobs.any(other => {
+    is_in_force = other.review is :signed(_) and other.stage is :planned | :started
+    is_same_time = (job.plan.start - other.plan.start).abs() < 2 or (other.stage is :started and job.plan.start <= @hour)
+    other.site != job.site and is_in_force and is_same_time and job.cuts_twin_of(other)
+  })
+}
+
+// The name of the status that the crew is shown.
+pub fn Model.status(self, job: Job) -> Str {
+  is_over = @hour >= job.plan.start + 2
+  match job.stage {
+    :finished | :withdrawn => job.stage.name
+    :started => if is_over { "overrunning" } else { "under_way" }
+    :planned if is_over => "lapsed"
+    :planned if job.review is :signed(_) => "signed"
+    :planned if job.review is :sent_back(_) => "sent_back"
+    :planned if job.holdouts().is_empty() => if @is_blocked(job) { "blocked" } else { "ready" }
+    :planned => if job.replies.values().has(:no) { "declined" } else { "waiting" }
+  }
+}
