@@ -2,6 +2,7 @@
 // model in model.tests.
 import calls { Seen }
 import random
+import tasks
 import server/scenarios { kill, move_clock, start, TestClient }
 import ../share/job { Plan }
 import ../share/strands { Strand }
@@ -239,6 +240,41 @@ test "the server accepts just the steps that the brief allows" (seed: u32) {
       }
 
       expect crowd.summaries() == summaries_in(model)
+    }
+  })
+}
+
+// ## At the same time
+
+const orders = [[0, 1, 2], [0, 2, 1], [1, 0, 2], [1, 2, 0], [2, 0, 1], [2, 1, 0]]
+
+// Returns the model after the steps, taken in an order that explains what the server did.
+fn explain(model: Model, steps: [Step], outcomes: [Outcome], shown: [Summary]) -> Model? {
+  for order in orders {
+    var after = copy model
+    if order.all(i => after.make(steps[i]) == outcomes[i]) and summaries_in(after) == shown {
+      return after
+    }
+  }
+
+  none
+}
+
+// Each seed also runs the server's tasks in another order.
+test "steps that are taken at once come out as they would have one at a time" (seed: u32) {
+  set_time_limit(5m)
+  on_sample(() => {
+    var rng = random.new(seed)
+    var model = first_model(edit rng)
+    crowd = Crowd(model)
+    for round in 1..=20 {
+      steps = List.filled_by(3, _ => choose(edit rng, model.job(pick(edit rng, Site.all))))
+      outcomes = tasks.map_index(3, i => crowd.send(steps[i]))
+      model = explain(model, steps, outcomes, crowd.summaries()) else panic("no order explains it")
+      if round % 5 == 0 {
+        move_clock(1h)
+        model.hour += 1
+      }
     }
   })
 }
