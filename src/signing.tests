@@ -74,7 +74,9 @@ test "a backup isn't signed away while its circuit is, even after a restart" wit
   })
 }
 
-test "of two conflicting permits that are signed at once, exactly one is" {
+// Each value of `_order` gets a run with its tasks in another order. Without that, a scene this
+// long gets fewer than ten. The same goes for the race further down.
+test "of two conflicting permits that are signed at once, exactly one is" (_order: u32) {
   on_sample(() => {
     ids = [bank_job("mill", hours(23, 27)), bank_job("yard", hours(23, 27))]
     (officers, seen) = ([signed_in("dana"), signed_in("omar")], ids.map(id => seen_terms(id)))
@@ -119,7 +121,7 @@ test "sending a signed permit back frees its night for another" with test_tabs {
   })
 }
 
-test "a signature that races a new strand never covers it" {
+test "a signature that races a new strand never covers it" (_order: u32) {
   on_sample(() => {
     id = bank_job("mill", hours(23, 27))
     (dana, sam, seen) = (signed_in("dana"), signed_in("sam"), seen_terms(id))
