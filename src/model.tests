@@ -2,47 +2,51 @@
 // record of that network, and calls none of the server's code.
 
 pub table Owner | company: Str {
-  bank | "Harbor Bank"
-  hospital | "St. Brigid's Hospital"
-  transit | "City Transit"
-  mobile | "Kestrel Mobile"
-  college | "Alder College"
+  bank          | "Harbor Bank"
+  hospital      | "St. Brigid's Hospital"
+  transit       | "City Transit"
+  mobile        | "Kestrel Mobile"
+  college       | "Alder College"
 }
 
-pub table Person | full_name: Str | is_officer: Bool | owner: Owner? {
-  sam | "Sam Okafor" | false | none
-  tess | "Tess Lindgren" | false | none
-  dana | "Dana Whitlock" | true | none
-  omar | "Omar Haddad" | true | none
-  admin | "Admin" | false | none
-  bea | "Bea Castellan" | false | :bank
-  hugo | "Hugo Marsh" | false | :hospital
-  tran | "Tran Nguyen" | false | :transit
-  kit | "Kit Abara" | false | :mobile
-  alma | "Alma Reyes" | false | :college
+pub table Person | full_name: Str  | is_officer: Bool | owner: Owner? {
+  sam            | "Sam Okafor"    | false            | none
+  tess           | "Tess Lindgren" | false            | none
+  dana           | "Dana Whitlock" | true             | none
+  omar           | "Omar Haddad"   | true             | none
+  admin          | "Admin"         | false            | none
+  bea            | "Bea Castellan" | false            | :bank
+  hugo           | "Hugo Marsh"    | false            | :hospital
+  tran           | "Tran Nguyen"   | false            | :transit
+  kit            | "Kit Abara"     | false            | :mobile
+  alma           | "Alma Reyes"    | false            | :college
 }
 
 // There's one job at each.
-pub table Site | splicer: Person { mill | :sam; yard | :tess; gate | :sam }
+pub table Site | splicer: Person {
+  mill         | :sam
+  yard         | :tess
+  gate         | :sam
+}
 
 pub type Path = main | backup
 
 // The strands that a job may mark, in order.
 pub table Fiber | site: Site | at: (Int, Int) | owner: Owner? | path: Path {
-  mill_bank | :mill | (1, 1) | :bank | :main
-  mill_bank_2 | :mill | (1, 2) | :bank | :main
-  mill_hospital | :mill | (1, 3) | :hospital | :main
-  mill_spare | :mill | (1, 12) | none | :main
-  mill_transit | :mill | (2, 1) | :transit | :main
-  yard_bank | :yard | (1, 1) | :bank | :backup
-  yard_bank_2 | :yard | (1, 2) | :bank | :backup
-  yard_transit | :yard | (1, 7) | :transit | :backup
-  yard_hospital | :yard | (2, 1) | :hospital | :backup
-  yard_spare | :yard | (3, 1) | none | :main
-  gate_hospital | :gate | (1, 1) | :hospital | :main
-  gate_college | :gate | (1, 9) | :college | :main
-  gate_backup | :gate | (2, 1) | :hospital | :backup
-  gate_spare | :gate | (2, 12) | none | :main
+  mill_bank     | :mill      | (1, 1)         | :bank         | :main
+  mill_bank_2   | :mill      | (1, 2)         | :bank         | :main
+  mill_hospital | :mill      | (1, 3)         | :hospital     | :main
+  mill_spare    | :mill      | (1, 12)        | none          | :main
+  mill_transit  | :mill      | (2, 1)         | :transit      | :main
+  yard_bank     | :yard      | (1, 1)         | :bank         | :backup
+  yard_bank_2   | :yard      | (1, 2)         | :bank         | :backup
+  yard_transit  | :yard      | (1, 7)         | :transit      | :backup
+  yard_hospital | :yard      | (2, 1)         | :hospital     | :backup
+  yard_spare    | :yard      | (3, 1)         | none          | :main
+  gate_hospital | :gate      | (1, 1)         | :hospital     | :main
+  gate_college  | :gate      | (1, 9)         | :college      | :main
+  gate_backup   | :gate      | (2, 1)         | :hospital     | :backup
+  gate_spare    | :gate      | (2, 12)        | none          | :main
 }
 
 table owners_in(site: Site, tray: Int) -> List<Owner> {
@@ -71,7 +75,10 @@ pub data Job {
   reminded_in_hour: Map<Owner, Int> = Map(),
 }
 
-pub fn Job.cuts_of(self, owner: Owner) -> List<Fiber> { @plan.marked.filter(it => it.owner == owner) }
+pub fn Job.cuts_of(self, owner: Owner) -> List<Fiber> {
+  @plan.marked.filter(it => it.owner == owner)
+}
+
 pub fn Job.asks(self, owner: Owner) -> Bool { not @cuts_of(owner).is_empty() }
 
 pub fn Job.touches(self, owner: Owner) -> Bool {
@@ -84,11 +91,20 @@ pub fn Job.holdouts(self) -> List<Owner> {
 
 fn Job.cuts_twin_of(self, other: Job) -> Bool {
   @plan.marked.any(ours => {
-    ours.owner is not none and other.plan.marked.any(it => it.owner == ours.owner and it.path != ours.path)
+    ours.owner is not none
+      and other.plan.marked.any(it => it.owner == ours.owner and it.path != ours.path)
   })
 }
 
-pub type Deed = revise(Proposal) | answer(Reply) | remind(Owner) | sign | send_back | start | finish | withdraw
+pub type Deed =
+  | revise(Proposal)
+  | answer(Reply)
+  | remind(Owner)
+  | sign
+  | send_back
+  | start
+  | finish
+  | withdraw
 
 // `shown` is the job as it was when they last looked.
 pub data Step { by: Person, deed: Deed, shown: Job }
@@ -136,11 +152,19 @@ fn Model.after(self, by: Person, deed: Deed, job: Job) -> Job? {
     :revise(plan) if job.stage is :planned => @revised(job, plan)
     :answer(reply) if is_pending => answered(job, try by.owner, reply)
     :remind(owner) if is_pending and job.holdouts().has(owner) => @reminded(job, owner)
-    :sign if is_pending and not is_signed and job.holdouts().is_empty() and not @is_blocked(job) =>
-      Job { ..job, review: :signed(by) }
-    :send_back if is_pending and job.review is not :sent_back(_) => Job { ..job, review: :sent_back(by) }
-    :start if is_pending and is_signed and job.plan.start <= @hour and not @is_blocked(job) =>
-      Job { ..job, stage: :started }
+    :sign
+      if is_pending
+        and not is_signed
+        and job.holdouts().is_empty()
+        and not @is_blocked(job) => Job { ..job, review: :signed(by) }
+    :send_back if is_pending and job.review is not :sent_back(_) => Job {
+      ..job,
+      review: :sent_back(by),
+    }
+    :start if is_pending and is_signed and job.plan.start <= @hour and not @is_blocked(job) => Job {
+      ..job,
+      stage: :started,
+    }
     :finish if job.stage is :started => Job { ..job, stage: :finished }
     :withdraw if job.stage is :planned => Job { ..job, stage: :withdrawn }
     else => none
@@ -158,8 +182,11 @@ fn Model.revised(self, job: Job, plan: Proposal) -> Job? {
   added = plan.marked.filter(fiber => not job.plan.marked.has(fiber))
   if not added.is_empty() or job.review is :sent_back(_) { changed.review = :pending }
   for owner in Owner.all {
-    has_same_say = (changed.asks(owner), changed.touches(owner)) == (job.asks(owner), job.touches(owner))
-    if added.any(fiber => fiber.owner == owner) or not has_same_say { _ = changed.replies.swap_remove(owner) }
+    has_same_say =
+      (changed.asks(owner), changed.touches(owner)) == (job.asks(owner), job.touches(owner))
+    if added.any(fiber => fiber.owner == owner) or not has_same_say {
+      _ = changed.replies.swap_remove(owner)
+    }
   }
 
   changed
@@ -183,7 +210,8 @@ fn Model.reminded(self, job: Job, owner: Owner) -> Job? {
 pub fn Model.is_blocked(self, job: Job) -> Bool {
   job.cuts_twin_of(job) or @jobs.any(other => {
     is_in_force = other.review is :signed(_) and other.stage is :planned | :started
-    is_same_time = (job.plan.start - other.plan.start).abs() < 2 or (other.stage is :started and job.plan.start <= @hour)
+    is_same_time = (job.plan.start - other.plan.start).abs() < 2
+      or (other.stage is :started and job.plan.start <= @hour)
     other.site != job.site and is_in_force and is_same_time and job.cuts_twin_of(other)
   })
 }

@@ -14,7 +14,6 @@ import ./planning { plan_of }
 import ./sample { on_sample }
 import ./sheet { Sheet, Terms }
 import ./field_work
-import ./journal
 import ./reminders
 import ./signing
 import ./home

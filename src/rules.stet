@@ -12,15 +12,19 @@ pub State is saved_state.Stored {
     is_admin = tx.role >= roles.rank(:admin)
 
     only_own_name = names.all_changes(before.names, (user_id, _, _) => user_id == tx.user_id)
-    tx.guard_rule("only an admin sets someone else's name", only_own_name or is_admin)
+    kept_names = tx.keeps_rule("only an admin sets someone else's name", only_own_name or is_admin)
+    proved require kept_names
 
     is_same_network = closures.all_changes(before.closures, (_, _, _) => false)
       and companies.all_changes(before.companies, (_, _, _) => false)
       and circuits.all_changes(before.circuits, (_, _, _) => false)
-    tx.guard_rule("only an admin changes the network", is_same_network or is_admin)
+    kept_network = tx.keeps_rule("only an admin changes the network", is_same_network or is_admin)
+    proved require kept_network
 
     is_same_contacts = contacts.all_changes(before.contacts, (_, _, _) => false)
-    tx.guard_rule("only an admin says who answers for a company", is_same_contacts or is_admin)
+    kept_contacts =
+      tx.keeps_rule("only an admin says who answers for a company", is_same_contacts or is_admin)
+    proved require kept_contacts
 
     kept_entries =
       tx.keeps_rule("a log is only added to", entries.all_old_rows(before.entries, _ => false))
