@@ -186,6 +186,18 @@ pub fn State.answer_permit(
   id: Str,
   verdict: Verdict,
 ) {
+  claim @permits.differs_only_at(old @permits, id)
+  claim if succeeds {
+    (old self).saved_permit(id) is some(was)
+      and @saved_permit(id) is some(now)
+      and now.window == was.window
+      and now.scope == was.scope
+      and now.answers.get(contact.company_id)?.verdict == verdict
+      and (every other: Text {
+        other == contact.company_id or now.answers.get(other) == was.answers.get(other)
+      })
+  }
+
   company_id = contact.company_id
   if @actor(tx).company_id != company_id { panic("a contact answers in a change of their own") }
   was = @permits.get(id) else panic("they were shown a notice of it")

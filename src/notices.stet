@@ -78,6 +78,8 @@ export mutation answer(
     fail calls.invalid("None of your strands is cut, so your consent isn't asked.")
   }
 
+  prove db.saved_permit(id) is some(permit)
+    and was_shown(seen.value, id, permit, contact.company_id)
   db.answer_permit(edit tx, contact, id, verdict)
 }
 
