@@ -17,7 +17,6 @@ pub data Span { start: Moment, end: Moment } where start < end, "A window must e
 pub fn Span.overlaps(self, other: Span) -> Bool {
   claim result == (any at: Moment { @has(at) and other.has(at) })
 
-  prove @has(max(@start, other.start)) or @end <= other.start
   @start < other.end and other.start < @end
 }
 

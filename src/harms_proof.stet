@@ -37,18 +37,6 @@ proof fn copy_is_routed_right(db: State, permit: Permit, company_id: Text) {
   require db.is_scope_true(permit) and permit.progress is :planned | :under_way
   claim db.is_routed_right(permit, company_id)
 
-  prove every cut in permit.scope.cuts {
-    db.circuits.row(cut.circuit_id) is some(circuit)
-      and circuit.owner_id == cut.owner_id
-      and is_cut_by(circuit, permit)
-  }
-
-  prove every near in permit.scope.neighbors {
-    db.circuits.row(near.circuit_id) is some(circuit)
-      and circuit.owner_id == near.owner_id
-      and is_in_trays_of(circuit, permit)
-  }
-
   prove every id: Text {
     if db.circuits.row(id) is some(circuit) and circuit.owner_id == company_id {
       (not is_cut_by(circuit, permit) or permit.scope.standing(company_id) is :asked)
@@ -137,17 +125,6 @@ proof fn scopes_stay_true(before: State, after: State) {
 
   require are_changed_routes_tested(before, after)
   claim after.has_true_scopes()
-
-  prove every id: Text {
-    if after.permits.row(id) is some(permit) { after.is_scope_true(permit) }
-  } by {
-    if after.permits.row(id) is some(permit) and not after.is_scope_true(permit) {
-      prove not after.are_scopes_true_at(permit.closure_id)
-      closure_is_unchanged(before, after, permit.closure_id)
-      prove before.permits.row(id) is some(was) and before.is_scope_true(was)
-      prove before.is_scope_true(permit)
-    }
-  }
 }
 
 spec fn are_changed_routes_tested(before: State, after: State) -> Bool {
@@ -155,12 +132,5 @@ spec fn are_changed_routes_tested(before: State, after: State) -> Bool {
     before.circuits.row(id) == after.circuits.row(id)
       or (after.are_scopes_true_along(before.circuits.row(id))
         and after.are_scopes_true_along(after.circuits.row(id)))
-  }
-}
-
-proof fn closure_is_unchanged(before: State, after: State, closure_id: Text) {
-  require are_changed_routes_tested(before, after) and not after.are_scopes_true_at(closure_id)
-  claim every splice: Splice {
-    before.records(closure_id, splice) == after.records(closure_id, splice)
   }
 }

@@ -12,9 +12,6 @@ fn State.check_invariants(self, before: State, edit checks: saved_state.Checks) 
   checks.guard_rule("the duty officer signs last", @is_signed_last())
   checks.guard_rule("a circuit and its backup are never cut at once", @has_no_collision())
 
-  prove if checks.have_passed() { @has_consent_for_copies() }
-  prove if checks.have_passed() { @has_no_twins_in_copies() }
-  prove if @follows(before) and before.is_valid() and checks.have_passed() { @is_valid() }
   proof copies_show_the_owners(self)
   proof copies_show_consent(self)
   proof copies_show_a_path(self)
@@ -109,12 +106,6 @@ fn State.has_true_scopes_at(self, closure_id: Str) -> Bool {
   claim if result { @are_scopes_true_at(closure_id) }
 
   open = @permits.all_with_key(it => it.open_at, closure_id).values()
-  prove every id: Text {
-    if @permits.row(id) is some(permit) and permit.is_open() and permit.closure_id == closure_id {
-      any other in open { identical(other, permit) }
-    }
-  }
-
   open.all(permit => @has_true_scope(permit))
 }
 
@@ -185,14 +176,14 @@ fn State.fits(self, circuit: Circuit) -> Bool {
     )
 }
 
-spec fn State.have_primary(self, primary_id: Str) -> Bool {
+spec fn State.are_backups_sound(self, primary_id: Str) -> Bool {
   every id: Text {
     if @circuits.row(id) is some(backup) and backup.backs_up == primary_id { @has_primary(backup) }
   }
 }
 
 fn State.backups_fit(self, primary_id: Str) -> Bool {
-  claim if result { @have_primary(primary_id) }
+  claim if result { @are_backups_sound(primary_id) }
 
   @circuits.all_with_key(it => it.primary, primary_id).values().all(backup => @fits(backup))
 }

@@ -59,6 +59,7 @@ pub proof fn tells_nothing_of_others(a: Permit, b: Permit, company_id: Str, now:
   claim notice_of(a, company_id, now) == notice_of(b, company_id, now)
 }
 
+// Whether two permits agree in all that the company may know.
 pub spec fn are_alike(a: Permit, b: Permit, company_id: Str) -> Bool {
   (a.closure_id, a.work, a.window, a.progress) == (b.closure_id, b.work, b.window, b.progress)
     and (a.review is :signed(_)) == (b.review is :signed(_))

@@ -1,6 +1,7 @@
 // Proves that what a customer's queries send doesn't depend on anyone else's circuits, strands or
 // answers, or on what the crew typed. Each proof runs the export itself on two servers that differ
-// in all of that, and compares the replies and the refusals. None of this runs.
+// in all of that, and compares the replies and the refusals. None of this runs. Add one for each
+// new export that a customer may call.
 import calls { Seen }
 import server/backend { Now, Tx, User }
 import ./account

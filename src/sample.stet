@@ -38,7 +38,7 @@ data Sample { password: members.PasswordHash, with_jobs: Bool, offset: time.Offs
 
 Sample is backend.Change {
   fn save(self, staff: Staff, edit db: State, edit tx: Tx) {
-    claim db.follows(old db)
+    claim db.follows(old db)  // The proof of the invariants needs this past the loops below.
 
     if not db.is_blank() {
       fail calls.invalid("The sample can only be loaded into an empty network.")
@@ -46,16 +46,10 @@ Sample is backend.Change {
 
     for id, closure in sample_network.closures() { db.put_closure(id, closure) }
     for id, company in sample_network.companies() { db.put_company(id, company) }
-    for id, circuit in sample_network.circuits() {
-      invariant db.follows(old db)
-
-      db.put_circuit(id, circuit)
-    }
+    for id, circuit in sample_network.circuits() { db.put_circuit(id, circuit) }
 
     var user_ids = Map<Text, Text>()
     for person in Sampler.all {
-      invariant db.follows(old db)
-
       user_ids[person.name] = add_person(staff, edit db, edit tx, person, @password)
     }
 

@@ -117,8 +117,6 @@ pub fn add(edit db: State, edit tx: Tx, crew: Crew, user_ids: Map<Text, Text>, m
   claim db.follows(old db)
 
   for story in stories((tx.now - midnight).ms() / 3_600_000) {
-    invariant db.follows(old db)
-
     window = Span { start: midnight + 1h * story.hours.0, end: midnight + 1h * story.hours.1 }
     splicer_id = id_of(user_ids, story.splicer)
     scope = scope_of(db.splices(crew, story.site.name), strands_in(story.pairs))

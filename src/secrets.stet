@@ -1,7 +1,8 @@
 // What a customer may know of the saved rows. privacy.stet proves that they're sent nothing else.
 part of state
 
-// Whether two servers differ only in what's kept from this customer.
+// Whether two servers differ only in what's kept from this customer. People's names and the
+// closures aren't counted as secret, and nor is which jobs the index lists for their company.
 pub spec fn look_alike(a: State, b: State, user: User) -> Bool {
   roles.with_rank(user.role) is :customer
     and identical(a.names, b.names)
@@ -49,18 +50,6 @@ pub proof fn notices_agree(a: State, b: State, user: User, now: Moment) {
   claim every id: Text {
     if a.contacts.row(user.id) is some(company_id) {
       identical(a.saved_notice(id, company_id, now), b.saved_notice(id, company_id, now))
-    }
-  }
-
-  company_id = a.contacts.row(user.id) else return
-  prove every id: Text {
-    identical(a.saved_notice(id, company_id, now), b.saved_notice(id, company_id, now))
-  } by {
-    prove are_jobs_alike(a.permits.row(id), b.permits.row(id), company_id)
-    if a.permits.row(id) is some(first)
-        and b.permits.row(id) is some(second)
-        and notice.are_alike(first, second, company_id) {
-      notice.tells_nothing_of_others(first, second, company_id, now)
     }
   }
 }

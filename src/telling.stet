@@ -15,9 +15,6 @@ fn State.tell_customers(self, edit tx: saved_state.Tx, id: Str, was: Permit?, no
 
   at = tx.now
   touched = Set.of((was?.scope.company_ids() else []) + now.scope.company_ids())
-  prove every company_id: Text {
-    touched.has(company_id) or @news_for(company_id, id, was, now, at) is none
-  }
 
   for company_id in touched {
     invariant every told_id: Text {
@@ -31,7 +28,7 @@ fn State.tell_customers(self, edit tx: saved_state.Tx, id: Str, was: Permit?, no
   }
 }
 
-// privacy.stet proves that this and the next depend only on what the company may know.
+// privacy.stet proves that this and `reminder_for` depend only on what the company may know.
 pub fn State.news_for(
   self,
   company_id: Str,
