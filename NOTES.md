@@ -30,11 +30,11 @@ Each was decided as it says here, and the owner may want it otherwise.
 4. Only a duty officer signs, and never their own request.
 5. A circuit and its backup are never cut at the same time: not by one signed permit, not by two whose windows overlap, and not by two jobs that are under way. That holds when two are signed at once.
 6. Adding strands cancels the signature, and asks their owners afresh. Everyone else's answer stands.
-7. Moving the window clears every consent, and the signature.
+7. Moving the window clears every consent, and the signature. Nothing else cancels a signature but an added strand, a consent that's taken back, or a duty officer who sends the permit back.
 8. Nobody agrees to, or signs, strands or a window that they weren't shown.
 9. Only its splicer changes a permit's strands or window, and not once work has started.
 10. Work starts only on a signed permit, inside its window.
-11. A permit is never deleted, a closed one never changes, and its log is only added to.
+11. A permit is never deleted, a closed one never changes, and its log is only added to. Each step is logged, and each entry, answer and signature has whoever made it, and when.
 12. The circuits in a tray don't change while a permit for that tray is open.
 
 ### Privacy
@@ -48,11 +48,11 @@ Each was decided as it says here, and the owner may want it otherwise.
 - A spare strand needs nobody's consent, so it lights at once. Adding one still cancels the signature.
 - A request may be sent with a conflict. The form warns of it, and only signing is refused.
 - A refusal needs a reason, and stands until its owner changes it or is asked afresh.
-- A permit that's sent back loses its signature and keeps its consents. Saving it again returns it to the duty officer.
+- A permit that's sent back loses its signature and keeps its consents. Saving it again returns it to the duty officer, who may also sign it as it is.
 - A permit whose window passes before work starts stays on the board as missed, until it's moved or withdrawn. If it was signed, it blocks windows that overlap its own until then.
 - A duty officer who reports a job finished is vouching that its strands are back in service.
 - The kind of work can't be changed, since owners consented to it.
-- A customer sees the closure's name, the kind of work, the window and their own strands. An unsigned job is just "Proposed" to them, whatever it's waiting on.
+- A customer sees the closure's name, the kind of work, the window and their own strands. An unsigned job is just "Proposed" to them, whatever it's waiting on. They're told if it loses its signature, but not why.
 - Customers are mailed when they're asked or warned, and when the job changes for them, is approved, starts, finishes or is called off. Its splicer is mailed at each turn, and the duty officers when it has every consent.
 - Owners who haven't answered are reminded 24 hours before the window. The splicer or a duty officer can remind anyone who hasn't consented, once an hour.
 - Finished and withdrawn permits move to History. A customer's first screen lists theirs for 90 days.
