@@ -121,6 +121,24 @@ test "sending a signed permit back frees its night for another" with test_tabs {
   })
 }
 
+test "a permit that has just been sent back isn't signed until the officer has seen why"
+    with test_tabs {
+  on_sample(() => {
+    id = bank_job("mill", hours(23, 27))
+    tab = signed_in("omar").open_tab("/permits/{id}")
+    tab.set_network(:late_request(5s))
+    tab.click("Sign the permit")
+    signed_in("dana").send(Server.signing.send_back(seen_terms(id), "A storm is due."))
+    tab.set_network(:ok)
+    wait(10s)
+    expect sheet_of(id).status is :sent_back
+    expect tab.texts(css(".officer blockquote")) == ["A storm is due."]
+
+    tab.click("Sign the permit")
+    expect sheet_of(id).status is :signed
+  })
+}
+
 test "a signature that races a new strand never covers it" (_order: u32) {
   on_sample(() => {
     id = bank_job("mill", hours(23, 27))
