@@ -85,6 +85,8 @@ pub fn Job.touches(self, owner: Owner) -> Bool {
   @plan.marked.any(fiber => owners_in(@site, fiber.at.0).has(owner))
 }
 
+pub fn Job.is_sent_back(self) -> Bool { @review is :sent_back(_) }
+
 pub fn Job.holdouts(self) -> List<Owner> {
   Owner.all.filter(owner => @asks(owner) and @replies.get(owner) != Reply.yes)
 }
@@ -133,7 +135,8 @@ fn may(person: Person, deed: Deed, is_own: Bool) -> Bool {
   }
 }
 
-// An owner has to have seen just their own part of the job.
+// An owner has to have seen just their own part of the job. The crew has to have seen the plan, and
+// whether a duty officer has sent it back.
 fn is_up_to_date(step: Step, job: Job) -> Bool {
   shown = step.shown
   if step.by.owner is some(owner) {
@@ -141,7 +144,8 @@ fn is_up_to_date(step: Step, job: Job) -> Bool {
       == (job.plan.start, job.cuts_of(owner), job.replies.get(owner))
   }
 
-  step.deed is :remind(_) | :finish or shown.plan == job.plan
+  step.deed is :remind(_) | :finish
+    or (shown.plan, shown.is_sent_back()) == (job.plan, job.is_sent_back())
 }
 
 // Returns none if the deed is refused.
