@@ -31,7 +31,7 @@ Each was decided as it says here, and the owner may want it otherwise.
 5. A circuit and its backup are never cut at the same time: not by one signed permit, not by two whose windows overlap, and not by two jobs that are under way. That holds when two are signed at once.
 6. Adding strands cancels the signature, and asks their owners afresh. Everyone else's answer stands.
 7. Moving the window clears every consent, and the signature. Nothing else cancels a signature but an added strand, a consent that's taken back, or a duty officer who sends the permit back.
-8. Nobody agrees to, or signs, strands or a window that they weren't shown.
+8. Nobody agrees to, or signs, strands or a window that they weren't shown. Nor does anyone sign, change or withdraw a permit that's been sent back without being shown why.
 9. Only its splicer changes a permit's strands or window, and not once work has started.
 10. Work starts only on a signed permit, inside its window.
 11. A permit is never deleted, a closed one never changes, and its log is only added to. Each step is logged, and each entry, answer and signature has whoever made it, and when.

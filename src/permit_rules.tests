@@ -59,7 +59,8 @@ fn as_question(id: Str, job: Job, owner: Owner) -> Question {
 // Anything but a plain refusal fails the test, even if a rule caught it.
 fn Crowd.send(self, step: Step) -> Outcome {
   id = @ids[Int(step.shown.site)]
-  terms = Seen.of(Terms { id, plan: as_plan(step.shown.plan) })
+  objection: Text? = if step.shown.is_sent_back() { "Why?" } else { none }
+  terms = Seen.of(Terms { id, plan: as_plan(step.shown.plan), objection })
   question = Seen.of(as_question(id, step.shown, step.by.owner else :bank))
   call = match step.deed {
     :revise(plan) => Server.planning.revise(terms, as_plan(plan))

@@ -124,7 +124,7 @@ fn look_at(outsider: TestClient, id: Str) {
 // would be a difference between the worlds.
 fn pry(outsider: TestClient, id: Str) {
   plan = plan_of([(1, 1), (1, 3)], hours(23, 27))
-  seen = Seen.of(Terms { id, plan })
+  seen = Seen.of(Terms { id, plan, objection: none })
   replies = [
     outsider.post_call(Server.preview.of_plan("mill", id, plan.strands, plan.window)),
     outsider.post_call(Server.planning.revise(seen, plan)),

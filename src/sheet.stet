@@ -13,8 +13,8 @@ import ./state { allowed_steps, as_crew, Crew, State }
 import ./steps { Step }
 import ./trays
 
-// What someone who acts on a permit has to have seen.
-pub data Terms { key id: Text, plan: Plan }
+// What someone who acts on a permit has to have seen. `objection` is why it has been sent back.
+pub data Terms { key id: Text, plan: Plan, objection: Text? }
 
 pub data Signed { name: Text, at: Moment }
 
@@ -80,6 +80,7 @@ pub fn terms_of(id: Str, permit: Permit) -> Terms {
   Terms {
     id,
     plan: Plan { strands: permit.scope.strands, window: permit.window, notes: permit.notes },
+    objection: if permit.review is :sent_back(_, reason) { reason } else { none },
   }
 }
 

@@ -16,6 +16,12 @@ export mutation sign(user: User, edit db: State, edit tx: Tx, seen: Seen<Terms>)
     }
   }
 
+  // Nor do they overrule an objection that they weren't shown.
+  claim if succeeds
+      and (old db).saved_permit(seen.value.id)?.review is some(:sent_back(_, reason)) {
+    seen.value.objection == reason
+  }
+
   (crew, id) = (as_crew(user), seen.value.id)
   permit = db.permit_to(crew, tx, id, :sign)
   seen.check_unchanged(terms_of(id, permit))

@@ -45,7 +45,7 @@ async function consentedJob(people, closure_id, start) {
   const id = await call(people.sam, "planning/request", { closure_id, work: "repair", plan })
   const { question } = await call(people.bea, "notices/one", { id })
   await call(people.bea, "notices/answer", { seen: question, verdict: "consented" })
-  return { id, plan }
+  return { id, plan, objection: null }
 }
 
 async function race(people, start) {
