@@ -4,6 +4,7 @@ import ./account { signed_in }
 import ./field_work { withdraw_as }
 import ./permit { hours }
 import ./planning { ask, sheet_of }
+import ./preview { revise }
 import ./sample { on_sample }
 import ./sheet { fibers_with }
 
@@ -85,6 +86,28 @@ test "an owner who only shares a tray can acknowledge, but can't hold the job up
 
     kit.open_tab("/jobs/{id}").click("Mark as seen")
     expect sheet_of(id).parties.map(it => it.verdict) == [:consented, none, :acknowledged]
+  })
+}
+
+// Kestrel Mobile has a circuit in each of the exchange's trays 1 and 4.
+test "a warning isn't counted as seen for a tray that's opened later" {
+  on_sample(() => {
+    (id, kit) = (ask(signed_in("sam"), "exchange", [(1, 1)], hours(23, 27)), signed_in("kit"))
+    seeing =
+      Server.notices.answer(Seen.of(kit.send(Server.notices.one(id)).question), :acknowledged)
+    is_late = each(false, true)
+    if not is_late { kit.send(seeing) }
+    revise(id, [(1, 1), (4, 1)], hours(23, 27))
+    if is_late {
+      expect kit.send(seeing) fails e and e.code == "changed_elsewhere"
+    }
+
+    expect sheet_of(id).parties[2].circuits == ["Dock mast", "Hill mast"]
+    expect sheet_of(id).parties[2].verdict is none
+
+    reply(kit, id, :acknowledged)
+    revise(id, [(1, 1), (1, 2), (2, 1)], hours(23, 27))
+    expect kit.send(Server.notices.one(id)).question.verdict == :acknowledged
   })
 }
 
