@@ -39,6 +39,15 @@ pub fn new_strands_are_asked(was: Permit, now: Permit) -> Bool {
     and now.scope.cuts.all(cut => was.scope.cuts.has(cut) or not now.answers.has(cut.owner_id))
 }
 
+// Nobody who is only warned is counted as having seen a strand that wasn't at risk before.
+pub fn new_risks_are_unseen(was: Permit, now: Permit) -> Bool {
+  now.scope.neighbors.all(near => {
+    was.scope.neighbors.has(near)
+      or now.scope.cuts.any(cut => cut.owner_id == near.owner_id)
+      or not now.answers.has(near.owner_id)
+  })
+}
+
 pub fn other_answers_stand(was: Permit, now: Permit) -> Bool {
   now.window != was.window or now.scope.cuts.all(cut => {
     now.answers.has(cut.owner_id)

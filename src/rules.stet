@@ -75,6 +75,13 @@ pub State is saved_state.Stored {
     kept_asks_afresh = tx.keeps_rule("new strands ask just their owners afresh", asks_afresh)
     proved require kept_asks_afresh
 
+    warns_afresh = permits.all_changes(before.permits, (_, was, now) => {
+      (was, now) is not (some(a), some(b)) or permit_rules.new_risks_are_unseen(a, b)
+    })
+
+    kept_warns_afresh = tx.keeps_rule("a new tray warns its owners afresh", warns_afresh)
+    proved require kept_warns_afresh
+
     stays_signed = permits.all_changes(before.permits, (_, was, now) => {
       (was, now) is not (some(a), some(b)) or permit_rules.signature_stands(a, b)
     })

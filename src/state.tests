@@ -192,6 +192,14 @@ test "new strands ask just their owners afresh" {
   expect broken_by("sam", :splicer, was, unfair) == "new strands ask just their owners afresh"
 }
 
+test "a new tray warns its owners afresh" {
+  seen = Answer { verdict: :acknowledged, stamp: stamp_of("kit") }
+  was = requested("exchange", [(1, 1)], hours(50, 52)).answered("mobile", seen)
+  (added, rule) = each(((2, 10), ""), ((4, 1), "a new tray warns its owners afresh"))
+  now = Permit { ..was, scope: sample_scope("exchange", [(1, 1), added]) }
+  expect broken_by("sam", :splicer, was, now, [:added(marked([added]))]) == rule
+}
+
 test "a signature is only canceled for a cause" {
   was = signed(requested("bridge", [(1, 1), (1, 3)], hours(50, 52)))
   fewer = sample_scope("bridge", [(1, 1)])
