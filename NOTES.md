@@ -29,7 +29,7 @@ Each was decided as it says here, and the owner may want it otherwise.
 3. The duty officer signs last: no permit has a signature while an owner hasn't agreed.
 4. Only a duty officer signs, and never their own request.
 5. A circuit and its backup are never cut at the same time: not by one signed permit, not by two whose windows overlap, and not by two jobs that are under way. That holds when two are signed at once.
-6. Adding strands cancels the signature, and asks their owners afresh. Everyone else's answer stands.
+6. Adding strands cancels the signature, and asks their owners afresh. Everyone else's answer stands, but an owner who is only warned has to see the warning again if another of their trays is opened.
 7. Moving the window clears every consent, and the signature. Nothing else cancels a signature but an added strand, a consent that's taken back, or a duty officer who sends the permit back.
 8. Nobody agrees to, or signs, strands or a window that they weren't shown. Nor does anyone sign, change or withdraw a permit that's been sent back without being shown why.
 9. Only its splicer changes a permit's strands or window, and not once work has started.

@@ -85,6 +85,14 @@ pub fn Job.touches(self, owner: Owner) -> Bool {
   @plan.marked.any(fiber => owners_in(@site, fiber.at.0).has(owner))
 }
 
+// The opened trays that an owner shares, unless they're asked.
+pub fn Job.warns(self, owner: Owner) -> List<Int> {
+  if @asks(owner) { return [] }
+  [1, 2, 3].filter(tray => {
+    @plan.marked.any(fiber => fiber.at.0 == tray) and owners_in(@site, tray).has(owner)
+  })
+}
+
 pub fn Job.is_sent_back(self) -> Bool { @review is :sent_back(_) }
 
 pub fn Job.holdouts(self) -> List<Owner> {
@@ -140,8 +148,8 @@ fn may(person: Person, deed: Deed, is_own: Bool) -> Bool {
 fn is_up_to_date(step: Step, job: Job) -> Bool {
   shown = step.shown
   if step.by.owner is some(owner) {
-    return (shown.plan.start, shown.cuts_of(owner), shown.replies.get(owner))
-      == (job.plan.start, job.cuts_of(owner), job.replies.get(owner))
+    return (shown.plan.start, shown.cuts_of(owner), shown.warns(owner), shown.replies.get(owner))
+      == (job.plan.start, job.cuts_of(owner), job.warns(owner), job.replies.get(owner))
   }
 
   step.deed is :remind(_) | :finish
@@ -188,7 +196,8 @@ fn Model.revised(self, job: Job, plan: Proposal) -> Job? {
   for owner in Owner.all {
     has_same_say =
       (changed.asks(owner), changed.touches(owner)) == (job.asks(owner), job.touches(owner))
-    if added.any(fiber => fiber.owner == owner) or not has_same_say {
+    has_new_tray = changed.warns(owner).any(tray => not job.warns(owner).has(tray))
+    if added.any(fiber => fiber.owner == owner) or has_new_tray or not has_same_say {
       _ = changed.replies.swap_remove(owner)
     }
   }

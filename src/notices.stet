@@ -4,7 +4,7 @@ import server/backend { Now, Tx, User }
 import ../share/diagram { Fiber, Light, Tray }
 import ../share/job { Span, Work }
 import ../share/status { Phase }
-import ../share/strands { Strand, strands_of }
+import ../share/strands { Strand, strands_of, TrayNumber }
 import ./notice { Notice }
 import ./permit { Permit, Verdict }
 import ./plant { Circuit, Splice }
@@ -12,8 +12,15 @@ import ./scope
 import ./sheet { Signed }
 import ./state { Contact, State }
 
-// What someone who answers has to have seen, which includes any answer of a colleague's.
-pub data Question { key id: Text, window: Span, cuts: List<Strand>, verdict: Verdict? }
+// What someone who answers has to have seen, which includes any answer of a colleague's. An owner
+// who is asked answers for their `cuts`, and one who is only warned for the trays in `warned_of`.
+pub data Question {
+  key id: Text,
+  window: Span,
+  cuts: List<Strand>,
+  warned_of: List<TrayNumber>,
+  verdict: Verdict?,
+}
 
 // `other_path` names the circuit's backup, or the circuit that it backs up.
 pub data Impact {
@@ -93,7 +100,12 @@ spec fn was_shown(question: Question, id: Str, permit: Permit, company_id: Str) 
 
 fn question_of(id: Str, shown: Notice) -> Question {
   cuts = shown.cuts.map(cut => cut.strand)
-  Question { id, window: shown.window, cuts, verdict: shown.answer?.verdict }
+  warned_of: List<TrayNumber> = if shown.is_asked() { [] } else { trays_of(shown.neighbors) }
+  Question { id, window: shown.window, cuts, warned_of, verdict: shown.answer?.verdict }
+}
+
+fn trays_of(splices: [Splice]) -> List<TrayNumber> {
+  Map.of(splices, splice => (splice.strand.tray, true)).keys().sorted()
 }
 
 fn job_of(
@@ -142,8 +154,7 @@ fn other_path(splice: Splice, circuits: Map<Text, Circuit>) -> Text? {
 // Every strand that isn't theirs is drawn as a spare one is.
 fn own_trays(shown: Notice) -> List<Tray> {
   splices = shown.cuts + shown.neighbors
-  numbers = Map.of(splices, splice => (splice.strand.tray, true)).keys().sorted()
-  numbers.map(number => Tray {
+  trays_of(splices).map(number => Tray {
     number,
     fibers: strands_of(number).map(strand => {
       splice = splices.first_where(it => it.strand == strand)

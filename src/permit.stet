@@ -121,6 +121,7 @@ pub fn Permit.revised(self, scope: Scope, window: Span, notes: Remark) -> Permit
   answers.retain((company_id, _) => {
     window == @window
       and not scope.cuts_more_of(company_id, @scope)
+      and not scope.warns_of_more(company_id, @scope)
       and scope.standing(company_id) == @scope.standing(company_id)
   })
 

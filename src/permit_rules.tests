@@ -5,7 +5,7 @@ import random
 import tasks
 import server/scenarios { kill, move_clock, start, TestClient }
 import ../share/job { Plan }
-import ../share/strands { Strand }
+import ../share/strands { Strand, TrayNumber }
 import ./account { signed_in }
 import ./model { Deed, Fiber, Job, Model, Outcome, Owner, Person, Proposal, Reply, Site, Step }
 import ./notices { Question }
@@ -52,6 +52,7 @@ fn as_question(id: Str, job: Job, owner: Owner) -> Question {
     id,
     window: as_plan(job.plan).window,
     cuts: marked(job.cuts_of(owner).map(fiber => fiber.at)),
+    warned_of: job.warns(owner).map(tray => TrayNumber(tray)),
     verdict: job.replies.get(owner).map(reply => as_verdict(reply)),
   }
 }

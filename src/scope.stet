@@ -62,6 +62,12 @@ pub fn Scope.cuts_more_of(self, company_id: Str, earlier: Scope) -> Bool {
   @cuts.any(cut => cut.owner_id == company_id and not earlier.cuts.has(cut))
 }
 
+// Whether the company is only warned, and of a strand that `earlier` didn't put at risk.
+pub fn Scope.warns_of_more(self, company_id: Str, earlier: Scope) -> Bool {
+  @standing(company_id) is :warned
+    and @neighbors.any(near => near.owner_id == company_id and not earlier.neighbors.has(near))
+}
+
 // Whether everything that this cuts was in `earlier` too.
 pub fn Scope.is_within(self, earlier: Scope) -> Bool {
   @strands.all(strand => earlier.strands.has(strand)) and @cuts.all(cut => earlier.cuts.has(cut))
