@@ -76,3 +76,14 @@ test "an owner whose last contact has left is shown as having nobody to remind" 
       and e.message == "Nobody answers for that owner yet."
   })
 }
+
+test "an owner with no contact isn't said to have been reminded automatically" {
+  on_sample(() => {
+    admin = signed_in("admin")
+    admin.send(Server.people.set_disabled(id_of(admin, "hugo"), true))
+    id = ask(signed_in("sam"), "mill", [(1, 1), (1, 3)], hours(47, 51))
+    wait(15h)
+    expect admin.send(Server.journal.of_permit(id)).map(line => line.text)
+      == ["Harbor Bank was reminded automatically", "Sam Okafor requested the permit for"]
+  })
+}
