@@ -75,7 +75,7 @@ pub fn is_true(entry: Entry, was: Permit?, now: Permit) -> Bool {
     :noted => now.notes != earlier.notes
     :answered(company_id, verdict) => now.answers.get(company_id)
       == Answer { verdict, stamp: entry.stamp }
-    :reminded(_) => true  // A reminder leaves no mark on the permit.
+    :reminded(_) => true  // It leaves no mark on the permit, so it has a rule of its own.
     :signed => now.review == :signed(entry.stamp)
     :signature_canceled => earlier.review is :signed(_) and now.review is :pending
     :sent_back(reason) => now.review == :sent_back(entry.stamp, reason)

@@ -122,6 +122,13 @@ pub State is saved_state.Stored {
 
     kept_log_true = tx.keeps_rule("a log tells only what happened", is_log_true or is_sample)
     proved require kept_log_true
+
+    is_heard = entries.all_changes(before.entries, (_, _, entry) => {
+      entry?.event is not some(:reminded(company_id)) or after.has_contact(company_id)
+    })
+
+    kept_heard = tx.keeps_rule("only an owner with a contact is logged as reminded", is_heard)
+    proved require kept_heard
   }
 
   // These are also tested on the rows that a new release starts with.

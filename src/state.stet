@@ -80,6 +80,12 @@ fn State.contacts_of(self, company_id: Str) -> List<Text> {
   @contacts.all_with_key(it => it.company, company_id).keys()
 }
 
+fn State.has_contact(self, company_id: Str) -> Bool {
+  claim result == (any user_id: Text { @contacts.row(user_id) == company_id })
+
+  not @contacts_of(company_id).is_empty()
+}
+
 // The strands that carry a circuit in this closure, in order.
 fn State.splices_in(self, closure_id: Str) -> List<Splice> {
   // This both fills a permit's scope and checks it, so only this claim would notice a mistake.

@@ -345,3 +345,10 @@ test "a log tells only what happened" {
     }
   }
 }
+
+test "only an owner with a contact is logged as reminded" {
+  (company_id, rule) =
+    each(("bank", ""), ("hospital", "only an owner with a contact is logged as reminded"))
+  job = requested("bridge", [(1, 1), (1, 3)], hours(50, 52))
+  expect broken_by("sam", :splicer, job, job, [:reminded(company_id)]) == rule
+}
