@@ -111,6 +111,8 @@ fn ring_alarm(edit db: State, edit tx: saved_state.Tx, id: Str) {
   permit = db.permits.get(id) else return
   if steps.untimely(:remind, permit.status(tx.now)) is not none { return }
   for company_id in permit.holdouts() {
-    if not permit.is_declined_by(company_id) { db.remind(edit tx, id, permit, company_id) }
+    if db.has_contact(company_id) and not permit.is_declined_by(company_id) {
+      db.remind(edit tx, id, permit, company_id)
+    }
   }
 }
