@@ -4,6 +4,7 @@ import ./account { mailed_code, signed_in }
 import ./main { play }
 import ./people
 import ./reset
+import ./sample { on_sample }
 
 // Returns someone whom the admin has invited, and their account's id.
 pub fn invited(name: Str, role: Role = :customer) -> (TestClient, Text) {
@@ -57,5 +58,20 @@ test "an admin can disable another, even the first, but not themselves" with sce
     ann.send(Server.people.set_disabled(id_of(ann, "admin"), true))
     expect first.send(Server.people.list()) fails e and e.kind is :signed_out
     expect ann.send(Server.people.set_disabled(ann_id, true)) fails e and e.kind is :forbidden
+  })
+}
+
+test "a disabled contact isn't given a company until they're enabled" with scenarios {
+  on_sample(() => {
+    admin = signed_in("admin")
+    (id, waiting) = (id_of(admin, "hugo"), Post { role: :customer })
+    admin.send(Server.people.set_disabled(id, true))
+    giving =
+      Server.people.set_post(id, Edit.of(waiting, Post { ..waiting, company_id: "hospital" }))
+    expect admin.send(giving) fails e
+      and e.message == "Enable their account before you give them a company."
+
+    admin.send(Server.people.set_disabled(id, false))
+    expect admin.send(giving).company_id == "hospital"
   })
 }
