@@ -2,6 +2,7 @@ import test_tabs { open_tab }
 import server/scenarios { TestClient, anonymous, checkpoint }
 import ./account { mailed_code, signed_in }
 import ./main { play }
+import ./network
 import ./people
 import ./reset
 import ./sample { on_sample }
@@ -73,5 +74,44 @@ test "a disabled contact isn't given a company until they're enabled" with scena
 
     admin.send(Server.people.set_disabled(id, false))
     expect admin.send(giving).company_id == "hospital"
+  })
+}
+
+type Act = disable | enable | make_contact | make_splicer | invite
+
+fn try_act(admin: TestClient, person: Person, act: Act) {
+  post = Post {
+    role: if act is :make_splicer { :splicer } else { :customer },
+    company_id: "hospital",
+  }
+
+  _ = match act {
+    :disable | :enable => admin.post_call(Server.people.set_disabled(person.id, act is :disable))
+    :invite => admin.post_call(Server.people.invite(Name(person.name), person.email, post))
+    :make_contact | :make_splicer =>
+      admin.post_call(Server.people.set_post(person.id, Edit.of(person.post, post)))
+  }
+}
+
+test "whatever an admin does, the crew is only told to chase contacts who can answer" (
+  acts: List<Act>,
+) with scenarios {
+  on_sample(() => {
+    admin = signed_in("admin")
+    admin.send(Server.people.invite("Ann", "ann@example.com", Post { role: :customer }))
+    for act in acts {
+      for person in admin.send(Server.people.list()) {
+        if person.name is "Ann" | "Hugo Marsh" { try_act(admin, person, act) }
+      }
+
+      able = admin.send(Server.people.list()).filter(person => {
+        person.post.company_id is not none
+          and person.post.role is :customer
+          and not person.is_disabled
+      })
+
+      listed = admin.send(Server.network.companies()).flat_map(company => company.contacts)
+      expect listed.sorted() == able.map(person => person.name).sorted()
+    }
   })
 }
