@@ -57,5 +57,5 @@ Each was decided as it says here, and the owner may want it otherwise.
 - Owners who haven't answered are reminded 24 hours before the window. The splicer or a duty officer can remind anyone who hasn't consented, once an hour. An owner with no contact isn't reminded either way.
 - Finished and withdrawn permits move to History. A customer's first screen lists theirs for 90 days.
 - A circuit has at most one backup, with the same owner. It's never edited, only removed and added again, and its backup goes first.
-- A contact who is disabled loses their company, and needs it given back if they return.
+- A contact who is disabled loses their company, and can only be given it back once they're enabled.
 - Mail about permits that hasn't gone out yet is dropped if its reader is disabled, or their role or company changes.

@@ -75,6 +75,10 @@ fn title_of(db: State, crew: Crew, post: Post) -> Text {
 pub fn appoint(staff: Staff, edit db: State, edit tx: Tx, id: Str, post: Post) -> Post {
   company_id: Text? = if post.role is :customer { post.company_id } else { none }
   if company_id is some(chosen) { _ = db.company(as_admin(staff), chosen) }
+  if company_id is not none and tx.members.get(id)?.disabled == true {
+    fail calls.invalid("Enable their account before you give them a company.")
+  }
+
   was = tx.members.get(id).map(member => post_of(db, as_admin(staff), member))
   members.set_role(edit tx, id, roles.rank(post.role), members.as_staff(staff), database)
   db.set_company_of(id, company_id)
