@@ -1,12 +1,13 @@
 import test_tabs { css }
-import server/scenarios { becomes_true, TestClient, wait }
+import server/scenarios { becomes_true, move_clock, TestClient, wait }
 import ./account { signed_in }
-import ./field_work { withdraw_as }
+import ./field_work { start_as, withdraw_as }
 import ./permit { hours }
 import ./planning { ask, sheet_of }
 import ./preview { revise }
 import ./sample { on_sample }
 import ./sheet { fibers_with }
+import ./signing { bank_job, sign_as }
 
 with scenarios
 
@@ -151,6 +152,18 @@ test "a customer's first screen sorts their jobs by what's wanted of them" with 
     tab.close()  // An open page would follow every moment of those months.
     wait(24h * 92 + 12h)
     expect signed_in("hugo").open_tab("/").texts(css("section a")) == ["Fault repair at Holm Gate"]
+  })
+}
+
+test "a job stays on its customer's first screen for as long as their strands are cut"
+    with test_tabs {
+  on_sample(() => {
+    id = bank_job("mill", hours(10, 12))
+    sign_as("dana", id)
+    move_clock(1h)
+    start_as("sam", id)
+    move_clock(24h * each(1, 91))
+    expect signed_in("bea").open_tab("/").texts(css("section .badge")) == ["In progress"]
   })
 }
 
