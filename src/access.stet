@@ -175,6 +175,13 @@ pub fn State.own_job_ids(self, contact: Contact, since: Moment) -> List<Text> {
 }
 
 fn State.job_ids_of(self, company_id: Str, since: Moment) -> List<Text> {
+  // A company is never left unaware of a job that's to come, or that has its strands cut now.
+  claim every id: Text {
+    if @permits.row(id) is some(permit) and touches(permit, company_id) {
+      result.has(id) or (permit.window.start < since and permit.progress is not :under_way)
+    }
+  }
+
   @permits.all_by(it => it.company).under(company_id).from((company_id, since)).keys()
 }
 
