@@ -55,7 +55,7 @@ Each was decided as it says here, and the owner may want it otherwise.
 - A customer sees the closure's name, the kind of work, the window and their own strands. An unsigned job is just "Proposed" to them, whatever it's waiting on. They're told if it loses its signature, but not why.
 - Customers are mailed when they're asked or warned, and when the job changes for them, is approved, starts, finishes or is called off. Its splicer is mailed at each turn, and the duty officers when it has every consent.
 - Owners who haven't answered are reminded 24 hours before the window. The splicer or a duty officer can remind anyone who hasn't consented, once an hour. An owner with no contact isn't reminded either way.
-- Finished and withdrawn permits move to History. A customer's first screen lists theirs for 90 days.
+- Finished and withdrawn permits move to History. A customer's first screen lists a job until 90 days after its window starts, and for as long as it's under way.
 - A circuit has at most one backup, with the same owner. It's never edited, only removed and added again, and its backup goes first.
 - A contact who is disabled loses their company, and can only be given it back once they're enabled.
 - Mail about permits that hasn't gone out yet is dropped if its reader is disabled, or their role or company changes.

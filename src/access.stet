@@ -169,7 +169,8 @@ pub fn State.notice(self, contact: Contact, id: Str, now: Moment) -> Notice {
   fail calls.not_found("There's no such job on your circuits.")
 }
 
-// The ids of the jobs on their circuits whose windows start at `since` or later, in that order.
+// The ids of the jobs on their circuits that are under way, or whose windows start at `since` or
+// later. The earliest window comes first.
 pub fn State.own_job_ids(self, contact: Contact, since: Moment) -> List<Text> {
   @job_ids_of(contact.company_id, since)
 }
@@ -178,11 +179,35 @@ fn State.job_ids_of(self, company_id: Str, since: Moment) -> List<Text> {
   // A company is never left unaware of a job that's to come, or that has its strands cut now.
   claim every id: Text {
     if @permits.row(id) is some(permit) and touches(permit, company_id) {
-      result.has(id) or (permit.window.start < since and permit.progress is not :under_way)
+      if permit.progress is :under_way
+          or (permit.progress is :planned and permit.window.start >= since) {
+        result.has(id)
+      }
     }
   }
 
-  @permits.all_by(it => it.company).under(company_id).from((company_id, since)).keys()
+  open = @permits.all_with_key(it => it.open_for, company_id).to_list()
+  prove every id: Text {
+    if @permits.row(id) is some(permit)
+        and permit.is_open()
+        and permit.scope.standing(company_id) is not :untouched {
+      any row in open { row.0 == id and identical(row.1, permit) }
+    }
+  }
+
+  var listed =
+    open.filter(((_, permit)) => permit.window.start >= since or permit.progress is :under_way)
+  listed.append(
+    @permits.all_by(it => it.closed_for).under(company_id).from((company_id, since)).to_list()
+  )
+  in_order = listed.sorted_by(((_, permit)) => permit.window.start)
+  prove every row in open {
+    if row.1.window.start >= since or row.1.progress is :under_way {
+      any other in in_order { other.0 == row.0 }
+    }
+  }
+
+  in_order.map(((id, _)) => id)
 }
 
 // This is here so that the code which serves customers never holds a whole permit.
