@@ -2,6 +2,7 @@ import test_tabs { css }
 import server/scenarios { becomes_true, move_clock, TestClient, wait }
 import ./account { signed_in }
 import ./field_work { start_as, withdraw_as }
+import ./journal
 import ./permit { hours }
 import ./planning { ask, sheet_of }
 import ./preview { revise }
@@ -179,5 +180,26 @@ test "an owner is told when both their paths are marked, and can take consent ba
     tab.type("Reason", "I misread it.")
     tab.click("Send refusal")
     expect fibers_with(tab, 2, "declined") == ["1"] and sheet_of(id).status is :declined
+  })
+}
+
+test "an owner who keeps changing their answer has to wait, but can always take consent back" {
+  on_sample(() => {
+    (id, bea) = (ask(signed_in("sam"), "mill", [(1, 1)], hours(23, 27)), signed_in("bea"))
+    for _ in 1..=10 {
+      reply(bea, id, :declined("No."))
+      reply(bea, id)
+    }
+
+    sign_as("dana", id)
+    reply(bea, id, :declined("Month end."))
+    expect sheet_of(id).status is :declined
+    expect reply(bea, id) fails e
+      and e.message == "This answer has been changed many times. Try again in an hour."
+
+    move_clock(1h)
+    reply(bea, id)
+    revise(id, [(1, 1)], hours(47, 51))
+    for verdict in [Verdict.declined("No."), :consented] { reply(bea, id, verdict) }
   })
 }
