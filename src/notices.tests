@@ -3,6 +3,7 @@ import server/scenarios { becomes_true, move_clock, TestClient, wait }
 import ./account { signed_in }
 import ./field_work { start_as, withdraw_as }
 import ./journal
+import ./letters { from_now, subjects }
 import ./permit { hours }
 import ./planning { ask, sheet_of }
 import ./preview { revise }
@@ -201,5 +202,23 @@ test "an owner who keeps changing their answer has to wait, but can always take 
     reply(bea, id)
     revise(id, [(1, 1)], hours(47, 51))
     for verdict in [Verdict.declined("No."), :consented] { reply(bea, id, verdict) }
+  })
+}
+
+test "no run of answers in one hour floods a permit's log or the crew's mail" (
+  verdicts: [Verdict; 3],
+  is_asked: Bool,
+) {
+  on_sample(() => {
+    (id, since) = (ask(signed_in("sam"), "mill", [(1, 1)], hours(23, 27)), from_now())
+    contact = signed_in(if is_asked { "bea" } else { "kit" })
+    for turn in 0..45 {
+      question = contact.send(Server.notices.one(id)).question
+      _ = contact.post_call(Server.notices.answer(Seen.of(question), verdicts[turn % 3]))
+    }
+
+    // That's the request, 20 answers, and a consent that's taken back.
+    expect signed_in("sam").send(Server.journal.of_permit(id)).size <= 22
+    for name in ["sam", "dana"] { expect subjects(name, since).size <= 21 }
   })
 }
