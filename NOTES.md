@@ -48,6 +48,7 @@ Each was decided as it says here, and the owner may want it otherwise.
 - A spare strand needs nobody's consent, so it lights at once. Adding one still cancels the signature.
 - A request may be sent with a conflict. The form warns of it, and only signing is refused.
 - A refusal needs a reason, and stands until its owner changes it or is asked afresh.
+- After 20 answers to the same question, a company has to wait an hour before each further one. Taking consent back never waits.
 - A permit that's sent back loses its signature and keeps its consents. Saving it again returns it to the duty officer, who may also sign it as it is.
 - A permit whose window passes before work starts stays on the board as missed, until it's moved or withdrawn. If it was signed, it blocks windows that overlap its own until then.
 - A duty officer who reports a job finished is vouching that its strands are back in service.

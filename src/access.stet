@@ -238,6 +238,7 @@ pub fn State.answer_permit(
   now = was.answered(company_id, Answer {
     verdict,
     stamp: Stamp { user_id: tx.user_id, at: tx.now },
+    number: (was.answers.get(company_id)?.number else 0) + 1,
   })
 
   @record(edit tx, id, :answered(company_id, verdict))

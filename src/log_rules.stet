@@ -2,7 +2,7 @@
 // holds every change to these. They're worded apart from the code that writes the log.
 import ../share/strands { Strand }
 import ./log { Entry, Event }
-import ./permit { Answer, Permit, Stamp }
+import ./permit { Permit, Stamp }
 
 // `stamp` has whoever is making the change, and its time.
 pub fn is_stamped(was: Permit?, now: Permit, stamp: Stamp) -> Bool {
@@ -73,8 +73,8 @@ pub fn is_true(entry: Entry, was: Permit?, now: Permit) -> Bool {
     :dropped(strands) => strands == marked_only_in(earlier, now)
     :moved(window) => window == now.window and window != earlier.window
     :noted => now.notes != earlier.notes
-    :answered(company_id, verdict) => now.answers.get(company_id)
-      == Answer { verdict, stamp: entry.stamp }
+    :answered(company_id, verdict) => now.answers.get(company_id) is some(answer)
+      and (answer.verdict, answer.stamp) == (verdict, entry.stamp)
     :reminded(_) => true  // It leaves no mark on the permit, so it has a rule of its own.
     :signed => now.review == :signed(entry.stamp)
     :signature_canceled => earlier.review is :signed(_) and now.review is :pending

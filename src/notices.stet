@@ -6,7 +6,7 @@ import ../share/job { Span, Work }
 import ../share/status { Phase }
 import ../share/strands { Strand, strands_of, TrayNumber }
 import ./notice { Notice }
-import ./permit { Permit, Verdict }
+import ./permit { Answer, Permit, Verdict }
 import ./plant { Circuit, Splice }
 import ./scope
 import ./sheet { Signed }
@@ -85,9 +85,21 @@ export mutation answer(
     fail calls.invalid("None of your strands is cut, so your consent isn't asked.")
   }
 
+  if shown.answer is some(given) and must_wait(given, verdict, tx.now) {
+    fail calls.invalid("This answer has been changed many times. Try again in an hour.")
+  }
+
   prove db.saved_permit(id) is some(permit)
     and was_shown(seen.value, id, permit, contact.company_id)
   db.answer_permit(edit tx, contact, id, verdict)
+}
+
+// Each answer is logged for good and may mail the crew, so a company only gets so many at once.
+const answers_at_will = 20
+
+fn must_wait(given: Answer, verdict: Verdict, now: Moment) -> Bool {
+  is_taken_back = given.verdict is :consented and verdict is :declined(_)
+  given.number >= answers_at_will and now < given.stamp.at + 1h and not is_taken_back
 }
 
 spec fn was_shown(question: Question, id: Str, permit: Permit, company_id: Str) -> Bool {

@@ -10,7 +10,8 @@ pub data Stamp { user_id: Text, at: Moment }
 // An owner who is only warned can acknowledge that, which is a courtesy and holds nothing up.
 pub type Verdict = consented | declined(Reason) | acknowledged
 
-pub data Answer { verdict: Verdict, stamp: Stamp }
+// `number` counts the company's answers since it was last asked afresh, including this one.
+pub data Answer { verdict: Verdict, stamp: Stamp, number: Int = 1 }
 
 // What the duty officer has made of the permit as it is now.
 pub type Review = pending | signed(Stamp) | sent_back(Stamp, Reason)
