@@ -1,6 +1,6 @@
 import test_tabs { open_tab }
 import server/scenarios { TestClient, anonymous, checkpoint }
-import ./account { mailed_code, signed_in }
+import ./account { joined, mailed_code, signed_in }
 import ./main { play }
 import ./network
 import ./people
@@ -50,6 +50,23 @@ test "a duty officer can't give a role, or change anyone's account" with scenari
     for person in signed_in("admin").send(Server.people.list()) {
       expect ann.send(Server.people.set_disabled(person.id, true)) fails e and e.kind is :forbidden
     }
+  })
+}
+
+// access.tests disables its contact before it gets to this route, and so can't try it on every
+// role.
+test "only an admin who is still enabled changes someone's post" with scenarios {
+  on_sample(() => {
+    (admin, (leaver, leaver_id)) = (signed_in("admin"), invited("ann", :admin))
+    admin.send(Server.people.set_disabled(leaver_id, true))
+    at_bank = Post { role: :customer, company_id: "bank" }
+    promotion = Server.people.set_post(id_of(admin, "bea"), Edit.of(at_bank, Post { role: :admin }))
+    for other in [joined("bo"), signed_in("bea"), signed_in("sam"), signed_in("dana")] {
+      expect other.send(promotion) fails e and e.kind is :forbidden
+    }
+
+    expect leaver.send(promotion) fails e and e.kind is :signed_out
+    expect admin.send(promotion).role is :admin
   })
 }
 
