@@ -95,3 +95,18 @@ test "mail that's still waiting isn't sent to someone who has since left the com
     expect subjects("hugo", since).is_empty()
   })
 }
+
+// The bank and Kestrel Mobile each have a second circuit in one of the trays that are added.
+test "a customer hears that a job is no longer approved, even if more of theirs is touched too" {
+  on_sample(() => {
+    id = bank_job("exchange", hours(23, 27))
+    sign_as("dana", id)
+    since = from_now()
+    revise(id, [(1, 1), (3, 12), (4, 1)], hours(23, 27))
+    wait(5s)
+    for name in ["bea", "kit", "hugo"] {
+      mail = since.outgoing_calls("MAIL {name}@example.com")
+      expect mail.map(letter => letter.body.lines().has("It isn't approved.")) == [true]
+    }
+  })
+}
