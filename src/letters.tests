@@ -4,7 +4,8 @@ import ./account { signed_in }
 import ./field_work { withdraw_as }
 import ./notices { reply }
 import ./people { id_of, Post }
-import ./permit { hours }
+import ./notice { notice_of }
+import ./permit { hours, requested }
 import ./planning { ask }
 import ./preview { revise }
 import ./sample { on_sample }
@@ -109,4 +110,28 @@ test "a customer hears that a job is no longer approved, even if more of theirs 
       expect mail.map(letter => letter.body.lines().has("It isn't approved.")) == [true]
     }
   })
+}
+
+// The bank is asked, asked and warned of more, only warned, or asked for another night.
+fn bank_notice(choice: Int, phase: Phase) -> Notice {
+  (positions, window) = match choice {
+    0 => ([(1, 1), (1, 5)], hours(23, 27))
+    1 => ([(1, 1), (3, 5)], hours(23, 27))
+    2 => ([(1, 3), (1, 5)], hours(23, 27))
+    else => ([(1, 1), (1, 5)], hours(47, 51))
+  }
+
+  shown = notice_of(requested("exchange", positions, window), "bank", hours(9, 10).start)
+  Notice { ..(shown else panic("each touches the bank")), phase }
+}
+
+test "whatever else has changed, a customer's letter shows whether the job is going ahead" {
+  was = bank_notice(each(0..4), each(:proposed, :scheduled))
+  choice = each(0..4)
+  phases = Phase.all.filter(phase => phase != was.phase and phase is not :lapsed)
+  told =
+    (phases + [was.phase]).map(phase => to_customer("1", "Mill", was, bank_notice(choice, phase)))
+  for letter in told[..phases.size] {
+    expect letter is not none and told.count(other => other == letter) == 1
+  }
 }
