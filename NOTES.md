@@ -54,7 +54,7 @@ Each was decided as it says here, and the owner may want it otherwise.
 - A duty officer who reports a job finished is vouching that its strands are back in service.
 - The kind of work can't be changed, since owners consented to it.
 - A customer sees the closure's name, the kind of work, the window and their own strands. An unsigned job is just "Proposed" to them, whatever it's waiting on. They're told if it loses its signature, but not why.
-- Customers are mailed when they're asked or warned, and when the job changes for them, is approved, starts, finishes or is called off. Its splicer is mailed at each turn, and the duty officers when it has every consent.
+- Customers are mailed when they're asked or warned, and when the job changes for them, is approved, starts, finishes or is called off. Each mail about a job that touches them says how it stands. Its splicer is mailed when it becomes declined, ready to sign, sent back, signed, finished or withdrawn, and the duty officers when it's ready to sign.
 - Owners who haven't answered are reminded 24 hours before the window. The splicer or a duty officer can remind anyone who hasn't consented, once an hour. An owner with no contact isn't reminded either way.
 - Finished and withdrawn permits move to History. A customer's first screen lists a job until 90 days after its window starts, and for as long as it's under way.
 - A circuit has at most one backup, with the same owner. It's never edited, only removed and added again, and its backup goes first.

@@ -47,8 +47,18 @@ table phase_news(phase: Phase) -> Str? {
   :withdrawn => "is called off"
 }
 
+table in_words(phase: Phase) -> Str {
+  :proposed  => "It isn't approved."
+  :scheduled => "It's approved."
+  :under_way => "It's under way."
+  :lapsed    => "It didn't start."
+  :finished  => "It's finished."
+  :withdrawn => "It's called off."
+}
+
+// A headline has one piece of news, so the body says all of how the job stands.
 fn about_notice(id: Str, closure: Str, notice: Notice, headline: Str) -> Letter {
-  var body: Text = "{notice.work.label}, {in_utc(notice.window)}\n"
+  var body: Text = "{notice.work.label}, {in_utc(notice.window)}\n{in_words(notice.phase)}\n"
   for cut in notice.cuts { body.add("\nCut: {cut.circuit_name}, {cut.strand.label()}") }
   for near in notice.neighbors {
     body.add("\nAt risk: {near.circuit_name}, {near.strand.label()}")

@@ -26,13 +26,13 @@ with scenarios
 
 // What the bank, whose strand is cut, and Kestrel Mobile, which shares its tray, are mailed at
 // each.
-table Stage | to_bank: Str               | to_mobile: Str {
-  reminded  | "still needs your consent" | ""
-  sent_back | ""                         | ""
-  signed    | "is approved"              | "is approved"
-  started   | "has started"              | "has started"
-  finished  | "is finished"              | "is finished"
-  withdrawn | "is called off"            | "is called off"
+table Stage | to_bank: Str               | to_mobile: Str  | phase: Str {
+  reminded  | "still needs your consent" | ""              | "It isn't approved."
+  sent_back | ""                         | ""              | ""
+  signed    | "is approved"              | "is approved"   | "It's approved."
+  started   | "has started"              | "has started"   | "It's under way."
+  finished  | "is finished"              | "is finished"   | "It's finished."
+  withdrawn | "is called off"            | "is called off" | "It's called off."
 }
 
 test "a job that's reminded about and sent back tells a customer nothing of what else it cuts" {
@@ -64,8 +64,8 @@ fn keeps_its_secret_when(life: [Stage]) {
       go_to(stage, id)
       wait(5s)
       for outsider in [copy bea, copy kit] { look_at(outsider, id) }
-      expect_mail("bea", since, id, stage.to_bank, bank_strands)
-      expect_mail("kit", since, id, stage.to_mobile, mobile_strands)
+      expect_mail("bea", since, id, stage.to_bank, stage.phase, bank_strands)
+      expect_mail("kit", since, id, stage.to_mobile, stage.phase, mobile_strands)
     }
 
     for outsider in [copy bea, copy kit] { pry(outsider, id) }
@@ -75,13 +75,13 @@ fn keeps_its_secret_when(life: [Stage]) {
 const bank_strands = "Cut: Trading floor A, tray 1 blue\nAt risk: Trading floor A, tray 1 orange"
 const mobile_strands = "At risk: Dock mast, tray 1 red\nAt risk: Dock mast, tray 1 black"
 
-fn expect_mail(name: Str, since: Checkpoint, id: Str, news: Str, strands: Str) {
+fn expect_mail(name: Str, since: Checkpoint, id: Str, news: Str, phase: Str, strands: Str) {
   mail = since.outgoing_calls("MAIL {name}@example.com")
   expect mail.is_empty() == news.is_empty()
   for letter in mail {
     expect letter.header("subject") == "{id} at Mill Street {news}"
     expect letter.body
-      == "Fault repair, Tue 2 Mar 10:00 to Tue 12:00 UTC\n\n{strands}\n\nhttps://app.example/jobs/{id}\n"
+      == "Fault repair, Tue 2 Mar 10:00 to Tue 12:00 UTC\n{phase}\n\n{strands}\n\nhttps://app.example/jobs/{id}\n"
   }
 }
 
@@ -160,7 +160,7 @@ test "a customer can't tell whether another owner or the duty officer canceled t
     )
 
     wait(5s)
-    expect_mail("bea", since, id, "is no longer approved", bank_strands)
+    expect_mail("bea", since, id, "is no longer approved", "It isn't approved.", bank_strands)
     pry(bea, id)
   })
 }
