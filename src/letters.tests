@@ -136,3 +136,19 @@ test "whatever else has changed, a customer's letter shows whether the job is go
     expect letter is not none and told.count(other => other == letter) == 1
   }
 }
+
+test "after the relay has been down, a customer's last mail isn't about a job that's since off" {
+  on_sample(() => {
+    since = from_now()
+    set_peer("smtp", :down)
+    id = bank_job("mill", hours(23, 27))
+    wait(1m)
+    sign_as("dana", id)
+    wait(1m)
+    withdraw_as("sam", id)
+    wait(10s)
+    set_peer("smtp", :ok)
+    wait(30m)
+    expect subjects("bea", since).last() == "{id} at Mill Street is called off"
+  })
+}
