@@ -1,15 +1,16 @@
 import calls { Edit }
-import server/scenarios { Checkpoint, checkpoint, set_peer, wait }
+import server/scenarios { Checkpoint, checkpoint, last_as_reply, set_peer, wait }
 import ./account { signed_in }
 import ./field_work { withdraw_as }
 import ./notices { reply }
 import ./people { id_of, Post }
 import ./notice { notice_of }
-import ./permit { hours, requested }
+import ./permit { hours, marked, requested }
 import ./planning { ask }
 import ./preview { revise }
 import ./sample { on_sample }
-import ./signing { bank_job, sign_as }
+import ./signing { bank_job, seen_terms, sign_as }
+import ./reminders
 
 with scenarios
 
@@ -150,5 +151,57 @@ test "after the relay has been down, a customer's last mail isn't about a job th
     set_peer("smtp", :ok)
     wait(30m)
     expect subjects("bea", since).last() == "{id} at Mill Street is called off"
+  })
+}
+
+type Turn = sign | send_back | move | swap_tray | remind | fail_relay | mend_relay | pause
+
+// A step that the permit isn't ready for is refused, and changes nothing.
+fn take_turn(turn: Turn, id: Str) {
+  (sam, dana, seen) = (signed_in("sam"), signed_in("dana"), seen_terms(id))
+  var plan = copy seen.value.plan
+  match turn {
+    :sign => {
+      if plan.strands[0].tray == 1 { reply(signed_in("bea"), id) }
+      _ = dana.post_call(Server.signing.sign(seen))
+    }
+    :send_back => _ = dana.post_call(Server.signing.send_back(seen, "No."))
+    :move => {
+      plan.window = Span { start: plan.window.start + 24h, end: plan.window.end + 24h }
+      sam.send(Server.planning.revise(seen, plan))
+    }
+    :swap_tray => {
+      plan.strands = marked([(if plan.strands[0].tray == 1 { 4 } else { 1 }, 1)])
+      sam.send(Server.planning.revise(seen, plan))
+    }
+    :remind => _ = sam.post_call(Server.reminders.send(id, "bank"))
+    :fail_relay => set_peer("smtp", :down)
+    :mend_relay => set_peer("smtp", :ok)
+    :pause => wait(1m)
+  }
+}
+
+test "however the relay fails, a customer's last mail about a job agrees with their page" (
+  turns: [Turn; 10],
+) {
+  on_sample(() => {
+    since = from_now()
+    set_peer("smtp", :down)
+    id = ask(signed_in("sam"), "mill", [(1, 1)], hours(23, 27))
+    for turn in turns { take_turn(turn, id) }
+    set_peer("smtp", :ok)
+    wait(20m)
+
+    for name in ["bea", "kit"] {
+      last = last_as_reply(since.outgoing_calls("MAIL {name}@example.com"))
+      job = signed_in(name).send(Server.notices.one(id)) catch error {
+        expect error.kind is :not_found
+          and last.body.starts_with("The job has changed, and nothing")
+        continue
+      }
+
+      expect last.body.lines()[..2]
+        == ["Fault repair, {in_utc(job.question.window)}", in_words(job.phase)]
+    }
   })
 }
