@@ -59,4 +59,4 @@ Each was decided as it says here, and the owner may want it otherwise.
 - Finished and withdrawn permits move to History. A customer's first screen lists a job until 90 days after its window starts, and for as long as it's under way.
 - A circuit has at most one backup, with the same owner. It's never edited, only removed and added again, and its backup goes first.
 - A contact who is disabled loses their company, and can only be given it back once they're enabled.
-- Mail about permits that hasn't gone out yet is dropped if its reader is disabled, or their role or company changes.
+- Mail about a permit that hasn't gone out yet is replaced by the next to that reader about that permit. It's dropped if its reader is disabled, or their role or company changes.

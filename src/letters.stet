@@ -7,7 +7,7 @@ import ./notice { Notice }
 import ./permit { Permit }
 
 // `path` is the address of the screen that it's about.
-pub data Letter { subject: Text, body: Text, path: Text }
+pub data Letter { permit_id: Text, subject: Text, body: Text, path: Text }
 
 // Returns none if there's nothing new to tell them.
 pub fn to_customer(id: Str, closure: Str, was: Notice?, now: Notice?) -> Letter? {
@@ -17,6 +17,7 @@ pub fn to_customer(id: Str, closure: Str, was: Notice?, now: Notice?) -> Letter?
 
   if was is none { return none }
   Letter {
+    permit_id: id,
     subject: "{id} at {closure} no longer touches your circuits",
     body: "The job has changed, and nothing more is needed from you.",
     path: "",
@@ -64,12 +65,13 @@ fn about_notice(id: Str, closure: Str, notice: Notice, headline: Str) -> Letter 
     body.add("\nAt risk: {near.circuit_name}, {near.strand.label()}")
   }
 
-  Letter { subject: "{id} at {closure} {headline}", body, path: "jobs/{id}" }
+  Letter { permit_id: id, subject: "{id} at {closure} {headline}", body, path: "jobs/{id}" }
 }
 
 // Returns none if the crew needn't hear that a permit has come to this status.
 pub fn to_crew(id: Str, closure: Str, permit: Permit, status: Status) -> Letter? {
   Letter {
+    permit_id: id,
     subject: "{id} at {closure} {try status_news(status)}",
     body: "{permit.work.label}, {in_utc(permit.window)}",
     path: "permits/{id}",

@@ -12,7 +12,6 @@ import ../share/role { Role }
 import ../share/words { Name }
 import ./account
 import ./account_mail
-import ./outbox
 import ./roles
 import ./state { as_admin, Crew, database, State }
 
@@ -84,7 +83,7 @@ pub fn appoint(staff: Staff, edit db: State, edit tx: Tx, id: Str, post: Post) -
   db.set_company_of(id, company_id)
 
   saved = Post { role: post.role, company_id }
-  if was != saved { outbox.drop_unsent(edit tx, id) }
+  if was != saved { db.drop_unsent_mail(edit tx, id) }
   saved
 }
 
@@ -137,7 +136,7 @@ export mutation set_disabled(
   if is_disabled {
     members.disable(edit tx, id, members.as_staff(staff), database)
     db.set_company_of(id, none)
-    outbox.drop_unsent(edit tx, id)
+    db.drop_unsent_mail(edit tx, id)
   } else {
     members.enable(edit tx, id, members.as_staff(staff), database)
   }

@@ -94,6 +94,11 @@ pub fn State.remind(edit self, edit tx: saved_state.Tx, id: Str, permit: Permit,
   @record(edit tx, id, :reminded(company_id))
 }
 
+// For someone whose post has changed, since what's waiting may be another company's or the crew's.
+pub fn State.drop_unsent_mail(self, edit tx: saved_state.Tx, user_id: Str) {
+  outbox.drop_unsent(edit tx, user_id, @permits.all().keys())
+}
+
 // A window that's less than a day off gets no alarm, since its owners have only just been asked.
 fn State.set_alarm(edit self, id: Str, permit: Permit, now: Moment) {
   at = permit.window.start - 24h
