@@ -147,3 +147,16 @@ test "a window is typed on the splicer's own clock, even on the night that it ch
     expect window == hours(13 * 24 + 4, 13 * 24 + 8)
   })
 }
+
+test "a request isn't lost by following the link to the job that it conflicts with" with test_tabs {
+  on_sample(() => {
+    north = bank_job("mill", hours(47, 51))
+    tab = signed_in("tess").open_tab("/request/yard")
+    tab.click("tray 1 orange, Trading floor B")
+    tab.type("Notes for the crew", "Bring the pump.")
+    tab.click("{north} at Mill Street")
+    tab.back()
+    expect fibers_with(tab, 1, "marked") == ["2"]
+    expect tab.value("Notes for the crew") == "Bring the pump."
+  })
+}

@@ -121,3 +121,21 @@ test "saving a permit that was sent back returns it to the duty officer" {
     expect sheet_of(id).status is :ready
   })
 }
+
+test "a form that was left open doesn't undo a change that was made elsewhere" with test_tabs {
+  on_sample(() => {
+    id = ask(signed_in("sam"), "mill", [(1, 1)], hours(23, 27))
+    tab = signed_in("sam").open_tab("/permits/{id}/change")
+    revise(id, [(1, 1), (1, 3)], hours(47, 51))
+    for name in ["bea", "hugo"] { reply(signed_in(name), id) }
+    sign_as("dana", id)
+    wait(5s)
+
+    tab.type("Notes for the crew", "Bring the pump.")
+    tab.click("Save and send")
+    expect tab.has_text(css("form"), "has changed since")
+    tab.click("Save and send")
+    expect sheet_of(id).terms.plan == plan_of([(1, 1), (1, 3)], hours(47, 51), "Bring the pump.")
+    expect sheet_of(id).status is :signed
+  })
+}
