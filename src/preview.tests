@@ -1,10 +1,11 @@
 // Changing a permit: what the form says that it will cost, and what it then does.
 import calls { Seen }
-import test_tabs { css }
+import test_tabs { BrowserTab, css }
 import server/scenarios { wait }
+import ../share/job { Plan }
 import ./account { signed_in }
 import ./notices { reply }
-import ./permit { hours }
+import ./permit { hours, marked }
 import ./planning { ask, plan_of, sheet_of }
 import ./sample { on_sample }
 import ./sheet { fibers_with }
@@ -137,5 +138,70 @@ test "a form that was left open doesn't undo a change that was made elsewhere" w
     tab.click("Save and send")
     expect sheet_of(id).terms.plan == plan_of([(1, 1), (1, 3)], hours(47, 51), "Bring the pump.")
     expect sheet_of(id).status is :signed
+  })
+}
+
+// ## Unsent work
+
+table Part | label: Str           | typed: Str {
+  strands  | "tray 4 blue, spare" | ""
+  window   | "Until"              | "04:00"
+  notes    | "Notes for the crew" | "Bring the pump."
+}
+
+fn enter(tab: BrowserTab, part: Part) {
+  if part is :strands { tab.click(part.label) } else { tab.type(part.label, part.typed) }
+}
+
+fn with_entered(plan: Plan, part: Part) -> Plan {
+  match part {
+    :strands => Plan { ..plan, strands: plan.strands + marked([(4, 1)]) }
+    :window => Plan { ..plan, window: hours(23, 28) }
+    :notes => Plan { ..plan, notes: "Bring the pump." }
+  }
+}
+
+test "a form saves the part that was changed in it, beside any other that has changed since"
+    with test_tabs {
+  on_sample(() => {
+    (id, sam) = (signed_job(), signed_in("sam"))
+    (tab, here) = (sam.open_tab("/permits/{id}/change"), each(Part.all))
+    elsewhere = with_entered(sheet_of(id).terms.plan, each(Part.all.filter(part => part != here)))
+    has_begun = each(true, false)
+    if has_begun { enter(tab, here) }
+    sam.send(Server.planning.revise(seen_terms(id), elsewhere))
+    wait(5s)
+    if not has_begun { enter(tab, here) }
+    for _ in 1..=2 { tab.click("Save and send") }
+    expect sheet_of(id).terms.plan == with_entered(elsewhere, here)
+  })
+}
+
+test "each form in which strands are marked comes back whole, however it's left" with test_tabs {
+  on_sample(() => {
+    (name, path, fields) = each(
+      ("sam", "/request/mill", [("Work", "resplice"), ("Until", "04:00")]),
+      (
+        "sam",
+        "/permits/{signed_job()}/change",
+        [("Notes for the crew", "Pump"), ("Until", "04:00")],
+      ),
+      ("admin", "/new-circuit", [("Name", "New link"), ("Owner", "college")]),
+    )
+
+    tab = signed_in(name).open_tab(path)
+    tab.click("tray 1 slate, spare")
+    for (label, typed) in fields { tab.type(label, typed) }
+    wait(2s)
+    marks = fibers_with(tab, 1, "marked")
+    if each(true, false) {
+      tab.reload()
+    } else {
+      tab.click("History")
+      tab.back()
+    }
+
+    expect fibers_with(tab, 1, "marked") == marks and marks.has("5")
+    for (label, typed) in fields { expect tab.value(label) == typed }
   })
 }
