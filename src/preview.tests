@@ -134,8 +134,6 @@ test "a form that was left open doesn't undo a change that was made elsewhere" w
 
     tab.type("Notes for the crew", "Bring the pump.")
     tab.click("Save and send")
-    expect tab.has_text(css("form"), "has changed since")
-    tab.click("Save and send")
     expect sheet_of(id).terms.plan == plan_of([(1, 1), (1, 3)], hours(47, 51), "Bring the pump.")
     expect sheet_of(id).status is :signed
   })
@@ -172,7 +170,12 @@ test "a form saves the part that was changed in it, beside any other that has ch
     sam.send(Server.planning.revise(seen_terms(id), elsewhere))
     wait(5s)
     if not has_begun { enter(tab, here) }
-    for _ in 1..=2 { tab.click("Save and send") }
+    tab.click("Save and send")
+    if has_begun {
+      expect sheet_of(id).terms.plan == elsewhere
+      tab.click("Save and send")
+    }
+
     expect sheet_of(id).terms.plan == with_entered(elsewhere, here)
   })
 }
@@ -203,5 +206,31 @@ test "each form in which strands are marked comes back whole, however it's left"
 
     expect fibers_with(tab, 1, "marked") == marks and marks.has("5")
     for (label, typed) in fields { expect tab.value(label) == typed }
+  })
+}
+
+test "a form starts afresh once it's been sent or canceled" with test_tabs {
+  on_sample(() => {
+    (path, button) =
+      each(("/request/mill", "Send for approval"), ("/permits/{signed_job()}/change", "Cancel"))
+
+    tab = signed_in("sam").open_tab(path)
+    tab.click("tray 4 blue, spare")
+    tab.type("Notes for the crew", "Pump")
+    wait(2s)
+    tab.click(button)
+    wait(2s)
+    tab.visit(path)
+    expect fibers_with(tab, 4, "marked").is_empty() and not tab.screen().contains("Pump")
+  })
+}
+
+test "a splicer who is changing a permit is shown why it has just been sent back" with test_tabs {
+  on_sample(() => {
+    id = signed_job()
+    tab = signed_in("sam").open_tab("/permits/{id}/change")
+    signed_in("dana").send(Server.signing.send_back(seen_terms(id), "A storm is due."))
+    wait(3s)
+    expect tab.is_visible("Sent back: A storm is due.")
   })
 }

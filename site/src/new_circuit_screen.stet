@@ -1,5 +1,8 @@
 // Where an admin records a circuit, by marking its strands in each closure along its way.
+import drafts
+import editing { Draft }
 import router
+import ../../share/words { Name }
 import ../../src/network
 import ../../src/plant { Hop }
 import ../../src/survey
@@ -8,17 +11,31 @@ import ./layout { Field, Shell }
 import ./swatch { StrandChip }
 import ./tray_diagram { TrayPicker }
 
+data NewCircuit { name: Name, owner_id: Text, backs_up: Text?, route: List<Hop> }
+
 view NewCircuitScreen() at "/new-circuit" in Shell {
   live closures = await Server.network.closures()
   live companies = await Server.network.companies()
   live circuits = await Server.network.circuits()
-  var owner_id: Text = @companies.first()?.id else ""
   var closure_id: Text = @closures.first()?.id else ""
-  var route: List<Hop> = []
+  var draft =
+    Draft<NewCircuit>.blank().preset((edit new) => new.owner_id.set(@companies.first()?.id else ""))
+  live route = @draft.route.filter_map(hop => hop.value())
+  live owner_id = @draft.owner_id.text()
   live layout = Server.trays.of_closure(@closure_id)
 
   fn toggle(hop: Hop) {
-    if @route.has(hop) { @route.retain(other => other != hop) } else { @route.push(hop) }
+    if @route.has(hop) {
+      @draft.route.retain(other => other.value() != hop)
+    } else {
+      @draft.route.push(Draft.of(hop))
+    }
+  }
+
+  fn add(circuit: NewCircuit) {
+    _ = await Server.survey.add_circuit(
+      circuit.route, circuit.name, circuit.owner_id, circuit.backs_up,
+    )
   }
 
   <title>"Add a circuit"</title>
@@ -44,24 +61,26 @@ view NewCircuitScreen() at "/new-circuit" in Shell {
         />
       }
     </div>
-    // allow(unchecked-edit): It only adds a circuit, and its first owner is just a suggestion.
     <form
       class="card"
+      edits={edit @draft}
+      key={1}
       on.submit={
-        _ = await Server.survey.add_circuit(@route, form)
+        await add(form)
+        form.reset()
         router.push("/network")
       }
     >
-      <Field label="Name" name="name" required autocomplete="off"/>
+      <Field label="Name" value={edit @draft.name} required autocomplete="off"/>
       <label>
         "Owner"
-        <select name="owner_id" value={edit @owner_id}>
+        <select value={edit @draft.owner_id} on.change={@draft.backs_up.set(none)}>
           for company in @companies { <option value={company.id}>{company.name}</option> }
         </select>
       </label>
       <label>
         "It backs up"
-        <select name="backs_up" key={@owner_id}>
+        <select name="backs_up" value={edit @draft.backs_up}>
           <option value="">"Nothing"</option>
           for circuit in @circuits if circuit.owner_id == @owner_id and circuit.has_one_path {
             <option value={circuit.id}>{circuit.name}</option>
@@ -76,6 +95,7 @@ view NewCircuitScreen() at "/new-circuit" in Shell {
           </li>
         }
       </ol>
+      <drafts.Autosave name="circuit"/>
       <button class="primary">"Add the circuit"</button>
     </form>
   </div>

@@ -1,71 +1,123 @@
 // Where a splicer marks strands and proposes a window, and sees at once who would be asked.
 import calls
+import drafts
+import editing { Draft }
+import form_state
 import locale
-import ../../share/job { Plan, Span }
+import router
+import ../../share/job { Plan, Span, Work }
 import ../../share/strands { Strand }
 import ../../share/words { Remark }
 import ../../src/preview { Preview }
-import ../../src/sheet { Party, Terms }
+import ../../src/sheet { Party, Sheet }
 import ../../src/trays { Layout }
 import ./conflict_list { ConflictList }
 import ./tray_diagram { TrayPicker }
 import ./window_fields { suggestion, Typed, typed_from, WindowFields }
 
-// `saved` is none for a new request, and `children` are any further fields.
-pub view PlanEditor(closure: Layout, saved: Terms?, on.send: Plan, children: view()) {
-  var marked: List<Strand> = saved?.plan.strands else []
-  var typed = if saved is some(terms) {
-    typed_from(terms.plan.window)
-  } else {
-    suggestion(Clock.now())
+// All that the form holds. It's one draft, so that it's kept if the page is left, and so that the
+// parts which are left alone follow the saved permit.
+data Sketch { work: Work, strands: List<Strand>, typed: Typed, notes: Remark }
+
+fn sketch_of(saved: Sheet?) -> Sketch {
+  permit = saved else {
+    typed = Typed { date: none, start: none, end: none }
+    return Sketch { work: :repair, strands: [], typed, notes: "" }
   }
 
-  var notes: Text = saved?.plan.notes else ""
-  live window = window_of(@typed, saved?.plan.window)
-  live latest = Server.preview.of_plan(closure.id, saved?.id, @marked, @window)
+  Plan { strands, window, notes } = permit.terms.plan
+  Sketch { work: permit.work, strands, typed: typed_from(window), notes }
+}
+
+pub data Request { work: Work, plan: Plan }
+
+// `saved` is none for a new request.
+pub view PlanEditor(closure: Layout, saved: Sheet?, on.send: Request) {
+  var suggested = suggestion(Clock.now())
+  var draft =
+    Draft.of(sketch_of(saved)).preset((edit new) => if saved is none { new.typed.set(@suggested) })
+  live marked = @draft.strands.filter_map(strand => strand.value())
+  live window = window_of(@draft.typed.value(), saved?.terms.plan.window)
+  live latest = Server.preview.of_plan(closure.id, saved?.terms.id, @marked, @window)
   live shown = calls.keep_previous(@latest)
 
   fn toggle(strand: Strand) {
     if @marked.has(strand) {
-      @marked.retain(other => other != strand)
+      @draft.strands.retain(other => other.value() != strand)
     } else {
-      @marked.push(strand)
+      @draft.strands.push(Draft.of(strand))
     }
   }
 
-  fn plan() -> Plan {
-    Plan {
-      strands: @marked,
-      window: @window else fail calls.invalid("Enter a date and both times."),
-      notes: Remark.of(@notes) else fail calls.invalid("Keep the notes to 1,000 characters."),
+  fn request(change: calls.Edit<Sketch>) -> Request {
+    sketch = form_state.typed(change)
+    chosen = @window else fail calls.invalid("Enter a date and both times.")
+    Request {
+      work: sketch.work,
+      plan: Plan { strands: sketch.strands, window: chosen, notes: sketch.notes },
     }
   }
 
   <div class="workbench">
     <TrayPicker trays={closure.trays} marked={@marked} on.toggle={toggle(value)}/>
-    <form class="card" on.submit={await on.send(plan())}>
-      children()
-      <WindowFields typed={edit @typed}/>
-      <label>
-        "Notes for the crew"
-        <textarea rows="2" placeholder="Customers never see these" value={edit @notes}></textarea>
-      </label>
+    <form
+      class="card"
+      edits={edit @draft}
+      key={saved?.terms.id else closure.id}
+      on.submit={
+        await on.send(request(form))
+        form.reset()
+      }
+    >
+      if saved is some(permit) {
+        <h2>{permit.work.label}</h2>
+      } else {
+        <label>
+          "Work"
+          <select value={edit @draft.work}>
+            for kind in Work.all key kind { <option value={kind}>{kind.label}</option> }
+          </select>
+        </label>
+      }
+      <WindowFields typed={edit @draft.typed}/>
+      <div>
+        <label>
+          "Notes for the crew"
+          <textarea
+            rows="2"
+            placeholder="Customers never see these"
+            value={edit @draft.notes}
+          ></textarea>
+        </label>
+      </div>
       if @marked.is_empty() {
         <p class="empty">"Press each strand that you'll cut."</p>
       } else if @shown.value is some(routing) {
         <Routing outcome={routing} count={@marked.size}/>
       }
+      <drafts.Autosave name="plan"/>
       <button class="primary">
         if saved is none { "Send for approval" } else { "Save and send" }
       </button>
+      if saved is some(permit) {
+        <button
+          type="button"
+          on.click={
+            form.reset()
+            router.push("/permits/{permit.terms.id}")
+          }
+        >
+          "Cancel"
+        </button>
+      }
     </form>
   </div>
 }
 
 // Fields that are left alone stand for the saved window exactly. Reading them back could move it,
 // as in the hour that's repeated when the clocks change, and that would clear every consent.
-fn window_of(typed: Typed, saved: Span?) -> Span? {
-  if saved is some(window) and typed_from(window) == typed { saved } else { typed.window() }
+fn window_of(typed: Typed?, saved: Span?) -> Span? {
+  if saved is some(window) and typed == typed_from(window) { saved } else { typed?.window() }
 }
 
 view Routing(outcome: Preview, count: Int) {

@@ -3,7 +3,6 @@
 import calls
 import router
 import widgets/toasts
-import ../../share/job { Work }
 import ../../src/network
 import ../../src/planning
 import ../../src/sheet { Sheet }
@@ -22,7 +21,6 @@ view ChooseClosure() at "/request" in Shell {
 
 view RequestScreen(closure_id: Text) at "/request/{closure_id}" in Shell {
   live closure = await Server.trays.of_closure(closure_id)
-  var work = Work.repair
 
   <title>"Request a permit for {@closure.name}"</title>
   <hgroup>
@@ -34,31 +32,21 @@ view RequestScreen(closure_id: Text) at "/request/{closure_id}" in Shell {
     key={closure_id}
     saved={none}
     on.send={
-      id = await Server.planning.request(closure_id, @work, value)
+      id = await Server.planning.request(closure_id, value.work, value.plan)
       toasts.show("{id} has been sent for approval.", kind: :success)
       router.push("/permits/{id}")
     }
-  >
-    <label>
-      "Work"
-      <select value={edit @work}>
-        for kind in Work.all key kind { <option value={kind}>{kind.label}</option> }
-      </select>
-    </label>
-  </PlanEditor>
+  />
 }
 
 view ChangeScreen(id: Text) at "/permits/{id}/change" in Shell {
   live permit = await Server.sheet.one(id)
 
   <title>"Change {id}"</title>
-  <header>
-    <hgroup>
-      <h1>"Change the job at {@permit.closure}"</h1>
-      <p>"Adding strands asks their owners afresh. Moving the window asks everyone."</p>
-    </hgroup>
-    <button on.click={router.push("/permits/{id}")}>"Cancel"</button>
-  </header>
+  <hgroup>
+    <h1>"Change the job at {@permit.closure}"</h1>
+    <p>"Adding strands asks their owners afresh. Moving the window asks everyone."</p>
+  </hgroup>
   if @permit.steps.has(:revise) {
     <ChangeForm permit={@permit}/>
   } else {
@@ -68,20 +56,21 @@ view ChangeScreen(id: Text) at "/permits/{id}/change" in Shell {
 
 view ChangeForm(permit: Sheet) {
   live layout = Server.trays.of_closure(permit.closure_id)
-  live decision = calls.deciding_on(permit.terms)
 
+  if permit.terms.objection is some(reason) {
+    <div class="alert danger"><p><strong>"Sent back: "</strong>{reason}</p></div>
+  }
   if @layout is some(closure) {
     <PlanEditor
       closure={closure}
       key={permit.terms.id}
-      saved={copy permit.terms}
+      saved={copy permit}
       on.send={
-        await Server.planning.revise(@decision.seen, value)
+        // The form itself stops to point out a change that has reached the page.
+        await Server.planning.revise(calls.Seen.of(permit.terms), value.plan)
         toasts.show("The change is saved.", kind: :success)
         router.push("/permits/{permit.terms.id}")
       }
-    >
-      <h2>{permit.work.label}</h2>
-    </PlanEditor>
+    />
   }
 }

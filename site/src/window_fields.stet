@@ -1,4 +1,5 @@
 // A window, as a splicer types it: a date and two times on their own clock.
+import editing { Draft }
 import locale
 import time { Date, TimeOfDay }
 import ../../share/job { Span }
@@ -33,13 +34,13 @@ pub fn Typed.window(self) -> Span? {
   if start < end { Span { start, end } } else { none }
 }
 
-pub view WindowFields(edit typed: Typed) {
+pub view WindowFields(edit typed: Draft<Typed>) {
   <div class="window-fields">
     <label>"Date" <input type="date" required value={edit @typed.date}/></label>
     <label>"From" <input type="time" required value={edit @typed.start}/></label>
     <label>"Until" <input type="time" required value={edit @typed.end}/></label>
   </div>
-  if @typed.window() is some(window) {
+  if @typed.value()?.window() is some(window) {
     <small class="window-in-words">
       "{times.window(window)} ({locale.duration(window.end - window.start)}, {times.zone_name()})"
     </small>
