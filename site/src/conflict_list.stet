@@ -3,7 +3,7 @@ import ../../src/conflicts { Conflict }
 import ./times
 
 pub view ConflictList(conflicts: List<Conflict>) {
-  for conflict in conflicts key "{conflict.permit_id} {conflict.circuit}" {
+  for i, conflict in conflicts key i {
     <div
       class="alert conflict"
       class.danger={conflict.cause is not :rival}
