@@ -9,6 +9,13 @@ Each was decided as it says here, and the owner may want it otherwise.
 - **If an owner who has agreed gets another strand cut, what's left of their consent?** Nothing. They're asked afresh about all of their strands.
 - **May an owner take consent back?** Yes, until work starts, and that cancels the signature.
 - **Is a job that overruns still "cut"?** Yes, until it's reported finished. Its circuits' backups can't be cut meanwhile.
+- **May an officer sign a permit that was sent back, without waiting for the splicer?** Yes, once they've been shown the reason, even if another officer gave it. The alternative is that only the splicer can return it.
+- **Does changing the notes cancel the signature?** No. So "Signed" can stand beside notes that the officer never read, and the log says only that they changed.
+- **Does a signed permit that missed its window still block another?** Yes, if their windows overlap, until it's moved or withdrawn, though it can no longer start. The alternative is to let it go when its window ends.
+- **May a customer know that a job lost its signature?** Yes, but not why. They could guess that another owner exists, though not who. The alternative is to leave them planning for a job that's no longer approved.
+- **How often may a company change its answer?** Twenty times for one question, and then once an hour. Taking consent back never waits. The crew is trusted, and has no such limit.
+- **How long is mail tried for?** Three days, and not again if the relay refuses it. Nobody is told but the server's log, so an owner who is only warned may never hear, though the crew sees "Not seen". The alternative is to try for ever.
+- **Should dates show their year?** They don't, on pages or in mail, though a window can be a year ahead and History is kept for good.
 
 ## Rules that must always hold
 
@@ -49,12 +56,11 @@ Each was decided as it says here, and the owner may want it otherwise.
 - A spare strand needs nobody's consent, so it lights at once. Adding one still cancels the signature.
 - A request may be sent with a conflict. The form warns of it, and only signing is refused.
 - A refusal needs a reason, and stands until its owner changes it or is asked afresh.
-- After 20 answers to the same question, a company has to wait an hour before each further one. Taking consent back never waits.
-- A permit that's sent back loses its signature and keeps its consents. Saving it again returns it to the duty officer, who may also sign it as it is.
-- A permit whose window passes before work starts stays on the board as missed, until it's moved or withdrawn. If it was signed, it blocks windows that overlap its own until then.
+- A permit that's sent back loses its signature and keeps its consents. Saving it again returns it to the duty officer.
+- A permit whose window passes before work starts stays on the board as missed, until it's moved or withdrawn.
 - A duty officer who reports a job finished is vouching that its strands are back in service.
 - The kind of work can't be changed, since owners consented to it.
-- A customer sees the closure's name, the kind of work, the window and their own strands. An unsigned job is just "Proposed" to them, whatever it's waiting on. They're told if it loses its signature, but not why.
+- A customer sees the closure's name, the kind of work, the window and their own strands. An unsigned job is just "Proposed" to them, whatever it's waiting on.
 - Customers are mailed when they're asked or warned, and when the job changes for them, is approved, starts, finishes or is called off. Each mail about a job that touches them says how it stands. Its splicer is mailed when it becomes declined, ready to sign, sent back, signed, finished or withdrawn, and the duty officers when it's ready to sign.
 - Owners who haven't answered are reminded 24 hours before the window. The splicer or a duty officer can remind anyone who hasn't consented, once an hour. An owner with no contact isn't reminded either way.
 - Finished and withdrawn permits move to History. A customer's first screen lists a job until 90 days after its window starts, and for as long as it's under way.
