@@ -6,7 +6,7 @@ import ../share/job { Span, Work }
 import ../share/status { Phase }
 import ../share/strands { Strand, strands_of, TrayNumber }
 import ./notice { Notice }
-import ./permit { Answer, Permit, Verdict }
+import ./permit { Permit, Verdict }
 import ./plant { Circuit, Splice }
 import ./scope
 import ./sheet { Signed }
@@ -85,7 +85,7 @@ export mutation answer(
     fail calls.invalid("None of your strands is cut, so your consent isn't asked.")
   }
 
-  if shown.answer is some(given) and must_wait(given, verdict, tx.now) {
+  if must_wait(shown, verdict, tx.now) {
     fail calls.invalid("This answer has been changed many times. Try again in an hour.")
   }
 
@@ -97,7 +97,8 @@ export mutation answer(
 // Each answer is logged for good and may mail the crew, so a company only gets so many at once.
 const answers_at_will = 20
 
-fn must_wait(given: Answer, verdict: Verdict, now: Moment) -> Bool {
+fn must_wait(shown: Notice, verdict: Verdict, now: Moment) -> Bool {
+  given = shown.answer else return false
   is_taken_back = given.verdict is :consented and verdict is :declined(_)
   given.number >= answers_at_will and now < given.stamp.at + 1h and not is_taken_back
 }

@@ -66,7 +66,7 @@ view ChangeForm(permit: Sheet) {
       key={permit.terms.id}
       saved={copy permit}
       on.send={
-        // The form itself stops to point out a change that has reached the page.
+        // allow(unchecked-edit): The form's draft stops to point out a change that the page has had.
         await Server.planning.revise(calls.Seen.of(permit.terms), value.plan)
         toasts.show("The change is saved.", kind: :success)
         router.push("/permits/{permit.terms.id}")
