@@ -2,20 +2,7 @@
 
 ## Open questions about the spec
 
-Each was decided as it says here, and the owner may want it otherwise.
-
-- **May strands be added once the closure is open?** No. Canceling the signature wouldn't mend what's already cut, so the splicer raises a second permit.
-- **Does dropping strands cancel anything?** No. A smaller job keeps its consents and its signature.
-- **If an owner who has agreed gets another strand cut, what's left of their consent?** Nothing. They're asked afresh about all of their strands.
-- **May an owner take consent back?** Yes, until work starts, and that cancels the signature.
-- **Is a job that overruns still "cut"?** Yes, until it's reported finished. Its circuits' backups can't be cut meanwhile.
-- **May an officer sign a permit that was sent back, without waiting for the splicer?** Yes, once they've been shown the reason, even if another officer gave it. The alternative is that only the splicer can return it.
-- **Does changing the notes cancel the signature?** No. So "Signed" can stand beside notes that the officer never read, and the log says only that they changed.
-- **Does a signed permit that missed its window still block another?** Yes, if their windows overlap, until it's moved or withdrawn, though it can no longer start. The alternative is to let it go when its window ends.
-- **May a customer know that a job lost its signature?** Yes, but not why. They could guess that another owner exists, though not who. The alternative is to leave them planning for a job that's no longer approved.
-- **How often may a company change its answer?** Twenty times for one question, and then once an hour. Taking consent back never waits. The crew is trusted, and has no such limit.
-- **How long is mail tried for?** Three days, and not again if the relay refuses it. Nobody is told but the server's log, so an owner who is only warned may never hear, though the crew sees "Not seen". The alternative is to try for ever.
-- **Should dates show their year?** They don't, on pages or in mail, though a window can be a year ahead and History is kept for good.
+None. The owner has answered all twelve, and the answers are under "Settled rules".
 
 ## Rules that must always hold
 
@@ -43,12 +30,41 @@ Each was decided as it says here, and the owner may want it otherwise.
 10. Work starts only on a signed permit, inside its window.
 11. A permit is never deleted, a closed one never changes, and its log is only added to. Each step is logged, and each entry, answer and signature has whoever made it, and when.
 12. The circuits in a tray don't change while a permit for that tray is open.
+13. The crew can always read the notes that a signature was given for.
+
+### Mail
+
+14. Mail to an owner whom an open permit asks or warns is never given up without the crew being shown that.
+15. A failed letter never changes a consent, a signature or what anyone may do.
+16. A customer's last mail about a job has its latest news.
 
 ### Privacy
 
-13. A customer never learns who shares the cable: no other company's name, circuit, strand or answer, and nothing that the crew typed about a job, since that could name one.
+17. A customer never learns who shares the cable: no other company's name, circuit, strand or answer, and nothing that the crew typed about a job, since that could name one.
+18. Nor do they learn whose mail failed, or that a job's notes changed.
 
 ## Other rules that a user would notice
+
+### Settled rules
+
+- Strands can't be added once the closure is open. The splicer raises a second permit.
+- Dropping strands cancels nothing. A smaller job keeps its consents and its signature.
+- An owner who has agreed, and gets another strand cut, is asked afresh about all of their strands.
+- An owner may take consent back until work starts, and that cancels the signature.
+- A job that overruns is still "cut" until it's reported finished. Its circuits' backups can't be cut meanwhile.
+- An officer may sign a permit that was sent back without waiting for the splicer, once they've been shown the reason, even if another officer gave it.
+- Changing the notes keeps the signature, and mails nobody. While a signed permit's notes differ from those that were signed, the crew's page says so beside the signature, and shows the signed notes, or that there were none. That stays once the permit is closed, and goes if the notes are put back or the signature is lost. A new signature covers the notes as they are then. A permit that was signed before signed notes were kept counts as signed with the notes that it had at that upgrade.
+- A signed permit that missed its window still blocks another whose window overlaps, until it's moved or withdrawn.
+- A customer may know that a job lost its signature, but not why.
+- A company may answer one question twenty times, and then once an hour. Taking consent back never waits. The crew has no such limit.
+- Mail is tried for three days, and not again if the relay refuses it. When a letter about a permit to a customer's contact is refused or given up, the crew's page for that permit says so beside their company, whether it's asked or warned, and whatever it has answered.
+  - Each contact has their own line, with the time of the latest failure and the company's phone number.
+  - It goes when the relay takes a later letter to them about that permit, when their company next answers that permit, or when they stop being its contact.
+  - A letter that's still being tried, or was replaced or dropped, isn't a failure.
+  - Only an open permit shows these lines, and only for a company that it still touches. They outlast a restart, and add nothing to the permit's log.
+- On a page, a date shows its year unless it's in the present year, both by the reader's clock. Mail always gives the year. A window gives it once, with its start.
+
+### The rest
 
 - A window hasn't begun when it's proposed, starts within a year, and lasts up to 24 hours. One may start just as another ends.
 - Pages show times on the reader's own clock, and mail shows them in UTC.
