@@ -88,7 +88,7 @@ table status_news(status: Status) -> Str? {
   else       => none
 }
 
-// The server doesn't know a reader's time zone.
+// The server doesn't know a reader's time zone, or in which year they'll read this.
 fn in_utc(window: Span) -> Text {
-  "{zone.format("%a %-d %b %H:%M", window.start)} to {zone.format("%a %H:%M", window.end)} UTC"
+  "{zone.format("%a %-d %b %Y %H:%M", window.start)} to {zone.format("%a %H:%M", window.end)} UTC"
 }

@@ -34,7 +34,7 @@ test "a request asks and warns by mail, and tells each owner only of their own s
     expect subjects("kit", since) == ["{id} at Mill Street opens a tray that your circuit shares"]
     for name in ["tran", "sam", "dana"] { expect subjects(name, since).is_empty() }
     expect since.outgoing_calls("MAIL hugo@example.com")[0].body.lines() == [
-      "Fault repair, Mon 1 Mar 23:00 to Tue 03:00 UTC",
+      "Fault repair, Mon 1 Mar 2027 23:00 to Tue 03:00 UTC",
       "It isn't approved.",
       "",
       "Cut: Imaging link A, tray 1 green",

@@ -81,7 +81,7 @@ fn expect_mail(name: Str, since: Checkpoint, id: Str, news: Str, phase: Str, str
   for letter in mail {
     expect letter.header("subject") == "{id} at Mill Street {news}"
     expect letter.body
-      == "Fault repair, Tue 2 Mar 10:00 to Tue 12:00 UTC\n{phase}\n\n{strands}\n\nhttps://app.example/jobs/{id}\n"
+      == "Fault repair, Tue 2 Mar 2027 10:00 to Tue 12:00 UTC\n{phase}\n\n{strands}\n\nhttps://app.example/jobs/{id}\n"
   }
 }
 
