@@ -72,6 +72,9 @@ h1 .badge { margin-inline-start: .75rem; font-size: .85rem; letter-spacing: norm
 .party p { font-size: .875rem }
 .party > button.small { justify-self: start; margin-top: .35rem }
 
+.signed-notes p { margin: 0 }
+.signed-notes blockquote { margin: .25rem 0 0; font-size: .875rem; overflow-wrap: anywhere; white-space: pre-line }
+
 .lamps { display: inline-flex; flex-wrap: wrap; gap: 5px; max-width: 175px; vertical-align: middle }
 
 /* Each card's link covers the whole card. */

@@ -71,6 +71,7 @@ pub data Job {
   plan: Proposal,
   replies: Map<Owner, Reply> = Map(),
   review: Review = :pending,
+  notes_at_signing: Text = "",
   stage: Stage = :planned,
   reminded_in_hour: Map<Owner, Int> = Map(),
 }
@@ -168,7 +169,11 @@ fn Model.after(self, by: Person, deed: Deed, job: Job) -> Job? {
       if is_pending
         and not is_signed
         and job.holdouts().is_empty()
-        and not @is_blocked(job) => Job { ..job, review: :signed(by) }
+        and not @is_blocked(job) => Job {
+          ..job,
+          review: :signed(by),
+          notes_at_signing: job.plan.notes,
+        }
     :send_back if is_pending and job.review is not :sent_back(_) => Job {
       ..job,
       review: :sent_back(by),

@@ -28,10 +28,18 @@ pub data Permit {
   answers: Map<Text, Answer> = Map(),  // by company id
   review: Review = :pending,
   progress: Progress = :planned,
+  // What the notes said when it was last signed, if they've changed since. Read it through
+  // `signed_notes`, since it means nothing without a signature.
+  earlier_notes: Remark? = none,
 }
 
 pub fn Permit.is_signed(self) -> Bool { @review is :signed(_) }
 pub fn Permit.is_open(self) -> Bool { @progress is :planned | :under_way }
+
+// The notes that its signature was given for, or none if it has no signature.
+pub fn Permit.signed_notes(self) -> Remark? {
+  if @is_signed() { @earlier_notes else @notes } else { none }
+}
 
 // Whether it gives anyone the right to cut.
 pub fn Permit.is_in_force(self) -> Bool { @is_signed() and @is_open() }
@@ -128,7 +136,9 @@ pub fn Permit.revised(self, scope: Scope, window: Span, notes: Remark) -> Permit
 
   keeps_signature = @is_signed() and window == @window and scope.is_within(@scope)
   review = if keeps_signature { copy @review } else { Review.pending }
-  Permit { ..self, scope, window, notes, answers, review }
+  signed_notes = @signed_notes()
+  earlier_notes = if keeps_signature and signed_notes != notes { signed_notes } else { none }
+  Permit { ..self, scope, window, notes, answers, review, earlier_notes }
 }
 
 // An owner who takes their consent back takes the signature with it.

@@ -70,6 +70,17 @@ pub fn signature_stands(was: Permit, now: Permit) -> Bool {
   now.review is :pending and has_cause
 }
 
+// A new signature is for the notes as they are, and one that stands is for those that it always
+// was.
+pub fn signed_notes_are_kept(was: Permit?, now: Permit) -> Bool {
+  if now.review is not :signed(_) { return true }
+  if was is some(earlier) and earlier.review == now.review {
+    return (now.earlier_notes else now.notes) == (earlier.earlier_notes else earlier.notes)
+  }
+
+  (now.earlier_notes else now.notes) == now.notes
+}
+
 pub fn progress_is_in_order(was: Permit, now: Permit, actor: Actor, at: Moment) -> Bool {
   is_splicer = actor.role is :splicer and actor.id == was.splicer_id
   is_signed = now.review is :signed(_)

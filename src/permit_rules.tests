@@ -86,7 +86,14 @@ fn Crowd.send(self, step: Step) -> Outcome {
 // ## What it shows
 
 // What the crew is shown of a job, in a form that both the server and the model can give.
-data Summary { plan: Plan, status: Text, decision: Text, parties: List<Text>, lit: List<Strand> }
+data Summary {
+  plan: Plan,
+  status: Text,
+  decision: Text,
+  signed_notes: Text?,
+  parties: List<Text>,
+  lit: List<Strand>,
+}
 
 fn summary_of(shown: Sheet) -> Summary {
   Summary {
@@ -97,6 +104,7 @@ fn summary_of(shown: Sheet) -> Summary {
       :signed(by) => "signed by {by.name}"
       :sent_back(by, _) => "sent back by {by.name}"
     },
+    signed_notes: shown.signed_notes,
     parties: shown.parties.map(it => party(it.company.name, it.is_asked, it.verdict)).sorted(),
     lit: shown.trays
       .flat_map(tray => tray.fibers)
@@ -117,6 +125,7 @@ fn summary_in(model: Model, job: Job) -> Summary {
       :signed(by) => "signed by {by.full_name}"
       :sent_back(by) => "sent back by {by.full_name}"
     },
+    signed_notes: if job.review is :signed(_) { job.notes_at_signing } else { none },
     parties: Owner.all
       .filter(owner => job.touches(owner))
       .map(owner => {
@@ -197,7 +206,7 @@ fn any_deed(edit rng: random.Rng, job: Job) -> (Person, Deed) {
   (splicer, plan) = (job.site.splicer, job.plan)
   (officer, owner) = (pick(edit rng, [Person.dana, :omar]), pick(edit rng, Owner.all))
   either = pick(edit rng, [splicer, officer])
-  match rng.below(24) {
+  match rng.below(26) {
     0..=5 => {
       toggled = pick(edit rng, fibers_at(job.site))
       marked = fibers_at(job.site).filter(it => plan.marked.has(it) != (it == toggled))
@@ -211,7 +220,8 @@ fn any_deed(edit rng: random.Rng, job: Job) -> (Person, Deed) {
     18..=19 => (officer, :send_back)
     20 => (splicer, :start)
     21..=22 => (either, :finish)
-    else => (either, :withdraw)
+    23 => (either, :withdraw)
+    else => (splicer, :revise(Proposal { ..plan, notes: pick(edit rng, ["", "More. "]) }))
   }
 }
 

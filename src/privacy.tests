@@ -200,6 +200,27 @@ test "a customer can't tell what else a job cuts, what its notes say or what oth
   })
 }
 
+test "a customer can't tell that the notes have changed since a job was signed" {
+  set_time_limit(5m)
+  two_worlds.run(on_sample, worlds => {
+    (sam, bea, kit) = (signed_in("sam"), signed_in("bea"), signed_in("kit"))
+    id = ask(sam, "mill", [(1, 1)], hours(34, 36))
+    go_to(:signed, id)
+    since = from_now()
+    _ = worlds.secretly(owner: sam, outsiders: [copy bea, copy kit], () => {
+      plan = plan_of([(1, 1)], hours(34, 36), notes: "Lift every tray.")
+      sam.post_call(Server.planning.revise(seen_terms(id), plan))
+    })
+
+    wait(5s)
+    expect since.outgoing_calls("MAIL").is_empty()
+    for outsider in [copy bea, copy kit] {
+      look_at(outsider, id)
+      pry(outsider, id)
+    }
+  })
+}
+
 test "a customer can't tell that there's a job in another tray" {
   set_time_limit(5m)
   two_worlds.run(on_sample, worlds => {

@@ -89,6 +89,13 @@ pub State is saved_state.Stored {
     kept_stays_signed = tx.keeps_rule("a signature is only canceled for a cause", stays_signed)
     proved require kept_stays_signed
 
+    has_notes = permits.all_changes(before.permits, (_, was, now) => {
+      now is not some(saved) or permit_rules.signed_notes_are_kept(was, saved)
+    })
+
+    kept_notes = tx.keeps_rule("a signature keeps the notes that it was given for", has_notes)
+    proved require kept_notes
+
     in_order = permits.all_changes(before.permits, (_, was, now) => match (was, now) {
       (some(a), some(b)) => permit_rules.progress_is_in_order(a, b, actor, at)
       else => now is not none

@@ -44,11 +44,17 @@ pub data Sheet {
   trays: List<Tray>,
   parties: List<Party>,
   decision: Decision,
+  signed_notes: Text?,  // What its signature was given for, if it has one.
   conflicts: List<Conflict>,
   steps: List<Step>,  // What this person may do now.
 }
 
 export query one(user: User, db: State, now: Now, id: Text) -> Sheet {
+  // Beside a signature, the crew is always sent the notes that rules.stet keeps for it.
+  claim if succeeds and db.saved_permit(id) is some(saved) and saved.review is :signed(_) {
+    result.signed_notes == (saved.earlier_notes else saved.notes)
+  }
+
   crew = as_crew(user)
   permit = db.permit(crew, id)
   closure = db.closure(crew, permit.closure_id)
@@ -71,6 +77,7 @@ export query one(user: User, db: State, now: Now, id: Text) -> Sheet {
         and reminders.refusal(db, crew, id, permit, party.company.id, now) is none,
     }),
     decision: decision(db, permit),
+    signed_notes: permit.signed_notes(),
     conflicts: found,
     steps,
   }

@@ -1,12 +1,14 @@
 import calls { Edit }
 import tasks
 import test_tabs { css }
-import server/scenarios { kill, start, TestClient, wait }
+import server/scenarios { kill, move_clock, start, TestClient, wait }
 import ../share/job { Span }
 import ./account { signed_in }
 import ./notices { reply }
 import ./people { id_of, Post }
 import ./permit { hours }
+import ./field_work { finish_as, start_as, withdraw_as }
+import ./letters { from_now }
 import ./planning { ask, plan_of, sheet_of }
 import ./sample { on_sample }
 import ./journal
@@ -174,5 +176,91 @@ test "a splicer who becomes a duty officer can't sign their own request" {
     _ = admin.send(Server.people.set_post(id_of(admin, "sam"), promotion))
     expect not signed_in("sam").send(Server.sheet.one(id)).steps.has(:sign)
     expect sign_as("sam", id) fails e and e.message.starts_with("Another duty officer")
+  })
+}
+
+// ## Notes that change after signing
+
+fn save_plan(id: Str, notes: Str, positions: [(Int, Int)] = [(1, 1)]) {
+  plan = plan_of(positions, hours(39, 43), notes)
+  signed_in("sam").send(Server.planning.revise(seen_terms(id), plan))
+}
+
+fn signed_with(notes: Str) -> Text {
+  plan = plan_of([(1, 1)], hours(39, 43), notes)
+  id = signed_in("sam").send(Server.planning.request("mill", :repair, plan))
+  reply(signed_in("bea"), id)
+  sign_as("dana", id)
+  id
+}
+
+// What's beside the signature about the notes.
+fn remark_on(id: Str) -> List<Text> {
+  tab = signed_in("tess").open_tab("/permits/{id}")
+  lines = tab.texts(css(".officer .signed-notes > *"))
+  tab.close()
+  lines
+}
+
+const notes_changed = "The notes have changed since this was signed"
+
+test "a signature stands when the notes change, beside those that it was given for" with test_tabs {
+  on_sample(() => {
+    id = signed_with("Tray 1 only.")
+    expect remark_on(id).is_empty()
+    (bank, since) = (signed_in("bea").open_tab("/jobs/{id}"), from_now())
+    page = bank.screen()
+    for notes in ["Lift every tray.", "Lift trays 1 and 2.", ""] {
+      save_plan(id, notes)
+      expect sheet_of(id).status is :signed
+      expect remark_on(id) == [notes_changed, "The signed notes were:", "Tray 1 only."]
+    }
+
+    wait(5s)
+    expect bank.screen() == page and since.outgoing_calls("MAIL").is_empty()
+    save_plan(id, "Tray 1 only.")
+    expect remark_on(id).is_empty() and sheet_of(id).status is :signed
+  })
+}
+
+test "a new signature covers the notes as they are, and a finished job still shows them"
+    with test_tabs {
+  on_sample(() => {
+    id = signed_with("")
+    save_plan(id, "Bring the pump.")
+    expect remark_on(id) == [notes_changed, "There were no notes then."]
+    save_plan(id, "Bring the pump.", positions: [(1, 1), (1, 12)])
+    expect remark_on(id).is_empty() and sheet_of(id).status is :ready
+    sign_as("omar", id)
+    expect remark_on(id).is_empty()
+
+    save_plan(id, "No pump.", positions: [(1, 1), (1, 12)])
+    move_clock(30h)
+    start_as("sam", id)
+    finish_as("sam", id)
+    kill()
+    start([])
+    expect remark_on(id) == [notes_changed, "The signed notes were:", "Bring the pump."]
+  })
+}
+
+test "the remark goes with a signature that's sent back or loses a consent, and stays away"
+    with test_tabs {
+  on_sample(() => {
+    (id, bea) = (signed_with("Tray 1 only."), signed_in("bea"))
+    save_plan(id, "Lift every tray.")
+    if each(true, false) {
+      signed_in("omar").send(Server.signing.send_back(seen_terms(id), "Why every tray?"))
+    } else {
+      reply(bea, id, :declined("No."))
+      reply(bea, id)
+    }
+
+    expect remark_on(id).is_empty()
+    sign_as("omar", id)
+    expect remark_on(id).is_empty()
+    save_plan(id, "Tray 1 only.")
+    withdraw_as("sam", id)
+    expect remark_on(id) == [notes_changed, "The signed notes were:", "Lift every tray."]
   })
 }

@@ -136,7 +136,7 @@ spec fn approves_nothing_new(was: Permit?, now: Permit) -> Bool {
 pub fn State.sign_permit(edit self, edit tx: saved_state.Tx, id: Str) {
   was = @permits.get(id) else panic("they were shown it")
   stamp = Stamp { user_id: tx.user_id, at: tx.now }
-  @save_and_tell(edit tx, id, Permit { ..was, review: :signed(stamp) })
+  @save_and_tell(edit tx, id, Permit { ..was, review: :signed(stamp), earlier_notes: none })
   @record(edit tx, id, :signed)
 }
 

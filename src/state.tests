@@ -205,7 +205,7 @@ test "a signature is only canceled for a cause" {
   fewer = sample_scope("bridge", [(1, 1)])
   (harmless, event) = each(
     (was.revised(fewer, was.window, ""), Event.dropped(marked([(1, 3)]))),
-    (Permit { ..was, notes: "More" }, Event.noted),
+    (was.revised(was.scope, was.window, "More"), Event.noted),
   )
   expect broken_by("sam", :splicer, was, harmless, [event]) == ""
 
@@ -213,6 +213,20 @@ test "a signature is only canceled for a cause" {
   expect broken_by("sam", :splicer, was, Permit { ..harmless, review: :pending }) == rule
   expect broken_by("omar", :officer, was, Permit { ..was, review: :signed(stamp_of("omar")) })
     == rule
+}
+
+test "a signature keeps the notes that it was given for" {
+  rule = "a signature keeps the notes that it was given for"
+  first = signed(Permit { ..quiet(), notes: "First" })
+  second = first.revised(first.scope, first.window, "Second")
+  expect broken_by("sam", :splicer, first, second, [:noted]) == ""
+  expect broken_by("sam", :splicer, first, Permit { ..first, notes: "Second" }, [:noted]) == rule
+
+  third = Permit { ..second, notes: "Third", earlier_notes: "Second" }
+  expect broken_by("sam", :splicer, second, third, [:noted]) == rule
+
+  unsigned = Permit { ..second, review: :pending }
+  expect broken_by("dana", :officer, unsigned, second, [:signed]) == rule
 }
 
 test "an owner who is asked can cancel a signature, and one who is only warned can't" {

@@ -29,6 +29,9 @@ pub view OfficerCard(permit: Sheet) {
       :pending if @is_blocked => <p class="status danger">"Can't sign while there's a conflict"</p>
       :pending => <p class="status warning">"Waiting for a signature"</p>
     }
+    if permit.signed_notes is some(notes) and notes != permit.terms.plan.notes {
+      <SignedNotes notes={notes}/>
+    }
     if permit.steps.has(:sign) or permit.steps.has(:send_back) {
       <div class="row">
         if permit.steps.has(:sign) {
@@ -55,4 +58,16 @@ pub view OfficerCard(permit: Sheet) {
       />
     }
   </section>
+}
+
+view SignedNotes(notes: Str) {
+  <div class="signed-notes">
+    <p class="status warning">"The notes have changed since this was signed"</p>
+    if notes.is_blank() {
+      <small>"There were no notes then."</small>
+    } else {
+      <small>"The signed notes were:"</small>
+      <blockquote>{notes}</blockquote>
+    }
+  </div>
 }
