@@ -70,6 +70,7 @@ h1 .badge { margin-inline-start: .75rem; font-size: .85rem; letter-spacing: norm
 .party + .party { padding-top: .75rem; border-top: 1px solid var(--border) }
 .party > :nth-child(n + 3) { grid-column: 1 / -1; margin: 0 }
 .party p { font-size: .875rem }
+.undelivered { display: grid; padding-top: .25rem }
 .party > button.small { justify-self: start; margin-top: .35rem }
 
 .signed-notes p { margin: 0 }

@@ -67,6 +67,10 @@ pub fn State.permit(self, _crew: Crew, id: Str) -> Permit {
   @permits.get(id) else fail calls.not_found("There's no such permit.")
 }
 
+pub fn State.mail_failed_at(self, _crew: Crew, user_id: Str, permit_id: Str) -> Moment? {
+  @undelivered.get((user_id, permit_id))
+}
+
 pub fn State.check_may_request(self, tx: saved_state.Tx) {
   if @actor(tx).role is not :splicer {
     fail calls.forbidden("Only a splicer can request a permit.")
@@ -241,6 +245,7 @@ pub fn State.answer_permit(
     number: (was.answers.get(company_id)?.number else 0) + 1,
   })
 
+  @forget_failures_at(company_id, id)
   @record(edit tx, id, :answered(company_id, verdict))
   if was.is_signed() and not now.is_signed() { @record(edit tx, id, :signature_canceled) }
   @save_and_tell(edit tx, id, now)

@@ -8,15 +8,15 @@ import ./account { signed_in }
 import ./main
 import ./sample
 
-// What the relay does with a letter. A delay begins once it has read all of it, and to hang is to
-// say nothing after being given the address.
+// What the relay does with a letter. It refuses, defers or hangs as it's given the address, and
+// waits to take a letter once it has read all of it.
 pub type Treatment =
   | takes
+  | takes_after(Duration)
   | refuses
+  | refuses_after(Duration)
   | defers
   | hangs
-  | takes_after(Duration)
-  | refuses_after(Duration)
 
 pub shared port Relay = Mailroom { treat, treatment_of, accept, taken_for }
 
@@ -63,24 +63,21 @@ fn converse(client: net.Conn) {
     if command.strip_prefix("RCPT TO:<") is some(address) {
       name = Text(address.cut('@').0)
       treatment = Relay.treatment_of(name)
-      if treatment is :hangs { continue }
-    }
-
-    if command != "DATA" {
-      client.add("250 ok\r\n")
-      continue
-    }
-
-    client.add("354 go on\r\n")
-    subject = read_subject(client, edit lines)
-    if treatment is :takes_after(delay) | :refuses_after(delay) { _ = tasks.sleep(delay) }
-    match treatment {
-      :takes | :takes_after(_) => {
-        Relay.accept(name, subject)
-        client.add("250 taken\r\n")
+      if treatment is :refuses_after(delay) { _ = tasks.sleep(delay) }
+      match treatment {
+        :takes | :takes_after(_) => client.add("250 ok\r\n")
+        :refuses | :refuses_after(_) => client.add("550 5.1.1 no such mailbox\r\n")
+        :defers => client.add("451 4.3.0 try later\r\n")
+        :hangs => {}
       }
-      :refuses | :refuses_after(_) => client.add("550 5.1.1 no such mailbox\r\n")
-      :defers | :hangs => client.add("451 4.3.0 try later\r\n")
+    } else if command == "DATA" {
+      client.add("354 go on\r\n")
+      subject = read_subject(client, edit lines)
+      if treatment is :takes_after(delay) { _ = tasks.sleep(delay) }
+      Relay.accept(name, subject)
+      client.add("250 taken\r\n")
+    } else {
+      client.add("250 ok\r\n")
     }
   }
 }

@@ -8,7 +8,18 @@ pub State is saved_state.Stored {
   staff_role = roles.rank(:admin)  // Only an admin may call an export that takes `Staff`.
 
   fn rules(before: State, after: State, edit tx: saved_state.Tx) {
-    State { names, closures, companies, circuits, contacts, permits, entries, alarms: _ } = after
+    State {
+      names,
+      closures,
+      companies,
+      circuits,
+      contacts,
+      permits,
+      entries,
+      alarms: _,
+      undelivered: _,
+    } = after
+
     is_admin = tx.role >= roles.rank(:admin)
 
     only_own_name = names.all_changes(before.names, (user_id, _, _) => user_id == tx.user_id)

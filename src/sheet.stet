@@ -20,6 +20,9 @@ pub data Signed { name: Text, at: Moment }
 
 pub type Decision = pending | signed(Signed) | sent_back(Signed, Text)
 
+// A contact whose mail about the permit wasn't delivered, and when that last happened.
+pub data Undelivered { name: Text, at: Moment }
+
 // An owner who is asked, or else warned. `circuits` names those that are cut, or else those that
 // share a tray.
 pub data Party {
@@ -30,6 +33,7 @@ pub data Party {
   answered: Signed?,
   reminded_at: Moment? = none,
   may_remind: Bool = false,
+  undelivered: List<Undelivered> = [],
 }
 
 pub data Sheet {
@@ -75,6 +79,7 @@ export query one(user: User, db: State, now: Now, id: Text) -> Sheet {
       reminded_at: reminders.last_sent(db, crew, id, party.company.id),
       may_remind: steps.has(:remind)
         and reminders.refusal(db, crew, id, permit, party.company.id, now) is none,
+      undelivered: if permit.is_open() { undelivered(db, crew, id, party.company.id) } else { [] },
     }),
     decision: decision(db, permit),
     signed_notes: permit.signed_notes(),
@@ -103,6 +108,13 @@ pub fn parties(db: State, crew: Crew, permit: Permit) -> List<Party> {
       verdict: answer?.verdict,
       answered: answer.map(given => signed(db, given.stamp)),
     }
+  })
+}
+
+fn undelivered(db: State, crew: Crew, id: Str, company_id: Str) -> List<Undelivered> {
+  db.contact_ids(crew, company_id).filter_map(user_id => Undelivered {
+    name: account.name_of(db, user_id),
+    at: try db.mail_failed_at(crew, user_id, id),
   })
 }
 

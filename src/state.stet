@@ -7,6 +7,7 @@ part invariants
 part rules
 part secrets
 part telling
+part undelivered
 
 import calls
 import server/backend { Staff, User }
@@ -41,6 +42,8 @@ pub type State {
   entries: store.Table<(Text, Text), Entry> = store.Table(),  // by permit, and then oldest first
   // When to remind a permit's owners, by its id.
   alarms: store.Table<Text, Moment, store.InMemory, AlarmIndexes> = store.Table(),
+  // When a letter to a contact last failed, by their user id and then its permit.
+  undelivered: store.Table<(Text, Text), Moment> = store.Table(),
 }
 
 pub State is store.Tables
@@ -112,6 +115,7 @@ pub fn State.put_circuit(edit self, id: Str, take circuit: Circuit) { @circuits.
 pub fn State.remove_circuit(edit self, id: Str) { @circuits.remove(id) }
 
 pub fn State.set_company_of(edit self, user_id: Str, company_id: Text?) {
+  if @contacts.get(user_id) != company_id { @forget_failures_of(user_id) }
   if company_id is some(id) { @contacts.put(user_id, id) } else { @contacts.remove(user_id) }
 }
 

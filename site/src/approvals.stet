@@ -54,6 +54,15 @@ view PartyRow(permit_id: Str, party: Party) {
     if party.verdict is not some(:consented) and party.reminded_at is some(at) {
       <small>"Reminded {times.day_and_clock(at)}"</small>
     }
+    for i, failure in party.undelivered key i {
+      <div class="undelivered">
+        <small class="danger">"Mail to {failure.name} wasn't delivered"</small>
+        <small>
+          {times.day_and_clock(failure.at)}
+          if not party.company.phone.is_blank() { " · Call {party.company.phone}" }
+        </small>
+      </div>
+    }
     if party.may_remind {
       <button
         class="small"
