@@ -1,15 +1,16 @@
+import calls { Edit }
 import test_tabs { css }
 import server/scenarios { checkpoint, kill, move_clock, set_peer, start, wait }
 import ./account { signed_in }
-import ./field_work { withdraw_as }
+import ./field_work { finish_as, start_as, withdraw_as }
 import ./notices { reply }
-import ./people { id_of }
+import ./people { id_of, invited, Post }
 import ./permit { hours }
-import ./planning { ask, sheet_of }
+import ./planning { ask, plan_of, sheet_of }
 import ./preview { revise }
-import ./relay { Mailroom, Relay, with_own_relay }
+import ./relay { Mailroom, Relay, Treatment, with_own_relay }
 import ./sample { on_sample }
-import ./signing { sign_as }
+import ./signing { seen_terms, sign_as }
 import ./reminders
 
 with scenarios, Relay = Mailroom()
@@ -131,5 +132,144 @@ test "letters that are replaced while the relay is down aren't failures" {
     }
 
     expect unreached(id).is_empty()
+  })
+}
+
+test "a letter isn't given up unseen if its three days end during a try, or a restart" {
+  with_own_relay(() => {
+    Relay.treat("bea", :hangs)
+    id = the_job(start: 249)
+    wait(90s)  // The first try has timed out, and the second has begun.
+    is_restarted = each(false, true)
+    if is_restarted { kill() }
+    move_clock(73h)
+    if is_restarted { start([]) }
+    wait(30m)
+    expect unreached(id) == ["Bea Castellan"]
+  })
+}
+
+test "a letter that's replaced on its way is no failure if it's refused, and counts if it's taken" {
+  with_own_relay(() => {
+    Relay.treat("bea", :refuses_after(5s))
+    Relay.treat("kit", :refuses)
+    id = the_job()
+    wait(1s)
+    Relay.treat("bea", :defers)
+    Relay.treat("kit", :takes_after(20s))
+    revise(id, [(1, 1)], hours(47, 51))
+    expect unreached(id) == ["Kit Abara"]
+
+    Relay.treat("kit", :defers)
+    revise(id, [(1, 1)], hours(71, 75))
+    wait(1m)
+    expect unreached(id).is_empty() and Relay.taken_for("kit").size == 1
+  })
+}
+
+test "each contact has their own line for each permit, and a colleague's answer clears them" {
+  with_own_relay(() => {
+    post_to("alma", "bank")
+    for name in ["bea", "alma"] { Relay.treat(name, :refuses) }
+    (first, second) = (the_job(), the_job(start: 63))
+    expect unreached(first).sorted() == ["Alma Reyes", "Bea Castellan"]
+    Relay.treat("alma", :takes)
+    signed_in("sam").send(Server.reminders.send(first, "bank"))
+    expect unreached(first) == ["Bea Castellan"]
+    reply(signed_in("alma"), first, :declined("No."))
+    expect unreached(first).is_empty()
+    expect unreached(second).sorted() == ["Alma Reyes", "Bea Castellan"]
+  })
+}
+
+fn post_to(name: Str, company_id: Str) {
+  admin = signed_in("admin")
+  person = admin.send(Server.people.list()).first_where(it => it.email == "{name}@example.com")
+    else panic("the sample has them")
+  post = Post { role: :customer, company_id }
+  _ = admin.send(Server.people.set_post(person.id, Edit.of(person.post, post)))
+}
+
+test "a line doesn't follow a contact to another company, or come back with them" {
+  with_own_relay(() => {
+    Relay.treat("kit", each(:refuses, :refuses_after(3s)))
+    id = the_job()
+    wait(1s)
+    for company_id in ["hospital", "mobile"] {
+      post_to("kit", company_id)
+      expect unreached(id).is_empty()
+    }
+  })
+}
+
+test "a line is only shown while the permit touches that company, and is open" {
+  with_own_relay(() => {
+    Relay.treat("kit", :refuses)
+    id = the_job()
+    post_to("kit", "mobile")
+    expect unreached(id) == ["Kit Abara"]
+    revise(id, [(2, 12)], hours(39, 43))
+    expect unreached(id).is_empty()
+
+    Relay.treat("kit", :defers)
+    revise(id, [(1, 12)], hours(39, 43))
+    sign_as("dana", id)
+    move_clock(30h)
+    start_as("sam", id)
+    expect unreached(id) == ["Kit Abara"]
+    finish_as("sam", id)
+    expect unreached(id).is_empty()
+  })
+}
+
+test "a letter that the last release queued is still known to be about its permit" {
+  saved = `{"user_id":"kit","subject":"LCP-60BB0E at Mill Street is approved","body":"","path":""}`
+  expect json.decode_saved<Envelope>(saved).about() == "LCP-60BB0E"
+}
+
+type Turn = refuse | defer | mend | move | answer | leave
+
+// Kit's line, by the ticket's words. A letter is waiting while the relay puts it off.
+data Model { failed_in_hour: Int? = none, is_waiting: Bool = false }
+
+test "after any run of letters, answers and moves, a line has the latest failure that still counts" (
+  turns: [Turn; 12],
+) {
+  with_own_relay(() => {
+    (id, sam, kit) = (the_job(start: 240), signed_in("sam"), signed_in("kit"))
+    var model = Model {}, relay = Treatment.takes
+    wait(5s)
+    for hour, turn in turns {
+      match turn {
+        :refuse => relay = :refuses
+        :mend => relay = :takes
+        :defer => relay = :defers
+        :move => {
+          plan = plan_of([(1, 1)], hours(241 + hour, 245 + hour))
+          sam.send(Server.planning.revise(seen_terms(id), plan))
+          model.is_waiting = true
+        }
+        :answer => {
+          reply(kit, id, :acknowledged)
+          model.failed_in_hour = none
+        }
+        :leave => {
+          for company_id in ["hospital", "mobile"] { post_to("kit", company_id) }
+          model = Model {}
+        }
+      }
+
+      Relay.treat("kit", relay)
+      move_clock(20m)
+      wait(5s)
+      if model.is_waiting and relay is not :defers {
+        model = Model { failed_in_hour: if relay is :refuses { 9 + hour } else { none } }
+      }
+
+      shown = sheet_of(id).parties.flat_map(party => party.undelivered)
+      expect shown.map(it => (it.at - hours(0, 1).start).ms() / 3_600_000)
+        == if model.failed_in_hour is some(at) { [at] } else { [] }
+      move_clock(40m)
+    }
   })
 }

@@ -2,7 +2,9 @@
 // outsider something different. That leaves out mail, so a scene that's about mail expects the same
 // words in both worlds.
 import calls { Edit, Seen }
-import server/scenarios { anonymous, Checkpoint, checkpoint, move_clock, TestClient, wait }
+import server/scenarios {
+  anonymous, Checkpoint, checkpoint, move_clock, TestClient, set_peer, wait,
+}
 import server/two_worlds
 import ../share/strands { Strand }
 import ./account { mailed_code, signed_in }
@@ -215,6 +217,28 @@ test "a customer can't tell that the notes have changed since a job was signed" 
     wait(5s)
     expect since.outgoing_calls("MAIL").is_empty()
     for outsider in [copy bea, copy kit] {
+      look_at(outsider, id)
+      pry(outsider, id)
+    }
+  })
+}
+
+test "a customer can't tell whose mail has failed, even if it's their own" {
+  set_time_limit(5m)
+  two_worlds.run(on_sample, worlds => {
+    (sam, bea, hugo) = (signed_in("sam"), signed_in("bea"), signed_in("hugo"))
+    id = ask(sam, "mill", [(1, 1)], hours(39, 43))
+    wait(5s)
+    _ = worlds.secretly(owner: sam, outsiders: [copy bea, copy hugo], () => {
+      set_peer("smtp", :status(550))
+      sam.post_call(Server.sheet.one(id))
+    })
+
+    preview.revise(id, [(1, 1)], hours(47, 51))
+    wait(5s)
+    set_peer("smtp", :ok, optional: true)
+    reply(bea, id)
+    for outsider in [copy bea, copy hugo] {
       look_at(outsider, id)
       pry(outsider, id)
     }
