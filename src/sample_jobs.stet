@@ -134,6 +134,9 @@ pub fn add(edit db: State, edit tx: Tx, crew: Crew, user_ids: Map<Text, Text>, m
       Entry { stamp: Stamp { user_id: splicer_id, at: asked_at }, event: :requested(window) },
     ]
     for i, deed in story.deeds {
+      invariant permit.earlier_notes is none
+      invariant every entry in entries { entry.event is not :reminded(_) }
+
       entries.append(act_out(edit permit, deed, user_ids, asked_at + 97m * (i + 1)))
     }
 

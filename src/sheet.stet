@@ -112,6 +112,13 @@ pub fn parties(db: State, crew: Crew, permit: Permit) -> List<Party> {
 }
 
 fn undelivered(db: State, crew: Crew, id: Str, company_id: Str) -> List<Undelivered> {
+  // None of the company's contacts is left out.
+  claim every user_id: Text {
+    if db.saved_company_of(user_id) == company_id and db.saved_failure(user_id, id) is some(at) {
+      result.has(Undelivered { name: account.name_of(db, user_id), at })
+    }
+  }
+
   db.contact_ids(crew, company_id).filter_map(user_id => Undelivered {
     name: account.name_of(db, user_id),
     at: try db.mail_failed_at(crew, user_id, id),

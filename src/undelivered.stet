@@ -31,6 +31,8 @@ pub spec fn State.saved_failure(self, user_id: Str, permit_id: Str) -> Moment? {
   @undelivered.row((user_id, permit_id))
 }
 
+pub spec fn State.saved_company_of(self, user_id: Str) -> Text? { @contacts.row(user_id) }
+
 // A company that answers has heard, whichever of its contacts did.
 fn State.forget_failures_at(edit self, company_id: Str, permit_id: Str) {
   for user_id in @contacts_of(company_id) { @undelivered.remove((user_id, permit_id)) }
