@@ -73,6 +73,8 @@ h1 .badge { margin-inline-start: .75rem; font-size: .85rem; letter-spacing: norm
 .undelivered { display: grid; padding-top: .25rem }
 .party > button.small { justify-self: start; margin-top: .35rem }
 
+.officer .status { white-space: normal }
+.signed-notes { display: grid }
 .signed-notes p { margin: 0 }
 .signed-notes blockquote { margin: .25rem 0 0; font-size: .875rem; overflow-wrap: anywhere; white-space: pre-line }
 
