@@ -2,7 +2,9 @@
 
 ## Open questions about the spec
 
-None. The owner has answered all twelve, and the answers are under "Settled rules".
+It was decided as it says here, and the owner may want it otherwise. The twelve that the owner has answered are under "Settled rules".
+
+- **Should a letter that failed before failures were recorded get a line?** No, since the time of its failure wasn't saved. That contact gets one when their next letter about the permit fails. A letter that was still being tried at the upgrade counts like any other.
 
 ## Rules that must always hold
 
@@ -60,7 +62,7 @@ None. The owner has answered all twelve, and the answers are under "Settled rule
 - Mail is tried for three days, and not again if the relay refuses it. When a letter about a permit to a customer's contact is refused or given up, the crew's page for that permit says so beside their company, whether it's asked or warned, and whatever it has answered.
   - Each contact has their own line, with the time of the latest failure and the company's phone number.
   - It goes when the relay takes a later letter to them about that permit, when their company next answers that permit, or when they stop being its contact.
-  - A letter that's still being tried, or was replaced or dropped, isn't a failure.
+  - A letter that's still being tried, or was replaced or dropped, isn't a failure. If the relay's refusal may only mean a sending limit or a wrong setting, the letter is still being tried.
   - Only an open permit shows these lines, and only for a company that it still touches. They outlast a restart, and add nothing to the permit's log.
 - On a page, a date shows its year unless it's in the present year, both by the reader's clock. Mail always gives the year. A window gives it once, with its start.
 
