@@ -4,7 +4,7 @@ import server/scenarios { checkpoint, kill, move_clock, set_peer, start, wait }
 import ./account { signed_in }
 import ./field_work { finish_as, start_as, withdraw_as }
 import ./notices { reply }
-import ./people { id_of, invited, Post }
+import ./people { id_of, Post }
 import ./permit { hours }
 import ./planning { ask, plan_of, sheet_of }
 import ./preview { revise }
@@ -114,6 +114,14 @@ test "a letter that's given up while the relay hangs is a failure too" {
     id = the_job(start: 249)
     wait(96h)
     expect unreached(id) == ["Bea Castellan"]
+  })
+}
+
+test "so is one to an address that the relay can't be given" {
+  with_own_relay(() => {
+    at_bank = Post { role: :customer, company_id: "bank" }
+    signed_in("admin").send(Server.people.invite("Zoë", "zoë@example.com", at_bank))
+    expect unreached(the_job()) == ["Zoë"]
   })
 }
 
