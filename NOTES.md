@@ -2,9 +2,10 @@
 
 ## Open questions about the spec
 
-It was decided as it says here, and the owner may want it otherwise. The twelve that the owner has answered are under "Settled rules".
+Each was decided as it says here, and the owner may want it otherwise. Those that the owner has answered are under "Settled rules".
 
-- **Should a letter that failed before failures were recorded get a line?** No, since the time of its failure wasn't saved. That contact gets one when their next letter about the permit fails. A letter that was still being tried at the upgrade counts like any other.
+- **Is a date offered if a clock change skips the splicer's From or Until on it?** Yes, so that no clear date is passed over. It's read as it would be if they typed it, with that time moved forward, and the offer shows the real times.
+- **Does "the reading that covers more" apply to a no-cut time that's set once?** No, since the ticket says it of weekly ones. Its ends are read on the contact's own clock as a window's are, and shown back to them before it's saved.
 
 ## Rules that must always hold
 
@@ -12,10 +13,10 @@ It was decided as it says here, and the owner may want it otherwise. The twelve 
 
 | Person | Sees | Does |
 |-|-|-|
-| Splicer | The network, and every permit | Requests permits. Changes, withdraws, starts and finishes their own, and reminds its owners |
+| Splicer | The network, every no-cut time, and every permit | Requests permits. Changes, withdraws, starts and finishes their own, and reminds its owners |
 | Duty officer | The same | Signs a permit or sends it back, and reminds its owners. Withdraws or finishes one for a splicer who can't |
-| Customer contact | Their company's circuits, and the jobs that cut them or open their trays | Consents, declines, or acknowledges a warning, for that company |
-| Admin | The network, every permit, and people's addresses | Gives out roles, records the network and loads the sample. Never requests, consents or signs |
+| Customer contact | Their company's circuits and no-cut times, and the jobs that cut those circuits or open their trays | Consents, declines, acknowledges a warning, and adds and removes no-cut times, for that company |
+| Admin | The network, every no-cut time, every permit, and people's addresses | Gives out roles, records the network and loads the sample. Never requests, consents or signs |
 | Anyone else who has joined | Nothing | Waits for an admin to give them a role or a company |
 
 ### Permits
@@ -44,6 +45,13 @@ It was decided as it says here, and the owner may want it otherwise. The twelve 
 
 17. A customer never learns who shares the cable: no other company's name, circuit, strand or answer, and nothing that the crew typed about a job, since that could name one.
 18. Nor do they learn whose mail failed, or that a job's notes changed.
+19. Nor do they learn anything of another company's no-cut times or exceptions, beyond seeing a job lose its signature.
+
+### No-cut times
+
+20. Only a company's own contacts add or remove its no-cut times.
+21. No job is signed or started with a cut in an owner's no-cut time, unless that owner was shown that time and consented anyway. That holds when people act at the same moment.
+22. Each window that's offered is clear, and no earlier clear date is passed over.
 
 ## Other rules that a user would notice
 
@@ -64,7 +72,25 @@ It was decided as it says here, and the owner may want it otherwise. The twelve 
   - It goes when the relay takes a later letter to them about that permit, when their company next answers that permit, or when they stop being its contact.
   - A letter that's still being tried, or was replaced or dropped, isn't a failure. If the relay's refusal may only mean a sending limit or a wrong setting, the letter is still being tried.
   - Only an open permit shows these lines, and only for a company that it still touches. They outlast a restart, and add nothing to the permit's log.
+  - A letter that failed before failures were recorded gets no line.
 - On a page, a date shows its year unless it's in the present year, both by the reader's clock. Mail always gives the year. A window gives it once, with its start.
+
+### No-cut times and clear windows
+
+- A no-cut time covers one circuit, but not its backup, or all that the company has or later gets. It may have a reason of up to 200 characters, which the crew reads. It's never edited, only removed and added again, and is then a new one.
+  - It's once, from a start to a later end that hasn't passed, or weekly, on chosen weekdays, between two clock times in a named zone. That's the contact's own unless they change it.
+  - A weekly one starts on each chosen weekday, and an end that isn't after its start is on the next day. Where a clock change repeats or skips a time, the reading that covers more is taken.
+  - A company may have 50. One that has ended is gone, even for a job whose window it overlapped, and so is one whose circuit is removed.
+  - Pages show one that's set once on the reader's clock, and a weekly one in its own zone.
+- A permit runs into a no-cut time if it cuts a covered circuit in a window that overlaps it. Ends may touch, and sharing a tray doesn't count. The request can still be sent.
+- The form names the owner, the time and the reason. So does the crew's page, and the owner's shows their own, while the permit can still be answered.
+- "Consent anyway" makes an exception for that job alone, and for the times that were shown. It ends when the consent does. The log and the crew's page say "despite a no-cut time" with that consent, even once the time has gone.
+- Either kind of consent is refused if the times that the job runs into have changed since they were shown. A refusal isn't.
+- A new no-cut time takes back the company's consent to each job that runs into it and can still be answered, even one with an exception. Each is a refusal by that contact with the reason "No-cut time", which never waits for the limit on answers. A job that's under way goes on.
+- The contact is first shown those jobs, and nothing is saved if one has joined the list, left it or been moved. Signing one doesn't change the list.
+- Removing a no-cut time changes no answer. Adding or removing one mails nobody, apart from what those refusals do.
+- A window is clear if the form would warn of neither a no-cut time nor a conflict, even with an unsigned permit, and even if the owner has made an exception.
+- While the typed window isn't clear, the forms to request and to change a permit offer the first three that are, or say "No clear window in the next 60 days". They have the splicer's clock times, on the 60 dates after the typed one, and may be requested. Choosing one only fills in the date.
 
 ### The rest
 
