@@ -1,18 +1,17 @@
 // When a date shows its year. site/src/times.stet writes the page's, and letters.stet the mail's.
 import test_tabs { BrowserTab, css, open_blank_tab }
-import time
 import server/scenarios { move_clock, wait }
 import ../share/job { Span }
 import ./account { sign_in_by_form, signed_in }
 import ./field_work { withdraw_as }
 import ./letters { from_now }
+import ./no_cut { utc }
 import ./planning { ask }
 import ./sample { on_sample }
 
 with scenarios, test_tabs
 
-fn utc(written: Str) -> Moment { time.parse("{written}:00Z") else panic("that's a time") }
-fn set_clock(written: Str) { move_clock(utc(written) - Clock.now()) }
+pub fn set_clock(written: Str) { move_clock(utc(written) - Clock.now()) }
 
 fn ask_for_four_hours(start: Str) -> Text {
   ask(signed_in("sam"), "mill", [(1, 1)], Span { start: utc(start), end: utc(start) + 4h })

@@ -1,0 +1,63 @@
+// A time in which an owner wants no cuts, and which jobs run into it.
+import time { Date }
+import tzdata
+import zone { LocalResult, LocalTime, Zone }
+import ../share/job { Span }
+import ../share/schedule { Schedule, Weekday, Weekly }
+import ../share/words { Detail }
+import ./plant { Splice }
+
+// With no `circuit_id`, it covers every circuit that its owner has or later gets.
+pub data NoCut { owner_id: Text, circuit_id: Text?, schedule: Schedule, reason: Detail }
+
+pub fn NoCut.has_ended(self, now: Moment) -> Bool { @schedule is :once(span) and span.end <= now }
+
+// Whether a job that makes these cuts in this window runs into it.
+pub fn NoCut.is_hit_by(self, cuts: [Splice], window: Span) -> Bool {
+  @covers_any(cuts) and @overlaps(window)
+}
+
+fn NoCut.covers_any(self, cuts: [Splice]) -> Bool {
+  cuts.any(
+    cut => cut.owner_id == @owner_id and (@circuit_id is none or @circuit_id == cut.circuit_id)
+  )
+}
+
+fn NoCut.overlaps(self, window: Span) -> Bool {
+  match @schedule {
+    :once(span) => span.overlaps(window)
+    :weekly(weekly) => recurs_in(weekly, window)
+  }
+}
+
+fn recurs_in(weekly: Weekly, window: Span) -> Bool {
+  clocks = tzdata.load(weekly.zone) else panic("only a known zone is saved")
+
+  // It ends by the day after it starts, and no zone's date is more than a day from UTC's.
+  (first, last) = (time.date(window.start - 48h), time.date(window.end + 24h))
+  for day in first.day_number()..=last.day_number() {
+    if overlaps_from(Date.from_day_number(day), weekly, clocks, window) { return true }
+  }
+
+  false
+}
+
+// Whether it starts on this date, and then overlaps the window.
+fn overlaps_from(date: Date, weekly: Weekly, clocks: Zone, window: Span) -> Bool {
+  if not weekly.days.has(Weekday.all[date.weekday() - 1]) { return false }
+  (start, _) = readings(clocks.to_moment(LocalTime { date, time: weekly.from }))
+  if start >= window.end { return false }
+
+  // The calendar stops at the year 9999, and every window has begun by then.
+  end_date = if weekly.until > weekly.from { date } else { date.plus_days(1) else return true }
+  (_, end) = readings(clocks.to_moment(LocalTime { date: end_date, time: weekly.until }))
+  window.start < end
+}
+
+// The earliest and the latest moment that a clock time could mean.
+fn readings(meant: LocalResult) -> (Moment, Moment) {
+  match meant {
+    :unique(at) => (at, at)
+    :ambiguous(earlier, later) | :skipped(earlier, later) => (earlier, later)
+  }
+}
