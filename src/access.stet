@@ -53,6 +53,12 @@ pub fn State.circuit(self, _crew: Crew, id: Str) -> Circuit {
   @circuits.get(id) else fail calls.not_found("There's no such circuit.")
 }
 
+pub fn State.all_no_cuts(self, _crew: Crew, now: Moment) -> Map<Text, NoCut> {
+  var found = @no_cuts.all().to_map()
+  found.retain((_, no_cut) => not no_cut.has_ended(now))
+  found
+}
+
 pub fn State.has_backup(self, _crew: Crew, circuit_id: Str) -> Bool {
   @circuits.count_by(it => it.primary, circuit_id) > 0
 }
@@ -154,6 +160,32 @@ fn State.circuits_of(self, company_id: Str) -> Map<Text, Circuit> {
   }
 
   @circuits.all_with_key(it => it.owner, company_id).to_map()
+}
+
+pub fn State.own_no_cuts(self, contact: Contact, now: Moment) -> Map<Text, NoCut> {
+  @no_cuts_of(contact.company_id, now)
+}
+
+pub fn State.add_no_cut(edit self, edit tx: saved_state.Tx, take no_cut: NoCut) {
+  if @actor(tx).company_id != no_cut.owner_id { panic("a contact adds their own company's") }
+  for (id, saved) in @no_cuts.all_with_key(it => it.owner, no_cut.owner_id).to_list() {
+    if saved.has_ended(tx.now) { @no_cuts.remove(id) }
+  }
+
+  @no_cuts.insert(tx.new_id(), no_cut)
+}
+
+// Another company's is refused just as one that doesn't exist is.
+pub fn State.remove_no_cut(edit self, tx: saved_state.Tx, contact: Contact, id: Str) {
+  if not @own_no_cuts(contact, tx.now).has(id) {
+    fail calls.not_found("There's no such no-cut time.")
+  }
+
+  if @actor(tx).company_id != contact.company_id {
+    panic("a contact acts in a change of their own")
+  }
+
+  @no_cuts.remove(id)
 }
 
 pub fn State.closure_name(self, _contact: Contact, id: Str) -> Text { @name_of_closure(id) }

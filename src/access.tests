@@ -2,9 +2,12 @@ import calls { Edit }
 import server/access_test { Customer }
 import server/scenarios { TestClient, wait }
 import ../share/job { Span }
+import ../share/schedule { Schedule }
 import ../share/strands { Strand }
 import ./account { joined, signed_in }
 import ./main { play }
+import ./no_cut { weekly }
+import ./no_cuts { forbid, lift_oldest }
 import ./notices { reply }
 import ./people { id_of, invited, Post }
 import ./permit { hours }
@@ -23,6 +26,7 @@ test "each route keeps customers apart" {
   set_time_limit(5m)
   access_test.run(play, set_up_company, [
     :shared("/_calls/account/join"), :shared("/_calls/reset/*"),
+    :shared("/_calls/no_cuts/zone_names"),
   ])
 }
 
@@ -57,10 +61,16 @@ fn set_up_company(name: Str) -> Customer {
   admin.send(Server.people.invite("Late", "late-{name}@example.com", Post { role: :splicer }))
   admin.send(Server.people.withdraw(id_of(admin, "late-{name}")))
   take_every_step(closure_id, splicer, officer, contact)
+  for schedule in [Schedule.once(hours(9_000, 9_001)), weekly([:friday], "12:00", "13:00")] {
+    forbid(contact, schedule, reason: "{name} audit")
+    forbid(contact, schedule, circuit_id: main_id)
+  }
+
+  lift_oldest(contact)
   Customer {
     people: [contact],
     staff: [copy admin, splicer, officer, copy idle_splicer, copy idle_officer],
-    staff_only: [all_but("/_calls/customer/* /_calls/notices/*")],
+    staff_only: [all_but("/_calls/customer/* /_calls/no_cuts/* /_calls/notices/*")],
     refused: [
       (signed_out, "/_calls/account/profile"),
       (newcomer, all_but("")),

@@ -1,8 +1,10 @@
 // The network, as the crew sees it.
 import fields
-import server/backend { User }
+import server/backend { Now, User }
 import ../share/strands { Strand }
 import ./account
+import ./no_cut { NoCut }
+import ./no_cuts { NoCutRow }
 import ./plant { Circuit }
 import ./state { as_crew, Crew, State }
 
@@ -66,6 +68,21 @@ export query circuits(user: User, db: State) -> List<CircuitRow> {
     protection: protection(all, id, circuit),
     route: circuit.closure_ids().map(closure_id => db.closure(crew, closure_id).name).join(" → "),
   })
+}
+
+export query no_cut_times(user: User, db: State, now: Now) -> List<NoCutRow> {
+  crew = as_crew(user)
+  db.all_no_cuts(crew, now).map((id, no_cut) => no_cut_row(db, crew, id, no_cut))
+}
+
+pub fn no_cut_row(db: State, crew: Crew, id: Str, no_cut: NoCut) -> NoCutRow {
+  NoCutRow {
+    id,
+    owner: db.company(crew, no_cut.owner_id).name,
+    circuit: no_cut.circuit_id.map(circuit_id => Text(db.circuit(crew, circuit_id).name)),
+    schedule: no_cut.schedule,
+    reason: no_cut.reason,
+  }
 }
 
 // `known` has at least the circuits of this one's owner.

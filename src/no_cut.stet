@@ -2,6 +2,7 @@
 import time { Date }
 import tzdata
 import zone { LocalResult, LocalTime, Zone }
+import server/store
 import ../share/job { Span }
 import ../share/schedule { Schedule, Weekday, Weekly }
 import ../share/words { Detail }
@@ -9,6 +10,15 @@ import ./plant { Splice }
 
 // With no `circuit_id`, it covers every circuit that its owner has or later gets.
 pub data NoCut { owner_id: Text, circuit_id: Text?, schedule: Schedule, reason: Detail }
+
+pub data NoCutIndexes { owner: store.Index<Text>, circuit: store.Index<Text> }
+
+pub NoCutIndexes is store.Indexes<Text, NoCut> {
+  fn add_keys(edit self, _id: Text, no_cut: NoCut) {
+    @owner.add(no_cut.owner_id)
+    if no_cut.circuit_id is some(id) { @circuit.add(id) }
+  }
+}
 
 pub fn NoCut.has_ended(self, now: Moment) -> Bool { @schedule is :once(span) and span.end <= now }
 

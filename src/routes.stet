@@ -9,6 +9,7 @@ import ./field_work
 import ./home
 import ./journal
 import ./network
+import ./no_cuts
 import ./notices
 import ./outbox
 import ./people
@@ -39,6 +40,7 @@ pub fn add(edit router: backend.Router) {
   home.add_routes(edit router)
   journal.add_routes(edit router)
   network.add_routes(edit router)
+  no_cuts.add_routes(edit router)
   notices.add_routes(edit router)
   people.add_routes(edit router)
   planning.add_routes(edit router)

@@ -18,6 +18,7 @@ pub State is saved_state.Stored {
       entries,
       alarms: _,
       undelivered: _,
+      no_cuts,
     } = after
 
     is_admin = tx.role >= roles.rank(:admin)
@@ -42,6 +43,18 @@ pub State is saved_state.Stored {
     proved require kept_entries
 
     (actor, at) = (before.actor(tx), tx.now)
+
+    // An exception names a time by its id, so a time is never edited.
+    by_contacts = no_cuts.all_changes(before.no_cuts, (_, was, now) => match (was, now) {
+      (none, some(added)) => actor.company_id == added.owner_id
+      (some(removed), none) => actor.company_id == removed.owner_id
+        or (removed.circuit_id is some(id) and not circuits.has(id))
+      else => was == now
+    })
+
+    kept_by_contacts =
+      tx.keeps_rule("only its own contacts add or remove a company's no-cut times", by_contacts)
+    proved require kept_by_contacts
 
     // The sample's jobs come ready made, with the empty server's first closures. The invariants
     // hold for them too.

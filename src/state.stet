@@ -20,6 +20,7 @@ import ../share/words { Name }
 import ./letters { Letter }
 import ./log { Entry, Event }
 import ./log_rules
+import ./no_cut { NoCut, NoCutIndexes }
 import ./notice { Notice, notice_of }
 import ./outbox
 import ./permit { Answer, Permit, Stamp, Verdict }
@@ -44,6 +45,8 @@ pub type State {
   alarms: store.Table<Text, Moment, store.InMemory, AlarmIndexes> = store.Table(),
   // When a letter to a contact last failed, by their user id and then its permit.
   undelivered: store.Table<(Text, Text), Moment> = store.Table(),
+  // One that has ended stays here, unread, until its owner adds another.
+  no_cuts: store.Table<Text, NoCut, store.InMemory, NoCutIndexes> = store.Table(),
 }
 
 pub State is store.Tables
@@ -107,12 +110,23 @@ fn State.splices_in(self, closure_id: Str) -> List<Splice> {
   splices.sorted_by(splice => splice.strand)
 }
 
+// A company's no-cut times that haven't ended, by id, with the oldest first.
+fn State.no_cuts_of(self, company_id: Str, now: Moment) -> Map<Text, NoCut> {
+  var found = @no_cuts.all_with_key(it => it.owner, company_id).to_map()
+  found.retain((_, no_cut) => not no_cut.has_ended(now))
+  found
+}
+
 // ## Changing rows
 
 pub fn State.put_closure(edit self, id: Str, take closure: Closure) { @closures.put(id, closure) }
 pub fn State.put_company(edit self, id: Str, take company: Company) { @companies.put(id, company) }
 pub fn State.put_circuit(edit self, id: Str, take circuit: Circuit) { @circuits.put(id, circuit) }
-pub fn State.remove_circuit(edit self, id: Str) { @circuits.remove(id) }
+
+pub fn State.remove_circuit(edit self, id: Str) {
+  for no_cut_id in @no_cuts.all_with_key(it => it.circuit, id).keys() { @no_cuts.remove(no_cut_id) }
+  @circuits.remove(id)
+}
 
 pub fn State.set_company_of(edit self, user_id: Str, company_id: Text?) {
   if @contacts.get(user_id) != company_id { @forget_failures_of(user_id) }

@@ -1,5 +1,6 @@
 // These tests break each rule in rules.stet on purpose. The mutations never do, so nothing else
 // would notice if a rule were weakened or removed.
+import ./no_cut { for_bank }
 import ./permit { agreed, Answer, hours, marked, requested, sample_scope, signed, stamp_of }
 import ./sample_network
 import ./scope { Scope }
@@ -87,6 +88,21 @@ test "a primary can't be changed from under its backup" {
 test "only an admin says who answers for a company" {
   role = each(Role.all)
   expect is_allowed("bo", role, db => db.contacts.put("bo", "bank")) == (role is :admin)
+}
+
+test "only its own contacts add or remove a company's no-cut times, and nobody edits one" {
+  (user_id, role) = each(("bea", Role.customer), ("hugo", Role.customer), ("al", Role.admin))
+  var before = sample_state()
+  before.contacts.put("hugo", "hospital")
+  no_cut = for_bank(:once(hours(90, 91)), circuit_id: "trading")
+  before.no_cuts.put("old", no_cut)
+
+  rule = "only its own contacts add or remove a company's no-cut times"
+  broken = if user_id == "bea" { "" } else { rule }
+  expect broken_rule(before, user_id, role, db => db.no_cuts.put("new", no_cut)) == broken
+  expect broken_rule(before, user_id, role, db => db.no_cuts.remove("old")) == broken
+  edited = NoCut { ..no_cut, circuit_id: none }
+  expect broken_rule(before, user_id, role, db => db.no_cuts.put("old", edited)) == rule
 }
 
 test "the strands decide who is asked and who is warned" {

@@ -1,0 +1,121 @@
+// Adding, reading and removing no-cut times.
+import server/scenarios { kill, move_clock, start, TestClient }
+import ./account { signed_in }
+import ./dates { set_clock }
+import ./letters { from_now }
+import ./no_cut { between, weekly }
+import ./sample { on_sample }
+import ./network
+import ./survey
+
+with scenarios
+
+// Runs a scene on the sample network, from 09:00 on Saturday 9 January 2027.
+pub fn in_january(scene: fn()) {
+  on_sample(() => {
+    set_clock("2027-01-09T09:00")
+    scene()
+  })
+}
+
+pub fn forbid(contact: TestClient, schedule: Schedule, circuit_id: Text? = none, reason: Str = "") {
+  contact.send(Server.no_cuts.add(NoCutForm { circuit_id, schedule, reason }))
+}
+
+pub fn lift_oldest(contact: TestClient) {
+  contact.send(Server.no_cuts.remove(contact.send(Server.no_cuts.own())[0].id))
+}
+
+pub fn settlement() -> Schedule { weekly([:monday, :tuesday], "20:00", "06:00") }
+
+fn crew_list() -> List<NoCutRow> { signed_in("sam").send(Server.network.no_cut_times()) }
+
+test "only a company's own contacts add or remove its times, and that mails nobody" {
+  in_january(() => {
+    (bea, hugo, since) = (signed_in("bea"), signed_in("hugo"), from_now())
+    forbid(bea, settlement(), circuit_id: "trading")
+    id = copy crew_list()[0].id
+    for name in ["sam", "dana", "admin"] {
+      expect forbid(signed_in(name), settlement(), circuit_id: "trading") fails e
+        and e.kind is :forbidden
+      expect signed_in(name).send(Server.no_cuts.remove(id)) fails e and e.kind is :forbidden
+    }
+
+    for circuit_id in ["trading", "nothing"] {
+      expect forbid(hugo, settlement(), circuit_id: circuit_id) fails e
+        and e.kind is :not_found
+        and e.message == "There's no such circuit."
+    }
+
+    for named in [copy id, "nothing"] {
+      expect hugo.send(Server.no_cuts.remove(named)) fails e
+        and e.kind is :not_found
+        and e.message == "There's no such no-cut time."
+    }
+
+    expect hugo.send(Server.no_cuts.own()).is_empty() and crew_list().size == 1
+    lift_oldest(bea)
+    _ = from_now()
+    expect crew_list().is_empty() and since.outgoing_calls("MAIL").is_empty()
+  })
+}
+
+test "a time that makes no sense is refused, with the reason" {
+  in_january(() => {
+    for (schedule, reason) in [
+      (
+        Schedule.once(between("2027-01-08T09:00", "2027-01-09T09:00")),
+        "That time has already ended.",
+      ),
+      (weekly([], "20:00", "06:00"), "Choose at least one weekday."),
+      (weekly([:monday], "20:00", "06:00", "Mars/Olympus"), "There's no such time zone."),
+    ] {
+      expect forbid(signed_in("bea"), schedule) fails e and e.message.starts_with(reason)
+    }
+
+    expect crew_list().is_empty()
+  })
+}
+
+test "a time may have begun, and its weekdays are saved once each, in order" {
+  in_january(() => {
+    begun = Schedule.once(between("2027-01-08T09:00", "2027-01-09T09:01"))
+    forbid(signed_in("bea"), begun, reason: "é".repeat(200))
+    forbid(signed_in("bea"), weekly([:tuesday, :monday, :tuesday], "20:00", "06:00"))
+    expect crew_list().map(row => row.schedule) == [begun, settlement()]
+  })
+}
+
+test "a company may have 50, one that has ended is gone, and the rest outlast a restart" {
+  in_january(() => {
+    bea = signed_in("bea")
+    forbid(bea, :once(between("2027-01-09T09:30", "2027-01-09T10:00")), reason: "1")
+    for number in 2..=50 { forbid(bea, settlement(), reason: "{number}") }
+    expect forbid(bea, settlement()) fails e
+      and e.message == "A company can have 50 no-cut times. Remove one first."
+    forbid(signed_in("hugo"), settlement(), reason: "Hugo's")
+
+    ended = copy crew_list()[0].id
+    move_clock(1h)
+    expect bea.send(Server.no_cuts.own()).size == 49 and crew_list().size == 50
+    expect bea.send(Server.no_cuts.remove(ended)) fails e and e.kind is :not_found
+    forbid(bea, settlement(), reason: "51")
+    kill()
+    start([])
+    expect bea.send(Server.no_cuts.own()).map(row => row.reason)
+      == List.filled_by(50, i => Text("{i + 2}"))
+    expect crew_list().count(row => row.owner == "Harbor Bank") == 50
+  })
+}
+
+test "a time goes when its circuit does" {
+  in_january(() => {
+    for circuit_id in [some("trading"), some("trading_backup"), none] {
+      forbid(signed_in("bea"), settlement(), circuit_id: circuit_id.map(id => Text(id)))
+    }
+
+    signed_in("admin").send(Server.survey.remove_circuit("trading_backup"))
+    expect crew_list().map(row => row.circuit) == ["Trading floor A", none]
+    expect signed_in("bea").send(Server.no_cuts.own()) == crew_list()
+  })
+}
