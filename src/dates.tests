@@ -17,11 +17,11 @@ fn ask_for_four_hours(start: Str) -> Text {
   ask(signed_in("sam"), "mill", [(1, 1)], Span { start: utc(start), end: utc(start) + 4h })
 }
 
-fn open_in(zone: Str, path: Str) -> BrowserTab {
+pub fn open_in(zone: Str, path: Str, name: Str = "dana") -> BrowserTab {
   tab = open_blank_tab()
   tab.set_time_zone(zone)
   tab.visit(path)
-  sign_in_by_form(tab, "dana", "a-password")
+  sign_in_by_form(tab, name, "a-password")
   tab
 }
 

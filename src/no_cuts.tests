@@ -1,7 +1,8 @@
 // Adding, reading and removing no-cut times.
+import test_tabs { BrowserTab, css }
 import server/scenarios { kill, move_clock, start, TestClient }
 import ./account { signed_in }
-import ./dates { set_clock }
+import ./dates { open_in, set_clock }
 import ./letters { from_now }
 import ./no_cut { between, weekly }
 import ./sample { on_sample }
@@ -117,5 +118,79 @@ test "a time goes when its circuit does" {
     signed_in("admin").send(Server.survey.remove_circuit("trading_backup"))
     expect crew_list().map(row => row.circuit) == ["Trading floor A", none]
     expect signed_in("bea").send(Server.no_cuts.own()) == crew_list()
+  })
+}
+
+// ## On the page
+
+fn fill_in_once(tab: BrowserTab, start: Str, end: Str) {
+  tab.click("Add a no-cut time")
+  tab.type("Starts", start)
+  tab.type("Ends", end)
+}
+
+fn fill_in_weekly(tab: BrowserTab, days: [Str]) {
+  tab.click("Add a no-cut time")
+  tab.type("Repeats", "weekly")
+  for day in days { tab.click(day) }
+  tab.type("From", "20:00")
+  tab.type("Until", "06:00")
+}
+
+fn cells(tab: BrowserTab) -> List<Text> { tab.texts(css(".no-cut-times tbody td")) }
+
+test "contacts set times under Your circuits, and the crew reads them under Network"
+    with test_tabs {
+  in_january(() => {
+    bea = open_in("Europe/Berlin", "/circuits", name: "bea")
+    expect bea.is_visible("No no-cut times are set.")
+    fill_in_weekly(bea, ["Tuesdays", "Mondays"])
+    bea.type("Reason, which the crew will read (optional)", "Overnight settlement")
+    bea.click("Add")
+    each_week = "Mondays and Tuesdays, 20:00 until 06:00 the next day (Europe/Berlin)"
+    expect cells(bea) == ["All circuits", each_week, "Overnight settlement", "Remove"]
+
+    hugo = signed_in("hugo").open_tab("/circuits")
+    fill_in_once(hugo, "2027-01-20T12:00", "2027-01-28T23:00")
+    hugo.type("Covers", "imaging")
+    hugo.click("Add")
+    once = "Wed 20 Jan, 12:00 – Thu 28 Jan, 23:00"
+    expect cells(hugo) == ["Imaging link A", once, "", "Remove"]
+
+    sam = signed_in("sam").open_tab("/network")
+    hospital: List<Text> = ["St. Brigid's Hospital", "Imaging link A", once, ""]
+    expect cells(sam)
+      == ["Harbor Bank", "All circuits", each_week, "Overnight settlement"] + hospital
+
+    bea.click("Remove {each_week}")
+    bea.click("Remove it")
+    sam.reload()
+    expect bea.is_visible("No no-cut times are set.") and cells(sam) == hospital
+  })
+}
+
+test "the form says why a time is refused, and offers the zones that match" with test_tabs {
+  in_january(() => {
+    tab = signed_in("bea").open_tab("/circuits")
+    fill_in_once(tab, "2027-01-08T12:00", "2027-01-08T12:00")
+    tab.click("Add")
+    expect tab.is_visible("It has to end after it starts.")
+    tab.type("Ends", "2027-01-09T08:00")
+    tab.click("Add")
+    expect tab.is_visible("That time has already ended.")
+    tab.click("Cancel")
+
+    fill_in_weekly(tab, [])
+    tab.click("Add")
+    expect tab.is_visible("Choose at least one weekday.")
+    tab.click("Sundays")
+    tab.type("Time zone", "Mars/Olympus")
+    tab.click("Add")
+    expect tab.is_visible("There's no such time zone. Choose one such as Europe/London.")
+    tab.type("Time zone", "new york")
+    tab.click("America/New_York")
+    tab.click("Add")
+    expect crew_list().map(row => row.schedule)
+      == [weekly([:sunday], "20:00", "06:00", "America/New_York")]
   })
 }

@@ -1,4 +1,4 @@
-// The network's closures, circuits and companies.
+// The network's closures, circuits, companies and no-cut times.
 import locale
 import time
 import ../../src/account
@@ -10,6 +10,7 @@ import ./circuit_table { CircuitTable }
 import ./closure_tiles { ClosureTiles }
 import ./company_table { CompanyTable }
 import ./layout { Field, Shell }
+import ./no_cut_table { NoCutTable }
 import ./survey_dialogs { ClosureDialog, NewClosureDialog, NewCompanyDialog }
 import ./tray_diagram { Trays }
 
@@ -18,6 +19,7 @@ view NetworkScreen() at "/network" in Shell {
   live closures = await Server.network.closures()
   live circuits = await Server.network.circuits()
   live companies = await Server.network.companies()
+  live no_cut_times = await Server.network.no_cut_times()
   live is_admin = @me.role is :admin
   var is_adding_closure = false
   var is_adding_company = false
@@ -47,6 +49,10 @@ view NetworkScreen() at "/network" in Shell {
     <section>
       <h2>"Companies"</h2>
       <CompanyTable companies={@companies} may_edit={@is_admin}/>
+    </section>
+    <section class="no-cut-times">
+      <h2>"No-cut times"</h2>
+      <NoCutTable no_cuts={@no_cut_times} is_own={false}/>
     </section>
   }
   if @is_adding_closure { <NewClosureDialog on.close={@is_adding_closure = false}/> }
