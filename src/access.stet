@@ -59,6 +59,18 @@ pub fn State.all_no_cuts(self, _crew: Crew, now: Moment) -> Map<Text, NoCut> {
   found
 }
 
+pub fn State.owners_no_cuts(self, _crew: Crew, cuts: [Splice], now: Moment) -> List<(Text, NoCut)> {
+  @no_cuts_over(cuts, now)
+}
+
+// A consent is taken back when a time is added, so this only refuses if the server's clock has gone
+// back, or a zone's rules have changed.
+pub fn State.check_exceptions(self, _crew: Crew, permit: Permit, now: Moment) {
+  if not @has_every_exception(permit, now) {
+    fail calls.invalid("This job runs into a no-cut time, and its owner has to consent again.")
+  }
+}
+
 pub fn State.has_backup(self, _crew: Crew, circuit_id: Str) -> Bool {
   @circuits.count_by(it => it.primary, circuit_id) > 0
 }
@@ -253,7 +265,9 @@ pub fn State.answer_permit(
   contact: Contact,
   id: Str,
   verdict: Verdict,
+  despite: [Text],
 ) {
+  require despite.is_empty() or verdict is :consented
   claim @permits.differs_only_at(old @permits, id)
   claim if succeeds {
     (old self).saved_permit(id) is some(was)
@@ -261,6 +275,7 @@ pub fn State.answer_permit(
       and now.window == was.window
       and now.scope == was.scope
       and now.answers.get(contact.company_id)?.verdict == verdict
+      and now.answers.get(contact.company_id)?.despite == despite
       and (every other: Text {
         other == contact.company_id or now.answers.get(other) == was.answers.get(other)
       })
@@ -275,10 +290,17 @@ pub fn State.answer_permit(
     verdict,
     stamp: Stamp { user_id: tx.user_id, at: tx.now },
     number: (was.answers.get(company_id)?.number else 0) + 1,
+    despite,
   })
 
   @forget_failures_at(company_id, id)
-  @record(edit tx, id, :answered(company_id, verdict))
+  event: Event = if despite.is_empty() {
+    :answered(company_id, verdict)
+  } else {
+    :consented_anyway(company_id)
+  }
+
+  @record(edit tx, id, event)
   if was.is_signed() and not now.is_signed() { @record(edit tx, id, :signature_canceled) }
   @save_and_tell(edit tx, id, now)
 }

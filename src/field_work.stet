@@ -13,6 +13,7 @@ export mutation start(user: User, edit db: State, edit tx: Tx, seen: Seen<Terms>
   seen.check_unchanged(terms_of(id, permit))
   if tx.now < permit.window.start { fail calls.invalid("The window hasn't opened yet.") }
   if conflicts.refusal(db, crew, id, permit, tx.now) is some(reason) { fail calls.invalid(reason) }
+  db.check_exceptions(crew, permit, tx.now)
 
   db.put_permit(edit tx, id, Permit { ..permit, progress: :under_way })
   db.record(edit tx, id, :started)

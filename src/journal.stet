@@ -35,6 +35,7 @@ fn in_words(db: State, crew: Crew, who: Str, event: Event) -> Text {
     :moved(_) => "{who} cleared every consent by moving the window to"
     :noted => "{who} changed the notes"
     :answered(id, :consented) => "{who} consented for {db.company(crew, id).name}"
+    :consented_anyway(id) => "{who} consented for {db.company(crew, id).name} despite a no-cut time"
     :answered(id, :declined(_)) => "{who} declined for {db.company(crew, id).name}"
     :answered(id, :acknowledged) => "{who} saw the warning for {db.company(crew, id).name}"
     :reminded(id) if who.is_empty() => "{db.company(crew, id).name} was reminded automatically"

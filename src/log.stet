@@ -18,5 +18,6 @@ pub type Event =
   | started
   | finished(report: Text)
   | withdrawn
+  | consented_anyway(company_id: Text)  // in place of `answered`
 
 pub data Entry { stamp: Stamp, event: Event }

@@ -2,7 +2,7 @@
 // holds every change to these. They're worded apart from the code that writes the log.
 import ../share/strands { Strand }
 import ./log { Entry, Event }
-import ./permit { Permit, Stamp }
+import ./permit { Answer, Permit, Stamp, Verdict }
 
 // `stamp` has whoever is making the change, and its time.
 pub fn is_stamped(was: Permit?, now: Permit, stamp: Stamp) -> Bool {
@@ -42,8 +42,16 @@ fn marked_only_in(permit: Permit, other: Permit) -> List<Strand> {
 
 fn are_answers_logged(was: Permit, now: Permit, logged: [Event]) -> Bool {
   now.answers.all((company_id, answer) => {
-    was.answers.get(company_id) == answer or logged.has(:answered(company_id, answer.verdict))
+    was.answers.get(company_id) == answer or logged.has(event_for(company_id, answer))
   })
+}
+
+fn event_for(company_id: Str, answer: Answer) -> Event {
+  if answer.despite.is_empty() {
+    :answered(company_id, answer.verdict)
+  } else {
+    :consented_anyway(company_id)
+  }
 }
 
 fn is_review_logged(was: Permit, now: Permit, logged: [Event]) -> Bool {
@@ -75,6 +83,10 @@ pub fn is_true(entry: Entry, was: Permit?, now: Permit) -> Bool {
     :noted => now.notes != earlier.notes
     :answered(company_id, verdict) => now.answers.get(company_id) is some(answer)
       and (answer.verdict, answer.stamp) == (verdict, entry.stamp)
+      and answer.despite.is_empty()
+    :consented_anyway(company_id) => now.answers.get(company_id) is some(answer)
+      and (answer.verdict, answer.stamp) == (Verdict.consented, entry.stamp)
+      and not answer.despite.is_empty()
     :reminded(_) => true  // It leaves no mark on the permit, so it has a rule of its own.
     :signed => now.review == :signed(entry.stamp)
     :signature_canceled => earlier.review is :signed(_) and now.review is :pending

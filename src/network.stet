@@ -5,6 +5,7 @@ import ../share/strands { Strand }
 import ./account
 import ./no_cut { NoCut }
 import ./no_cuts { NoCutRow }
+import ./permit { Permit }
 import ./plant { Circuit }
 import ./state { as_crew, Crew, State }
 
@@ -75,7 +76,14 @@ export query no_cut_times(user: User, db: State, now: Now) -> List<NoCutRow> {
   db.all_no_cuts(crew, now).map((id, no_cut) => no_cut_row(db, crew, id, no_cut))
 }
 
-pub fn no_cut_row(db: State, crew: Crew, id: Str, no_cut: NoCut) -> NoCutRow {
+// The no-cut times that a permit runs into, whether or not their owners have made an exception.
+pub fn no_cuts_in(db: State, crew: Crew, permit: Permit, now: Moment) -> List<NoCutRow> {
+  db.owners_no_cuts(crew, permit.scope.cuts, now)
+    .filter(((_, no_cut)) => no_cut.is_hit_by(permit.scope.cuts, permit.window))
+    .map(((id, no_cut)) => no_cut_row(db, crew, id, no_cut))
+}
+
+fn no_cut_row(db: State, crew: Crew, id: Str, no_cut: NoCut) -> NoCutRow {
   NoCutRow {
     id,
     owner: db.company(crew, no_cut.owner_id).name,

@@ -5,6 +5,8 @@ import ../share/diagram { Fiber, Light, Tray }
 import ../share/job { Span, Work }
 import ../share/status { Phase }
 import ../share/strands { Strand, strands_of, TrayNumber }
+import ./no_cut { NoCut }
+import ./no_cuts { NoCutRow }
 import ./notice { Notice }
 import ./permit { Permit, Verdict }
 import ./plant { Circuit, Splice }
@@ -40,11 +42,26 @@ pub data Job {
   trays: List<Tray>,
   answered: Signed?,
   may_answer: Bool,
+  is_exception: Bool,  // Whether they've consented despite a no-cut time.
+  // Those of theirs that it runs into. The first screen isn't sent these.
+  no_cuts: List<NoCutRow> = [],
 }
 
 export query one(user: User, db: State, now: Now, id: Text) -> Job {
   contact = db.as_contact(user)
-  job_of(db, contact, db.own_circuits(contact), id, db.notice(contact, id, now))
+  shown = db.notice(contact, id, now)
+  Job {
+    ..job_of(db, contact, db.own_circuits(contact), id, shown),
+    no_cuts: no_cuts.own_rows(db, contact, no_cuts_in(db, contact, shown, now)),
+  }
+}
+
+fn no_cuts_in(db: State, contact: Contact, shown: Notice, now: Moment) -> Map<Text, NoCut> {
+  var found = db.own_no_cuts(contact, now)
+  found.retain(
+    (_, no_cut) => shown.can_be_answered() and no_cut.is_hit_by(shown.cuts, shown.window)
+  )
+  found
 }
 
 const history_shown = 90 * 24h
@@ -56,12 +73,14 @@ pub fn recent(db: State, contact: Contact, now: Moment) -> List<Job> {
   ids.map(id => job_of(db, contact, circuits, id, db.notice(contact, id, now)))
 }
 
+// `seen_no_cuts` has the ids of the no-cut times that were shown, which only matter to a consent.
 export mutation answer(
   user: User,
   edit db: State,
   edit tx: Tx,
   seen: Seen<Question>,
   verdict: Verdict,
+  seen_no_cuts: Seen<List<Text>> = Seen.of(List<Text>()),
 ) {
   // Nobody answers for a job, a strand or a window that they weren't shown.
   claim every id: Text {
@@ -85,14 +104,27 @@ export mutation answer(
     fail calls.invalid("None of your strands is cut, so your consent isn't asked.")
   }
 
+  despite: List<Text> = if verdict is :consented {
+    no_cuts_in(db, contact, shown, tx.now).keys()
+  } else {
+    []
+  }
+
+  if verdict is :consented {
+    seen_no_cuts.check_unchanged(despite, message: no_cuts_changed)
+  }
+
   if must_wait(shown, verdict, tx.now) {
     fail calls.invalid("This answer has been changed many times. Try again in an hour.")
   }
 
   prove db.saved_permit(id) is some(permit)
     and was_shown(seen.value, id, permit, contact.company_id)
-  db.answer_permit(edit tx, contact, id, verdict)
+  db.answer_permit(edit tx, contact, id, verdict, despite)
 }
+
+const no_cuts_changed =
+  "Your no-cut times for this job have changed since you looked. Check them, and answer again."
 
 // Each answer is logged for good and may mail the crew, so a company only gets so many at once.
 const answers_at_will = 20
@@ -137,6 +169,7 @@ fn job_of(
     trays: own_trays(shown),
     answered: shown.answer.map(given => sheet.signed(db, given.stamp)),
     may_answer: shown.can_be_answered(),
+    is_exception: shown.answer?.is_exception() == true,
   }
 }
 

@@ -14,8 +14,13 @@ import ./signing { bank_job, sign_as }
 with scenarios
 
 pub fn reply(contact: TestClient, id: Str, verdict: Verdict = :consented) {
-  question = contact.send(Server.notices.one(id)).question
-  contact.send(Server.notices.answer(Seen.of(question), verdict))
+  contact.send(answer_to(contact.send(Server.notices.one(id)), verdict))
+}
+
+// The call that a page which shows this would make.
+pub fn answer_to(job: Job, verdict: Verdict = :consented) -> calls.ExportCall<()> {
+  no_cut_ids = Seen.of(job.no_cuts.map(no_cut => no_cut.id))
+  Server.notices.answer(Seen.of(job.question), verdict, seen_no_cuts: no_cut_ids)
 }
 
 test "each strand lights on the splicer's screen as its owner consents" with test_tabs {

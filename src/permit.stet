@@ -11,7 +11,10 @@ pub data Stamp { user_id: Text, at: Moment }
 pub type Verdict = consented | declined(Reason) | acknowledged
 
 // `number` counts the company's answers since it was last asked afresh, including this one.
-pub data Answer { verdict: Verdict, stamp: Stamp, number: Int = 1 }
+// `despite` has the ids of the no-cut times to which a consent makes an exception.
+pub data Answer { verdict: Verdict, stamp: Stamp, number: Int = 1, despite: List<Text> = [] }
+
+pub fn Answer.is_exception(self) -> Bool { not @despite.is_empty() }
 
 // What the duty officer has made of the permit as it is now.
 pub type Review = pending | signed(Stamp) | sent_back(Stamp, Reason)
@@ -36,6 +39,10 @@ pub data Permit {
 pub fn Permit.is_signed(self) -> Bool { @review is :signed(_) }
 pub fn Permit.is_open(self) -> Bool { @progress is :planned | :under_way }
 
+pub fn Permit.can_be_answered(self, now: Moment) -> Bool {
+  @progress is :planned and now < @window.end
+}
+
 // The notes that its signature was given for, or none if it has no signature.
 pub fn Permit.signed_notes(self) -> Remark? {
   if @is_signed() { @earlier_notes else @notes } else { none }
@@ -46,6 +53,12 @@ pub fn Permit.is_in_force(self) -> Bool { @is_signed() and @is_open() }
 
 pub fn Permit.has_consent_of(self, company_id: Str) -> Bool {
   @answers.get(company_id) is some(answer) and answer.verdict is :consented
+}
+
+pub fn Permit.has_exception(self, company_id: Str, no_cut_id: Str) -> Bool {
+  @answers.get(company_id) is some(answer)
+    and answer.verdict is :consented
+    and answer.despite.has(no_cut_id)
 }
 
 pub fn Permit.has_every_consent(self) -> Bool {

@@ -81,6 +81,11 @@ pub fn signed_notes_are_kept(was: Permit?, now: Permit) -> Bool {
   (now.earlier_notes else now.notes) == now.notes
 }
 
+pub fn is_signed_or_started(was: Permit?, now: Permit) -> Bool {
+  (now.review is :signed(_) and was?.review != now.review)
+    or (now.progress is :under_way and was?.progress != now.progress)
+}
+
 pub fn progress_is_in_order(was: Permit, now: Permit, actor: Actor, at: Moment) -> Bool {
   is_splicer = actor.role is :splicer and actor.id == was.splicer_id
   is_signed = now.review is :signed(_)

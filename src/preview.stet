@@ -3,6 +3,8 @@ import server/backend { Now, User }
 import ../share/job { Span }
 import ../share/strands { Strand }
 import ./conflicts { Conflict }
+import ./network
+import ./no_cuts { NoCutRow }
 import ./permit { Permit }
 import ./scope { scope_of }
 import ./sheet { Party }
@@ -12,6 +14,7 @@ import ./state { as_crew, State }
 pub data Preview {
   parties: List<Party>,
   conflicts: List<Conflict>,
+  no_cuts: List<NoCutRow>,
   asked_afresh: List<Text>,
   cancels_signature: Bool,
 }
@@ -38,6 +41,7 @@ export query of_plan(
       .map(it => it.company.name),
     parties,
     conflicts: conflicts.of(db, crew, others, permit_id else "", permit, now),
+    no_cuts: if window is none { [] } else { network.no_cuts_in(db, crew, permit, now) },
     cancels_signature: was.is_signed() and not permit.is_signed(),
   }
 }

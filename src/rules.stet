@@ -128,6 +128,18 @@ pub State is saved_state.Stored {
     kept_in_order = tx.keeps_rule("a job starts signed and on time, and stays closed", in_order)
     proved require kept_in_order
 
+    is_excepted = permits.all_changes(before.permits, (_, was, now) => {
+      now is not some(saved)
+        or not permit_rules.is_signed_or_started(was, saved)
+        or after.has_every_exception(saved, at)
+    })
+
+    kept_excepted = tx.keeps_rule(
+      "a job is only signed or started in a no-cut time with its owner's exception",
+      is_excepted or is_sample,
+    )
+    proved require kept_excepted
+
     stamp = Stamp { user_id: tx.user_id, at: tx.now }
     is_stamped = entries.all_new_values(before.entries, entry => entry.stamp, by => by == stamp)
       and permits.all_changes(before.permits, (_, was, now) => {

@@ -6,6 +6,7 @@ import ../share/status { Status }
 import ./account
 import ./conflicts { Conflict }
 import ./network { CompanyRow }
+import ./no_cuts { NoCutRow }
 import ./permit { Permit, Stamp, Verdict }
 import ./plant { Splice }
 import ./reminders
@@ -30,6 +31,7 @@ pub data Party {
   is_asked: Bool,
   circuits: List<Text>,
   verdict: Verdict?,
+  is_exception: Bool,  // Whether they consented despite a no-cut time.
   answered: Signed?,
   reminded_at: Moment? = none,
   may_remind: Bool = false,
@@ -50,7 +52,8 @@ pub data Sheet {
   decision: Decision,
   signed_notes: Text?,  // What its signature was given for, if it has one.
   conflicts: List<Conflict>,
-  steps: List<Step>,  // What this person may do now.
+  no_cuts: List<NoCutRow>,  // Those that it runs into, while it can still be answered.
+  steps: List<Step>,        // What this person may do now.
 }
 
 export query one(user: User, db: State, now: Now, id: Text) -> Sheet {
@@ -84,6 +87,11 @@ export query one(user: User, db: State, now: Now, id: Text) -> Sheet {
     decision: decision(db, permit),
     signed_notes: permit.signed_notes(),
     conflicts: found,
+    no_cuts: if permit.can_be_answered(now) {
+      network.no_cuts_in(db, crew, permit, now)
+    } else {
+      []
+    },
     steps,
   }
 }
@@ -106,6 +114,7 @@ pub fn parties(db: State, crew: Crew, permit: Permit) -> List<Party> {
       is_asked,
       circuits: circuit_names(splices.filter(splice => splice.owner_id == company_id)),
       verdict: answer?.verdict,
+      is_exception: answer?.is_exception() == true,
       answered: answer.map(given => signed(db, given.stamp)),
     }
   })

@@ -30,6 +30,7 @@ export mutation sign(user: User, edit db: State, edit tx: Tx, seen: Seen<Terms>)
   }
 
   if conflicts.refusal(db, crew, id, permit, tx.now) is some(reason) { fail calls.invalid(reason) }
+  db.check_exceptions(crew, permit, tx.now)
   db.sign_permit(edit tx, id)
 }
 

@@ -117,6 +117,24 @@ fn State.no_cuts_of(self, company_id: Str, now: Moment) -> Map<Text, NoCut> {
   found
 }
 
+// The no-cut times of the owners whose strands these are, by id.
+fn State.no_cuts_over(self, cuts: [Splice], now: Moment) -> List<(Text, NoCut)> {
+  var found = List<(Text, NoCut)>()
+  for owner_id in Set.of(cuts.map(cut => cut.owner_id)) {
+    for id, no_cut in @no_cuts_of(owner_id, now) { found.push((copy id, copy no_cut)) }
+  }
+
+  found
+}
+
+// Whether each no-cut time that a permit runs into has its owner's exception.
+fn State.has_every_exception(self, permit: Permit, now: Moment) -> Bool {
+  @no_cuts_over(permit.scope.cuts, now).all(((id, no_cut)) => {
+    permit.has_exception(no_cut.owner_id, id)
+      or not no_cut.is_hit_by(permit.scope.cuts, permit.window)
+  })
+}
+
 // ## Changing rows
 
 pub fn State.put_closure(edit self, id: Str, take closure: Closure) { @closures.put(id, closure) }

@@ -274,6 +274,30 @@ test "a job starts signed and on time, and stays closed" {
   expect broken_rule(sample_state(), "sam", :splicer, db => db.permits.remove("south")) == rule
 }
 
+test "a job is only signed or started in a no-cut time with its owner's exception" {
+  var before = sample_state()
+  before.no_cuts.put("audit", for_bank(:once(hours(23, 24))))
+  (despite, rule) = each<(List<Text>, Str)>(
+    (["audit"], ""),
+    ([], "a job is only signed or started in a no-cut time with its owner's exception"),
+    (["other"], "a job is only signed or started in a no-cut time with its owner's exception"),
+  )
+
+  consent = Answer { verdict: :consented, stamp: stamp_of("bea"), despite }
+  ready = requested("bridge", [(1, 1)], hours(23, 25)).answered("bank", consent)
+  approved = Permit { ..ready, review: :signed(stamp_of("dana")) }
+  before.permits.put("job", ready)
+  expect broken_rule(before, "dana", :officer, db => save(edit db, "dana", "job", approved, [
+    :signed,
+  ])) == rule
+
+  before.permits.put("job", approved)
+  started = Permit { ..approved, progress: :under_way }
+  expect broken_rule(before, "sam", :splicer, db => save(edit db, "sam", "job", started, [
+    :started,
+  ])) == rule
+}
+
 test "a log is only added to" {
   var before = sample_state()
   before.entries.put(("north", "1"), Entry { stamp: stamp_of("dana"), event: :signed })
@@ -310,6 +334,7 @@ fn fair_steps() -> List<FairStep> {
   sent_back = Permit { ..job, review: :sent_back(stamp_of("dana"), "Why?") }
   started = Permit { ..job, progress: :under_way }
   declined = job.answered("bank", Answer { verdict: :declined("No."), stamp: stamp_of("bea") })
+  exception = Answer { verdict: :consented, stamp: stamp_of("bea"), despite: ["audit"] }
   changed = job.revised(sample_scope("bridge", [(1, 1), (3, 11)]), hours(24, 28), "More")
   [
     by_sam(none, asked, [:requested(asked.window)]),
@@ -339,6 +364,13 @@ fn fair_steps() -> List<FairStep> {
       now: declined,
       logged: [:answered("bank", :declined("No.")), :signature_canceled],
     },
+    FairStep {
+      user_id: "bea",
+      role: :customer,
+      was: asked,
+      now: asked.answered("bank", exception),
+      logged: [:consented_anyway("bank")],
+    },
   ]
 }
 
@@ -364,6 +396,7 @@ test "a log tells only what happened" {
     :moved(hours(1, 2)),
     :answered("bank", :consented),
     :answered("hospital", :declined("No.")),
+    :consented_anyway("hospital"),
     :sent_back("Something else"),
   ]
 

@@ -43,6 +43,9 @@ view PartyRow(permit_id: Str, party: Party) {
       none => <span class="status">"Not seen"</span>
     }
     <p>{party.circuits.join(", ")}</p>
+    if party.is_exception {
+      <p class="warning exception">"Consented despite a no-cut time"</p>
+    }
     if party.verdict is some(:declined(reason)) { <blockquote>{reason}</blockquote> }
     if party.answered is some(answer) {
       <small>"{answer.name}, {times.day_and_clock(answer.at)}"</small>

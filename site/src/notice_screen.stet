@@ -3,6 +3,7 @@ import calls
 import ../../share/status { Phase }
 import ../../src/notices { Impact, Job }
 import ./layout { Shell }
+import ./no_cut_list { NoCutList }
 import ./reason_dialog { ReasonDialog }
 import ./times
 import ./tray_diagram { Trays }
@@ -64,14 +65,18 @@ fn consequence(impact: Impact) -> Text {
 
 view AnswerCard(job: Job) {
   live decision = calls.deciding_on(job.question)
+  live no_cuts = calls.deciding_on(job.no_cuts.map(no_cut => no_cut.id))
   live verdict = job.question.verdict
   live is_asked = not job.question.cuts.is_empty()
   var is_declining = false
 
   <section class="card stack answer">
     <h2>"Your answer"</h2>
+    <NoCutList no_cuts={job.no_cuts}/>
     <p role="status">
       match @verdict {
+        some(:consented)
+          if job.is_exception => "You've consented despite a no-cut time, for this job alone. If the window moves or more of your strands are added, you'll be asked again."
         some(
           :consented
         ) => "You've consented. If the window moves or more of your strands are added, you'll be asked again."
@@ -90,9 +95,11 @@ view AnswerCard(job: Job) {
         if @is_asked and @verdict is not some(:consented) {
           <button
             class="primary"
-            on.click={await Server.notices.answer(@decision.seen, :consented)}
+            on.click={
+              await Server.notices.answer(@decision.seen, :consented, seen_no_cuts: @no_cuts.seen)
+            }
           >
-            "Consent"
+            if job.no_cuts.is_empty() { "Consent" } else { "Consent anyway" }
           </button>
         }
         if @is_asked and @verdict is not some(:declined(_)) {

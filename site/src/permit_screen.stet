@@ -5,6 +5,7 @@ import ../../src/sheet { Sheet }
 import ./approvals { Approvals }
 import ./conflict_list { ConflictList }
 import ./layout { Shell }
+import ./no_cut_list { NoCutList }
 import ./permit_buttons { PermitButtons }
 import ./times
 import ./tray_diagram { Legend, Trays }
@@ -24,6 +25,7 @@ view PermitScreen(id: Text) at "/permits/{id}" in Shell {
   <Facts permit={@permit}/>
   <div class="workbench">
     <div class="stack">
+      <NoCutList no_cuts={@permit.no_cuts}/>
       <ConflictList conflicts={@permit.conflicts}/>
       <Trays trays={@permit.trays}/>
       <Legend/>

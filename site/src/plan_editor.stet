@@ -12,6 +12,7 @@ import ../../src/preview { Preview }
 import ../../src/sheet { Party, Sheet }
 import ../../src/trays { Layout }
 import ./conflict_list { ConflictList }
+import ./no_cut_list { NoCutList }
 import ./tray_diagram { TrayPicker }
 import ./window_fields { suggestion, Typed, typed_from, WindowFields }
 
@@ -141,6 +142,7 @@ view Routing(outcome: Preview, count: Int) {
       </p>
     </div>
   }
+  <NoCutList no_cuts={outcome.no_cuts}/>
   <ConflictList conflicts={outcome.conflicts}/>
 }
 

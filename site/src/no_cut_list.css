@@ -1,0 +1,1 @@
+.no-cut { overflow-wrap: anywhere }
