@@ -223,6 +223,12 @@ pub fn State.own_job_ids(self, contact: Contact, since: Moment) -> List<Text> {
   @job_ids_of(contact.company_id, since)
 }
 
+pub fn State.own_open_job_ids(self, contact: Contact) -> List<Text> { @open_job_ids_of(contact.company_id) }
+
+fn State.open_job_ids_of(self, company_id: Str) -> List<Text> {
+  @permits.all_with_key(it => it.open_for, company_id).keys()
+}
+
 fn State.job_ids_of(self, company_id: Str, since: Moment) -> List<Text> {
   // A company is never left unaware of a job that's to come, or that has its strands cut now.
   claim every id: Text {

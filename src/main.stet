@@ -11,6 +11,7 @@ import server/config
 import server/earlier_pages
 import server/http
 import server/saved_state
+import ./no_cuts
 import ./notices
 import ./outbox
 import ./people
@@ -20,8 +21,10 @@ import ./sample_jobs
 import ./signing
 import ./state { database }
 
-// Only these two give an answer or a signature, and each claims that it's for what was shown.
-claim never uses state.State.answer_permit except [notices.answer]
+// Only these give an answer, a no-cut time or a signature, and each claims that it's for what was
+// shown.
+claim never uses state.State.answer_permit except [notices.answer, no_cuts.add]
+claim never uses state.State.add_no_cut except [no_cuts.add]
 claim never uses state.State.sign_permit except [signing.sign]
 
 claim never uses state.State.save_and_tell except [

@@ -1,7 +1,8 @@
 // How a contact reads, adds and removes their company's no-cut times.
-import calls
+import calls { Seen }
 import tzdata
 import server/backend { Now, Tx, User }
+import ../share/job { Span, Work }
 import ../share/schedule { Schedule, Weekday, Weekly }
 import ../share/words { Detail }
 import ./no_cut { NoCut }
@@ -38,10 +39,51 @@ export query zone_names(user: User, db: State) -> List<Text> {
   tzdata.names()
 }
 
-export mutation add(user: User, edit db: State, edit tx: Tx, typed: NoCutForm) {
+// A job whose consent a new time would take back. It leaves out whether the job is signed, so that
+// a signature which is given meanwhile doesn't stop the time from being added.
+pub data Stake { key id: Text, closure: Text, work: Work, window: Span }
+
+// Gives the earliest window first. It refuses a time just as `add` would.
+export query at_stake(user: User, db: State, now: Now, typed: NoCutForm) -> List<Stake> {
   contact = db.as_contact(user)
-  db.add_no_cut(edit tx, checked(db, contact, typed, tx.now))
+  stakes(db, contact, checked(db, contact, typed, now), now)
 }
+
+fn stakes(db: State, contact: Contact, no_cut: NoCut, now: Moment) -> List<Stake> {
+  found = db.own_open_job_ids(contact).filter_map(id => {
+    shown = db.notice(contact, id, now)
+    has_consent = shown.can_be_answered() and shown.answer?.verdict == :consented
+    if not has_consent or not no_cut.is_hit_by(shown.cuts, shown.window) { return none }
+    Stake {
+      id,
+      closure: db.closure_name(contact, shown.closure_id),
+      work: shown.work,
+      window: shown.window,
+    }
+  })
+
+  found.sorted_by(stake => stake.window.start)
+}
+
+export mutation add(
+  user: User,
+  edit db: State,
+  edit tx: Tx,
+  typed: NoCutForm,
+  seen: Seen<List<Stake>>,
+) {
+  contact = db.as_contact(user)
+  no_cut = checked(db, contact, typed, tx.now)
+  seen.check_unchanged(stakes(db, contact, no_cut, tx.now), message: stakes_changed)
+  for stake in seen.value {
+    db.answer_permit(edit tx, contact, stake.id, :declined("No-cut time"), despite: [])
+  }
+
+  db.add_no_cut(edit tx, no_cut)
+}
+
+const stakes_changed =
+  "The jobs that this would affect have changed since you looked. Check them, and add it again."
 
 // A no-cut time is never edited, so an id is enough here.
 export mutation remove(user: User, edit db: State, edit tx: Tx, id: Text) {

@@ -20,7 +20,15 @@ pub fn in_january(scene: fn()) {
 }
 
 pub fn forbid(contact: TestClient, schedule: Schedule, circuit_id: Text? = none, reason: Str = "") {
-  contact.send(Server.no_cuts.add(NoCutForm { circuit_id, schedule, reason }))
+  typed = NoCutForm { circuit_id, schedule, reason }
+  contact.send(Server.no_cuts.add(typed, Seen.of(contact.send(Server.no_cuts.at_stake(typed)))))
+}
+
+// Goes straight to the mutation, as someone who was shown no jobs.
+fn add_unseen(contact: TestClient, schedule: Schedule, circuit_id: Text? = none) {
+  contact.send(
+    Server.no_cuts.add(NoCutForm { circuit_id, schedule, reason: "" }, Seen.of(List<Stake>()))
+  )
 }
 
 pub fn lift_oldest(contact: TestClient) {
@@ -37,13 +45,13 @@ test "only a company's own contacts add or remove its times, and that mails nobo
     forbid(bea, settlement(), circuit_id: "trading")
     id = copy crew_list()[0].id
     for name in ["sam", "dana", "admin"] {
-      expect forbid(signed_in(name), settlement(), circuit_id: "trading") fails e
+      expect add_unseen(signed_in(name), settlement(), circuit_id: "trading") fails e
         and e.kind is :forbidden
       expect signed_in(name).send(Server.no_cuts.remove(id)) fails e and e.kind is :forbidden
     }
 
     for circuit_id in ["trading", "nothing"] {
-      expect forbid(hugo, settlement(), circuit_id: circuit_id) fails e
+      expect add_unseen(hugo, settlement(), circuit_id: circuit_id) fails e
         and e.kind is :not_found
         and e.message == "There's no such circuit."
     }
@@ -71,7 +79,7 @@ test "a time that makes no sense is refused, with the reason" {
       (weekly([], "20:00", "06:00"), "Choose at least one weekday."),
       (weekly([:monday], "20:00", "06:00", "Mars/Olympus"), "There's no such time zone."),
     ] {
-      expect forbid(signed_in("bea"), schedule) fails e and e.message.starts_with(reason)
+      expect add_unseen(signed_in("bea"), schedule) fails e and e.message.starts_with(reason)
     }
 
     expect crew_list().is_empty()
@@ -92,7 +100,7 @@ test "a company may have 50, one that has ended is gone, and the rest outlast a 
     bea = signed_in("bea")
     forbid(bea, :once(between("2027-01-09T09:30", "2027-01-09T10:00")), reason: "1")
     for number in 2..=50 { forbid(bea, settlement(), reason: "{number}") }
-    expect forbid(bea, settlement()) fails e
+    expect add_unseen(bea, settlement()) fails e
       and e.message == "A company can have 50 no-cut times. Remove one first."
     forbid(signed_in("hugo"), settlement(), reason: "Hugo's")
 
@@ -123,7 +131,7 @@ test "a time goes when its circuit does" {
 
 // ## On the page
 
-fn fill_in_once(tab: BrowserTab, start: Str, end: Str) {
+pub fn fill_in_once(tab: BrowserTab, start: Str, end: Str) {
   tab.click("Add a no-cut time")
   tab.type("Starts", start)
   tab.type("Ends", end)
@@ -137,6 +145,12 @@ fn fill_in_weekly(tab: BrowserTab, days: [Str]) {
   tab.type("Until", "06:00")
 }
 
+fn confirm(tab: BrowserTab) {
+  tab.click("Continue")
+  expect tab.is_visible("This takes back no consent to any job.")
+  tab.click("Add")
+}
+
 fn cells(tab: BrowserTab) -> List<Text> { tab.texts(css(".no-cut-times tbody td")) }
 
 test "contacts set times under Your circuits, and the crew reads them under Network"
@@ -146,14 +160,14 @@ test "contacts set times under Your circuits, and the crew reads them under Netw
     expect bea.is_visible("No no-cut times are set.")
     fill_in_weekly(bea, ["Tuesdays", "Mondays"])
     bea.type("Reason, which the crew will read (optional)", "Overnight settlement")
-    bea.click("Add")
+    confirm(bea)
     each_week = "Mondays and Tuesdays, 20:00 until 06:00 the next day (Europe/Berlin)"
     expect cells(bea) == ["All circuits", each_week, "Overnight settlement", "Remove"]
 
     hugo = signed_in("hugo").open_tab("/circuits")
     fill_in_once(hugo, "2027-01-20T12:00", "2027-01-28T23:00")
     hugo.type("Covers", "imaging")
-    hugo.click("Add")
+    confirm(hugo)
     once = "Wed 20 Jan, 12:00 – Thu 28 Jan, 23:00"
     expect cells(hugo) == ["Imaging link A", once, "", "Remove"]
 
@@ -173,23 +187,23 @@ test "the form says why a time is refused, and offers the zones that match" with
   in_january(() => {
     tab = signed_in("bea").open_tab("/circuits")
     fill_in_once(tab, "2027-01-08T12:00", "2027-01-08T12:00")
-    tab.click("Add")
+    tab.click("Continue")
     expect tab.is_visible("It has to end after it starts.")
     tab.type("Ends", "2027-01-09T08:00")
-    tab.click("Add")
+    tab.click("Continue")
     expect tab.is_visible("That time has already ended.")
     tab.click("Cancel")
 
     fill_in_weekly(tab, [])
-    tab.click("Add")
+    tab.click("Continue")
     expect tab.is_visible("Choose at least one weekday.")
     tab.click("Sundays")
     tab.type("Time zone", "Mars/Olympus")
-    tab.click("Add")
+    tab.click("Continue")
     expect tab.is_visible("There's no such time zone. Choose one such as Europe/London.")
     tab.type("Time zone", "new york")
     tab.click("America/New_York")
-    tab.click("Add")
+    confirm(tab)
     expect crew_list().map(row => row.schedule)
       == [weekly([:sunday], "20:00", "06:00", "America/New_York")]
   })

@@ -1,4 +1,4 @@
-// Where a contact adds a no-cut time.
+// Where a contact adds a no-cut time, once they've seen which consents that takes back.
 import calls
 import locale
 import text_search
@@ -9,7 +9,7 @@ import ../../share/job { Span }
 import ../../share/schedule { Schedule, Weekday, Weekly }
 import ../../share/words { Detail }
 import ../../src/customer { OwnCircuit }
-import ../../src/no_cuts { NoCutForm }
+import ../../src/no_cuts { NoCutForm, Stake }
 import ./layout { DialogButtons, Field }
 import ./times
 
@@ -45,21 +45,20 @@ fn Typed.schedule(self) -> Schedule {
 
 pub view NoCutDialog(circuits: List<OwnCircuit>, on.close) {
   var repeat = Repeat.once
+  var reviewing: NoCutForm? = none
 
-  fn add(typed: Typed) {
-    no_cut = NoCutForm {
-      circuit_id: typed.circuit_id,
-      schedule: typed.schedule(),
-      reason: typed.reason,
-    }
-
-    await Server.no_cuts.add(no_cut)
-    await on.close()
+  fn review(typed: Typed) {
+    no_cut = NoCutForm { circuit_id: typed.circuit_id, schedule: typed.schedule(), reason: typed.reason }
+    _ = await Server.no_cuts.at_stake(no_cut)  // so that a refusal is shown beside the fields
+    @reviewing = no_cut
   }
 
   <Dialog aria-label="Add a no-cut time" on.close={on.close()}>
     <h2>"Add a no-cut time"</h2>
-    <form on.submit={await add(form)}>
+    if @reviewing is some(no_cut) {
+      <Review no_cut={no_cut} circuits={circuits} on.back={@reviewing = none} on.add={on.close()}/>
+    }
+    <form hidden={@reviewing is not none} on.submit={await review(form)}>
       <label>
         "Covers"
         <select name="circuit_id">
@@ -82,7 +81,7 @@ pub view NoCutDialog(circuits: List<OwnCircuit>, on.close) {
         <WeeklyFields/>
       }
       <Field label="Reason, which the crew will read (optional)" name="reason" autocomplete="off"/>
-      <DialogButtons verb="Add" on.cancel={on.close()}/>
+      <DialogButtons verb="Continue" on.cancel={on.close()}/>
     </form>
   </Dialog>
 }
@@ -120,4 +119,45 @@ view WeeklyFields() {
       </Combobox>
     </label>
   </div>
+}
+
+view Review(no_cut: NoCutForm, circuits: List<OwnCircuit>, on.back, on.add) {
+  live stakes = Server.no_cuts.at_stake(no_cut)
+  live covered = circuits.first_where(it => it.id == no_cut.circuit_id)?.name else "All circuits"
+
+  <div class="stack review">
+    <p><strong>"{@covered}: "</strong>{times.schedule(no_cut.schedule)}</p>
+    if @stakes.failure is some(refusal) {
+      <p class="danger">{refusal.message}</p>
+      <button on.click={on.back()}>"Back"</button>
+    } else if @stakes is some(jobs) {
+      <Stakes no_cut={no_cut} jobs={jobs} on.back={on.back()} on.add={on.add()}/>
+    }
+  </div>
+}
+
+view Stakes(no_cut: NoCutForm, jobs: List<Stake>, on.back, on.add) {
+  live decision = calls.deciding_on(jobs)
+
+  <form
+    on.submit={
+      await Server.no_cuts.add(no_cut, @decision.seen)
+      await on.add()
+    }
+  >
+    if jobs.is_empty() {
+      <p>"This takes back no consent to any job."</p>
+    } else {
+      <p class="warning">"This takes back your consent to {jobs.size.with_noun("job", "jobs")}, with the reason “No-cut time”:"</p>
+      <ul class="list">
+        for job in jobs {
+          <li><div>"{job.work.label} at {job.closure}"<small>"{job.id}, {times.window(job.window)}"</small></div></li>
+        }
+      </ul>
+    }
+    <footer>
+      <button type="button" autofocus on.click={on.back()}>"Back"</button>
+      <button class="primary">"Add"</button>
+    </footer>
+  </form>
 }
