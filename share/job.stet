@@ -24,3 +24,6 @@ pub fn Span.has(self, at: Moment) -> Bool { @start <= at < @end }
 
 // The part of a request that its splicer can change.
 pub data Plan { strands: List<Strand>, window: Span, notes: Remark }
+
+// How many dates after a window that isn't clear are tried in its place.
+pub const dates_tried = 60

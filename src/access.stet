@@ -223,7 +223,9 @@ pub fn State.own_job_ids(self, contact: Contact, since: Moment) -> List<Text> {
   @job_ids_of(contact.company_id, since)
 }
 
-pub fn State.own_open_job_ids(self, contact: Contact) -> List<Text> { @open_job_ids_of(contact.company_id) }
+pub fn State.own_open_job_ids(self, contact: Contact) -> List<Text> {
+  @open_job_ids_of(contact.company_id)
+}
 
 fn State.open_job_ids_of(self, company_id: Str) -> List<Text> {
   @permits.all_with_key(it => it.open_for, company_id).keys()

@@ -81,12 +81,13 @@ fn checked_scope(db: State, crew: Crew, closure_id: Str, strands: [Strand]) -> S
 }
 
 fn check_window(window: Span, now: Moment) {
-  if window.start < now {
-    fail calls.invalid("That window has already begun. Choose a later one.")
-  }
+  if refusal(window, now) is some(reason) { fail calls.invalid(reason) }
+}
 
-  if window.start > now + furthest_ahead { fail calls.invalid("Choose a window within a year.") }
-  if window.end > window.start + longest_window {
-    fail calls.invalid("A window can last up to 24 hours.")
-  }
+// Returns why a window can't be requested now.
+pub fn refusal(window: Span, now: Moment) -> Str? {
+  if window.start < now { return "That window has already begun. Choose a later one." }
+  if window.start > now + furthest_ahead { return "Choose a window within a year." }
+  if window.end > window.start + longest_window { return "A window can last up to 24 hours." }
+  none
 }

@@ -1,23 +1,30 @@
 // What a plan would come to, while it's being drawn up. Nothing here is saved.
 import server/backend { Now, User }
-import ../share/job { Span }
+import ../share/job { dates_tried, Span }
 import ../share/strands { Strand }
 import ./conflicts { Conflict }
 import ./network
 import ./no_cuts { NoCutRow }
 import ./permit { Permit }
-import ./scope { scope_of }
+import ./planning
+import ./scope { Scope, scope_of }
 import ./sheet { Party }
-import ./state { as_crew, State }
+import ./state { as_crew, Crew, State }
 
-// `asked_afresh` names the owners who have answered, and would have to again.
+// `asked_afresh` names the owners who have answered, and would have to again. `offers` is none
+// unless the window isn't clear.
 pub data Preview {
   parties: List<Party>,
   conflicts: List<Conflict>,
   no_cuts: List<NoCutRow>,
+  offers: List<Span>?,
   asked_afresh: List<Text>,
   cancels_signature: Bool,
 }
+
+// The same clock times on each of the next dates, in order. The page works these out, so that each
+// is just what its form would send.
+pub type LaterWindows = List<Span> where it.size <= dates_tried
 
 // `permit_id` is none for a new request, and `window` is none until it's filled in.
 export query of_plan(
@@ -28,6 +35,7 @@ export query of_plan(
   permit_id: Text?,
   strands: List<Strand>,
   window: Span?,
+  later: LaterWindows = [],
 ) -> Preview {
   crew = as_crew(user)
   was = if permit_id is some(id) { db.permit(crew, id) } else { blank(closure_id, now) }
@@ -35,15 +43,56 @@ export query of_plan(
   permit = was.revised(scope, window else was.window, was.notes)
   parties = sheet.parties(db, crew, permit)
   others: Map<Text, Permit> = if window is none { Map() } else { db.open_permits(crew) }
+  id = permit_id else ""
+  found = conflicts.of(db, crew, others, id, permit, now)
+  no_cuts: List<NoCutRow> = if window is none {
+    []
+  } else {
+    network.no_cuts_in(db, crew, permit, now)
+  }
+
+  is_warned = window is not none and not (found.is_empty() and no_cuts.is_empty())
   Preview {
     asked_afresh: parties
       .filter(it => it.is_asked and it.verdict is none and was.answers.has(it.company.id))
       .map(it => it.company.name),
     parties,
-    conflicts: conflicts.of(db, crew, others, permit_id else "", permit, now),
-    no_cuts: if window is none { [] } else { network.no_cuts_in(db, crew, permit, now) },
+    conflicts: found,
+    no_cuts,
+    offers: if is_warned {
+      first_clear(db, crew, others, id, was, scope, later, now)
+    } else {
+      none
+    },
     cancels_signature: was.is_signed() and not permit.is_signed(),
   }
+}
+
+const most_offers = 3
+
+fn first_clear(
+  db: State,
+  crew: Crew,
+  others: Map<Text, Permit>,
+  id: Str,
+  was: Permit,
+  scope: Scope,
+  later: [Span],
+  now: Moment,
+) -> List<Span> {
+  no_cuts = db.owners_no_cuts(crew, scope.cuts, now)
+  var clear = List<Span>()
+  for window in later {
+    if clear.size < most_offers
+        and planning.refusal(window, now) is none
+        and conflicts.of(db, crew, others, id, was.revised(scope, window, was.notes), now)
+          .is_empty()
+        and not no_cuts.any(((_, no_cut)) => no_cut.is_hit_by(scope.cuts, window)) {
+      clear.push(window)
+    }
+  }
+
+  clear
 }
 
 fn blank(closure_id: Str, now: Moment) -> Permit {

@@ -48,7 +48,12 @@ pub view NoCutDialog(circuits: List<OwnCircuit>, on.close) {
   var reviewing: NoCutForm? = none
 
   fn review(typed: Typed) {
-    no_cut = NoCutForm { circuit_id: typed.circuit_id, schedule: typed.schedule(), reason: typed.reason }
+    no_cut = NoCutForm {
+      circuit_id: typed.circuit_id,
+      schedule: typed.schedule(),
+      reason: typed.reason,
+    }
+
     _ = await Server.no_cuts.at_stake(no_cut)  // so that a refusal is shown beside the fields
     @reviewing = no_cut
   }
@@ -148,10 +153,17 @@ view Stakes(no_cut: NoCutForm, jobs: List<Stake>, on.back, on.add) {
     if jobs.is_empty() {
       <p>"This takes back no consent to any job."</p>
     } else {
-      <p class="warning">"This takes back your consent to {jobs.size.with_noun("job", "jobs")}, with the reason “No-cut time”:"</p>
+      <p class="warning">
+        "This takes back your consent to {jobs.size.with_noun("job", "jobs")}, with the reason “No-cut time”:"
+      </p>
       <ul class="list">
         for job in jobs {
-          <li><div>"{job.work.label} at {job.closure}"<small>"{job.id}, {times.window(job.window)}"</small></div></li>
+          <li>
+            <div>
+              "{job.work.label} at {job.closure}"
+              <small>"{job.id}, {times.window(job.window)}"</small>
+            </div>
+          </li>
         }
       </ul>
     }

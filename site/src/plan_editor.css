@@ -1,6 +1,8 @@
 .routing { display: grid; grid-template-columns: auto 1fr; gap: .35rem 1rem; padding-top: .75rem; border-top: 1px solid var(--border); font-size: .875rem }
 .routing dt { color: var(--muted-foreground); font-weight: normal }
 .routing dd { margin: 0; font-weight: 500 }
+.offers { display: grid; gap: .4rem }
+.offers p { margin: 0 }
 .empty { padding: 1.25rem }
 
 /* The form stays in view beside a long column of trays, if the window is tall enough for it. */

@@ -5,7 +5,8 @@ import editing { Draft }
 import form_state
 import locale
 import router
-import ../../share/job { Plan, Span, Work }
+import time { Date }
+import ../../share/job { dates_tried, Plan, Span, Work }
 import ../../share/strands { Strand }
 import ../../share/words { Remark }
 import ../../src/preview { Preview }
@@ -13,6 +14,7 @@ import ../../src/sheet { Party, Sheet }
 import ../../src/trays { Layout }
 import ./conflict_list { ConflictList }
 import ./no_cut_list { NoCutList }
+import ./times
 import ./tray_diagram { TrayPicker }
 import ./window_fields { suggestion, Typed, typed_from, WindowFields }
 
@@ -39,7 +41,14 @@ pub view PlanEditor(closure: Layout, saved: Sheet?, on.send: Request) {
     Draft.of(sketch_of(saved)).preset((edit new) => if saved is none { new.typed.set(@suggested) })
   live marked = @draft.strands.filter_map(strand => strand.value())
   live window = window_of(@draft.typed.value(), saved?.terms.plan.window)
-  live latest = Server.preview.of_plan(closure.id, saved?.terms.id, @marked, @window)
+  live later = later_windows(@draft.typed.value(), saved?.terms.plan.window)
+  live latest = Server.preview.of_plan(
+    closure.id,
+    saved?.terms.id,
+    @marked,
+    @window,
+    later: @later.map(it => it.window),
+  )
   live shown = calls.keep_previous(@latest)
 
   fn toggle(strand: Strand) {
@@ -95,6 +104,13 @@ pub view PlanEditor(closure: Layout, saved: Sheet?, on.send: Request) {
         <p class="empty">"Press each strand that you'll cut."</p>
       } else if @shown.value is some(routing) {
         <Routing outcome={routing} count={@marked.size}/>
+        // An offer for an earlier plan may not be clear for this one, so none is kept meanwhile.
+        if @latest?.offers is some(windows) {
+          <Offers
+            offers={@later.filter(it => windows.has(it.window))}
+            on.choose={@draft.typed.date.set(value)}
+          />
+        }
       }
       <drafts.Autosave name="plan"/>
       <button class="primary">
@@ -119,6 +135,30 @@ pub view PlanEditor(closure: Layout, saved: Sheet?, on.send: Request) {
 // as in the hour that's repeated when the clocks change, and that would clear every consent.
 fn window_of(typed: Typed?, saved: Span?) -> Span? {
   if saved is some(window) and typed == typed_from(window) { saved } else { typed?.window() }
+}
+
+data Dated { key date: Date, window: Span }
+
+// What the window would be if only its date were changed, to each of the next ones.
+fn later_windows(typed: Typed?, saved: Span?) -> List<Dated> {
+  fields = typed else return []
+  List.filled_by(dates_tried, i => i + 1).filter_map(days => {
+    date = try fields.date?.plus_days(days)
+    Dated { date, window: try window_of(Typed { ..fields, date }, saved) }
+  })
+}
+
+view Offers(offers: List<Dated>, on.choose: Date) {
+  <div class="offers" role="group" aria-label="Clear windows">
+    if offers.is_empty() {
+      <p class="muted">"No clear window in the next {dates_tried} days"</p>
+    } else {
+      <small>"Clear windows"</small>
+      for offer in offers {
+        <button type="button" on.click={on.choose(offer.date)}>{times.window(offer.window)}</button>
+      }
+    }
+  </div>
 }
 
 view Routing(outcome: Preview, count: Int) {
