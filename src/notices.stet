@@ -80,6 +80,7 @@ export mutation answer(
   edit tx: Tx,
   seen: Seen<Question>,
   verdict: Verdict,
+  // allow(unchecked-edit): A caller who leaves this out was shown none, and is held to that.
   seen_no_cuts: Seen<List<Text>> = Seen.of(List<Text>()),
 ) {
   // Nobody answers for a job, a strand or a window that they weren't shown.
