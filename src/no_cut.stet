@@ -27,6 +27,18 @@ pub fn NoCut.is_hit_by(self, cuts: [Splice], window: Span) -> Bool {
   @covers_any(cuts) and @overlaps(window)
 }
 
+// The same for many windows. Loading a zone takes far longer than trying one, so that's done once.
+pub fn NoCut.hits_among(self, cuts: [Splice], windows: [Span]) -> List<Span> {
+  claim every window: Span {
+    result.has(window) == (windows.has(window) and @is_hit_by(cuts, window))
+  }
+
+  if not @covers_any(cuts) { return [] }
+  :weekly(weekly) = @schedule else return windows.filter(window => @overlaps(window))
+  clocks = clocks_of(weekly)
+  windows.filter(window => recurs_in(weekly, clocks, window))
+}
+
 fn NoCut.covers_any(self, cuts: [Splice]) -> Bool {
   cuts.any(
     cut => cut.owner_id == @owner_id and (@circuit_id is none or @circuit_id == cut.circuit_id)
@@ -36,13 +48,15 @@ fn NoCut.covers_any(self, cuts: [Splice]) -> Bool {
 fn NoCut.overlaps(self, window: Span) -> Bool {
   match @schedule {
     :once(span) => span.overlaps(window)
-    :weekly(weekly) => recurs_in(weekly, window)
+    :weekly(weekly) => recurs_in(weekly, clocks_of(weekly), window)
   }
 }
 
-fn recurs_in(weekly: Weekly, window: Span) -> Bool {
-  clocks = tzdata.load(weekly.zone) else panic("only a known zone is saved")
+fn clocks_of(weekly: Weekly) -> Zone {
+  tzdata.load(weekly.zone) else panic("only a known zone is saved")
+}
 
+fn recurs_in(weekly: Weekly, clocks: Zone, window: Span) -> Bool {
   // It ends by the day after it starts, and no zone's date is more than a day from UTC's.
   (first, last) = (time.date(window.start - 48h), time.date(window.end + 24h))
   for day in first.day_number()..=last.day_number() {

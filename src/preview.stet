@@ -81,18 +81,14 @@ fn first_clear(
   now: Moment,
 ) -> List<Span> {
   no_cuts = db.owners_no_cuts(crew, scope.cuts, now)
-  var clear = List<Span>()
-  for window in later {
-    if clear.size < most_offers
-        and planning.refusal(window, now) is none
-        and conflicts.of(db, crew, others, id, was.revised(scope, window, was.notes), now)
-          .is_empty()
-        and not no_cuts.any(((_, no_cut)) => no_cut.is_hit_by(scope.cuts, window)) {
-      clear.push(window)
-    }
-  }
+  forbidden = Set.of(no_cuts.flat_map(((_, no_cut)) => no_cut.hits_among(scope.cuts, later)))
+  clear = later.filter(window => {
+    planning.refusal(window, now) is none
+      and not forbidden.has(window)
+      and conflicts.of(db, crew, others, id, was.revised(scope, window, was.notes), now).is_empty()
+  })
 
-  clear
+  clear[..min(clear.size, most_offers)]
 }
 
 fn blank(closure_id: Str, now: Moment) -> Permit {
