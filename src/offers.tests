@@ -4,12 +4,15 @@ import server/scenarios { wait }
 import ./account { signed_in }
 import ./dates { open_in, set_clock }
 import ./exceptions { forbid_settlement, night, settlement_warning, the_job }
+import ./field_work { withdraw_as }
 import ./no_cut { between, weekly }
 import ./no_cuts { forbid, in_january }
 import ./notices { reply }
+import ./permit { marked }
 import ./planning { ask, sheet_of }
 import ./signing { bank_job, sign_as }
 import ./home
+import ./preview
 
 with scenarios, test_tabs
 
@@ -150,5 +153,16 @@ test "offers follow what others do, and none is shown for a plan that has since 
     tab.set_network(:offline)
     tab.click(green)
     expect offers(tab).is_empty()
+  })
+}
+
+test "nothing is offered for a job that can no longer be moved" {
+  in_january(() => {
+    forbid_settlement()
+    id = the_job(night(18))
+    previewing = Server.preview.of_plan("mill", id, marked([(1, 1)]), night(18), later: [night(20)])
+    expect signed_in("sam").send(previewing).offers == [night(20)]
+    withdraw_as("sam", id)
+    expect signed_in("sam").send(previewing).offers is none
   })
 }

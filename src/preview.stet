@@ -12,7 +12,7 @@ import ./sheet { Party }
 import ./state { as_crew, Crew, State }
 
 // `asked_afresh` names the owners who have answered, and would have to again. `offers` is none
-// unless the window isn't clear.
+// unless the window isn't clear, and can still be moved.
 pub data Preview {
   parties: List<Party>,
   conflicts: List<Conflict>,
@@ -59,7 +59,7 @@ export query of_plan(
     parties,
     conflicts: found,
     no_cuts,
-    offers: if is_warned {
+    offers: if is_warned and was.progress is :planned {
       first_clear(db, crew, others, id, was, scope, later, now)
     } else {
       none
