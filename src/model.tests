@@ -62,7 +62,11 @@ table owners_in(site: Site, tray: Int) -> List<Owner> {
 // Every window is two hours long.
 pub data Proposal { marked: List<Fiber>, start: Int, notes: Text = "" }
 
-pub type Reply = yes | no | seen
+// A no-cut time that's set once, between two hours. With no `path`, it's for all of its owner's.
+pub data Ban { number: Int, owner: Owner, path: Path?, start: Int, end: Int }
+
+// `banned` is the refusal that a new no-cut time gives.
+pub type Reply = yes | no | seen | banned
 pub type Review = pending | signed(Person) | sent_back(Person)
 pub type Stage = planned | started | finished | withdrawn
 
@@ -70,6 +74,7 @@ pub data Job {
   site: Site,
   plan: Proposal,
   replies: Map<Owner, Reply> = Map(),
+  said_anyway: Map<Owner, Bool> = Map(),  // of their latest reply
   review: Review = :pending,
   notes_at_signing: Text = "",
   stage: Stage = :planned,
@@ -100,6 +105,15 @@ pub fn Job.holdouts(self) -> List<Owner> {
   Owner.all.filter(owner => @asks(owner) and @replies.get(owner) != Reply.yes)
 }
 
+fn Job.runs_into(self, ban: Ban) -> Bool {
+  @cuts_of(ban.owner).any(fiber => ban.path is none or ban.path == fiber.path)
+    and [@plan.start, @plan.start + 1].any(hour => ban.start <= hour < ban.end)
+}
+
+pub fn Job.has_exception(self, owner: Owner) -> Bool {
+  @replies.get(owner) == Reply.yes and @said_anyway.get(owner) == true
+}
+
 fn Job.cuts_twin_of(self, other: Job) -> Bool {
   @plan.marked.any(ours => {
     ours.owner is not none
@@ -116,29 +130,102 @@ pub type Deed =
   | start
   | finish
   | withdraw
+  | forbid(Ban)
+  | lift(number: Int)
 
-// `shown` is the job as it was when they last looked.
-pub data Step { by: Person, deed: Deed, shown: Job }
+// They act on the job at `site`, and `seen` is how everything was when they last looked.
+pub data Step { by: Person, deed: Deed, site: Site, seen: Model }
+
+pub fn Step.shown(self) -> Job { @seen.job(@site) }
 
 pub type Outcome = accepted | forbidden | refused
 
 // `hour` has just begun.
-pub data Model { jobs: List<Job>, hour: Int = 9 }
+pub data Model { jobs: List<Job>, bans: List<Ban> = [], hour: Int = 9 }
 
 pub fn Model.job(self, site: Site) -> Job { @jobs[Int(site)] }
 
+fn Model.is_pending(self, job: Job) -> Bool { job.stage is :planned and @hour < job.plan.start + 2 }
+
+pub fn Model.standing_bans(self) -> List<Ban> { @bans.filter(ban => ban.end > @hour) }
+
+// The numbers of those that the crew is shown with a job, or of just one owner's.
+pub fn Model.bans_in(self, job: Job, owner: Owner? = none) -> List<Int> {
+  @standing_bans()
+    .filter(
+      ban => @is_pending(job) and job.runs_into(ban) and (owner is none or owner == ban.owner)
+    )
+    .map(ban => ban.number)
+    .sorted()
+}
+
+// Where and when each job is whose consent a new time would take back.
+pub fn Model.at_stake(self, ban: Ban) -> List<(Site, Int)> {
+  @jobs
+    .filter(
+      job => @is_pending(job) and job.runs_into(ban) and job.replies.get(ban.owner) == Reply.yes
+    )
+    .map(job => (job.site, job.plan.start))
+}
+
+// The first three of these hours to which a job could be moved with no warning.
+pub fn Model.clear_starts(self, job: Job, starts: [Int]) -> List<Int> {
+  clear = starts.filter(start => {
+    moved = Job { ..job, plan: Proposal { ..job.plan, start } }
+    has_rival = @jobs.any(other => {
+      other.site != job.site
+        and (@is_pending(other) or other.stage is :started)
+        and (start - other.plan.start).abs() < 2
+        and moved.cuts_twin_of(other)
+    })
+
+    start > @hour and @bans_in(moved).is_empty() and not has_rival and not moved.cuts_twin_of(moved)
+  })
+
+  clear[..min(clear.size, 3)]
+}
+
 pub fn Model.make(edit self, step: Step) -> Outcome {
-  site = step.shown.site
+  site = step.site
   if not may(step.by, step.deed, is_own: step.by == site.splicer) { return :forbidden }
+  if step.deed is :forbid(ban) { return @forbid(step, ban) }
+  if step.deed is :lift(number) { return @lift(step.by, number) }
   if not is_up_to_date(step, @job(site)) { return :refused }
+  if step.deed is :answer(:yes)
+      and step.seen.bans_in(step.shown(), owner: step.by.owner)
+        != @bans_in(@job(site), owner: step.by.owner) {
+    return :refused
+  }
+
   @jobs[Int(site)] = @after(step.by, step.deed, @job(site)) else return :refused
+  :accepted
+}
+
+fn Model.forbid(edit self, step: Step, ban: Ban) -> Outcome {
+  stakes = @at_stake(ban)
+  if ban.end <= @hour or stakes != step.seen.at_stake(ban) { return :refused }
+  for (site, _) in stakes {
+    @jobs[Int(site)].replies[ban.owner] = :banned
+    if @job(site).review is :signed(_) { @jobs[Int(site)].review = :pending }
+  }
+
+  @bans.push(ban)
+  :accepted
+}
+
+fn Model.lift(edit self, by: Person, number: Int) -> Outcome {
+  if not @standing_bans().any(ban => ban.number == number and ban.owner == by.owner) {
+    return :refused
+  }
+
+  @bans.retain(ban => ban.number != number)
   :accepted
 }
 
 fn may(person: Person, deed: Deed, is_own: Bool) -> Bool {
   match deed {
     :revise(_) | :start => is_own
-    :answer(_) => person.owner is not none
+    :answer(_) | :forbid(_) | :lift(_) => person.owner is not none
     :sign | :send_back => person.is_officer
     :remind(_) | :finish | :withdraw => is_own or person.is_officer
   }
@@ -147,7 +234,7 @@ fn may(person: Person, deed: Deed, is_own: Bool) -> Bool {
 // An owner has to have seen just their own part of the job. The crew has to have seen the plan, and
 // whether a duty officer has sent it back.
 fn is_up_to_date(step: Step, job: Job) -> Bool {
-  shown = step.shown
+  shown = step.shown()
   if step.by.owner is some(owner) {
     return (shown.plan.start, shown.cuts_of(owner), shown.warns(owner), shown.replies.get(owner))
       == (job.plan.start, job.cuts_of(owner), job.warns(owner), job.replies.get(owner))
@@ -159,11 +246,11 @@ fn is_up_to_date(step: Step, job: Job) -> Bool {
 
 // Returns none if the deed is refused.
 fn Model.after(self, by: Person, deed: Deed, job: Job) -> Job? {
-  is_pending = job.stage is :planned and @hour < job.plan.start + 2
+  is_pending = @is_pending(job)
   is_signed = job.review is :signed(_)
   match deed {
     :revise(plan) if job.stage is :planned => @revised(job, plan)
-    :answer(reply) if is_pending => answered(job, try by.owner, reply)
+    :answer(reply) if is_pending => @answered(job, try by.owner, reply)
     :remind(owner) if is_pending and job.holdouts().has(owner) => @reminded(job, owner)
     :sign
       if is_pending
@@ -210,10 +297,11 @@ fn Model.revised(self, job: Job, plan: Proposal) -> Job? {
   changed
 }
 
-fn answered(job: Job, owner: Owner, reply: Reply) -> Job? {
+fn Model.answered(self, job: Job, owner: Owner, reply: Reply) -> Job? {
   if not job.touches(owner) or job.asks(owner) == (reply is :seen) { return none }
   var changed = copy job
   changed.replies[owner] = reply
+  changed.said_anyway[owner] = not @bans_in(job, owner: owner).is_empty()
   if reply is :no and job.review is :signed(_) { changed.review = :pending }
   changed
 }
@@ -244,6 +332,10 @@ pub fn Model.status(self, job: Job) -> Str {
     :planned if job.review is :signed(_) => "signed"
     :planned if job.review is :sent_back(_) => "sent_back"
     :planned if job.holdouts().is_empty() => if @is_blocked(job) { "blocked" } else { "ready" }
-    :planned => if job.replies.values().has(:no) { "declined" } else { "waiting" }
+    :planned => if job.replies.values().any(it => it is :no | :banned) {
+      "declined"
+    } else {
+      "waiting"
+    }
   }
 }

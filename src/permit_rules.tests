@@ -7,7 +7,10 @@ import server/scenarios { kill, move_clock, start, TestClient }
 import ../share/job { Plan }
 import ../share/strands { Strand, TrayNumber }
 import ./account { signed_in }
-import ./model { Deed, Fiber, Job, Model, Outcome, Owner, Person, Proposal, Reply, Site, Step }
+import ./model {
+  Ban, Deed, Fiber, Job, Model, Outcome, Owner, Path, Person, Proposal, Reply, Site, Step,
+}
+import ./no_cuts { NoCutForm, Stake }
 import ./notices { Question }
 import ./permit { hours, marked, Verdict }
 import ./planning { plan_of }
@@ -17,13 +20,17 @@ import ./field_work
 import ./reminders
 import ./signing
 import ./home
+import ./network
+import ./preview
+import ./sample_network
 
 with scenarios
 
 // ## The server
 
-// A client for each Person, and the id of the permit at each Site.
-data Crowd { clients: List<TestClient>, ids: List<Text> }
+// A client for each Person, and the id of the permit at each Site. `ban_ids` has each no-cut time
+// that has been listed, by its reason, which is its number in the model.
+data Crowd { clients: List<TestClient>, ids: List<Text>, ban_ids: Map<Text, Text> = Map() }
 
 fn Crowd.new(model: Model) -> Crowd {
   clients = Person.all.map(person => signed_in(person.name))
@@ -42,9 +49,39 @@ fn as_plan(plan: Proposal) -> Plan {
 }
 
 table as_verdict(reply: Reply) -> Verdict {
-  :yes  => :consented
-  :no   => :declined("No.")
-  :seen => :acknowledged
+  :yes    => :consented
+  :no     => :declined("No.")
+  :seen   => :acknowledged
+  :banned => :declined("No-cut time")
+}
+
+table circuit_id(owner: Owner, path: Path) -> Text {
+  :bank | :main   => "trading"
+  :bank | :backup => "trading_backup"
+  _     | :main   => "imaging"
+  _     | :backup => "imaging_backup"
+}
+
+fn as_form(ban: Ban) -> NoCutForm {
+  NoCutForm {
+    circuit_id: ban.path.map(path => circuit_id(ban.owner, path)),
+    schedule: :once(hours(ban.start, ban.end)),
+    reason: "{ban.number}",
+  }
+}
+
+fn Crowd.ban_id(self, number: Int) -> Text { @ban_ids.get("{number}") else "none" }
+
+fn Crowd.as_stakes(self, jobs: [(Site, Int)]) -> List<Stake> {
+  closures = sample_network.closures()
+  stakes = jobs.map(((site, start)) => Stake {
+    id: @ids[Int(site)],
+    closure: closures.get(site.name)?.name else panic("the sample has it"),
+    work: :repair,
+    window: hours(start, start + 2),
+  })
+
+  stakes.sorted_by(stake => (stake.window.start, stake.id[..]))
 }
 
 fn as_question(id: Str, job: Job, owner: Owner) -> Question {
@@ -59,19 +96,22 @@ fn as_question(id: Str, job: Job, owner: Owner) -> Question {
 
 // Anything but a plain refusal fails the test, even if a rule caught it.
 fn Crowd.send(self, step: Step) -> Outcome {
-  id = @ids[Int(step.shown.site)]
-  objection: Text? = if step.shown.is_sent_back() { "Why?" } else { none }
-  terms = Seen.of(Terms { id, plan: as_plan(step.shown.plan), objection })
-  question = Seen.of(as_question(id, step.shown, step.by.owner else :bank))
+  (id, shown, owner) = (@ids[Int(step.site)], step.shown(), step.by.owner else :bank)
+  objection: Text? = if shown.is_sent_back() { "Why?" } else { none }
+  terms = Seen.of(Terms { id, plan: as_plan(shown.plan), objection })
+  question = Seen.of(as_question(id, shown, owner))
+  bans = Seen.of(step.seen.bans_in(shown, owner: owner).map(number => @ban_id(number)).sorted())
   call = match step.deed {
     :revise(plan) => Server.planning.revise(terms, as_plan(plan))
-    :answer(reply) => Server.notices.answer(question, as_verdict(reply))
-    :remind(owner) => Server.reminders.send(id, owner.name)
+    :answer(reply) => Server.notices.answer(question, as_verdict(reply), seen_no_cuts: bans)
+    :remind(holdout) => Server.reminders.send(id, holdout.name)
     :sign => Server.signing.sign(terms)
     :send_back => Server.signing.send_back(terms, "Why?")
     :start => Server.field_work.start(terms)
     :finish => Server.field_work.finish(id, "")
     :withdraw => Server.field_work.withdraw(terms)
+    :forbid(ban) => Server.no_cuts.add(as_form(ban), Seen.of(@as_stakes(step.seen.at_stake(ban))))
+    :lift(number) => Server.no_cuts.remove(@ban_id(number))
   }
 
   @client(step.by).send(call) catch error {
@@ -93,6 +133,8 @@ data Summary {
   signed_notes: Text?,
   parties: List<Text>,
   lit: List<Strand>,
+  bans: List<Int>,
+  exceptions: List<Text>,
 }
 
 fn summary_of(shown: Sheet) -> Summary {
@@ -110,6 +152,8 @@ fn summary_of(shown: Sheet) -> Summary {
       .flat_map(tray => tray.fibers)
       .filter(it => it.light is :lit)
       .map(it => it.strand),
+    bans: numbers_of(shown.no_cuts),
+    exceptions: shown.parties.filter(it => it.is_exception).map(it => it.company.name).sorted(),
   }
 }
 
@@ -137,14 +181,20 @@ fn summary_in(model: Model, job: Job) -> Summary {
       })
       .sorted(),
     lit: marked(lit.map(fiber => fiber.at)),
+    bans: model.bans_in(job),
+    exceptions: Owner.all.filter(it => job.has_exception(it)).map(it => Text(it.company)).sorted(),
   }
+}
+
+fn numbers_of(rows: [no_cuts.NoCutRow]) -> List<Int> {
+  rows.filter_map(row => row.reason.to_int()).sorted()
 }
 
 fn party(company: Str, is_asked: Bool, verdict: Verdict?) -> Text {
   answer = match verdict {
     none => "is silent"
     some(:consented) => "consented"
-    some(:declined(_)) => "declined"
+    some(:declined(reason)) => "declined with {reason}"
     some(:acknowledged) => "saw it"
   }
 
@@ -153,6 +203,35 @@ fn party(company: Str, is_asked: Bool, verdict: Verdict?) -> Text {
 
 fn Crowd.summaries(self) -> List<Summary> {
   @ids.map(id => summary_of(@client(:admin).send(Server.sheet.one(id))))
+}
+
+// Returns the numbers of the no-cut times that the crew is shown.
+fn Crowd.list_bans(edit self) -> List<Int> {
+  rows = @client(:admin).send(Server.network.no_cut_times())
+  for row in rows { @ban_ids[row.reason] = row.id }
+  numbers_of(rows)
+}
+
+fn bans_listed_in(model: Model) -> List<Int> {
+  model.standing_bans().map(ban => ban.number).sorted()
+}
+
+// Each job's form is given the hours around the present, in place of dates.
+fn Crowd.expect_offers_as_in(self, model: Model) {
+  for job in model.jobs {
+    starts = List.filled_by(8, i => model.hour - 1 + i).filter(start => start != job.plan.start)
+    (plan, later) = (as_plan(job.plan), starts.map(start => hours(start, start + 2)))
+    previewing = Server.preview.of_plan(
+      job.site.name,
+      @ids[Int(job.site)],
+      plan.strands,
+      plan.window,
+      later: later,
+    )
+    if @client(:sam).send(previewing).offers is some(offers) {
+      expect offers == model.clear_starts(job, starts).map(start => hours(start, start + 2))
+    }
+  }
 }
 
 fn summaries_in(model: Model) -> List<Summary> { model.jobs.map(job => summary_in(model, job)) }
@@ -189,9 +268,35 @@ fn first_model(edit rng: random.Rng) -> Model {
 }
 
 // Half of these move a job along, since chance alone would seldom get one started.
-fn choose(edit rng: random.Rng, job: Job) -> Step {
-  (by, deed) = if rng.below(2) == 0 { next_deed(job) } else { any_deed(edit rng, job) }
-  Step { by: if rng.below(6) == 0 { pick(edit rng, Person.all) } else { by }, deed, shown: job }
+// A new no-cut time gets `number`.
+fn choose(edit rng: random.Rng, model: Model, number: Int) -> Step {
+  job = model.job(pick(edit rng, Site.all))
+  (usual, deed) = if rng.below(2) == 0 { next_deed(job) } else { any_deed(edit rng, job) }
+  by = if rng.below(6) == 0 { pick(edit rng, Person.all) } else { usual }
+  step = Step { by, deed, site: job.site, seen: model }
+  if rng.below(7) == 0 { ban_step(edit rng, step, number) } else { step }
+}
+
+fn ban_step(edit rng: random.Rng, step: Step, number: Int) -> Step {
+  by = pick(edit rng, [Person.bea, :bea, :bea, :hugo, :hugo, :dana])
+  bans = step.seen.bans
+  if not bans.is_empty() and rng.below(3) == 0 {
+    return Step { ..step, by, deed: :lift(pick(edit rng, bans).number) }
+  }
+
+  start = step.shown().plan.start - 2 + rng.below(5)
+  path = pick<Path?>(edit rng, [none, :main, :backup])
+  Step {
+    ..step,
+    by,
+    deed: :forbid(Ban {
+      number,
+      owner: by.owner else :bank,
+      path,
+      start,
+      end: start + 1 + rng.below(2),
+    }),
+  }
 }
 
 fn next_deed(job: Job) -> (Person, Deed) {
@@ -214,7 +319,7 @@ fn any_deed(edit rng: random.Rng, job: Job) -> (Person, Deed) {
     }
     6..=7 => (splicer, :revise(Proposal { ..plan, start: plan.start - 1 + rng.below(5) }))
     8 => (splicer, :revise(Proposal { ..plan, notes: "{plan.notes}More. " }))
-    9..=14 => (contact_of(owner), :answer(pick(edit rng, Reply.all)))
+    9..=14 => (contact_of(owner), :answer(pick(edit rng, [Reply.yes, :no, :seen])))
     15 => (either, :remind(owner))
     16..=17 => (officer, :sign)
     18..=19 => (officer, :send_back)
@@ -230,27 +335,28 @@ test "the server accepts just the steps that the brief allows" (seed: u32) {
   on_sample(() => {
     var rng = random.new(seed)
     var model = first_model(edit rng)
-    crowd = Crowd(model)
+    var crowd = Crowd(model)
     var earlier = copy model
-    for turn in 1..=60 {
-      site = pick(edit rng, Site.all)
-      var step = choose(edit rng, model.job(site))
-      if rng.below(8) == 0 { step.shown = earlier.job(site) }
+    for turn in 1..=70 {
+      var step = choose(edit rng, model, turn)
+      if rng.below(8) == 0 { step.seen = earlier }
       outcome = crowd.send(step)
       expect (step, outcome) == (step, model.make(step))
-      if turn % 12 == 0 {
+      if turn % 14 == 0 {
         crowd.expect_customers_to_see(model)
+        crowd.expect_offers_as_in(model)
         earlier = model
         move_clock(1h)
         model.hour += 1
       }
 
-      if turn == 30 {
+      if turn == 35 {
         kill()
         start([])
       }
 
       expect crowd.summaries() == summaries_in(model)
+      expect crowd.list_bans() == bans_listed_in(model)
     }
   })
 }
@@ -260,10 +366,18 @@ test "the server accepts just the steps that the brief allows" (seed: u32) {
 const orders = [[0, 1, 2], [0, 2, 1], [1, 0, 2], [1, 2, 0], [2, 0, 1], [2, 1, 0]]
 
 // Returns the model after the steps, taken in an order that explains what the server did.
-fn explain(model: Model, steps: [Step], outcomes: [Outcome], shown: [Summary]) -> Model? {
+fn explain(
+  model: Model,
+  steps: [Step],
+  outcomes: [Outcome],
+  shown: [Summary],
+  bans: [Int],
+) -> Model? {
   for order in orders {
     var after = copy model
-    if order.all(i => after.make(steps[i]) == outcomes[i]) and summaries_in(after) == shown {
+    if order.all(i => after.make(steps[i]) == outcomes[i])
+        and summaries_in(after) == shown
+        and bans_listed_in(after) == bans {
       return after
     }
   }
@@ -277,12 +391,13 @@ test "steps that are taken at once come out as they would have one at a time" (s
   on_sample(() => {
     var rng = random.new(seed)
     var model = first_model(edit rng)
-    crowd = Crowd(model)
-    for round in 1..=20 {
-      steps = List.filled_by(3, _ => choose(edit rng, model.job(pick(edit rng, Site.all))))
+    var crowd = Crowd(model)
+    for round in 1..=24 {
+      steps = List.filled_by(3, i => choose(edit rng, model, round * 3 + i))
       outcomes = tasks.map_index(3, i => crowd.send(steps[i]))
-      model = explain(model, steps, outcomes, crowd.summaries()) else panic("no order explains it")
-      if round % 5 == 0 {
+      model = explain(model, steps, outcomes, crowd.summaries(), crowd.list_bans())
+        else panic("no order explains it")
+      if round % 6 == 0 {
         move_clock(1h)
         model.hour += 1
       }
