@@ -11,7 +11,8 @@ import ./account { mailed_code, signed_in }
 import ./field_work { start_as, withdraw_as }
 import ./letters { from_now }
 import ./main { play }
-import ./notices { reply }
+import ./no_cuts { forbid, NoCutForm, Stake }
+import ./notices { answer_to, reply }
 import ./people { invited, Post }
 import ./permit { hours }
 import ./planning { ask, plan_of, sheet_of }
@@ -139,6 +140,9 @@ fn pry(outsider: TestClient, id: Str) {
   ]
   expect replies.all(refusal => refusal.status() == 403)
 
+  // A time of their own, which each of these scenes' jobs runs into.
+  forbid(outsider, :once(hours(0, 100)))
+
   // This route only works with a real code, so they're handed one.
   since = checkpoint()
   anonymous().send(Server.reset.send_link("alma@example.com"))
@@ -183,6 +187,7 @@ test "a customer can't tell who shares their tray, or whether anyone does" {
         .post_call(Server.preview.of_plan("mill", id, [route[0].strand], none))
         .status()
       == 401
+    expect anonymous().post_call(Server.no_cuts.at_stake(audit(none))).status() == 401
   })
 }
 
@@ -245,6 +250,72 @@ test "a customer can't tell whose mail has failed, even if it's their own" {
   })
 }
 
+const hospital_strands =
+  "At risk: Imaging link A, tray 1 green\nAt risk: Imaging link A, tray 1 brown"
+
+// It's for the window that these scenes ask for.
+fn audit(circuit_id: Text?) -> NoCutForm {
+  NoCutForm { circuit_id, schedule: :once(hours(34, 36)), reason: "Audit" }
+}
+
+fn adding_audit(circuit_id: Text?) -> calls.ExportCall<()> {
+  Server.no_cuts.add(audit(circuit_id), Seen.of(List<Stake>()))
+}
+
+test "a customer can't tell that another has a no-cut time, or has made an exception to it" {
+  set_time_limit(5m)
+  two_worlds.run(on_sample, worlds => {
+    (sam, bea, hugo) = (signed_in("sam"), signed_in("bea"), signed_in("hugo"))
+    _ = worlds.secretly(
+      owner: bea,
+      outsiders: [copy hugo],
+      () => bea.post_call(adding_audit("trading")),
+    )
+    since = from_now()
+    id = ask(sam, "mill", [(1, 1)], hours(34, 36))
+    wait(5s)
+    expect_mail(
+      "hugo",
+      since,
+      id,
+      "opens a tray that your circuit shares",
+      "It isn't approved.",
+      hospital_strands,
+    )
+    look_at(hugo, id)
+
+    since_asked = from_now()
+    go_to(:signed, id)
+    wait(5s)
+    expect_mail("hugo", since_asked, id, "is approved", "It's approved.", hospital_strands)
+    look_at(hugo, id)
+    expect hugo.post_call(adding_audit("trading")).status() == 404
+    pry(hugo, id)
+  })
+}
+
+test "a customer can't tell whether a new no-cut time or a plain refusal canceled the signature" {
+  set_time_limit(5m)
+  two_worlds.run(on_sample, worlds => {
+    (sam, bea, hugo) = (signed_in("sam"), signed_in("bea"), signed_in("hugo"))
+    id = ask(sam, "mill", [(1, 1)], hours(34, 36))
+    go_to(:signed, id)
+    (since, shown) = (from_now(), bea.send(Server.notices.one(id)))
+    stakes = Seen.of(bea.send(Server.no_cuts.at_stake(audit(none))))
+    _ = worlds.secretly_either(
+      owner: bea,
+      outsiders: [copy hugo],
+      () => bea.post_call(Server.no_cuts.add(audit(none), stakes)),
+      () => bea.post_call(answer_to(shown, :declined("No."))),
+    )
+
+    wait(5s)
+    expect_mail("hugo", since, id, "is no longer approved", "It isn't approved.", hospital_strands)
+    look_at(hugo, id)
+    pry(hugo, id)
+  })
+}
+
 test "a customer can't tell that there's a job in another tray" {
   set_time_limit(5m)
   two_worlds.run(on_sample, worlds => {
@@ -279,6 +350,8 @@ test "only an admin can tell what someone's email address is" {
       expect outsider.post_call(Server.sample.load("a-password", false, 0)).status() == 403
       change = Server.survey.change_closure(closure_id, Edit.of(closure, closure))
       expect outsider.post_call(change).status() == 403
+      expect outsider.post_call(Server.no_cuts.at_stake(audit(none))).status() == 403
+      expect outsider.post_call(adding_audit(none)).status() == 403
     }
 
     previewing = Server.preview.of_plan(closure_id, none, [Strand { tray: 1, fiber: 1 }], none)
