@@ -178,15 +178,6 @@ pub fn State.own_no_cuts(self, contact: Contact, now: Moment) -> Map<Text, NoCut
   @no_cuts_of(contact.company_id, now)
 }
 
-pub fn State.add_no_cut(edit self, edit tx: saved_state.Tx, take no_cut: NoCut) {
-  if @actor(tx).company_id != no_cut.owner_id { panic("a contact adds their own company's") }
-  for (id, saved) in @no_cuts.all_with_key(it => it.owner, no_cut.owner_id).to_list() {
-    if saved.has_ended(tx.now) { @no_cuts.remove(id) }
-  }
-
-  @no_cuts.insert(tx.new_id(), no_cut)
-}
-
 // Another company's is refused just as one that doesn't exist is.
 pub fn State.remove_no_cut(edit self, tx: saved_state.Tx, contact: Contact, id: Str) {
   if not @own_no_cuts(contact, tx.now).has(id) {
@@ -221,14 +212,6 @@ pub fn State.notice(self, contact: Contact, id: Str, now: Moment) -> Notice {
 // later. The earliest window comes first.
 pub fn State.own_job_ids(self, contact: Contact, since: Moment) -> List<Text> {
   @job_ids_of(contact.company_id, since)
-}
-
-pub fn State.own_open_job_ids(self, contact: Contact) -> List<Text> {
-  @open_job_ids_of(contact.company_id)
-}
-
-fn State.open_job_ids_of(self, company_id: Str) -> List<Text> {
-  @permits.all_with_key(it => it.open_for, company_id).keys()
 }
 
 fn State.job_ids_of(self, company_id: Str, since: Moment) -> List<Text> {

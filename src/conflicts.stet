@@ -35,9 +35,26 @@ pub fn of(
   permit: Permit,
   now: Moment,
 ) -> List<Conflict> {
+  // A job that's still to come has a conflict just if it cuts both paths, or another is in its way.
+  claim if permit.progress is :planned and now <= permit.window.start and succeeds {
+    result.is_empty()
+      == (not permit.scope.cuts_twin_of(permit.scope)
+        and (every other_id, other in open {
+          other_id == id or not stands_in_way(permit, other, now)
+        }))
+  }
+
   if not permit.is_open() or permit.status(now) is :lapsed { return [] }
   var found = pairs(db, crew, :own_strands, permit, id, permit)
   for other_id, other in open {
+    invariant if permit.progress is :planned and now <= permit.window.start {
+      found.is_empty()
+        == (not permit.scope.cuts_twin_of(permit.scope)
+          and (every done_id, done in open {
+            _rest.has(done_id) or done_id == id or not stands_in_way(permit, done, now)
+          }))
+    }
+
     if other_id != id and cause(permit, other, now) is some(why) {
       found.append(pairs(db, crew, why, permit, other_id, other))
     }
@@ -46,7 +63,22 @@ pub fn of(
   found.sorted_by(conflict => Int(conflict.cause))
 }
 
+// Whether an open permit cuts the other path at the same time. One that's signed isn't held up by
+// one that isn't.
+pub spec fn stands_in_way(permit: Permit, other: Permit, now: Moment) -> Bool {
+  is_same_time =
+    max(permit.window.start, other.window.start) < min(permit.window.end, other.window.end)
+  permit.scope.cuts_twin_of(other.scope) and match other.progress {
+    :under_way => is_same_time or permit.window.start == now
+    else => is_same_time and (other.review is :signed(_) or permit.review is not :signed(_))
+  }
+}
+
 fn cause(permit: Permit, other: Permit, now: Moment) -> Cause? {
+  claim if permit.progress is :planned and now <= permit.window.start {
+    (result is not none) == stands_in_way(permit, other, now)
+  }
+
   // A job that has overrun still has its strands cut, which matters once this window has begun.
   is_cut_now = permit.window.has(now) and permit.scope.cuts_twin_of(other.scope)
   if other.progress is :under_way and (is_cut_now or permit.collides_with(other)) {
@@ -69,8 +101,15 @@ fn pairs(
   other_id: Str,
   other: Permit,
 ) -> List<Conflict> {
+  claim if succeeds {
+    result.is_empty() == not permit.scope.cuts_twin_of(other.scope)
+  }
+
   var by_pair = Map<Text, Conflict>()
-  for ours in permit.scope.cuts {
+  for at, ours in permit.scope.cuts {
+    invariant (by_pair.size > 0)
+      == permit.scope.cuts[..at].any(done => other.scope.cuts.any(cut => are_twins(done, cut)))
+
     theirs = other.scope.cuts.first_where(cut => are_twins(ours, cut)) else continue
     _ = by_pair.get_or_insert(ours.pair_id, Conflict {
       cause: why,

@@ -23,7 +23,7 @@ import ./state { database }
 
 // Only these give an answer, a no-cut time or a signature, and each claims that it's for what was
 // shown.
-claim never uses state.State.answer_permit except [notices.answer, no_cuts.add]
+claim never uses state.State.answer_permit except [notices.answer, state.State.add_no_cut]
 claim never uses state.State.add_no_cut except [no_cuts.add]
 claim never uses state.State.sign_permit except [signing.sign]
 

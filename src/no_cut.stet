@@ -24,13 +24,39 @@ pub fn NoCut.has_ended(self, now: Moment) -> Bool { @schedule is :once(span) and
 
 // Whether a job that makes these cuts in this window runs into it.
 pub fn NoCut.is_hit_by(self, cuts: [Splice], window: Span) -> Bool {
+  claim result == @is_run_into(cuts, window)
+
   @covers_any(cuts) and @overlaps(window)
 }
 
-// The same for many windows. Loading a zone takes far longer than trying one, so that's done once.
+// The same, for claims. Which windows a weekly time overlaps is only tested.
+pub spec fn NoCut.is_run_into(self, cuts: [Splice], window: Span) -> Bool {
+  opaque
+
+  claim if result {
+    any cut in cuts { cut.owner_id == @owner_id }
+  }
+
+  (any cut in cuts {
+    cut.owner_id == @owner_id and (@circuit_id else cut.circuit_id) == cut.circuit_id
+  })
+    and match @schedule {
+      :once(span) => max(span.start, window.start) < min(span.end, window.end)
+      :weekly(weekly) =>
+        tzdata.load(weekly.zone) is some(clocks) and recurs_in(weekly, clocks, window)
+    }
+}
+
+pub proof fn NoCut.only_own_cuts_count(self, cuts: [Splice], window: Span) {
+  claim @is_run_into(cuts, window)
+    == @is_run_into(cuts.filter(it => it.owner_id == @owner_id), window)
+}
+
+// `is_hit_by` for many windows. Loading a zone takes far longer than trying one, so that's done
+// once.
 pub fn NoCut.hits_among(self, cuts: [Splice], windows: [Span]) -> List<Span> {
   claim every window: Span {
-    result.has(window) == (windows.has(window) and @is_hit_by(cuts, window))
+    result.has(window) == (windows.has(window) and @is_run_into(cuts, window))
   }
 
   if not @covers_any(cuts) { return [] }

@@ -6,6 +6,7 @@ import ../share/job { Span, Work }
 import ../share/schedule { Schedule, Weekday, Weekly }
 import ../share/words { Detail }
 import ./no_cut { NoCut }
+import ./permit { Stamp }
 import ./state { Contact, State }
 
 const most_per_company = 50
@@ -45,15 +46,24 @@ pub data Stake { key id: Text, closure: Text, work: Work, window: Span }
 
 // Gives the earliest window first. It refuses a time just as `add` would.
 export query at_stake(user: User, db: State, now: Now, typed: NoCutForm) -> List<Stake> {
-  contact = db.as_contact(user)
-  stakes(db, contact, checked(db, contact, typed, now), now)
+  stakes(db, user, typed, now)
 }
 
-fn stakes(db: State, contact: Contact, no_cut: NoCut, now: Moment) -> List<Stake> {
-  found = db.own_open_job_ids(contact).filter_map(id => {
+pub fn stakes(db: State, user: User, typed: NoCutForm, now: Moment) -> List<Stake> {
+  claim every id: Text {
+    if succeeds
+        and db.as_contact(user) returns contact
+        and checked(db, contact, typed, now) returns no_cut
+        and db.saved_permit(id) is some(permit)
+        and state.is_at_stake(permit, no_cut, now) {
+      any stake in result { stake.id == id and stake.window == permit.window }
+    }
+  }
+
+  contact = db.as_contact(user)
+  no_cut = checked(db, contact, typed, now)
+  found = db.own_ids_at_stake(contact, no_cut, now).map(id => {
     shown = db.notice(contact, id, now)
-    has_consent = shown.can_be_answered() and shown.answer?.verdict == :consented
-    if not has_consent or not no_cut.is_hit_by(shown.cuts, shown.window) { return none }
     Stake {
       id,
       closure: db.closure_name(contact, shown.closure_id),
@@ -61,6 +71,12 @@ fn stakes(db: State, contact: Contact, no_cut: NoCut, now: Moment) -> List<Stake
       window: shown.window,
     }
   })
+
+  prove every id: Text {
+    if db.saved_permit(id) is some(permit) and state.is_at_stake(permit, no_cut, now) {
+      any stake in found { stake.id == id and stake.window == permit.window }
+    }
+  }
 
   found.sorted_by(stake => stake.window.start)
 }
@@ -72,14 +88,47 @@ export mutation add(
   typed: NoCutForm,
   seen: Seen<List<Stake>>,
 ) {
-  contact = db.as_contact(user)
-  no_cut = checked(db, contact, typed, tx.now)
-  seen.check_unchanged(stakes(db, contact, no_cut, tx.now), message: stakes_changed)
-  for stake in seen.value {
-    db.answer_permit(edit tx, contact, stake.id, :declined("No-cut time"), despite: [])
+  // No job is changed unless it was shown, with its window.
+  claim every id: Text {
+    if succeeds and (old db).saved_permit(id) is some(was) {
+      identical(db.saved_permit(id), some(was))
+        or (any stake in seen.value { stake.id == id and stake.window == was.window })
+    }
   }
 
-  db.add_no_cut(edit tx, no_cut)
+  // A new time leaves its owner's consent on no job that runs into it and can still be answered.
+  claim every no_cut_id: Text, id: Text {
+    if db.standing_no_cut(no_cut_id, old tx.now) is some(added)
+        and (old db).standing_no_cut(no_cut_id, old tx.now) is none {
+      not state.is_at_stake(db.saved_permit(id), added, old tx.now)
+    }
+  }
+
+  // It's for the contact's own company, and does nothing else.
+  claim if succeeds {
+    (old db).actor(old tx).company_id is some(owner_id)
+      and (any no_cut: NoCut {
+        no_cut.owner_id == owner_id
+          and db.has_added(old db, no_cut, Stamp { user_id: old tx.user_id, at: old tx.now })
+      })
+  }
+
+  // Only the checks refuse it, which is what privacy.stet goes by.
+  claim if fails {
+    fails calls.CallError(refusal)
+      and check_shown(old db, user, typed, seen, old tx.now) fails same
+      and identical(same, refusal)
+  } else {
+    check_shown(old db, user, typed, seen, old tx.now) succeeds
+  }
+
+  check_shown(db, user, typed, seen, tx.now)
+  contact = db.as_contact(user)
+  db.add_no_cut(edit tx, contact, checked(db, contact, typed, tx.now))
+}
+
+pub fn check_shown(db: State, user: User, typed: NoCutForm, seen: Seen<List<Stake>>, now: Moment) {
+  seen.check_unchanged(stakes(db, user, typed, now), message: stakes_changed)
 }
 
 const stakes_changed =

@@ -48,6 +48,11 @@ pub data Job {
 }
 
 export query one(user: User, db: State, now: Now, id: Text) -> Job {
+  // A consent names a no-cut time by its id, so each id comes with that time's own schedule.
+  claim if succeeds {
+    every row in result.no_cuts { db.standing_no_cut(row.id, now)?.schedule == row.schedule }
+  }
+
   contact = db.as_contact(user)
   shown = db.notice(contact, id, now)
   Job {
@@ -93,6 +98,22 @@ export mutation answer(
     }
   }
 
+  // An exception is for just the times that were shown. A consent has one for each time of its
+  // company's that the job runs into.
+  claim every id: Text {
+    if succeeds and db.saved_permit(id) is some(now) {
+      every company_id, given in now.answers {
+        (old db).saved_permit(id)?.answers.get(company_id) == given
+          or if verdict is :consented {
+            given.despite == seen_no_cuts.value
+              and are_all_in(given.despite, old db, company_id, now, old tx.now)
+          } else {
+            given.despite.is_empty()
+          }
+      }
+    }
+  }
+
   (contact, id) = (db.as_contact(user), seen.value.id)
   shown = db.notice(contact, id, tx.now)
   if not shown.can_be_answered() { fail calls.invalid("It's too late to answer for this job.") }
@@ -121,6 +142,20 @@ export mutation answer(
 
   prove db.saved_permit(id) is some(permit)
     and was_shown(seen.value, id, permit, contact.company_id)
+  prove if verdict is :consented and db.saved_permit(id) is some(permit) {
+    are_all_in(despite, db, contact.company_id, permit, tx.now)
+  } by {
+    if db.saved_permit(id) is some(permit) {
+      prove every no_cut: NoCut {
+        no_cut.owner_id != contact.company_id
+          or no_cut.is_run_into(permit.scope.cuts, permit.window)
+            == no_cut.is_run_into(shown.cuts, shown.window)
+      } by {
+        no_cut.only_own_cuts_count(permit.scope.cuts, permit.window)
+      }
+    }
+  }
+
   db.answer_permit(edit tx, contact, id, verdict, despite)
 }
 
@@ -142,6 +177,16 @@ spec fn was_shown(question: Question, id: Str, permit: Permit, company_id: Str) 
     and (every cut in permit.scope.cuts {
       cut.owner_id != company_id or question.cuts.has(cut.strand)
     })
+}
+
+// Whether `ids` are those of just the company's no-cut times that the permit runs into.
+spec fn are_all_in(ids: [Text], db: State, company_id: Str, permit: Permit, now: Moment) -> Bool {
+  every id: Text {
+    ids.has(id)
+      == (db.standing_no_cut(id, now) is some(no_cut)
+        and no_cut.owner_id == company_id
+        and no_cut.is_run_into(permit.scope.cuts, permit.window))
+  }
 }
 
 fn question_of(id: Str, shown: Notice) -> Question {

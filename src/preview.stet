@@ -80,8 +80,19 @@ fn first_clear(
   later: [Span],
   now: Moment,
 ) -> List<Span> {
+  // Each window that's offered is clear, and no earlier clear one is passed over.
+  spec wanted =
+    later.filter(window => is_clear(db, others, id, was.revised(scope, window, was.notes), now))
+  claim if succeeds and was.progress is :planned { result == wanted[..min(wanted.size, 3)] }
+
   no_cuts = db.owners_no_cuts(crew, scope.cuts, now)
   forbidden = Set.of(no_cuts.flat_map(((_, no_cut)) => no_cut.hits_among(scope.cuts, later)))
+  prove every window in later {
+    forbidden.has(window) == (any no_cut_id: Text {
+      db.standing_no_cut(no_cut_id, now) is some(no_cut) and no_cut.is_run_into(scope.cuts, window)
+    })
+  }
+
   clear = later.filter(window => {
     planning.refusal(window, now) is none
       and not forbidden.has(window)
@@ -89,6 +100,27 @@ fn first_clear(
   })
 
   clear[..min(clear.size, most_offers)]
+}
+
+// Whether the permit may be requested, and has neither a conflict nor a no-cut time in its way.
+spec fn is_clear(
+  db: State,
+  others: Map<Text, Permit>,
+  id: Str,
+  permit: Permit,
+  now: Moment,
+) -> Bool {
+  window = permit.window
+  now <= window.start <= now + 366 * 24h
+    and window.end <= window.start + 24h
+    and not permit.scope.cuts_twin_of(permit.scope)
+    and (every other_id, other in others {
+      other_id == id or not conflicts.stands_in_way(permit, other, now)
+    })
+    and (every no_cut_id: Text {
+      db.standing_no_cut(no_cut_id, now) is not some(no_cut)
+        or not no_cut.is_run_into(permit.scope.cuts, window)
+    })
 }
 
 fn blank(closure_id: Str, now: Moment) -> Permit {

@@ -16,6 +16,10 @@ pub spec fn have_same_closures(a: State, b: State) -> Bool { identical(a.closure
 spec fn look_alike_to(a: State, b: State, company_id: Text) -> Bool {
   a.companies.row(company_id) == b.companies.row(company_id)
     and identical(a.circuits_of(company_id), b.circuits_of(company_id))
+    and (every now: Moment {
+      identical(a.no_cuts_of(company_id, now), b.no_cuts_of(company_id, now))
+    })
+    and a.open_job_ids_of(company_id) == b.open_job_ids_of(company_id)
     and (every since: Moment {
       a.job_ids_of(company_id, since) == b.job_ids_of(company_id, since)
     })
@@ -50,6 +54,27 @@ pub proof fn notices_agree(a: State, b: State, user: User, now: Moment) {
   claim every id: Text {
     if a.contacts.row(user.id) is some(company_id) {
       identical(a.saved_notice(id, company_id, now), b.saved_notice(id, company_id, now))
+    }
+  }
+
+  claim if a.contacts.row(user.id) is some(company_id) {
+    identical(a.no_cuts_of(company_id, now), b.no_cuts_of(company_id, now))
+  }
+}
+
+pub proof fn stakes_agree(a: State, b: State, user: User, now: Moment) {
+  require look_alike(a, b, user)
+  claim every id: Text, no_cut: NoCut {
+    if a.contacts.row(user.id) == no_cut.owner_id {
+      is_at_stake(a.permits.row(id), no_cut, now) == is_at_stake(b.permits.row(id), no_cut, now)
+    }
+  } by {
+    if a.permits.row(id) is some(permit) {
+      no_cut.only_own_cuts_count(permit.scope.cuts, permit.window)
+    }
+
+    if b.permits.row(id) is some(permit) {
+      no_cut.only_own_cuts_count(permit.scope.cuts, permit.window)
     }
   }
 }

@@ -6,6 +6,8 @@ part harms_proof
 part invariants
 part rules
 part secrets
+part taking_back
+part taking_back_proof
 part telling
 part undelivered
 
@@ -16,14 +18,14 @@ import server/members
 import server/saved_state
 import server/store
 import ../share/role { Role }
-import ../share/words { Name }
+import ../share/words { Name, Reason }
 import ./letters { Letter }
 import ./log { Entry, Event }
 import ./log_rules
 import ./no_cut { NoCut, NoCutIndexes }
 import ./notice { Notice, notice_of }
 import ./outbox
-import ./permit { Answer, Permit, Stamp, Verdict }
+import ./permit { Answer, Permit, Review, Stamp, Verdict }
 import ./permit_index { PermitIndexes }
 import ./permit_rules { Actor }
 import ./plant { Circuit, CircuitIndexes, Closure, Company, Splice }
@@ -110,18 +112,54 @@ fn State.splices_in(self, closure_id: Str) -> List<Splice> {
   splices.sorted_by(splice => splice.strand)
 }
 
+// A no-cut time as it's saved, unless it has ended. This is for claims.
+pub spec fn State.standing_no_cut(self, id: Str, now: Moment) -> NoCut? {
+  no_cut = try @no_cuts.row(id)
+  if no_cut.schedule is :once(span) and span.end <= now { none } else { no_cut }
+}
+
 // A company's no-cut times that haven't ended, by id, with the oldest first.
 fn State.no_cuts_of(self, company_id: Str, now: Moment) -> Map<Text, NoCut> {
+  claim every id: Text {
+    result.get(id)
+      == if @standing_no_cut(id, now)?.owner_id == company_id { @no_cuts.row(id) } else { none }
+  }
+
   var found = @no_cuts.all_with_key(it => it.owner, company_id).to_map()
   found.retain((_, no_cut) => not no_cut.has_ended(now))
   found
 }
 
-// The no-cut times of the owners whose strands these are, by id.
+// The no-cut times of the owners whose strands these are, each with its id.
 fn State.no_cuts_over(self, cuts: [Splice], now: Moment) -> List<(Text, NoCut)> {
-  var found = List<(Text, NoCut)>()
-  for owner_id in Set.of(cuts.map(cut => cut.owner_id)) {
-    for id, no_cut in @no_cuts_of(owner_id, now) { found.push((copy id, copy no_cut)) }
+  claim every row in result {
+    @standing_no_cut(row.0, now) is some(no_cut) and identical(no_cut, row.1)
+  }
+
+  claim every id: Text {
+    if @standing_no_cut(id, now) is some(no_cut)
+        and (any cut in cuts { cut.owner_id == no_cut.owner_id }) {
+      any row in result { row.0 == id }
+    }
+  }
+
+  var owner_ids = List<Text>(), found = List<(Text, NoCut)>()
+  for at, cut in cuts {
+    invariant every earlier in cuts[..at] { owner_ids.has(earlier.owner_id) }
+    invariant every row in found {
+      @standing_no_cut(row.0, now) is some(no_cut) and identical(no_cut, row.1)
+    }
+
+    invariant every id: Text {
+      if @standing_no_cut(id, now) is some(no_cut) and owner_ids.has(no_cut.owner_id) {
+        any row in found { row.0 == id }
+      }
+    }
+
+    if owner_ids.has(cut.owner_id) { continue }
+    owner_ids.push(cut.owner_id)
+    owned = @no_cuts.all_with_key(it => it.owner, cut.owner_id).to_list()
+    found.append(owned.filter(((_, no_cut)) => not no_cut.has_ended(now)))
   }
 
   found
@@ -129,10 +167,24 @@ fn State.no_cuts_over(self, cuts: [Splice], now: Moment) -> List<(Text, NoCut)> 
 
 // Whether each no-cut time that a permit runs into has its owner's exception.
 fn State.has_every_exception(self, permit: Permit, now: Moment) -> Bool {
+  // The rules and the code both call this, so only this claim would notice a mistake in it.
+  claim result == @is_excepted(permit, now)
+
   @no_cuts_over(permit.scope.cuts, now).all(((id, no_cut)) => {
     permit.has_exception(no_cut.owner_id, id)
       or not no_cut.is_hit_by(permit.scope.cuts, permit.window)
   })
+}
+
+spec fn State.is_excepted(self, permit: Permit, now: Moment) -> Bool {
+  every id: Text {
+    if @standing_no_cut(id, now) is some(no_cut)
+        and no_cut.is_run_into(permit.scope.cuts, permit.window) {
+      permit.answers.get(no_cut.owner_id) is some(answer)
+        and answer.verdict is :consented
+        and answer.despite.has(id)
+    }
+  }
 }
 
 // ## Changing rows
