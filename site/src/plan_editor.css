@@ -5,5 +5,5 @@
 .offers p { margin: 0 }
 .empty { padding: 1.25rem }
 
-/* The form stays in view beside a long column of trays, if the window is tall enough for it. */
-@media (width > 60rem) and (height > 52rem) { form { position: sticky; top: 4.5rem } }
+/* The form stays in view beside a long column of trays, if the window is tall enough for it. Its warnings and offers can make it taller. */
+@media (width > 60rem) and (height > 52rem) { form { position: sticky; top: 4.5rem; max-height: calc(100dvh - 5.5rem); overflow-y: auto } }
