@@ -7,7 +7,7 @@ import ../share/strands { Strand }
 import ./account { joined, signed_in }
 import ./main { play }
 import ./no_cut { weekly }
-import ./no_cuts { forbid, lift_oldest }
+import ./no_cuts { forbid, lift_oldest, NoCutForm }
 import ./notices { reply }
 import ./people { id_of, invited, Post }
 import ./permit { hours }
@@ -61,7 +61,9 @@ fn set_up_company(name: Str) -> Customer {
   admin.send(Server.people.invite("Late", "late-{name}@example.com", Post { role: :splicer }))
   admin.send(Server.people.withdraw(id_of(admin, "late-{name}")))
   take_every_step(closure_id, splicer, officer, contact)
-  for schedule in [Schedule.once(hours(9_000, 9_001)), weekly([:friday], "12:00", "13:00")] {
+  tonight = NoCutForm { circuit_id: none, schedule: :once(hours(23, 27)), reason: "" }
+  expect contact.send(Server.no_cuts.at_stake(tonight)).size == 2
+  for schedule in [weekly([:friday], "12:00", "13:00"), Schedule.once(hours(9_000, 9_001))] {
     forbid(contact, schedule, reason: "{name} audit")
     forbid(contact, schedule, circuit_id: main_id)
   }

@@ -126,6 +126,30 @@ test "an open page stops the first consent after its times have changed" with te
   })
 }
 
+test "a window that's moved into a time stops just one press, and a new time stops no refusal"
+    with test_tabs {
+  in_january(() => {
+    forbid_settlement()
+    id = the_job(night(20))
+    tab = signed_in("bea").open_tab("/jobs/{id}")
+    if each(true, false) {
+      revise(id, [(1, 1)], night(18))
+      wait(3s)
+      tab.click("Consent anyway")
+      expect sheet_of(id).status is :waiting
+      tab.click("Consent anyway")
+      expect sheet_of(id).status is :ready
+    } else {
+      tab.click("Decline")
+      tab.type("Reason", "Month end.")
+      forbid(signed_in("bea"), :once(night(20)))
+      wait(3s)
+      tab.click("Send refusal")
+      expect sheet_of(id).status is :declined
+    }
+  })
+}
+
 test "an exception ends when its consent does, and not when its time does" {
   in_january(() => {
     forbid_settlement()

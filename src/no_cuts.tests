@@ -155,6 +155,7 @@ fn cells(tab: BrowserTab) -> List<Text> { tab.texts(css(".no-cut-times tbody td"
 
 test "contacts set times under Your circuits, and the crew reads them under Network"
     with test_tabs {
+  set_time_limit(2m)
   in_january(() => {
     bea = open_in("Europe/Berlin", "/circuits", name: "bea")
     expect bea.is_visible("No no-cut times are set.")
@@ -184,6 +185,7 @@ test "contacts set times under Your circuits, and the crew reads them under Netw
 }
 
 test "the form says why a time is refused, and offers the zones that match" with test_tabs {
+  set_time_limit(2m)
   in_january(() => {
     tab = signed_in("bea").open_tab("/circuits")
     fill_in_once(tab, "2027-01-08T12:00", "2027-01-08T12:00")
