@@ -88,6 +88,7 @@ Each was decided as it says here, and the owner may want it otherwise. Those tha
 - Either kind of consent is refused if the times that the job runs into have changed since they were shown. A refusal isn't.
 - A new no-cut time takes back the company's consent to each job that runs into it and can still be answered, even one with an exception. Each is a refusal by that contact with the reason "No-cut time", which never waits for the limit on answers. A job that's under way goes on.
 - The contact is first shown those jobs, and nothing is saved if one has joined the list, left it or been moved. Signing one doesn't change the list.
+- If a job comes to run into a time in any other way, as when the server's clock goes back or a zone's rules change, it can't be signed or started until its owner takes consent back and gives it again.
 - Removing a no-cut time changes no answer. Adding or removing one mails nobody, apart from what those refusals do.
 - A window is clear if the form would warn of neither a no-cut time nor a conflict, even with an unsigned permit, and even if the owner has made an exception.
 - While the typed window isn't clear, the forms to request and to change a permit offer the first three that are, or say "No clear window in the next 60 days". They have the splicer's clock times, on the 60 dates after the typed one, and may be requested. Choosing one only fills in the date.
