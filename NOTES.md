@@ -4,8 +4,7 @@
 
 Each was decided as it says here, and the owner may want it otherwise. Those that the owner has answered are under "Settled rules".
 
-- **Is a date offered if a clock change skips the splicer's From or Until on it?** Yes, so that no clear date is passed over. It's read as it would be if they typed it, with that time moved forward, and the offer shows the real times.
-- **Does "the reading that covers more" apply to a no-cut time that's set once?** No, since the ticket says it of weekly ones. Its ends are read on the contact's own clock as a window's are, and shown back to them before it's saved.
+- **Whose "own request" is a permit that has been handed over?** That of everyone who has been its splicer, since each could have written its plan. So if one of them becomes a duty officer, another has to sign it or send it back. The ticket doesn't say, and rule 4 needs at least the one who requested it.
 
 ## Rules that must always hold
 
@@ -13,8 +12,8 @@ Each was decided as it says here, and the owner may want it otherwise. Those tha
 
 | Person | Sees | Does |
 |-|-|-|
-| Splicer | The network, every no-cut time, and every permit | Requests permits. Changes, withdraws, starts and finishes their own, and reminds its owners |
-| Duty officer | The same | Signs a permit or sends it back, and reminds its owners. Withdraws or finishes one for a splicer who can't |
+| Splicer | The network, every no-cut time, and every permit | Requests permits. Changes, withdraws, starts, finishes and hands over their own, and reminds its owners |
+| Duty officer | The same | Signs a permit or sends it back, and reminds its owners. Withdraws, finishes or hands over one for a splicer who can't |
 | Customer contact | Their company's circuits and no-cut times, and the jobs that cut those circuits or open their trays | Consents, declines, acknowledges a warning, and adds and removes no-cut times, for that company |
 | Admin | The network, every no-cut time, every permit, and people's addresses | Gives out roles, records the network and loads the sample. Never requests, consents or signs |
 | Anyone else who has joined | Nothing | Waits for an admin to give them a role or a company |
@@ -24,7 +23,7 @@ Each was decided as it says here, and the owner may want it otherwise. Those tha
 1. The strands decide who is asked. The owner of each circuit that's cut must agree, and the owner of any other circuit in those trays is warned, but can't hold the job up.
 2. Nobody answers for a company but its own contacts.
 3. The duty officer signs last: no permit has a signature while an owner hasn't agreed.
-4. Only a duty officer signs, and never their own request.
+4. Only a duty officer signs, and never their own request, even once it has been handed over.
 5. A circuit and its backup are never cut at the same time: not by one signed permit, not by two whose windows overlap, and not by two jobs that are under way. That holds when two are signed at once.
 6. Adding strands cancels the signature, and asks their owners afresh. Everyone else's answer stands, but an owner who is only warned has to see the warning again if another of their trays is opened.
 7. Moving the window clears every consent, and the signature. Nothing else cancels a signature but an added strand, a consent that's taken back, or a duty officer who sends the permit back.
@@ -53,6 +52,11 @@ Each was decided as it says here, and the owner may want it otherwise. Those tha
 21. No job is signed or started with a cut in an owner's no-cut time, unless that owner was shown that time and consented anyway. That holds when people act at the same moment.
 22. Each window that's offered is clear, and no earlier clear date is passed over.
 
+### Handovers
+
+23. A permit has just one splicer at any moment, and only that splicer or a duty officer hands it over. That holds when people act at once.
+24. A handover changes no strand, window, note, answer, exception, signature or status. Customers' pages and mail are as if it hadn't happened.
+
 ## Other rules that a user would notice
 
 ### Settled rules
@@ -74,6 +78,8 @@ Each was decided as it says here, and the owner may want it otherwise. Those tha
   - Only an open permit shows these lines, and only for a company that it still touches. They outlast a restart, and add nothing to the permit's log.
   - A letter that failed before failures were recorded gets no line.
 - On a page, a date shows its year unless it's in the present year, both by the reader's clock. Mail always gives the year. A window gives it once, with its start.
+- A date is offered as clear even if a clock change skips the splicer's From or Until on it. It's read as it would be if they typed it, with that time moved forward, and the offer shows the real times.
+- "The reading that covers more" is only for weekly no-cut times. The ends of one that's set once are read on the contact's own clock, as a window's are, and shown back to them before it's saved.
 
 ### No-cut times and clear windows
 
@@ -92,6 +98,15 @@ Each was decided as it says here, and the owner may want it otherwise. Those tha
 - Removing a no-cut time changes no answer. Adding or removing one mails nobody, apart from what those refusals do.
 - A window is clear if the form would warn of neither a no-cut time nor a conflict, even with an unsigned permit, and even if the owner has made an exception.
 - While the typed window isn't clear, the forms to request and to change a permit offer the first three that are, or say "No clear window in the next 60 days". They have the splicer's clock times, on the 60 dates after the typed one, and may be requested. Choosing one only fills in the date.
+
+### Handing a permit over
+
+- Any open permit can be handed over, even one that's sent back, missed or under way. Nobody has to accept.
+- It goes to another splicer, who is chosen by name. Disabled accounts, and invited ones that haven't joined, aren't listed and are refused. If that leaves nobody, the page says "There's no other splicer".
+- It's refused if the permit has changed hands since the page showed it, even if it has come back to the same splicer. No other change stops it, and it stops nobody's signature or answer.
+- The new splicer has all that the old one had, including the splicer's mail, and is named on the permit's page, the board and History. The old one is like any other splicer. The log says who handed it from whom to whom.
+- The new splicer is mailed that it "is now yours", and the old one that it "was handed to" them. Each mail gives the window, and the status as the permit's page has it. Like any other, it's replaced if the next about that permit comes before it has gone out.
+- The old splicer isn't mailed if they did it themselves, are disabled, or are no longer one of the crew.
 
 ### The rest
 
