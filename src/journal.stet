@@ -47,6 +47,10 @@ fn in_words(db: State, crew: Crew, who: Str, event: Event) -> Text {
     :started => "{who} opened the closure"
     :finished(_) => "{who} reported the job finished"
     :withdrawn => "{who} withdrew the permit"
+    :handed_over(from_id, to_id) => {
+      (from, to) = (account.name_of(db, from_id), account.name_of(db, to_id))
+      "{who} handed the permit from {from} to {to}"
+    }
   }
 }
 

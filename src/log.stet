@@ -19,5 +19,6 @@ pub type Event =
   | finished(report: Text)
   | withdrawn
   | consented_anyway(company_id: Text)  // in place of `answered`
+  | handed_over(from_id: Text, to_id: Text)
 
 pub data Entry { stamp: Stamp, event: Event }

@@ -26,6 +26,7 @@ pub fn is_logged(was: Permit?, now: Permit, logged: [Event]) -> Bool {
     and are_answers_logged(earlier, now, logged)
     and is_review_logged(earlier, now, logged)
     and is_progress_logged(earlier, now, logged)
+    and is_handover_logged(earlier, now, logged)
 }
 
 fn is_plan_logged(was: Permit, now: Permit, logged: [Event]) -> Bool {
@@ -72,6 +73,10 @@ fn is_progress_logged(was: Permit, now: Permit, logged: [Event]) -> Bool {
   }
 }
 
+fn is_handover_logged(was: Permit, now: Permit, logged: [Event]) -> Bool {
+  now.splicer_id == was.splicer_id or logged.has(:handed_over(was.splicer_id, now.splicer_id))
+}
+
 // Whether a new entry tells of something that its change did.
 pub fn is_true(entry: Entry, was: Permit?, now: Permit) -> Bool {
   earlier = was else return entry.event == :requested(now.window)
@@ -95,5 +100,6 @@ pub fn is_true(entry: Entry, was: Permit?, now: Permit) -> Bool {
     :started => earlier.progress is :planned and now.progress is :under_way
     :finished(_) => earlier.progress is :under_way and now.progress is :finished
     :withdrawn => earlier.progress is :planned and now.progress is :withdrawn
+    :handed_over(from_id, to_id) => from_id == earlier.splicer_id and to_id == now.splicer_id and from_id != to_id
   }
 }

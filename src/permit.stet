@@ -34,6 +34,8 @@ pub data Permit {
   // What the notes said when it was last signed, if they've changed since. Read it through
   // `signed_notes`, since it means nothing without a signature.
   earlier_notes: Remark? = none,
+  // Whose it was before each handover, starting with the splicer who requested it.
+  earlier_splicer_ids: List<Text> = [],
 }
 
 pub fn Permit.is_signed(self) -> Bool { @review is :signed(_) }
@@ -163,4 +165,8 @@ pub fn Permit.answered(self, company_id: Str, answer: Answer) -> Permit {
   changed.answers[company_id] = answer
   if changed.is_signed() and not changed.has_every_consent() { changed.review = :pending }
   changed
+}
+
+pub fn Permit.handed_to(self, splicer_id: Str) -> Permit {
+  Permit { ..self, splicer_id, earlier_splicer_ids: @earlier_splicer_ids + [@splicer_id] }
 }

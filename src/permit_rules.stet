@@ -16,18 +16,30 @@ pub fn is_answered_by_owner(was: Permit?, now: Permit, actor: Actor) -> Bool {
 pub fn is_reviewed_by_officer(was: Permit?, now: Permit, actor: Actor) -> Bool {
   now.review is :pending
     or (was is some(earlier) and earlier.review == now.review)
-    or (actor.role is :officer and actor.id != now.splicer_id)
+    or (actor.role is :officer and actor.id != now.splicer_id and not now.earlier_splicer_ids.has(actor.id))
 }
 
 pub fn is_planned_by_splicer(was: Permit?, now: Permit, actor: Actor) -> Bool {
   may_plan = actor.role is :splicer and actor.id == now.splicer_id and now.progress is :planned
   earlier = was else return may_plan
-  is_same_job = now.splicer_id == earlier.splicer_id
-    and now.closure_id == earlier.closure_id
-    and now.work == earlier.work
+  is_same_job = now.closure_id == earlier.closure_id and now.work == earlier.work
   is_same_plan =
     now.scope == earlier.scope and now.window == earlier.window and now.notes == earlier.notes
   is_same_job and (is_same_plan or may_plan)
+}
+
+// A permit stays in the same hands, or its splicer or a duty officer passes it on while it's open.
+// Nobody is left off its list of earlier splicers, since none of them may sign it.
+pub fn is_handed_over_fairly(was: Permit, now: Permit, actor: Actor) -> Bool {
+  if now.splicer_id == was.splicer_id { return now.earlier_splicer_ids == was.earlier_splicer_ids }
+  (actor.role is :officer or (actor.role is :splicer and actor.id == was.splicer_id))
+    and was.progress is :planned | :under_way
+    and now.earlier_splicer_ids == was.earlier_splicer_ids + [was.splicer_id]
+}
+
+pub fn handover_keeps_the_rest(was: Permit, now: Permit) -> Bool {
+  now.splicer_id == was.splicer_id
+    or was == Permit { ..now, splicer_id: was.splicer_id, earlier_splicer_ids: was.earlier_splicer_ids }
 }
 
 pub fn move_clears_consents(was: Permit, now: Permit) -> Bool {

@@ -84,6 +84,23 @@ pub State is saved_state.Stored {
       tx.keeps_rule("only its splicer plans a job, before it starts", by_splicer or is_sample)
     proved require kept_by_splicer
 
+    is_fair_handover = permits.all_changes(before.permits, (_, was, now) => {
+      (was, now) is not (some(a), some(b)) or permit_rules.is_handed_over_fairly(a, b, actor)
+    })
+
+    kept_fair_handover = tx.keeps_rule(
+      "only its splicer or a duty officer hands an open permit over",
+      is_fair_handover,
+    )
+    proved require kept_fair_handover
+
+    keeps_the_rest = permits.all_changes(before.permits, (_, was, now) => {
+      (was, now) is not (some(a), some(b)) or permit_rules.handover_keeps_the_rest(a, b)
+    })
+
+    kept_the_rest = tx.keeps_rule("a handover changes nothing but the splicer", keeps_the_rest)
+    proved require kept_the_rest
+
     move_clears = permits.all_changes(before.permits, (_, was, now) => {
       (was, now) is not (some(a), some(b)) or permit_rules.move_clears_consents(a, b)
     })

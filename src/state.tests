@@ -176,16 +176,56 @@ test "only a duty officer signs, and never their own" {
     == "only a duty officer signs, and never their own"
 }
 
+test "nor does a duty officer sign a permit that used to be theirs" {
+  job = agreed(quiet()).handed_to("tess").handed_to("uma")
+  rule = "only a duty officer signs, and never their own"
+  (user_id, broken) = each(("sam", rule), ("tess", rule), ("uma", rule), ("dana", ""))
+  approved = Permit { ..job, review: :signed(stamp_of(user_id)) }
+  expect broken_by(user_id, :officer, job, approved, [:signed]) == broken
+}
+
 test "only its splicer plans a job, before it starts" {
   rule = "only its splicer plans a job, before it starts"
   moved = Permit { ..quiet(), window: hours(24, 28) }
   expect broken_by("sam", :splicer, quiet(), moved, [:moved(moved.window)]) == ""
   expect broken_by("tess", :splicer, each(none, some(quiet())), moved) == rule
   expect broken_by("sam", :customer, none, quiet()) == rule
-  expect broken_by("tess", :splicer, quiet(), Permit { ..quiet(), splicer_id: "tess" }) == rule
 
   started = Permit { ..signed(quiet()), progress: :under_way }
   expect broken_by("sam", :splicer, started, Permit { ..started, notes: "More" }) == rule
+}
+
+test "only its splicer or a duty officer hands an open permit over" {
+  rule = "only its splicer or a duty officer hands an open permit over"
+  logged: List<Event> = [:handed_over("sam", "tess")]
+  (was, now) = (signed(quiet()), signed(quiet()).handed_to("tess"))
+  for role in Role.all {
+    expect broken_by("sam", role, was, now, logged)
+      == if role is :splicer | :officer { "" } else { rule }
+    expect broken_by("tess", role, was, now, logged) == if role is :officer { "" } else { rule }
+  }
+
+  expect broken_by("tess", :splicer, quiet(), Permit { ..quiet(), splicer_id: "tess" }) == rule
+  expect broken_by("sam", :splicer, now, now.handed_to("sam")) == rule
+  closed = Permit { ..was, progress: each(:finished, :withdrawn) }
+  expect broken_by("dana", :officer, closed, closed.handed_to("tess"), logged) == rule
+
+  forgetful = Permit { ..now, earlier_splicer_ids: [] }
+  expect broken_by("sam", :splicer, was, forgetful, logged) == rule
+  expect broken_by("tess", :splicer, now, forgetful) == rule
+}
+
+test "a handover changes nothing but the splicer" {
+  was = signed(quiet())
+  now = was.handed_to("tess")
+  unfair = each(
+    Permit { ..now, review: :pending },
+    Permit { ..now, review: :sent_back(stamp_of("dana"), "No.") },
+    Permit { ..now, answers: Map() },
+    Permit { ..now, earlier_notes: "Other" },
+    Permit { ..now, progress: :withdrawn },
+  )
+  expect broken_by("dana", :officer, was, unfair) == "a handover changes nothing but the splicer"
 }
 
 test "moving the window clears every consent" {
@@ -349,6 +389,7 @@ fn fair_steps() -> List<FairStep> {
     by_sam(job, started, [:started]),
     by_sam(started, Permit { ..job, progress: :finished }, [:finished("Done.")]),
     by_sam(job, Permit { ..job, progress: :withdrawn }, [:withdrawn]),
+    by_sam(started, started.handed_to("tess"), [:handed_over("sam", "tess")]),
     FairStep { user_id: "dana", role: :officer, was: sent_back, now: job, logged: [:signed] },
     FairStep {
       user_id: "dana",
@@ -398,6 +439,9 @@ test "a log tells only what happened" {
     :answered("hospital", :declined("No.")),
     :consented_anyway("hospital"),
     :sent_back("Something else"),
+    :handed_over("sam", "sam"),
+    :handed_over("sam", "uma"),
+    :handed_over("uma", "tess"),
   ]
 
   events = fair_steps().flat_map(step => step.logged) + near_misses
