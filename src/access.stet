@@ -113,21 +113,29 @@ pub fn State.log_of(self, _crew: Crew, permit_id: Str) -> List<Entry> {
   @entries.all().under(permit_id).values()
 }
 
-// Returns why this person may never take a step. The first row that matches wins.
-table forbidden(step: Step, role: Role, is_own: Bool) -> Str? {
-  :sign or :send_back | :officer | false => none
-  :sign or :send_back | :officer | true  => "Another duty officer has to decide on your own request."
-  :sign or :send_back | _        | _     => "Only a duty officer can do that."
-  _                   | :splicer | true  => none
-  :revise or :start   | _        | _     => "Only the splicer who requested this permit can do that."
-  _                   | :officer | _     => none
-  _                   | _        | _     => "Only this permit's splicer or a duty officer can do that."
+// Whether someone is a permit's splicer, or was until a handover.
+type Tie = own | former | unrelated
+
+fn tie_to(permit: Permit, user_id: Text) -> Tie {
+  if permit.splicer_id == user_id { return :own }
+  if permit.earlier_splicer_ids.has(user_id) { :former } else { :unrelated }
+}
+
+// Returns why this person may not take a step at any time. The first row that matches wins.
+table forbidden(step: Step, role: Role, tie: Tie) -> Str? {
+  :sign or :send_back | :officer | :unrelated => none
+  :sign or :send_back | :officer | _          => "Another duty officer has to decide on your own request."
+  :sign or :send_back | _        | _          => "Only a duty officer can do that."
+  _                   | :splicer | :own       => none
+  :revise or :start   | _        | _          => "Only this permit's splicer can do that."
+  _                   | :officer | _          => none
+  _                   | _        | _          => "Only this permit's splicer or a duty officer can do that."
 }
 
 // The page asks this, so that it offers only what `permit_to` would allow.
 pub fn allowed_steps(crew: Crew, permit: Permit, now: Moment) -> List<Step> {
   Step.all.filter(step => {
-    forbidden(step, crew.role, is_own: permit.splicer_id == crew.id) is none
+    forbidden(step, crew.role, tie_to(permit, crew.id)) is none
       and steps.untimely(step, permit.status(now)) is none
   })
 }
@@ -135,7 +143,7 @@ pub fn allowed_steps(crew: Crew, permit: Permit, now: Moment) -> List<Step> {
 // Returns the permit if whoever is making this change may take the step now.
 pub fn State.permit_to(self, crew: Crew, tx: saved_state.Tx, id: Str, step: Step) -> Permit {
   (permit, actor) = (@permit(crew, id), @actor(tx))
-  if forbidden(step, actor.role, is_own: permit.splicer_id == actor.id) is some(reason) {
+  if forbidden(step, actor.role, tie_to(permit, actor.id)) is some(reason) {
     fail calls.forbidden(reason)
   }
 

@@ -1,10 +1,11 @@
-import calls { Edit }
+import calls { Edit, Seen }
 import server/access_test { Customer }
 import server/scenarios { TestClient, wait }
 import ../share/job { Span }
 import ../share/schedule { Schedule }
 import ../share/strands { Strand }
 import ./account { joined, signed_in }
+import ./handover
 import ./main { play }
 import ./no_cut { weekly }
 import ./no_cuts { forbid, lift_oldest, NoCutForm }
@@ -17,6 +18,7 @@ import ./signing { seen_terms }
 import ./survey { ClosureForm, CompanyForm }
 import ./reminders
 import ./field_work
+import ./sheet
 
 with scenarios
 
@@ -34,7 +36,7 @@ test "each route keeps customers apart" {
 const for_anyone =
   "/_calls/account/* /_calls/reset/* /_calls/home/* /_calls/session /_calls/sign_out /_calls/live"
 
-const for_crew = "/_calls/board/* /_calls/journal/* /_calls/network/* /_calls/preview/* /_calls/sheet/* /_calls/trays/*"
+const for_crew = "/_calls/board/* /_calls/handover/choices /_calls/journal/* /_calls/network/* /_calls/preview/* /_calls/sheet/* /_calls/trays/*"
 
 fn all_but(allowed: Str) -> Text { "/_calls/* except {for_anyone} {allowed}" }
 
@@ -44,6 +46,7 @@ fn set_up_company(name: Str) -> Customer {
   expect signed_out.post("/_calls/sign_out", "").status() == 204
   ((splicer, _), (officer, _)) =
     (invited("splicer-{name}", :splicer), invited("officer-{name}", :officer))
+  (_, relief_id) = invited("relief-{name}", :splicer)
 
   // The test can only offer a step that works once to someone whom the set-up has finished with.
   ((idle_splicer, _), (idle_officer, _)) =
@@ -56,10 +59,13 @@ fn set_up_company(name: Str) -> Customer {
   main_id = admin.send(Server.survey.add_circuit(route, "{name} link", company_id, none))
   other_route = [Hop { closure_id, strand: Strand { tray: 2, fiber: 1 } }]
   _ = admin.send(Server.survey.add_circuit(other_route, "{name} spare", company_id, main_id))
-  (contact, leaver) = (contact_for(company_id, name), contact_for(company_id, "left-{name}"))
+  (contact, leaver) =
+    (contact_for(admin, company_id, name), contact_for(admin, company_id, "left-{name}"))
   leaving = admin.new_call(Server.people.set_disabled(id_of(admin, "left-{name}"), true))
   admin.send(Server.people.invite("Late", "late-{name}@example.com", Post { role: :splicer }))
   admin.send(Server.people.withdraw(id_of(admin, "late-{name}")))
+  handed = splicer.send(Server.sheet.one(ask(splicer, closure_id, [(2, 2)], hours(47, 51))))
+  splicer.send(Server.handover.give(Seen.of(handed.custody), relief_id))
   take_every_step(closure_id, splicer, officer, contact)
   tonight = NoCutForm { circuit_id: none, schedule: :once(hours(23, 27)), reason: "" }
   expect contact.send(Server.no_cuts.at_stake(tonight)).size == 2
@@ -78,12 +84,14 @@ fn set_up_company(name: Str) -> Customer {
       (newcomer, all_but("")),
       (
         idle_splicer,
-        all_but("{for_crew} /_calls/planning/* /_calls/field_work/* /_calls/reminders/*"),
+        all_but(
+          "{for_crew} /_calls/planning/* /_calls/field_work/* /_calls/handover/give /_calls/reminders/*"
+        ),
       ),
       (
         idle_officer,
         all_but(
-          "{for_crew} /_calls/signing/* /_calls/field_work/finish /_calls/field_work/withdraw /_calls/reminders/*"
+          "{for_crew} /_calls/signing/* /_calls/field_work/finish /_calls/field_work/withdraw /_calls/handover/give /_calls/reminders/*"
         ),
       ),
     ],
@@ -113,8 +121,9 @@ fn take_every_step(closure_id: Str, splicer: TestClient, officer: TestClient, co
   }
 }
 
-fn contact_for(company_id: Str, name: Str) -> TestClient {
-  (person, admin, waiting) = (joined(name), signed_in("admin"), Post { role: :customer })
+// This is given the admin's client, since signing in too many times ends their earlier sessions.
+fn contact_for(admin: TestClient, company_id: Str, name: Str) -> TestClient {
+  (person, waiting) = (joined(name), Post { role: :customer })
   _ = admin.send(
     Server.people.set_post(id_of(admin, name), Edit.of(waiting, Post { ..waiting, company_id }))
   )

@@ -9,6 +9,7 @@ import server/two_worlds
 import ../share/strands { Strand }
 import ./account { mailed_code, signed_in }
 import ./field_work { start_as, withdraw_as }
+import ./handover { handing }
 import ./letters { from_now }
 import ./main { play }
 import ./no_cuts { forbid, NoCutForm, Stake }
@@ -18,7 +19,7 @@ import ./permit { hours }
 import ./planning { ask, plan_of, sheet_of }
 import ./plant { Hop }
 import ./sample { on_sample }
-import ./sheet { Terms }
+import ./sheet { Custody, Terms }
 import ./signing { seen_terms, sign_as }
 import ./survey { ClosureForm }
 import ./preview
@@ -137,6 +138,8 @@ fn pry(outsider: TestClient, id: Str) {
     outsider.post_call(Server.field_work.start(seen)),
     outsider.post_call(Server.field_work.finish(id, "")),
     outsider.post_call(Server.field_work.withdraw(seen)),
+    outsider.post_call(Server.handover.choices(id)),
+    outsider.post_call(Server.handover.give(Seen.of(Custody { id, handovers: 0 }), "anyone")),
   ]
   expect replies.all(refusal => refusal.status() == 403)
 
@@ -221,6 +224,24 @@ test "a customer can't tell that the notes have changed since a job was signed" 
 
     wait(5s)
     expect since.outgoing_calls("MAIL").is_empty()
+    for outsider in [copy bea, copy kit] {
+      look_at(outsider, id)
+      pry(outsider, id)
+    }
+  })
+}
+
+test "a customer can't tell that a job has been handed over" {
+  set_time_limit(5m)
+  two_worlds.run(on_sample, worlds => {
+    (sam, bea, kit) = (signed_in("sam"), signed_in("bea"), signed_in("kit"))
+    id = ask(sam, "mill", [(1, 1)], hours(34, 36))
+    go_to(:signed, id)
+    (since, to_tess) = (from_now(), handing(id, "tess"))
+    _ = worlds.secretly(owner: sam, outsiders: [copy bea, copy kit], () => sam.post_call(to_tess))
+
+    wait(5s)
+    for name in ["bea", "hugo", "kit"] { expect_mail(name, since, id, "", "", "") }
     for outsider in [copy bea, copy kit] {
       look_at(outsider, id)
       pry(outsider, id)

@@ -6,6 +6,7 @@ import ./account_mail
 import ./board
 import ./customer
 import ./field_work
+import ./handover
 import ./home
 import ./journal
 import ./network
@@ -37,6 +38,7 @@ pub fn add(edit router: backend.Router) {
   board.add_routes(edit router)
   customer.add_routes(edit router)
   field_work.add_routes(edit router)
+  handover.add_routes(edit router)
   home.add_routes(edit router)
   journal.add_routes(edit router)
   network.add_routes(edit router)

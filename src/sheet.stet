@@ -17,6 +17,10 @@ import ./trays
 // What someone who acts on a permit has to have seen. `objection` is why it has been sent back.
 pub data Terms { key id: Text, plan: Plan, objection: Text? }
 
+// What someone who hands a permit over has to have seen. It counts the handovers, since the permit
+// may have gone to another splicer and come back.
+pub data Custody { key id: Text, handovers: Int }
+
 pub data Signed { name: Text, at: Moment }
 
 pub type Decision = pending | signed(Signed) | sent_back(Signed, Text)
@@ -40,6 +44,7 @@ pub data Party {
 
 pub data Sheet {
   terms: Terms,
+  custody: Custody,
   closure_id: Text,
   closure: Text,
   place: Text,
@@ -69,6 +74,7 @@ export query one(user: User, db: State, now: Now, id: Text) -> Sheet {
   steps = allowed_steps(crew, permit, now)
   Sheet {
     terms: terms_of(id, permit),
+    custody: custody_of(id, permit),
     closure_id: permit.closure_id,
     closure: closure.name,
     place: closure.place,
@@ -102,6 +108,10 @@ pub fn terms_of(id: Str, permit: Permit) -> Terms {
     plan: Plan { strands: permit.scope.strands, window: permit.window, notes: permit.notes },
     objection: if permit.review is :sent_back(_, reason) { reason } else { none },
   }
+}
+
+pub fn custody_of(id: Str, permit: Permit) -> Custody {
+  Custody { id, handovers: permit.earlier_splicer_ids.size }
 }
 
 pub fn parties(db: State, crew: Crew, permit: Permit) -> List<Party> {

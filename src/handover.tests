@@ -1,0 +1,168 @@
+import calls { Edit }
+import tasks
+import server/scenarios { kill, start }
+import ../share/role { Role }
+import ./account { signed_in }
+import ./dates { set_clock }
+import ./exceptions { log_of, night, the_job }
+import ./field_work { withdraw_as }
+import ./letters { from_now }
+import ./no_cuts { in_january }
+import ./notices { reply }
+import ./people { id_of, invited, Post }
+import ./planning { sheet_of }
+import ./preview { revise }
+import ./signing { bank_job, seen_terms, sign_as }
+import ./reminders
+
+with scenarios
+
+fn account_id(name: Str) -> Text { id_of(signed_in("admin"), name) }
+
+// The call that a page which shows the permit as it is now would make.
+pub fn handing(id: Str, to: Str) -> calls.ExportCall<()> {
+  Server.handover.give(Seen.of(sheet_of(id).custody), account_id(to))
+}
+
+pub fn hand_over(by: Str, id: Str, to: Str) { signed_in(by).send(handing(id, to)) }
+
+fn signed_job() -> Text {
+  id = bank_job("mill", night(21))
+  sign_as("dana", id)
+  id
+}
+
+fn set_role(name: Str, was: Role, now: Post) {
+  change = Edit.of(Post { role: was }, now)
+  _ = signed_in("admin").send(Server.people.set_post(account_id(name), change))
+}
+
+fn set_disabled(name: Str, is_disabled: Bool) {
+  signed_in("admin").send(Server.people.set_disabled(account_id(name), is_disabled))
+}
+
+fn handovers_in_log(id: Str) -> List<Text> { log_of(id).filter(line => line.contains(" handed ")) }
+
+test "the new splicer takes each of a splicer's steps, and the old one none" {
+  in_january(() => {
+    id = the_job(night(21))
+    hand_over("sam", id, "tess")
+    expect signed_in("sam").send(Server.sheet.one(id)).steps.is_empty()
+    reminding = Server.reminders.send(id, "bank")
+    expect signed_in("sam").send(reminding) fails e and e.kind is :forbidden
+    expect revise(id, [(1, 1)], night(22)) fails e and e.kind is :forbidden
+    expect withdraw_as("sam", id) fails e and e.kind is :forbidden
+    expect hand_over("sam", id, "sam") fails e and e.kind is :forbidden
+
+    signed_in("tess").send(reminding)
+    revise(id, [(1, 1)], night(22), name: "tess")
+    withdraw_as("tess", id)
+    expect hand_over(each("tess", "dana"), id, "sam") fails e
+      and e.message == "This permit has been withdrawn."
+  })
+}
+
+test "only its splicer or a duty officer hands it over, and only to another who can work" {
+  in_january(() => {
+    id = the_job(night(21))
+    signed_in("admin").send(Server.people.invite("Ivy", "ivy@example.com", Post { role: :splicer }))
+    _ = invited("lee", :splicer)
+    set_disabled("lee", true)
+    (log, since) = (log_of(id), from_now())
+
+    for name in ["tess", "admin", "bea"] {
+      expect hand_over(name, id, "tess") fails e and e.kind is :forbidden
+    }
+
+    for name in ["sam", "dana", "bea", "admin", "ivy", "lee"] {
+      expect hand_over("sam", id, name) fails e and e.kind is :invalid
+    }
+
+    to_nobody = Server.handover.give(Seen.of(sheet_of(id).custody), "nobody")
+    expect signed_in("sam").send(to_nobody) fails e and e.kind is :invalid
+    _ = from_now()
+    expect log_of(id) == log and since.outgoing_calls("MAIL").is_empty()
+
+    listing = Server.handover.choices(id)
+    expect signed_in("sam").send(listing).map(it => it.name) == ["Tess Lindgren"]
+    expect not signed_in("sam").post_call(listing).contains("@")
+    expect signed_in("bea").send(listing) fails e and e.kind is :forbidden
+  })
+}
+
+test "a handover is refused if the permit has changed hands, even if it has come back" {
+  in_january(() => {
+    (id, _) = (the_job(night(21)), invited("uma", :splicer))
+    stale = handing(id, "uma")
+    hand_over("sam", id, "tess")
+    if each(false, true) { hand_over("tess", id, "sam") }
+    expect signed_in("dana").send(stale) fails e
+      and e.message == "This permit has changed hands since you looked."
+    hand_over("dana", id, "uma")
+  })
+}
+
+test "no other change stops a handover, and a handover stops no signature" {
+  in_january(() => {
+    id = the_job(night(21))
+    early = handing(id, "tess")
+    revise(id, [(1, 1)], night(22))
+    reply(signed_in("bea"), id)
+    terms = seen_terms(id)
+    signed_in("omar").send(early)
+    signed_in("dana").send(Server.signing.sign(terms))
+    expect sheet_of(id).status is :signed and sheet_of(id).splicer == "Tess Lindgren"
+  })
+}
+
+test "a splicer who becomes a duty officer can't sign a permit that has been theirs" {
+  in_january(() => {
+    (id, _) = (bank_job("mill", night(21)), invited("uma", :splicer))
+    hand_over("sam", id, "tess")
+    hand_over("tess", id, "uma")
+    kill()
+    start([])
+    for name in ["sam", "tess", "uma"] {
+      set_role(name, :splicer, Post { role: :officer })
+      expect signed_in(name).send(Server.sheet.one(id)).steps == [:remind, :withdraw, :hand_over]
+      expect sign_as(name, id) fails e and e.message.starts_with("Another duty officer")
+      expect signed_in(name).send(Server.signing.send_back(seen_terms(id), "No.")) fails e
+        and e.message.starts_with("Another duty officer")
+    }
+
+    sign_as("dana", id)
+  })
+}
+
+// ## At the same time
+
+// Each value of `_order` gets a run with its tasks in another order.
+test "of two handovers at once, just one is made" (_order: u32) {
+  in_january(() => {
+    (id, _) = (the_job(night(21)), invited("uma", :splicer))
+    people = [signed_in("dana"), signed_in(each("omar", "sam"))]
+    (sent, names) = ([handing(id, "tess"), handing(id, "uma")], ["Tess Lindgren", "uma"])
+    simulate(only: [], () => {
+      replies = tasks.map_index(2, i => people[i].post_call(sent[i]))
+      expect replies.count(answer => answer.status() == 200) == 1
+      winner = names[if replies[0].status() == 200 { 0 } else { 1 }]
+      expect sheet_of(id).splicer == winner
+      expect handovers_in_log(id) is [line] and line.ends_with("from Sam Okafor to {winner}")
+    })
+  })
+}
+
+test "a job that's started just as it's handed over is the new splicer's either way" (_order: u32) {
+  in_january(() => {
+    id = signed_job()
+    set_clock("2027-01-21T23:00")
+    people = [signed_in("sam"), signed_in("dana")]
+    sent = [Server.field_work.start(seen_terms(id)), handing(id, "tess")]
+    simulate(only: [], () => {
+      replies = tasks.map_index(2, i => people[i].post_call(sent[i]))
+      shown = sheet_of(id)
+      expect replies[1].status() == 200 and shown.splicer == "Tess Lindgren"
+      expect (replies[0].status(), shown.status) is (200, :under_way) | (403, :signed)
+    })
+  })
+}
