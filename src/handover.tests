@@ -1,19 +1,21 @@
 import calls { Edit }
 import tasks
-import server/scenarios { kill, start }
+import server/scenarios { anonymous, Checkpoint, kill, set_peer, start, wait }
 import ../share/role { Role }
-import ./account { signed_in }
+import ./account { mailed_code, signed_in }
 import ./dates { set_clock }
 import ./exceptions { log_of, night, the_job }
 import ./field_work { withdraw_as }
-import ./letters { from_now }
-import ./no_cuts { in_january }
+import ./letters { from_now, subjects }
+import ./no_cut { weekly }
+import ./no_cuts { forbid, in_january }
 import ./notices { reply }
 import ./people { id_of, invited, Post }
 import ./planning { sheet_of }
 import ./preview { revise }
 import ./signing { bank_job, seen_terms, sign_as }
 import ./reminders
+import ./reset
 
 with scenarios
 
@@ -131,6 +133,103 @@ test "a splicer who becomes a duty officer can't sign a permit that has been the
     }
 
     sign_as("dana", id)
+  })
+}
+
+// ## Mail
+
+// Each letter since then, as its reader and what its subject says after the permit and the closure.
+fn all_mail(id: Str, since: Checkpoint) -> List<Text> {
+  wait(5s)
+  names: List<Text> = ["sam", "tess", "dana", "omar", "admin", "bea", "hugo", "kit"]
+  found = names.flat_map(name => {
+    since.outgoing_calls("MAIL {name}@example.com").map(letter => {
+      Text("{name}: {letter.header("subject").strip_prefix("{id} at Mill Street ") else "?"}")
+    })
+  })
+
+  expect found.size == since.outgoing_calls("MAIL").size
+  found
+}
+
+fn body_to(name: Str, since: Checkpoint) -> List<Text> {
+  since.outgoing_calls("MAIL {name}@example.com")[0].body.lines().map(line => Text(line))
+}
+
+test "both splicers hear of a duty officer's handover, and only the new one of what follows" {
+  in_january(() => {
+    forbid(signed_in("bea"), weekly([:thursday], "20:00", "06:00"))
+    id = bank_job("mill", night(21))
+    since = from_now()
+    hand_over("omar", id, "tess")
+    expect all_mail(id, since) == ["sam: was handed to Tess Lindgren", "tess: is now yours"]
+    for name in ["sam", "tess"] {
+      expect body_to(name, since) == [
+        "Fault repair, Thu 21 Jan 2027 23:00 to Fri 03:00 UTC",
+        "Status: Ready to sign",
+        "",
+        "https://app.example/permits/{id}",
+      ]
+    }
+
+    expect sheet_of(id).status is :ready and sheet_of(id).parties[0].is_exception
+    since_handed = from_now()
+    sign_as("dana", id)
+    expect all_mail(id, since_handed)
+      == ["tess: is signed", "bea: is approved", "hugo: is approved", "kit: is approved"]
+  })
+}
+
+test "the mail doesn't call a permit ready to sign if its page says that it's blocked" {
+  in_january(() => {
+    id = bank_job("mill", night(21))
+    sign_as("dana", bank_job("yard", night(21)))
+    since = from_now()
+    hand_over("sam", id, "tess")
+    expect all_mail(id, since) == ["tess: is now yours"]
+    expect body_to("tess", since)[1] == "Status: Blocked"
+  })
+}
+
+test "an old splicer with a new post is only mailed if they're still one of the crew" {
+  in_january(() => {
+    id = the_job(night(21))
+    post = each(Post { role: :officer }, Post { role: :customer, company_id: "bank" })
+    set_role("sam", :splicer, post)
+    since = from_now()
+    hand_over("dana", id, "tess")
+    expect subjects("tess", since).size == 1
+    expect subjects("sam", since).size == if post.role is :officer { 1 } else { 0 }
+  })
+}
+
+test "while the relay is down, a handover replaces its splicers' waiting mail, and no customer's" {
+  in_january(() => {
+    since = from_now()
+    set_peer("smtp", :down)
+    id = signed_job()
+    hand_over("dana", id, "tess")
+    hand_over("tess", id, "sam")
+    set_peer("smtp", :ok)
+    wait(30m)
+    expect all_mail(id, since).filter(line => not line.ends_with("has every consent"))
+      == ["sam: is now yours", "bea: is approved", "hugo: is approved", "kit: is approved"]
+  })
+}
+
+test "a line break in the new splicer's name adds no header to the mail, and doesn't stop it" {
+  in_january(() => {
+    (id, since_invited) = (the_job(night(21)), from_now())
+    inviting = Server.people.invite("Uma\r\nBcc: bea@example.com", "uma@example.com", Post {
+      role: :splicer,
+    })
+
+    signed_in("admin").send(inviting)
+    anonymous().send(Server.reset.set_password(mailed_code("uma", since_invited), "a-password"))
+    since = from_now()
+    hand_over("dana", id, "uma")
+    expect subjects("sam", since) is [subject] and subject.ends_with("Bcc: bea@example.com")
+    expect since.outgoing_calls("MAIL").size == 2
   })
 }
 

@@ -88,6 +88,16 @@ table status_news(status: Status) -> Str? {
   else       => none
 }
 
+// A handover leaves the status alone, but its new splicer hasn't had the mail that told of that.
+pub fn about_handover(id: Str, closure: Str, permit: Permit, status: Status, headline: Str) -> Letter {
+  Letter {
+    permit_id: id,
+    subject: "{id} at {closure} {headline}",
+    body: "{permit.work.label}, {in_utc(permit.window)}\nStatus: {status.label}",
+    path: "permits/{id}",
+  }
+}
+
 // The server doesn't know a reader's time zone, or in which year they'll read this.
 fn in_utc(window: Span) -> Text {
   "{zone.format("%a %-d %b %Y %H:%M", window.start)} to {zone.format("%a %H:%M", window.end)} UTC"

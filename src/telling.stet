@@ -85,6 +85,19 @@ fn State.tell_crew(self, edit tx: saved_state.Tx, id: Str, was: Permit?, now: Pe
   outbox.post(edit tx, readers.map(member => member.id), letter)
 }
 
+pub fn mail_crew_member(edit tx: saved_state.Tx, user_id: Str, letter: Letter) {
+  // A permit's splicer may since have become a customer's contact.
+  claim before outbox.post(sending, user_ids, _) {
+    every reader_id in user_ids {
+      sending.members.get(reader_id) is some(member) and roles.with_rank(member.role) is not :customer
+    }
+  }
+
+  reader = tx.members.get(user_id) else return
+  if reader.disabled or roles.with_rank(reader.role) is :customer { return }
+  outbox.post(edit tx, [user_id], letter)
+}
+
 pub fn State.remind(edit self, edit tx: saved_state.Tx, id: Str, permit: Permit, company_id: Str) {
   claim before State.mail_company(_, _, to_id, letter) {
     to_id == company_id and letter == (old self).reminder_for(company_id, id, permit, old tx.now)
