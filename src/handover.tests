@@ -1,11 +1,12 @@
 import calls { Edit }
 import tasks
+import test_tabs { BrowserTab, css }
 import server/scenarios { anonymous, Checkpoint, kill, set_peer, start, wait }
 import ../share/role { Role }
 import ./account { mailed_code, signed_in }
 import ./dates { set_clock }
 import ./exceptions { log_of, night, the_job }
-import ./field_work { withdraw_as }
+import ./field_work { finish_as, start_as, withdraw_as }
 import ./letters { from_now, subjects }
 import ./no_cut { weekly }
 import ./no_cuts { forbid, in_january }
@@ -13,6 +14,7 @@ import ./notices { reply }
 import ./people { id_of, invited, Post }
 import ./planning { sheet_of }
 import ./preview { revise }
+import ./sheet { fibers_with }
 import ./signing { bank_job, seen_terms, sign_as }
 import ./reminders
 import ./reset
@@ -230,6 +232,161 @@ test "a line break in the new splicer's name adds no header to the mail, and doe
     hand_over("dana", id, "uma")
     expect subjects("sam", since) is [subject] and subject.ends_with("Bcc: bea@example.com")
     expect since.outgoing_calls("MAIL").size == 2
+  })
+}
+
+// ## On the page
+
+fn page_of(name: Str, id: Str) -> BrowserTab { signed_in(name).open_tab("/permits/{id}") }
+
+fn hand_over_in(tab: BrowserTab, full_name: Str) {
+  tab.click("Hand over")
+  tab.type("New splicer", full_name)
+  tab.click("Hand it over")
+}
+
+fn splicer_in(tab: BrowserTab) -> Text { copy tab.texts(css(".facts dd"))[3] }
+
+test "a splicer hands a signed job over, and nothing else about it changes" with test_tabs {
+  in_january(() => {
+    id = signed_job()
+    customers = ["bea", "hugo", "kit"].flat_map(name => {
+      [signed_in(name).open_tab("/"), signed_in(name).open_tab("/jobs/{id}")]
+    })
+
+    (tab, since) = (page_of("sam", id), from_now())
+    pages = customers.map(it => it.screen())
+    tab.click("Hand over")
+    expect tab.texts(css("dialog option")) == ["Choose one", "Tess Lindgren"]
+    tab.type("New splicer", "Tess Lindgren")
+    tab.click("Hand it over")
+
+    expect splicer_in(tab) == "Tess Lindgren" and tab.count(css("main button")) == 0
+    expect tab.is_visible("Signed by Dana Whitlock, Sat 9 Jan, 09:00")
+    expect fibers_with(tab, 1, "lit").size == 1
+    expect tab.texts(css(".log p")) == [
+      "Sam Okafor handed the permit from Sam Okafor to Tess Lindgren",
+      "Dana Whitlock signed the permit",
+      "Bea Castellan consented for Harbor Bank",
+      "Sam Okafor requested the permit for Thu 21 Jan, 23:00 – Fri 03:00",
+    ]
+
+    expect all_mail(id, since) == ["tess: is now yours"]
+    expect body_to("tess", since)[1] == "Status: Signed"
+    expect customers.map(it => it.screen()) == pages
+
+    set_clock("2027-01-21T23:00")
+    expect start_as("sam", id) fails e and e.message == "Only this permit's splicer can do that."
+    page_of("tess", id).click("Open the closure")
+    expect sheet_of(id).status is :under_way
+  })
+}
+
+test "a job that's sent back waits on its new splicer, and the old one's open form can't save"
+    with test_tabs {
+  in_january(() => {
+    id = bank_job("mill", night(21))
+    signed_in("dana").send(Server.signing.send_back(seen_terms(id), "Say why."))
+    form = signed_in("sam").open_tab("/permits/{id}/change")
+    form.type("Notes for the crew", "Sam's notes.")
+    form.set_network(:late_request(5s))
+    form.click("Save and send")
+    tab = page_of("dana", id)
+    hand_over_in(tab, "Tess Lindgren")
+    form.set_network(:ok)
+    wait(10s)
+
+    expect form.is_visible("Only its splicer can change a permit, and only before work starts.")
+    expect sheet_of(id).status is :sent_back and sheet_of(id).terms.plan.notes == ""
+    expect tab.texts(css(".officer blockquote")) == ["Say why."]
+    expect signed_in("sam").open_tab("/").count(css(".job-cards a")) == 0
+    board = signed_in("tess").open_tab("/")
+    expect board.texts(css(".job-cards p")) == ["The duty officer has sent it back."]
+    expect board.texts(css("tbody td"))[4..] == ["Tess Lindgren", "Tess Lindgren"]
+
+    board.visit("/permits/{id}/change")
+    board.click("Save and send")
+    expect sheet_of(id).status is :ready
+    expect log_of(id)[0] == "Tess Lindgren returned it to the duty officer"
+  })
+}
+
+test "a job that overruns is finished by its new splicer, and is then theirs for good"
+    with test_tabs {
+  in_january(() => {
+    id = signed_job()
+    set_clock("2027-01-21T23:00")
+    start_as("sam", id)
+    set_clock("2027-01-22T03:30")
+    tab = page_of("dana", id)
+    hand_over_in(tab, "Tess Lindgren")
+    expect tab.texts(css("h1 .badge")) == ["Overrunning"]
+    expect finish_as("sam", id) fails e and e.kind is :forbidden
+    finish_as("tess", id)
+
+    expect signed_in("sam").open_tab("/closed").texts(css("tbody td")).last() == "Tess Lindgren"
+    for name in ["tess", "dana"] {
+      expect not page_of(name, id).is_visible("Hand over")
+      expect hand_over(name, id, "sam") fails e and e.message == "This job is already finished."
+    }
+  })
+}
+
+test "a missed job is taken from a disabled splicer, and handed back once they're enabled"
+    with test_tabs {
+  in_january(() => {
+    id = bank_job("mill", night(21))
+    set_clock("2027-01-22T09:00")
+    set_disabled("sam", true)
+    since = from_now()
+    hand_over_in(page_of("dana", id), "Tess Lindgren")
+    expect all_mail(id, since) == ["tess: is now yours"]
+    expect body_to("tess", since)[1] == "Status: Window missed"
+    revise(id, [(1, 1)], night(28), name: "tess")
+    expect subjects("bea", since) == ["{id} at Mill Street needs your consent"]
+
+    tab = page_of("tess", id)
+    tab.click("Hand over")
+    expect tab.is_visible("There's no other splicer") and not tab.is_visible("Hand it over")
+    tab.click("Close")
+    set_disabled("sam", false)
+    hand_over_in(tab, "Sam Okafor")
+    kill()
+    start([])
+    expect splicer_in(page_of("sam", id)) == "Sam Okafor"
+    expect handovers_in_log(id) == [
+      "Tess Lindgren handed the permit from Tess Lindgren to Sam Okafor",
+      "Dana Whitlock handed the permit from Sam Okafor to Tess Lindgren",
+    ]
+  })
+}
+
+test "nobody else has the button, and nothing is sent until a splicer is chosen" with test_tabs {
+  in_january(() => {
+    id = the_job(night(21))
+    for name in ["tess", "admin", "bea"] { expect not page_of(name, id).is_visible("Hand over") }
+    expect not signed_in("bea").open_tab("/jobs/{id}").is_visible("Hand over")
+    tab = page_of("sam", id)
+    tab.click("Hand over")
+    tab.click("Hand it over")
+    tab.click("Cancel")
+    expect handovers_in_log(id).is_empty()
+  })
+}
+
+test "a press is stopped if the permit changed hands behind the dialog, and the next is not"
+    with test_tabs {
+  in_january(() => {
+    (id, _) = (the_job(night(21)), invited("uma", :splicer))
+    tab = page_of("omar", id)
+    tab.click("Hand over")
+    tab.type("New splicer", "uma")
+    hand_over("dana", id, "tess")
+    wait(each(0s, 10s))
+    tab.click("Hand it over")
+    expect handovers_in_log(id).size == 1 and tab.is_visible("Its splicer is Tess Lindgren.")
+    tab.click("Hand it over")
+    expect log_of(id)[0] == "Omar Haddad handed the permit from Tess Lindgren to uma"
   })
 }
 
