@@ -390,6 +390,20 @@ test "a press is stopped if the permit changed hands behind the dialog, and the 
   })
 }
 
+test "a splicer whose page was open when the permit came to them can hand it straight on"
+    with test_tabs {
+  in_january(() => {
+    id = the_job(night(21))
+    (sam, tess) = (page_of("sam", id), page_of("tess", id))
+    sam.click("Hand over")
+    hand_over("dana", id, "tess")
+    wait(10s)
+    expect splicer_in(sam) == "Tess Lindgren" and not sam.is_visible("Hand it over")
+    hand_over_in(tess, "Sam Okafor")
+    expect sheet_of(id).splicer == "Sam Okafor"
+  })
+}
+
 // ## At the same time
 
 // Each value of `_order` gets a run with its tasks in another order.

@@ -2,17 +2,14 @@
 import calls
 import widgets/dialog { Dialog }
 import ../../src/field_work
-import ../../src/handover
 import ../../src/sheet { Sheet }
-import ./handover_dialog { HandoverDialog }
+import ./handover_button { HandoverButton }
 import ./layout { DialogButtons }
 
 pub view PermitButtons(permit: Sheet) {
   live id = permit.terms.id
   live decision = calls.deciding_on(permit.terms)
-  live custody = calls.deciding_on(permit.custody)
   var is_finishing = false
-  var is_handing_over = false
 
   action withdraw() {
     skip if running
@@ -32,9 +29,7 @@ pub view PermitButtons(permit: Sheet) {
     if permit.steps.has(:withdraw) {
       <button class="ghost" on.click={withdraw()}>"Withdraw"</button>
     }
-    if permit.steps.has(:hand_over) {
-      <button class="ghost" on.click={@is_handing_over = true}>"Hand over"</button>
-    }
+    if permit.steps.has(:hand_over) { <HandoverButton permit={permit}/> }
     if permit.steps.has(:revise) { <a class="button" href="/permits/{@id}/change">"Change"</a> }
     if permit.steps.has(:start) {
       <button
@@ -51,13 +46,6 @@ pub view PermitButtons(permit: Sheet) {
   </div>
   if @is_finishing {
     <FinishDialog id={@id} on.close={@is_finishing = false}/>
-  }
-  if @is_handing_over {
-    <HandoverDialog
-      permit={permit}
-      on.choose={await Server.handover.give(@custody.seen, value)}
-      on.close={@is_handing_over = false}
-    />
   }
 }
 

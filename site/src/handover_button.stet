@@ -1,11 +1,28 @@
-// Asks which splicer a permit should go to.
+// Handing a permit over to another splicer.
+import calls
 import widgets/dialog { Dialog }
 import ../../src/handover
 import ../../src/sheet { Sheet }
 import ./layout { DialogButtons }
 
+// This has a decision of its own, so that the handover which brought a splicer this button doesn't
+// stop their first press of it.
+pub view HandoverButton(permit: Sheet) {
+  live decision = calls.deciding_on(permit.custody)
+  var is_choosing = false
+
+  <button class="ghost" on.click={@is_choosing = true}>"Hand over"</button>
+  if @is_choosing {
+    <HandoverDialog
+      permit={permit}
+      on.choose={await Server.handover.give(@decision.seen, value)}
+      on.close={@is_choosing = false}
+    />
+  }
+}
+
 // `on.choose` is sent the splicer's id.
-pub view HandoverDialog(permit: Sheet, on.choose: Text, on.close) {
+view HandoverDialog(permit: Sheet, on.choose: Text, on.close) {
   live choices = Server.handover.choices(permit.terms.id)
 
   fn choose(splicer_id: Text) {
