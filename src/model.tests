@@ -23,7 +23,7 @@ pub table Person | full_name: Str  | is_officer: Bool | owner: Owner? {
 }
 
 // There's one job at each.
-pub table Site | splicer: Person {
+pub table Site | requester: Person {
   mill         | :sam
   yard         | :tess
   gate         | :sam
@@ -72,6 +72,7 @@ pub type Stage = planned | started | finished | withdrawn
 
 pub data Job {
   site: Site,
+  splicer: Person,
   plan: Proposal,
   replies: Map<Owner, Reply> = Map(),
   said_anyway: Map<Owner, Bool> = Map(),  // of their latest reply
@@ -79,6 +80,7 @@ pub data Job {
   notes_at_signing: Text = "",
   stage: Stage = :planned,
   reminded_in_hour: Map<Owner, Int> = Map(),
+  handovers: Int = 0,
 }
 
 pub fn Job.cuts_of(self, owner: Owner) -> List<Fiber> {
@@ -130,6 +132,7 @@ pub type Deed =
   | start
   | finish
   | withdraw
+  | hand_over(to: Person)
   | forbid(Ban)
   | lift(number: Int)
 
@@ -187,7 +190,7 @@ pub fn Model.clear_starts(self, job: Job, starts: [Int]) -> List<Int> {
 
 pub fn Model.make(edit self, step: Step) -> Outcome {
   site = step.site
-  if not may(step.by, step.deed, is_own: step.by == site.splicer) { return :forbidden }
+  if not may(step.by, step.deed, is_own: step.by == @job(site).splicer) { return :forbidden }
   if step.deed is :forbid(ban) { return @forbid(step, ban) }
   if step.deed is :lift(number) { return @lift(step.by, number) }
   if not is_up_to_date(step, @job(site)) { return :refused }
@@ -227,14 +230,15 @@ fn may(person: Person, deed: Deed, is_own: Bool) -> Bool {
     :revise(_) | :start => is_own
     :answer(_) | :forbid(_) | :lift(_) => person.owner is not none
     :sign | :send_back => person.is_officer
-    :remind(_) | :finish | :withdraw => is_own or person.is_officer
+    :remind(_) | :finish | :withdraw | :hand_over(_) => is_own or person.is_officer
   }
 }
 
 // An owner has to have seen just their own part of the job. The crew has to have seen the plan, and
-// whether a duty officer has sent it back.
+// whether a duty officer has sent it back. For a handover, it only mustn't have changed hands.
 fn is_up_to_date(step: Step, job: Job) -> Bool {
   shown = step.shown()
+  if step.deed is :hand_over(_) { return shown.handovers == job.handovers }
   if step.by.owner is some(owner) {
     return (shown.plan.start, shown.cuts_of(owner), shown.warns(owner), shown.replies.get(owner))
       == (job.plan.start, job.cuts_of(owner), job.warns(owner), job.replies.get(owner))
@@ -271,6 +275,7 @@ fn Model.after(self, by: Person, deed: Deed, job: Job) -> Job? {
     }
     :finish if job.stage is :started => Job { ..job, stage: :finished }
     :withdraw if job.stage is :planned => Job { ..job, stage: :withdrawn }
+    :hand_over(to) if job.stage is :planned | :started and to is :sam | :tess and to != job.splicer => Job { ..job, splicer: to, handovers: job.handovers + 1 }
     else => none
   }
 }

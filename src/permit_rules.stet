@@ -16,7 +16,9 @@ pub fn is_answered_by_owner(was: Permit?, now: Permit, actor: Actor) -> Bool {
 pub fn is_reviewed_by_officer(was: Permit?, now: Permit, actor: Actor) -> Bool {
   now.review is :pending
     or (was is some(earlier) and earlier.review == now.review)
-    or (actor.role is :officer and actor.id != now.splicer_id and not now.earlier_splicer_ids.has(actor.id))
+    or (actor.role is :officer
+      and actor.id != now.splicer_id
+      and not now.earlier_splicer_ids.has(actor.id))
 }
 
 pub fn is_planned_by_splicer(was: Permit?, now: Permit, actor: Actor) -> Bool {
@@ -39,7 +41,8 @@ pub fn is_handed_over_fairly(was: Permit, now: Permit, actor: Actor) -> Bool {
 
 pub fn handover_keeps_the_rest(was: Permit, now: Permit) -> Bool {
   now.splicer_id == was.splicer_id
-    or was == Permit { ..now, splicer_id: was.splicer_id, earlier_splicer_ids: was.earlier_splicer_ids }
+    or was
+      == Permit { ..now, splicer_id: was.splicer_id, earlier_splicer_ids: was.earlier_splicer_ids }
 }
 
 pub fn move_clears_consents(was: Permit, now: Permit) -> Bool {

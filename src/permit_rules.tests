@@ -12,11 +12,13 @@ import ./model {
 }
 import ./no_cuts { NoCutForm, Stake }
 import ./notices { Question }
+import ./people { id_of }
 import ./permit { hours, marked, Verdict }
 import ./planning { plan_of }
 import ./sample { on_sample }
-import ./sheet { Sheet, Terms }
+import ./sheet { Custody, Sheet, Terms }
 import ./field_work
+import ./handover
 import ./reminders
 import ./signing
 import ./home
@@ -28,18 +30,24 @@ with scenarios
 
 // ## The server
 
-// A client for each Person, and the id of the permit at each Site. `ban_ids` has each no-cut time
-// that has been listed, by its reason, which is its number in the model.
-data Crowd { clients: List<TestClient>, ids: List<Text>, ban_ids: Map<Text, Text> = Map() }
+// A client and an account's id for each Person, and the id of the permit at each Site. `ban_ids`
+// has each no-cut time that has been listed, by its reason, which is its number in the model.
+data Crowd {
+  clients: List<TestClient>,
+  user_ids: List<Text>,
+  ids: List<Text>,
+  ban_ids: Map<Text, Text> = Map(),
+}
 
 fn Crowd.new(model: Model) -> Crowd {
   clients = Person.all.map(person => signed_in(person.name))
   ids = model.jobs.map(job => {
     request = Server.planning.request(job.site.name, :repair, as_plan(job.plan))
-    clients[Int(job.site.splicer)].send(request)
+    clients[Int(job.splicer)].send(request)
   })
 
-  Crowd { clients, ids }
+  user_ids = Person.all.map(person => id_of(clients[Int(Person.admin)], person.name))
+  Crowd { clients, user_ids, ids }
 }
 
 fn Crowd.client(self, person: Person) -> TestClient { @clients[Int(person)] }
@@ -99,6 +107,7 @@ fn Crowd.send(self, step: Step) -> Outcome {
   (id, shown, owner) = (@ids[Int(step.site)], step.shown(), step.by.owner else :bank)
   objection: Text? = if shown.is_sent_back() { "Why?" } else { none }
   terms = Seen.of(Terms { id, plan: as_plan(shown.plan), objection })
+  custody = Seen.of(Custody { id, handovers: shown.handovers })
   question = Seen.of(as_question(id, shown, owner))
   bans = Seen.of(step.seen.bans_in(shown, owner: owner).map(number => @ban_id(number)).sorted())
   call = match step.deed {
@@ -110,6 +119,7 @@ fn Crowd.send(self, step: Step) -> Outcome {
     :start => Server.field_work.start(terms)
     :finish => Server.field_work.finish(id, "")
     :withdraw => Server.field_work.withdraw(terms)
+    :hand_over(to) => Server.handover.give(custody, @user_ids[Int(to)])
     :forbid(ban) => Server.no_cuts.add(as_form(ban), Seen.of(@as_stakes(step.seen.at_stake(ban))))
     :lift(number) => Server.no_cuts.remove(@ban_id(number))
   }
@@ -127,6 +137,7 @@ fn Crowd.send(self, step: Step) -> Outcome {
 
 // What the crew is shown of a job, in a form that both the server and the model can give.
 data Summary {
+  splicer: Text,
   plan: Plan,
   status: Text,
   decision: Text,
@@ -139,6 +150,7 @@ data Summary {
 
 fn summary_of(shown: Sheet) -> Summary {
   Summary {
+    splicer: shown.splicer,
     plan: shown.terms.plan,
     status: shown.status.name,
     decision: match shown.decision {
@@ -162,6 +174,7 @@ fn summary_in(model: Model, job: Job) -> Summary {
     it => it.owner is not some(owner) or job.replies.get(owner) == Reply.yes
   )
   Summary {
+    splicer: job.splicer.full_name,
     plan: as_plan(job.plan),
     status: model.status(job),
     decision: match job.review {
@@ -262,6 +275,7 @@ fn first_model(edit rng: random.Rng) -> Model {
   Model {
     jobs: firsts.map(fiber => Job {
       site: fiber.site,
+      splicer: fiber.site.requester,
       plan: Proposal { marked: [fiber], start: 10 + rng.below(3) },
     }),
   }
@@ -304,14 +318,14 @@ fn next_deed(job: Job) -> (Person, Deed) {
   if job.review is not :signed(_) { return (:dana, :sign) }
 
   // A job that has started is left open, so that some overrun.
-  (job.site.splicer, if job.stage is :planned { :start } else { :withdraw })
+  (job.splicer, if job.stage is :planned { :start } else { :withdraw })
 }
 
 fn any_deed(edit rng: random.Rng, job: Job) -> (Person, Deed) {
-  (splicer, plan) = (job.site.splicer, job.plan)
+  (splicer, plan) = (job.splicer, job.plan)
   (officer, owner) = (pick(edit rng, [Person.dana, :omar]), pick(edit rng, Owner.all))
   either = pick(edit rng, [splicer, officer])
-  match rng.below(26) {
+  match rng.below(31) {
     0..=5 => {
       toggled = pick(edit rng, fibers_at(job.site))
       marked = fibers_at(job.site).filter(it => plan.marked.has(it) != (it == toggled))
@@ -326,6 +340,8 @@ fn any_deed(edit rng: random.Rng, job: Job) -> (Person, Deed) {
     20 => (splicer, :start)
     21..=22 => (either, :finish)
     23 => (either, :withdraw)
+    24..=27 => (either, :hand_over(if splicer is :sam { :tess } else { :sam }))
+    28 => (either, :hand_over(pick(edit rng, Person.all)))
     else => (splicer, :revise(Proposal { ..plan, notes: pick(edit rng, ["", "More. "]) }))
   }
 }
