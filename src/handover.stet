@@ -22,6 +22,28 @@ export query choices(user: User, id: Text) -> List<Splicer> {
 }
 
 export mutation give(user: User, edit db: State, edit tx: Tx, seen: Seen<Custody>, to_id: Text) {
+  // Only the permit that was shown changes hands, and only if it hasn't since then.
+  claim every id: Text {
+    if succeeds and (old db).saved_permit(id) is some(was) {
+      db.saved_permit(id) is some(now)
+        and if id == seen.value.id {
+          now.splicer_id == to_id
+            and to_id != was.splicer_id
+            and was.earlier_splicer_ids.size == seen.value.handovers
+        } else {
+          now == was
+        }
+    }
+  }
+
+  // It never goes to someone who couldn't sign in and start it.
+  claim if succeeds {
+    (old tx).members.get(to_id) is some(member)
+      and member.role == roles.rank(:splicer)
+      and not member.disabled
+      and not member.invited
+  }
+
   (crew, id) = (as_crew(user), seen.value.id)
   was = db.permit_to(crew, tx, id, :hand_over)
   seen.check_unchanged(
@@ -33,6 +55,7 @@ export mutation give(user: User, edit db: State, edit tx: Tx, seen: Seen<Custody
     fail calls.invalid("Choose a splicer who has joined, and isn't disabled.")
   }
 
+  if was.progress is :under_way and not was.is_signed() { panic("a job only starts signed") }
   db.put_permit(edit tx, id, was.handed_to(to_id))
   db.record(edit tx, id, :handed_over(was.splicer_id, to_id))
   tell_splicers(db, edit tx, crew, id, was, to_id)

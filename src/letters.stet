@@ -89,7 +89,13 @@ table status_news(status: Status) -> Str? {
 }
 
 // A handover leaves the status alone, but its new splicer hasn't had the mail that told of that.
-pub fn about_handover(id: Str, closure: Str, permit: Permit, status: Status, headline: Str) -> Letter {
+pub fn about_handover(
+  id: Str,
+  closure: Str,
+  permit: Permit,
+  status: Status,
+  headline: Str,
+) -> Letter {
   Letter {
     permit_id: id,
     subject: "{id} at {closure} {headline}",

@@ -100,6 +100,7 @@ pub fn is_true(entry: Entry, was: Permit?, now: Permit) -> Bool {
     :started => earlier.progress is :planned and now.progress is :under_way
     :finished(_) => earlier.progress is :under_way and now.progress is :finished
     :withdrawn => earlier.progress is :planned and now.progress is :withdrawn
-    :handed_over(from_id, to_id) => from_id == earlier.splicer_id and to_id == now.splicer_id and from_id != to_id
+    :handed_over(from_id, to_id) =>
+      from_id == earlier.splicer_id and to_id == now.splicer_id and from_id != to_id
   }
 }

@@ -275,7 +275,12 @@ fn Model.after(self, by: Person, deed: Deed, job: Job) -> Job? {
     }
     :finish if job.stage is :started => Job { ..job, stage: :finished }
     :withdraw if job.stage is :planned => Job { ..job, stage: :withdrawn }
-    :hand_over(to) if job.stage is :planned | :started and to is :sam | :tess and to != job.splicer => Job { ..job, splicer: to, handovers: job.handovers + 1 }
+    :hand_over(to)
+      if job.stage is :planned | :started and to is :sam | :tess and to != job.splicer => Job {
+        ..job,
+        splicer: to,
+        handovers: job.handovers + 1,
+      }
     else => none
   }
 }

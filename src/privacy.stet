@@ -199,3 +199,19 @@ pub fn reminder_is_the_same(
 
   a.reminder_for(company_id, id, in_a, at) == b.reminder_for(company_id, id, in_b, at)
 }
+
+// A handover leaves each company's notice as it was, and makes no mail for it.
+pub fn handover_is_no_news(
+  db: State,
+  was: Permit,
+  to_id: Text,
+  company_id: Text,
+  id: Text,
+  at: Moment,
+) -> Bool fails nothing {
+  claim result
+
+  now = was.handed_to(to_id)
+  notice.notice_of(now, company_id, at) == notice.notice_of(was, company_id, at)
+    and db.news_for(company_id, id, was, now, at) is none
+}

@@ -7,7 +7,7 @@ pub type Step = revise | remind | sign | send_back | start | finish | withdraw |
 pub table untimely(step: Step, status: Status) -> Str? {
   _                    | :finished                  => "This job is already finished."
   _                    | :withdrawn                 => "This permit has been withdrawn."
-  :hand_over | _ => none
+  :hand_over           | _                          => none
   :finish              | :under_way or :overrunning => none
   :finish              | _                          => "This job hasn't been started."
   _                    | :under_way or :overrunning => "Work has already started on this job."

@@ -89,7 +89,8 @@ pub fn mail_crew_member(edit tx: saved_state.Tx, user_id: Str, letter: Letter) {
   // A permit's splicer may since have become a customer's contact.
   claim before outbox.post(sending, user_ids, _) {
     every reader_id in user_ids {
-      sending.members.get(reader_id) is some(member) and roles.with_rank(member.role) is not :customer
+      sending.members.get(reader_id) is some(member)
+        and roles.with_rank(member.role) is not :customer
     }
   }
 

@@ -49,7 +49,9 @@ view HandoverDialog(permit: Sheet, on.choose: Text, on.close) {
             </select>
           </label>
         </div>
-        <small>"It's theirs at once. Its consents and any signature stand, and no customer is told."</small>
+        <small>
+          "It's theirs at once. Its consents and any signature stand, and no customer is told."
+        </small>
         <DialogButtons verb="Hand it over" on.cancel={on.close()}/>
       </form>
     }
