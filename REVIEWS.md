@@ -41,3 +41,35 @@ Each of these follows the written rules or looks deliberate, but could hurt some
 7. **Someone can work a permit that they signed.** Dana signs the job, and the admin makes her a splicer. Sam hands it to her, and she starts it on her own signature. This is the open question in NOTES.md, the other way round.
 8. **A contact's last mail can say "is approved" when the job isn't.** Bea takes consent back from the signed job, or adds a no-cut time over it, and isn't mailed, since she did it herself. Rule 16 makes no exception for that. Should the rule change, or the mail?
 9. **The sample's own jobs get no automatic reminder.** An hour before Harbor Bridge's window, Hugo hasn't been reminded, so someone who tries the sample won't see one there.
+
+## 9 January 2027, a second review, of 9bb5521
+
+The code is the same as above, and this review looked where that one didn't. It found two more bugs, both in the splicer's form. The sample, the clocks and "the job" are as above.
+
+### What was tried
+
+- On the built server: upgrading data that e7ff64f had saved, after killing it with mail still queued. Two admins demoting each other at once, 200 times, and a circuit added just as its strand was requested, 100 times. Inviting a member's address in other spellings, restarting with ADMIN_EMAIL set to a contact's address, and control characters and other scripts in mail. All of that held.
+- In scenes, some in Chromium: drafts taken up on another day or after the permit or the network had changed, the browser's Back with "Withdraw" or "Send back" open, a double press on a slow line, joining while invited, contacts and splicers who come and go during a job, the tables' searches, and a phone's screen.
+
+### Bugs
+
+**1. An unsent request loses its strands at midnight.**
+
+- Input: at 23:50 on 9 January, Sam marks tray 1 blue and orange at Mill Street, and types the date 21 January and a note. He goes to Permits, and comes back at 00:10. Reloading, or signing out and in, does the same, and so does coming back the next morning.
+- Right answer: the form comes back whole, as it does if he leaves at 22:50 and comes back at 23:10. NOTES.md says that an unsent request is kept "until it's sent or canceled".
+- What happened: no strand is marked, the date is 11 January and the notes are empty. The typed date and note are listed under "These couldn't be put back", with only "Discard". The strands aren't listed, so they can't even be copied. If he had only marked strands, the empty form says "You typed this earlier, and it hasn't been saved."
+
+**2. A splicer can undo a sending back without seeing that there was one.**
+
+- Input: the job is signed. In a window of 1366 by 768, Sam opens "Change", scrolls down and marks tray 4 aqua. Dana sends the job back with "Gas leak in the manhole". A few seconds later, Sam presses "Save and send".
+- Right answer: that press is stopped, and he's shown why, as an officer's "Sign the permit" would be. Rule 8 says that nobody changes a permit that's been sent back without being shown why.
+- What happened: the reason was drawn above the top of his window, and nothing in view spoke of it. His first press saved. The job is "Ready to sign" again, the log says that he "returned it to the duty officer", and Omar is mailed that it "has every consent". The reason is now only in the log, and Sam's mail about it doesn't give it. On a phone of 390 by 800 it's enough to be typing the notes, since the reason is then two screens above them.
+
+### For the owner to decide
+
+1. **A new contact isn't mailed about the jobs that are already waiting on them.** The permit's page says "Mail to Bea Castellan wasn't delivered", so the admin disables Bea and invites Nia for the bank. That line goes, and the page shows Nia as "Waiting", though her only mail is the invitation. The same happens when the crew follows "Ask an admin to invite a contact". The request only reaches her by mail if there's a reminder. Should she be mailed when she's given the company?
+2. **Nobody is told that a job's splicer has been disabled.** The job is signed, and the admin disables Sam. With its window open, Dana's board and the permit's page show "Signed" and his name as usual. She gets no mail and nothing under "For you", then or once it's "Window missed", so nothing prompts a handover. Bea isn't mailed that it didn't start.
+3. **Two jobs can have the same strand cut at once, with no warning.** Tess requests the same strand and window as Sam. Both are signed and both start, and her permit's page doesn't mention his. Either splicer could then vouch that the strand is back in service while the other has it cut.
+4. **History's search only covers the 500 permits on its page.** With 501 closed, searching for the oldest one's number says "No results. Try other words, or fewer filters." It's found after pressing "Older permits".
+5. **A job that's called off still tells a customer of an outage.** Under the badge "Called off", Kit's page says "Cut" and "It has no backup, so it will be down during the window."
+6. **A marked strand can't be unmarked once its tray is taken away.** Sam's unsent request has tray 4 blue, and the admin corrects Mill Street to three trays. The request is refused with "That closure has only 3 trays", and he has to discard it and start again.
