@@ -1,12 +1,19 @@
+import tasks
 import test_tabs { css }
 import server/scenarios
 import ./account { signed_in }
+import ./dates { set_clock }
+import ./exceptions { night, the_job }
 import ./main { play }
-import ./field_work { withdraw_as }
+import ./field_work { finish_as, start_as, withdraw_as }
+import ./no_cuts { forbid, in_january, settlement }
+import ./notices { reply }
 import ./permit { hours }
-import ./planning { ask, sheet_of }
+import ./planning { ask, plan_of, sheet_of }
+import ./preview { revise }
 import ./sample { on_sample }
-import ./notices
+import ./signing { bank_job, sign_as }
+import ./customer
 
 with scenarios
 
@@ -114,5 +121,96 @@ test "a tray's circuits don't change under an open permit, and a closed one keep
     tab.click("Remove it")
     expect not tab.is_visible("Dock mast") and sheet_of(id).parties[0].circuits == ["Dock mast"]
     expect signed_in("kit").send(Server.notices.one(id)).impacts[0].circuit == "Dock mast"
+  })
+}
+
+// ## Removing a backup
+
+fn remove(id: Str) { signed_in("admin").send(Server.survey.remove_circuit(id)) }
+
+fn expect_backup_to_wait_for(id: Str) {
+  expect remove("trading_backup") fails e
+    and e.message
+      == "{id} cuts Trading floor A, so its backup has to stay until that permit is finished or withdrawn."
+}
+
+test "a backup stays, with its no-cut times, until the job that cuts its circuit is finished"
+    with test_tabs {
+  in_january(() => {
+    forbid(signed_in("bea"), settlement(), circuit_id: "trading_backup")
+    id = the_job(night(21))
+    expect_backup_to_wait_for(id)
+    reply(signed_in("bea"), id)
+    sign_as("dana", id)
+    expect_backup_to_wait_for(id)
+    set_clock("2027-01-21T23:00")
+    start_as("sam", id)
+    expect_backup_to_wait_for(id)
+    bea = signed_in("bea")
+    expect bea.open_tab("/jobs/{id}").has_text(css(".impact"), "Trading floor B is never cut")
+    expect bea.send(Server.no_cuts.own()).map(it => it.circuit) == ["Trading floor B"]
+
+    finish_as("sam", id)
+    tab = signed_in("admin").open_tab("/network")
+    tab.click("Remove Trading floor B")
+    expect tab.has_text(css("dialog"), "Any no-cut times for this circuit alone go with it.")
+    tab.click("Remove it")
+    expect not tab.is_visible("Trading floor B") and bea.send(Server.no_cuts.own()).is_empty()
+  })
+}
+
+test "a missed job keeps the backup until it's withdrawn, and is named before one in its trays" {
+  in_january(() => {
+    id = bank_job("mill", night(21))
+    sign_as("dana", id)
+    set_clock("2027-01-22T09:00")
+    in_its_tray = ask(signed_in("tess"), "yard", [(1, 1)], night(28))
+    expect_backup_to_wait_for(id)
+    withdraw_as("tess", in_its_tray)
+    expect_backup_to_wait_for(id)
+    withdraw_as("sam", id)
+    remove("trading_backup")
+  })
+}
+
+test "a job that only shares a circuit's tray, or has dropped its strand, keeps no backup" {
+  in_january(() => {
+    id = ask(signed_in("sam"), "mill", [(1, 3)], night(21))
+    remove("trading_backup")
+    expect remove("imaging_backup") fails e and e.message.starts_with("{id} cuts Imaging link A,")
+    revise(id, [(4, 1)], night(21))
+    remove("imaging_backup")
+  })
+}
+
+test "a circuit that an open permit cuts can still be given a backup" {
+  in_january(() => {
+    _ = ask(signed_in("sam"), "bridge", [(3, 3)], night(21))
+    expect new_circuit([(3, 1)], backs_up: "campus", owner_id: "college") succeeds
+  })
+}
+
+// Each value of `_order` gets a run with its tasks in another order.
+test "a backup that's removed just as a job is requested stays, or was never promised" (
+  _order: u32,
+) {
+  in_january(() => {
+    (sam, admin, bea) = (signed_in("sam"), signed_in("admin"), signed_in("bea"))
+    requesting = Server.planning.request("mill", :repair, plan_of([(1, 1)], night(21)))
+    removing = Server.survey.remove_circuit("trading_backup")
+    simulate(only: [], () => {
+      // Whether Bea is promised the backup as soon as she's asked, and whether it stays.
+      is_there = tasks.map_index(2, i => {
+        if i == 1 {
+          return admin.post_call(removing).contains("its backup has to stay")
+        }
+
+        bea.send(Server.notices.one(sam.send(requesting))).impacts[0].other_path is not none
+      })
+
+      expect is_there[0] == is_there[1]
+      expect is_there[0]
+        == bea.send(Server.customer.circuits()).any(it => it.id == "trading_backup")
+    })
   })
 }
