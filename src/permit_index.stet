@@ -13,7 +13,10 @@ pub data PermitIndexes {
 pub PermitIndexes is store.Indexes<Text, Permit> {
   fn add_keys(edit self, _id: Text, permit: Permit) {
     claim if permit.is_in_force() { @in_force.has(0) }
-    claim if permit.is_open() { @open_at.has(permit.closure_id) }
+    claim every id: Text {
+      @open_at.has(id) == ((old @open_at).has(id) or (permit.is_open() and id == permit.closure_id))
+    }
+
     claim every id: Text {
       if permit.is_open() and permit.scope.standing(id) is not :untouched { @open_for.has(id) }
     }

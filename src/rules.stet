@@ -33,6 +33,18 @@ pub State is saved_state.Stored {
     kept_network = tx.keeps_rule("only an admin changes the network", is_same_network or is_admin)
     proved require kept_network
 
+    // An owner may have consented to a cut because of the backup.
+    keeps_backups = circuits.all_changes(before.circuits, (_, was, now) => {
+      was == now
+        or was?.backs_up is not some(primary_id)
+        or before.circuits.get(primary_id) is not some(primary)
+        or before.open_permit_cutting(primary) is none
+    })
+
+    kept_backups =
+      tx.keeps_rule("a circuit that an open permit cuts keeps its backup", keeps_backups)
+    proved require kept_backups
+
     is_same_contacts = contacts.all_changes(before.contacts, (_, _, _) => false)
     kept_contacts =
       tx.keeps_rule("only an admin says who answers for a company", is_same_contacts or is_admin)

@@ -46,7 +46,7 @@ Sample is backend.Change {
 
     for id, closure in sample_network.closures() { db.put_closure(id, closure) }
     for id, company in sample_network.companies() { db.put_company(id, company) }
-    for id, circuit in sample_network.circuits() { db.put_circuit(id, circuit) }
+    for id, circuit in sample_network.circuits() { db.add_circuit(id, circuit) }
 
     var user_ids = Map<Text, Text>()
     for person in Sampler.all {

@@ -112,6 +112,30 @@ fn State.splices_in(self, closure_id: Str) -> List<Splice> {
   splices.sorted_by(splice => splice.strand)
 }
 
+// The id of an open permit that cuts one of the circuit's strands, if there is one.
+fn State.open_permit_cutting(self, circuit: Circuit) -> Text? {
+  // The rules and the code both call this, so only these claims would notice a mistake in it.
+  claim if result is some(id) { @has_open_cut(id, circuit) }
+  claim if result is none {
+    every id: Text { not @has_open_cut(id, circuit) }
+  }
+
+  for hop in circuit.route {
+    open = @permits.all_with_key(it => it.open_at, hop.closure_id).to_list()
+    if open.first_where(((_, permit)) => permit.scope.strands.has(hop.strand)) is some((id, _)) {
+      return id
+    }
+  }
+
+  none
+}
+
+spec fn State.has_open_cut(self, permit_id: Str, circuit: Circuit) -> Bool {
+  @permits.row(permit_id) is some(permit)
+    and permit.progress is :planned | :under_way
+    and is_cut_by(circuit, permit)
+}
+
 // A no-cut time as it's saved, unless it has ended. This is for claims.
 pub spec fn State.standing_no_cut(self, id: Str, now: Moment) -> NoCut? {
   no_cut = try @no_cuts.row(id)
@@ -191,7 +215,10 @@ spec fn State.is_excepted(self, permit: Permit, now: Moment) -> Bool {
 
 pub fn State.put_closure(edit self, id: Str, take closure: Closure) { @closures.put(id, closure) }
 pub fn State.put_company(edit self, id: Str, take company: Company) { @companies.put(id, company) }
-pub fn State.put_circuit(edit self, id: Str, take circuit: Circuit) { @circuits.put(id, circuit) }
+
+pub fn State.add_circuit(edit self, id: Str, take circuit: Circuit) {
+  @circuits.insert(id, circuit)
+}
 
 pub fn State.remove_circuit(edit self, id: Str) {
   for no_cut_id in @no_cuts.all_with_key(it => it.circuit, id).keys() { @no_cuts.remove(no_cut_id) }

@@ -1,7 +1,9 @@
 // These tests break each rule in rules.stet on purpose. The mutations never do, so nothing else
 // would notice if a rule were weakened or removed.
 import ./no_cut { for_bank }
-import ./permit { agreed, Answer, hours, marked, requested, sample_scope, signed, stamp_of }
+import ./permit {
+  agreed, Answer, hours, marked, Progress, requested, sample_scope, signed, stamp_of,
+}
 import ./sample_network
 import ./scope { Scope }
 import ../share/strands
@@ -83,6 +85,23 @@ test "a primary can't be changed from under its backup" {
     each(Circuit { ..primary, owner_id: "college" }, Circuit { ..primary, backs_up: "cameras" })
   expect broken_rule(sample_state(), "al", :admin, db => db.circuits.put("signals", changed))
     == "a circuit's owner, trays and primary exist"
+}
+
+test "a circuit that an open permit cuts keeps its backup" {
+  (progress, fiber) = (each(Progress.all), each(1, 2, 3))
+  var before = sample_state()
+  before.permits.remove("south")
+  job = signed(requested("bridge", [(1, fiber)], hours(23, 27)))
+  before.permits.put("north", Permit { ..job, progress })
+
+  is_relied_on = progress is :planned | :under_way and fiber <= 2
+  broken = if is_relied_on { "a circuit that an open permit cuts keeps its backup" } else { "" }
+  expect broken_rule(before, "al", :admin, db => db.circuits.remove("trading_backup")) == broken
+
+  backup = before.circuits.get("trading_backup") else panic("the sample has it")
+  unpaired = Circuit { ..backup, backs_up: none }
+  expect broken_rule(before, "al", :admin, db => db.circuits.put("trading_backup", unpaired))
+    == broken
 }
 
 test "only an admin says who answers for a company" {

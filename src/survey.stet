@@ -80,7 +80,7 @@ export mutation add_circuit(
   check_no_open_permit(db, crew, route)
 
   id = tx.new_id()
-  db.put_circuit(id, Circuit { name, owner_id, backs_up, route })
+  db.add_circuit(id, Circuit { name, owner_id, backs_up, route })
   id
 }
 
