@@ -57,6 +57,10 @@ Each was decided as it says here, and the owner may want it otherwise. Those tha
 23. A permit has just one splicer at any moment, and only that splicer or a duty officer hands it over. That holds when people act at once.
 24. A handover changes no strand, window, note, answer, exception, signature or status. Customers' pages and mail are as if it hadn't happened.
 
+### Backups
+
+25. A circuit that an open permit cuts never loses its backup. That holds when people act at once.
+
 ## Other rules that a user would notice
 
 ### Settled rules
@@ -125,5 +129,7 @@ Each was decided as it says here, and the owner may want it otherwise. Those tha
 - Owners who haven't answered are reminded 24 hours before the window. The splicer or a duty officer can remind anyone who hasn't consented, once an hour. An owner with no contact isn't reminded either way.
 - Finished and withdrawn permits move to History. A customer's first screen lists a job until 90 days after its window starts, and for as long as it's under way.
 - A circuit has at most one backup, with the same owner. It's never edited, only removed and added again, and its backup goes first.
+- A backup can't be removed while an open permit, even a missed one, cuts the circuit that it backs up, and the refusal names such a permit. Sharing a tray with that circuit doesn't count.
+- The dialog for removing a circuit says "Any no-cut times for this circuit alone go with it."
 - A contact who is disabled loses their company, and can only be given it back once they're enabled.
 - Mail about a permit that hasn't gone out yet is replaced by the next to that reader about that permit. It's dropped if its reader is disabled, or their role or company changes.

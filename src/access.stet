@@ -75,6 +75,10 @@ pub fn State.has_backup(self, _crew: Crew, circuit_id: Str) -> Bool {
   @circuits.count_by(it => it.primary, circuit_id) > 0
 }
 
+pub fn State.permit_id_cutting(self, _crew: Crew, circuit: Circuit) -> Text? {
+  @open_permit_cutting(circuit)
+}
+
 pub fn State.company_id_of(self, _crew: Crew, user_id: Str) -> Text? { @contacts.get(user_id) }
 
 pub fn State.contact_ids(self, _crew: Crew, company_id: Str) -> List<Text> {

@@ -88,8 +88,17 @@ export mutation remove_circuit(staff: Staff, edit db: State, id: Text) {
   crew = as_admin(staff)
   circuit = db.circuit(crew, id)
   if db.has_backup(crew, id) { fail calls.invalid("Remove this circuit's backup first.") }
+  if circuit.backs_up is some(primary_id) { check_is_uncut(db, crew, db.circuit(crew, primary_id)) }
   check_no_open_permit(db, crew, circuit.route)
   db.remove_circuit(id)
+}
+
+// Its owner has been told that the backup is never cut at the same time.
+fn check_is_uncut(db: State, crew: Crew, primary: Circuit) {
+  permit_id = db.permit_id_cutting(crew, primary) else return
+  fail calls.invalid(
+    "{permit_id} cuts {primary.name}, so its backup has to stay until that permit is finished or withdrawn."
+  )
 }
 
 fn check_can_be_backed_up(db: State, crew: Crew, id: Str, owner_id: Str) {

@@ -30,7 +30,7 @@ view RemoveButton(circuit: CircuitRow) {
     class="ghost small"
     aria-label="Remove {circuit.name}"
     on.click={
-      detail = "Its strands become spare, so {circuit.owner} won't be asked before they're cut."
+      detail = "Its strands become spare, so {circuit.owner} won't be asked before they're cut. Any no-cut times for this circuit alone go with it."
       if await dialog.confirm(
         "Remove {circuit.name}?",
         detail: detail,
