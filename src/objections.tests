@@ -1,6 +1,7 @@
 // A permit that's sent back while someone has a page for it open.
 import test_tabs { BrowserTab, css }
 import server/scenarios { wait }
+import ../share/status { Status }
 import ./account { signed_in }
 import ./exceptions { log_of, night }
 import ./letters { from_now }
@@ -66,5 +67,96 @@ test "the first press saves if it was sent back before the form opened" {
     send_back(id, gas_leak)
     change_form(id).click("Save and send")
     expect sheet_of(id).status is :ready
+  })
+}
+
+// ## Any press, at any moment
+
+table Press | name_of_user: Str | leaves: Status {
+  change    | "sam"             | :ready
+  withdraw  | "sam"             | :withdrawn
+  sign      | "omar"            | :signed
+}
+
+fn press_in(tab: BrowserTab, press: Press, is_double: Bool = false) {
+  if press is :withdraw { tab.click("Withdraw") }
+  label = match press {
+    :change => "Save and send"
+    :withdraw => "Withdraw it"
+    :sign => "Sign the permit"
+  }
+
+  if is_double { tab.double_click(label) } else { tab.click(label) }
+}
+
+type Timing = long_before | just_before | on_the_way
+
+test "whatever would end a sending back takes a second press, however the first one met it" {
+  in_january(() => {
+    (id, press, timing) = (bank_job("mill", night(21)), each(Press.all), each(Timing.all))
+    tab = signed_in(press.name_of_user).open_tab("/permits/{id}")
+    if press is :change { tab.click("Change") }
+    if timing is :on_the_way {
+      tab.set_network(:late_request(5s))
+      press_in(tab, press)
+      send_back(id, gas_leak)
+      tab.set_network(:ok)
+    } else {
+      send_back(id, gas_leak)
+      if timing is :long_before { wait(1m) }
+      press_in(tab, press, is_double: each(false, true))
+    }
+
+    wait(10s)
+    expect sheet_of(id).status is :sent_back and tab.has_text(css("main"), gas_leak)
+    press_in(tab, press)
+    expect sheet_of(id).status == press.leaves
+  })
+}
+
+type Turn = send_back(is_usual_reason: Bool) | sign | reopen | save
+
+test "a change is saved just if the form has put any reason that stands in front of its splicer" (
+  turns: [Turn; 8],
+) {
+  set_time_limit(2m)
+  in_january(() => {
+    id = signed_job()
+    tab = change_form(id)
+    var unseen: Str? = none
+    for turn in turns {
+      status = sheet_of(id).status
+      match turn {
+        :send_back(is_usual_reason) if status is not :sent_back => {
+          reason = if is_usual_reason { gas_leak } else { "A storm is due" }
+          send_back(id, reason)
+          unseen = reason
+        }
+        :sign if status is not :signed => {
+          sign_as("omar", id)
+          unseen = none
+        }
+        :reopen => {
+          tab.reload()
+          unseen = none
+        }
+        :save => {
+          tab.click("Save and send")
+          expect (sheet_of(id).status is :sent_back) == (unseen is not none)
+          if unseen is some(reason) {
+            expect tab.has_text(css("form"), reason)
+          } else {
+            tab.click("Change")
+          }
+
+          unseen = none
+        }
+        else => {}
+      }
+
+      wait(5s)
+    }
+
+    expect tab.address() == "/permits/{id}/change"
   })
 }
