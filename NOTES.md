@@ -121,6 +121,7 @@ Each was decided as it says here, and the owner may want it otherwise. Those tha
 - A request may be sent with a conflict. The form warns of it, and only signing is refused.
 - A refusal needs a reason, and stands until its owner changes it or is asked afresh.
 - A permit that's sent back loses its signature and keeps its consents. Saving it again returns it to the duty officer.
+- If it's sent back after "Change" was opened, the splicer's next "Save and send" saves nothing, keeps their entries and brings the reason into view. The press after that saves.
 - A permit whose window passes before work starts stays on the board as missed, until it's moved or withdrawn.
 - A duty officer who reports a job finished is vouching that its strands are back in service.
 - The kind of work can't be changed, since owners consented to it.

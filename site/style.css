@@ -27,6 +27,9 @@ small.danger { color: #ff7b72 }
 .centered { margin-inline: auto }
 @media (max-width: 40rem) { .stats { grid-template-columns: repeat(3, 1fr); gap: .75rem } }
 
+/* A form's error is scrolled to, and mustn't end up under the header, or the bar at a phone's foot. */
+.form-error { scroll-margin-block: 4.5rem }
+
 .whoami { display: flex; align-items: center; gap: .5rem; color: inherit; text-decoration: none }
 .whoami span { line-height: 1.2 }
 .whoami small { display: block }

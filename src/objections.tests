@@ -44,7 +44,7 @@ test "the first press after a sending back saves nothing and shows why, on any s
     tab.resize(width, height)
     tab.click("tray 4 aqua, spare")
     if width == 390 { tab.type("Notes for the crew", "Bring the pump.") }
-    send_back(id, gas_leak)
+    send_back(id, each(Text(gas_leak), "{gas_leak}. ".repeat(40)))  // The second is the longest.
     (since, log, notes) = (from_now(), log_of(id), tab.value("Notes for the crew"))
 
     tab.click("Save and send")

@@ -3,9 +3,10 @@
 import calls
 import router
 import widgets/toasts
+import ../../share/job { Plan }
 import ../../src/network
 import ../../src/planning
-import ../../src/sheet { Sheet }
+import ../../src/sheet { Sheet, Terms }
 import ../../src/trays
 import ./closure_tiles { ClosureTiles }
 import ./layout { Shell }
@@ -57,6 +58,25 @@ view ChangeScreen(id: Text) at "/permits/{id}/change" in Shell {
 view ChangeForm(permit: Sheet) {
   live layout = Server.trays.of_closure(permit.closure_id)
 
+  // The officer's decision as the splicer knows it. A later one may be drawn out of their view, so
+  // it only counts as seen once it has stopped a press.
+  var known = copy permit.decision
+
+  fn save(plan: Plan) {
+    objection: Text? = if permit.decision == @known { permit.terms.objection } else { none }
+    // allow(unchecked-edit): The form's draft stops to point out a change to the plan.
+    seen = calls.Seen.of(Terms { ..permit.terms, objection })
+    await Server.planning.revise(seen, plan) catch refusal {
+      if refusal.code != "changed_elsewhere" { fail refusal }
+      latest = await Server.sheet.one(permit.terms.id)
+      if latest.decision is not :sent_back(by, reason) or latest.decision == @known { fail refusal }
+      @known = latest.decision
+      fail calls.invalid(
+        "Nothing was saved, because {by.name} has sent this back: “{reason}” Press again to return it to the duty officer."
+      )
+    }
+  }
+
   if permit.terms.objection is some(reason) {
     <div class="alert danger"><p><strong>"Sent back: "</strong>{reason}</p></div>
   }
@@ -66,8 +86,7 @@ view ChangeForm(permit: Sheet) {
       key={permit.terms.id}
       saved={copy permit}
       on.send={
-        // allow(unchecked-edit): The form's draft stops to point out a change that the page has had.
-        await Server.planning.revise(calls.Seen.of(permit.terms), value.plan)
+        await save(value.plan)
         toasts.show("The change is saved.", kind: :success)
         router.push("/permits/{permit.terms.id}")
       }
