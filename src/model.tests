@@ -349,3 +349,19 @@ pub fn Model.status(self, job: Job) -> Str {
     }
   }
 }
+
+// Who is mailed that a job has become theirs to sign, or to have signed, by a step that `by` took
+// from `before`, and in which words.
+pub fn Model.signing_news(self, before: Model, by: Person) -> List<(Person, Site, Text)> {
+  @jobs.flat_map(job => {
+    headline = match (before.status(before.job(job.site)), @status(job)) {
+      ("blocked", "ready") => "is ready to sign"
+      ("blocked" | "ready", _) => return []
+      (_, "blocked" | "ready") => "has every consent"
+      else => return []
+    }
+
+    readers = Person.all.filter(it => (it.is_officer or it == job.splicer) and it != by)
+    readers.map(reader => (reader, job.site, Text(headline)))
+  })
+}

@@ -3,10 +3,11 @@
 import calls { Seen }
 import random
 import tasks
-import server/scenarios { kill, move_clock, start, TestClient }
+import server/scenarios { Checkpoint, kill, move_clock, start, TestClient, wait }
 import ../share/job { Plan }
 import ../share/strands { Strand, TrayNumber }
 import ./account { signed_in }
+import ./letters { from_now }
 import ./model {
   Ban, Deed, Fiber, Job, Model, Outcome, Owner, Path, Person, Proposal, Reply, Site, Step,
 }
@@ -373,6 +374,48 @@ test "the server accepts just the steps that the brief allows" (seed: u32) {
 
       expect crowd.summaries() == summaries_in(model)
       expect crowd.list_bans() == bans_listed_in(model)
+    }
+  })
+}
+
+// ## Mail
+
+fn Crowd.signing_news(self, since: Checkpoint) -> List<(Person, Site, Text)> {
+  wait(5s)
+  var found = List<(Person, Site, Text)>()
+  for site in Site.all {
+    for reader in Person.all {
+      for letter in since.outgoing_calls("MAIL {reader.name}@example.com") {
+        subject = letter.header("subject")
+        for headline in ["is ready to sign", "has every consent"] {
+          if subject.starts_with(@ids[Int(site)]) and subject.ends_with(headline) {
+            found.push((reader, site, headline))
+          }
+        }
+      }
+    }
+  }
+
+  found
+}
+
+test "whatever makes a job ready to sign, its splicer and the officers are mailed once" (
+  seed: u32,
+) {
+  set_time_limit(5m)
+  on_sample(() => {
+    var rng = random.new(seed)
+    var model = first_model(edit rng)
+    var crowd = Crowd(model)
+    for turn in 1..=60 {
+      (step, before, since) = (choose(edit rng, model, turn), copy model, from_now())
+      expect (step, crowd.send(step)) == (step, model.make(step))
+      expect (step, crowd.signing_news(since)) == (step, model.signing_news(before, step.by))
+      expect crowd.list_bans() == bans_listed_in(model)
+      if turn % 20 == 0 {
+        move_clock(1h)
+        model.hour += 1
+      }
     }
   })
 }
