@@ -61,6 +61,10 @@ Each was decided as it says here, and the owner may want it otherwise. Those tha
 
 25. A circuit that an open permit cuts never loses its backup. That holds when people act at once.
 
+### The crew's mail
+
+26. When a permit becomes ready to sign, its splicer and the duty officers are mailed, apart from whoever caused it.
+
 ## Other rules that a user would notice
 
 ### Settled rules
@@ -126,7 +130,8 @@ Each was decided as it says here, and the owner may want it otherwise. Those tha
 - A duty officer who reports a job finished is vouching that its strands are back in service.
 - The kind of work can't be changed, since owners consented to it.
 - A customer sees the closure's name, the kind of work, the window and their own strands. An unsigned job is just "Proposed" to them, whatever it's waiting on.
-- Customers are mailed when they're asked or warned, and when the job changes for them, is approved, starts, finishes or is called off. Each mail about a job that touches them says how it stands. Its splicer is mailed when it becomes declined, ready to sign, sent back, signed, finished or withdrawn, and the duty officers when it's ready to sign.
+- Customers are mailed when they're asked or warned, and when the job changes for them, is approved, starts, finishes or is called off. Each mail about a job that touches them says how it stands. Its splicer is mailed when it becomes declined, sent back, signed, finished or withdrawn.
+- Its splicer and the duty officers are mailed that it "has every consent" when it comes to wait for a signature, even if it's blocked. Each time it goes from "Blocked" to "Ready to sign", for any reason, they're mailed once that it "is ready to sign".
 - Owners who haven't answered are reminded 24 hours before the window. The splicer or a duty officer can remind anyone who hasn't consented, once an hour. An owner with no contact isn't reminded either way.
 - Finished and withdrawn permits move to History. A customer's first screen lists a job until 90 days after its window starts, and for as long as it's under way.
 - A circuit has at most one backup, with the same owner. It's never edited, only removed and added again, and its backup goes first.

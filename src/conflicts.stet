@@ -26,6 +26,17 @@ pub fn status_given(found: [Conflict], permit: Permit, now: Moment) -> Status {
   if status is :ready and found.any(conflict => conflict.is_blocking()) { :blocked } else { status }
 }
 
+// Whether `of` finds a conflict that blocks, for code that needs no names. `others` has at least
+// every permit that's in force.
+pub fn is_blocked(others: Map<Text, Permit>, id: Str, permit: Permit, now: Moment) -> Bool {
+  permit.scope.cuts_twin_of(permit.scope)
+    or others.any((other_id, other) => other_id != id and blocks(other, permit, now))
+}
+
+pub fn blocks(other: Permit, permit: Permit, now: Moment) -> Bool {
+  other.is_in_force() and cause(permit, other, now) is not none
+}
+
 // `open` has every open permit. This one needn't be among them, since it may not be saved yet.
 pub fn of(
   db: State,

@@ -70,9 +70,17 @@ fn about_notice(id: Str, closure: Str, notice: Notice, headline: Str) -> Letter 
 
 // Returns none if the crew needn't hear that a permit has come to this status.
 pub fn to_crew(id: Str, closure: Str, permit: Permit, status: Status) -> Letter? {
+  about_permit(id, closure, permit, try status_news(status))
+}
+
+pub fn about_unblocking(id: Str, closure: Str, permit: Permit) -> Letter {
+  about_permit(id, closure, permit, "is ready to sign")
+}
+
+fn about_permit(id: Str, closure: Str, permit: Permit, headline: Str) -> Letter {
   Letter {
     permit_id: id,
-    subject: "{id} at {closure} {try status_news(status)}",
+    subject: "{id} at {closure} {headline}",
     body: "{permit.work.label}, {in_utc(permit.window)}",
     path: "permits/{id}",
   }

@@ -38,7 +38,7 @@ claim never uses state.State.put_sample_permit except [sample_jobs.add]
 // Mail about a permit only leaves by these, and each claims whom it's sent to and what it says.
 claim never uses outbox.post except [
   state.State.mail_company,
-  state.State.tell_crew,
+  state.mail_crew,
   state.mail_crew_member,
 ]
 

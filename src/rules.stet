@@ -7,6 +7,10 @@ pub State is saved_state.Stored {
   keeps_jobs = true
   staff_role = roles.rank(:admin)  // Only an admin may call an export that takes `Staff`.
 
+  fn add_to_change(before: State, edit after: State, edit tx: saved_state.Tx) {
+    after.tell_of_unblocked(before, edit tx)
+  }
+
   fn rules(before: State, after: State, edit tx: saved_state.Tx) {
     State {
       names,

@@ -9,6 +9,7 @@ part secrets
 part taking_back
 part taking_back_proof
 part telling
+part unblocking
 part undelivered
 
 import calls
@@ -18,7 +19,9 @@ import server/members
 import server/saved_state
 import server/store
 import ../share/role { Role }
+import ../share/status { Status }
 import ../share/words { Name, Reason }
+import ./conflicts
 import ./letters { Letter }
 import ./log { Entry, Event }
 import ./log_rules

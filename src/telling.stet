@@ -64,6 +64,13 @@ fn State.mail_company(self, edit tx: saved_state.Tx, company_id: Str, letter: Le
 
 // The splicer hears of each turn, and the duty officers hear when it's theirs.
 fn State.tell_crew(self, edit tx: saved_state.Tx, id: Str, was: Permit?, now: Permit) {
+  status = now.status(tx.now)
+  if was?.status(tx.now) == status { return }
+  letter = letters.to_crew(id, @name_of_closure(now.closure_id), now, status) else return
+  mail_crew(edit tx, now.splicer_id, status is :ready, letter)
+}
+
+fn mail_crew(edit tx: saved_state.Tx, splicer_id: Str, is_for_officers: Bool, letter: Letter) {
   // The crew's mail says how other owners answered, so none of it goes to a customer.
   claim before outbox.post(sending, user_ids, _) {
     every user_id in user_ids {
@@ -73,12 +80,9 @@ fn State.tell_crew(self, edit tx: saved_state.Tx, id: Str, was: Permit?, now: Pe
     }
   }
 
-  status = now.status(tx.now)
-  if was?.status(tx.now) == status { return }
-  letter = letters.to_crew(id, @name_of_closure(now.closure_id), now, status) else return
   readers = tx.members.list().items.filter(member => match roles.with_rank(member.role) {
-    :splicer => member.id == now.splicer_id
-    :officer => status is :ready
+    :splicer => member.id == splicer_id
+    :officer => is_for_officers
     :customer | :admin => false
   })
 
