@@ -34,7 +34,19 @@ pub fn is_blocked(others: Map<Text, Permit>, id: Str, permit: Permit, now: Momen
 }
 
 pub fn blocks(other: Permit, permit: Permit, now: Moment) -> Bool {
+  claim if permit.progress is :planned { result == is_in_way(other, permit, now) }
+
   other.is_in_force() and cause(permit, other, now) is not none
+}
+
+// Whether `other` may have a circuit's other path cut while this job, which is still to start, has
+// the first. One that overruns only counts once this one's window has begun.
+pub spec fn is_in_way(other: Permit, permit: Permit, now: Moment) -> Bool {
+  other.review is :signed(_) and permit.scope.cuts_twin_of(other.scope) and match other.progress {
+    :planned => other.window.overlaps(permit.window)
+    :under_way => other.window.overlaps(permit.window) or permit.window.has(now)
+    :finished | :withdrawn => false
+  }
 }
 
 // `open` has every open permit. This one needn't be among them, since it may not be saved yet.
@@ -55,6 +67,13 @@ pub fn of(
         }))
   }
 
+  // The pages go by this, and the mail by `is_blocked`, so the two have to agree.
+  spec is_comparable = permit.status(now) is :ready
+    and (every _, other in open { other.progress is :planned or other.is_in_force() })
+  claim if is_comparable and succeeds {
+    result.any(it => it.is_blocking()) == is_blocked(open, id, permit, now)
+  }
+
   if not permit.is_open() or permit.status(now) is :lapsed { return [] }
   var found = pairs(db, crew, :own_strands, permit, id, permit)
   for other_id, other in open {
@@ -63,6 +82,14 @@ pub fn of(
         == (not permit.scope.cuts_twin_of(permit.scope)
           and (every done_id, done in open {
             _rest.has(done_id) or done_id == id or not stands_in_way(permit, done, now)
+          }))
+    }
+
+    invariant if is_comparable {
+      found.any(it => it.is_blocking())
+        == (permit.scope.cuts_twin_of(permit.scope)
+          or (any done_id, done in open {
+            not _rest.has(done_id) and done_id != id and is_in_way(done, permit, now)
           }))
     }
 
@@ -114,10 +141,12 @@ fn pairs(
 ) -> List<Conflict> {
   claim if succeeds {
     result.is_empty() == not permit.scope.cuts_twin_of(other.scope)
+      and (every conflict in result { conflict.cause == why })
   }
 
   var by_pair = Map<Text, Conflict>()
   for at, ours in permit.scope.cuts {
+    invariant every _, conflict in by_pair { conflict.cause == why }
     invariant (by_pair.size > 0)
       == permit.scope.cuts[..at].any(done => other.scope.cuts.any(cut => are_twins(done, cut)))
 

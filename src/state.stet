@@ -10,6 +10,7 @@ part taking_back
 part taking_back_proof
 part telling
 part unblocking
+part unblocking_proof
 part undelivered
 
 import calls

@@ -64,6 +64,10 @@ fn State.mail_company(self, edit tx: saved_state.Tx, company_id: Str, letter: Le
 
 // The splicer hears of each turn, and the duty officers hear when it's theirs.
 fn State.tell_crew(self, edit tx: saved_state.Tx, id: Str, was: Permit?, now: Permit) {
+  claim if succeeds and now.status(old tx.now) is :ready and was?.status(old tx.now) != :ready {
+    mail_crew(_, now.splicer_id, true, _) called
+  }
+
   status = now.status(tx.now)
   if was?.status(tx.now) == status { return }
   letter = letters.to_crew(id, @name_of_closure(now.closure_id), now, status) else return
@@ -76,6 +80,17 @@ fn mail_crew(edit tx: saved_state.Tx, splicer_id: Str, is_for_officers: Bool, le
     every user_id in user_ids {
       any member in sending.members.list().items {
         member.id == user_id and roles.with_rank(member.role) is not :customer
+      }
+    }
+  }
+
+  // The letter is posted, and leaves out neither the splicer nor any officer that it's for.
+  claim if succeeds { outbox.post(_, _, letter) called }
+  claim before outbox.post(sending, user_ids, _) {
+    every member in sending.members.list().items {
+      if (member.role == roles.rank(:splicer) and member.id == splicer_id)
+          or (member.role == roles.rank(:officer) and is_for_officers) {
+        user_ids.has(member.id)
       }
     }
   }

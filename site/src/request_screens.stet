@@ -64,6 +64,7 @@ view ChangeForm(permit: Sheet) {
 
   fn save(plan: Plan) {
     objection: Text? = if permit.decision == @known { permit.terms.objection } else { none }
+
     // allow(unchecked-edit): The form's draft stops to point out a change to the plan.
     seen = calls.Seen.of(Terms { ..permit.terms, objection })
     await Server.planning.revise(seen, plan) catch refusal {
