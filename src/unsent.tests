@@ -3,7 +3,7 @@ import test_tabs { BrowserTab, css }
 import server/scenarios { wait }
 import ./account { sign_in_by_form, signed_in }
 import ./dates { set_clock }
-import ./exceptions { night }
+import ./exceptions { night, the_job }
 import ./no_cuts { in_january }
 import ./planning { plan_of, sheet_of }
 import ./sheet { fibers_with }
@@ -19,7 +19,7 @@ fn form_before_midnight() -> BrowserTab {
 
 type Absence = on_another_screen | reloading | signed_out
 
-fn come_back(tab: BrowserTab, absence: Absence, at: Str) {
+fn come_back(tab: BrowserTab, absence: Absence, at: Str, path: Str = "/request/mill") {
   wait(2s)
   match absence {
     :on_another_screen => tab.click("Permits")
@@ -30,8 +30,7 @@ fn come_back(tab: BrowserTab, absence: Absence, at: Str) {
   set_clock(at)
   if absence is :reloading { return tab.reload() }
   if absence is :signed_out { sign_in_by_form(tab, "sam", "a-password") }
-  tab.click("Request")
-  tab.click("Mill Street")
+  if absence is :on_another_screen { tab.back() } else { tab.visit(path) }
 }
 
 fn sent_from(tab: BrowserTab) -> Text {
@@ -68,10 +67,13 @@ test "a date that was left as suggested stays, even once it has passed, and only
     expect tab.value("Date") == "2027-01-10"
     come_back(tab, :on_another_screen, "2027-01-10T00:10")
     expect fibers_with(tab, 1, "marked") == ["1"] and tab.value("Date") == "2027-01-10"
-    tab.visit("/request/yard")
+    tab.click("Request")
+    tab.click("Rail Yard")
     expect tab.value("Date") == "2027-01-11"
 
-    come_back(tab, :on_another_screen, "2027-01-12T09:00")
+    set_clock("2027-01-12T09:00")
+    tab.click("Request")
+    tab.click("Mill Street")
     expect fibers_with(tab, 1, "marked") == ["1"] and tab.value("Date") == "2027-01-10"
     tab.click("Send for approval")
     expect tab.texts(css(".form-error")) == ["That window has already begun. Choose a later one."]
@@ -87,5 +89,52 @@ test "a form in which nothing was entered still suggests tomorrow" {
     tab = form_before_midnight()
     come_back(tab, each(Absence.all), "2027-01-10T00:10")
     expect tab.value("Date") == "2027-01-11" and not tab.screen().contains("You typed")
+  })
+}
+
+// ## Any entries, on any day
+
+type Day = Int where 9 <= it <= 12
+
+type Entry = mark(is_blue: Bool) | date(Day) | no_date | until | notes
+
+fn make(tab: BrowserTab, entry: Entry) {
+  match entry {
+    :mark(is_blue) => tab.click(if is_blue { blue } else { "tray 1 slate, spare" })
+    :date(day) => tab.type("Date", "2027-01-{day.zero_pad(2)}")
+    :no_date => tab.type("Date", "")
+    :until => tab.type("Until", "04:00")
+    :notes => tab.type("Notes for the crew", "Bring the pump.")
+  }
+}
+
+data Entered { date: Text, rest: List<Text> }
+
+fn entered_in(tab: BrowserTab) -> Entered {
+  fields = ["From", "Until", "Notes for the crew"].map(label => tab.value(label))
+  Entered { date: tab.value("Date"), rest: fields + fibers_with(tab, 1, "marked") }
+}
+
+type Nights = Int where 1 <= it <= 3
+
+data Visit { entries: [Entry; 2], absence: Absence, nights_away: Nights }
+
+test "whatever is entered in a plan, and however many nights pass, it comes back as it was left" (
+  is_change: Bool,
+  visits: [Visit; 3],
+) {
+  set_time_limit(2m)
+  in_january(() => {
+    path: Text = if is_change { "/permits/{the_job(night(21))}/change" } else { "/request/mill" }
+    tab = signed_in("sam").open_tab(path)
+    tab.type("From", "22:00")
+    var today = 9
+    for visit in visits {
+      for entry in visit.entries { make(tab, entry) }
+      left = entered_in(tab)
+      today += visit.nights_away
+      come_back(tab, visit.absence, "2027-01-{today.zero_pad(2)}T00:10", path: path)
+      expect entered_in(tab) == left and not tab.screen().contains("couldn't be put back")
+    }
   })
 }
