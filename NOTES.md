@@ -121,6 +121,7 @@ Each was decided as it says here, and the owner may want it otherwise. Those tha
 - A window hasn't begun when it's proposed, starts within a year, and lasts up to 24 hours. One may start just as another ends.
 - Pages show times on the reader's own clock, and mail shows them in UTC.
 - An unsent request, change or circuit is kept on the device for that account, even through a sign-out, until it's sent or canceled.
+- A request comes back as it was left on any later day, even with a date that was only suggested, or has passed. A form with nothing entered in it suggests tomorrow.
 - A spare strand needs nobody's consent, so it lights at once. Adding one still cancels the signature.
 - A request may be sent with a conflict. The form warns of it, and only signing is refused.
 - A refusal needs a reason, and stands until its owner changes it or is asked afresh.

@@ -84,11 +84,44 @@ test "a date that was left as suggested stays, even once it has passed, and only
   })
 }
 
-test "a form in which nothing was entered still suggests tomorrow" {
+test "a form in which nothing was entered, or all was taken back, still suggests tomorrow" {
   in_january(() => {
     tab = form_before_midnight()
+    for _ in 0..each(0, 2) { tab.click(blue) }
+    expect tab.value("Date") == "2027-01-10"
     come_back(tab, each(Absence.all), "2027-01-10T00:10")
     expect tab.value("Date") == "2027-01-11" and not tab.screen().contains("You typed")
+  })
+}
+
+test "so does one whose draft is discarded, or is in use in another tab" {
+  in_january(() => {
+    tab = form_before_midnight()
+    tab.click(blue)
+    come_back(tab, :reloading, "2027-01-10T00:10")
+    expect signed_in("sam").open_tab("/request/mill").value("Date") == "2027-01-11"
+    tab.click("Discard")
+    expect tab.value("Date") == "2027-01-11" and fibers_with(tab, 1, "marked").is_empty()
+  })
+}
+
+test "a date that's all he typed stays, even through the day on which it would be suggested" {
+  in_january(() => {
+    tab = form_before_midnight()
+    tab.type("Date", "2027-01-11")
+    for day in [10, 11] { come_back(tab, :reloading, "2027-01-{day}T00:10") }
+    expect tab.value("Date") == "2027-01-11"
+  })
+}
+
+test "a date that's cleared stays empty, and stops the request" {
+  in_january(() => {
+    tab = form_before_midnight()
+    tab.type("Date", "")
+    tab.click(blue)
+    tab.click("Send for approval")
+    expect tab.texts(css(".field-error")) == ["Enter a date."]
+    expect tab.value("Date") == "" and tab.is_focused("Date")
   })
 }
 

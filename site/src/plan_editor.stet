@@ -16,20 +16,22 @@ import ./conflict_list { ConflictList }
 import ./no_cut_list { NoCutList }
 import ./times
 import ./tray_diagram { TrayPicker }
-import ./window_fields { suggestion, Typed, typed_from, WindowFields }
+import ./window_fields { or_suggested, suggestion, Typed, typed_from, undated_night, WindowFields }
 
 // All that the form holds. It's one draft, so that it's kept if the page is left, and so that the
 // parts which are left alone follow the saved permit.
 data Sketch { work: Work, strands: List<Strand>, typed: Typed, notes: Remark }
 
 fn sketch_of(saved: Sheet?) -> Sketch {
-  permit = saved else {
-    typed = Typed { date: none, start: none, end: none }
-    return Sketch { work: :repair, strands: [], typed, notes: "" }
-  }
-
+  permit = saved
+    else return Sketch { work: :repair, strands: [], typed: undated_night(), notes: "" }
   Plan { strands, window, notes } = permit.terms.plan
   Sketch { work: permit.work, strands, typed: typed_from(window), notes }
+}
+
+fn with_suggestion(take draft: Draft<Sketch>, suggested: Date?) -> Draft<Sketch> {
+  draft.typed = or_suggested(draft.typed, suggested)
+  draft
 }
 
 pub data Request { work: Work, plan: Plan }
@@ -37,11 +39,12 @@ pub data Request { work: Work, plan: Plan }
 // `saved` is none for a new request.
 pub view PlanEditor(closure: Layout, saved: Sheet?, on.send: Request) {
   var suggested = suggestion(Clock.now())
-  var draft =
-    Draft.of(sketch_of(saved)).preset((edit new) => if saved is none { new.typed.set(@suggested) })
+  var draft = Draft.of(sketch_of(saved))
+  live dated = with_suggestion(@draft, @suggested)
+  live is_as_new = @dated == with_suggestion(Draft.of(sketch_of(none)), @suggested)
   live marked = @draft.strands.filter_map(strand => strand.value())
-  live window = window_of(@draft.typed.value(), saved?.terms.plan.window)
-  live later = later_windows(@draft.typed.value(), saved?.terms.plan.window)
+  live window = window_of(@dated.typed.value(), saved?.terms.plan.window)
+  live later = later_windows(@dated.typed.value(), saved?.terms.plan.window)
   live latest = Server.preview.of_plan(
     closure.id,
     saved?.terms.id,
@@ -50,6 +53,15 @@ pub view PlanEditor(closure: Layout, saved: Sheet?, on.send: Request) {
     later: @later.map(it => it.window),
   )
   live shown = calls.keep_previous(@latest)
+
+  // A kept draft only goes back into a form that starts as its own did, so the suggested date can't
+  // be a preset. It joins the draft with the first entry, and leaves again if all are taken back.
+  task keep_date {
+    run while saved is none
+    restart on @is_as_new
+
+    @draft.typed = if @is_as_new { Draft.of(undated_night()) } else { @dated.typed }
+  }
 
   fn toggle(strand: Strand) {
     if @marked.has(strand) {
@@ -89,7 +101,7 @@ pub view PlanEditor(closure: Layout, saved: Sheet?, on.send: Request) {
           </select>
         </label>
       }
-      <WindowFields typed={edit @draft.typed}/>
+      <WindowFields typed={edit @draft.typed} suggested={@suggested}/>
       <div>
         <label>
           "Notes for the crew"

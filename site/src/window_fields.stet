@@ -17,13 +17,17 @@ fn to_the_minute(at: Moment) -> TimeOfDay? {
   TimeOfDay.of(exact.hour, exact.minute, 0)
 }
 
-// Tomorrow night, which leaves the owners a working day to answer.
-pub fn suggestion(now: Moment) -> Typed {
-  Typed {
-    date: locale.local_date(now)?.plus_days(1),
-    start: TimeOfDay.of(23, 0, 0),
-    end: TimeOfDay.of(3, 0, 0),
-  }
+pub fn undated_night() -> Typed {
+  Typed { date: none, start: TimeOfDay.of(23, 0, 0), end: TimeOfDay.of(3, 0, 0) }
+}
+
+// Tomorrow, which leaves the owners a working day to answer.
+pub fn suggestion(now: Moment) -> Date? { locale.local_date(now)?.plus_days(1) }
+
+// What the fields show. The suggestion only stands in for a date that they've never had.
+pub fn or_suggested(take typed: Draft<Typed>, suggested: Date?) -> Draft<Typed> {
+  if typed.date == Draft.of(undated_night()).date { typed.date.set(suggested) }
+  typed
 }
 
 // An end that isn't after the start is on the next day.
@@ -34,13 +38,33 @@ pub fn Typed.window(self) -> Span? {
   if start < end { Span { start, end } } else { none }
 }
 
-pub view WindowFields(edit typed: Draft<Typed>) {
+pub view WindowFields(edit typed: Draft<Typed>, suggested: Date?) {
+  live shown = or_suggested(@typed, suggested)
+
+  // A date that's cleared has to differ from none, or the suggestion would come back.
+  fn enter_date(text: Str) {
+    if text.is_empty() {
+      editing.enter_invalid(edit @typed.date, "")
+    } else {
+      editing.enter(edit @typed.date, text)
+    }
+  }
+
   <div class="window-fields">
-    <label>"Date" <input type="date" required value={edit @typed.date}/></label>
+    <label>
+      "Date"
+      <input
+        type="date"
+        required
+        value={@shown.date.text()}
+        form-part={edit @typed.date}
+        on.input={enter_date(value)}
+      />
+    </label>
     <label>"From" <input type="time" required value={edit @typed.start}/></label>
     <label>"Until" <input type="time" required value={edit @typed.end}/></label>
   </div>
-  if @typed.value()?.window() is some(window) {
+  if @shown.value()?.window() is some(window) {
     <small class="window-in-words">
       "{times.window(window)} ({locale.duration(window.end - window.start)}, {times.zone_name()})"
     </small>
