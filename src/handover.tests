@@ -138,6 +138,54 @@ test "a splicer who becomes a duty officer can't sign a permit that has been the
   })
 }
 
+fn names_offered(id: Str) -> List<Text> {
+  signed_in("omar").send(Server.handover.choices(id)).map(it => it.name)
+}
+
+test "a duty officer who becomes a splicer isn't handed a permit that has their signature" {
+  in_january(() => {
+    id = signed_job()
+    set_role("dana", :officer, Post { role: :splicer })
+    match each(0..3) {
+      0 => {}
+      1 => {
+        set_clock("2027-01-21T23:00")
+        start_as("sam", id)
+      }
+      else => set_clock("2027-01-22T09:00")
+    }
+
+    expect names_offered(id) == ["Tess Lindgren"]
+    (log, since) = (log_of(id), from_now())
+    expect hand_over(each("omar", "sam"), id, "dana") fails e
+      and e.message == "They signed this permit, so it has to go to someone else."
+    expect all_mail(id, since).is_empty() and log_of(id) == log
+  })
+}
+
+test "they can have it once their signature has gone, even if another has taken its place"
+    with test_tabs {
+  in_january(() => {
+    id = signed_job()
+    set_role("dana", :officer, Post { role: :splicer })
+    signed_in("omar").send(Server.signing.send_back(seen_terms(id), "Say why."))
+    if each(false, true) { sign_as("omar", id) }
+    expect names_offered(id) == ["Dana Whitlock", "Tess Lindgren"]
+    tab = page_of("omar", id)
+    hand_over_in(tab, "Dana Whitlock")
+    expect splicer_in(tab) == "Dana Whitlock"
+  })
+}
+
+test "or if they only sent it back" {
+  in_january(() => {
+    id = signed_job()
+    signed_in("dana").send(Server.signing.send_back(seen_terms(id), "Say why."))
+    set_role("dana", :officer, Post { role: :splicer })
+    expect hand_over("omar", id, "dana") succeeds
+  })
+}
+
 // ## Mail
 
 // Each letter since then, as its reader and what its subject says after the permit and the closure.
