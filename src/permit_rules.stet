@@ -39,6 +39,15 @@ pub fn is_handed_over_fairly(was: Permit, now: Permit, actor: Actor) -> Bool {
     and now.earlier_splicer_ids == was.earlier_splicer_ids + [was.splicer_id]
 }
 
+// No change leaves a permit with its splicer's own signature. An earlier release may have saved one.
+pub fn signer_is_not_splicer(was: Permit, now: Permit) -> Bool {
+  not is_self_signed(now) or (is_self_signed(was) and now.splicer_id == was.splicer_id)
+}
+
+fn is_self_signed(permit: Permit) -> Bool {
+  permit.review is :signed(by) and by.user_id == permit.splicer_id
+}
+
 pub fn handover_keeps_the_rest(was: Permit, now: Permit) -> Bool {
   now.splicer_id == was.splicer_id
     or was

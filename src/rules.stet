@@ -117,6 +117,13 @@ pub State is saved_state.Stored {
     kept_the_rest = tx.keeps_rule("a handover changes nothing but the splicer", keeps_the_rest)
     proved require kept_the_rest
 
+    has_two_people = permits.all_changes(before.permits, (_, was, now) => {
+      (was, now) is not (some(a), some(b)) or permit_rules.signer_is_not_splicer(a, b)
+    })
+
+    kept_two_people = tx.keeps_rule("nobody gets a permit on their own signature", has_two_people)
+    proved require kept_two_people
+
     move_clears = permits.all_changes(before.permits, (_, was, now) => {
       (was, now) is not (some(a), some(b)) or permit_rules.move_clears_consents(a, b)
     })

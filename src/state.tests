@@ -247,6 +247,27 @@ test "a handover changes nothing but the splicer" {
   expect broken_by("dana", :officer, was, unfair) == "a handover changes nothing but the splicer"
 }
 
+test "nobody gets a permit on their own signature" {
+  rule = "nobody gets a permit on their own signature"
+  (review, broken) = each(
+    (Review.signed(stamp_of("dana")), rule),
+    (Review.signed(stamp_of("omar")), ""),
+    (Review.sent_back(stamp_of("dana"), "No."), ""),
+  )
+
+  was = Permit { ..agreed(quiet()), review }
+  expect broken_by("omar", :officer, was, was.handed_to("dana"), [:handed_over("sam", "dana")])
+    == broken
+}
+
+test "a permit that an earlier release handed to its signer can still be handed on, or withdrawn" {
+  was = Permit { ..agreed(quiet()), review: :signed(stamp_of("dana")) }.handed_to("dana")
+  expect broken_by("dana", :splicer, was, was.handed_to("tess"), [:handed_over("dana", "tess")])
+    == ""
+  expect broken_by("dana", :splicer, was, Permit { ..was, progress: :withdrawn }, [:withdrawn])
+    == ""
+}
+
 test "moving the window clears every consent" {
   moved = Permit { ..agreed(quiet()), window: hours(24, 27) }
   expect broken_by("sam", :splicer, agreed(quiet()), moved)
