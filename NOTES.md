@@ -56,14 +56,15 @@ Each was decided as it says here, and the owner may want it otherwise. Those tha
 
 23. A permit has just one splicer at any moment, and only that splicer or a duty officer hands it over. That holds when people act at once.
 24. A handover changes no strand, window, note, answer, exception, signature or status. Customers' pages and mail are as if it hadn't happened.
+25. A permit is never handed to someone whose signature stands on it.
 
 ### Backups
 
-25. A circuit that an open permit cuts never loses its backup. That holds when people act at once.
+26. A circuit that an open permit cuts never loses its backup. That holds when people act at once.
 
 ### The crew's mail
 
-26. When a permit becomes ready to sign, its splicer and the duty officers are mailed, apart from whoever caused it.
+27. When a permit becomes ready to sign, its splicer and the duty officers are mailed, apart from whoever caused it.
 
 ## Other rules that a user would notice
 
@@ -110,7 +111,7 @@ Each was decided as it says here, and the owner may want it otherwise. Those tha
 ### Handing a permit over
 
 - Any open permit can be handed over, even one that's sent back, missed or under way. Nobody has to accept.
-- It goes to another splicer, who is chosen by name. Disabled accounts, and invited ones that haven't joined, aren't listed and are refused. If that leaves nobody, the page says "There's no other splicer".
+- It goes to another splicer, who is chosen by name. Disabled accounts, invited ones that haven't joined, and anyone whose signature stands on it aren't listed and are refused. If that leaves nobody, the page says "There's no other splicer".
 - It's refused if the permit has changed hands since the page showed it, even if it has come back to the same splicer. No other change stops it, and it stops nobody's signature or answer.
 - The new splicer has all that the old one had, including the splicer's mail, and is named on the permit's page, the board and History. The old one is like any other splicer. The log says who handed it from whom to whom.
 - The new splicer is mailed that it "is now yours", and the old one that it "was handed to" them. Each mail gives the window, and the status as the permit's page has it. Like any other, it's replaced if the next about that permit comes before it has gone out.

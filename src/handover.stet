@@ -16,7 +16,10 @@ pub data Splicer { key id: Text, name: Text }
 export query choices(user: User, id: Text) -> List<Splicer> {
   (db, crew) = (database.state(), as_crew(user))
   permit = db.permit(crew, id)
-  others = database.members().list().items.filter(it => can_work(it) and it.id != permit.splicer_id)
+  others = database.members().list().items.filter(it => {
+    can_work(it) and it.id != permit.splicer_id and not permit.is_signed_by(it.id)
+  })
+
   splicers = others.map(member => Splicer { id: member.id, name: account.name_of(db, member.id) })
   splicers.sorted_by(splicer => splicer.name[..])
 }
@@ -53,6 +56,10 @@ export mutation give(user: User, edit db: State, edit tx: Tx, seen: Seen<Custody
   if to_id == was.splicer_id { fail calls.invalid("It's already theirs.") }
   if tx.members.get(to_id) is not some(member) or not can_work(member) {
     fail calls.invalid("Choose a splicer who has joined, and isn't disabled.")
+  }
+
+  if was.is_signed_by(to_id) {
+    fail calls.invalid("They signed this permit, so it has to go to someone else.")
   }
 
   if was.progress is :under_way and not was.is_signed() { panic("a job only starts signed") }

@@ -41,6 +41,10 @@ pub data Permit {
 pub fn Permit.is_signed(self) -> Bool { @review is :signed(_) }
 pub fn Permit.is_open(self) -> Bool { @progress is :planned | :under_way }
 
+pub fn Permit.is_signed_by(self, user_id: Str) -> Bool {
+  @review is :signed(by) and by.user_id == user_id
+}
+
 pub fn Permit.can_be_answered(self, now: Moment) -> Bool {
   @progress is :planned and now < @window.end
 }
