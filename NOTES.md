@@ -4,7 +4,7 @@
 
 Each was decided as it says here, and the owner may want it otherwise. Those that the owner has answered are under "Settled rules".
 
-- **Whose "own request" is a permit that has been handed over?** That of everyone who has been its splicer, since each could have written its plan. So if one of them becomes a duty officer, another has to sign it or send it back. The ticket doesn't say, and rule 4 needs at least the one who requested it.
+- **May someone start a permit that has their own signature, if an earlier release handed it to them?** Yes. The ticket only bars the handover. A duty officer can send such a permit back, or hand it to someone else.
 
 ## Rules that must always hold
 
@@ -23,7 +23,7 @@ Each was decided as it says here, and the owner may want it otherwise. Those tha
 1. The strands decide who is asked. The owner of each circuit that's cut must agree, and the owner of any other circuit in those trays is warned, but can't hold the job up.
 2. Nobody answers for a company but its own contacts.
 3. The duty officer signs last: no permit has a signature while an owner hasn't agreed.
-4. Only a duty officer signs, and never their own request, even once it has been handed over.
+4. Only a duty officer signs, and nobody signs or sends back a permit that is or has been theirs.
 5. A circuit and its backup are never cut at the same time: not by one signed permit, not by two whose windows overlap, and not by two jobs that are under way. That holds when two are signed at once.
 6. Adding strands cancels the signature, and asks their owners afresh. Everyone else's answer stands, but an owner who is only warned has to see the warning again if another of their trays is opened.
 7. Moving the window clears every consent, and the signature. Nothing else cancels a signature but an added strand, a consent that's taken back, or a duty officer who sends the permit back.
@@ -38,7 +38,7 @@ Each was decided as it says here, and the owner may want it otherwise. Those tha
 
 14. Mail to an owner whom an open permit asks or warns is never given up without the crew being shown that.
 15. A failed letter never changes a consent, a signature or what anyone may do.
-16. A customer's last mail about a job has its latest news.
+16. A customer's last mail about a job has its latest news, apart from what that contact did themselves.
 
 ### Privacy
 
