@@ -1,4 +1,5 @@
 // The mail for a permit that goes from "Blocked" to "Ready to sign".
+import tasks
 import server/scenarios { Checkpoint }
 import ../share/job { Span }
 import ./account { signed_in }
@@ -119,5 +120,18 @@ test "a no-cut time that takes back both jobs' consents makes neither ready" {
     expect subjects("omar", since).is_empty()
     expect subjects("sam", since).map(it => it.ends_with("was declined by an owner"))
       == [true, true]
+  })
+}
+
+// Each value of `_order` gets a run with its tasks in another order.
+test "they hear once if two jobs in its way are withdrawn at once" (_order: u32) {
+  in_january(() => {
+    others = [on_the_backup(fiber: 1), on_the_backup(fiber: 2)]
+    (id, tess, since) = (bank_job("mill", night(21)), signed_in("tess"), from_now())
+    sent = others.map(other => Server.field_work.withdraw(seen_terms(other)))
+    simulate(only: [], () => {
+      tasks.each_index(2, i => tess.send(sent[i]))
+      expect mail_about(id, since) == ready_mail(["sam", "dana", "omar"])
+    })
   })
 }
