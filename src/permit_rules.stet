@@ -39,7 +39,7 @@ pub fn is_handed_over_fairly(was: Permit, now: Permit, actor: Actor) -> Bool {
     and now.earlier_splicer_ids == was.earlier_splicer_ids + [was.splicer_id]
 }
 
-// No change leaves a permit with its splicer's own signature. An earlier release may have saved one.
+// A permit only has its splicer's own signature if it was saved that way by an earlier release.
 pub fn signer_is_not_splicer(was: Permit, now: Permit) -> Bool {
   not is_self_signed(now) or (is_self_signed(was) and now.splicer_id == was.splicer_id)
 }
