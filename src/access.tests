@@ -4,21 +4,20 @@ import server/scenarios { TestClient, wait }
 import ../share/job { Span }
 import ../share/schedule { Schedule }
 import ../share/strands { Strand }
-import ./account { joined, signed_in }
+import ./field_work
 import ./handover
 import ./main { play }
-import ./no_cut { weekly }
 import ./no_cuts { forbid, lift_oldest, NoCutForm }
 import ./notices { reply }
-import ./people { id_of, invited, Post }
-import ./permit { hours }
+import ./people { Post }
 import ./planning { ask, plan_of, sheet_of }
 import ./plant { Hop }
+import ./reminders
+import ./sheet
 import ./signing { seen_terms }
 import ./survey { ClosureForm, CompanyForm }
-import ./reminders
-import ./field_work
-import ./sheet
+import ./helpers/accounts { id_of, invited, joined, signed_in }
+import ./helpers/times { hours, weekly }
 
 with scenarios
 

@@ -1,12 +1,12 @@
 import test_tabs { css }
 import server/scenarios { wait }
-import ./account { joined, signed_in }
 import ./field_work { finish_as, start_as, withdraw_as }
 import ./notices { reply }
-import ./permit { hours }
 import ./planning { ask }
-import ./sample { on_sample }
 import ./signing { bank_job, sign_as }
+import ./helpers/accounts { joined, signed_in }
+import ./helpers/scenes { on_sample }
+import ./helpers/times { hours }
 
 with scenarios, test_tabs
 

@@ -1,9 +1,9 @@
 import calls { Edit }
 import test_tabs { css }
 import server/scenarios
-import ./account { joined, signed_in }
-import ./people { id_of, Post }
-import ./sample { on_sample }
+import ./people { Post }
+import ./helpers/accounts { id_of, joined, signed_in }
+import ./helpers/scenes { on_sample }
 
 with scenarios
 

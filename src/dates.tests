@@ -2,16 +2,14 @@
 import test_tabs { BrowserTab, css, open_blank_tab }
 import server/scenarios { move_clock, wait }
 import ../share/job { Span }
-import ./account { sign_in_by_form, signed_in }
 import ./field_work { withdraw_as }
-import ./letters { from_now }
-import ./no_cut { utc }
 import ./planning { ask }
-import ./sample { on_sample }
+import ./helpers/accounts { sign_in_by_form, signed_in }
+import ./helpers/mail { from_now }
+import ./helpers/scenes { on_sample }
+import ./helpers/times { set_clock, utc }
 
 with scenarios, test_tabs
-
-pub fn set_clock(written: Str) { move_clock(utc(written) - Clock.now()) }
 
 fn ask_for_four_hours(start: Str) -> Text {
   ask(signed_in("sam"), "mill", [(1, 1)], Span { start: utc(start), end: utc(start) + 4h })

@@ -3,24 +3,18 @@ import calls { Seen }
 import test_tabs { css }
 import server/scenarios { kill, move_clock, start, wait }
 import ../share/job { Span }
-import ./account { signed_in }
-import ./dates { set_clock }
 import ./field_work { start_as, withdraw_as }
-import ./no_cut { between, utc, weekly }
-import ./no_cuts { forbid, in_january, lift_oldest, settlement }
+import ./journal
+import ./no_cuts { forbid, lift_oldest, settlement }
 import ./notices { answer_to, reply }
 import ./planning { ask, sheet_of }
 import ./preview { revise }
 import ./signing { sign_as }
-import ./journal
+import ./helpers/accounts { signed_in }
+import ./helpers/scenes { in_january }
+import ./helpers/times { between, night, set_clock, weekly }
 
 with scenarios
-
-// From 23:00 on this day of January 2027 until 03:00.
-pub fn night(day: Int) -> Span {
-  start = utc("2027-01-01T23:00") + 24h * (day - 1)
-  Span { start, end: start + 4h }
-}
 
 // Sam's request to cut the bank's Trading floor A.
 pub fn the_job(window: Span) -> Text { ask(signed_in("sam"), "mill", [(1, 1)], window) }

@@ -1,13 +1,13 @@
 import test_tabs { css }
 import server/scenarios { wait }
-import ./account { signed_in }
+import ./journal
 import ./notices { reply }
-import ./permit { hours }
 import ./planning { sheet_of }
 import ./preview { revise }
-import ./sample { on_sample }
 import ./signing { bank_job, seen_terms, sign_as }
-import ./journal
+import ./helpers/accounts { signed_in }
+import ./helpers/scenes { on_sample }
+import ./helpers/times { hours }
 
 with scenarios
 

@@ -3,21 +3,21 @@ import tasks
 import test_tabs { BrowserTab, css }
 import server/scenarios { anonymous, Checkpoint, kill, set_peer, start, wait }
 import ../share/role { Role }
-import ./account { mailed_code, signed_in }
-import ./dates { set_clock }
-import ./exceptions { log_of, night, the_job }
+import ./exceptions { log_of, the_job }
 import ./field_work { finish_as, start_as, withdraw_as }
-import ./letters { from_now, subjects }
-import ./no_cut { weekly }
-import ./no_cuts { forbid, in_january }
+import ./no_cuts { forbid }
 import ./notices { reply }
-import ./people { id_of, invited, Post }
+import ./people { Post }
 import ./planning { sheet_of }
 import ./preview { revise }
-import ./sheet { fibers_with }
-import ./signing { bank_job, seen_terms, sign_as }
 import ./reminders
 import ./reset
+import ./sheet { fibers_with }
+import ./signing { bank_job, seen_terms, sign_as }
+import ./helpers/accounts { id_of, invited, mailed_code, signed_in }
+import ./helpers/mail { from_now, subjects }
+import ./helpers/scenes { in_january }
+import ./helpers/times { night, set_clock, weekly }
 
 with scenarios
 

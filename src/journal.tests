@@ -1,14 +1,14 @@
 import calls { Edit }
 import server/scenarios { kill, move_clock, start }
-import ./account { signed_in }
 import ./field_work { withdraw_as }
 import ./notices { reply }
-import ./people { id_of, Post }
-import ./permit { hours }
+import ./people { Post }
 import ./planning { ask, plan_of, sheet_of }
-import ./sample { on_sample }
-import ./signing { bank_job, seen_terms, sign_as }
 import ./reminders
+import ./signing { bank_job, seen_terms, sign_as }
+import ./helpers/accounts { id_of, signed_in }
+import ./helpers/scenes { on_sample }
+import ./helpers/times { hours }
 
 with scenarios
 

@@ -4,18 +4,18 @@ import tasks
 import test_tabs { css }
 import server/scenarios { TestClient, wait }
 import ../share/schedule { Schedule }
-import ./account { joined, signed_in }
-import ./dates { set_clock }
-import ./exceptions { forbid_settlement, log_of, night, the_job }
+import ./exceptions { forbid_settlement, log_of, the_job }
 import ./field_work { start_as, withdraw_as }
-import ./letters { from_now, subjects }
-import ./no_cut { between }
-import ./no_cuts { fill_in_once, forbid, in_january, lift_oldest, NoCutForm, settlement }
+import ./no_cuts { fill_in_once, forbid, lift_oldest, NoCutForm, settlement }
 import ./notices { answer_to, reply }
-import ./people { id_of, Post }
+import ./people { Post }
 import ./planning { ask, sheet_of }
 import ./preview { revise }
 import ./signing { bank_job, seen_terms, sign_as }
+import ./helpers/accounts { id_of, joined, signed_in }
+import ./helpers/mail { from_now, subjects }
+import ./helpers/scenes { in_january }
+import ./helpers/times { between, night, set_clock }
 
 with scenarios
 

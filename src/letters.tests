@@ -1,30 +1,20 @@
 import calls { Edit }
 import server/scenarios { Checkpoint, checkpoint, last_as_reply, set_peer, wait }
-import ./account { signed_in }
 import ./field_work { withdraw_as }
-import ./notices { reply }
-import ./people { id_of, Post }
 import ./notice { notice_of }
-import ./permit { hours, marked, requested }
+import ./notices { reply }
+import ./people { Post }
+import ./permit { marked, requested }
 import ./planning { ask }
 import ./preview { revise }
-import ./sample { on_sample }
-import ./signing { bank_job, seen_terms, sign_as }
 import ./reminders
+import ./signing { bank_job, seen_terms, sign_as }
+import ./helpers/accounts { id_of, signed_in }
+import ./helpers/mail { from_now, subjects }
+import ./helpers/scenes { on_sample }
+import ./helpers/times { hours }
 
 with scenarios
-
-// The subject of each mail that someone has been sent, once the queue has had time to empty.
-pub fn subjects(name: Str, since: Checkpoint) -> List<Text> {
-  wait(5s)
-  since.outgoing_calls("MAIL {name}@example.com").map(call => call.header("subject"))
-}
-
-// Lets earlier mail go out first.
-pub fn from_now() -> Checkpoint {
-  wait(5s)
-  checkpoint()
-}
 
 test "a request asks and warns by mail, and tells each owner only of their own strands" {
   on_sample(() => {

@@ -1,6 +1,6 @@
 // Scenes run the real main on a simulated network, disk and clock.
 import server/scenarios
-import ./account { joined, signed_in }  // so that stet eval has them
+import ./helpers/accounts { joined, signed_in }  // so that stet eval has them
 
 // Put any settings that the server needs here, as in "LIMIT=5".
 pub fn settings_for(relay: Str) -> List<Text> {
@@ -13,7 +13,7 @@ pub fn settings_for(relay: Str) -> List<Text> {
   ]
 }
 
-// Starts the server and runs a scene.
+// Starts the server and runs a scene. This isn't in helpers/, since `stet eval` looks for it here.
 pub fn play(scene: fn()) {
   scenarios.run(main, settings: settings_for(scenarios.mail_relay_address("smtp")), scene)
 }

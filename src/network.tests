@@ -1,8 +1,7 @@
 import test_tabs { css }
 import server/scenarios { anonymous }
-import ./account { joined, signed_in }
 import ./main { play }
-import ./people { invited }
+import ./helpers/accounts { invited, joined, signed_in }
 
 test "only the crew sees the closures, and a new server has none" with scenarios, test_tabs {
   play(() => {

@@ -1,14 +1,5 @@
-import time { TimeOfDay }
 import ./permit { sample_scope }
-
-pub fn utc(written: Str) -> Moment { time.parse("{written}:00Z") else panic("that's a time") }
-pub fn between(start: Str, end: Str) -> Span { Span { start: utc(start), end: utc(end) } }
-
-pub fn weekly(days: [Weekday], from: Str, until: Str, zone_name: Str = "UTC") -> Schedule {
-  :weekly(Weekly { days, from: clock(from), until: clock(until), zone: zone_name })
-}
-
-fn clock(written: Str) -> TimeOfDay { TimeOfDay.parse(written) else panic("that's a time") }
+import ./helpers/times { between, utc, weekly }
 
 pub fn for_bank(schedule: Schedule, circuit_id: Text? = none) -> NoCut {
   NoCut { owner_id: "bank", circuit_id, schedule, reason: "" }

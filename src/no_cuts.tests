@@ -1,23 +1,15 @@
 // Adding, reading and removing no-cut times.
 import test_tabs { BrowserTab, css }
 import server/scenarios { kill, move_clock, start, TestClient }
-import ./account { signed_in }
-import ./dates { open_in, set_clock }
-import ./letters { from_now }
-import ./no_cut { between, weekly }
-import ./sample { on_sample }
+import ./dates { open_in }
 import ./network
 import ./survey
+import ./helpers/accounts { signed_in }
+import ./helpers/mail { from_now }
+import ./helpers/scenes { in_january }
+import ./helpers/times { between, weekly }
 
 with scenarios
-
-// Runs a scene on the sample network, from 09:00 on Saturday 9 January 2027.
-pub fn in_january(scene: fn()) {
-  on_sample(() => {
-    set_clock("2027-01-09T09:00")
-    scene()
-  })
-}
 
 pub fn forbid(contact: TestClient, schedule: Schedule, circuit_id: Text? = none, reason: Str = "") {
   typed = NoCutForm { circuit_id, schedule, reason }

@@ -1,15 +1,15 @@
 import test_tabs { css }
 import server/scenarios { becomes_true, move_clock, TestClient, wait }
-import ./account { signed_in }
 import ./field_work { start_as, withdraw_as }
 import ./journal
-import ./letters { from_now, subjects }
-import ./permit { hours }
 import ./planning { ask, sheet_of }
 import ./preview { revise }
-import ./sample { on_sample }
 import ./sheet { fibers_with }
 import ./signing { bank_job, sign_as }
+import ./helpers/accounts { signed_in }
+import ./helpers/mail { from_now, subjects }
+import ./helpers/scenes { on_sample }
+import ./helpers/times { hours }
 
 with scenarios
 

@@ -2,14 +2,15 @@
 import test_tabs { BrowserTab, css }
 import server/scenarios { wait }
 import ../share/status { Status }
-import ./account { signed_in }
-import ./exceptions { log_of, night }
-import ./letters { from_now }
-import ./no_cuts { in_january }
+import ./exceptions { log_of }
 import ./permit { marked }
 import ./planning { sheet_of }
 import ./sheet { fibers_with }
 import ./signing { bank_job, seen_terms, sign_as }
+import ./helpers/accounts { signed_in }
+import ./helpers/mail { from_now }
+import ./helpers/scenes { in_january }
+import ./helpers/times { night }
 
 with scenarios, test_tabs
 

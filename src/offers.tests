@@ -1,18 +1,19 @@
 // The clear windows that the forms to request and to change a permit offer.
 import test_tabs { BrowserTab, css }
 import server/scenarios { wait }
-import ./account { signed_in }
-import ./dates { open_in, set_clock }
-import ./exceptions { forbid_settlement, night, settlement_warning, the_job }
+import ./dates { open_in }
+import ./exceptions { forbid_settlement, settlement_warning, the_job }
 import ./field_work { withdraw_as }
-import ./no_cut { between, weekly }
-import ./no_cuts { forbid, in_january }
+import ./home
+import ./no_cuts { forbid }
 import ./notices { reply }
 import ./permit { marked }
 import ./planning { ask, sheet_of }
-import ./signing { bank_job, sign_as }
-import ./home
 import ./preview
+import ./signing { bank_job, sign_as }
+import ./helpers/accounts { signed_in }
+import ./helpers/scenes { in_january }
+import ./helpers/times { between, night, weekly }
 
 with scenarios, test_tabs
 

@@ -1,17 +1,17 @@
 import calls { Edit }
 import test_tabs { css }
 import server/scenarios { checkpoint, kill, move_clock, set_peer, start, wait }
-import ./account { signed_in }
 import ./field_work { finish_as, start_as, withdraw_as }
 import ./notices { reply }
-import ./people { id_of, Post }
-import ./permit { hours }
+import ./people { Post }
 import ./planning { ask, plan_of, sheet_of }
 import ./preview { revise }
-import ./relay { Mailroom, Relay, Treatment, with_own_relay }
-import ./sample { on_sample }
-import ./signing { seen_terms, sign_as }
 import ./reminders
+import ./signing { seen_terms, sign_as }
+import ./helpers/accounts { id_of, signed_in }
+import ./helpers/relay { Mailroom, Relay, Treatment, with_own_relay }
+import ./helpers/scenes { on_sample }
+import ./helpers/times { hours }
 
 with scenarios, Relay = Mailroom()
 

@@ -1,18 +1,12 @@
-import time
 import ../share/strands { Strand }
 import ./plant { Splice }
 import ./sample_network
 import ./scope { scope_of }
+import ./helpers/times { hours }
 
 // Each pair is a tray and a fiber.
 pub fn marked(positions: [(Int, Int)]) -> List<Strand> {
   positions.map(((tray, fiber)) => Strand { tray, fiber })
-}
-
-// A window between two hours, counted from midnight UTC before a scene starts, at 09:00.
-pub fn hours(start: Int, end: Int) -> Span {
-  midnight = time.parse("2027-03-01T00:00:00Z") else panic("that's a time")
-  Span { start: midnight + 1h * start, end: midnight + 1h * end }
 }
 
 pub fn sample_scope(closure_id: Str, positions: [(Int, Int)]) -> Scope {

@@ -6,26 +6,26 @@ import tasks
 import server/scenarios { Checkpoint, kill, move_clock, start, TestClient, wait }
 import ../share/job { Plan }
 import ../share/strands { Strand, TrayNumber }
-import ./account { signed_in }
-import ./letters { from_now }
+import ./field_work
+import ./handover
+import ./home
 import ./model {
   Ban, Deed, Fiber, Job, Model, Outcome, Owner, Path, Person, Proposal, Reply, Site, Step,
 }
+import ./network
 import ./no_cuts { NoCutForm, Stake }
 import ./notices { Question }
-import ./people { id_of }
-import ./permit { hours, marked, Verdict }
+import ./permit { marked, Verdict }
 import ./planning { plan_of }
-import ./sample { on_sample }
-import ./sheet { Custody, Sheet, Terms }
-import ./field_work
-import ./handover
-import ./reminders
-import ./signing
-import ./home
-import ./network
 import ./preview
+import ./reminders
 import ./sample_network
+import ./sheet { Custody, Sheet, Terms }
+import ./signing
+import ./helpers/accounts { id_of, signed_in }
+import ./helpers/mail { from_now }
+import ./helpers/scenes { on_sample }
+import ./helpers/times { hours }
 
 with scenarios
 

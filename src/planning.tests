@@ -1,10 +1,11 @@
 import test_tabs { css, open_blank_tab }
 import server/scenarios { anonymous, kill, start, TestClient, wait }
-import ./account { sign_in_by_form, signed_in }
-import ./permit { hours, marked }
-import ./sample { on_sample }
+import ./permit { marked }
 import ./sheet { fibers_with, Sheet }
 import ./signing { bank_job, sign_as }
+import ./helpers/accounts { sign_in_by_form, signed_in }
+import ./helpers/scenes { on_sample }
+import ./helpers/times { hours }
 
 with scenarios
 

@@ -3,13 +3,14 @@ import calls { Seen }
 import test_tabs { BrowserTab, css }
 import server/scenarios { wait }
 import ../share/job { Plan }
-import ./account { signed_in }
 import ./notices { reply }
-import ./permit { hours, marked }
+import ./permit { marked }
 import ./planning { ask, plan_of, sheet_of }
-import ./sample { on_sample }
 import ./sheet { fibers_with }
 import ./signing { seen_terms, sign_as }
+import ./helpers/accounts { signed_in }
+import ./helpers/scenes { on_sample }
+import ./helpers/times { hours }
 
 with scenarios
 

@@ -7,24 +7,25 @@ import server/scenarios {
 }
 import server/two_worlds
 import ../share/strands { Strand }
-import ./account { mailed_code, signed_in }
 import ./field_work { start_as, withdraw_as }
 import ./handover { handing }
-import ./letters { from_now }
 import ./main { play }
 import ./no_cuts { forbid, NoCutForm, Stake }
 import ./notices { answer_to, reply }
-import ./people { invited, Post }
-import ./permit { hours }
+import ./people { Post }
 import ./planning { ask, plan_of, sheet_of }
 import ./plant { Hop }
-import ./sample { on_sample }
-import ./sheet { Custody, Terms }
-import ./signing { seen_terms, sign_as }
-import ./survey { ClosureForm }
 import ./preview
 import ./reminders
 import ./reset
+import ./sample
+import ./sheet { Custody, Terms }
+import ./signing { seen_terms, sign_as }
+import ./survey { ClosureForm }
+import ./helpers/accounts { invited, mailed_code, signed_in }
+import ./helpers/mail { from_now }
+import ./helpers/scenes { on_sample }
+import ./helpers/times { hours }
 
 with scenarios
 

@@ -1,15 +1,15 @@
 import test_tabs { css }
 import server/scenarios { kill, start, wait }
-import ./account { signed_in }
 import ./field_work { withdraw_as }
-import ./letters { from_now, subjects }
+import ./journal
 import ./notices { reply }
-import ./people { id_of }
-import ./permit { hours }
+import ./people
 import ./planning { ask }
 import ./preview { revise }
-import ./sample { on_sample }
-import ./journal
+import ./helpers/accounts { id_of, signed_in }
+import ./helpers/mail { from_now, subjects }
+import ./helpers/scenes { on_sample }
+import ./helpers/times { hours }
 
 with scenarios
 

@@ -1,17 +1,10 @@
 import server/scenarios { wait }
-import ./account { signed_in }
-import ./field_work { start_as }
-import ./main { play }
-import ./home
 import ./board
-
-// Runs a scene on a server that has the sample network.
-pub fn on_sample(scene: fn()) {
-  play(() => {
-    signed_in("admin").send(Server.sample.load("a-password", false, 0))
-    scene()
-  })
-}
+import ./field_work { start_as }
+import ./home
+import ./main { play }
+import ./helpers/accounts { signed_in }
+import ./helpers/scenes { on_sample }
 
 test "the sample isn't loaded over a network" with scenarios {
   on_sample(() => {

@@ -1,9 +1,9 @@
 import test_tabs { BrowserTab, css, open_blank_tab }
 import server/scenarios
-import ./account { sign_in_by_form, signed_in }
-import ./permit { hours }
 import ./planning { ask }
-import ./sample { on_sample }
+import ./helpers/accounts { sign_in_by_form, signed_in }
+import ./helpers/scenes { on_sample }
+import ./helpers/times { hours }
 
 with scenarios, test_tabs
 

@@ -3,15 +3,15 @@ import tasks
 import test_tabs { css }
 import server/scenarios { kill, move_clock, start, TestClient, wait }
 import ../share/job { Span }
-import ./account { signed_in }
-import ./notices { reply }
-import ./people { id_of, Post }
-import ./permit { hours }
 import ./field_work { finish_as, start_as, withdraw_as }
-import ./letters { from_now }
-import ./planning { ask, plan_of, sheet_of }
-import ./sample { on_sample }
 import ./journal
+import ./notices { reply }
+import ./people { Post }
+import ./planning { ask, plan_of, sheet_of }
+import ./helpers/accounts { id_of, signed_in }
+import ./helpers/mail { from_now }
+import ./helpers/scenes { on_sample }
+import ./helpers/times { hours }
 
 with scenarios
 

@@ -1,12 +1,11 @@
 // These tests break each rule in rules.stet on purpose. The mutations never do, so nothing else
 // would notice if a rule were weakened or removed.
+import ../share/strands
 import ./no_cut { for_bank }
-import ./permit {
-  agreed, Answer, hours, marked, Progress, requested, sample_scope, signed, stamp_of,
-}
+import ./permit { agreed, Answer, marked, Progress, requested, sample_scope, signed, stamp_of }
 import ./sample_network
 import ./scope { Scope }
-import ../share/strands
+import ./helpers/times { hours }
 
 // These cut the bank's main circuit and its backup, in windows that overlap.
 fn north() -> Permit { requested("mill", [(1, 1), (1, 3)], hours(23, 27)) }

@@ -1,19 +1,18 @@
 import tasks
 import test_tabs { css }
 import server/scenarios
-import ./account { signed_in }
-import ./dates { set_clock }
-import ./exceptions { night, the_job }
-import ./main { play }
+import ./customer
+import ./exceptions { the_job }
 import ./field_work { finish_as, start_as, withdraw_as }
-import ./no_cuts { forbid, in_january, settlement }
+import ./main { play }
+import ./no_cuts { forbid, settlement }
 import ./notices { reply }
-import ./permit { hours }
 import ./planning { ask, plan_of, sheet_of }
 import ./preview { revise }
-import ./sample { on_sample }
 import ./signing { bank_job, sign_as }
-import ./customer
+import ./helpers/accounts { signed_in }
+import ./helpers/scenes { in_january, on_sample }
+import ./helpers/times { hours, night, set_clock }
 
 with scenarios
 

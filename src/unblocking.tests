@@ -2,18 +2,18 @@
 import tasks
 import server/scenarios { Checkpoint }
 import ../share/job { Span }
-import ./account { signed_in }
-import ./dates { set_clock }
-import ./exceptions { night, the_job }
+import ./exceptions { the_job }
 import ./field_work { finish_as, start_as, withdraw_as }
-import ./letters { from_now, subjects }
-import ./no_cut { between }
-import ./no_cuts { forbid, in_january }
+import ./no_cuts { forbid }
 import ./notices { reply }
 import ./planning { ask, sheet_of }
 import ./preview { revise }
 import ./sample { Sampler }
 import ./signing { bank_job, seen_terms, sign_as }
+import ./helpers/accounts { signed_in }
+import ./helpers/mail { from_now, subjects }
+import ./helpers/scenes { in_january }
+import ./helpers/times { between, night, set_clock }
 
 with scenarios
 

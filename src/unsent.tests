@@ -1,12 +1,12 @@
 // A request that's left unsent, and taken up on a later day.
 import test_tabs { BrowserTab, css }
 import server/scenarios { wait }
-import ./account { sign_in_by_form, signed_in }
-import ./dates { set_clock }
-import ./exceptions { night, the_job }
-import ./no_cuts { in_january }
+import ./exceptions { the_job }
 import ./planning { plan_of, sheet_of }
 import ./sheet { fibers_with }
+import ./helpers/accounts { sign_in_by_form, signed_in }
+import ./helpers/scenes { in_january }
+import ./helpers/times { night, set_clock }
 
 with scenarios, test_tabs
 

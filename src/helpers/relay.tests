@@ -4,9 +4,9 @@ import net
 import streams
 import tasks
 import server/scenarios
-import ./account { signed_in }
-import ./main
-import ./sample
+import ../main
+import ../sample
+import ./accounts { signed_in }
 
 // What the relay does with a letter. It refuses, defers or hangs as it's given the address, and
 // waits to take a letter once it has read all of it.
