@@ -7,16 +7,17 @@ import ../share/strands { Strand }
 import ./field_work
 import ./handover
 import ./main { play }
-import ./no_cuts { forbid, lift_oldest, NoCutForm }
-import ./notices { reply }
+import ./no_cuts { NoCutForm }
 import ./people { Post }
-import ./planning { ask, plan_of, sheet_of }
+import ./planning
 import ./plant { Hop }
 import ./reminders
 import ./sheet
-import ./signing { seen_terms }
+import ./signing
 import ./survey { ClosureForm, CompanyForm }
 import ./helpers/accounts { id_of, invited, joined, signed_in }
+import ./helpers/job_steps { ask, plan_of, reply, seen_terms, sheet_of }
+import ./helpers/no_cut_times { forbid, lift_oldest }
 import ./helpers/times { hours, weekly }
 
 with scenarios

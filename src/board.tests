@@ -1,10 +1,7 @@
 import test_tabs { css }
 import server/scenarios { wait }
-import ./field_work { finish_as, start_as, withdraw_as }
-import ./notices { reply }
-import ./planning { ask }
-import ./signing { bank_job, sign_as }
 import ./helpers/accounts { joined, signed_in }
+import ./helpers/job_steps { ask, bank_job, finish_as, reply, sign_as, start_as, withdraw_as }
 import ./helpers/scenes { on_sample }
 import ./helpers/times { hours }
 

@@ -2,10 +2,10 @@
 import test_tabs { BrowserTab, css, open_blank_tab }
 import server/scenarios { move_clock, wait }
 import ../share/job { Span }
-import ./field_work { withdraw_as }
-import ./planning { ask }
-import ./helpers/accounts { sign_in_by_form, signed_in }
+import ./helpers/accounts { signed_in }
+import ./helpers/job_steps { ask, withdraw_as }
 import ./helpers/mail { from_now }
+import ./helpers/pages { open_in }
 import ./helpers/scenes { on_sample }
 import ./helpers/times { set_clock, utc }
 
@@ -13,14 +13,6 @@ with scenarios, test_tabs
 
 fn ask_for_four_hours(start: Str) -> Text {
   ask(signed_in("sam"), "mill", [(1, 1)], Span { start: utc(start), end: utc(start) + 4h })
-}
-
-pub fn open_in(zone: Str, path: Str, name: Str = "dana") -> BrowserTab {
-  tab = open_blank_tab()
-  tab.set_time_zone(zone)
-  tab.visit(path)
-  sign_in_by_form(tab, name, "a-password")
-  tab
 }
 
 test "a window shows its year on each page unless it's this year, and always does in mail" {

@@ -2,33 +2,18 @@
 import calls { Seen }
 import test_tabs { css }
 import server/scenarios { kill, move_clock, start, wait }
-import ../share/job { Span }
-import ./field_work { start_as, withdraw_as }
-import ./journal
-import ./no_cuts { forbid, lift_oldest, settlement }
-import ./notices { answer_to, reply }
-import ./planning { ask, sheet_of }
-import ./preview { revise }
-import ./signing { sign_as }
+import ./notices
 import ./helpers/accounts { signed_in }
+import ./helpers/job_steps {
+  answer_to, log_of, reply, revise, sheet_of, sign_as, start_as, the_job, withdraw_as,
+}
+import ./helpers/no_cut_times {
+  forbid, forbid_settlement, lift_oldest, settlement, settlement_warning,
+}
 import ./helpers/scenes { in_january }
 import ./helpers/times { between, night, set_clock, weekly }
 
 with scenarios
-
-// Sam's request to cut the bank's Trading floor A.
-pub fn the_job(window: Span) -> Text { ask(signed_in("sam"), "mill", [(1, 1)], window) }
-
-pub fn forbid_settlement() {
-  forbid(signed_in("bea"), settlement(), reason: "Overnight settlement")
-}
-
-pub const settlement_warning = "Harbor Bank has a no-cut time for all of its circuits: Mondays and Tuesdays, 20:00 until 06:00 the next day (UTC). “Overnight settlement”"
-
-// Gives the newest first.
-pub fn log_of(id: Str) -> List<Text> {
-  signed_in("dana").send(Server.journal.of_permit(id)).map(line => line.text)
-}
 
 test "an owner consents anyway for one job and one window, and the crew reads that" with test_tabs {
   in_january(() => {

@@ -1,25 +1,15 @@
 import test_tabs { css }
 import server/scenarios { wait }
 import ./journal
-import ./notices { reply }
-import ./planning { sheet_of }
-import ./preview { revise }
-import ./signing { bank_job, seen_terms, sign_as }
+import ./notices
 import ./helpers/accounts { signed_in }
+import ./helpers/job_steps {
+  bank_job, finish_as, reply, revise, sheet_of, sign_as, start_as, withdraw_as,
+}
 import ./helpers/scenes { on_sample }
 import ./helpers/times { hours }
 
 with scenarios
-
-pub fn start_as(name: Str, id: Str) {
-  signed_in(name).send(Server.field_work.start(seen_terms(id)))
-}
-
-pub fn finish_as(name: Str, id: Str) { signed_in(name).send(Server.field_work.finish(id, "")) }
-
-pub fn withdraw_as(name: Str, id: Str) {
-  signed_in(name).send(Server.field_work.withdraw(seen_terms(id)))
-}
 
 test "a splicer opens the closure in its window and finishes, and the log tells it all"
     with test_tabs {

@@ -3,32 +3,26 @@ import tasks
 import test_tabs { BrowserTab, css }
 import server/scenarios { anonymous, Checkpoint, kill, set_peer, start, wait }
 import ../share/role { Role }
-import ./exceptions { log_of, the_job }
-import ./field_work { finish_as, start_as, withdraw_as }
-import ./no_cuts { forbid }
-import ./notices { reply }
+import ./field_work
 import ./people { Post }
-import ./planning { sheet_of }
-import ./preview { revise }
 import ./reminders
 import ./reset
-import ./sheet { fibers_with }
-import ./signing { bank_job, seen_terms, sign_as }
+import ./sheet
+import ./signing
 import ./helpers/accounts { id_of, invited, mailed_code, signed_in }
+import ./helpers/job_steps {
+  bank_job, finish_as, hand_over, handing, log_of, reply, revise, seen_terms, sheet_of, sign_as,
+  start_as, the_job, withdraw_as,
+}
 import ./helpers/mail { from_now, subjects }
+import ./helpers/no_cut_times { forbid }
+import ./helpers/pages { fibers_with }
 import ./helpers/scenes { in_january }
 import ./helpers/times { night, set_clock, weekly }
 
 with scenarios
 
 fn account_id(name: Str) -> Text { id_of(signed_in("admin"), name) }
-
-// The call that a page which shows the permit as it is now would make.
-pub fn handing(id: Str, to: Str) -> calls.ExportCall<()> {
-  Server.handover.give(Seen.of(sheet_of(id).custody), account_id(to))
-}
-
-pub fn hand_over(by: Str, id: Str, to: Str) { signed_in(by).send(handing(id, to)) }
 
 fn signed_job() -> Text {
   id = bank_job("mill", night(21))

@@ -1,12 +1,13 @@
 import calls { Edit }
 import server/scenarios { kill, move_clock, start }
-import ./field_work { withdraw_as }
-import ./notices { reply }
 import ./people { Post }
-import ./planning { ask, plan_of, sheet_of }
+import ./planning
 import ./reminders
-import ./signing { bank_job, seen_terms, sign_as }
+import ./signing
 import ./helpers/accounts { id_of, signed_in }
+import ./helpers/job_steps {
+  ask, bank_job, plan_of, reply, seen_terms, sheet_of, sign_as, withdraw_as,
+}
 import ./helpers/scenes { on_sample }
 import ./helpers/times { hours }
 

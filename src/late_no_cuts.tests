@@ -4,16 +4,19 @@ import tasks
 import test_tabs { css }
 import server/scenarios { TestClient, wait }
 import ../share/schedule { Schedule }
-import ./exceptions { forbid_settlement, log_of, the_job }
-import ./field_work { start_as, withdraw_as }
-import ./no_cuts { fill_in_once, forbid, lift_oldest, NoCutForm, settlement }
-import ./notices { answer_to, reply }
+import ./field_work
+import ./no_cuts { NoCutForm }
+import ./notices
 import ./people { Post }
-import ./planning { ask, sheet_of }
-import ./preview { revise }
-import ./signing { bank_job, seen_terms, sign_as }
+import ./signing
 import ./helpers/accounts { id_of, joined, signed_in }
+import ./helpers/job_steps {
+  answer_to, ask, bank_job, log_of, reply, revise, seen_terms, sheet_of, sign_as, start_as, the_job,
+  withdraw_as,
+}
 import ./helpers/mail { from_now, subjects }
+import ./helpers/no_cut_times { forbid, forbid_settlement, lift_oldest, settlement }
+import ./helpers/pages { fill_in_once }
 import ./helpers/scenes { in_january }
 import ./helpers/times { between, night, set_clock }
 

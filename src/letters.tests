@@ -1,16 +1,15 @@
 import calls { Edit }
 import server/scenarios { Checkpoint, checkpoint, last_as_reply, set_peer, wait }
-import ./field_work { withdraw_as }
 import ./notice { notice_of }
-import ./notices { reply }
+import ./notices
 import ./people { Post }
-import ./permit { marked, requested }
-import ./planning { ask }
-import ./preview { revise }
+import ./planning
 import ./reminders
-import ./signing { bank_job, seen_terms, sign_as }
+import ./signing
 import ./helpers/accounts { id_of, signed_in }
+import ./helpers/job_steps { ask, bank_job, reply, revise, seen_terms, sign_as, withdraw_as }
 import ./helpers/mail { from_now, subjects }
+import ./helpers/rows { marked, requested }
 import ./helpers/scenes { on_sample }
 import ./helpers/times { hours }
 

@@ -1,9 +1,5 @@
-import ./permit { sample_scope }
+import ./helpers/rows { for_bank, sample_scope }
 import ./helpers/times { between, utc, weekly }
-
-pub fn for_bank(schedule: Schedule, circuit_id: Text? = none) -> NoCut {
-  NoCut { owner_id: "bank", circuit_id, schedule, reason: "" }
-}
 
 // Whether it has the first and the last minute of the span, and neither minute next to that.
 fn covers_just(schedule: Schedule, span: Span) -> Bool {

@@ -1,20 +1,16 @@
 // Adding, reading and removing no-cut times.
 import test_tabs { BrowserTab, css }
 import server/scenarios { kill, move_clock, start, TestClient }
-import ./dates { open_in }
 import ./network
 import ./survey
 import ./helpers/accounts { signed_in }
 import ./helpers/mail { from_now }
+import ./helpers/no_cut_times { forbid, lift_oldest, settlement }
+import ./helpers/pages { fill_in_once, open_in }
 import ./helpers/scenes { in_january }
 import ./helpers/times { between, weekly }
 
 with scenarios
-
-pub fn forbid(contact: TestClient, schedule: Schedule, circuit_id: Text? = none, reason: Str = "") {
-  typed = NoCutForm { circuit_id, schedule, reason }
-  contact.send(Server.no_cuts.add(typed, Seen.of(contact.send(Server.no_cuts.at_stake(typed)))))
-}
 
 // Goes straight to the mutation, as someone who was shown no jobs.
 fn add_unseen(contact: TestClient, schedule: Schedule, circuit_id: Text? = none) {
@@ -22,12 +18,6 @@ fn add_unseen(contact: TestClient, schedule: Schedule, circuit_id: Text? = none)
     Server.no_cuts.add(NoCutForm { circuit_id, schedule, reason: "" }, Seen.of(List<Stake>()))
   )
 }
-
-pub fn lift_oldest(contact: TestClient) {
-  contact.send(Server.no_cuts.remove(contact.send(Server.no_cuts.own())[0].id))
-}
-
-pub fn settlement() -> Schedule { weekly([:monday, :tuesday], "20:00", "06:00") }
 
 fn crew_list() -> List<NoCutRow> { signed_in("sam").send(Server.network.no_cut_times()) }
 
@@ -122,12 +112,6 @@ test "a time goes when its circuit does" {
 }
 
 // ## On the page
-
-pub fn fill_in_once(tab: BrowserTab, start: Str, end: Str) {
-  tab.click("Add a no-cut time")
-  tab.type("Starts", start)
-  tab.type("Ends", end)
-}
 
 fn fill_in_weekly(tab: BrowserTab, days: [Str]) {
   tab.click("Add a no-cut time")

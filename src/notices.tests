@@ -1,27 +1,16 @@
 import test_tabs { css }
 import server/scenarios { becomes_true, move_clock, TestClient, wait }
-import ./field_work { start_as, withdraw_as }
 import ./journal
-import ./planning { ask, sheet_of }
-import ./preview { revise }
-import ./sheet { fibers_with }
-import ./signing { bank_job, sign_as }
 import ./helpers/accounts { signed_in }
+import ./helpers/job_steps {
+  ask, bank_job, reply, revise, sheet_of, sign_as, start_as, withdraw_as,
+}
 import ./helpers/mail { from_now, subjects }
+import ./helpers/pages { fibers_with }
 import ./helpers/scenes { on_sample }
 import ./helpers/times { hours }
 
 with scenarios
-
-pub fn reply(contact: TestClient, id: Str, verdict: Verdict = :consented) {
-  contact.send(answer_to(contact.send(Server.notices.one(id)), verdict))
-}
-
-// The call that a page which shows this would make.
-pub fn answer_to(job: Job, verdict: Verdict = :consented) -> calls.ExportCall<()> {
-  no_cut_ids = Seen.of(job.no_cuts.map(no_cut => no_cut.id))
-  Server.notices.answer(Seen.of(job.question), verdict, seen_no_cuts: no_cut_ids)
-}
 
 test "each strand lights on the splicer's screen as its owner consents" with test_tabs {
   on_sample(() => {

@@ -2,13 +2,12 @@
 import test_tabs { BrowserTab, css }
 import server/scenarios { wait }
 import ../share/status { Status }
-import ./exceptions { log_of }
-import ./permit { marked }
-import ./planning { sheet_of }
-import ./sheet { fibers_with }
-import ./signing { bank_job, seen_terms, sign_as }
+import ./signing
 import ./helpers/accounts { signed_in }
+import ./helpers/job_steps { bank_job, log_of, seen_terms, sheet_of, sign_as }
 import ./helpers/mail { from_now }
+import ./helpers/pages { fibers_with }
+import ./helpers/rows { marked }
 import ./helpers/scenes { in_january }
 import ./helpers/times { night }
 

@@ -1,17 +1,13 @@
 // The clear windows that the forms to request and to change a permit offer.
 import test_tabs { BrowserTab, css }
 import server/scenarios { wait }
-import ./dates { open_in }
-import ./exceptions { forbid_settlement, settlement_warning, the_job }
-import ./field_work { withdraw_as }
 import ./home
-import ./no_cuts { forbid }
-import ./notices { reply }
-import ./permit { marked }
-import ./planning { ask, sheet_of }
 import ./preview
-import ./signing { bank_job, sign_as }
 import ./helpers/accounts { signed_in }
+import ./helpers/job_steps { ask, bank_job, reply, sheet_of, sign_as, the_job, withdraw_as }
+import ./helpers/no_cut_times { forbid, forbid_settlement, settlement_warning }
+import ./helpers/pages { open_in }
+import ./helpers/rows { marked }
 import ./helpers/scenes { in_january }
 import ./helpers/times { between, night, weekly }
 

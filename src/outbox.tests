@@ -1,24 +1,18 @@
 import calls { Edit }
 import test_tabs { css }
 import server/scenarios { checkpoint, kill, move_clock, set_peer, start, wait }
-import ./field_work { finish_as, start_as, withdraw_as }
-import ./notices { reply }
 import ./people { Post }
-import ./planning { ask, plan_of, sheet_of }
-import ./preview { revise }
+import ./planning
 import ./reminders
-import ./signing { seen_terms, sign_as }
 import ./helpers/accounts { id_of, signed_in }
+import ./helpers/job_steps {
+  finish_as, plan_of, reply, revise, seen_terms, sheet_of, sign_as, start_as, the_job, withdraw_as,
+}
 import ./helpers/relay { Mailroom, Relay, Treatment, with_own_relay }
 import ./helpers/scenes { on_sample }
 import ./helpers/times { hours }
 
 with scenarios, Relay = Mailroom()
-
-// It asks Harbor Bank, and warns St. Brigid's Hospital and Kestrel Mobile.
-fn the_job(start: Int = 39) -> Text {
-  ask(signed_in("sam"), "mill", [(1, 1)], hours(start, start + 4))
-}
 
 // Whose mail the crew is told has failed, once the queue has had time to empty.
 fn unreached(id: Str) -> List<Text> {
@@ -31,7 +25,7 @@ const everyone: List<Text> = ["Bea Castellan", "Hugo Marsh", "Kit Abara"]
 test "a letter doesn't overtake the one that it replaced, if the relay is slow to take that" {
   with_own_relay(() => {
     Relay.treat("bea", :takes_after(5s))
-    id = the_job()
+    id = the_job(hours(39, 43))
     wait(1s)
     Relay.treat("bea", :takes)
     withdraw_as("sam", id)
@@ -46,7 +40,7 @@ test "the crew is shown whose mail was refused, beside their company, even after
     with test_tabs {
   with_own_relay(() => {
     for name in ["bea", "kit"] { Relay.treat(name, :refuses) }
-    (since, id) = (checkpoint(), the_job())
+    (since, id) = (checkpoint(), the_job(hours(39, 43)))
     wait(5s)
     expect since.was_logged("gave up on a letter: the mail was refused (550")
     if each(false, true) {
@@ -70,7 +64,7 @@ test "a line goes with a later letter or an answer, and comes back with a later 
     with test_tabs {
   with_own_relay(() => {
     for name in ["bea", "kit"] { Relay.treat(name, :refuses) }
-    (sam, id) = (signed_in("sam"), the_job())
+    (sam, id) = (signed_in("sam"), the_job(hours(39, 43)))
     expect unreached(id) == ["Bea Castellan", "Kit Abara"]
     Relay.treat("bea", :takes)
     sam.send(Server.reminders.send(id, "bank"))
@@ -95,7 +89,7 @@ test "a line goes with a later letter or an answer, and comes back with a later 
 test "mail is tried for three days before the crew is told, however the relay has failed" {
   on_sample(() => {
     set_peer("smtp", each(:down, :stall, :drop, :status(451)))
-    (id, began) = (the_job(start: 249), Clock.now())
+    (id, began) = (the_job(hours(249, 253)), Clock.now())
     wait(48h)
     expect unreached(id).is_empty()
     wait(48h)
@@ -111,7 +105,7 @@ test "mail is tried for three days before the crew is told, however the relay ha
 test "a letter that's given up while the relay hangs is a failure too" {
   with_own_relay(() => {
     Relay.treat("bea", :hangs)
-    id = the_job(start: 249)
+    id = the_job(hours(249, 253))
     wait(96h)
     expect unreached(id) == ["Bea Castellan"]
   })
@@ -121,14 +115,14 @@ test "so is one to an address that the relay can't be given" {
   with_own_relay(() => {
     at_bank = Post { role: :customer, company_id: "bank" }
     signed_in("admin").send(Server.people.invite("Zoë", "zoë@example.com", at_bank))
-    expect unreached(the_job()) == ["Zoë"]
+    expect unreached(the_job(hours(39, 43))) == ["Zoë"]
   })
 }
 
 test "letters that are replaced while the relay is down aren't failures" {
   on_sample(() => {
     set_peer("smtp", :down)
-    id = the_job(start: 249)
+    id = the_job(hours(249, 253))
     wait(30m)
     revise(id, [(1, 1)], hours(273, 277))
     expect unreached(id).is_empty()
@@ -146,7 +140,7 @@ test "letters that are replaced while the relay is down aren't failures" {
 test "a letter isn't given up unseen if its three days end during a try, or a restart" {
   with_own_relay(() => {
     Relay.treat("bea", :hangs)
-    id = the_job(start: 249)
+    id = the_job(hours(249, 253))
     wait(90s)  // The first try has timed out, and the second has begun.
     is_restarted = each(false, true)
     if is_restarted { kill() }
@@ -161,7 +155,7 @@ test "a letter that's replaced on its way is no failure if it's refused, and cou
   with_own_relay(() => {
     Relay.treat("bea", :refuses_after(5s))
     Relay.treat("kit", :refuses)
-    id = the_job()
+    id = the_job(hours(39, 43))
     wait(1s)
     Relay.treat("bea", :defers)
     Relay.treat("kit", :takes_after(20s))
@@ -179,7 +173,7 @@ test "each contact has their own line for each permit, and a colleague's answer 
   with_own_relay(() => {
     post_to("alma", "bank")
     for name in ["bea", "alma"] { Relay.treat(name, :refuses) }
-    (first, second) = (the_job(), the_job(start: 63))
+    (first, second) = (the_job(hours(39, 43)), the_job(hours(63, 67)))
     expect unreached(first).sorted() == ["Alma Reyes", "Bea Castellan"]
     Relay.treat("alma", :takes)
     signed_in("sam").send(Server.reminders.send(first, "bank"))
@@ -201,7 +195,7 @@ fn post_to(name: Str, company_id: Str) {
 test "a line doesn't follow a contact to another company, or come back with them" {
   with_own_relay(() => {
     Relay.treat("kit", each(:refuses, :refuses_after(3s)))
-    id = the_job()
+    id = the_job(hours(39, 43))
     wait(1s)
     for company_id in ["hospital", "mobile"] {
       post_to("kit", company_id)
@@ -213,7 +207,7 @@ test "a line doesn't follow a contact to another company, or come back with them
 test "a line is only shown while the permit touches that company, and is open" {
   with_own_relay(() => {
     Relay.treat("kit", :refuses)
-    id = the_job()
+    id = the_job(hours(39, 43))
     post_to("kit", "mobile")
     expect unreached(id) == ["Kit Abara"]
     revise(id, [(2, 12)], hours(39, 43))
@@ -244,7 +238,7 @@ test "after any run of letters, answers and moves, a line has the latest failure
   turns: [Turn; 12],
 ) {
   with_own_relay(() => {
-    (id, sam, kit) = (the_job(start: 240), signed_in("sam"), signed_in("kit"))
+    (id, sam, kit) = (the_job(hours(240, 244)), signed_in("sam"), signed_in("kit"))
     var model = Model {}, relay = Treatment.takes
     wait(5s)
     for hour, turn in turns {

@@ -15,15 +15,17 @@ import ./model {
 import ./network
 import ./no_cuts { NoCutForm, Stake }
 import ./notices { Question }
-import ./permit { marked, Verdict }
-import ./planning { plan_of }
+import ./permit { Verdict }
+import ./planning
 import ./preview
 import ./reminders
 import ./sample_network
 import ./sheet { Custody, Sheet, Terms }
 import ./signing
 import ./helpers/accounts { id_of, signed_in }
+import ./helpers/job_steps { plan_of }
 import ./helpers/mail { from_now }
+import ./helpers/rows { marked }
 import ./helpers/scenes { on_sample }
 import ./helpers/times { hours }
 

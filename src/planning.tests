@@ -1,23 +1,14 @@
 import test_tabs { css, open_blank_tab }
 import server/scenarios { anonymous, kill, start, TestClient, wait }
-import ./permit { marked }
-import ./sheet { fibers_with, Sheet }
-import ./signing { bank_job, sign_as }
+import ./sheet { Sheet }
 import ./helpers/accounts { sign_in_by_form, signed_in }
+import ./helpers/job_steps { ask, bank_job, plan_of, sheet_of, sign_as }
+import ./helpers/pages { fibers_with }
+import ./helpers/rows { marked }
 import ./helpers/scenes { on_sample }
 import ./helpers/times { hours }
 
 with scenarios
-
-pub fn plan_of(positions: [(Int, Int)], window: Span, notes: Str = "") -> Plan {
-  Plan { strands: marked(positions), window, notes }
-}
-
-pub fn ask(splicer: TestClient, closure_id: Str, positions: [(Int, Int)], window: Span) -> Text {
-  splicer.send(Server.planning.request(closure_id, :repair, plan_of(positions, window)))
-}
-
-pub fn sheet_of(id: Str) -> Sheet { signed_in("admin").send(Server.sheet.one(id)) }
 
 test "the strands decide who is asked and who is warned" {
   on_sample(() => {

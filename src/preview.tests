@@ -3,12 +3,13 @@ import calls { Seen }
 import test_tabs { BrowserTab, css }
 import server/scenarios { wait }
 import ../share/job { Plan }
-import ./notices { reply }
-import ./permit { marked }
-import ./planning { ask, plan_of, sheet_of }
-import ./sheet { fibers_with }
-import ./signing { seen_terms, sign_as }
+import ./notices
+import ./planning
+import ./signing
 import ./helpers/accounts { signed_in }
+import ./helpers/job_steps { ask, plan_of, reply, revise, seen_terms, sheet_of, sign_as }
+import ./helpers/pages { fibers_with }
+import ./helpers/rows { marked }
 import ./helpers/scenes { on_sample }
 import ./helpers/times { hours }
 
@@ -20,10 +21,6 @@ fn signed_job(window: Span = hours(23, 27)) -> Text {
   for name in ["bea", "hugo"] { reply(signed_in(name), id) }
   sign_as("dana", id)
   id
-}
-
-pub fn revise(id: Str, positions: [(Int, Int)], window: Span, name: Str = "sam") {
-  signed_in(name).send(Server.planning.revise(seen_terms(id), plan_of(positions, window)))
 }
 
 test "adding strands cancels the signature, and asks only their owners afresh" with test_tabs {

@@ -7,23 +7,28 @@ import server/scenarios {
 }
 import server/two_worlds
 import ../share/strands { Strand }
-import ./field_work { start_as, withdraw_as }
-import ./handover { handing }
+import ./field_work
+import ./handover
 import ./main { play }
-import ./no_cuts { forbid, NoCutForm, Stake }
-import ./notices { answer_to, reply }
+import ./no_cuts { NoCutForm, Stake }
+import ./notices
 import ./people { Post }
-import ./planning { ask, plan_of, sheet_of }
+import ./planning
 import ./plant { Hop }
 import ./preview
 import ./reminders
 import ./reset
 import ./sample
 import ./sheet { Custody, Terms }
-import ./signing { seen_terms, sign_as }
+import ./signing
 import ./survey { ClosureForm }
 import ./helpers/accounts { invited, mailed_code, signed_in }
+import ./helpers/job_steps {
+  answer_to, ask, handing, plan_of, reply, revise, seen_terms, sheet_of, sign_as, start_as,
+  withdraw_as,
+}
 import ./helpers/mail { from_now }
+import ./helpers/no_cut_times { forbid }
 import ./helpers/scenes { on_sample }
 import ./helpers/times { hours }
 
@@ -261,7 +266,7 @@ test "a customer can't tell whose mail has failed, even if it's their own" {
       sam.post_call(Server.sheet.one(id))
     })
 
-    preview.revise(id, [(1, 1)], hours(47, 51))
+    revise(id, [(1, 1)], hours(47, 51))
     wait(5s)
     set_peer("smtp", :ok, optional: true)
     reply(bea, id)

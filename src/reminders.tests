@@ -1,12 +1,9 @@
 import test_tabs { css }
 import server/scenarios { kill, start, wait }
-import ./field_work { withdraw_as }
 import ./journal
-import ./notices { reply }
 import ./people
-import ./planning { ask }
-import ./preview { revise }
 import ./helpers/accounts { id_of, signed_in }
+import ./helpers/job_steps { ask, reply, revise, withdraw_as }
 import ./helpers/mail { from_now, subjects }
 import ./helpers/scenes { on_sample }
 import ./helpers/times { hours }

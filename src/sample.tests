@@ -1,9 +1,9 @@
 import server/scenarios { wait }
 import ./board
-import ./field_work { start_as }
 import ./home
 import ./main { play }
 import ./helpers/accounts { signed_in }
+import ./helpers/job_steps { start_as }
 import ./helpers/scenes { on_sample }
 
 test "the sample isn't loaded over a network" with scenarios {

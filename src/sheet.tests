@@ -1,16 +1,12 @@
 import test_tabs { BrowserTab, css, open_blank_tab }
 import server/scenarios
-import ./planning { ask }
 import ./helpers/accounts { sign_in_by_form, signed_in }
+import ./helpers/job_steps { ask }
+import ./helpers/pages { fibers_with }
 import ./helpers/scenes { on_sample }
 import ./helpers/times { hours }
 
 with scenarios, test_tabs
-
-// The numbers of the fibers in one tray that are drawn with this light.
-pub fn fibers_with(tab: BrowserTab, tray: Int, light: Str) -> List<Text> {
-  tab.texts(css("[data-tray=\"{tray}\"] .sleeve[data-light={light}] b"))
-}
 
 test "a permit shows its trays, its window and who it's routed to" {
   on_sample(() => {

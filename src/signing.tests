@@ -2,29 +2,19 @@ import calls { Edit }
 import tasks
 import test_tabs { css }
 import server/scenarios { kill, move_clock, start, TestClient, wait }
-import ../share/job { Span }
-import ./field_work { finish_as, start_as, withdraw_as }
 import ./journal
-import ./notices { reply }
+import ./notices
 import ./people { Post }
-import ./planning { ask, plan_of, sheet_of }
+import ./planning
 import ./helpers/accounts { id_of, signed_in }
+import ./helpers/job_steps {
+  ask, bank_job, finish_as, plan_of, reply, seen_terms, sheet_of, sign_as, start_as, withdraw_as,
+}
 import ./helpers/mail { from_now }
 import ./helpers/scenes { on_sample }
 import ./helpers/times { hours }
 
 with scenarios
-
-pub fn seen_terms(id: Str) -> Seen<Terms> { Seen.of(sheet_of(id).terms) }
-pub fn sign_as(name: Str, id: Str) { signed_in(name).send(Server.signing.sign(seen_terms(id))) }
-
-// Sam's request for the first fiber of tray 1, to which the bank has consented. At "mill" that's
-// its main circuit, and at "yard" its backup.
-pub fn bank_job(closure_id: Str, window: Span) -> Text {
-  id = ask(signed_in("sam"), closure_id, [(1, 1)], window)
-  reply(signed_in("bea"), id)
-  id
-}
 
 test "the duty officer signs once every owner has consented, and not before" with test_tabs {
   on_sample(() => {

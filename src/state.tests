@@ -1,10 +1,10 @@
 // These tests break each rule in rules.stet on purpose. The mutations never do, so nothing else
 // would notice if a rule were weakened or removed.
 import ../share/strands
-import ./no_cut { for_bank }
-import ./permit { agreed, Answer, marked, Progress, requested, sample_scope, signed, stamp_of }
+import ./permit { Answer, Progress }
 import ./sample_network
 import ./scope { Scope }
+import ./helpers/rows { agreed, for_bank, marked, requested, sample_scope, signed, stamp_of }
 import ./helpers/times { hours }
 
 // These cut the bank's main circuit and its backup, in windows that overlap.

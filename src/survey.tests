@@ -2,15 +2,16 @@ import tasks
 import test_tabs { css }
 import server/scenarios
 import ./customer
-import ./exceptions { the_job }
-import ./field_work { finish_as, start_as, withdraw_as }
 import ./main { play }
-import ./no_cuts { forbid, settlement }
-import ./notices { reply }
-import ./planning { ask, plan_of, sheet_of }
-import ./preview { revise }
-import ./signing { bank_job, sign_as }
+import ./no_cuts
+import ./notices
+import ./planning
 import ./helpers/accounts { signed_in }
+import ./helpers/job_steps {
+  ask, bank_job, finish_as, plan_of, reply, revise, sheet_of, sign_as, start_as, the_job,
+  withdraw_as,
+}
+import ./helpers/no_cut_times { forbid, settlement }
 import ./helpers/scenes { in_january, on_sample }
 import ./helpers/times { hours, night, set_clock }
 

@@ -2,16 +2,16 @@
 import tasks
 import server/scenarios { Checkpoint }
 import ../share/job { Span }
-import ./exceptions { the_job }
-import ./field_work { finish_as, start_as, withdraw_as }
-import ./no_cuts { forbid }
-import ./notices { reply }
-import ./planning { ask, sheet_of }
-import ./preview { revise }
+import ./field_work
 import ./sample { Sampler }
-import ./signing { bank_job, seen_terms, sign_as }
+import ./signing
 import ./helpers/accounts { signed_in }
+import ./helpers/job_steps {
+  ask, bank_job, finish_as, reply, revise, seen_terms, sheet_of, sign_as, start_as, the_job,
+  withdraw_as,
+}
 import ./helpers/mail { from_now, subjects }
+import ./helpers/no_cut_times { forbid }
 import ./helpers/scenes { in_january }
 import ./helpers/times { between, night, set_clock }
 

@@ -1,10 +1,9 @@
 // A request that's left unsent, and taken up on a later day.
 import test_tabs { BrowserTab, css }
 import server/scenarios { wait }
-import ./exceptions { the_job }
-import ./planning { plan_of, sheet_of }
-import ./sheet { fibers_with }
 import ./helpers/accounts { sign_in_by_form, signed_in }
+import ./helpers/job_steps { plan_of, sheet_of, the_job }
+import ./helpers/pages { fibers_with }
 import ./helpers/scenes { in_january }
 import ./helpers/times { night, set_clock }
 
