@@ -1,7 +1,9 @@
 import test_tabs { css }
 import server/scenarios { wait }
 import ./helpers/accounts { joined, signed_in }
-import ./helpers/job_steps { ask, bank_job, finish_as, reply, sign_as, start_as, withdraw_as }
+import ./helpers/job_steps {
+  ask, bank_job, finish_as, reply, sign_as, signed_job, start_as, withdraw_as,
+}
 import ./helpers/scenes { on_sample }
 import ./helpers/times { hours }
 
@@ -9,7 +11,7 @@ with scenarios, test_tabs
 
 // In the order of their windows, these are signed, blocked by the first, ready, and declined.
 fn add_jobs() {
-  sign_as("dana", bank_job("mill", hours(23, 27)))
+  _ = signed_job(hours(23, 27))
   _ = bank_job("yard", hours(24, 28))
   declined = ask(signed_in("tess"), "bridge", [(1, 1), (1, 3), (2, 1)], hours(71, 75))
   reply(signed_in("bea"), declined)
@@ -70,7 +72,7 @@ test "an empty board says so, and a newcomer is told to wait" {
 
 test "each window is a bar in its night, and one that crosses noon is in two" {
   on_sample(() => {
-    sign_as("dana", bank_job("mill", hours(21, 27)))
+    _ = signed_job(hours(21, 27))
     _ = bank_job("yard", hours(24, 30))
     _ = bank_job("quarry", hours(78, 87))
     _ = bank_job("bridge", hours(500, 503))

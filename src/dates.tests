@@ -3,7 +3,7 @@ import test_tabs { BrowserTab, css, open_blank_tab }
 import server/scenarios { move_clock, wait }
 import ../share/job { Span }
 import ./helpers/accounts { signed_in }
-import ./helpers/job_steps { ask, withdraw_as }
+import ./helpers/job_steps { the_job, withdraw_as }
 import ./helpers/mail { from_now }
 import ./helpers/pages { open_in }
 import ./helpers/scenes { on_sample }
@@ -12,7 +12,7 @@ import ./helpers/times { set_clock, utc }
 with scenarios, test_tabs
 
 fn ask_for_four_hours(start: Str) -> Text {
-  ask(signed_in("sam"), "mill", [(1, 1)], Span { start: utc(start), end: utc(start) + 4h })
+  the_job(Span { start: utc(start), end: utc(start) + 4h })
 }
 
 test "a window shows its year on each page unless it's this year, and always does in mail" {

@@ -4,7 +4,7 @@ import ./journal
 import ./notices
 import ./helpers/accounts { signed_in }
 import ./helpers/job_steps {
-  bank_job, finish_as, reply, revise, sheet_of, sign_as, start_as, withdraw_as,
+  bank_job, finish_as, reply, revise, sheet_of, sign_as, signed_job, start_as, withdraw_as,
 }
 import ./helpers/scenes { on_sample }
 import ./helpers/times { hours }
@@ -14,8 +14,7 @@ with scenarios
 test "a splicer opens the closure in its window and finishes, and the log tells it all"
     with test_tabs {
   on_sample(() => {
-    id = bank_job("mill", hours(10, 12))
-    sign_as("dana", id)
+    id = signed_job(hours(10, 12))
     expect start_as("sam", id) fails e and e.message == "The window hasn't opened yet."
     expect signed_in("sam").open_tab("/permits/{id}").is_disabled("The window hasn't opened")
 
@@ -99,8 +98,7 @@ test "withdrawing asks first, frees the night, and is final" with test_tabs {
 
 test "the log says what a change added, dropped and canceled" {
   on_sample(() => {
-    id = bank_job("mill", hours(23, 27))
-    sign_as("dana", id)
+    id = signed_job(hours(23, 27))
     revise(id, [(1, 2), (2, 12)], hours(47, 51))
     expect signed_in("dana").send(Server.journal.of_permit(id))[..4].map(line => line.text) == [
       "The signature was canceled",

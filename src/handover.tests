@@ -2,42 +2,24 @@ import calls { Edit }
 import tasks
 import test_tabs { BrowserTab, css }
 import server/scenarios { anonymous, Checkpoint, kill, set_peer, start, wait }
-import ../share/role { Role }
 import ./field_work
 import ./people { Post }
 import ./reminders
 import ./reset
 import ./sheet
 import ./signing
-import ./helpers/accounts { id_of, invited, mailed_code, signed_in }
+import ./helpers/accounts { give_post, invited, mailed_code, set_disabled, signed_in }
 import ./helpers/job_steps {
-  bank_job, finish_as, hand_over, handing, log_of, reply, revise, seen_terms, sheet_of, sign_as,
-  start_as, the_job, withdraw_as,
+  bank_job, finish_as, hand_over, handing, log_of, reply, revise, seen_terms, send_back_as,
+  sheet_of, sign_as, signed_job, start_as, the_job, withdraw_as,
 }
-import ./helpers/mail { from_now, subjects }
+import ./helpers/mail { from_now, only_mail_about, subjects }
 import ./helpers/no_cut_times { forbid }
 import ./helpers/pages { fibers_with }
 import ./helpers/scenes { in_january }
 import ./helpers/times { night, set_clock, weekly }
 
 with scenarios
-
-fn account_id(name: Str) -> Text { id_of(signed_in("admin"), name) }
-
-fn signed_job() -> Text {
-  id = bank_job("mill", night(21))
-  sign_as("dana", id)
-  id
-}
-
-fn set_role(name: Str, was: Role, now: Post) {
-  change = Edit.of(Post { role: was }, now)
-  _ = signed_in("admin").send(Server.people.set_post(account_id(name), change))
-}
-
-fn set_disabled(name: Str, is_disabled: Bool) {
-  signed_in("admin").send(Server.people.set_disabled(account_id(name), is_disabled))
-}
 
 fn handovers_in_log(id: Str) -> List<Text> { log_of(id).filter(line => line.contains(" handed ")) }
 
@@ -121,11 +103,10 @@ test "a splicer who becomes a duty officer can't sign a permit that has been the
     kill()
     start([])
     for name in ["sam", "tess", "uma"] {
-      set_role(name, :splicer, Post { role: :officer })
+      give_post(name, Post { role: :officer })
       expect signed_in(name).send(Server.sheet.one(id)).steps == [:remind, :withdraw, :hand_over]
       expect sign_as(name, id) fails e and e.message.starts_with("Another duty officer")
-      expect signed_in(name).send(Server.signing.send_back(seen_terms(id), "No.")) fails e
-        and e.message.starts_with("Another duty officer")
+      expect send_back_as(name, id, "No.") fails e and e.message.starts_with("Another duty officer")
     }
 
     sign_as("dana", id)
@@ -138,8 +119,8 @@ fn names_offered(id: Str) -> List<Text> {
 
 test "a duty officer who becomes a splicer isn't handed a permit that has their signature" {
   in_january(() => {
-    id = signed_job()
-    set_role("dana", :officer, Post { role: :splicer })
+    id = signed_job(night(21))
+    give_post("dana", Post { role: :splicer })
     match each(0..3) {
       0 => {}
       1 => {
@@ -153,16 +134,16 @@ test "a duty officer who becomes a splicer isn't handed a permit that has their 
     (log, since) = (log_of(id), from_now())
     expect hand_over(each("omar", "sam"), id, "dana") fails e
       and e.message == "They signed this permit, so it has to go to someone else."
-    expect all_mail(id, since).is_empty() and log_of(id) == log
+    expect only_mail_about(id, since).is_empty() and log_of(id) == log
   })
 }
 
 test "they can have it once their signature has gone, even if another has taken its place"
     with test_tabs {
   in_january(() => {
-    id = signed_job()
-    set_role("dana", :officer, Post { role: :splicer })
-    signed_in("omar").send(Server.signing.send_back(seen_terms(id), "Say why."))
+    id = signed_job(night(21))
+    give_post("dana", Post { role: :splicer })
+    send_back_as("omar", id, "Say why.")
     if each(false, true) { sign_as("omar", id) }
     expect names_offered(id) == ["Dana Whitlock", "Tess Lindgren"]
     tab = page_of("omar", id)
@@ -173,28 +154,14 @@ test "they can have it once their signature has gone, even if another has taken 
 
 test "or if they only sent it back" {
   in_january(() => {
-    id = signed_job()
-    signed_in("dana").send(Server.signing.send_back(seen_terms(id), "Say why."))
-    set_role("dana", :officer, Post { role: :splicer })
+    id = signed_job(night(21))
+    send_back_as("dana", id, "Say why.")
+    give_post("dana", Post { role: :splicer })
     expect hand_over("omar", id, "dana") succeeds
   })
 }
 
 // ## Mail
-
-// Each letter since then, as its reader and what its subject says after the permit and the closure.
-fn all_mail(id: Str, since: Checkpoint) -> List<Text> {
-  wait(5s)
-  names: List<Text> = ["sam", "tess", "dana", "omar", "admin", "bea", "hugo", "kit"]
-  found = names.flat_map(name => {
-    since.outgoing_calls("MAIL {name}@example.com").map(letter => {
-      Text("{name}: {letter.header("subject").strip_prefix("{id} at Mill Street ") else "?"}")
-    })
-  })
-
-  expect found.size == since.outgoing_calls("MAIL").size
-  found
-}
 
 fn body_to(name: Str, since: Checkpoint) -> List<Text> {
   since.outgoing_calls("MAIL {name}@example.com")[0].body.lines().map(line => Text(line))
@@ -206,7 +173,7 @@ test "both splicers hear of a duty officer's handover, and only the new one of w
     id = bank_job("mill", night(21))
     since = from_now()
     hand_over("omar", id, "tess")
-    expect all_mail(id, since) == ["sam: was handed to Tess Lindgren", "tess: is now yours"]
+    expect only_mail_about(id, since) == ["sam: was handed to Tess Lindgren", "tess: is now yours"]
     for name in ["sam", "tess"] {
       expect body_to(name, since) == [
         "Fault repair, Thu 21 Jan 2027 23:00 to Fri 03:00 UTC",
@@ -219,7 +186,7 @@ test "both splicers hear of a duty officer's handover, and only the new one of w
     expect sheet_of(id).status is :ready and sheet_of(id).parties[0].is_exception
     since_handed = from_now()
     sign_as("dana", id)
-    expect all_mail(id, since_handed)
+    expect only_mail_about(id, since_handed)
       == ["tess: is signed", "bea: is approved", "hugo: is approved", "kit: is approved"]
   })
 }
@@ -227,10 +194,10 @@ test "both splicers hear of a duty officer's handover, and only the new one of w
 test "the mail doesn't call a permit ready to sign if its page says that it's blocked" {
   in_january(() => {
     id = bank_job("mill", night(21))
-    sign_as("dana", bank_job("yard", night(21)))
+    _ = signed_job(night(21), closure_id: "yard")
     since = from_now()
     hand_over("sam", id, "tess")
-    expect all_mail(id, since) == ["tess: is now yours"]
+    expect only_mail_about(id, since) == ["tess: is now yours"]
     expect body_to("tess", since)[1] == "Status: Blocked"
   })
 }
@@ -239,7 +206,7 @@ test "an old splicer with a new post is only mailed if they're still one of the 
   in_january(() => {
     id = the_job(night(21))
     post = each(Post { role: :officer }, Post { role: :customer, company_id: "bank" })
-    set_role("sam", :splicer, post)
+    give_post("sam", post)
     since = from_now()
     hand_over("dana", id, "tess")
     expect subjects("tess", since).size == 1
@@ -251,12 +218,12 @@ test "while the relay is down, a handover replaces its splicers' waiting mail, a
   in_january(() => {
     since = from_now()
     set_peer("smtp", :down)
-    id = signed_job()
+    id = signed_job(night(21))
     hand_over("dana", id, "tess")
     hand_over("tess", id, "sam")
     set_peer("smtp", :ok)
     wait(30m)
-    expect all_mail(id, since).filter(line => not line.ends_with("has every consent"))
+    expect only_mail_about(id, since).filter(line => not line.ends_with("has every consent"))
       == ["sam: is now yours", "bea: is approved", "hugo: is approved", "kit: is approved"]
   })
 }
@@ -291,7 +258,7 @@ fn splicer_in(tab: BrowserTab) -> Text { copy tab.texts(css(".facts dd"))[3] }
 
 test "a splicer hands a signed job over, and nothing else about it changes" with test_tabs {
   in_january(() => {
-    id = signed_job()
+    id = signed_job(night(21))
     customers = ["bea", "hugo", "kit"].flat_map(name => {
       [signed_in(name).open_tab("/"), signed_in(name).open_tab("/jobs/{id}")]
     })
@@ -313,7 +280,7 @@ test "a splicer hands a signed job over, and nothing else about it changes" with
       "Sam Okafor requested the permit for Thu 21 Jan, 23:00 – Fri 03:00",
     ]
 
-    expect all_mail(id, since) == ["tess: is now yours"]
+    expect only_mail_about(id, since) == ["tess: is now yours"]
     expect body_to("tess", since)[1] == "Status: Signed"
     expect customers.map(it => it.screen()) == pages
 
@@ -328,7 +295,7 @@ test "a job that's sent back waits on its new splicer, and the old one's open fo
     with test_tabs {
   in_january(() => {
     id = bank_job("mill", night(21))
-    signed_in("dana").send(Server.signing.send_back(seen_terms(id), "Say why."))
+    send_back_as("dana", id, "Say why.")
     form = signed_in("sam").open_tab("/permits/{id}/change")
     form.type("Notes for the crew", "Sam's notes.")
     form.set_network(:late_request(5s))
@@ -356,7 +323,7 @@ test "a job that's sent back waits on its new splicer, and the old one's open fo
 test "a job that overruns is finished by its new splicer, and is then theirs for good"
     with test_tabs {
   in_january(() => {
-    id = signed_job()
+    id = signed_job(night(21))
     set_clock("2027-01-21T23:00")
     start_as("sam", id)
     set_clock("2027-01-22T03:30")
@@ -382,7 +349,7 @@ test "a missed job is taken from a disabled splicer, and handed back once they'r
     set_disabled("sam", true)
     since = from_now()
     hand_over_in(page_of("dana", id), "Tess Lindgren")
-    expect all_mail(id, since) == ["tess: is now yours"]
+    expect only_mail_about(id, since) == ["tess: is now yours"]
     expect body_to("tess", since)[1] == "Status: Window missed"
     revise(id, [(1, 1)], night(28), name: "tess")
     expect subjects("bea", since) == ["{id} at Mill Street needs your consent"]
@@ -466,7 +433,7 @@ test "of two handovers at once, just one is made" (_order: u32) {
 
 test "a job that's started just as it's handed over is the new splicer's either way" (_order: u32) {
   in_january(() => {
-    id = signed_job()
+    id = signed_job(night(21))
     set_clock("2027-01-21T23:00")
     people = [signed_in("sam"), signed_in("dana")]
     sent = [Server.field_work.start(seen_terms(id)), handing(id, "tess")]

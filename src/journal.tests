@@ -3,10 +3,9 @@ import server/scenarios { kill, move_clock, start }
 import ./people { Post }
 import ./planning
 import ./reminders
-import ./signing
 import ./helpers/accounts { id_of, signed_in }
 import ./helpers/job_steps {
-  ask, bank_job, plan_of, reply, seen_terms, sheet_of, sign_as, withdraw_as,
+  ask, bank_job, plan_of, reply, seen_terms, send_back_as, sheet_of, sign_as, withdraw_as,
 }
 import ./helpers/scenes { on_sample }
 import ./helpers/times { hours }
@@ -29,7 +28,7 @@ test "the log reads back each step in order, with who took it and when, after a 
     move_clock(1h)
     reply(signed_in("kit"), id, :acknowledged)
     reply(signed_in("bea"), id)
-    signed_in("omar").send(Server.signing.send_back(seen_terms(id), "Say why."))
+    send_back_as("omar", id, "Say why.")
     move_clock(1h)
     sam.send(Server.planning.revise(seen_terms(id), plan_of([(1, 1)], hours(23, 27), "High loss.")))
     sign_as("dana", id)

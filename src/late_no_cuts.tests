@@ -9,10 +9,10 @@ import ./no_cuts { NoCutForm }
 import ./notices
 import ./people { Post }
 import ./signing
-import ./helpers/accounts { id_of, joined, signed_in }
+import ./helpers/accounts { give_post, joined, signed_in }
 import ./helpers/job_steps {
-  answer_to, ask, bank_job, log_of, reply, revise, seen_terms, sheet_of, sign_as, start_as, the_job,
-  withdraw_as,
+  answer_to, ask, bank_job, log_of, reply, revise, seen_terms, sheet_of, sign_as, signed_job,
+  start_as, the_job, withdraw_as,
 }
 import ./helpers/mail { from_now, subjects }
 import ./helpers/no_cut_times { forbid, forbid_settlement, lift_oldest, settlement }
@@ -21,12 +21,6 @@ import ./helpers/scenes { in_january }
 import ./helpers/times { between, night, set_clock }
 
 with scenarios
-
-fn signed_for(day: Int) -> Text {
-  id = bank_job("mill", night(day))
-  sign_as("dana", id)
-  id
-}
 
 fn for_all(schedule: Schedule) -> NoCutForm { NoCutForm { circuit_id: none, schedule, reason: "" } }
 
@@ -50,7 +44,7 @@ fn is_taken_back(id: Str) -> Bool {
 test "a new time takes a consent back once its job has been shown, with the usual log and mail"
     with test_tabs {
   in_january(() => {
-    (id, tab) = (signed_for(21), signed_in("bea").open_tab("/circuits"))
+    (id, tab) = (signed_job(night(21)), signed_in("bea").open_tab("/circuits"))
     since = from_now()
     fill_in_once(tab, "2027-01-22T03:00", "2027-01-22T06:00")
     tab.type("Covers", "trading")
@@ -88,7 +82,7 @@ test "a job is left alone if the time only touches it or is for another circuit,
       ("02:59", "trading_backup", false),
       ("02:59", "trading", true),
     )
-    id = signed_for(21)
+    id = signed_job(night(21))
     set_clock("2027-01-21T23:00")
     if is_started { start_as("sam", id) }
     (was, log, since) = (sheet_of(id), log_of(id), from_now())
@@ -103,14 +97,15 @@ test "a job is left alone if the time only touches it or is for another circuit,
 test "it takes back each consent that it runs into, and touches no other answer or job" {
   in_january(() => {
     (sam, bea) = (signed_in("sam"), signed_in("bea"))
-    (later, missed, withdrawn) = (signed_for(26), signed_for(11), signed_for(19))
+    (later, missed, withdrawn) =
+      (signed_job(night(26)), signed_job(night(11)), signed_job(night(19)))
     shared = ask(sam, "bridge", [(1, 1), (1, 3)], night(18))
     for name in ["bea", "hugo"] { reply(signed_in(name), shared) }
     (declined, warned) = (the_job(night(18)), ask(sam, "mill", [(1, 3)], night(18)))
     reply(bea, declined, :declined("Month end."))
     reply(bea, warned, :acknowledged)
     withdraw_as("sam", withdrawn)
-    others = [missed, withdrawn, declined, warned, the_job(night(25)), signed_for(20)]
+    others = [missed, withdrawn, declined, warned, the_job(night(25)), signed_job(night(20))]
     set_clock("2027-01-12T03:00")
     logs = others.map(id => log_of(id))
 
@@ -142,9 +137,8 @@ test "a time that's added again is a new one, and takes an exception back even a
 // ## At the same time
 
 fn second_contact() -> TestClient {
-  (ben, admin, waiting) = (joined("ben"), signed_in("admin"), Post { role: :customer })
-  posting = Edit.of(waiting, Post { ..waiting, company_id: "bank" })
-  _ = admin.send(Server.people.set_post(id_of(admin, "ben"), posting))
+  ben = joined("ben")
+  give_post("ben", Post { role: :customer, company_id: "bank" })
   ben
 }
 
@@ -229,7 +223,7 @@ test "a time that's added as the job is signed leaves it declined and unsigned" 
 
 test "of a start and a time that's added at once, just one is saved" (_order: u32) {
   in_january(() => {
-    id = signed_for(18)
+    id = signed_job(night(18))
     set_clock("2027-01-18T23:00")
     (sam, bea) = (signed_in("sam"), signed_in("bea"))
     (starting, confirming) = (Server.field_work.start(seen_terms(id)), adding(bea, settlement()))

@@ -7,7 +7,9 @@ import ./planning
 import ./reminders
 import ./signing
 import ./helpers/accounts { id_of, signed_in }
-import ./helpers/job_steps { ask, bank_job, reply, revise, seen_terms, sign_as, withdraw_as }
+import ./helpers/job_steps {
+  ask, bank_job, reply, revise, seen_terms, sign_as, the_job, withdraw_as,
+}
 import ./helpers/mail { from_now, subjects }
 import ./helpers/rows { marked, requested }
 import ./helpers/scenes { on_sample }
@@ -48,7 +50,7 @@ test "a customer gets no mail when another's strands or answer change" {
 
 test "the officers hear when it's their turn, and the rest hear what comes of it" {
   on_sample(() => {
-    (id, since) = (ask(signed_in("sam"), "mill", [(1, 1)], hours(23, 27)), from_now())
+    (id, since) = (the_job(hours(23, 27)), from_now())
     reply(signed_in("bea"), id)
     expect subjects("omar", since) == ["{id} at Mill Street has every consent"]
     sign_as("dana", id)
@@ -176,7 +178,7 @@ test "however the relay fails, a customer's last mail about a job agrees with th
   on_sample(() => {
     since = from_now()
     set_peer("smtp", :down)
-    id = ask(signed_in("sam"), "mill", [(1, 1)], hours(23, 27))
+    id = the_job(hours(23, 27))
     for turn in turns { take_turn(turn, id) }
     set_peer("smtp", :ok)
     wait(20m)

@@ -3,7 +3,7 @@ import server/scenarios { becomes_true, move_clock, TestClient, wait }
 import ./journal
 import ./helpers/accounts { signed_in }
 import ./helpers/job_steps {
-  ask, bank_job, reply, revise, sheet_of, sign_as, start_as, withdraw_as,
+  ask, reply, revise, sheet_of, sign_as, signed_job, start_as, the_job, withdraw_as,
 }
 import ./helpers/mail { from_now, subjects }
 import ./helpers/pages { fibers_with }
@@ -73,8 +73,7 @@ test "a customer is shown just their own strands, and what becomes of each circu
 
 test "an owner who only shares a tray can acknowledge, but can't hold the job up" with test_tabs {
   on_sample(() => {
-    (id, kit, bea) =
-      (ask(signed_in("sam"), "mill", [(1, 1)], hours(23, 27)), signed_in("kit"), signed_in("bea"))
+    (id, kit, bea) = (the_job(hours(23, 27)), signed_in("kit"), signed_in("bea"))
     expect reply(kit, id, each(:consented, :declined("No."))) fails e
       and e.message.contains("isn't asked")
     expect reply(bea, id, :acknowledged) fails e and e.message.contains("a yes or a no")
@@ -110,7 +109,7 @@ test "a warning isn't counted as seen for a tray that's opened later" {
 
 test "nobody answers a job that isn't theirs, or whose window has passed" {
   on_sample(() => {
-    (id, bea) = (ask(signed_in("sam"), "mill", [(1, 1)], hours(23, 27)), signed_in("bea"))
+    (id, bea) = (the_job(hours(23, 27)), signed_in("bea"))
     consent = Server.notices.answer(Seen.of(bea.send(Server.notices.one(id)).question), :consented)
     expect signed_in("tran").send(consent) fails e and e.kind is :not_found
     for name in ["sam", "dana", "admin"] {
@@ -154,8 +153,7 @@ test "a customer's first screen sorts their jobs by what's wanted of them" with 
 test "a job stays on its customer's first screen for as long as their strands are cut"
     with test_tabs {
   on_sample(() => {
-    id = bank_job("mill", hours(10, 12))
-    sign_as("dana", id)
+    id = signed_job(hours(10, 12))
     move_clock(1h)
     start_as("sam", id)
     move_clock(24h * each(1, 91))
@@ -180,7 +178,7 @@ test "an owner is told when both their paths are marked, and can take consent ba
 
 test "an owner who keeps changing their answer has to wait, but can always take consent back" {
   on_sample(() => {
-    (id, bea) = (ask(signed_in("sam"), "mill", [(1, 1)], hours(23, 27)), signed_in("bea"))
+    (id, bea) = (the_job(hours(23, 27)), signed_in("bea"))
     for _ in 1..=10 {
       reply(bea, id, :declined("No."))
       reply(bea, id)
@@ -204,7 +202,7 @@ test "no run of answers in one hour floods a permit's log or the crew's mail" (
   is_asked: Bool,
 ) {
   on_sample(() => {
-    (id, since) = (ask(signed_in("sam"), "mill", [(1, 1)], hours(23, 27)), from_now())
+    (id, since) = (the_job(hours(23, 27)), from_now())
     contact = signed_in(if is_asked { "bea" } else { "kit" })
     for turn in 0..45 {
       question = contact.send(Server.notices.one(id)).question

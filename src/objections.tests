@@ -2,9 +2,8 @@
 import test_tabs { BrowserTab, css }
 import server/scenarios { wait }
 import ../share/status { Status }
-import ./signing
 import ./helpers/accounts { signed_in }
-import ./helpers/job_steps { bank_job, log_of, seen_terms, sheet_of, sign_as }
+import ./helpers/job_steps { bank_job, log_of, send_back_as, sheet_of, sign_as, signed_job }
 import ./helpers/mail { from_now }
 import ./helpers/pages { fibers_with }
 import ./helpers/rows { marked }
@@ -14,16 +13,6 @@ import ./helpers/times { night }
 with scenarios, test_tabs
 
 const gas_leak = "Gas leak in the manhole"
-
-fn signed_job() -> Text {
-  id = bank_job("mill", night(21))
-  sign_as("dana", id)
-  id
-}
-
-fn send_back(id: Str, reason: Str) {
-  signed_in("dana").send(Server.signing.send_back(seen_terms(id), reason))
-}
 
 fn change_form(id: Str) -> BrowserTab { signed_in("sam").open_tab("/permits/{id}/change") }
 
@@ -39,12 +28,14 @@ fn is_in_view(tab: BrowserTab, reason: Str, window_height: Int) -> Bool {
 test "the first press after a sending back saves nothing and shows why, on any screen" {
   set_time_limit(2m)
   in_january(() => {
-    (id, (width, height)) = (signed_job(), each((1366, 768), (390, 800), (1440, 900)))
+    (id, (width, height)) = (signed_job(night(21)), each((1366, 768), (390, 800), (1440, 900)))
     tab = change_form(id)
     tab.resize(width, height)
     tab.click("tray 4 aqua, spare")
     if width == 390 { tab.type("Notes for the crew", "Bring the pump.") }
-    send_back(id, each(Text(gas_leak), "{gas_leak}. ".repeat(40)))  // The second is the longest.
+
+    // The second is the longest.
+    send_back_as("dana", id, each(Text(gas_leak), "{gas_leak}. ".repeat(40)))
     (since, log, notes) = (from_now(), log_of(id), tab.value("Notes for the crew"))
 
     tab.click("Save and send")
@@ -63,8 +54,8 @@ test "the first press after a sending back saves nothing and shows why, on any s
 
 test "the first press saves if it was sent back before the form opened" {
   in_january(() => {
-    id = signed_job()
-    send_back(id, gas_leak)
+    id = signed_job(night(21))
+    send_back_as("dana", id, gas_leak)
     change_form(id).click("Save and send")
     expect sheet_of(id).status is :ready
   })
@@ -99,10 +90,10 @@ test "whatever would end a sending back takes a second press, however the first 
     if timing is :on_the_way {
       tab.set_network(:late_request(5s))
       press_in(tab, press)
-      send_back(id, gas_leak)
+      send_back_as("dana", id, gas_leak)
       tab.set_network(:ok)
     } else {
-      send_back(id, gas_leak)
+      send_back_as("dana", id, gas_leak)
       if timing is :long_before { wait(1m) }
       press_in(tab, press, is_double: each(false, true))
     }
@@ -121,7 +112,7 @@ test "a change is saved just if the form has put any reason that stands in front
 ) {
   set_time_limit(2m)
   in_january(() => {
-    id = signed_job()
+    id = signed_job(night(21))
     tab = change_form(id)
     var unseen: Str? = none
     for turn in turns {
@@ -129,7 +120,7 @@ test "a change is saved just if the form has put any reason that stands in front
       match turn {
         :send_back(is_usual_reason) if status is not :sent_back => {
           reason = if is_usual_reason { gas_leak } else { "A storm is due" }
-          send_back(id, reason)
+          send_back_as("dana", id, reason)
           unseen = reason
         }
         :sign if status is not :signed => {

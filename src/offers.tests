@@ -4,16 +4,15 @@ import server/scenarios { wait }
 import ./home
 import ./preview
 import ./helpers/accounts { signed_in }
-import ./helpers/job_steps { ask, bank_job, reply, sheet_of, sign_as, the_job, withdraw_as }
+import ./helpers/job_steps { ask, reply, sheet_of, sign_as, signed_job, the_job, withdraw_as }
 import ./helpers/no_cut_times { forbid, forbid_settlement, settlement_warning }
-import ./helpers/pages { open_in }
+import ./helpers/pages { blue, open_in }
 import ./helpers/rows { marked }
 import ./helpers/scenes { in_january }
 import ./helpers/times { between, night, weekly }
 
 with scenarios, test_tabs
 
-const blue = "tray 1 blue, Trading floor A"
 const green = "tray 1 green, Imaging link A"
 const no_offer = "No clear window in the next 60 days"
 
@@ -102,8 +101,7 @@ test "offers are on the 60 dates after the typed one, and may be requested" {
 test "the form to change a permit offers windows too, and the permit isn't in its own way" {
   in_january(() => {
     forbid_settlement()
-    id = bank_job("mill", night(20))
-    sign_as("dana", id)
+    id = signed_job(night(20))
     for day in [20, 21] { _ = ask(signed_in("tess"), "yard", [(1, 1)], night(day)) }
 
     // A signed permit has its night, so the form warns of no request for it.

@@ -4,7 +4,7 @@ import server/scenarios { checkpoint, kill, move_clock, set_peer, start, wait }
 import ./people { Post }
 import ./planning
 import ./reminders
-import ./helpers/accounts { id_of, signed_in }
+import ./helpers/accounts { give_post, set_disabled, signed_in }
 import ./helpers/job_steps {
   finish_as, plan_of, reply, revise, seen_terms, sheet_of, sign_as, start_as, the_job, withdraw_as,
 }
@@ -96,8 +96,7 @@ test "mail is tried for three days before the crew is told, however the relay ha
     expect unreached(id) == everyone
     for party in sheet_of(id).parties { expect 72h <= party.undelivered[0].at - began < 76h }
 
-    admin = signed_in("admin")
-    admin.send(Server.people.set_disabled(id_of(admin, "kit"), true))
+    set_disabled("kit", true)
     expect unreached(id) == ["Bea Castellan", "Hugo Marsh"]
   })
 }
@@ -171,7 +170,7 @@ test "a letter that's replaced on its way is no failure if it's refused, and cou
 
 test "each contact has their own line for each permit, and a colleague's answer clears them" {
   with_own_relay(() => {
-    post_to("alma", "bank")
+    give_post("alma", Post { role: :customer, company_id: "bank" })
     for name in ["bea", "alma"] { Relay.treat(name, :refuses) }
     (first, second) = (the_job(hours(39, 43)), the_job(hours(63, 67)))
     expect unreached(first).sorted() == ["Alma Reyes", "Bea Castellan"]
@@ -184,21 +183,13 @@ test "each contact has their own line for each permit, and a colleague's answer 
   })
 }
 
-fn post_to(name: Str, company_id: Str) {
-  admin = signed_in("admin")
-  person = admin.send(Server.people.list()).first_where(it => it.email == "{name}@example.com")
-    else panic("the sample has them")
-  post = Post { role: :customer, company_id }
-  _ = admin.send(Server.people.set_post(person.id, Edit.of(person.post, post)))
-}
-
 test "a line doesn't follow a contact to another company, or come back with them" {
   with_own_relay(() => {
     Relay.treat("kit", each(:refuses, :refuses_after(3s)))
     id = the_job(hours(39, 43))
     wait(1s)
     for company_id in ["hospital", "mobile"] {
-      post_to("kit", company_id)
+      give_post("kit", Post { role: :customer, company_id })
       expect unreached(id).is_empty()
     }
   })
@@ -208,7 +199,7 @@ test "a line is only shown while the permit touches that company, and is open" {
   with_own_relay(() => {
     Relay.treat("kit", :refuses)
     id = the_job(hours(39, 43))
-    post_to("kit", "mobile")
+    give_post("kit", Post { role: :customer, company_id: "mobile" })
     expect unreached(id) == ["Kit Abara"]
     revise(id, [(2, 12)], hours(39, 43))
     expect unreached(id).is_empty()
@@ -256,7 +247,10 @@ test "after any run of letters, answers and moves, a line has the latest failure
           model.failed_in_hour = none
         }
         :leave => {
-          for company_id in ["hospital", "mobile"] { post_to("kit", company_id) }
+          for company_id in ["hospital", "mobile"] {
+            give_post("kit", Post { role: :customer, company_id })
+          }
+
           model = Model {}
         }
       }

@@ -2,7 +2,7 @@ import test_tabs { css, open_blank_tab }
 import server/scenarios { anonymous, kill, start, TestClient, wait }
 import ./sheet { Sheet }
 import ./helpers/accounts { sign_in_by_form, signed_in }
-import ./helpers/job_steps { ask, bank_job, plan_of, sheet_of, sign_as }
+import ./helpers/job_steps { ask, bank_job, plan_of, sheet_of, sign_as, the_job }
 import ./helpers/pages { fibers_with }
 import ./helpers/rows { marked }
 import ./helpers/scenes { on_sample }
@@ -55,7 +55,7 @@ test "only a splicer requests a permit, and only the crew reads one" {
       expect ask(signed_in(name), "mill", [(1, 1)], hours(23, 27)) fails e and e.kind is :forbidden
     }
 
-    id = ask(signed_in("sam"), "mill", [(1, 1)], hours(23, 27))
+    id = the_job(hours(23, 27))
     expect signed_in("bea").send(Server.sheet.one(id)) fails e and e.kind is :forbidden
     expect anonymous().send(Server.sheet.one(id)) fails e and e.kind is :signed_out
   })

@@ -7,8 +7,10 @@ import ./notices
 import ./planning
 import ./signing
 import ./helpers/accounts { signed_in }
-import ./helpers/job_steps { ask, plan_of, reply, revise, seen_terms, sheet_of, sign_as }
-import ./helpers/pages { fibers_with }
+import ./helpers/job_steps {
+  plan_of, reply, revise, seen_terms, send_back_as, sheet_of, sign_as, signed_job, the_job,
+}
+import ./helpers/pages { blue, fibers_with }
 import ./helpers/rows { marked }
 import ./helpers/scenes { on_sample }
 import ./helpers/times { hours }
@@ -16,16 +18,13 @@ import ./helpers/times { hours }
 with scenarios
 
 // It cuts the bank and the hospital.
-fn signed_job(window: Span = hours(23, 27)) -> Text {
-  id = ask(signed_in("sam"), "mill", [(1, 1), (1, 3)], window)
-  for name in ["bea", "hugo"] { reply(signed_in(name), id) }
-  sign_as("dana", id)
-  id
+fn signed_for_two_owners(window: Span = hours(23, 27)) -> Text {
+  signed_job(window, positions: [(1, 1), (1, 3)])
 }
 
 test "adding strands cancels the signature, and asks only their owners afresh" with test_tabs {
   on_sample(() => {
-    tab = signed_in("sam").open_tab("/permits/{signed_job()}")
+    tab = signed_in("sam").open_tab("/permits/{signed_for_two_owners()}")
     tab.click("Change")
     tab.click("tray 1 brown, Imaging link A")
     tab.click("tray 1 red, Dock mast")
@@ -40,7 +39,7 @@ test "adding strands cancels the signature, and asks only their owners afresh" w
 
 test "moving the window clears every consent" with test_tabs {
   on_sample(() => {
-    tab = signed_in("sam").open_tab("/permits/{signed_job()}/change")
+    tab = signed_in("sam").open_tab("/permits/{signed_for_two_owners()}/change")
     tab.type("Until", "02:00")
     expect tab.has_text(css(".cost"), "Harbor Bank and St. Brigid's Hospital will be asked afresh.")
     tab.click("Save and send")
@@ -51,7 +50,7 @@ test "moving the window clears every consent" with test_tabs {
 test "dropping a strand or adding a note costs nothing, even if the window has seconds"
     with test_tabs {
   on_sample(() => {
-    id = signed_job(Span { start: hours(23, 27).start + 30s, end: hours(23, 27).end })
+    id = signed_for_two_owners(Span { start: hours(23, 27).start + 30s, end: hours(23, 27).end })
     tab = signed_in("sam").open_tab("/permits/{id}/change")
     tab.click("tray 1 green, Imaging link A")
     tab.type("Notes for the crew", "Only the bank's after all.")
@@ -63,7 +62,7 @@ test "dropping a strand or adding a note costs nothing, even if the window has s
 
 test "nobody consents to, or signs, a plan that has changed since they saw it" {
   on_sample(() => {
-    (id, bea) = (ask(signed_in("sam"), "mill", [(1, 1)], hours(23, 27)), signed_in("bea"))
+    (id, bea) = (the_job(hours(23, 27)), signed_in("bea"))
     (question, terms) = (bea.send(Server.notices.one(id)).question, seen_terms(id))
     if each(true, false) {
       revise(id, [(1, 1), (1, 2)], hours(23, 27))
@@ -84,7 +83,7 @@ test "nobody consents to, or signs, a plan that has changed since they saw it" {
 
 test "an owner's open page stops their first press after the window has moved" with test_tabs {
   on_sample(() => {
-    id = ask(signed_in("sam"), "mill", [(1, 1)], hours(23, 27))
+    id = the_job(hours(23, 27))
     tab = signed_in("bea").open_tab("/jobs/{id}")
     revise(id, [(1, 1)], hours(47, 51))
     wait(3s)
@@ -97,7 +96,7 @@ test "an owner's open page stops their first press after the window has moved" w
 
 test "only its splicer changes a permit, and a missed one needs a new window" {
   on_sample(() => {
-    id = signed_job()
+    id = signed_for_two_owners()
     for name in ["tess", "dana", "admin", "bea"] {
       expect revise(id, [(1, 1)], hours(23, 27), name: name) fails e and e.kind is :forbidden
     }
@@ -113,8 +112,8 @@ test "only its splicer changes a permit, and a missed one needs a new window" {
 
 test "saving a permit that was sent back returns it to the duty officer" {
   on_sample(() => {
-    id = signed_job()
-    signed_in("dana").send(Server.signing.send_back(seen_terms(id), "Say why."))
+    id = signed_for_two_owners()
+    send_back_as("dana", id, "Say why.")
     expect sheet_of(id).status is :sent_back
     revise(id, [(1, 1), (1, 3)], hours(23, 27))
     expect sheet_of(id).status is :ready
@@ -123,7 +122,7 @@ test "saving a permit that was sent back returns it to the duty officer" {
 
 test "a form that was left open doesn't undo a change that was made elsewhere" with test_tabs {
   on_sample(() => {
-    id = ask(signed_in("sam"), "mill", [(1, 1)], hours(23, 27))
+    id = the_job(hours(23, 27))
     tab = signed_in("sam").open_tab("/permits/{id}/change")
     revise(id, [(1, 1), (1, 3)], hours(47, 51))
     for name in ["bea", "hugo"] { reply(signed_in(name), id) }
@@ -160,7 +159,7 @@ fn with_entered(plan: Plan, part: Part) -> Plan {
 test "a form saves the part that was changed in it, beside any other that has changed since"
     with test_tabs {
   on_sample(() => {
-    (id, sam) = (signed_job(), signed_in("sam"))
+    (id, sam) = (signed_for_two_owners(), signed_in("sam"))
     (tab, here) = (sam.open_tab("/permits/{id}/change"), each(Part.all))
     elsewhere = with_entered(sheet_of(id).terms.plan, each(Part.all.filter(part => part != here)))
     has_begun = each(true, false)
@@ -184,7 +183,7 @@ test "each form in which strands are marked comes back whole, however it's left"
       ("sam", "/request/mill", [("Work", "resplice"), ("Until", "04:00")]),
       (
         "sam",
-        "/permits/{signed_job()}/change",
+        "/permits/{signed_for_two_owners()}/change",
         [("Notes for the crew", "Pump"), ("Until", "04:00")],
       ),
       ("admin", "/new-circuit", [("Name", "New link"), ("Owner", "college")]),
@@ -209,8 +208,10 @@ test "each form in which strands are marked comes back whole, however it's left"
 
 test "a form starts afresh once it's been sent or canceled" with test_tabs {
   on_sample(() => {
-    (path, button) =
-      each(("/request/mill", "Send for approval"), ("/permits/{signed_job()}/change", "Cancel"))
+    (path, button) = each(
+      ("/request/mill", "Send for approval"),
+      ("/permits/{signed_for_two_owners()}/change", "Cancel"),
+    )
 
     tab = signed_in("sam").open_tab(path)
     tab.click("tray 4 blue, spare")
@@ -225,9 +226,9 @@ test "a form starts afresh once it's been sent or canceled" with test_tabs {
 
 test "a splicer who is changing a permit is shown why it has just been sent back" with test_tabs {
   on_sample(() => {
-    id = signed_job()
+    id = signed_for_two_owners()
     tab = signed_in("sam").open_tab("/permits/{id}/change")
-    signed_in("dana").send(Server.signing.send_back(seen_terms(id), "A storm is due."))
+    send_back_as("dana", id, "A storm is due.")
     wait(3s)
     expect tab.is_visible("Sent back: A storm is due.")
   })

@@ -24,8 +24,8 @@ import ./signing
 import ./survey { ClosureForm }
 import ./helpers/accounts { invited, mailed_code, signed_in }
 import ./helpers/job_steps {
-  answer_to, ask, handing, plan_of, reply, revise, seen_terms, sheet_of, sign_as, start_as,
-  withdraw_as,
+  answer_to, ask, handing, plan_of, reply, revise, seen_terms, send_back_as, sheet_of, sign_as,
+  start_as, withdraw_as,
 }
 import ./helpers/mail { from_now }
 import ./helpers/no_cut_times { forbid }
@@ -107,7 +107,7 @@ fn go_to(stage: Stage, id: Str) {
       for party in asked { sam.send(Server.reminders.send(id, party.company.id)) }
       if asked.size > 1 { reply(signed_in("hugo"), id, :declined(gossip)) }
     }
-    :sent_back => signed_in("dana").send(Server.signing.send_back(seen_terms(id), gossip))
+    :sent_back => send_back_as("dana", id, gossip)
     :signed => {
       reply(signed_in("bea"), id)
       if asked.size > 1 {

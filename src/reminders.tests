@@ -1,9 +1,8 @@
 import test_tabs { css }
 import server/scenarios { kill, start, wait }
 import ./journal
-import ./people
-import ./helpers/accounts { id_of, signed_in }
-import ./helpers/job_steps { ask, reply, revise, withdraw_as }
+import ./helpers/accounts { set_disabled, signed_in }
+import ./helpers/job_steps { ask, log_of, reply, revise, withdraw_as }
 import ./helpers/mail { from_now, subjects }
 import ./helpers/scenes { on_sample }
 import ./helpers/times { hours }
@@ -65,8 +64,8 @@ test "the reminder goes with the window, and isn't sent for a job that's off" {
 
 test "an owner whose last contact has left is shown as having nobody to remind" with test_tabs {
   on_sample(() => {
-    (admin, sam) = (signed_in("admin"), signed_in("sam"))
-    admin.send(Server.people.set_disabled(id_of(admin, "hugo"), true))
+    sam = signed_in("sam")
+    set_disabled("hugo", true)
     id = ask(sam, "mill", [(1, 3)], hours(23, 27))
     expect sam.open_tab("/permits/{id}").has_text(css(".asked"), "Nobody answers for them yet.")
     expect sam.send(Server.reminders.send(id, "hospital")) fails e
@@ -76,11 +75,10 @@ test "an owner whose last contact has left is shown as having nobody to remind" 
 
 test "an owner with no contact isn't said to have been reminded automatically" {
   on_sample(() => {
-    admin = signed_in("admin")
-    admin.send(Server.people.set_disabled(id_of(admin, "hugo"), true))
+    set_disabled("hugo", true)
     id = ask(signed_in("sam"), "mill", [(1, 1), (1, 3)], hours(47, 51))
     wait(15h)
-    expect admin.send(Server.journal.of_permit(id)).map(line => line.text)
+    expect log_of(id)
       == ["Harbor Bank was reminded automatically", "Sam Okafor requested the permit for"]
   })
 }

@@ -6,9 +6,10 @@ import ./journal
 import ./notices
 import ./people { Post }
 import ./planning
-import ./helpers/accounts { id_of, signed_in }
+import ./helpers/accounts { give_post, signed_in }
 import ./helpers/job_steps {
-  ask, bank_job, finish_as, plan_of, reply, seen_terms, sheet_of, sign_as, start_as, withdraw_as,
+  ask, bank_job, finish_as, plan_of, reply, seen_terms, send_back_as, sheet_of, sign_as, signed_job,
+  start_as, withdraw_as,
 }
 import ./helpers/mail { from_now }
 import ./helpers/scenes { on_sample }
@@ -36,8 +37,7 @@ test "nobody else signs or sends back, and nobody signs once the window has pass
     id = bank_job("mill", hours(23, 27))
     for name in ["sam", "admin", "bea"] {
       expect sign_as(name, id) fails e and e.kind is :forbidden
-      expect signed_in(name).send(Server.signing.send_back(seen_terms(id), "No.")) fails e
-        and e.kind is :forbidden
+      expect send_back_as(name, id, "No.") fails e and e.kind is :forbidden
     }
 
     wait(18h)
@@ -92,8 +92,7 @@ test "one permit that cuts both of a circuit's paths is never signed" {
 
 test "an owner who takes consent back cancels the signature" {
   on_sample(() => {
-    id = bank_job("mill", hours(23, 27))
-    sign_as("dana", id)
+    id = signed_job(hours(23, 27))
     reply(signed_in("bea"), id, :declined("Month end."))
     expect sheet_of(id).status is :declined and sheet_of(id).decision is :pending
   })
@@ -120,7 +119,7 @@ test "a permit that has just been sent back isn't signed until the officer has s
     tab = signed_in("omar").open_tab("/permits/{id}")
     tab.set_network(:late_request(5s))
     tab.click("Sign the permit")
-    signed_in("dana").send(Server.signing.send_back(seen_terms(id), "A storm is due."))
+    send_back_as("dana", id, "A storm is due.")
     tab.set_network(:ok)
     wait(10s)
     expect sheet_of(id).status is :sent_back
@@ -161,9 +160,8 @@ test "a permit is signed once, even if the server crashes or its disk fails mean
 
 test "a splicer who becomes a duty officer can't sign their own request" {
   on_sample(() => {
-    (id, admin) = (bank_job("mill", hours(23, 27)), signed_in("admin"))
-    promotion = Edit.of(Post { role: :splicer }, Post { role: :officer })
-    _ = admin.send(Server.people.set_post(id_of(admin, "sam"), promotion))
+    id = bank_job("mill", hours(23, 27))
+    give_post("sam", Post { role: :officer })
     expect not signed_in("sam").send(Server.sheet.one(id)).steps.has(:sign)
     expect sign_as("sam", id) fails e and e.message.starts_with("Another duty officer")
   })
@@ -174,14 +172,6 @@ test "a splicer who becomes a duty officer can't sign their own request" {
 fn save_plan(id: Str, notes: Str, positions: [(Int, Int)] = [(1, 1)]) {
   plan = plan_of(positions, hours(39, 43), notes)
   signed_in("sam").send(Server.planning.revise(seen_terms(id), plan))
-}
-
-fn signed_with(notes: Str) -> Text {
-  plan = plan_of([(1, 1)], hours(39, 43), notes)
-  id = signed_in("sam").send(Server.planning.request("mill", :repair, plan))
-  reply(signed_in("bea"), id)
-  sign_as("dana", id)
-  id
 }
 
 // What's beside the signature about the notes.
@@ -196,7 +186,7 @@ const notes_changed = "The notes have changed since this was signed"
 
 test "a signature stands when the notes change, beside those that it was given for" with test_tabs {
   on_sample(() => {
-    id = signed_with("Tray 1 only.")
+    id = signed_job(hours(39, 43), notes: "Tray 1 only.")
     expect remark_on(id).is_empty()
     (bank, since) = (signed_in("bea").open_tab("/jobs/{id}"), from_now())
     page = bank.screen()
@@ -216,7 +206,7 @@ test "a signature stands when the notes change, beside those that it was given f
 test "a new signature covers the notes as they are, and a finished job still shows them"
     with test_tabs {
   on_sample(() => {
-    id = signed_with("")
+    id = signed_job(hours(39, 43), notes: "")
     save_plan(id, "Bring the pump.")
     expect remark_on(id) == [notes_changed, "There were no notes then."]
     save_plan(id, "Bring the pump.", positions: [(1, 1), (1, 12)])
@@ -237,10 +227,10 @@ test "a new signature covers the notes as they are, and a finished job still sho
 test "the remark goes with a signature that's sent back or loses a consent, and stays away"
     with test_tabs {
   on_sample(() => {
-    (id, bea) = (signed_with("Tray 1 only."), signed_in("bea"))
+    (id, bea) = (signed_job(hours(39, 43), notes: "Tray 1 only."), signed_in("bea"))
     save_plan(id, "Lift every tray.")
     if each(true, false) {
-      signed_in("omar").send(Server.signing.send_back(seen_terms(id), "Why every tray?"))
+      send_back_as("omar", id, "Why every tray?")
     } else {
       reply(bea, id, :declined("No."))
       reply(bea, id)

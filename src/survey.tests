@@ -8,7 +8,7 @@ import ./notices
 import ./planning
 import ./helpers/accounts { signed_in }
 import ./helpers/job_steps {
-  ask, bank_job, finish_as, plan_of, reply, revise, sheet_of, sign_as, start_as, the_job,
+  ask, finish_as, plan_of, reply, revise, sheet_of, sign_as, signed_job, start_as, the_job,
   withdraw_as,
 }
 import ./helpers/no_cut_times { forbid, settlement }
@@ -161,8 +161,7 @@ test "a backup stays, with its no-cut times, until the job that cuts its circuit
 
 test "a missed job keeps the backup until it's withdrawn, and is named before one in its trays" {
   in_january(() => {
-    id = bank_job("mill", night(21))
-    sign_as("dana", id)
+    id = signed_job(night(21))
     set_clock("2027-01-22T09:00")
     in_its_tray = ask(signed_in("tess"), "yard", [(1, 1)], night(28))
     expect_backup_to_wait_for(id)

@@ -3,14 +3,12 @@ import tasks
 import server/scenarios { Checkpoint }
 import ../share/job { Span }
 import ./field_work
-import ./sample { Sampler }
-import ./signing
 import ./helpers/accounts { signed_in }
 import ./helpers/job_steps {
-  ask, bank_job, finish_as, reply, revise, seen_terms, sheet_of, sign_as, start_as, the_job,
-  withdraw_as,
+  ask, bank_job, finish_as, reply, revise, seen_terms, send_back_as, sheet_of, sign_as, signed_job,
+  start_as, the_job, withdraw_as,
 }
-import ./helpers/mail { from_now, subjects }
+import ./helpers/mail { from_now, mail_about, subjects }
 import ./helpers/no_cut_times { forbid }
 import ./helpers/scenes { in_january }
 import ./helpers/times { between, night, set_clock }
@@ -19,18 +17,7 @@ with scenarios
 
 // Tess's signed job on one strand of the bank's backup.
 fn on_the_backup(fiber: Int = 1, window: Span = night(21)) -> Text {
-  id = ask(signed_in("tess"), "yard", [(1, fiber)], window)
-  reply(signed_in("bea"), id)
-  sign_as("dana", id)
-  id
-}
-
-// Each letter about one permit, as its reader and the end of its subject.
-fn mail_about(id: Str, since: Checkpoint) -> List<Text> {
-  (Sampler.all.map(person => Text(person.name)) + ["admin"]).flat_map(name => {
-    subjects(name, since)
-      .filter_map(subject => Text("{name}: {try subject.strip_prefix("{id} at Mill Street ")}"))
-  })
+  signed_job(window, splicer: "tess", closure_id: "yard", positions: [(1, fiber)])
 }
 
 fn ready_mail(names: [Str]) -> List<Text> { names.map(name => "{name}: is ready to sign") }
@@ -49,7 +36,7 @@ test "its splicer and the officers hear once, however the job in its way is clea
       :added_to => revise(other, [(1, 1), (3, 1)], night(21), name: "tess")
       :consent_taken_back => reply(signed_in("bea"), other, :declined("Month end."))
       :no_cut => forbid(signed_in("bea"), :once(night(21)), circuit_id: "trading_backup")
-      :sent_back => signed_in("omar").send(Server.signing.send_back(seen_terms(other), "No."))
+      :sent_back => send_back_as("omar", other, "No.")
     }
 
     expect sheet_of(id).status is :ready

@@ -3,13 +3,11 @@ import test_tabs { BrowserTab, css }
 import server/scenarios { wait }
 import ./helpers/accounts { sign_in_by_form, signed_in }
 import ./helpers/job_steps { plan_of, sheet_of, the_job }
-import ./helpers/pages { fibers_with }
+import ./helpers/pages { blue, fibers_with }
 import ./helpers/scenes { in_january }
 import ./helpers/times { night, set_clock }
 
 with scenarios, test_tabs
-
-const blue = "tray 1 blue, Trading floor A"
 
 fn form_before_midnight() -> BrowserTab {
   set_clock("2027-01-09T23:50")

@@ -2,6 +2,7 @@
 //
 // `Server.FILE.NAME(…)` makes the call that the page would. A client's `send` sends it and returns
 // the result, or fails as it would on the page. `post_call` returns the whole reply.
+import calls { Edit }
 import test_tabs { BrowserTab }
 import server/scenarios {
   anonymous, as_user, becomes_true, Checkpoint, checkpoint, last_as_reply, Reply, TestClient,
@@ -9,7 +10,7 @@ import server/scenarios {
 import ../../share/joining { anyone_may_join }
 import ../../share/role { Role }
 import ../account
-import ../people { Post }
+import ../people { Person, Post }
 import ../reset
 
 // The settings in `play` add an admin, who is `signed_in("admin")`.
@@ -38,9 +39,23 @@ pub fn invited(name: Str, role: Role = :customer) -> (TestClient, Text) {
   (signed_in(name), id_of(admin, name))
 }
 
-pub fn id_of(staff: TestClient, name: Str) -> Text {
+fn listed(staff: TestClient, name: Str) -> Person {
   everyone = staff.send(Server.people.list())
-  copy (everyone.first_where(it => it.email == "{name}@example.com") else panic("not listed")).id
+  copy (everyone.first_where(it => it.email == "{name}@example.com") else panic("not listed"))
+}
+
+pub fn id_of(staff: TestClient, name: Str) -> Text { listed(staff, name).id }
+
+// The admin gives them a role, or a company to answer for.
+pub fn give_post(name: Str, post: Post) {
+  admin = signed_in("admin")
+  person = listed(admin, name)
+  _ = admin.send(Server.people.set_post(person.id, Edit.of(person.post, post)))
+}
+
+pub fn set_disabled(name: Str, is_disabled: Bool) {
+  admin = signed_in("admin")
+  admin.send(Server.people.set_disabled(id_of(admin, name), is_disabled))
 }
 
 // Returns the code in the newest mail to them, which starts with that or with a link that ends in

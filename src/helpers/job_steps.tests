@@ -8,6 +8,7 @@ import ../journal
 import ../notices { Job }
 import ../permit { Verdict }
 import ../planning
+import ../sample { Sampler }
 import ../sheet { Sheet, Terms }
 import ../signing
 import ./accounts { id_of, signed_in }
@@ -50,6 +51,10 @@ pub fn answer_to(job: Job, verdict: Verdict = :consented) -> ExportCall<()> {
 
 pub fn sign_as(name: Str, id: Str) { signed_in(name).send(Server.signing.sign(seen_terms(id))) }
 
+pub fn send_back_as(name: Str, id: Str, reason: Str) {
+  signed_in(name).send(Server.signing.send_back(seen_terms(id), reason))
+}
+
 pub fn start_as(name: Str, id: Str) {
   signed_in(name).send(Server.field_work.start(seen_terms(id)))
 }
@@ -78,5 +83,26 @@ pub fn the_job(window: Span) -> Text { ask(signed_in("sam"), "mill", [(1, 1)], w
 pub fn bank_job(closure_id: Str, window: Span) -> Text {
   id = ask(signed_in("sam"), closure_id, [(1, 1)], window)
   reply(signed_in("bea"), id)
+  id
+}
+
+// A job to which each owner has consented, and which Dana has signed. With just a window, it's
+// `the_job`.
+pub fn signed_job(
+  window: Span,
+  splicer: Str = "sam",
+  closure_id: Str = "mill",
+  positions: [(Int, Int)] = [(1, 1)],
+  notes: Str = "",
+) -> Text {
+  plan = plan_of(positions, window, notes)
+  id = signed_in(splicer).send(Server.planning.request(closure_id, :repair, plan))
+  for party in sheet_of(id).parties.filter(it => it.is_asked) {
+    contact = Sampler.all.first_where(it => it.company_id == party.company.id)
+      else panic("each of the sample's companies has one")
+    reply(signed_in(contact.name), id)
+  }
+
+  sign_as("dana", id)
   id
 }

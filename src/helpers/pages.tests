@@ -2,6 +2,9 @@
 import test_tabs { BrowserTab, css, open_blank_tab }
 import ./accounts { sign_in_by_form }
 
+// The button for tray 1 blue at Mill Street.
+pub const blue = "tray 1 blue, Trading floor A"
+
 pub fn open_in(zone: Str, path: Str, name: Str = "dana") -> BrowserTab {
   tab = open_blank_tab()
   tab.set_time_zone(zone)
