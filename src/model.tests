@@ -1,5 +1,5 @@
 // A plain model of the brief and NOTES.md, for three jobs on the sample network. It has its own
-// record of that network, and calls none of the server's code.
+// record of that network, and calls none of the server's code. against_model.tests runs it.
 
 pub table Owner | company: Str {
   bank          | "Harbor Bank"
@@ -63,10 +63,10 @@ table owners_in(site: Site, tray: Int) -> List<Owner> {
 pub data Proposal { marked: List<Fiber>, start: Int, notes: Text = "" }
 
 // A no-cut time that's set once, between two hours. With no `path`, it's for all of its owner's.
-pub data Ban { number: Int, owner: Owner, path: Path?, start: Int, end: Int }
+pub data NoCut { number: Int, owner: Owner, path: Path?, start: Int, end: Int }
 
-// `banned` is the refusal that a new no-cut time gives.
-pub type Reply = yes | no | seen | banned
+// `taken_back` is the refusal that a new no-cut time gives.
+pub type Reply = yes | no | seen | taken_back
 pub type Review = pending | signed(Person) | sent_back(Person)
 pub type Stage = planned | started | finished | withdrawn
 
@@ -107,9 +107,9 @@ pub fn Job.holdouts(self) -> List<Owner> {
   Owner.all.filter(owner => @asks(owner) and @replies.get(owner) != Reply.yes)
 }
 
-fn Job.runs_into(self, ban: Ban) -> Bool {
-  @cuts_of(ban.owner).any(fiber => ban.path is none or ban.path == fiber.path)
-    and [@plan.start, @plan.start + 1].any(hour => ban.start <= hour < ban.end)
+fn Job.runs_into(self, no_cut: NoCut) -> Bool {
+  @cuts_of(no_cut.owner).any(fiber => no_cut.path is none or no_cut.path == fiber.path)
+    and [@plan.start, @plan.start + 1].any(hour => no_cut.start <= hour < no_cut.end)
 }
 
 pub fn Job.has_exception(self, owner: Owner) -> Bool {
@@ -133,7 +133,7 @@ pub type Deed =
   | finish
   | withdraw
   | hand_over(to: Person)
-  | forbid(Ban)
+  | forbid(NoCut)
   | lift(number: Int)
 
 // They act on the job at `site`, and `seen` is how everything was when they last looked.
@@ -144,29 +144,33 @@ pub fn Step.shown(self) -> Job { @seen.job(@site) }
 pub type Outcome = accepted | forbidden | refused
 
 // `hour` has just begun.
-pub data Model { jobs: List<Job>, bans: List<Ban> = [], hour: Int = 9 }
+pub data Model { jobs: List<Job>, no_cuts: List<NoCut> = [], hour: Int = 9 }
 
 pub fn Model.job(self, site: Site) -> Job { @jobs[Int(site)] }
 
 fn Model.is_pending(self, job: Job) -> Bool { job.stage is :planned and @hour < job.plan.start + 2 }
 
-pub fn Model.standing_bans(self) -> List<Ban> { @bans.filter(ban => ban.end > @hour) }
+pub fn Model.standing_no_cuts(self) -> List<NoCut> { @no_cuts.filter(no_cut => no_cut.end > @hour) }
 
 // The numbers of those that the crew is shown with a job, or of just one owner's.
-pub fn Model.bans_in(self, job: Job, owner: Owner? = none) -> List<Int> {
-  @standing_bans()
+pub fn Model.no_cuts_hit_by(self, job: Job, owner: Owner? = none) -> List<Int> {
+  @standing_no_cuts()
     .filter(
-      ban => @is_pending(job) and job.runs_into(ban) and (owner is none or owner == ban.owner)
+      no_cut => @is_pending(job)
+        and job.runs_into(no_cut)
+        and (owner is none or owner == no_cut.owner)
     )
-    .map(ban => ban.number)
+    .map(no_cut => no_cut.number)
     .sorted()
 }
 
 // Where and when each job is whose consent a new time would take back.
-pub fn Model.at_stake(self, ban: Ban) -> List<(Site, Int)> {
+pub fn Model.at_stake(self, no_cut: NoCut) -> List<(Site, Int)> {
   @jobs
     .filter(
-      job => @is_pending(job) and job.runs_into(ban) and job.replies.get(ban.owner) == Reply.yes
+      job => @is_pending(job)
+        and job.runs_into(no_cut)
+        and job.replies.get(no_cut.owner) == Reply.yes
     )
     .map(job => (job.site, job.plan.start))
 }
@@ -182,7 +186,10 @@ pub fn Model.clear_starts(self, job: Job, starts: [Int]) -> List<Int> {
         and moved.cuts_twin_of(other)
     })
 
-    start > @hour and @bans_in(moved).is_empty() and not has_rival and not moved.cuts_twin_of(moved)
+    start > @hour
+      and @no_cuts_hit_by(moved).is_empty()
+      and not has_rival
+      and not moved.cuts_twin_of(moved)
   })
 
   clear[..min(clear.size, 3)]
@@ -191,12 +198,12 @@ pub fn Model.clear_starts(self, job: Job, starts: [Int]) -> List<Int> {
 pub fn Model.make(edit self, step: Step) -> Outcome {
   site = step.site
   if not may(step.by, step.deed, is_own: step.by == @job(site).splicer) { return :forbidden }
-  if step.deed is :forbid(ban) { return @forbid(step, ban) }
+  if step.deed is :forbid(no_cut) { return @forbid(step, no_cut) }
   if step.deed is :lift(number) { return @lift(step.by, number) }
   if not is_up_to_date(step, @job(site)) { return :refused }
   if step.deed is :answer(:yes)
-      and step.seen.bans_in(step.shown(), owner: step.by.owner)
-        != @bans_in(@job(site), owner: step.by.owner) {
+      and step.seen.no_cuts_hit_by(step.shown(), owner: step.by.owner)
+        != @no_cuts_hit_by(@job(site), owner: step.by.owner) {
     return :refused
   }
 
@@ -204,24 +211,24 @@ pub fn Model.make(edit self, step: Step) -> Outcome {
   :accepted
 }
 
-fn Model.forbid(edit self, step: Step, ban: Ban) -> Outcome {
-  stakes = @at_stake(ban)
-  if ban.end <= @hour or stakes != step.seen.at_stake(ban) { return :refused }
+fn Model.forbid(edit self, step: Step, no_cut: NoCut) -> Outcome {
+  stakes = @at_stake(no_cut)
+  if no_cut.end <= @hour or stakes != step.seen.at_stake(no_cut) { return :refused }
   for (site, _) in stakes {
-    @jobs[Int(site)].replies[ban.owner] = :banned
+    @jobs[Int(site)].replies[no_cut.owner] = :taken_back
     if @job(site).review is :signed(_) { @jobs[Int(site)].review = :pending }
   }
 
-  @bans.push(ban)
+  @no_cuts.push(no_cut)
   :accepted
 }
 
 fn Model.lift(edit self, by: Person, number: Int) -> Outcome {
-  if not @standing_bans().any(ban => ban.number == number and ban.owner == by.owner) {
+  if not @standing_no_cuts().any(no_cut => no_cut.number == number and no_cut.owner == by.owner) {
     return :refused
   }
 
-  @bans.retain(ban => ban.number != number)
+  @no_cuts.retain(no_cut => no_cut.number != number)
   :accepted
 }
 
@@ -311,7 +318,7 @@ fn Model.answered(self, job: Job, owner: Owner, reply: Reply) -> Job? {
   if not job.touches(owner) or job.asks(owner) == (reply is :seen) { return none }
   var changed = copy job
   changed.replies[owner] = reply
-  changed.said_anyway[owner] = not @bans_in(job, owner: owner).is_empty()
+  changed.said_anyway[owner] = not @no_cuts_hit_by(job, owner: owner).is_empty()
   if reply is :no and job.review is :signed(_) { changed.review = :pending }
   changed
 }
@@ -342,7 +349,7 @@ pub fn Model.status(self, job: Job) -> Str {
     :planned if job.review is :signed(_) => "signed"
     :planned if job.review is :sent_back(_) => "sent_back"
     :planned if job.holdouts().is_empty() => if @is_blocked(job) { "blocked" } else { "ready" }
-    :planned => if job.replies.values().any(it => it is :no | :banned) {
+    :planned => if job.replies.values().any(it => it is :no | :taken_back) {
       "declined"
     } else {
       "waiting"

@@ -2,7 +2,7 @@
 import calls { Seen }
 import test_tabs { BrowserTab, css }
 import server/scenarios { wait }
-import ../share/job { Plan }
+import ../share/job { Plan, Span }
 import ./notices
 import ./planning
 import ./signing

@@ -10,10 +10,10 @@ import ./field_work
 import ./handover
 import ./home
 import ./model {
-  Ban, Deed, Fiber, Job, Model, Outcome, Owner, Path, Person, Proposal, Reply, Site, Step,
+  Deed, Fiber, Job, Model, NoCut, Outcome, Owner, Path, Person, Proposal, Reply, Site, Step,
 }
 import ./network
-import ./no_cuts { NoCutForm, Stake }
+import ./no_cuts { NoCutForm, NoCutRow, Stake }
 import ./notices { Question }
 import ./permit { Verdict }
 import ./planning
@@ -33,13 +33,13 @@ with scenarios
 
 // ## The server
 
-// A client and an account's id for each Person, and the id of the permit at each Site. `ban_ids`
+// A client and an account's id for each Person, and the id of the permit at each Site. `no_cut_ids`
 // has each no-cut time that has been listed, by its reason, which is its number in the model.
 data Crowd {
   clients: List<TestClient>,
   user_ids: List<Text>,
   ids: List<Text>,
-  ban_ids: Map<Text, Text> = Map(),
+  no_cut_ids: Map<Text, Text> = Map(),
 }
 
 fn Crowd.new(model: Model) -> Crowd {
@@ -60,10 +60,10 @@ fn as_plan(plan: Proposal) -> Plan {
 }
 
 table as_verdict(reply: Reply) -> Verdict {
-  :yes    => :consented
-  :no     => :declined("No.")
-  :seen   => :acknowledged
-  :banned => :declined("No-cut time")
+  :yes        => :consented
+  :no         => :declined("No.")
+  :seen       => :acknowledged
+  :taken_back => :declined("No-cut time")
 }
 
 table circuit_id(owner: Owner, path: Path) -> Text {
@@ -73,15 +73,15 @@ table circuit_id(owner: Owner, path: Path) -> Text {
   _     | :backup => "imaging_backup"
 }
 
-fn as_form(ban: Ban) -> NoCutForm {
+fn as_form(no_cut: NoCut) -> NoCutForm {
   NoCutForm {
-    circuit_id: ban.path.map(path => circuit_id(ban.owner, path)),
-    schedule: :once(hours(ban.start, ban.end)),
-    reason: "{ban.number}",
+    circuit_id: no_cut.path.map(path => circuit_id(no_cut.owner, path)),
+    schedule: :once(hours(no_cut.start, no_cut.end)),
+    reason: "{no_cut.number}",
   }
 }
 
-fn Crowd.ban_id(self, number: Int) -> Text { @ban_ids.get("{number}") else "none" }
+fn Crowd.no_cut_id(self, number: Int) -> Text { @no_cut_ids.get("{number}") else "none" }
 
 fn Crowd.as_stakes(self, jobs: [(Site, Int)]) -> List<Stake> {
   closures = sample_network.closures()
@@ -112,10 +112,12 @@ fn Crowd.send(self, step: Step) -> Outcome {
   terms = Seen.of(Terms { id, plan: as_plan(shown.plan), objection })
   custody = Seen.of(Custody { id, handovers: shown.handovers })
   question = Seen.of(as_question(id, shown, owner))
-  bans = Seen.of(step.seen.bans_in(shown, owner: owner).map(number => @ban_id(number)).sorted())
+  no_cut_ids = Seen.of(
+    step.seen.no_cuts_hit_by(shown, owner: owner).map(number => @no_cut_id(number)).sorted()
+  )
   call = match step.deed {
     :revise(plan) => Server.planning.revise(terms, as_plan(plan))
-    :answer(reply) => Server.notices.answer(question, as_verdict(reply), seen_no_cuts: bans)
+    :answer(reply) => Server.notices.answer(question, as_verdict(reply), seen_no_cuts: no_cut_ids)
     :remind(holdout) => Server.reminders.send(id, holdout.name)
     :sign => Server.signing.sign(terms)
     :send_back => Server.signing.send_back(terms, "Why?")
@@ -123,8 +125,9 @@ fn Crowd.send(self, step: Step) -> Outcome {
     :finish => Server.field_work.finish(id, "")
     :withdraw => Server.field_work.withdraw(terms)
     :hand_over(to) => Server.handover.give(custody, @user_ids[Int(to)])
-    :forbid(ban) => Server.no_cuts.add(as_form(ban), Seen.of(@as_stakes(step.seen.at_stake(ban))))
-    :lift(number) => Server.no_cuts.remove(@ban_id(number))
+    :forbid(no_cut) =>
+      Server.no_cuts.add(as_form(no_cut), Seen.of(@as_stakes(step.seen.at_stake(no_cut))))
+    :lift(number) => Server.no_cuts.remove(@no_cut_id(number))
   }
 
   @client(step.by).send(call) catch error {
@@ -147,7 +150,7 @@ data Summary {
   signed_notes: Text?,
   parties: List<Text>,
   lit: List<Strand>,
-  bans: List<Int>,
+  no_cuts: List<Int>,
   exceptions: List<Text>,
 }
 
@@ -167,7 +170,7 @@ fn summary_of(shown: Sheet) -> Summary {
       .flat_map(tray => tray.fibers)
       .filter(it => it.light is :lit)
       .map(it => it.strand),
-    bans: numbers_of(shown.no_cuts),
+    no_cuts: numbers_of(shown.no_cuts),
     exceptions: shown.parties.filter(it => it.is_exception).map(it => it.company.name).sorted(),
   }
 }
@@ -197,12 +200,12 @@ fn summary_in(model: Model, job: Job) -> Summary {
       })
       .sorted(),
     lit: marked(lit.map(fiber => fiber.at)),
-    bans: model.bans_in(job),
+    no_cuts: model.no_cuts_hit_by(job),
     exceptions: Owner.all.filter(it => job.has_exception(it)).map(it => Text(it.company)).sorted(),
   }
 }
 
-fn numbers_of(rows: [no_cuts.NoCutRow]) -> List<Int> {
+fn numbers_of(rows: [NoCutRow]) -> List<Int> {
   rows.filter_map(row => row.reason.to_int()).sorted()
 }
 
@@ -222,14 +225,14 @@ fn Crowd.summaries(self) -> List<Summary> {
 }
 
 // Returns the numbers of the no-cut times that the crew is shown.
-fn Crowd.list_bans(edit self) -> List<Int> {
+fn Crowd.list_no_cuts(edit self) -> List<Int> {
   rows = @client(:admin).send(Server.network.no_cut_times())
-  for row in rows { @ban_ids[row.reason] = row.id }
+  for row in rows { @no_cut_ids[row.reason] = row.id }
   numbers_of(rows)
 }
 
-fn bans_listed_in(model: Model) -> List<Int> {
-  model.standing_bans().map(ban => ban.number).sorted()
+fn no_cuts_listed_in(model: Model) -> List<Int> {
+  model.standing_no_cuts().map(no_cut => no_cut.number).sorted()
 }
 
 // Each job's form is given the hours around the present, in place of dates.
@@ -291,14 +294,14 @@ fn choose(edit rng: random.Rng, model: Model, number: Int) -> Step {
   (usual, deed) = if rng.below(2) == 0 { next_deed(job) } else { any_deed(edit rng, job) }
   by = if rng.below(6) == 0 { pick(edit rng, Person.all) } else { usual }
   step = Step { by, deed, site: job.site, seen: model }
-  if rng.below(7) == 0 { ban_step(edit rng, step, number) } else { step }
+  if rng.below(7) == 0 { no_cut_step(edit rng, step, number) } else { step }
 }
 
-fn ban_step(edit rng: random.Rng, step: Step, number: Int) -> Step {
+fn no_cut_step(edit rng: random.Rng, step: Step, number: Int) -> Step {
   by = pick(edit rng, [Person.bea, :bea, :bea, :hugo, :hugo, :dana])
-  bans = step.seen.bans
-  if not bans.is_empty() and rng.below(3) == 0 {
-    return Step { ..step, by, deed: :lift(pick(edit rng, bans).number) }
+  added = step.seen.no_cuts
+  if not added.is_empty() and rng.below(3) == 0 {
+    return Step { ..step, by, deed: :lift(pick(edit rng, added).number) }
   }
 
   start = step.shown().plan.start - 2 + rng.below(5)
@@ -306,7 +309,7 @@ fn ban_step(edit rng: random.Rng, step: Step, number: Int) -> Step {
   Step {
     ..step,
     by,
-    deed: :forbid(Ban {
+    deed: :forbid(NoCut {
       number,
       owner: by.owner else :bank,
       path,
@@ -375,7 +378,7 @@ test "the server accepts just the steps that the brief allows" (seed: u32) {
       }
 
       expect crowd.summaries() == summaries_in(model)
-      expect crowd.list_bans() == bans_listed_in(model)
+      expect crowd.list_no_cuts() == no_cuts_listed_in(model)
     }
   })
 }
@@ -413,7 +416,7 @@ test "whatever makes a job ready to sign, its splicer and the officers are maile
       (step, before, since) = (choose(edit rng, model, turn), copy model, from_now())
       expect (step, crowd.send(step)) == (step, model.make(step))
       expect (step, crowd.signing_news(since)) == (step, model.signing_news(before, step.by))
-      expect crowd.list_bans() == bans_listed_in(model)
+      expect crowd.list_no_cuts() == no_cuts_listed_in(model)
       if turn % 20 == 0 {
         move_clock(1h)
         model.hour += 1
@@ -432,13 +435,13 @@ fn explain(
   steps: [Step],
   outcomes: [Outcome],
   shown: [Summary],
-  bans: [Int],
+  listed: [Int],
 ) -> Model? {
   for order in orders {
     var after = copy model
     if order.all(i => after.make(steps[i]) == outcomes[i])
         and summaries_in(after) == shown
-        and bans_listed_in(after) == bans {
+        and no_cuts_listed_in(after) == listed {
       return after
     }
   }
@@ -456,7 +459,7 @@ test "steps that are taken at once come out as they would have one at a time" (s
     for round in 1..=24 {
       steps = List.filled_by(3, i => choose(edit rng, model, round * 3 + i))
       outcomes = tasks.map_index(3, i => crowd.send(steps[i]))
-      model = explain(model, steps, outcomes, crowd.summaries(), crowd.list_bans())
+      model = explain(model, steps, outcomes, crowd.summaries(), crowd.list_no_cuts())
         else panic("no order explains it")
       if round % 6 == 0 {
         move_clock(1h)
