@@ -4,7 +4,6 @@ import { spawn } from "node:child_process"
 import { randomUUID } from "node:crypto"
 import { setTimeout as sleep } from "node:timers/promises"
 
-export const hour = 3_600_000
 const password = "a-password"
 
 export async function post(cookie, name, args) {

@@ -2,19 +2,10 @@
 // Handovers on the built server: two duty officers hand one signed permit to different splicers at
 // once, again and again, until it has a long list of earlier splicers.
 import assert from "node:assert/strict"
-import { call, hour, onSample, post } from "./calls.mjs"
+import { call, onSample, post } from "./calls.mjs"
+import { consentedJob, night } from "./jobs.mjs"
 
 const rounds = 300
-
-async function signedJob({ sam, bea, dana }) {
-  const window = { start: new Date(Date.now() + 48 * hour), end: new Date(Date.now() + 52 * hour) }
-  const plan = { strands: [{ tray: 1, fiber: 1 }], window, notes: "" }
-  const id = await call(sam, "planning/request", { closure_id: "mill", work: "repair", plan })
-  const { question } = await call(bea, "notices/one", { id })
-  await call(bea, "notices/answer", { seen: question, verdict: "consented" })
-  await call(dana, "signing/sign", { seen: { id, plan, objection: null } })
-  return id
-}
 
 async function addThirdSplicer({ admin }) {
   const { id, post: was } = (await call(admin, "people/list", {})).find(it => it.email.startsWith("alma"))
@@ -37,7 +28,8 @@ async function race({ dana, omar }, id) {
 
 await onSample(["sam", "bea", "dana", "omar"], async people => {
   await addThirdSplicer(people)
-  const id = await signedJob(people)
+  const { id, terms } = await consentedJob(people, "mill", night(2))
+  await call(people.dana, "signing/sign", { seen: terms })
   const notice = await call(people.bea, "notices/one", { id })
   for (let round = 0; round < rounds; round++) await race(people, id)
 

@@ -2,27 +2,17 @@
 // No-cut times on the built server: adding one just as its job is signed, and the largest search for
 // clear windows, in a full closure where each strand's owner has all the times that it may.
 import assert from "node:assert/strict"
-import { call, hour, onSample, post } from "./calls.mjs"
+import { call, onSample, post } from "./calls.mjs"
+import { consentedJob, everyStrand, night } from "./jobs.mjs"
 
-const day = 24 * hour
-const midnight = Math.floor(Date.now() / day) * day
 const weekdays = ["monday", "tuesday", "wednesday", "thursday", "friday", "saturday", "sunday"]
 
-// From 23:00 UTC until 03:00, this many days from now.
-function night(days) {
-  const start = midnight + days * day + 23 * hour
-  return { start: new Date(start), end: new Date(start + 4 * hour) }
-}
-
 async function race({ sam, bea, dana }, window) {
-  const plan = { strands: [{ tray: 1, fiber: 1 }], window, notes: "" }
-  const id = await call(sam, "planning/request", { closure_id: "mill", work: "repair", plan })
-  const { question } = await call(bea, "notices/one", { id })
-  await call(bea, "notices/answer", { seen: question, verdict: "consented" })
+  const { id, terms } = await consentedJob({ sam, bea }, "mill", window)
   const typed = { circuit_id: null, schedule: { once: window }, reason: "" }
   const seen = await call(bea, "no_cuts/at_stake", { typed })
   const [signing] = await Promise.all([
-    post(dana, "signing/sign", { seen: { id, plan, objection: null } }),
+    post(dana, "signing/sign", { seen: terms }),
     call(bea, "no_cuts/add", { typed, seen }),
   ])
 
@@ -35,20 +25,19 @@ async function race({ sam, bea, dana }, window) {
 async function fullClosure({ admin, hugo }) {
   const closure = { name: "Full", place: "", tray_count: 12 }
   const closure_id = await call(admin, "survey/add_closure", { typed: closure })
-  const strands = Array.from({ length: 144 }, (_, i) => ({ tray: 1 + Math.floor(i / 12), fiber: 1 + (i % 12) }))
   const weekly = { days: weekdays, from: "10:00", until: "11:00", zone: "Europe/London" }
   const daily = { circuit_id: null, schedule: { weekly }, reason: "é".repeat(200) }
   const long = { ...daily, schedule: { once: { start: night(1).start, end: night(60).end } } }
   let { id, post: was } = (await call(admin, "people/list", {})).find(it => it.email.startsWith("hugo"))
-  for (const strand of strands) {
+  for (const strand of everyStrand) {
     const owner_id = await call(admin, "survey/add_company", { typed: { name: "Owner", phone: "" } })
     await call(admin, "survey/add_circuit", { route: [{ closure_id, strand }], name: "Link", owner_id, backs_up: null })
     was = await call(admin, "people/set_post", { id, change: { was, now: { ...was, company_id: owner_id } } })
-    const times = [...Array(49).fill(daily), strand === strands.at(-1) ? long : daily]
+    const times = [...Array(49).fill(daily), strand === everyStrand.at(-1) ? long : daily]
     await Promise.all(times.map(typed => call(hugo, "no_cuts/add", { typed, seen: [] })))
   }
 
-  return { closure_id, strands }
+  return { closure_id, strands: everyStrand }
 }
 
 await onSample(["sam", "bea", "dana", "hugo"], async people => {
