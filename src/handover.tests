@@ -2,6 +2,7 @@ import calls { Edit }
 import tasks
 import test_tabs { BrowserTab, css }
 import server/scenarios { anonymous, Checkpoint, kill, set_peer, start, wait }
+import ../share/role { Role }
 import ./field_work
 import ./people { Post }
 import ./reminders
@@ -13,7 +14,7 @@ import ./helpers/job_steps {
   bank_job, finish_as, hand_over, handing, log_of, reply, revise, seen_terms, send_back_as,
   sheet_of, sign_as, signed_job, start_as, the_job, withdraw_as,
 }
-import ./helpers/mail { from_now, only_mail_about, subjects }
+import ./helpers/mail { crew_mail_about, from_now, only_mail_about, subjects }
 import ./helpers/no_cut_times { forbid }
 import ./helpers/pages { fibers_with }
 import ./helpers/scenes { in_january }
@@ -211,6 +212,24 @@ test "an old splicer with a new post is only mailed if they're still one of the 
     hand_over("dana", id, "tess")
     expect subjects("tess", since).size == 1
     expect subjects("sam", since).size == if post.role is :officer { 1 } else { 0 }
+  })
+}
+
+test "a splicer with a new post in the crew loses a splicer's mail, but hears of a handover" {
+  in_january(() => {
+    (id, role) = (the_job(night(21)), each(Role.admin, Role.officer))
+    give_post("sam", Post { role })
+    since = from_now()
+    reply(signed_in("bea"), id)
+    officers = ["sam", "dana", "omar"].filter(name => name != "sam" or role is :officer)
+    expect only_mail_about(id, since) == officers.map(name => "{name}: has every consent")
+
+    since_consent = from_now()
+    sign_as("dana", id)
+    expect crew_mail_about(id, since_consent).is_empty()
+    hand_over("dana", id, "tess")
+    expect crew_mail_about(id, since_consent)
+      == ["sam: was handed to Tess Lindgren", "tess: is now yours"]
   })
 }
 

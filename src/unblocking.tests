@@ -3,10 +3,10 @@ import tasks
 import server/scenarios { Checkpoint }
 import ../share/job { Span }
 import ./field_work
-import ./helpers/accounts { signed_in }
+import ./helpers/accounts { set_disabled, signed_in }
 import ./helpers/job_steps {
-  ask, bank_job, finish_as, reply, revise, seen_terms, send_back_as, sheet_of, sign_as, signed_job,
-  start_as, the_job, withdraw_as,
+  ask, bank_job, finish_as, hand_over, reply, revise, seen_terms, send_back_as, sheet_of, sign_as,
+  signed_job, start_as, the_job, withdraw_as,
 }
 import ./helpers/mail { from_now, mail_about, subjects }
 import ./helpers/no_cut_times { forbid }
@@ -69,6 +69,31 @@ test "a job that was still waiting on its owner only hears that it has every con
     expect mail_about(id, since).is_empty()
     reply(signed_in("bea"), id)
     expect mail_about(id, since) == ["sam", "dana", "omar"].map(it => "{it}: has every consent")
+  })
+}
+
+test "a job that was sent back hears nothing until it's saved again, and then just that" {
+  in_january(() => {
+    (other, id) = (on_the_backup(), bank_job("mill", night(21)))
+    send_back_as("dana", id, "Say why.")
+    since = from_now()
+    withdraw_as("tess", other)
+    expect sheet_of(id).status is :sent_back and mail_about(id, since).is_empty()
+    revise(id, [(1, 1)], night(21))
+    expect sheet_of(id).status is :ready
+    expect mail_about(id, since) == ["dana: has every consent", "omar: has every consent"]
+  })
+}
+
+test "its new splicer hears, and not its old one, a disabled officer or whoever cleared the way" {
+  in_january(() => {
+    (other, id) = (signed_job(night(21), closure_id: "yard"), bank_job("mill", night(21)))
+    hand_over("dana", id, "tess")
+    set_disabled("omar", true)
+    since = from_now()
+    withdraw_as("dana", other)
+    expect mail_about(id, since) == ready_mail(["tess"])
+    expect subjects("sam", since) == ["{other} at Rail Yard was withdrawn"]
   })
 }
 

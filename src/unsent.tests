@@ -122,6 +122,47 @@ test "a date that's cleared stays empty, and stops the request" {
   })
 }
 
+test "each closure's form keeps its own strand and date, and only the one that's sent starts afresh" {
+  in_january(() => {
+    tab = form_before_midnight()
+    tab.click(blue)
+    wait(2s)
+    tab.visit("/request/yard")
+    tab.click("tray 1 blue, Trading floor B")
+    tab.type("Date", "2027-01-25")
+    come_back(tab, :on_another_screen, "2027-01-12T09:00")
+    expect_form(tab, "mill", ["1"], "2027-01-10")
+    expect_form(tab, "yard", ["1"], "2027-01-25")
+
+    expect sheet_of(sent_from(tab)).terms.plan == plan_of([(1, 1)], night(25))
+    expect_form(tab, "yard", [], "2027-01-13")
+    expect_form(tab, "mill", ["1"], "2027-01-10")
+  })
+}
+
+fn expect_form(tab: BrowserTab, closure_id: Str, fibers: [Text], date: Str) {
+  tab.visit("/request/{closure_id}")
+  expect fibers_with(tab, 1, "marked") == fibers and tab.value("Date") == date
+}
+
+test "no date is suggested for a change, even one whose date is cleared" {
+  in_january(() => {
+    id = the_job(night(21))
+    tab = signed_in("sam").open_tab("/permits/{id}")
+    tab.click("Change")
+    tab.type("Date", "")
+    expect tab.value("Date") == ""
+    come_back(tab, each(Absence.all), "2027-01-11T09:00", path: "/permits/{id}/change")
+    expect tab.value("Date") == ""
+
+    tab.click("Save and send")
+    expect sheet_of(id).terms.plan.window == night(21)
+    tab.click("Cancel")
+    tab.click("Change")
+    expect tab.value("Date") == "2027-01-21"
+  })
+}
+
 // ## Any entries, on any day
 
 type Day = Int where 9 <= it <= 12

@@ -23,7 +23,14 @@ pub fn mail_about(id: Str, since: Checkpoint, closure: Str = "Mill Street") -> L
   })
 }
 
-// The same, but the test fails if there has been any other mail.
+// The same, without the letters to customers.
+pub fn crew_mail_about(id: Str, since: Checkpoint, closure: Str = "Mill Street") -> List<Text> {
+  contacts = Sampler.all.filter(person => person.role is :customer)
+  mail_about(id, since, closure: closure)
+    .filter(line => not contacts.any(contact => line.starts_with("{contact.name}:")))
+}
+
+// The same as `mail_about`, but the test fails if there has been any other mail.
 pub fn only_mail_about(id: Str, since: Checkpoint) -> List<Text> {
   found = mail_about(id, since)
   expect found.size == since.outgoing_calls("MAIL").size
