@@ -20,38 +20,38 @@ Each of these holds even when several people act at the same moment.
 2. The circuits in a tray don't change while a permit for that tray is open.
 3. A circuit that an open permit cuts never loses its backup.
 
-### Planning a job
-
-4. The strands decide who is asked. The owner of each circuit that's cut must agree, and the owner of any other circuit in those trays is warned, but can't hold the job up.
-5. Only its splicer changes a permit's strands or window, and not once work has started.
-6. Moving the window clears every consent, and the signature.
-7. Adding strands cancels the signature, and asks their owners afresh. Everyone else's answer stands, but an owner who is only warned has to see the warning again if another of their trays is opened.
-
 ### Consent and signature
 
-8. Nobody answers for a company but its own contacts.
-9. Only a duty officer signs, and nobody signs or sends back a permit that is or has been theirs.
-10. The duty officer signs last: no permit has a signature while an owner hasn't agreed.
-11. A circuit and its backup are never cut at the same time: not by one signed permit, not by two whose windows overlap, and not by two jobs that are under way.
-12. Nothing cancels a signature but a moved window, an added strand, a consent that's taken back, or a duty officer who sends the permit back.
-13. The crew can always read the notes that a signature was given for.
-14. Nobody agrees to, or signs, strands or a window that they weren't shown. Nor does anyone sign, change or withdraw a permit that's been sent back without being shown why.
-
-### The work
-
-15. Work starts only on a signed permit, inside its window. A permit is never deleted, and a closed one never changes.
-
-### No-cut times
-
-16. Only a company's own contacts add or remove its no-cut times.
-17. No job is signed or started with a cut in an owner's no-cut time, unless that owner was shown that time and consented anyway.
-18. Each window that's offered is clear, and no earlier clear date is passed over.
+4. The strands decide who is asked. The owner of each circuit that's cut must agree, and the owner of any other circuit in those trays is warned, but can't hold the job up.
+5. Nobody answers for a company but its own contacts.
+6. Only a duty officer signs, and nobody signs or sends back a permit that is or has been theirs.
+7. The duty officer signs last: no permit has a signature while an owner hasn't agreed.
+8. A circuit and its backup are never cut at the same time: not by one signed permit, not by two whose windows overlap, and not by two jobs that are under way.
+9. Nobody agrees to, or signs, strands or a window that they weren't shown. Nor does anyone sign, change or withdraw a permit that's been sent back without being shown why.
 
 ### Handovers
 
-19. A permit has just one splicer at any moment, and only that splicer or a duty officer hands it over.
-20. A handover changes no strand, window, note, answer, exception, signature or status. Customers' pages and mail are as if it hadn't happened.
-21. A permit is never handed to someone whose signature stands on it.
+10. A permit has just one splicer at any moment, and only that splicer or a duty officer hands it over.
+11. A handover changes no strand, window, note, answer, exception, signature or status. Customers' pages and mail are as if it hadn't happened.
+12. A permit is never handed to someone whose signature stands on it.
+
+### Changing a permit
+
+13. Only its splicer changes a permit's strands or window, and not once work has started.
+14. Moving the window clears every consent, and the signature.
+15. Adding strands cancels the signature, and asks their owners afresh. Everyone else's answer stands, but an owner who is only warned has to see the warning again if another of their trays is opened.
+16. Nothing cancels a signature but a moved window, an added strand, a consent that's taken back, or a duty officer who sends the permit back.
+17. The crew can always read the notes that a signature was given for.
+
+### The work
+
+18. Work starts only on a signed permit, inside its window. A permit is never deleted, and a closed one never changes.
+
+### No-cut times
+
+19. Only a company's own contacts add or remove its no-cut times.
+20. No job is signed or started with a cut in an owner's no-cut time, unless that owner was shown that time and consented anyway.
+21. Each window that's offered is clear, and no earlier clear date is passed over.
 
 ### The log
 
@@ -76,7 +76,7 @@ Each of these holds even when several people act at the same moment.
 - A circuit has at most one backup, with the same owner. It's never edited, only removed and added again, and its backup goes first.
 - The refusal to remove a backup names an open permit that cuts its circuit. A missed permit counts, and one that only shares a tray doesn't.
 
-### Planning a job
+### Requesting and changing a permit
 
 - A window hasn't begun when it's proposed, starts within a year, and lasts up to 24 hours. One may start just as another ends.
 - A spare strand needs nobody's consent, so it lights at once. Adding one still cancels the signature.
@@ -94,6 +94,14 @@ Each of these holds even when several people act at the same moment.
 - A permit that's sent back keeps its consents, and saving it again returns it to the duty officer. Any duty officer who has been shown the reason may also sign it as it is.
 - If it's sent back after "Change" was opened, the splicer's next "Save and send" saves nothing, keeps their entries and brings the reason into view. The press after that saves.
 - Changing the notes mails nobody. While a signed permit's notes differ from those that were signed, even once it's closed, the crew's page says so beside the signature, and shows the signed notes, or that there were none. A new signature covers the notes as they are then. One from before signed notes were kept covers the notes as they were at that upgrade.
+
+### Handovers
+
+- Any open permit can be handed over, even one that's sent back, missed or under way. Nobody has to accept.
+- It goes to another splicer, who is chosen by name. Disabled accounts, invited ones that haven't joined, and anyone whose signature stands on it aren't listed and are refused. If that leaves nobody, the page says "There's no other splicer".
+- Someone may start a permit that has their own signature if an earlier release handed it to them. A duty officer can send such a permit back, or hand it to someone else.
+- A handover is refused if the permit has changed hands since the page showed it, even if it has come back to the same splicer. No other change stops it, and it stops nobody's signature or answer.
+- The new splicer has all that the old one had, including the splicer's mail, and is named on the permit's page, the board and History. The log says who handed it from whom to whom.
 
 ### The work
 
@@ -121,14 +129,6 @@ Each of these holds even when several people act at the same moment.
 - A window is clear if the form would warn of neither a no-cut time nor a conflict, even with an unsigned permit, and even if the owner has made an exception.
 - While the typed window isn't clear, the forms to request and to change a permit offer the first three that are, or say "No clear window in the next 60 days". They have the splicer's clock times, on the 60 dates after the typed one, and may be requested. Choosing one only fills in the date.
 - If a clock change skips the splicer's From or Until on such a date, that time is moved forward as it would be if they typed it, and the offer shows the real times.
-
-### Handovers
-
-- Any open permit can be handed over, even one that's sent back, missed or under way. Nobody has to accept.
-- It goes to another splicer, who is chosen by name. Disabled accounts, invited ones that haven't joined, and anyone whose signature stands on it aren't listed and are refused. If that leaves nobody, the page says "There's no other splicer".
-- Someone may start a permit that has their own signature if an earlier release handed it to them. A duty officer can send such a permit back, or hand it to someone else.
-- A handover is refused if the permit has changed hands since the page showed it, even if it has come back to the same splicer. No other change stops it, and it stops nobody's signature or answer.
-- The new splicer has all that the old one had, including the splicer's mail, and is named on the permit's page, the board and History. The log says who handed it from whom to whom.
 
 ### Mail
 

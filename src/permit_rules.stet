@@ -6,6 +6,8 @@ import ./permit { Permit }
 // Whoever makes a change. A job has no id, and only a customer contact has a company.
 pub data Actor { id: Text, role: Role, company_id: Text? }
 
+// ## Consent and signature
+
 pub fn is_answered_by_owner(was: Permit?, now: Permit, actor: Actor) -> Bool {
   now.answers.all((company_id, answer) => {
     actor.company_id == company_id
@@ -21,14 +23,7 @@ pub fn is_reviewed_by_officer(was: Permit?, now: Permit, actor: Actor) -> Bool {
       and not now.earlier_splicer_ids.has(actor.id))
 }
 
-pub fn is_planned_by_splicer(was: Permit?, now: Permit, actor: Actor) -> Bool {
-  may_plan = actor.role is :splicer and actor.id == now.splicer_id and now.progress is :planned
-  earlier = was else return may_plan
-  is_same_job = now.closure_id == earlier.closure_id and now.work == earlier.work
-  is_same_plan =
-    now.scope == earlier.scope and now.window == earlier.window and now.notes == earlier.notes
-  is_same_job and (is_same_plan or may_plan)
-}
+// ## Handovers
 
 // A permit stays in the same hands, or its splicer or a duty officer passes it on while it's open.
 // Nobody is left off its list of earlier splicers, since none of them may sign it.
@@ -37,6 +32,12 @@ pub fn is_handed_over_fairly(was: Permit, now: Permit, actor: Actor) -> Bool {
   (actor.role is :officer or (actor.role is :splicer and actor.id == was.splicer_id))
     and was.progress is :planned | :under_way
     and now.earlier_splicer_ids == was.earlier_splicer_ids + [was.splicer_id]
+}
+
+pub fn handover_changes_only_splicer(was: Permit, now: Permit) -> Bool {
+  now.splicer_id == was.splicer_id
+    or was
+      == Permit { ..now, splicer_id: was.splicer_id, earlier_splicer_ids: was.earlier_splicer_ids }
 }
 
 // A permit only has its splicer's own signature if it was saved that way by an earlier release.
@@ -48,10 +49,15 @@ fn is_self_signed(permit: Permit) -> Bool {
   permit.review is :signed(by) and by.user_id == permit.splicer_id
 }
 
-pub fn handover_keeps_the_rest(was: Permit, now: Permit) -> Bool {
-  now.splicer_id == was.splicer_id
-    or was
-      == Permit { ..now, splicer_id: was.splicer_id, earlier_splicer_ids: was.earlier_splicer_ids }
+// ## Changing a permit
+
+pub fn is_planned_by_splicer(was: Permit?, now: Permit, actor: Actor) -> Bool {
+  may_plan = actor.role is :splicer and actor.id == now.splicer_id and now.progress is :planned
+  earlier = was else return may_plan
+  is_same_job = now.closure_id == earlier.closure_id and now.work == earlier.work
+  is_same_plan =
+    now.scope == earlier.scope and now.window == earlier.window and now.notes == earlier.notes
+  is_same_job and (is_same_plan or may_plan)
 }
 
 pub fn move_clears_consents(was: Permit, now: Permit) -> Bool {
@@ -63,20 +69,20 @@ pub fn new_strands_are_asked(was: Permit, now: Permit) -> Bool {
     and now.scope.cuts.all(cut => was.scope.cuts.has(cut) or not now.answers.has(cut.owner_id))
 }
 
+pub fn other_answers_stand(was: Permit, now: Permit) -> Bool {
+  now.window != was.window or now.scope.cuts.all(cut => {
+    now.answers.has(cut.owner_id)
+      or not was.answers.has(cut.owner_id)
+      or now.scope.cuts.any(new => new.owner_id == cut.owner_id and not was.scope.cuts.has(new))
+  })
+}
+
 // Nobody who is only warned is counted as having seen a strand that wasn't at risk before.
 pub fn new_risks_are_unseen(was: Permit, now: Permit) -> Bool {
   now.scope.neighbors.all(near => {
     was.scope.neighbors.has(near)
       or now.scope.cuts.any(cut => cut.owner_id == near.owner_id)
       or not now.answers.has(near.owner_id)
-  })
-}
-
-pub fn other_answers_stand(was: Permit, now: Permit) -> Bool {
-  now.window != was.window or now.scope.cuts.all(cut => {
-    now.answers.has(cut.owner_id)
-      or not was.answers.has(cut.owner_id)
-      or now.scope.cuts.any(new => new.owner_id == cut.owner_id and not was.scope.cuts.has(new))
   })
 }
 
@@ -105,10 +111,7 @@ pub fn signed_notes_are_kept(was: Permit?, now: Permit) -> Bool {
   (now.earlier_notes else now.notes) == now.notes
 }
 
-pub fn is_signed_or_started(was: Permit?, now: Permit) -> Bool {
-  (now.review is :signed(_) and was?.review != now.review)
-    or (now.progress is :under_way and was?.progress != now.progress)
-}
+// ## The work
 
 pub fn progress_is_in_order(was: Permit, now: Permit, actor: Actor, at: Moment) -> Bool {
   is_splicer = actor.role is :splicer and actor.id == was.splicer_id
@@ -120,4 +123,9 @@ pub fn progress_is_in_order(was: Permit, now: Permit, actor: Actor, at: Moment) 
     (:under_way, :under_way) => is_signed
     else => false
   }
+}
+
+pub fn is_signed_or_started(was: Permit?, now: Permit) -> Bool {
+  (now.review is :signed(_) and was?.review != now.review)
+    or (now.progress is :under_way and was?.progress != now.progress)
 }
