@@ -4,7 +4,7 @@ import server/backend { Now, User }
 import ../share/status { Status }
 import ../share/strands { Strand }
 import ./account
-import ./conflicts
+import ./conflicts { Outlook }
 import ./permit { Permit }
 import ./state { allowed_steps, as_crew, Crew, State }
 import ./steps { Step }
@@ -33,13 +33,12 @@ pub Row is fields.Fields
 pub fn open_rows(db: State, crew: Crew, now: Moment) -> List<Row> {
   open = db.open_permits(crew)
   rows = open.map((id, permit) => {
-    found = conflicts.of(db, crew, open, id, permit, now)
-    is_blocked = found.any(conflict => conflict.is_blocking())
+    Outlook { status, is_blocked, has_conflict } = conflicts.outlook(open, id, permit, now)
     Row {
       ..row_of(db, crew, id, permit, now),
-      status: conflicts.status_given(found, permit, now),
+      status,
       held_by: held_by(db, crew, permit, now, is_blocked),
-      has_conflict: not found.is_empty(),
+      has_conflict,
       task: task(allowed_steps(crew, permit, now), permit, now, is_blocked),
     }
   })

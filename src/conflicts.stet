@@ -1,120 +1,48 @@
 // The other jobs that would leave a circuit cut together with its backup.
-import ../share/job { Span }
+import ../share/conflict { Cause, Conflict }
 import ../share/status { Status }
 import ./permit { Permit }
 import ./scope { are_twins }
 import ./state { Crew, State }
 
-// A `rival` isn't signed, so it blocks nothing yet, but only one of the two can be.
-pub type Cause = own_strands | signed | under_way | rival
+// ## Whether a permit is blocked
 
-// `circuit` is the one that this permit cuts, and `twin` is its other path, which `permit_id` cuts.
-pub data Conflict {
-  cause: Cause,
-  permit_id: Text,
-  closure: Text,
-  window: Span,
-  circuit: Text,
-  twin: Text,
-}
+// How a permit stands among the others. It's blocked if a conflict would stop it from being signed
+// or started, but its status only says so if it's otherwise ready to sign.
+pub data Outlook { status: Status, is_blocked: Bool, has_conflict: Bool }
 
-pub fn Conflict.is_blocking(self) -> Bool { @cause is not :rival }
-
-// A permit isn't called ready to sign while signing it would be refused.
-pub fn status_given(found: [Conflict], permit: Permit, now: Moment) -> Status {
+// The pages and the mail all get a permit's status from this. `others` has at least every permit
+// that's in force, and for `has_conflict`, every one that's open.
+pub fn outlook(others: Map<Text, Permit>, id: Str, permit: Permit, now: Moment) -> Outlook {
   status = permit.status(now)
-  if status is :ready and found.any(conflict => conflict.is_blocking()) { :blocked } else { status }
+  if not can_conflict(permit, now) {
+    return Outlook { status, is_blocked: false, has_conflict: false }
+  }
+
+  is_blocked = permit.scope.cuts_twin_of(permit.scope)
+    or others.any((other_id, other) => other_id != id and blocks(other, permit, now))
+  Outlook {
+    status: if status is :ready and is_blocked { :blocked } else { status },
+    is_blocked,
+    has_conflict: is_blocked or others.any((other_id, other) => {
+      other_id != id and not other.is_in_force() and cause(permit, other, now) is not none
+    }),
+  }
 }
 
-// Whether `of` finds a conflict that blocks, for code that needs no names. `others` has at least
-// every permit that's in force.
-pub fn is_blocked(others: Map<Text, Permit>, id: Str, permit: Permit, now: Moment) -> Bool {
-  permit.scope.cuts_twin_of(permit.scope)
-    or others.any((other_id, other) => other_id != id and blocks(other, permit, now))
+fn can_conflict(permit: Permit, now: Moment) -> Bool {
+  permit.is_open() and permit.status(now) is not :lapsed
 }
 
 pub fn blocks(other: Permit, permit: Permit, now: Moment) -> Bool {
-  claim if permit.progress is :planned { result == is_in_way(other, permit, now) }
+  claim if permit.progress is :planned { result == forbids_signing(other, permit, now) }
 
   other.is_in_force() and cause(permit, other, now) is not none
 }
 
-// Whether `other` may have a circuit's other path cut while this job, which is still to start, has
-// the first. One that overruns only counts once this one's window has begun.
-pub spec fn is_in_way(other: Permit, permit: Permit, now: Moment) -> Bool {
-  other.review is :signed(_) and permit.scope.cuts_twin_of(other.scope) and match other.progress {
-    :planned => other.window.overlaps(permit.window)
-    :under_way => other.window.overlaps(permit.window) or permit.window.has(now)
-    :finished | :withdrawn => false
-  }
-}
-
-// `open` has every open permit. This one needn't be among them, since it may not be saved yet.
-pub fn of(
-  db: State,
-  crew: Crew,
-  open: Map<Text, Permit>,
-  id: Str,
-  permit: Permit,
-  now: Moment,
-) -> List<Conflict> {
-  // A job that's still to come has a conflict just if it cuts both paths, or another is in its way.
-  claim if permit.progress is :planned and now <= permit.window.start and succeeds {
-    result.is_empty()
-      == (not permit.scope.cuts_twin_of(permit.scope)
-        and (every other_id, other in open {
-          other_id == id or not stands_in_way(permit, other, now)
-        }))
-  }
-
-  // The pages go by this, and the mail by `is_blocked`, so the two have to agree.
-  spec is_comparable = permit.status(now) is :ready
-    and (every _, other in open { other.progress is :planned or other.is_in_force() })
-  claim if is_comparable and succeeds {
-    result.any(it => it.is_blocking()) == is_blocked(open, id, permit, now)
-  }
-
-  if not permit.is_open() or permit.status(now) is :lapsed { return [] }
-  var found = pairs(db, crew, :own_strands, permit, id, permit)
-  for other_id, other in open {
-    invariant if permit.progress is :planned and now <= permit.window.start {
-      found.is_empty()
-        == (not permit.scope.cuts_twin_of(permit.scope)
-          and (every done_id, done in open {
-            _rest.has(done_id) or done_id == id or not stands_in_way(permit, done, now)
-          }))
-    }
-
-    invariant if is_comparable {
-      found.any(it => it.is_blocking())
-        == (permit.scope.cuts_twin_of(permit.scope)
-          or (any done_id, done in open {
-            not _rest.has(done_id) and done_id != id and is_in_way(done, permit, now)
-          }))
-    }
-
-    if other_id != id and cause(permit, other, now) is some(why) {
-      found.append(pairs(db, crew, why, permit, other_id, other))
-    }
-  }
-
-  found.sorted_by(conflict => Int(conflict.cause))
-}
-
-// Whether an open permit cuts the other path at the same time. One that's signed isn't held up by
-// one that isn't.
-pub spec fn stands_in_way(permit: Permit, other: Permit, now: Moment) -> Bool {
-  is_same_time =
-    max(permit.window.start, other.window.start) < min(permit.window.end, other.window.end)
-  permit.scope.cuts_twin_of(other.scope) and match other.progress {
-    :under_way => is_same_time or permit.window.start == now
-    else => is_same_time and (other.review is :signed(_) or permit.review is not :signed(_))
-  }
-}
-
 fn cause(permit: Permit, other: Permit, now: Moment) -> Cause? {
   claim if permit.progress is :planned and now <= permit.window.start {
-    (result is not none) == stands_in_way(permit, other, now)
+    (result is not none) == spoils_window(other, permit, now)
   }
 
   // A job that has overrun still has its strands cut, which matters once this window has begun.
@@ -130,6 +58,62 @@ fn cause(permit: Permit, other: Permit, now: Moment) -> Cause? {
   if permit.is_signed() or other.status(now) is :lapsed { none } else { :rival }
 }
 
+// ## Naming the conflicts
+
+// `open` has every open permit. This one needn't be among them, since it may not be saved yet.
+pub fn of(
+  db: State,
+  crew: Crew,
+  open: Map<Text, Permit>,
+  id: Str,
+  permit: Permit,
+  now: Moment,
+) -> List<Conflict> {
+  // A job that's still to come has a conflict just if it cuts both paths, or another is in its way.
+  claim if permit.progress is :planned and now <= permit.window.start and succeeds {
+    result.is_empty()
+      == (not permit.scope.cuts_twin_of(permit.scope)
+        and (every other_id, other in open {
+          other_id == id or not spoils_window(other, permit, now)
+        }))
+  }
+
+  // A refusal goes by this list, and a status by `outlook`, so the two have to agree.
+  spec is_comparable = permit.progress is :planned
+    and (every _, other in open { other.progress is :planned or other.is_in_force() })
+  claim if is_comparable and succeeds {
+    result.any(it => it.is_blocking()) == outlook(open, id, permit, now).is_blocked
+  }
+
+  claim if succeeds {
+    result.is_empty() == not outlook(open, id, permit, now).has_conflict
+  }
+
+  if not can_conflict(permit, now) { return [] }
+  var found = pairs(db, crew, :own_strands, permit, id, permit)
+  for other_id, other in open {
+    invariant if is_comparable {
+      found.any(it => it.is_blocking())
+        == (permit.scope.cuts_twin_of(permit.scope)
+          or (any done_id, done in open {
+            not _rest.has(done_id) and done_id != id and forbids_signing(done, permit, now)
+          }))
+    }
+
+    invariant found.is_empty()
+      == (not permit.scope.cuts_twin_of(permit.scope)
+        and (every done_id, done in open {
+          _rest.has(done_id) or done_id == id or cause(permit, done, now) is none
+        }))
+
+    if other_id != id and cause(permit, other, now) is some(why) {
+      found.append(pairs(db, crew, why, permit, other_id, other))
+    }
+  }
+
+  found.sorted_by(it => Int(it.cause))
+}
+
 // One conflict for each pair of circuits, however many strands they have.
 fn pairs(
   db: State,
@@ -141,12 +125,12 @@ fn pairs(
 ) -> List<Conflict> {
   claim if succeeds {
     result.is_empty() == not permit.scope.cuts_twin_of(other.scope)
-      and (every conflict in result { conflict.cause == why })
+      and (every it in result { it.cause == why })
   }
 
   var by_pair = Map<Text, Conflict>()
   for at, ours in permit.scope.cuts {
-    invariant every _, conflict in by_pair { conflict.cause == why }
+    invariant every _, it in by_pair { it.cause == why }
     invariant (by_pair.size > 0)
       == permit.scope.cuts[..at].any(done => other.scope.cuts.any(cut => are_twins(done, cut)))
 
@@ -173,5 +157,28 @@ pub fn refusal(db: State, crew: Crew, id: Str, permit: Permit, now: Moment) -> T
     :own_strands => "{harm} This permit cuts both."
     :under_way => "{harm} {found.permit_id} at {found.closure} isn't finished."
     :signed | :rival => "{harm} {found.permit_id} at {found.closure} is already signed."
+  }
+}
+
+// ## The words in which the claims are made
+
+// Whether `other` may have a circuit's other path cut while this job, which is still to start, has
+// the first. It has to be signed, and one that overruns only counts once this window has begun.
+pub spec fn forbids_signing(other: Permit, permit: Permit, now: Moment) -> Bool {
+  other.review is :signed(_) and permit.scope.cuts_twin_of(other.scope) and match other.progress {
+    :planned => other.window.overlaps(permit.window)
+    :under_way => other.window.overlaps(permit.window) or permit.window.has(now)
+    :finished | :withdrawn => false
+  }
+}
+
+// Whether `other`, which is open, cuts the other path in a window that's still to come, so that the
+// window isn't clear. It needn't be signed, unless this permit is.
+pub spec fn spoils_window(other: Permit, permit: Permit, now: Moment) -> Bool {
+  is_same_time =
+    max(permit.window.start, other.window.start) < min(permit.window.end, other.window.end)
+  permit.scope.cuts_twin_of(other.scope) and match other.progress {
+    :under_way => is_same_time or permit.window.start == now
+    else => is_same_time and (other.review is :signed(_) or permit.review is not :signed(_))
   }
 }

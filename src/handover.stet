@@ -70,8 +70,7 @@ export mutation give(user: User, edit db: State, edit tx: Tx, seen: Seen<Custody
 
 fn tell_splicers(db: State, edit tx: Tx, crew: Crew, id: Str, was: Permit, to_id: Str) {
   closure = db.closure(crew, was.closure_id).name
-  found = conflicts.of(db, crew, db.open_permits(crew), id, was, tx.now)
-  status = conflicts.status_given(found, was, tx.now)
+  status = conflicts.outlook(db.open_permits(crew), id, was, tx.now).status
   to_new = letters.about_handover(id, closure, was, status, "is now yours")
   to_old =
     letters.about_handover(id, closure, was, status, "was handed to {account.name_of(db, to_id)}")

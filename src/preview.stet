@@ -1,8 +1,9 @@
 // What a plan would come to, while it's being drawn up. Nothing here is saved.
 import server/backend { Now, User }
+import ../share/conflict { Conflict }
 import ../share/job { dates_tried, Span }
 import ../share/strands { Strand }
-import ./conflicts { Conflict }
+import ./conflicts
 import ./network
 import ./no_cuts { NoCutRow }
 import ./permit { Permit }
@@ -115,7 +116,7 @@ spec fn is_clear(
     and window.end <= window.start + 24h
     and not permit.scope.cuts_twin_of(permit.scope)
     and (every other_id, other in others {
-      other_id == id or not conflicts.stands_in_way(permit, other, now)
+      other_id == id or not conflicts.spoils_window(other, permit, now)
     })
     and (every no_cut_id: Text {
       db.standing_no_cut(no_cut_id, now) is not some(no_cut)

@@ -1,10 +1,11 @@
 // One permit in full, as the crew sees it.
 import server/backend { Now, User }
+import ../share/conflict { Conflict }
 import ../share/diagram { Tray }
 import ../share/job { Plan, Work }
 import ../share/status { Status }
 import ./account
-import ./conflicts { Conflict }
+import ./conflicts
 import ./network { CompanyRow }
 import ./no_cuts { NoCutRow }
 import ./permit { Permit, Stamp, Verdict }
@@ -70,7 +71,8 @@ export query one(user: User, db: State, now: Now, id: Text) -> Sheet {
   crew = as_crew(user)
   permit = db.permit(crew, id)
   closure = db.closure(crew, permit.closure_id)
-  found = conflicts.of(db, crew, db.open_permits(crew), id, permit, now)
+  open = db.open_permits(crew)
+  outlook = conflicts.outlook(open, id, permit, now)
   steps = allowed_steps(crew, permit, now)
   Sheet {
     terms: terms_of(id, permit),
@@ -80,7 +82,7 @@ export query one(user: User, db: State, now: Now, id: Text) -> Sheet {
     place: closure.place,
     splicer: account.name_of(db, permit.splicer_id),
     work: permit.work,
-    status: conflicts.status_given(found, permit, now),
+    status: outlook.status,
     has_begun: permit.window.start <= now,
     trays: trays.of_permit(db, crew, permit),
     parties: parties(db, crew, permit).map(party => Party {
@@ -92,7 +94,11 @@ export query one(user: User, db: State, now: Now, id: Text) -> Sheet {
     }),
     decision: decision(db, permit),
     signed_notes: permit.signed_notes(),
-    conflicts: found,
+    conflicts: if outlook.has_conflict {
+      conflicts.of(db, crew, open, id, permit, now)
+    } else {
+      []
+    },
     no_cuts: if permit.can_be_answered(now) {
       network.no_cuts_in(db, crew, permit, now)
     } else {

@@ -90,7 +90,7 @@ fn State.status_of(self, id: Str, now: Moment) -> Status? {
 
   permit = try @permits.get(id)
   status = permit.status(now)
-  if status is not :ready { return status }
+  if status is not :ready { return status }  // No other depends on the permits in force.
   in_force = @permits.all_with_key(it => it.in_force, 0).to_map()
-  if conflicts.is_blocked(in_force, id, permit, now) { :blocked } else { :ready }
+  conflicts.outlook(in_force, id, permit, now).status
 }

@@ -22,7 +22,7 @@ spec fn State.is_blocked_by(self, other_id: Text, id: Text, now: Moment) -> Bool
     and @permits.row(id) is some(permit)
     and @permits.row(other_id) is some(other)
     and permit.progress is :planned
-    and conflicts.is_in_way(other, permit, now)
+    and conflicts.forbids_signing(other, permit, now)
 }
 
 proof fn unblocking_has_a_cause(

@@ -1,13 +1,13 @@
 // Says which other cuts stand in a permit's way, or soon may.
-import ../../src/conflicts { Conflict }
+import ../../share/conflict { Conflict }
 import ./times
 
 pub view ConflictList(conflicts: List<Conflict>) {
   for i, conflict in conflicts key i {
     <div
       class="alert conflict"
-      class.danger={conflict.cause is not :rival}
-      class.warning={conflict.cause is :rival}
+      class.danger={conflict.is_blocking()}
+      class.warning={not conflict.is_blocking()}
     >
       <p>
         <strong>"{conflict.circuit} and {conflict.twin} would both be cut. "</strong>

@@ -9,7 +9,7 @@ pub view OfficerCard(permit: Sheet) {
   live decision = calls.deciding_on(permit.terms)
   live has_every_consent =
     permit.parties.all(it => not it.is_asked or it.verdict is some(:consented))
-  live is_blocked = permit.conflicts.any(conflict => conflict.cause is not :rival)
+  live is_blocked = permit.conflicts.any(conflict => conflict.is_blocking())
   var is_sending_back = false
 
   <section class="card stack officer">
