@@ -3,12 +3,9 @@ import calls { Seen }
 import server/backend { Tx, User }
 import server/members { Member }
 import ./account
-import ./conflicts
-import ./letters
-import ./permit { Permit }
 import ./roles
 import ./sheet { Custody, custody_of }
-import ./state { as_crew, Crew, database, mail_crew_member, State }
+import ./state { as_crew, database, State }
 
 pub data Splicer { key id: Text, name: Text }
 
@@ -65,17 +62,6 @@ export mutation give(user: User, edit db: State, edit tx: Tx, seen: Seen<Custody
   if was.progress is :under_way and not was.is_signed() { panic("a job only starts signed") }
   db.put_permit(edit tx, id, was.handed_to(to_id))
   db.record(edit tx, id, :handed_over(was.splicer_id, to_id))
-  tell_splicers(db, edit tx, crew, id, was, to_id)
-}
-
-fn tell_splicers(db: State, edit tx: Tx, crew: Crew, id: Str, was: Permit, to_id: Str) {
-  closure = db.closure(crew, was.closure_id).name
-  status = conflicts.outlook(db.open_permits(crew), id, was, tx.now).status
-  to_new = letters.about_handover(id, closure, was, status, "is now yours")
-  to_old =
-    letters.about_handover(id, closure, was, status, "was handed to {account.name_of(db, to_id)}")
-  mail_crew_member(edit tx, to_id, to_new)
-  mail_crew_member(edit tx, was.splicer_id, to_old)
 }
 
 fn can_work(member: Member) -> Bool {

@@ -9,6 +9,8 @@ import ./permit { Permit }
 // `path` is the address of the screen that it's about.
 pub data Letter { permit_id: Text, subject: Text, body: Text, path: Text }
 
+// ## To a customer
+
 // Returns none if there's nothing new to tell them.
 pub fn to_customer(id: Str, closure: Str, was: Notice?, now: Notice?) -> Letter? {
   if now is some(notice) {
@@ -68,22 +70,11 @@ fn about_notice(id: Str, closure: Str, notice: Notice, headline: Str) -> Letter 
   Letter { permit_id: id, subject: "{id} at {closure} {headline}", body, path: "jobs/{id}" }
 }
 
+// ## To the crew
+
 // Returns none if the crew needn't hear that a permit has come to this status.
-pub fn to_crew(id: Str, closure: Str, permit: Permit, status: Status) -> Letter? {
+pub fn about_status(id: Str, closure: Str, permit: Permit, status: Status) -> Letter? {
   about_permit(id, closure, permit, try status_news(status))
-}
-
-pub fn about_unblocking(id: Str, closure: Str, permit: Permit) -> Letter {
-  about_permit(id, closure, permit, "is ready to sign")
-}
-
-fn about_permit(id: Str, closure: Str, permit: Permit, headline: Str) -> Letter {
-  Letter {
-    permit_id: id,
-    subject: "{id} at {closure} {headline}",
-    body: "{permit.work.label}, {in_utc(permit.window)}",
-    path: "permits/{id}",
-  }
 }
 
 table status_news(status: Status) -> Str? {
@@ -96,18 +87,35 @@ table status_news(status: Status) -> Str? {
   else       => none
 }
 
-// A handover leaves the status alone, but its new splicer hasn't had the mail that told of that.
-pub fn about_handover(
+pub fn about_unblocking(id: Str, closure: Str, permit: Permit) -> Letter {
+  about_permit(id, closure, permit, "is ready to sign")
+}
+
+pub fn to_new_splicer(id: Str, closure: Str, permit: Permit, status: Status) -> Letter {
+  with_status(about_permit(id, closure, permit, "is now yours"), status)
+}
+
+pub fn to_old_splicer(
   id: Str,
   closure: Str,
   permit: Permit,
   status: Status,
-  headline: Str,
+  new_name: Str,
 ) -> Letter {
+  with_status(about_permit(id, closure, permit, "was handed to {new_name}"), status)
+}
+
+// A handover leaves the status alone, but its new splicer hasn't had the mail that told of that.
+fn with_status(take letter: Letter, status: Status) -> Letter {
+  letter.body.add("\nStatus: {status.label}")
+  letter
+}
+
+fn about_permit(id: Str, closure: Str, permit: Permit, headline: Str) -> Letter {
   Letter {
     permit_id: id,
     subject: "{id} at {closure} {headline}",
-    body: "{permit.work.label}, {in_utc(permit.window)}\nStatus: {status.label}",
+    body: "{permit.work.label}, {in_utc(permit.window)}",
     path: "permits/{id}",
   }
 }

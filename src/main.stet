@@ -36,11 +36,7 @@ claim never uses state.State.save_and_tell except [
 claim never uses state.State.put_sample_permit except [sample_jobs.add]
 
 // Mail about a permit only leaves by these, and each claims whom it's sent to and what it says.
-claim never uses outbox.post except [
-  state.State.mail_company,
-  state.mail_crew,
-  state.mail_crew_member,
-]
+claim never uses outbox.post except [state.State.mail_company, state.mail_crew]
 
 claim never uses state.State.mail_company except [state.State.tell_customers, state.State.remind]
 

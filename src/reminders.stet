@@ -1,4 +1,4 @@
-// Reminding the owners who are holding a job up. telling.stet also does that by itself, a day
+// Reminding the owners who are holding a job up. customer_mail.stet also does that by itself, a day
 // before the window.
 import calls
 import server/backend { Tx, User }

@@ -10,7 +10,7 @@
 //   field_work.stet.
 // - Rule 21: preview.stet.
 // - Rules 23, 25 and 26: outbox.stet and undelivered.stet.
-// - Rule 24: telling.stet and unblocking.stet.
+// - Rule 24: crew_mail.stet.
 // - Rule 27, and what customers see of 11: privacy.stet.
 part of state
 

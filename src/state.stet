@@ -1,6 +1,8 @@
 // What the server saves. Rows are held in memory, and each change is synced to a log on disk before
 // the reply is sent. rules.stet has what every change must obey.
 part access
+part crew_mail
+part customer_mail
 part harms
 part harms_proof
 part invariants
@@ -8,7 +10,6 @@ part rules
 part secrets
 part taking_back
 part taking_back_proof
-part telling
 part unblocking
 part unblocking_proof
 part undelivered
@@ -16,12 +17,13 @@ part undelivered
 import calls
 import server/backend { Staff, User }
 import server/jobs
-import server/members
+import server/members { Member }
 import server/saved_state
 import server/store
 import ../share/role { Role }
 import ../share/status { Status }
 import ../share/words { Name, Reason }
+import ./account
 import ./conflicts
 import ./letters { Letter }
 import ./log { Entry, Event }
@@ -234,6 +236,11 @@ pub fn State.set_company_of(edit self, user_id: Str, company_id: Text?) {
   if company_id is some(id) { @contacts.put(user_id, id) } else { @contacts.remove(user_id) }
 }
 
+// For someone whose post has changed, since what's waiting may be another company's or the crew's.
+pub fn State.drop_unsent_mail(self, edit tx: saved_state.Tx, user_id: Str) {
+  outbox.drop_unsent(edit tx, user_id, @permits.all().keys())
+}
+
 // A permit as it's saved, for claims. Code has to go through access.stet.
 pub spec fn State.saved_permit(self, id: Str) -> Permit? { @permits.row(id) }
 
@@ -259,7 +266,8 @@ pub fn State.sign_permit(edit self, edit tx: saved_state.Tx, id: Str) {
   @record(edit tx, id, :signed)
 }
 
-// Saves a permit, and mails whoever that's news to.
+// Saves a permit, and mails its customers and its crew about what has changed in it. The mail that
+// a permit is no longer blocked waits for the end of the change, in `tell_of_unblocked`.
 fn State.save_and_tell(edit self, edit tx: saved_state.Tx, id: Str, take permit: Permit) {
   was = @permits.get(id)
   @tell_customers(edit tx, id, was, permit)

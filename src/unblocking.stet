@@ -1,34 +1,5 @@
-// Telling the crew that a blocked permit can be signed. That can come of a change to any permit,
-// and one change may free a permit and then take its consent, so this compares a whole change's
-// ends.
+// Finding the permits that a change took from "Blocked" to "Ready to sign", for crew_mail.stet.
 part of state
-
-fn State.tell_of_unblocked(self, before: State, edit tx: saved_state.Tx) {
-  claim every id: Text {
-    if succeeds
-        and @follows(before)
-        and before.is_valid()
-        and @is_unblocked(before, id, old tx.now) {
-      @permits.row(id) is some(permit)
-        and mail_crew(_, permit.splicer_id, true, @unblocking_letter(id, permit)) called
-    }
-  }
-
-  ids = @unblocked_ids(before, tx.now)
-  for done, id in ids {
-    invariant every told_id in ids[..done] {
-      @permits.row(told_id) is some(told)
-        and mail_crew(_, told.splicer_id, true, @unblocking_letter(told_id, told)) called
-    }
-
-    permit = @permits.get(id) else panic("it's ready to sign")
-    mail_crew(edit tx, permit.splicer_id, is_for_officers: true, @unblocking_letter(id, permit))
-  }
-}
-
-fn State.unblocking_letter(self, id: Str, permit: Permit) -> Letter {
-  letters.about_unblocking(id, @name_of_closure(permit.closure_id), permit)
-}
 
 // This runs after every change, so it only looks at the permits that changed, and at those that
 // they were blocking.

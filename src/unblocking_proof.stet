@@ -1,5 +1,5 @@
-// The words in which unblocking.stet's claims are made, and two steps of their proof. None of this
-// runs.
+// The words in which the claims about unblocking are made, and two steps of their proof. None of
+// this runs.
 part of state
 
 spec fn State.is_unblocked(self, before: State, id: Text, now: Moment) -> Bool {

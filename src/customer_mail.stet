@@ -1,4 +1,4 @@
-// Who is mailed when a permit changes, and when its window is near.
+// When a company's contacts are mailed about a permit. letters.stet has the words.
 part of state
 
 fn State.tell_customers(self, edit tx: saved_state.Tx, id: Str, was: Permit?, now: Permit) {
@@ -62,62 +62,6 @@ fn State.mail_company(self, edit tx: saved_state.Tx, company_id: Str, letter: Le
   outbox.post(edit tx, @contacts_of(company_id), letter)
 }
 
-// The splicer hears of each turn, and the duty officers hear when it's theirs.
-fn State.tell_crew(self, edit tx: saved_state.Tx, id: Str, was: Permit?, now: Permit) {
-  claim if succeeds and now.status(old tx.now) is :ready and was?.status(old tx.now) != :ready {
-    mail_crew(_, now.splicer_id, true, _) called
-  }
-
-  status = now.status(tx.now)
-  if was?.status(tx.now) == status { return }
-  letter = letters.to_crew(id, @name_of_closure(now.closure_id), now, status) else return
-  mail_crew(edit tx, now.splicer_id, status is :ready, letter)
-}
-
-fn mail_crew(edit tx: saved_state.Tx, splicer_id: Str, is_for_officers: Bool, letter: Letter) {
-  // The crew's mail says how other owners answered, so none of it goes to a customer.
-  claim before outbox.post(sending, user_ids, _) {
-    every user_id in user_ids {
-      any member in sending.members.list().items {
-        member.id == user_id and roles.with_rank(member.role) is not :customer
-      }
-    }
-  }
-
-  // The letter is posted, and leaves out neither the splicer nor any officer that it's for.
-  claim if succeeds { outbox.post(_, _, letter) called }
-  claim before outbox.post(sending, user_ids, _) {
-    every member in sending.members.list().items {
-      if (member.role == roles.rank(:splicer) and member.id == splicer_id)
-          or (member.role == roles.rank(:officer) and is_for_officers) {
-        user_ids.has(member.id)
-      }
-    }
-  }
-
-  readers = tx.members.list().items.filter(member => match roles.with_rank(member.role) {
-    :splicer => member.id == splicer_id
-    :officer => is_for_officers
-    :customer | :admin => false
-  })
-
-  outbox.post(edit tx, readers.map(member => member.id), letter)
-}
-
-pub fn mail_crew_member(edit tx: saved_state.Tx, user_id: Str, letter: Letter) {
-  // A permit's splicer may since have become a customer's contact.
-  claim before outbox.post(sending, user_ids, _) {
-    every reader_id in user_ids {
-      sending.members.get(reader_id) is some(member)
-        and roles.with_rank(member.role) is not :customer
-    }
-  }
-
-  reader = tx.members.get(user_id) else return
-  if reader.disabled or roles.with_rank(reader.role) is :customer { return }
-  outbox.post(edit tx, [user_id], letter)
-}
-
 pub fn State.remind(edit self, edit tx: saved_state.Tx, id: Str, permit: Permit, company_id: Str) {
   claim before State.mail_company(_, _, to_id, letter) {
     to_id == company_id and letter == (old self).reminder_for(company_id, id, permit, old tx.now)
@@ -125,11 +69,6 @@ pub fn State.remind(edit self, edit tx: saved_state.Tx, id: Str, permit: Permit,
 
   @mail_company(edit tx, company_id, @reminder_for(company_id, id, permit, tx.now))
   @record(edit tx, id, :reminded(company_id))
-}
-
-// For someone whose post has changed, since what's waiting may be another company's or the crew's.
-pub fn State.drop_unsent_mail(self, edit tx: saved_state.Tx, user_id: Str) {
-  outbox.drop_unsent(edit tx, user_id, @permits.all().keys())
 }
 
 // A window that's less than a day off gets no alarm, since its owners have only just been asked.
