@@ -62,34 +62,13 @@ fn State.mail_company(self, edit tx: saved_state.Tx, company_id: Str, letter: Le
   outbox.post(edit tx, @contacts_of(company_id), letter)
 }
 
+// An owner with no contact isn't reminded, or logged as if they were.
 pub fn State.remind(edit self, edit tx: saved_state.Tx, id: Str, permit: Permit, company_id: Str) {
   claim before State.mail_company(_, _, to_id, letter) {
     to_id == company_id and letter == (old self).reminder_for(company_id, id, permit, old tx.now)
   }
 
+  if not @has_contact(company_id) { return }
   @mail_company(edit tx, company_id, @reminder_for(company_id, id, permit, tx.now))
   @record(edit tx, id, :reminded(company_id))
-}
-
-// A window that's less than a day off gets no alarm, since its owners have only just been asked.
-fn State.set_alarm(edit self, id: Str, permit: Permit, now: Moment) {
-  at = permit.window.start - 24h
-  if at > now { @alarms.put(id, at) } else { @alarms.remove(id) }
-}
-
-// Runs until the server stops.
-pub fn ring_alarms() {
-  jobs.when_due(database, db => db.alarms.times(it => it.due), ring_alarm)
-}
-
-// Someone who has declined has given their answer, so only a person asks them again.
-fn ring_alarm(edit db: State, edit tx: saved_state.Tx, id: Str) {
-  db.alarms.remove(id)
-  permit = db.permits.get(id) else return
-  if steps.untimely(:remind, permit.status(tx.now)) is not none { return }
-  for company_id in permit.holdouts() {
-    if db.has_contact(company_id) and not permit.is_declined_by(company_id) {
-      db.remind(edit tx, id, permit, company_id)
-    }
-  }
 }

@@ -16,6 +16,7 @@ import ./notices
 import ./outbox
 import ./people
 import ./privacy
+import ./reminders
 import ./routes
 import ./sample_jobs
 import ./signing
@@ -39,6 +40,9 @@ claim never uses state.State.put_sample_permit except [sample_jobs.add]
 claim never uses outbox.post except [state.State.mail_company, state.mail_crew]
 
 claim never uses state.State.mail_company except [state.State.tell_customers, state.State.remind]
+
+// Any other code gets a permit from access.stet.
+claim never uses state.State.clear_alarm except [reminders.ring_alarm]
 
 fn main() {
   system.private_file_modes()  // so that this machine's other users can't read what it saves

@@ -1,9 +1,12 @@
-// Reminding the owners who are holding a job up. customer_mail.stet also does that by itself, a day
-// before the window.
+// Reminding the owners who are holding a job up, when the crew asks and a day before the window.
 import calls
 import server/backend { Tx, User }
+import server/jobs
 import ./permit { Permit }
-import ./state { as_crew, Crew, State }
+import ./state { as_crew, Crew, database, State }
+import ./steps
+
+// ## When the crew asks
 
 // So that a splicer can't flood an owner's mail.
 const least_gap = 1h
@@ -38,4 +41,24 @@ pub fn refusal(
 
 pub fn last_sent(db: State, crew: Crew, id: Str, company_id: Str) -> Moment? {
   db.log_of(crew, id).last_where(entry => entry.event == :reminded(company_id))?.stamp.at
+}
+
+// ## A day before the window
+
+// A window that's less than a day off gets no alarm, since its owners have only just been asked.
+pub fn alarm_time(permit: Permit, now: Moment) -> Moment? {
+  at = permit.window.start - 24h
+  if at > now { at } else { none }
+}
+
+// Runs until the server stops.
+pub fn ring_alarms() { jobs.when_due(database, db => db.alarm_times(), ring_alarm) }
+
+// Someone who has declined has given their answer, so only a person asks them again.
+fn ring_alarm(edit db: State, edit tx: Tx, id: Str) {
+  permit = db.clear_alarm(id) else return
+  if steps.untimely(:remind, permit.status(tx.now)) is not none { return }
+  for company_id in permit.holdouts() {
+    if not permit.is_declined_by(company_id) { db.remind(edit tx, id, permit, company_id) }
+  }
 }

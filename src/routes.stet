@@ -58,7 +58,7 @@ pub fn add(edit router: backend.Router) {
   router.background(() => account_mail.send_codes(database))
   router.background(() => account_mail.send_links(database))
   router.background(() => outbox.send_all())
-  router.background(() => state.ring_alarms())
+  router.background(() => reminders.ring_alarms())
 }
 
 // Says who sent each request.

@@ -16,7 +16,6 @@ part undelivered
 
 import calls
 import server/backend { Staff, User }
-import server/jobs
 import server/members { Member }
 import server/saved_state
 import server/store
@@ -35,6 +34,7 @@ import ./permit { Answer, Permit, Review, Stamp, Verdict }
 import ./permit_index { PermitIndexes }
 import ./permit_rules { Actor }
 import ./plant { Circuit, CircuitIndexes, Closure, Company, Splice }
+import ./reminders
 import ./roles
 import ./scope { scope_of }
 import ./steps { Step }
@@ -272,7 +272,7 @@ fn State.save_and_tell(edit self, edit tx: saved_state.Tx, id: Str, take permit:
   was = @permits.get(id)
   @tell_customers(edit tx, id, was, permit)
   @tell_crew(edit tx, id, was, permit)
-  if was?.window != permit.window { @set_alarm(id, permit, tx.now) }
+  if was?.window != permit.window { @set_alarm(id, reminders.alarm_time(permit, tx.now)) }
   @permits.put(id, permit)
 }
 
@@ -297,4 +297,18 @@ pub fn State.record(edit self, edit tx: saved_state.Tx, permit_id: Str, take eve
 
 pub fn State.add_entry(edit self, edit tx: saved_state.Tx, permit_id: Str, take entry: Entry) {
   @entries.insert((permit_id, tx.new_id()), entry)
+}
+
+// ## The alarms that reminders.stet rings
+
+fn State.set_alarm(edit self, permit_id: Str, at: Moment?) {
+  if at is some(due) { @alarms.put(permit_id, due) } else { @alarms.remove(permit_id) }
+}
+
+pub fn State.alarm_times(self) -> store.Times<Text> { @alarms.times(it => it.due) }
+
+// Returns the permit that it was for. That takes no Crew, so main.stet keeps this to one caller.
+pub fn State.clear_alarm(edit self, permit_id: Str) -> Permit? {
+  @alarms.remove(permit_id)
+  @permits.get(permit_id)
 }
