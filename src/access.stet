@@ -54,9 +54,7 @@ pub fn State.circuit(self, _crew: Crew, id: Str) -> Circuit {
 }
 
 pub fn State.all_no_cuts(self, _crew: Crew, now: Moment) -> Map<Text, NoCut> {
-  var found = @no_cuts.all().to_map()
-  found.retain((_, no_cut) => not no_cut.has_ended(now))
-  found
+  without_ended(@no_cuts.all().to_map(), now)
 }
 
 pub fn State.owners_no_cuts(self, _crew: Crew, cuts: [Splice], now: Moment) -> List<(Text, NoCut)> {
@@ -188,6 +186,13 @@ fn State.circuits_of(self, company_id: Str) -> Map<Text, Circuit> {
 
 pub fn State.own_no_cuts(self, contact: Contact, now: Moment) -> Map<Text, NoCut> {
   @no_cuts_of(contact.company_id, now)
+}
+
+// The ids of the jobs whose consent this time would take back.
+pub fn State.own_ids_at_stake(self, contact: Contact, no_cut: NoCut, now: Moment) -> List<Text> {
+  require no_cut.owner_id == contact.company_id
+
+  @ids_at_stake(no_cut, now)
 }
 
 // Another company's is refused just as one that doesn't exist is.

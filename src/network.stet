@@ -3,9 +3,8 @@ import fields
 import server/backend { Now, User }
 import ../share/strands { Strand }
 import ./account
-import ./no_cut { NoCut }
 import ./no_cuts { NoCutRow }
-import ./permit { Permit }
+import ./no_cuts/crew_rows
 import ./plant { Circuit }
 import ./state { as_crew, Crew, State }
 
@@ -72,25 +71,7 @@ export query circuits(user: User, db: State) -> List<CircuitRow> {
 }
 
 export query no_cut_times(user: User, db: State, now: Now) -> List<NoCutRow> {
-  crew = as_crew(user)
-  db.all_no_cuts(crew, now).map((id, no_cut) => no_cut_row(db, crew, id, no_cut))
-}
-
-// The no-cut times that a permit runs into, whether or not their owners have made an exception.
-pub fn no_cuts_in(db: State, crew: Crew, permit: Permit, now: Moment) -> List<NoCutRow> {
-  db.owners_no_cuts(crew, permit.scope.cuts, now)
-    .filter(((_, no_cut)) => no_cut.is_hit_by(permit.scope.cuts, permit.window))
-    .map(((id, no_cut)) => no_cut_row(db, crew, id, no_cut))
-}
-
-fn no_cut_row(db: State, crew: Crew, id: Str, no_cut: NoCut) -> NoCutRow {
-  NoCutRow {
-    id,
-    owner: db.company(crew, no_cut.owner_id).name,
-    circuit: no_cut.circuit_id.map(circuit_id => Text(db.circuit(crew, circuit_id).name)),
-    schedule: no_cut.schedule,
-    reason: no_cut.reason,
-  }
+  crew_rows.all(db, as_crew(user), now)
 }
 
 // `known` has at least the circuits of this one's owner.

@@ -1,11 +1,13 @@
-// How a contact reads, adds and removes their company's no-cut times.
+// How a contact reads, adds and removes their company's no-cut times. The folder no_cuts/ has the
+// rest: what one covers, how they're saved, what adding one takes back, and what the crew sees.
 import calls { Seen }
 import tzdata
 import server/backend { Now, Tx, User }
 import ../share/job { Span, Work }
 import ../share/schedule { Schedule, Weekday, Weekly }
 import ../share/words { Detail }
-import ./no_cut { NoCut }
+import ./no_cuts/coverage { NoCut }
+import ./notice { Notice }
 import ./permit { Stamp }
 import ./state { Contact, State }
 
@@ -19,6 +21,23 @@ pub data NoCutRow { key id: Text, owner: Text, circuit: Text?, schedule: Schedul
 export query own(user: User, db: State, now: Now) -> List<NoCutRow> {
   contact = db.as_contact(user)
   own_rows(db, contact, db.own_no_cuts(contact, now))
+}
+
+// Those of theirs that a job runs into, while it can still be answered.
+pub fn own_in_way_of(db: State, contact: Contact, shown: Notice, now: Moment) -> Map<Text, NoCut> {
+  claim every id: Text {
+    result.has(id)
+      == (shown.can_be_answered()
+        and db.standing_no_cut(id, now) is some(no_cut)
+        and no_cut.owner_id == contact.company_id
+        and no_cut.is_run_into(shown.cuts, shown.window))
+  }
+
+  var found = db.own_no_cuts(contact, now)
+  found.retain(
+    (_, no_cut) => shown.can_be_answered() and no_cut.is_hit_by(shown.cuts, shown.window)
+  )
+  found
 }
 
 pub fn own_rows(db: State, contact: Contact, no_cuts: Map<Text, NoCut>) -> List<NoCutRow> {

@@ -5,7 +5,7 @@ import ../share/diagram { Fiber, Light, Tray }
 import ../share/job { Span, Work }
 import ../share/status { Phase }
 import ../share/strands { Strand, strands_of, TrayNumber }
-import ./no_cut { NoCut }
+import ./no_cuts/coverage { NoCut }
 import ./no_cuts { NoCutRow }
 import ./notice { Notice }
 import ./permit { Permit, Verdict }
@@ -57,16 +57,8 @@ export query one(user: User, db: State, now: Now, id: Text) -> Job {
   shown = db.notice(contact, id, now)
   Job {
     ..job_of(db, contact, db.own_circuits(contact), id, shown),
-    no_cuts: no_cuts.own_rows(db, contact, no_cuts_in(db, contact, shown, now)),
+    no_cuts: no_cuts.own_rows(db, contact, no_cuts.own_in_way_of(db, contact, shown, now)),
   }
-}
-
-fn no_cuts_in(db: State, contact: Contact, shown: Notice, now: Moment) -> Map<Text, NoCut> {
-  var found = db.own_no_cuts(contact, now)
-  found.retain(
-    (_, no_cut) => shown.can_be_answered() and no_cut.is_hit_by(shown.cuts, shown.window)
-  )
-  found
 }
 
 const history_shown = 90 * 24h
@@ -127,7 +119,7 @@ export mutation answer(
   }
 
   despite: List<Text> = if verdict is :consented {
-    no_cuts_in(db, contact, shown, tx.now).keys()
+    no_cuts.own_in_way_of(db, contact, shown, tx.now).keys()
   } else {
     []
   }

@@ -4,8 +4,8 @@ import ../share/conflict { Conflict }
 import ../share/job { dates_tried, Span }
 import ../share/strands { Strand }
 import ./conflicts
-import ./network
 import ./no_cuts { NoCutRow }
+import ./no_cuts/crew_rows
 import ./permit { Permit }
 import ./planning
 import ./scope { Scope, scope_of }
@@ -49,7 +49,7 @@ export query of_plan(
   no_cuts: List<NoCutRow> = if window is none {
     []
   } else {
-    network.no_cuts_in(db, crew, permit, now)
+    crew_rows.run_into_by(db, crew, permit, now)
   }
 
   is_warned = window is not none and not (found.is_empty() and no_cuts.is_empty())

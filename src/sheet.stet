@@ -8,6 +8,7 @@ import ./account
 import ./conflicts
 import ./network { CompanyRow }
 import ./no_cuts { NoCutRow }
+import ./no_cuts/crew_rows
 import ./permit { Permit, Stamp, Verdict }
 import ./plant { Splice }
 import ./reminders
@@ -100,7 +101,7 @@ export query one(user: User, db: State, now: Now, id: Text) -> Sheet {
       []
     },
     no_cuts: if permit.can_be_answered(now) {
-      network.no_cuts_in(db, crew, permit, now)
+      crew_rows.run_into_by(db, crew, permit, now)
     } else {
       []
     },

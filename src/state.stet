@@ -6,10 +6,11 @@ part customer_mail
 part harms
 part harms_proof
 part invariants
+part no_cuts/table
+part no_cuts/taking_back
+part no_cuts/taking_back_proof
 part rules
 part secrets
-part taking_back
-part taking_back_proof
 part unblocking
 part unblocking_proof
 part undelivered
@@ -27,7 +28,7 @@ import ./conflicts
 import ./letters { Letter }
 import ./log { Entry, Event }
 import ./log_rules
-import ./no_cut { NoCut, NoCutIndexes }
+import ./no_cuts/coverage { NoCut, NoCutIndexes }
 import ./notice { Notice, notice_of }
 import ./outbox
 import ./permit { Answer, Permit, Review, Stamp, Verdict }
@@ -118,6 +119,19 @@ fn State.splices_in(self, closure_id: Str) -> List<Splice> {
   splices.sorted_by(splice => splice.strand)
 }
 
+// The ids of the open permits that ask or warn a company.
+fn State.open_job_ids_of(self, company_id: Str) -> List<Text> {
+  claim every id: Text {
+    if @permits.row(id) is some(permit)
+        and permit.is_open()
+        and permit.scope.standing(company_id) is :asked {
+      result.has(id)
+    }
+  }
+
+  @permits.all_with_key(it => it.open_for, company_id).keys()
+}
+
 // The id of an open permit that cuts one of the circuit's strands, if there is one.
 fn State.open_permit_cutting(self, circuit: Circuit) -> Text? {
   // The rules and the code both call this, so only these claims would notice a mistake in it.
@@ -142,81 +156,6 @@ spec fn State.has_open_cut(self, permit_id: Str, circuit: Circuit) -> Bool {
     and is_cut_by(circuit, permit)
 }
 
-// A no-cut time as it's saved, unless it has ended. This is for claims.
-pub spec fn State.standing_no_cut(self, id: Str, now: Moment) -> NoCut? {
-  no_cut = try @no_cuts.row(id)
-  if no_cut.schedule is :once(span) and span.end <= now { none } else { no_cut }
-}
-
-// A company's no-cut times that haven't ended, by id, with the oldest first.
-fn State.no_cuts_of(self, company_id: Str, now: Moment) -> Map<Text, NoCut> {
-  claim every id: Text {
-    result.get(id)
-      == if @standing_no_cut(id, now)?.owner_id == company_id { @no_cuts.row(id) } else { none }
-  }
-
-  var found = @no_cuts.all_with_key(it => it.owner, company_id).to_map()
-  found.retain((_, no_cut) => not no_cut.has_ended(now))
-  found
-}
-
-// The no-cut times of the owners whose strands these are, each with its id.
-fn State.no_cuts_over(self, cuts: [Splice], now: Moment) -> List<(Text, NoCut)> {
-  claim every row in result {
-    @standing_no_cut(row.0, now) is some(no_cut) and identical(no_cut, row.1)
-  }
-
-  claim every id: Text {
-    if @standing_no_cut(id, now) is some(no_cut)
-        and (any cut in cuts { cut.owner_id == no_cut.owner_id }) {
-      any row in result { row.0 == id }
-    }
-  }
-
-  var owner_ids = List<Text>(), found = List<(Text, NoCut)>()
-  for at, cut in cuts {
-    invariant every earlier in cuts[..at] { owner_ids.has(earlier.owner_id) }
-    invariant every row in found {
-      @standing_no_cut(row.0, now) is some(no_cut) and identical(no_cut, row.1)
-    }
-
-    invariant every id: Text {
-      if @standing_no_cut(id, now) is some(no_cut) and owner_ids.has(no_cut.owner_id) {
-        any row in found { row.0 == id }
-      }
-    }
-
-    if owner_ids.has(cut.owner_id) { continue }
-    owner_ids.push(cut.owner_id)
-    owned = @no_cuts.all_with_key(it => it.owner, cut.owner_id).to_list()
-    found.append(owned.filter(((_, no_cut)) => not no_cut.has_ended(now)))
-  }
-
-  found
-}
-
-// Whether each no-cut time that a permit runs into has its owner's exception.
-fn State.has_every_exception(self, permit: Permit, now: Moment) -> Bool {
-  // The rules and the code both call this, so only this claim would notice a mistake in it.
-  claim result == @is_excepted(permit, now)
-
-  @no_cuts_over(permit.scope.cuts, now).all(((id, no_cut)) => {
-    permit.has_exception(no_cut.owner_id, id)
-      or not no_cut.is_hit_by(permit.scope.cuts, permit.window)
-  })
-}
-
-spec fn State.is_excepted(self, permit: Permit, now: Moment) -> Bool {
-  every id: Text {
-    if @standing_no_cut(id, now) is some(no_cut)
-        and no_cut.is_run_into(permit.scope.cuts, permit.window) {
-      permit.answers.get(no_cut.owner_id) is some(answer)
-        and answer.verdict is :consented
-        and answer.despite.has(id)
-    }
-  }
-}
-
 // ## Changing rows
 
 pub fn State.put_closure(edit self, id: Str, take closure: Closure) { @closures.put(id, closure) }
@@ -227,7 +166,7 @@ pub fn State.add_circuit(edit self, id: Str, take circuit: Circuit) {
 }
 
 pub fn State.remove_circuit(edit self, id: Str) {
-  for no_cut_id in @no_cuts.all_with_key(it => it.circuit, id).keys() { @no_cuts.remove(no_cut_id) }
+  @remove_no_cuts_for(id)
   @circuits.remove(id)
 }
 

@@ -2,7 +2,7 @@
 import ../../share/job { Span }
 import ../../share/schedule { Schedule }
 import ../../share/strands { Strand }
-import ../no_cut { NoCut }
+import ../no_cuts/coverage { NoCut }
 import ../permit { Answer, Permit, Stamp }
 import ../plant { Splice }
 import ../sample_network

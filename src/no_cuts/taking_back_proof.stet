@@ -47,7 +47,7 @@ pub spec fn State.has_added(self, before: State, no_cut: NoCut, stamp: Stamp) ->
   })
     and @has_saved(before, no_cut)
     and @has_true_log(before, no_cut.owner_id, stamp)
-    and @keeps_the_rest(before)
+    and @leaves_other_tables(before)
 }
 
 spec fn State.has_saved(self, before: State, no_cut: NoCut) -> Bool {
@@ -81,7 +81,7 @@ spec fn State.has_true_log(self, before: State, company_id: Text, stamp: Stamp) 
     })
 }
 
-spec fn State.keeps_the_rest(self, before: State) -> Bool {
+spec fn State.leaves_other_tables(self, before: State) -> Bool {
   identical(self, State {
     ..before,
     permits: @permits,

@@ -1,5 +1,5 @@
-import ./helpers/rows { for_bank, sample_scope }
-import ./helpers/times { between, utc, weekly }
+import ../helpers/rows { for_bank, sample_scope }
+import ../helpers/times { between, utc, weekly }
 
 // Whether it has the first and the last minute of the span, and neither minute next to that.
 fn covers_just(schedule: Schedule, span: Span) -> Bool {

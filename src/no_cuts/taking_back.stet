@@ -3,12 +3,6 @@ part of state
 
 const no_cut_reason: Reason = "No-cut time"
 
-pub fn State.own_ids_at_stake(self, contact: Contact, no_cut: NoCut, now: Moment) -> List<Text> {
-  require no_cut.owner_id == contact.company_id
-
-  @ids_at_stake(no_cut, now)
-}
-
 fn State.ids_at_stake(self, no_cut: NoCut, now: Moment) -> List<Text> {
   claim every id: Text {
     result.has(id) == is_at_stake(@saved_permit(id), no_cut, now)
@@ -18,18 +12,6 @@ fn State.ids_at_stake(self, no_cut: NoCut, now: Moment) -> List<Text> {
     == @open_job_ids_of(no_cut.owner_id).filter(id => is_at_stake(@permits.row(id), no_cut, now))
 
   @open_job_ids_of(no_cut.owner_id).filter(id => @loses_consent(id, no_cut, now))
-}
-
-fn State.open_job_ids_of(self, company_id: Str) -> List<Text> {
-  claim every id: Text {
-    if @permits.row(id) is some(permit)
-        and permit.is_open()
-        and permit.scope.standing(company_id) is :asked {
-      result.has(id)
-    }
-  }
-
-  @permits.all_with_key(it => it.open_for, company_id).keys()
 }
 
 fn State.loses_consent(self, id: Str, no_cut: NoCut, now: Moment) -> Bool {
@@ -55,19 +37,6 @@ pub fn State.add_no_cut(edit self, edit tx: saved_state.Tx, contact: Contact, no
   @save_no_cut(edit tx, no_cut)
 }
 
-// This also clears out its owner's times that have ended.
-fn State.save_no_cut(edit self, edit tx: saved_state.Tx, no_cut: NoCut) {
-  claim identical(self, State { ..old self, no_cuts: @no_cuts })
-    and @no_cuts.has_same_origin(old @no_cuts)
-  claim @has_saved(old self, no_cut)
-
-  saved = @no_cuts.all_with_key(it => it.owner, no_cut.owner_id).to_list()
-  @no_cuts.insert(tx.new_id(), no_cut)
-  for (id, earlier) in saved {
-    if earlier.has_ended(tx.now) { @no_cuts.remove(id) }
-  }
-}
-
 fn State.take_back(edit self, edit tx: saved_state.Tx, contact: Contact, ids: [Text]) {
   claim succeeds and identical(@no_cuts, old @no_cuts)
   claim every id: Text {
@@ -81,7 +50,7 @@ fn State.take_back(edit self, edit tx: saved_state.Tx, contact: Contact, ids: [T
     }
   }
 
-  claim @keeps_the_rest(old self)
+  claim @leaves_other_tables(old self)
   claim @has_true_log(old self, contact.company_id, Stamp {
     user_id: old tx.user_id,
     at: old tx.now,
@@ -91,7 +60,7 @@ fn State.take_back(edit self, edit tx: saved_state.Tx, contact: Contact, ids: [T
   spec stamp = Stamp { user_id: tx.user_id, at: tx.now }
   for done, id in ids {
     invariant tx.user_id == stamp.user_id and tx.now == stamp.at
-    invariant @keeps_the_rest(before)
+    invariant @leaves_other_tables(before)
     invariant every other: Text {
       if ids[..done].has(other) {
         is_taken_back(before.permits.row(other), @permits.row(other), contact.company_id, stamp)

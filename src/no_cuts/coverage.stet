@@ -3,10 +3,10 @@ import time { Date }
 import tzdata
 import zone { LocalResult, LocalTime, Zone }
 import server/store
-import ../share/job { Span }
-import ../share/schedule { Schedule, Weekday, Weekly }
-import ../share/words { Detail }
-import ./plant { Splice }
+import ../../share/job { Span }
+import ../../share/schedule { Schedule, Weekday, Weekly }
+import ../../share/words { Detail }
+import ../plant { Splice }
 
 // With no `circuit_id`, it covers every circuit that its owner has or later gets.
 pub data NoCut { owner_id: Text, circuit_id: Text?, schedule: Schedule, reason: Detail }
