@@ -1,4 +1,6 @@
 // The jobs that touch a customer's circuits, and their answers to them.
+part notices_proof
+
 import calls { Seen }
 import server/backend { Now, Tx, User }
 import ../share/diagram { Fiber, Light, Tray }
@@ -81,35 +83,29 @@ export mutation answer(
   seen_no_cuts: Seen<List<Text>> = Seen.of(List<Text>()),
 ) {
   // Nobody answers for a job, a strand or a window that they weren't shown.
-  claim every id: Text {
-    if succeeds and db.saved_permit(id) is some(now) {
-      every company_id, given in now.answers {
-        (old db).saved_permit(id)?.answers.get(company_id) == given
-          or (given.verdict == verdict and was_shown(seen.value, id, now, company_id))
-      }
-    }
-  }
+  claim if succeeds { answers_what_was_shown(old db, db, seen.value, verdict) }
 
   // An exception is for just the times that were shown. A consent has one for each time of its
   // company's that the job runs into.
-  claim every id: Text {
-    if succeeds and db.saved_permit(id) is some(now) {
-      every company_id, given in now.answers {
-        (old db).saved_permit(id)?.answers.get(company_id) == given
-          or if verdict is :consented {
-            given.despite == seen_no_cuts.value
-              and are_all_in(given.despite, old db, company_id, now, old tx.now)
-          } else {
-            given.despite.is_empty()
-          }
-      }
-    }
+  claim if succeeds {
+    excepts_what_was_shown(old db, db, seen_no_cuts.value, verdict, old tx.now)
   }
 
   (contact, id) = (db.as_contact(user), seen.value.id)
   shown = db.notice(contact, id, tx.now)
   if not shown.can_be_answered() { fail calls.invalid("It's too late to answer for this job.") }
   seen.check_unchanged(question_of(id, shown))
+  check_is_theirs_to_give(shown, verdict)
+  despite = checked_exceptions(db, contact, shown, verdict, seen_no_cuts, tx.now)
+  if must_wait(shown, verdict, tx.now) {
+    fail calls.invalid("This answer has been changed many times. Try again in an hour.")
+  }
+
+  proof notice_stands_for_permit(db, id, contact.company_id, shown, tx.now)
+  db.answer_permit(edit tx, contact, id, verdict, despite)
+}
+
+fn check_is_theirs_to_give(shown: Notice, verdict: Verdict) {
   if shown.is_asked() and verdict is :acknowledged {
     fail calls.invalid("This job cuts your strands, so it needs a yes or a no.")
   }
@@ -117,38 +113,21 @@ export mutation answer(
   if not shown.is_asked() and verdict is not :acknowledged {
     fail calls.invalid("None of your strands is cut, so your consent isn't asked.")
   }
+}
 
-  despite: List<Text> = if verdict is :consented {
-    no_cuts.own_in_way_of(db, contact, shown, tx.now).keys()
-  } else {
-    []
-  }
-
-  if verdict is :consented {
-    seen_no_cuts.check_unchanged(despite, message: no_cuts_changed)
-  }
-
-  if must_wait(shown, verdict, tx.now) {
-    fail calls.invalid("This answer has been changed many times. Try again in an hour.")
-  }
-
-  prove db.saved_permit(id) is some(permit)
-    and was_shown(seen.value, id, permit, contact.company_id)
-  prove if verdict is :consented and db.saved_permit(id) is some(permit) {
-    are_all_in(despite, db, contact.company_id, permit, tx.now)
-  } by {
-    if db.saved_permit(id) is some(permit) {
-      prove every no_cut: NoCut {
-        no_cut.owner_id != contact.company_id
-          or no_cut.is_run_into(permit.scope.cuts, permit.window)
-            == no_cut.is_run_into(shown.cuts, shown.window)
-      } by {
-        no_cut.only_own_cuts_count(permit.scope.cuts, permit.window)
-      }
-    }
-  }
-
-  db.answer_permit(edit tx, contact, id, verdict, despite)
+// Returns the ids of the no-cut times to which this answer makes an exception.
+fn checked_exceptions(
+  db: State,
+  contact: Contact,
+  shown: Notice,
+  verdict: Verdict,
+  seen: Seen<List<Text>>,
+  now: Moment,
+) -> List<Text> {
+  if verdict is not :consented { return [] }
+  ids = no_cuts.own_in_way_of(db, contact, shown, now).keys()
+  seen.check_unchanged(ids, message: no_cuts_changed)
+  ids
 }
 
 const no_cuts_changed =
@@ -161,24 +140,6 @@ fn must_wait(shown: Notice, verdict: Verdict, now: Moment) -> Bool {
   given = shown.answer else return false
   is_taken_back = given.verdict is :consented and verdict is :declined(_)
   given.number >= answers_at_will and now < given.stamp.at + 1h and not is_taken_back
-}
-
-spec fn was_shown(question: Question, id: Str, permit: Permit, company_id: Str) -> Bool {
-  question.id == id
-    and question.window == permit.window
-    and (every cut in permit.scope.cuts {
-      cut.owner_id != company_id or question.cuts.has(cut.strand)
-    })
-}
-
-// Whether `ids` are those of just the company's no-cut times that the permit runs into.
-spec fn are_all_in(ids: [Text], db: State, company_id: Str, permit: Permit, now: Moment) -> Bool {
-  every id: Text {
-    ids.has(id)
-      == (db.standing_no_cut(id, now) is some(no_cut)
-        and no_cut.owner_id == company_id
-        and no_cut.is_run_into(permit.scope.cuts, permit.window))
-  }
 }
 
 fn question_of(id: Str, shown: Notice) -> Question {
