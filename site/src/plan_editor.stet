@@ -5,7 +5,7 @@ import editing { Draft }
 import form_state
 import locale
 import router
-import time { Date }
+import time { Date, TimeOfDay }
 import ../../share/job { dates_tried, Plan, Span, Work }
 import ../../share/strands { Strand }
 import ../../share/words { Remark }
@@ -16,21 +16,29 @@ import ./conflict_list { ConflictList }
 import ./no_cut_list { NoCutList }
 import ./times
 import ./tray_diagram { TrayPicker }
-import ./window_fields { or_suggested, suggestion, Typed, typed_from, undated_night, WindowFields }
+import ./window_fields { Typed, typed_from, WindowFields }
 
 // All that the form holds. It's one draft, so that it's kept if the page is left, and so that the
 // parts which are left alone follow the saved permit.
 data Sketch { work: Work, strands: List<Strand>, typed: Typed, notes: Remark }
 
 fn sketch_of(saved: Sheet?) -> Sketch {
-  permit = saved
-    else return Sketch { work: :repair, strands: [], typed: undated_night(), notes: "" }
+  permit = saved else return blank_sketch()
   Plan { strands, window, notes } = permit.terms.plan
   Sketch { work: permit.work, strands, typed: typed_from(window), notes }
 }
 
+// A kept draft only goes back into a form that starts as its own did. So a new request always
+// starts with no date, and tomorrow is only shown in its place. See `keep_date` for when that's
+// stored.
+fn blank_sketch() -> Sketch {
+  typed = Typed { date: none, start: TimeOfDay.of(23, 0, 0), end: TimeOfDay.of(3, 0, 0) }
+  Sketch { work: :repair, strands: [], typed, notes: "" }
+}
+
+// The draft as the form shows it. The suggestion only stands in for a date that it has never had.
 fn with_suggestion(take draft: Draft<Sketch>, suggested: Date?) -> Draft<Sketch> {
-  draft.typed = or_suggested(draft.typed, suggested)
+  if draft.typed.date == Draft.of(blank_sketch()).typed.date { draft.typed.date.set(suggested) }
   draft
 }
 
@@ -38,10 +46,10 @@ pub data Request { work: Work, plan: Plan }
 
 // `saved` is none for a new request.
 pub view PlanEditor(closure: Layout, saved: Sheet?, on.send: Request) {
-  var suggested = suggestion(Clock.now())
   var draft = Draft.of(sketch_of(saved))
-  live dated = with_suggestion(@draft, @suggested)
-  live is_as_new = @dated == with_suggestion(Draft.of(sketch_of(none)), @suggested)
+  var tomorrow = locale.local_date(Clock.now())?.plus_days(1)  // which gives owners a day to answer
+  live dated = with_suggestion(@draft, @tomorrow)
+  live has_entries = @dated != with_suggestion(Draft.of(blank_sketch()), @tomorrow)
   live marked = @draft.strands.filter_map(strand => strand.value())
   live window = window_of(@dated.typed.value(), saved?.terms.plan.window)
   live later = later_windows(@dated.typed.value(), saved?.terms.plan.window)
@@ -54,13 +62,22 @@ pub view PlanEditor(closure: Layout, saved: Sheet?, on.send: Request) {
   )
   live shown = calls.keep_previous(@latest)
 
-  // A kept draft only goes back into a form that starts as its own did, so the suggested date can't
-  // be a preset. It joins the draft with the first entry, and leaves again if all are taken back.
+  // The suggested date joins the draft with the first entry, so that it's the same on a later day.
+  // It leaves again if every entry is taken back.
   task keep_date {
     run while saved is none
-    restart on @is_as_new
+    restart on @has_entries
 
-    @draft.typed = if @is_as_new { Draft.of(undated_night()) } else { @dated.typed }
+    @draft.typed = if @has_entries { @dated.typed } else { Draft.of(blank_sketch().typed) }
+  }
+
+  // A date that's cleared has to differ from none, or the suggestion would come back.
+  fn enter_date(text: Str) {
+    if text.is_empty() {
+      editing.enter_invalid(edit @draft.typed.date, "")
+    } else {
+      editing.enter(edit @draft.typed.date, text)
+    }
   }
 
   fn toggle(strand: Strand) {
@@ -101,7 +118,7 @@ pub view PlanEditor(closure: Layout, saved: Sheet?, on.send: Request) {
           </select>
         </label>
       }
-      <WindowFields typed={edit @draft.typed} suggested={@suggested}/>
+      <WindowFields typed={edit @draft.typed} shown={@dated.typed} on.date={enter_date(value)}/>
       <div>
         <label>
           "Notes for the crew"

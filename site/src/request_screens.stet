@@ -63,19 +63,26 @@ view ChangeForm(permit: Sheet) {
   var known = copy permit.decision
 
   fn save(plan: Plan) {
+    // The reason for a sending back that they haven't seen is left out on purpose. The server then
+    // refuses the save as out of date, just as it does if this page hasn't heard of it yet.
     objection: Text? = if permit.decision == @known { permit.terms.objection } else { none }
 
     // allow(unchecked-edit): The form's draft stops to point out a change to the plan.
     seen = calls.Seen.of(Terms { ..permit.terms, objection })
     await Server.planning.revise(seen, plan) catch refusal {
-      if refusal.code != "changed_elsewhere" { fail refusal }
-      latest = await Server.sheet.one(permit.terms.id)
-      if latest.decision is not :sent_back(by, reason) or latest.decision == @known { fail refusal }
-      @known = latest.decision
-      fail calls.invalid(
-        "Nothing was saved, because {by.name} has sent this back: “{reason}” Press again to return it to the duty officer."
-      )
+      if refusal.code == "changed_elsewhere" { await stop_if_newly_sent_back() }
+      fail refusal
     }
+  }
+
+  // Fails with the reason, which the form shows beside its button. The next press then saves.
+  fn stop_if_newly_sent_back() {
+    latest = await Server.sheet.one(permit.terms.id)
+    if latest.decision is not :sent_back(by, reason) or latest.decision == @known { return }
+    @known = latest.decision
+    fail calls.invalid(
+      "Nothing was saved, because {by.name} has sent this back: “{reason}” Press again to return it to the duty officer."
+    )
   }
 
   if permit.terms.objection is some(reason) {
