@@ -30,6 +30,17 @@ pub fn outlook(others: Map<Text, Permit>, id: Str, permit: Permit, now: Moment) 
   }
 }
 
+// Leaves out the permits that make no difference, so that asking both `outlook` and `of` doesn't
+// try them twice.
+pub fn relevant(take open: Map<Text, Permit>, permit: Permit, now: Moment) -> Map<Text, Permit> {
+  claim every id: Text {
+    outlook(result, id, permit, now) == outlook(old open, id, permit, now)
+  }
+
+  open.retain((_, other) => can_conflict(permit, now) and cause(permit, other, now) is not none)
+  open
+}
+
 fn can_conflict(permit: Permit, now: Moment) -> Bool {
   permit.is_open() and permit.status(now) is not :lapsed
 }

@@ -72,8 +72,7 @@ export query one(user: User, db: State, now: Now, id: Text) -> Sheet {
   crew = as_crew(user)
   permit = db.permit(crew, id)
   closure = db.closure(crew, permit.closure_id)
-  open = db.open_permits(crew)
-  outlook = conflicts.outlook(open, id, permit, now)
+  others = conflicts.relevant(db.open_permits(crew), permit, now)
   steps = allowed_steps(crew, permit, now)
   Sheet {
     terms: terms_of(id, permit),
@@ -83,7 +82,7 @@ export query one(user: User, db: State, now: Now, id: Text) -> Sheet {
     place: closure.place,
     splicer: account.name_of(db, permit.splicer_id),
     work: permit.work,
-    status: outlook.status,
+    status: conflicts.outlook(others, id, permit, now).status,
     has_begun: permit.window.start <= now,
     trays: trays.of_permit(db, crew, permit),
     parties: parties(db, crew, permit).map(party => Party {
@@ -95,11 +94,7 @@ export query one(user: User, db: State, now: Now, id: Text) -> Sheet {
     }),
     decision: decision(db, permit),
     signed_notes: permit.signed_notes(),
-    conflicts: if outlook.has_conflict {
-      conflicts.of(db, crew, open, id, permit, now)
-    } else {
-      []
-    },
+    conflicts: conflicts.of(db, crew, others, id, permit, now),
     no_cuts: if permit.can_be_answered(now) {
       crew_rows.run_into_by(db, crew, permit, now)
     } else {
